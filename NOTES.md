@@ -1,0 +1,37 @@
+# Notes
+
+## Open questions
+The brief is silent on these. Each line says what the app does today.
+
+- **Can a box travel loose in a container?** No. A box goes on a pallet, a pallet in a container, and a container on a ship.
+- **Does a box have to be inside for the whole period?** No. Any moment of it is enough.
+- **What if a record shows, after the release, that another box was inside?** Its sender is told at once, with no second release, since a notice has to cover exactly the boxes that were inside.
+- **Can a manager warn of a delay that hasn't begun?** No. Nobody knows yet which boxes will be inside, so a period can't start in the future.
+- **Who checks what a manager writes?** Nobody. Every affected sender reads the same words, so the form warns against naming a person or a box.
+
+## Rules that always hold
+1. A released notice covers exactly the boxes that were inside its carrier at some moment of its period, at any depth.
+2. Nothing is ever directly inside two carriers at once.
+3. I see nothing about anyone else's boxes, and no notice that never covered one of mine.
+4. If I was told of a delay and my box turns out to have been elsewhere, I get a retraction. The notice doesn't just vanish.
+5. A manager releases the notice that they previewed. If its words or its boxes have changed since, nothing goes out.
+6. A released notice is never reworded or deleted. It can be added to, ended or withdrawn.
+7. Only staff change the loading records, and each change is logged for good, with who made it.
+8. Only a manager writes, releases or withdraws a notice.
+9. Nothing is recorded as loaded or unloaded in the future.
+
+## Who may do what
+Each role may also do all that the ones above it may.
+
+| Role | May |
+|-|-|
+| Visitor | Join, sign in, and reset a password |
+| Sender | See their own boxes, where those have been, and the notices about them, and mark a notice as read |
+| Staff | Register boxes and carriers, record and correct loading, see all cargo and notices, and invite or disable senders |
+| Manager | Write, release, update, end and withdraw notices, and disable staff |
+| Admin | Give roles, demote or disable another admin, and load the sample data while there's no cargo |
+
+## Other rules
+- A box belongs to the email address that staff give it, in any mix of capitals. Its sender needs no account to get mail, and sees the box on joining with that address.
+- Each box and carrier has a code of its own, which is kept in capitals.
+- Times are kept to the minute, and shown in the reader's time zone. A stay or a period includes its first minute and not its last, so a box that comes off at 10:00 misses a delay that starts at 10:00.
