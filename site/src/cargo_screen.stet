@@ -1,0 +1,66 @@
+// The register, with a tab for each kind of cargo.
+import icons { Icon }
+import extra/data_table { Query }
+import widgets/tabs
+import ../../share/kinds { Kind }
+import ../../src/cargo
+import ./layout { Shell }
+import ./register_forms { NewCarrierDialog }
+
+view CargoScreen(
+  edit kind: Kind = :box,
+  edit search: Text = "",
+  edit sort: Text = "",
+  edit page: Int = 1,
+  edit page_size: Int = 25,
+) at "/cargo" in Shell {
+  live found = await Server.cargo.list(@kind, Query {
+    search: @search,
+    sort: @sort,
+    page: @page,
+    page_size: @page_size,
+  })
+
+  live query = Query { search: @search, sort: @sort, page: @page, page_size: @page_size }
+  live columns = [data_table.column("code", @kind.title)]
+  live table = data_table.table(
+    @found.rows,
+    row => row.code,
+    @columns,
+    @query,
+    default_sort: "code",
+    server_total: @found.total,
+    is_loading: @found.query != @query,
+    on.query: (@search, _, @sort, @page, @page_size) = value.parts(),
+  )
+  var is_adding = false
+
+  <title>"Cargo"</title>
+  <header>
+    <hgroup><h1>"Cargo"</h1><p>"Every box and carrier, and where it is now."</p></hgroup>
+    <button class="primary" on.click={@is_adding = true}>
+      <Icon name={icons.plus}/>"New {@kind.name}"
+    </button>
+  </header>
+  <tabs.Tabs
+    id="kinds"
+    aria-label="Kinds of cargo"
+    items={Kind.all}
+    selected={@kind}
+    on.select={(@kind, @page) = (value, 1)}
+  >
+    view label(choice) { <span class="capitalized">{choice.plural}</span> }
+  </tabs.Tabs>
+  <tabs.Panel id="kinds" class="stack">
+    <data_table.Search table={@table}/>
+    <data_table.Table
+      table={@table}
+      label="Cargo"
+      empty="No {@kind.plural} have been registered yet."
+    />
+    <data_table.Footer table={@table}/>
+  </tabs.Panel>
+  if @is_adding {
+    <NewCarrierDialog kind={@kind} on.close={@is_adding = false}/>
+  }
+}

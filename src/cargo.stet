@@ -1,0 +1,45 @@
+// The staff's register of boxes and carriers.
+import calls
+import fields
+import text_search
+import extra/data_table { Query, ServerPage }
+import server/backend { Staff }
+import ../share/codes
+import ../share/kinds { Kind }
+import ./records { Cargo }
+import ./state { State }
+
+pub data CargoRow { code: Text }
+pub CargoRow is fields.Fields
+
+export query list(_: Staff, db: State, kind: Kind, query: Query) -> ServerPage<CargoRow> {
+  words = query.search_words()
+  var found = db.records.all_with_key(it => it.kind, kind.name).keys()
+  found.retain(code => words.all(word => text_search.contains(code, word)))
+  if query.order("code").is_descending { found.reverse() }
+  page = query.page_of(found)
+  ServerPage { rows: page.rows.map(code => CargoRow { code }), total: page.total, query }
+}
+
+// Returns the code as it was saved.
+export mutation add_carrier(_: Staff, edit db: State, kind: Kind, code: Text) -> Text {
+  if kind is :box {
+    fail calls.invalid("A box needs a sender, so register it as a box.")
+  }
+
+  register(edit db, kind, code)
+}
+
+pub fn register(edit db: State, kind: Kind, typed_code: Str) -> Text {
+  code = codes.tidy(typed_code)
+  if not codes.is_valid(code) {
+    fail calls.invalid("Use up to 30 letters, digits, spaces and dashes.", field: "code")
+  }
+
+  if db.records.get(code) is some(other) {
+    fail calls.invalid("There's already a {other.kind.name} called {code}.", field: "code")
+  }
+
+  db.records.insert(code, Cargo { kind })
+  code
+}
