@@ -5,6 +5,8 @@
 
 .account-link { display: flex; align-items: center; gap: .5rem; color: inherit; text-decoration: none }
 .short-form { max-width: 28rem }
+.field-pair { display: grid; gap: 1rem; grid-template-columns: repeat(auto-fit, minmax(min(12rem, 100%), 1fr)) }
+.two-lines { display: inline-grid; line-height: 1.3 }
 .capitalized { text-transform: capitalize }
 .code { font-weight: 600; font-variant-numeric: tabular-nums; white-space: nowrap }
 

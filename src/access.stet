@@ -1,7 +1,9 @@
 // Who may see and do what. An export that takes `Staff` is closed to senders, and every other test
 // of who the user is belongs here.
-import server/backend { User }
+import server/backend { Staff, User }
+import server/private_rows { Private }
 import ./roles { Role }
+import ./state { Box, State }
 
 // The page asks for these, so that it offers only what the server would allow.
 pub data Powers { is_staff: Bool, is_manager: Bool, is_admin: Bool }
@@ -12,4 +14,29 @@ pub fn powers(user: User) -> Powers {
     is_manager: user.role >= Role.manager.rank(),
     is_admin: user.role >= Role.admin.rank(),
   }
+}
+
+// Returns the boxes that were sent from the user's address, with their codes.
+pub fn own_boxes(db: State, user: User) -> List<(Text, Box)> {
+  claim every own in result { is_sender(db, user, own.0) }
+
+  address = db.addresses.get(user.id) else return []
+  reader = private_rows.read_as(address)
+  var boxes = List<(Text, Box)>()
+  for code in db.boxes.all_with_key(it => it.owner, address).keys() {
+    if db.boxes.get(code) is some(stored) and stored.read(reader) is some(box) {
+      boxes.push((code, box))
+    }
+  }
+
+  boxes
+}
+
+spec fn is_sender(db: State, user: User, code: Str) -> Bool {
+  db.boxes.row(code) is some(stored) and db.addresses.row(user.id) == stored.owner
+}
+
+// Only an export that's closed to senders has a Staff to pass.
+pub fn box_for_staff(_: Staff, stored: Private<Box>) -> Box {
+  stored.read(private_rows.read_as(stored.owner)) else panic("an owner can read their own row")
 }

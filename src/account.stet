@@ -1,5 +1,6 @@
 // Joining, signing in, and a user's own account.
 import calls
+import unicode
 import server/backend { Password, Session, User }
 import ../share/joining { anyone_may_join }
 import ./access { Powers }
@@ -9,6 +10,14 @@ import ./state { database, State }
 pub type UserName = state.UserName
 
 pub fn name_of(db: State, user_id: Str) -> Text { db.names.get(user_id) else "" }
+
+// Addresses that differ only in their capitals belong to the same person.
+pub fn tidy_address(typed: Str) -> Text { unicode.fold_simple(unicode.trim(typed)) }
+
+pub fn save_person(edit db: State, id: Str, name: UserName, email: Str) {
+  db.names.put(id, name)
+  db.addresses.put(id, tidy_address(email))
+}
 
 export query my_name(user: User, db: State) -> Text { name_of(db, user.id) }
 
@@ -30,7 +39,7 @@ export mutation join(
   if not anyone_may_join { fail calls.forbidden("You need an invitation to join.") }
   account_mail.check_can_send()
   backend.sign_up_with_code(edit session, email, password, code, database, (draft, user) => {
-    draft.state.names.insert(user.id, name)
+    save_person(edit draft.state, user.id, name, user.name)
   })
 }
 

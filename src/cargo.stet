@@ -6,19 +6,29 @@ import extra/data_table { Query, ServerPage }
 import server/backend { Staff }
 import ../share/codes
 import ../share/kinds { Kind }
+import ./boxes { Label }
 import ./records { Cargo }
 import ./state { State }
 
-pub data CargoRow { code: Text }
+pub data CargoRow { code: Text, label: Label? }
 pub CargoRow is fields.Fields
 
-export query list(_: Staff, db: State, kind: Kind, query: Query) -> ServerPage<CargoRow> {
+export query list(staff: Staff, db: State, kind: Kind, query: Query) -> ServerPage<CargoRow> {
   words = query.search_words()
   var found = db.records.all_with_key(it => it.kind, kind.name).keys()
-  found.retain(code => words.all(word => text_search.contains(code, word)))
+  if not words.is_empty() {
+    found.retain(code => matches(code, boxes.label_of(staff, db, code), words))
+  }
+
   if query.order("code").is_descending { found.reverse() }
   page = query.page_of(found)
-  ServerPage { rows: page.rows.map(code => CargoRow { code }), total: page.total, query }
+  rows = page.rows.map(code => CargoRow { code, label: boxes.label_of(staff, db, code) })
+  ServerPage { rows, total: page.total, query }
+}
+
+fn matches(code: Str, label: Label?, words: [Text]) -> Bool {
+  names = label.map(it => "{it.sender} {it.email} {it.recipient} {it.destination}") else ""
+  words.all(word => text_search.contains("{code} {names}", word))
 }
 
 // Returns the code as it was saved.

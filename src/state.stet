@@ -1,8 +1,10 @@
 // What the server saves, and the rules that it follows. Rows are held in memory, and each change is
 // synced to a log on disk before the reply is sent.
 import server/members
+import server/private_rows { Private }
 import server/saved_state
 import server/store
+import ./account
 import ./records { Records }
 import ./roles { Role }
 
@@ -10,8 +12,23 @@ import ./roles { Role }
 pub type UserName = Text
   where not it.is_blank() and it.char_count() <= 100, "Enter a name of up to 100 characters."
 
+pub type LabelText = Text
+  where not it.is_blank() and it.char_count() <= 100, "Fill this in, with up to 100 characters."
+
+// A box is saved as a private row, whose owner is its sender's email address.
+pub data Box { sender: LabelText, recipient: LabelText, destination: LabelText }
+
+pub data BoxIndexes { owner: store.Index<Text> }
+
+pub BoxIndexes is store.Indexes<Text, Private<Box>> {
+  fn add_keys(edit self, _code: Text, box: Private<Box>) { @owner.add(box.owner) }
+}
+
 pub type State {
   pub names: store.Table<Text, UserName> = store.Table(),  // by account id
+  pub addresses: store.Table<Text, Text> = store.Table(),  // by account id
+  // by code
+  pub boxes: store.Table<Text, Private<Box>, store.InMemory, BoxIndexes> = store.Table(),
   pub records: Records = store.Table(),
 }
 
@@ -38,7 +55,7 @@ pub State is saved_state.Stored {
   // This runs after every change, whichever mutation, job or sign-up made it. If a rule is broken,
   // nothing is saved.
   fn rules(before: State, after: State, edit tx: saved_state.Tx) {
-    State { names, records } = after
+    State { names, addresses, boxes, records } = after
 
     only_own_name = names.all_changes(before.names, (member_id, _, _) => member_id == tx.user_id)
     tx.guard_rule(
@@ -46,9 +63,19 @@ pub State is saved_state.Stored {
       only_own_name or tx.role >= Role.staff.rank(),
     )
 
-    only_staff =
-      tx.role >= Role.staff.rank() or records.all_changes(before.records, (_, _, _) => false)
-    kept_only_staff = tx.keeps_rule("only staff change the loading records", only_staff)
+    // An address is the key to its owner's boxes, so it has to be the one that they've confirmed.
+    are_confirmed = addresses.all_changes(before.addresses, (id, _, address) => {
+      address is none
+        or address == tx.members.get(id).map(member => account.tidy_address(member.name))
+    })
+
+    tx.guard_rule("an account's address is the one that it signs in with", are_confirmed)
+
+    only_staff = tx.role >= Role.staff.rank()
+      or (records.all_changes(before.records, (_, _, _) => false)
+        and boxes.all_changes(before.boxes, (_, _, _) => false))
+    kept_only_staff =
+      tx.keeps_rule("only staff change the labels and the loading records", only_staff)
     proved require kept_only_staff
   }
 }

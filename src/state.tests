@@ -13,14 +13,23 @@ fn is_allowed(user_id: Str, role: Int = 0, make_edit: fn(edit State)) -> Bool {
   tx.broken_rule is none  // It's an Error, whose text() is the rule's message, or else its name.
 }
 
+fn box_of(sender: Str) -> Private<Box> {
+  Private("{sender}@example.com", Box { sender, recipient: "Lola", destination: "Cebu" })
+}
+
+test "nobody can take an address that they haven't confirmed" {
+  expect not is_allowed("bo", current => current.addresses.put("bo", "ann@example.com"))
+}
+
 test "only staff can set someone else's name" {
   expect is_allowed("ann", current => current.names.put("ann", "Ann"))
   expect not is_allowed("bo", current => current.names.put("ann", "Ann"))
   expect is_allowed("bo", Role.staff.rank(), current => current.names.put("ann", "Ann"))
 }
 
-test "only staff change the loading records" {
+test "only staff change the labels and the loading records" {
   expect is_allowed("sam", Role.staff.rank(), current => current.records.remove("P1"))
+  expect not is_allowed("ann", current => current.boxes.put("B1", box_of("ann")))
   expect not is_allowed("ann", current => current.records.remove("P1"))
   expect not is_allowed("ann", current => current.records.put("P2", Cargo { kind: :pallet }))
 }

@@ -1,10 +1,11 @@
 // The page. Each screen is a view with an address, in one of the files that's imported here.
 import calls { CallError }
 import site
-import ./layout { Entrance }
 import ./account_screen
 import ./cargo_screen
 import ./home_screen
+import ./layout { Entrance }
+import ./my_boxes_screen
 import ./people_screen
 import ./reset_screens
 import ./sign_in { SignInForm }

@@ -1,11 +1,11 @@
 // The register, with a tab for each kind of cargo.
 import icons { Icon }
-import extra/data_table { Query }
+import extra/data_table { Column, Query }
 import widgets/tabs
 import ../../share/kinds { Kind }
-import ../../src/cargo
-import ./layout { Shell }
-import ./register_forms { NewCarrierDialog }
+import ../../src/cargo { CargoRow }
+import ./layout { Shell, TwoLines }
+import ./register_forms { RegisterDialog }
 
 view CargoScreen(
   edit kind: Kind = :box,
@@ -22,7 +22,7 @@ view CargoScreen(
   })
 
   live query = Query { search: @search, sort: @sort, page: @page, page_size: @page_size }
-  live columns = [data_table.column("code", @kind.title)]
+  live columns = columns_for(@kind)
   live table = data_table.table(
     @found.rows,
     row => row.code,
@@ -57,10 +57,30 @@ view CargoScreen(
       table={@table}
       label="Cargo"
       empty="No {@kind.plural} have been registered yet."
-    />
+    >
+      view cell(row, field) { <CargoCell row={row} field={field}/> }
+    </data_table.Table>
     <data_table.Footer table={@table}/>
   </tabs.Panel>
   if @is_adding {
-    <NewCarrierDialog kind={@kind} on.close={@is_adding = false}/>
+    <RegisterDialog kind={@kind} on.close={@is_adding = false}/>
+  }
+}
+
+fn columns_for(kind: Kind) -> List<Column> {
+  var columns: List<Column> = [data_table.column("code", kind.title)]
+  if kind is :box {
+    columns.push(data_table.column("sender", "Sender", sortable: false))
+    columns.push(data_table.column("recipient", "Recipient", sortable: false))
+  }
+
+  columns
+}
+
+view CargoCell(row: CargoRow, field: Str) {
+  match (field, row.label) {
+    ("sender", some(label)) => <TwoLines first={label.sender} second={label.email}/>
+    ("recipient", some(label)) => <TwoLines first={label.recipient} second={label.destination}/>
+    else => <span class="code">{row.code}</span>
   }
 }

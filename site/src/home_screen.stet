@@ -7,6 +7,6 @@ view Home() at "/" in Shell {
   live powers = await Server.account.powers()
 
   task leave {
-    if @powers.is_staff { router.replace("/cargo") }
+    router.replace(if @powers.is_staff { "/cargo" } else { "/my-boxes" })
   }
 }

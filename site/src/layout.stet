@@ -35,6 +35,9 @@ pub view Shell(children: view()) in Layout {
           <a href="/cargo" aria-current={current("cargo")}><Icon name={icons.container}/>"Cargo"</a>
           <a href="/people" aria-current={current("people")}><Icon name={icons.users}/>"People"</a>
         }
+        <a href="/my-boxes" aria-current={current("my-boxes")}>
+          <Icon name={icons.gift}/>"My boxes"
+        </a>
       </nav>
       <div class="row">
         <a href="/account" class="account-link" aria-label="Your account">
@@ -65,3 +68,14 @@ view Brand() {
 // An input and its label. If what's typed is refused, Stet puts the reason after the label, inside
 // the div.
 pub view Field(label: Str, ...input) {<div><label>{label} <input .../></label></div>}
+
+pub view FormButtons(accept: Str, on.cancel) {
+  <footer>
+    <button type="button" on.click={on.cancel()}>"Cancel"</button>
+    <button class="primary">{accept}</button>
+  </footer>
+}
+
+pub view TwoLines(first: Str, second: Str) {
+  <span class="two-lines"><span>{first}</span><small class="muted">{second}</small></span>
+}

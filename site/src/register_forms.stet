@@ -1,9 +1,11 @@
 // The forms that add to the register.
+import editing { Draft }
 import widgets/dialog
 import widgets/toasts
 import ../../share/kinds { Kind }
+import ../../src/boxes { Label }
 import ../../src/cargo
-import ./layout { Field }
+import ./layout { Field, FormButtons }
 
 table example(kind: Kind) -> Str {
   :box       => "BB-1042"
@@ -12,28 +14,73 @@ table example(kind: Kind) -> Str {
   :ship      => "MV LUZON STAR"
 }
 
-pub view NewCarrierDialog(kind: Kind, on.close) {
+pub view RegisterDialog(kind: Kind, on.close) {
   <dialog.Dialog aria-label="New {kind.name}" on.close={on.close()}>
     <h2>"New {kind.name}"</h2>
-    <form
-      on.submit={
-        code = await Server.cargo.add_carrier(kind, form)
-        toasts.show("{code} is registered.", kind: :success)
-        await on.close()
-      }
-    >
-      <Field
-        label="Code"
-        name="code"
-        placeholder="Such as {example(kind)}"
-        required
-        autocomplete="off"
-        autofocus
-      />
-      <footer>
-        <button type="button" on.click={on.close()}>"Cancel"</button>
-        <button class="primary">"Register"</button>
-      </footer>
-    </form>
+    if kind is :box {
+      <NewBoxForm on.close={on.close()}/>
+    } else {
+      <NewCarrierForm kind={kind} on.close={on.close()}/>
+    }
   </dialog.Dialog>
+}
+
+view NewCarrierForm(kind: Kind, on.close) {
+  // allow(unchecked-edit): The form starts blank, and only adds a carrier.
+  <form
+    on.submit={
+      announce(await Server.cargo.add_carrier(kind, form))
+      await on.close()
+    }
+  >
+    <CodeField kind={kind}/>
+    <FormButtons accept="Register" on.cancel={on.close()}/>
+  </form>
+}
+
+view NewBoxForm(on.close) {
+  var draft = Draft<Label>.blank()
+
+  <form
+    edits={edit @draft}
+    key={1}
+    on.submit={
+      announce(await Server.boxes.add(form))
+      await on.close()
+    }
+  >
+    <CodeField kind={:box}/>
+    <LabelFields label={edit @draft}/>
+    <FormButtons accept="Register" on.cancel={on.close()}/>
+  </form>
+}
+
+fn announce(code: Str) { toasts.show("{code} is registered.", kind: :success) }
+
+view CodeField(kind: Kind) {
+  <Field
+    label="Code"
+    name="code"
+    placeholder="Such as {example(kind)}"
+    required
+    autocomplete="off"
+    autofocus
+  />
+}
+
+view LabelFields(edit label: Draft<Label>) {
+  <div class="field-pair">
+    <Field label="Sender" value={edit @label.sender} required/>
+    <Field label="Sender's email" type="email" value={edit @label.email} required/>
+    <Field label="Recipient" value={edit @label.recipient} required/>
+    <Field
+      label="Destination"
+      value={edit @label.destination}
+      placeholder="Town and province"
+      required
+    />
+  </div>
+  <p class="muted">
+    "Notices about this box go to that address, and only its owner can see the box."
+  </p>
 }
