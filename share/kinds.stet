@@ -6,6 +6,15 @@ pub table Kind | title: Str  | plural: Str  | preposition: Str {
   ship         | "Ship"      | "ships"      | "aboard"
 }
 
+pub table Kind.goes_into(self) -> Kind? {
+  :box       => :pallet
+  :pallet    => :container
+  :container => :ship
+  :ship      => none
+}
+
+pub fn Kind.holds(self) -> Kind? { Kind.all.first_where(inner => inner.goes_into() == self) }
+
 pub const carriers: List<Kind> = [:pallet, :container, :ship]
 
 // Gives "1 box" or "3 boxes".

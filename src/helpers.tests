@@ -1,6 +1,11 @@
 // What the scenes share.
+import calls { ExportCall }
+import time
 import server/scenarios { TestClient }
 import ./boxes { Label }
+import ./cargo
+import ./loading
+import ./people { invited }
 
 pub fn label_for(sender: Str) -> Label {
   Label {
@@ -13,4 +18,28 @@ pub fn label_for(sender: Str) -> Label {
 
 pub fn add_box(staff: TestClient, code: Str, sender: Str) {
   _ = staff.send(Server.boxes.add(label_for(sender), code))
+}
+
+// Noon on a day of February 2027. A scene starts on the morning of March 1, which is day 29.
+pub fn feb(day: Int) -> Moment {
+  (time.parse("2027-01-31T12:00:00Z") else panic("that's a valid time")) + 24h * day
+}
+
+// Returns Sam, who is on the staff. He has registered Ann's boxes A1 and A2, Bo's B1, the pallets
+// P1 and P2, the containers C1 and C2, and the ship S1.
+pub fn stocked() -> TestClient {
+  sam = invited("sam", :staff).0
+  for (code, sender) in [("A1", "ann"), ("A2", "ann"), ("B1", "bo")] { add_box(sam, code, sender) }
+  for code in ["P1", "P2"] { _ = sam.send(Server.cargo.add_carrier(:pallet, code)) }
+  for code in ["C1", "C2"] { _ = sam.send(Server.cargo.add_carrier(:container, code)) }
+  _ = sam.send(Server.cargo.add_carrier(:ship, "S1"))
+  sam
+}
+
+pub fn load(carrier: Str, items: List<Text>, at: Moment) -> ExportCall<()> {
+  Server.loading.load(carrier, items, at)
+}
+
+pub fn unload(carrier: Str, items: List<Text>, at: Moment) -> ExportCall<()> {
+  Server.loading.unload(carrier, items, at)
 }

@@ -1,13 +1,44 @@
 // The loading records, which have a row for each box and each carrier, under its code.
 import server/store
 import ../share/kinds { Kind }
+import ../share/period { Period }
 
-pub data Cargo { kind: Kind }
+// A time that something spent directly inside one carrier.
+pub data Stay { carrier: Text, period: Period }
 
-pub data CargoIndexes { kind: store.Index<Text> }
+pub fn Stay.is_past(self, now: Moment) -> Bool { (@period.end else @period.start) <= now }
+
+// All of an item's stays are in its own row, so no row can be made that has it in two places.
+pub data Cargo { kind: Kind, stays: List<Stay> = [] } where are_in_order(stays)
+
+// Returns whether each stay is over by the time that any later one starts.
+pub fn are_in_order(stays: [Stay]) -> Bool {
+  every later in 0..stays.size {
+    every earlier in 0..later { stays[earlier].period.is_over_by(stays[later].period.start) }
+  }
+}
+
+// Nothing is ever directly inside two carriers at once.
+pub proof fn is_in_one_place(cargo: Cargo, moment: Moment) {
+  claim every one in cargo.stays {
+    every other in cargo.stays {
+      if one.period.has(moment) and other.period.has(moment) { one == other }
+    }
+  }
+}
+
+pub data CargoIndexes { kind: store.Index<Text>, carrier: store.Index<Text> }
 
 pub CargoIndexes is store.Indexes<Text, Cargo> {
-  fn add_keys(edit self, _code: Text, cargo: Cargo) { @kind.add(cargo.kind.name) }
+  fn add_keys(edit self, _code: Text, cargo: Cargo) {
+    claim every code: Text {
+      @carrier.has(code)
+        == ((old @carrier).has(code) or cargo.stays.any(stay => stay.carrier == code))
+    }
+
+    @kind.add(cargo.kind.name)
+    for stay in cargo.stays { @carrier.add(stay.carrier) }
+  }
 }
 
 pub type Records = store.Table<Text, Cargo, store.InMemory, CargoIndexes>

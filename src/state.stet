@@ -5,7 +5,7 @@ import server/private_rows { Private }
 import server/saved_state
 import server/store
 import ./account
-import ./records { Records }
+import ./records { Cargo, Records, Stay }
 import ./roles { Role }
 
 // A form shows the message that follows each `where`.
@@ -24,12 +24,24 @@ pub BoxIndexes is store.Indexes<Text, Private<Box>> {
   fn add_keys(edit self, _code: Text, box: Private<Box>) { @owner.add(box.owner) }
 }
 
+pub type Deed = loaded | unloaded
+
+// One change to an item's loading records.
+pub data LogEntry {
+  author_id: Text,
+  at: Moment,
+  deed: Deed,
+  removed: List<Stay>,
+  added: List<Stay>,
+}
+
 pub type State {
   pub names: store.Table<Text, UserName> = store.Table(),  // by account id
   pub addresses: store.Table<Text, Text> = store.Table(),  // by account id
   // by code
   pub boxes: store.Table<Text, Private<Box>, store.InMemory, BoxIndexes> = store.Table(),
   pub records: Records = store.Table(),
+  pub log: store.Table<(Text, Int), LogEntry> = store.Table(),  // by code and position
 }
 
 pub State is store.Tables
@@ -55,7 +67,7 @@ pub State is saved_state.Stored {
   // This runs after every change, whichever mutation, job or sign-up made it. If a rule is broken,
   // nothing is saved.
   fn rules(before: State, after: State, edit tx: saved_state.Tx) {
-    State { names, addresses, boxes, records } = after
+    State { names, addresses, boxes, records, log } = after
 
     only_own_name = names.all_changes(before.names, (member_id, _, _) => member_id == tx.user_id)
     tx.guard_rule(
@@ -77,5 +89,42 @@ pub State is saved_state.Stored {
     kept_only_staff =
       tx.keeps_rule("only staff change the labels and the loading records", only_staff)
     proved require kept_only_staff
+
+    are_past = records.all_changes(before.records, (_, old_cargo, new_cargo) => {
+      stays_of(new_cargo).all(stay => stay.is_past(tx.now) or stays_of(old_cargo).has(stay))
+    })
+
+    tx.guard_rule("nothing is loaded or unloaded in the future", are_past)
+
+    is_logged = records.all_changes(before.records, (code, old_cargo, new_cargo) => {
+      stays_of(old_cargo) == stays_of(new_cargo)
+        or log.count_under(code) > before.log.count_under(code)
+    })
+
+    tx.guard_rule("each change to the loading records is logged", is_logged)
+
+    log_is_true = log.all_old_rows(before.log, _ => false)
+      and log.all_new_values(before.log, entry => entry.author_id, id => id == tx.user_id)
+    kept_log = tx.keeps_rule("the log names who made each change, and is never edited", log_is_true)
+    proved require kept_log
   }
+
+  // These are true of all the rows, so a new release also tests them as it starts.
+  fn invariants(before: State, after: State, edit checks: saved_state.Checks) {
+    all_fit = after.records.all_changes(before.records, (code, old_cargo, new_cargo) => {
+      keeps_kind = old_cargo is none or old_cargo?.kind == new_cargo?.kind
+      (keeps_kind or after.records.count_by(it => it.carrier, code) == 0)
+        and (new_cargo is not some(cargo) or fits_its_carriers(after.records, cargo))
+    })
+
+    checks.guard_rule("cargo is only ever inside a registered carrier of the next size", all_fit)
+  }
+}
+
+fn stays_of(cargo: Cargo?) -> List<Stay> { cargo?.stays else [] }
+
+fn fits_its_carriers(records: Records, cargo: Cargo) -> Bool {
+  cargo.stays.all(
+    stay => records.get(stay.carrier) is some(carrier) and cargo.kind.goes_into() == carrier.kind
+  )
 }

@@ -1,16 +1,20 @@
 // These tests break each rule in `State.rules` on purpose. The mutations never do, so nothing else
 // would notice if a rule were weakened or removed.
-import ./records { Cargo }
+import ../share/period { Period }
+
+const noon = Moment.from_seconds(43_200)
+const staff = Role.staff.rank()
 
 // Returns whether the rules let `user_id` make this edit, starting from a State that has
-// one pallet.
+// one pallet, and a box that has never been loaded.
 fn is_allowed(user_id: Str, role: Int = 0, make_edit: fn(edit State)) -> Bool {
   var before = State {}
   before.records.insert("P1", Cargo { kind: :pallet })
-  var after = copy before, tx = saved_state.fake_tx(user_id, Moment.epoch(), role)
+  before.records.insert("B1", Cargo { kind: :box })
+  var after = copy before, tx = saved_state.fake_tx(user_id, noon, role)
   make_edit(edit after)
   saved_state.run_rules(before, after, edit tx)
-  tx.broken_rule is none  // It's an Error, whose text() is the rule's message, or else its name.
+  tx.broken_rule is none
 }
 
 fn box_of(sender: Str) -> Private<Box> {
@@ -28,8 +32,42 @@ test "only staff can set someone else's name" {
 }
 
 test "only staff change the labels and the loading records" {
-  expect is_allowed("sam", Role.staff.rank(), current => current.records.remove("P1"))
+  expect is_allowed("sam", staff, current => current.records.remove("P1"))
   expect not is_allowed("ann", current => current.boxes.put("B1", box_of("ann")))
   expect not is_allowed("ann", current => current.records.remove("P1"))
   expect not is_allowed("ann", current => current.records.put("P2", Cargo { kind: :pallet }))
+}
+
+fn entry_by(author_id: Str) -> LogEntry {
+  LogEntry { author_id, at: noon, deed: :loaded, removed: [], added: [] }
+}
+
+// Loads B1 and logs that as Sam's work, with none of the mutations' checks.
+fn force_stay(edit current: State, carrier: Str, period: Period) {
+  current.records.put("B1", Cargo { kind: :box, stays: [Stay { carrier, period }] })
+  current.log.put(("B1", 0), entry_by("sam"))
+}
+
+test "nothing is loaded or unloaded in the future" {
+  expect is_allowed("sam", staff, current => force_stay(edit current, "P1", Period { start: noon }))
+  future = each(Period { start: noon + 1m }, Period { start: noon, end: noon + 1m })
+  expect not is_allowed("sam", staff, current => force_stay(edit current, "P1", future))
+}
+
+test "each change to the loading records is logged, under its author's name" {
+  expect not is_allowed("tess", staff, current => force_stay(edit current, "P1", Period {
+    start: noon,
+  }))
+
+  expect not is_allowed("sam", staff, current => {
+    force_stay(edit current, "P1", Period { start: noon })
+    current.log.remove(("B1", 0))
+  })
+}
+
+test "cargo is only ever inside a registered carrier of the next size" {
+  carrier = each("B1", "X9")
+  expect not is_allowed("sam", staff, current => force_stay(edit current, carrier, Period {
+    start: noon,
+  }))
 }

@@ -1,0 +1,102 @@
+// Recording what goes into a carrier and what comes out. A batch is saved whole or not at all.
+import calls
+import server/backend { Staff, Tx }
+import ../share/codes
+import ../share/period { Period }
+import ./records { Cargo, Stay }
+import ./state { Deed, LogEntry, State }
+import ./times
+
+export mutation load(
+  _: Staff,
+  edit db: State,
+  edit tx: Tx,
+  carrier: Text,
+  items: List<Text>,
+  at: Moment?,
+) {
+  start = times.past(at, tx.now, "at")
+  for code in batch(items) {
+    var stays = copy find(db, code).stays
+    check_fits(db, code, carrier)
+    if stays.last() is some(latest) and not latest.period.is_over_by(start) {
+      fail calls.invalid(why_not_free(db, code, latest))
+    }
+
+    stays.push(Stay { carrier, period: Period { start } })
+    save_stays(edit db, edit tx, code, stays, :loaded)
+  }
+}
+
+export mutation unload(
+  _: Staff,
+  edit db: State,
+  edit tx: Tx,
+  carrier: Text,
+  items: List<Text>,
+  at: Moment?,
+) {
+  end = times.past(at, tx.now, "at")
+  for code in batch(items) {
+    var stays = copy find(db, code).stays
+    latest = stays.pop()
+    if latest is not some(stay) or stay.carrier != carrier or stay.period.end is not none {
+      fail calls.invalid(
+        "{code} isn't {place_name(db, carrier)}, so it can't be unloaded from there."
+      )
+    }
+
+    period = Period.between(stay.period.start, end) else fail calls.invalid(
+      "Choose a time after {code} was loaded. If it never was, correct its records instead.",
+      field: "at",
+    )
+    stays.push(Stay { carrier, period })
+    save_stays(edit db, edit tx, code, stays, :unloaded)
+  }
+}
+
+// A label that's scanned twice counts once.
+fn batch(typed: [Text]) -> Set<Text> {
+  if typed.is_empty() { fail calls.invalid("Choose at least one.", field: "items") }
+  Set.of(typed.map(code => codes.tidy(code)))
+}
+
+pub fn find(db: State, code: Str) -> Cargo {
+  db.records.get(code) else fail calls.invalid("Nothing called {code} is registered.")
+}
+
+pub fn check_fits(db: State, item: Str, carrier: Str) {
+  (inner, outer) = (find(db, item).kind, find(db, carrier).kind)
+  if inner.goes_into() != outer {
+    fail calls.invalid(
+      "{item} is a {inner.name}, so it can't go {outer.preposition} a {outer.name}."
+    )
+  }
+}
+
+fn why_not_free(db: State, code: Str, latest: Stay) -> Text {
+  place = place_name(db, latest.carrier)
+  if latest.period.end is none {
+    "{code} is still {place}. Unload it from there first."
+  } else {
+    "{code} was {place} until after that time. Choose a later one, or correct its records."
+  }
+}
+
+// Gives words such as "on PAL-07".
+fn place_name(db: State, carrier: Str) -> Text { "{find(db, carrier).kind.preposition} {carrier}" }
+
+// Replaces an item's stays, which have to be in order, and logs the difference.
+pub fn save_stays(edit db: State, edit tx: Tx, code: Str, stays: List<Stay>, deed: Deed) {
+  saved = find(db, code)
+  entry = LogEntry {
+    author_id: tx.user_id,
+    at: tx.now,
+    deed,
+    removed: saved.stays.filter(stay => not stays.has(stay)),
+    added: stays.filter(stay => not saved.stays.has(stay)),
+  }
+
+  db.log.insert((code, db.log.count_under(code)), entry)
+  db.records.put(code, Cargo { kind: saved.kind, stays })
+}

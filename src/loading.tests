@@ -1,0 +1,72 @@
+import tasks
+import server/scenarios { kill, start }
+import ./account { joined }
+import ./helpers { feb, load, stocked, unload }
+import ./main { play }
+import ./people { invited }
+
+with scenarios
+
+test "a box that's on one pallet can't go on another until it has come off" {
+  play(() => {
+    sam = stocked()
+    sam.send(load("P1", ["a1", "A1"], feb(1)))
+    expect sam.send(load("P2", ["A1"], feb(3))) fails e
+      and e.message == "A1 is still on P1. Unload it from there first."
+    sam.send(unload("P1", ["A1"], feb(3)))
+    expect sam.send(load("P2", ["A1"], feb(3) - 1m)) fails e
+      and e.message.starts_with("A1 was on P1 until after that time.")
+    sam.send(load("P2", ["A1"], feb(3)))
+  })
+}
+
+test "each mistake is explained, and spoils its whole batch" {
+  play(() => {
+    sam = stocked()
+    sam.send(load("P1", ["B1"], feb(5)))
+    mistakes = [
+      (load("P2", ["A1", "X9"], feb(6)), "Nothing called X9 is registered."),
+      (load("P2", ["A1", "P1"], feb(6)), "P1 is a pallet, so it can't go on a pallet."),
+      (load("S1", ["A1"], feb(6)), "A1 is a box, so it can't go aboard a ship."),
+      (load("P2", ["A1"], feb(30)), "That time hasn't come yet."),
+      (load("P2", [], feb(6)), "Choose at least one."),
+      (unload("P2", ["B1"], feb(6)), "B1 isn't on P2,"),
+      (unload("P1", ["B1", "A1"], feb(6)), "A1 isn't on P1,"),
+      (unload("P1", ["B1"], feb(5)), "Choose a time after B1 was loaded."),
+      (unload("P1", ["B1"], feb(30)), "That time hasn't come yet."),
+    ]
+
+    for (call, reason) in mistakes {
+      expect sam.send(call) fails e and e.message.starts_with(reason)
+    }
+
+    sam.send(load("P1", ["A1"], feb(6)))
+    sam.send(unload("P1", ["B1"], feb(6)))
+    expect sam.send(unload("P1", ["B1"], feb(7))) fails e
+      and e.message.starts_with("B1 isn't on P1,")
+    expect joined("ann").send(unload("P1", ["A1"], feb(7))) fails e and e.kind is :forbidden
+  })
+}
+
+test "of two people who load one box onto different pallets at once, just one succeeds" {
+  play(() => {
+    staff = [stocked(), invited("tess", :staff).0]
+    simulate(only: [], () => {
+      replies = tasks.map_index(2, i => staff[i].post_call(load("P{i + 1}", ["A1"], feb(1))))
+      expect replies.count(reply => reply.status() == 200) == 1
+    })
+  })
+}
+
+test "a load that's sent again after a restart gets its first answer, and is still there" {
+  play(() => {
+    sam = stocked()
+    same_call = sam.with_header("idempotency-key", "k1")
+    same_call.send(load("P1", ["A1"], feb(1)))
+    kill()
+    start([])
+    same_call.send(load("P1", ["A1"], feb(1)))
+    expect sam.send(load("P2", ["A1"], feb(2))) fails e
+      and e.message.starts_with("A1 is still on P1.")
+  })
+}
