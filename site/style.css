@@ -7,6 +7,12 @@
 .short-form { max-width: 28rem }
 .field-pair { display: grid; gap: 1rem; grid-template-columns: repeat(auto-fit, minmax(min(12rem, 100%), 1fr)) }
 .two-lines { display: inline-grid; line-height: 1.3 }
+.with-icon { display: flex; align-items: center; gap: .5rem }
+.inline-field { display: flex; align-items: center; gap: .5rem; white-space: nowrap }
+.facts { display: flex; flex-wrap: wrap; gap: 1rem 3rem }
+.facts dt { color: var(--muted-foreground); font-size: .85em }
+.facts dd { margin: 0 }
+.contents { max-height: 24rem }
 .capitalized { text-transform: capitalize }
 .code { font-weight: 600; font-variant-numeric: tabular-nums; white-space: nowrap }
 

@@ -9,8 +9,9 @@ import ../share/kinds { Kind }
 import ./boxes { Label }
 import ./records { Cargo }
 import ./state { State }
+import ./whereabouts { Leg }
 
-pub data CargoRow { code: Text, label: Label? }
+pub data CargoRow { code: Text, label: Label?, around: List<Leg>, item_count: Int }
 pub CargoRow is fields.Fields
 
 export query list(staff: Staff, db: State, kind: Kind, query: Query) -> ServerPage<CargoRow> {
@@ -22,7 +23,13 @@ export query list(staff: Staff, db: State, kind: Kind, query: Query) -> ServerPa
 
   if query.order("code").is_descending { found.reverse() }
   page = query.page_of(found)
-  rows = page.rows.map(code => CargoRow { code, label: boxes.label_of(staff, db, code) })
+  rows = page.rows.map(code => CargoRow {
+    code,
+    label: boxes.label_of(staff, db, code),
+    around: whereabouts.current(db.records, code),
+    item_count: whereabouts.held_now(db.records, code).size,
+  })
+
   ServerPage { rows, total: page.total, query }
 }
 

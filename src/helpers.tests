@@ -43,3 +43,18 @@ pub fn load(carrier: Str, items: List<Text>, at: Moment) -> ExportCall<()> {
 pub fn unload(carrier: Str, items: List<Text>, at: Moment) -> ExportCall<()> {
   Server.loading.unload(carrier, items, at)
 }
+
+// Returns Sam, after he has recorded this:
+// - February 1: A1, A2 and B1 go on P1.
+// - February 5: P1 goes into C1.
+// - February 7: A2 moves to P2, which stays behind.
+// - February 10: C1 goes aboard S1.
+pub fn at_sea() -> TestClient {
+  sam = stocked()
+  sam.send(load("P1", ["A1", "A2", "B1"], feb(1)))
+  sam.send(load("C1", ["P1"], feb(5)))
+  sam.send(unload("P1", ["A2"], feb(7)))
+  sam.send(load("P2", ["A2"], feb(7)))
+  sam.send(load("S1", ["C1"], feb(10)))
+  sam
+}

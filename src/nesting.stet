@@ -11,12 +11,20 @@ pub spec fn is_directly_inside(records: Records, item: Str, carrier: Str, moment
 }
 
 // The item is in the carrier, or in something that's inside it at that same moment.
-pub spec fn is_inside(records: Records, item: Str, carrier: Str, moment: Moment, levels: Int) -> Bool {
+pub spec fn is_inside(
+  records: Records,
+  item: Str,
+  carrier: Str,
+  moment: Moment,
+  levels: Int,
+) -> Bool {
   decreases levels
 
-  levels > 0 and (is_directly_inside(records, item, carrier, moment) or any holder: Text {
-    is_directly_inside(records, item, holder, moment) and is_inside(records, holder, carrier, moment, levels - 1)
-  })
+  levels > 0
+    and (is_directly_inside(records, item, carrier, moment) or any holder: Text {
+      is_directly_inside(records, item, holder, moment)
+        and is_inside(records, holder, carrier, moment, levels - 1)
+    })
 }
 
 // The same question, asked from the carrier's side.
@@ -27,15 +35,25 @@ pub spec fn holds(records: Records, carrier: Str, item: Str, moment: Moment, lev
   }
 }
 
-pub proof fn both_sides_agree(records: Records, item: Str, carrier: Str, moment: Moment, levels: Int) {
+pub proof fn both_sides_agree(
+  records: Records,
+  item: Str,
+  carrier: Str,
+  moment: Moment,
+  levels: Int,
+) {
   require levels > 0
   decreases levels
-  claim is_inside(records, item, carrier, moment, levels) == holds(records, carrier, item, moment, levels)
+  claim is_inside(records, item, carrier, moment, levels)
+    == holds(records, carrier, item, moment, levels)
 
   if levels > 1 {
     prove every holder: Text {
-      is_inside(records, holder, carrier, moment, levels - 1) == holds(records, carrier, holder, moment, levels - 1)
-    } by { both_sides_agree(records, holder, carrier, moment, levels - 1) }
+      is_inside(records, holder, carrier, moment, levels - 1)
+        == holds(records, carrier, holder, moment, levels - 1)
+    } by {
+      both_sides_agree(records, holder, carrier, moment, levels - 1)
+    }
   }
 }
 
@@ -43,13 +61,23 @@ pub proof fn both_sides_agree(records: Records, item: Str, carrier: Str, moment:
 spec fn all_fit(records: Records) -> Bool {
   every item: Text, carrier: Text, moment: Moment {
     if is_directly_inside(records, item, carrier, moment) {
-      records.row(carrier) is some(outer) and records.row(item) is some(inner) and inner.kind.goes_into() == outer.kind
+      records.row(carrier) is some(outer)
+        and records.row(item) is some(inner)
+        and inner.kind.goes_into() == outer.kind
     }
   }
 }
 
 // Three levels are "any depth", since a search that went deeper would find nothing more.
-pub proof fn nothing_is_deeper(records: Records, item: Str, carrier: Str, moment: Moment, levels: Int) {
+pub proof fn nothing_is_deeper(
+  records: Records,
+  item: Str,
+  carrier: Str,
+  moment: Moment,
+  levels: Int,
+) {
   require all_fit(records)
-  claim if is_inside(records, item, carrier, moment, levels) { is_inside(records, item, carrier, moment, all_levels) }
+  claim if is_inside(records, item, carrier, moment, levels) {
+    is_inside(records, item, carrier, moment, all_levels)
+  }
 }

@@ -5,6 +5,7 @@ import ./account
 import ./account_mail
 import ./boxes
 import ./cargo
+import ./cargo_file
 import ./loading
 import ./my_boxes
 import ./people
@@ -23,6 +24,7 @@ pub fn add(edit router: backend.Router) {
   account.add_routes(edit router)
   boxes.add_routes(edit router)
   cargo.add_routes(edit router)
+  cargo_file.add_routes(edit router)
   loading.add_routes(edit router)
   my_boxes.add_routes(edit router)
   people.add_routes(edit router)

@@ -6,6 +6,7 @@ import ../../share/kinds { Kind }
 import ../../src/cargo { CargoRow }
 import ./layout { Shell, TwoLines }
 import ./register_forms { RegisterDialog }
+import ./wording { Place }
 
 view CargoScreen(
   edit kind: Kind = :box,
@@ -58,7 +59,7 @@ view CargoScreen(
       label="Cargo"
       empty="No {@kind.plural} have been registered yet."
     >
-      view cell(row, field) { <CargoCell row={row} field={field}/> }
+      view cell(row, field) { <CargoCell kind={@kind} row={row} field={field}/> }
     </data_table.Table>
     <data_table.Footer table={@table}/>
   </tabs.Panel>
@@ -74,13 +75,23 @@ fn columns_for(kind: Kind) -> List<Column> {
     columns.push(data_table.column("recipient", "Recipient", sortable: false))
   }
 
+  if kind.holds() is not none {
+    columns.push(data_table.column("load", "Holds", sortable: false))
+  }
+
+  if kind.goes_into() is not none {
+    columns.push(data_table.column("place", "Where it is", sortable: false))
+  }
+
   columns
 }
 
-view CargoCell(row: CargoRow, field: Str) {
+view CargoCell(kind: Kind, row: CargoRow, field: Str) {
   match (field, row.label) {
     ("sender", some(label)) => <TwoLines first={label.sender} second={label.email}/>
     ("recipient", some(label)) => <TwoLines first={label.recipient} second={label.destination}/>
-    else => <span class="code">{row.code}</span>
+    ("load", _) => <span class="load">{kind.holds()?.counted(row.item_count) else ""}</span>
+    ("place", _) => <Place legs={row.around}/>
+    else => <a class="code row-link" href="/cargo/{row.code}">{row.code}</a>
   }
 }

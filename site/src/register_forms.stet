@@ -1,11 +1,11 @@
-// The forms that add to the register.
+// The forms that add to the register, and the one that edits a label.
 import editing { Draft }
 import widgets/dialog
 import widgets/toasts
 import ../../share/kinds { Kind }
 import ../../src/boxes { Label }
 import ../../src/cargo
-import ./layout { Field, FormButtons }
+import ./layout { Field, FormButtons, TwoLines }
 
 table example(kind: Kind) -> Str {
   :box       => "BB-1042"
@@ -66,6 +66,45 @@ view CodeField(kind: Kind) {
     autocomplete="off"
     autofocus
   />
+}
+
+pub view LabelSection(code: Str, label: Label) {
+  var is_editing = false
+
+  <section>
+    <header>
+      <h2>"Label"</h2>
+      <button aria-label="Edit the label" on.click={@is_editing = true}>"Edit"</button>
+    </header>
+    <dl class="facts">
+      <div><dt>"From"</dt><dd><TwoLines first={label.sender} second={label.email}/></dd></div>
+      <div>
+        <dt>"To"</dt><dd><TwoLines first={label.recipient} second={label.destination}/></dd>
+      </div>
+    </dl>
+  </section>
+  if @is_editing {
+    <LabelEditor code={code} label={label} on.close={@is_editing = false}/>
+  }
+}
+
+view LabelEditor(code: Str, label: Label, on.close) {
+  var draft = Draft.of(label)
+
+  <dialog.Dialog aria-label="The label of {code}" on.close={on.close()}>
+    <h2>"The label of {code}"</h2>
+    <form
+      edits={edit @draft}
+      key={code}
+      on.submit={
+        await Server.boxes.relabel(code, form)
+        await on.close()
+      }
+    >
+      <LabelFields label={edit @draft}/>
+      <FormButtons accept="Save" on.cancel={on.close()}/>
+    </form>
+  </dialog.Dialog>
 }
 
 view LabelFields(edit label: Draft<Label>) {

@@ -1,0 +1,34 @@
+// One box or carrier, as staff see it.
+import ../../src/cargo_file
+import ./cargo_contents { ContentsSection }
+import ./cargo_log { LogSection }
+import ./journey { Journey }
+import ./layout { Shell }
+import ./register_forms { LabelSection }
+import ./wording { KindIcon, Place }
+
+view CargoFileScreen(code: Text) at "/cargo/{code}" in Shell {
+  live cargo = await Server.cargo_file.summary(code)
+  live travels = @cargo.kind.goes_into() is not none
+
+  <title>{@cargo.code}</title>
+  <header>
+    <hgroup>
+      <h1 class="with-icon"><KindIcon kind={@cargo.kind}/>{@cargo.code}</h1>
+      <p>
+        {@cargo.kind.title} if @travels { ", " <Place legs={@cargo.legs}/> }
+      </p>
+    </hgroup>
+  </header>
+  if @cargo.label is some(label) { <LabelSection code={@cargo.code} label={label}/> }
+  if @cargo.kind.holds() is some(inner) { <ContentsSection carrier={@cargo.code} inner={inner}/> }
+  if @travels {
+    <div class="columns">
+      <section class="wide">
+        <header><h2>"Journey"</h2></header>
+        <Journey legs={@cargo.legs}/>
+      </section>
+      <LogSection code={@cargo.code}/>
+    </div>
+  }
+}

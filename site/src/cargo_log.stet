@@ -1,0 +1,32 @@
+// Who recorded each of an item's moves.
+import locale
+import ../../src/cargo_file { Change }
+import ../../src/records { Stay }
+import ./wording { period_text }
+
+pub view LogSection(code: Str) {
+  live changes = Server.cargo_file.log(code)
+
+  <section>
+    <h2>"Log"</h2>
+    if @changes?.is_empty() == true { <p class="empty">"Nothing has been recorded yet."</p> }
+    <ol class="list log">
+      for change in (@changes else []) { <ChangeRow change={change}/> }
+    </ol>
+  </section>
+}
+
+view ChangeRow(change: Change) {
+  <li>
+    <div>
+      match change.deed {
+        :loaded => <strong>"Loaded"</strong>
+        :unloaded => <strong>"Unloaded"</strong>
+      }
+      for stay in change.added key stay.period.start { <p>{stay_text(stay)}</p> }
+      <small>"{change.author}, {locale.date_time(change.at)}"</small>
+    </div>
+  </li>
+}
+
+fn stay_text(stay: Stay) -> Text { "{stay.carrier}, {period_text(stay.period)}" }

@@ -1,0 +1,19 @@
+// Where something has been, for both its sender and the staff.
+import ../../src/whereabouts { Leg }
+import ./wording { KindIcon, leg_text, period_text }
+
+pub view Journey(legs: [Leg]) {
+  if legs.is_empty() {
+    <p class="empty">"It hasn't been loaded yet."</p>
+    return
+  }
+
+  <ol class="list legs">
+    for leg in legs.reversed() key "{leg.carrier} {leg.period.start}" {
+      <li>
+        <KindIcon kind={leg.kind}/>
+        <div><span>{leg_text(leg)}</span><small>{period_text(leg.period)}</small></div>
+      </li>
+    }
+  </ol>
+}

@@ -1,0 +1,47 @@
+// Words and icons that several screens use.
+import icons { Icon }
+import locale
+import ../../share/kinds { Kind }
+import ../../share/period { Period }
+import ../../src/whereabouts { Leg }
+
+pub fn period_text(period: Period) -> Text {
+  match period.end {
+    some(end) => "{locale.date_time(period.start)} to {locale.date_time(end)}"
+    none => "since {locale.date_time(period.start)}"
+  }
+}
+
+// Gives words such as "On PAL-07" or "Aboard MV LUZON STAR".
+pub fn leg_text(leg: Leg) -> Text { capitalized("{leg.kind.preposition} {leg.carrier}") }
+
+pub fn capitalized(text: Str) -> Text {
+  initial = text.first_bytes(1)
+  "{initial.upper_ascii()}{text.strip_prefix(initial) else ""}"
+}
+
+pub view KindIcon(kind: Kind) {
+  match kind {
+    :box => <Icon name={icons.gift}/>
+    :pallet => <Icon name={icons.layers}/>
+    :container => <Icon name={icons.container}/>
+    :ship => <Icon name={icons.ship}/>
+  }
+}
+
+// For staff, since a sender can't open a carrier.
+pub view CargoLink(code: Str) { <a class="code" href="/cargo/{code}">{code}</a> }
+
+// The carriers around something now, as in "on PAL-07 in MSKU-481516".
+pub view Place(legs: [Leg]) {
+  around = legs.filter(leg => leg.period.end is none).sorted_by(leg => Int(leg.kind))
+
+  <span class="place">
+    if around.is_empty() { <span class="muted">"not loaded"</span> }
+    for leg in around key leg.carrier {
+      <span>
+        <span class="muted">"{leg.kind.preposition} "</span><CargoLink code={leg.carrier}/>" "
+      </span>
+    }
+  </span>
+}
