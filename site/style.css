@@ -12,6 +12,7 @@
 .facts { display: flex; flex-wrap: wrap; gap: 1rem 3rem }
 .facts dt { color: var(--muted-foreground); font-size: .85em }
 .facts dd { margin: 0 }
+.field { display: grid; gap: .375rem; align-content: start }
 .contents { max-height: 24rem }
 .capitalized { text-transform: capitalize }
 .code { font-weight: 600; font-variant-numeric: tabular-nums; white-space: nowrap }

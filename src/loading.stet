@@ -2,10 +2,12 @@
 import calls
 import server/backend { Staff, Tx }
 import ../share/codes
+import ../share/kinds { Kind }
 import ../share/period { Period }
 import ./records { Cargo, Stay }
 import ./state { Deed, LogEntry, State }
 import ./times
+import ./whereabouts
 
 export mutation load(
   _: Staff,
@@ -53,6 +55,35 @@ export mutation unload(
     stays.push(Stay { carrier, period })
     save_stays(edit db, edit tx, code, stays, :unloaded)
   }
+}
+
+const max_suggestions = 30
+
+// Suggests what could be loaded. What has never been comes first, ahead of boxes from past voyages.
+export query waiting(_: Staff, db: State, kind: Kind, search: Text) -> List<Text> {
+  wanted = codes.tidy(search)
+  var found = db.records.all_with_key(it => it.kind, kind.name).to_list()
+  found.retain(((code, cargo)) => code.contains(wanted) and not cargo.is_loaded())
+  found.sort_by(((_, cargo)) => not cargo.stays.is_empty())
+  found.truncate(max_suggestions)
+  found.map(((code, _)) => code)
+}
+
+export query carriers(_: Staff, db: State, kinds: List<Kind>, search: Text) -> List<Text> {
+  wanted = codes.tidy(search)
+  var found = List<Text>()
+  for kind in Set.of(kinds) {
+    found.append(db.records.all_with_key(it => it.kind, kind.name).keys())
+  }
+
+  found.retain(code => code.contains(wanted))
+  found.sort_by(code => code.size)  // An exact match is the shortest, so it's never cut off.
+  found.truncate(max_suggestions)
+  found
+}
+
+export query held_by(_: Staff, db: State, carrier: Text) -> List<Text> {
+  whereabouts.held_now(db.records, carrier)
 }
 
 // A label that's scanned twice counts once.

@@ -1,7 +1,9 @@
 import tasks
-import server/scenarios { kill, start }
+import test_tabs { css, open_blank_tab, role }
+import server/scenarios { kill, start, wait }
 import ./account { joined }
-import ./helpers { feb, load, stocked, unload }
+import ./cargo_file
+import ./helpers { at_sea, feb, load, stocked, unload }
 import ./main { play }
 import ./people { invited }
 
@@ -68,5 +70,67 @@ test "a load that's sent again after a restart gets its first answer, and is sti
     same_call.send(load("P1", ["A1"], feb(1)))
     expect sam.send(load("P2", ["A1"], feb(2))) fails e
       and e.message.starts_with("A1 is still on P1.")
+  })
+}
+
+// ## Through the page
+
+test "staff scan boxes onto a pallet at a time in their own zone, and unload them all"
+    with test_tabs {
+  play(() => {
+    sam = stocked()
+    sam.open_tab("/", browser: "dock").close()
+    tab = open_blank_tab(browser: "dock")
+    tab.set_time_zone("America/Los_Angeles")
+    tab.visit("/cargo/P1")
+    tab.click("Load boxes")
+    for code in ["a1", "B1"] {
+      tab.type("Which boxes", code)
+      tab.press("enter")
+    }
+
+    tab.type("When", "2027-02-03T04:00")
+    tab.click("Load")
+    expect tab.texts(css(".tally")) == ["2 boxes"]
+    expect sam.send(Server.cargo_file.summary("B1")).legs[0].period == Period { start: feb(3) }
+
+    tab.click("Unload boxes")
+    tab.focus("When")
+    tab.click("Choose all 2")
+    tab.click("Unload")
+    expect tab.texts(css(".tally")) == ["0 boxes"]
+  })
+}
+
+test "a box moves to another pallet once, even if a reply is lost" with test_tabs {
+  play(() => {
+    tab = at_sea().open_tab("/cargo/A1")
+    tab.click("Unload from P1")
+    tab.set_network(:lost_reply(1), only: "/_calls/loading/unload")
+    tab.click("Unload")
+    wait(40s)
+    tab.click("Put on a pallet")
+    tab.type("Pallet", "p2")
+    wait(1s)
+    tab.click(role(:option, "P2"))
+    tab.click("Load")
+    expect tab.texts(css("main > header p")) == ["Box, on P2"]
+    expect tab.texts(css(".log strong")) == ["Loaded", "Unloaded", "Loaded"]
+  })
+}
+
+test "someone whose screen is behind is told where the box has gone" with test_tabs {
+  play(() => {
+    sam = stocked()
+    expect sam.send(Server.loading.waiting(:box, "a")) == ["A1", "A2"]
+    tab = invited("tess", :staff).0.open_tab("/cargo/P1")
+    tab.click("Load boxes")
+    tab.type("Which boxes", "A1")
+    tab.press("enter")
+    sam.send(load("P2", ["A1"], feb(1)))
+    tab.focus("When")
+    tab.click("Load")
+    expect tab.is_visible("A1 is still on P2. Unload it from there first.")
+    expect sam.send(Server.loading.waiting(:box, "a")) == ["A2"]
   })
 }

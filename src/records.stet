@@ -11,6 +11,8 @@ pub fn Stay.is_past(self, now: Moment) -> Bool { (@period.end else @period.start
 // All of an item's stays are in its own row, so no row can be made that has it in two places.
 pub data Cargo { kind: Kind, stays: List<Stay> = [] } where are_in_order(stays)
 
+pub fn Cargo.is_loaded(self) -> Bool { @stays.any(stay => stay.period.end is none) }
+
 // Returns whether each stay is over by the time that any later one starts.
 pub fn are_in_order(stays: [Stay]) -> Bool {
   every later in 0..stays.size {

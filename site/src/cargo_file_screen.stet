@@ -4,6 +4,7 @@ import ./cargo_contents { ContentsSection }
 import ./cargo_log { LogSection }
 import ./journey { Journey }
 import ./layout { Shell }
+import ./loading_forms { LoadingButtons }
 import ./register_forms { LabelSection }
 import ./wording { KindIcon, Place }
 
@@ -19,6 +20,7 @@ view CargoFileScreen(code: Text) at "/cargo/{code}" in Shell {
         {@cargo.kind.title} if @travels { ", " <Place legs={@cargo.legs}/> }
       </p>
     </hgroup>
+    <LoadingButtons cargo={@cargo}/>
   </header>
   if @cargo.label is some(label) { <LabelSection code={@cargo.code} label={label}/> }
   if @cargo.kind.holds() is some(inner) { <ContentsSection carrier={@cargo.code} inner={inner}/> }

@@ -1,0 +1,173 @@
+// The buttons and dialogs that record a load or an unload.
+import icons { Icon }
+import widgets/combobox { Option }
+import widgets/dialog
+import widgets/toasts
+import ../../share/kinds { Kind }
+import ../../src/cargo_file { Summary }
+import ../../src/loading
+import ./layout { Field, FormButtons }
+
+type Move = fill(inner: Kind) | empty(inner: Kind) | put_in(outer: Kind) | take_out(carrier: Text)
+
+pub view LoadingButtons(cargo: Summary) {
+  var move: Move? = none
+  live holder =
+    cargo.legs.first_where(leg => leg.period.end is none and leg.kind == cargo.kind.goes_into())
+
+  <div class="row">
+    if cargo.kind.holds() is some(inner) {
+      <button class="primary" on.click={@move = :fill(inner)}>
+        <Icon name={icons.arrow_down_to_line}/>"Load {inner.plural}"
+      </button>
+      <button on.click={@move = :empty(inner)}>
+        <Icon name={icons.arrow_up_from_line}/>"Unload {inner.plural}"
+      </button>
+    }
+    if @holder is some(leg) {
+      <button on.click={@move = :take_out(leg.carrier)}>"Unload from {leg.carrier}"</button>
+    } else if cargo.kind.goes_into() is some(outer) {
+      <button class.primary={cargo.kind is :box} on.click={@move = :put_in(outer)}>
+        "Put {outer.preposition} a {outer.name}"
+      </button>
+    }
+  </div>
+  if @move is some(move) {
+    <dialog.Dialog aria-label="Record a move" on.close={@move = none}>
+      match move {
+        :fill(inner) => <FillForm carrier={cargo.code} inner={inner} on.close={@move = none}/>
+        :empty(inner) => <EmptyForm carrier={cargo.code} inner={inner} on.close={@move = none}/>
+        :put_in(outer) => <PutInForm item={cargo.code} outer={outer} on.close={@move = none}/>
+        :take_out(carrier) => <TakeOutForm
+          item={cargo.code}
+          carrier={carrier}
+          on.close={@move = none}
+        />
+      }
+    </dialog.Dialog>
+  }
+}
+
+view FillForm(carrier: Str, inner: Kind, on.close) {
+  var chosen = List<Option>()
+  var search = ""
+  live waiting = Server.loading.waiting(inner, @search)
+
+  <h2>"Load {inner.plural} into {carrier}"</h2>
+  <form
+    on.submit={
+      await Server.loading.load(carrier, form)
+      announce("Loaded into {carrier}.")
+      await on.close()
+    }
+  >
+    <ItemPicker inner={inner} codes={@waiting} chosen={edit @chosen} search={edit @search}/>
+    <TimeField/>
+    <FormButtons accept="Load" on.cancel={on.close()}/>
+  </form>
+}
+
+view EmptyForm(carrier: Str, inner: Kind, on.close) {
+  var chosen = List<Option>()
+  var search = ""
+  live held = Server.loading.held_by(carrier)
+  live matching = @held?.filter(code => code.contains(@search.upper_ascii()))
+
+  <h2>"Unload {inner.plural} from {carrier}"</h2>
+  <form
+    on.submit={
+      await Server.loading.unload(carrier, form)
+      announce("Unloaded from {carrier}.")
+      await on.close()
+    }
+  >
+    <ItemPicker inner={inner} codes={@matching} chosen={edit @chosen} search={edit @search}/>
+    if @held is some(held) and held.size > 1 {
+      <div>
+        <button type="button" class="small" on.click={@chosen = options(held)}>
+          "Choose all {held.size}"
+        </button>
+      </div>
+    }
+    <TimeField/>
+    <FormButtons accept="Unload" on.cancel={on.close()}/>
+  </form>
+}
+
+view PutInForm(item: Str, outer: Kind, on.close) {
+  var search = ""
+  live carriers = Server.loading.carriers([outer], @search)
+
+  fn put_in(carrier: Text, at: Moment?) {
+    await Server.loading.load(carrier, [item], at)
+    announce("Loaded into {carrier}.")
+  }
+
+  <h2>"Put {item} {outer.preposition} a {outer.name}"</h2>
+  <form
+    on.submit={
+      await put_in(form)
+      await on.close()
+    }
+  >
+    <label>
+      {outer.title}
+      <combobox.SearchableSelect
+        name="carrier"
+        options={@carriers.map(it => options(it))}
+        on.search={@search = value}
+        required
+        autofocus
+      />
+    </label>
+    <TimeField/>
+    <FormButtons accept="Load" on.cancel={on.close()}/>
+  </form>
+}
+
+view TakeOutForm(item: Str, carrier: Str, on.close) {
+  <h2>"Unload {item} from {carrier}"</h2>
+  <form
+    on.submit={
+      await Server.loading.unload(carrier, [item], form)
+      announce("Unloaded from {carrier}.")
+      await on.close()
+    }
+  >
+    <TimeField/>
+    <FormButtons accept="Unload" on.cancel={on.close()}/>
+  </form>
+}
+
+// A barcode scanner types a code and presses Enter, which adds it as a chip.
+view ItemPicker(inner: Kind, codes: List<Text>?, edit chosen: List<Option>, edit search: Text) {
+  <div class="field">
+    <label for="items">"Which {inner.plural}"</label>
+    <combobox.MultiSelect
+      id="items"
+      name="items"
+      allows_custom={true}
+      chosen={@chosen}
+      options={codes.map(it => options(it))}
+      on.search={@search = value}
+      on.change={@chosen = value}
+      autofocus
+    />
+    <small class="muted">"Scan, type or paste their codes, or pick from the list."</small>
+  </div>
+}
+
+view TimeField() {
+  <Field
+    label="When"
+    name="at"
+    type="datetime-local"
+    hint="Leave this blank if it's happening now."
+  />
+}
+
+pub fn options(codes: [Text]) -> List<Option> {
+  codes.map(code => Option { value: code, label: code })
+}
+
+fn announce(text: Str) { toasts.show(text, kind: :success) }
