@@ -13,6 +13,10 @@
 .facts dt { color: var(--muted-foreground); font-size: .85em }
 .facts dd { margin: 0 }
 .field { display: grid; gap: .375rem; align-content: start }
+.wide-dialog { width: min(48rem, 100%); max-width: calc(100vw - 2rem) }
+.stay-fields { display: flex; flex-flow: row wrap; align-items: end; gap: .5rem }
+.stay-fields > .field { flex: 1 1 13rem }
+.stay-fields > .field:first-child { flex-basis: 8rem }
 .contents { max-height: 24rem }
 .capitalized { text-transform: capitalize }
 .code { font-weight: 600; font-variant-numeric: tabular-nums; white-space: nowrap }

@@ -7,13 +7,21 @@ import ../share/kinds { Kind }
 import ../share/period { Period }
 import ./account
 import ./boxes { Label }
+import ./corrections { Line }
 import ./records { Stay }
 import ./state { Deed, State }
 import ./times
 import ./tracing
 import ./whereabouts { Leg }
 
-pub data Summary { code: Text, kind: Kind, label: Label?, legs: List<Leg>, as_of: Moment }
+pub data Summary {
+  code: Text,
+  kind: Kind,
+  label: Label?,
+  legs: List<Leg>,
+  lines: List<Line>,
+  as_of: Moment,
+}
 
 export query summary(staff: Staff, db: State, now: Now, code: Text) -> Summary {
   saved_code = codes.tidy(code)
@@ -24,6 +32,7 @@ export query summary(staff: Staff, db: State, now: Now, code: Text) -> Summary {
     kind: cargo.kind,
     label: boxes.label_of(staff, db, saved_code),
     legs: whereabouts.legs(db.records, saved_code),
+    lines: corrections.lines_of(cargo.stays),
     as_of: times.to_minute(now),
   }
 }

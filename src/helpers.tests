@@ -1,9 +1,11 @@
 // What the scenes share.
-import calls { ExportCall }
+import calls { Edit, ExportCall }
 import time
 import server/scenarios { TestClient }
 import ./boxes { Label }
 import ./cargo
+import ./cargo_file
+import ./corrections { Line }
 import ./loading
 import ./people { invited }
 
@@ -57,4 +59,17 @@ pub fn at_sea() -> TestClient {
   sam.send(load("P2", ["A2"], feb(7)))
   sam.send(load("S1", ["C1"], feb(10)))
   sam
+}
+
+// Replaces an item's stays. Each is a carrier, with the days of February that it began and ended.
+pub fn correct(staff: TestClient, code: Str, stays: [(Str, Int, Int?)]) {
+  seen = staff.send(Server.cargo_file.summary(code)).lines
+  lines = stays.map(((carrier, start, end)) => Line {
+    id: start,
+    carrier,
+    start: feb(start),
+    end: end.map(feb),
+  })
+
+  _ = staff.send(Server.corrections.correct(code, Edit.of(seen, lines), "A wrong scan"))
 }

@@ -6,6 +6,7 @@ import ./account_mail
 import ./boxes
 import ./cargo
 import ./cargo_file
+import ./corrections
 import ./loading
 import ./my_boxes
 import ./people
@@ -25,6 +26,7 @@ pub fn add(edit router: backend.Router) {
   boxes.add_routes(edit router)
   cargo.add_routes(edit router)
   cargo_file.add_routes(edit router)
+  corrections.add_routes(edit router)
   loading.add_routes(edit router)
   my_boxes.add_routes(edit router)
   people.add_routes(edit router)

@@ -24,7 +24,10 @@ pub BoxIndexes is store.Indexes<Text, Private<Box>> {
   fn add_keys(edit self, _code: Text, box: Private<Box>) { @owner.add(box.owner) }
 }
 
-pub type Deed = loaded | unloaded
+pub type Reason = Text
+  where not it.is_blank() and it.char_count() <= 300, "Give a reason, in up to 300 characters."
+
+pub type Deed = loaded | unloaded | corrected(Reason)
 
 // One change to an item's loading records.
 pub data LogEntry {

@@ -2,6 +2,7 @@
 import ../../src/cargo_file
 import ./cargo_contents { ContentsSection }
 import ./cargo_log { LogSection }
+import ./correction_form { CorrectionDialog }
 import ./journey { Journey }
 import ./layout { Shell }
 import ./loading_forms { LoadingButtons }
@@ -11,6 +12,7 @@ import ./wording { KindIcon, Place }
 view CargoFileScreen(code: Text) at "/cargo/{code}" in Shell {
   live cargo = await Server.cargo_file.summary(code)
   live travels = @cargo.kind.goes_into() is not none
+  var is_correcting = false
 
   <title>{@cargo.code}</title>
   <header>
@@ -27,10 +29,21 @@ view CargoFileScreen(code: Text) at "/cargo/{code}" in Shell {
   if @travels {
     <div class="columns">
       <section class="wide">
-        <header><h2>"Journey"</h2></header>
+        <header>
+          <h2>"Journey"</h2>
+          <button on.click={@is_correcting = true}>"Correct the records"</button>
+        </header>
         <Journey legs={@cargo.legs}/>
       </section>
       <LogSection code={@cargo.code}/>
     </div>
+  }
+  if @is_correcting and @cargo.kind.goes_into() is some(outer) {
+    <CorrectionDialog
+      code={@cargo.code}
+      outer={outer}
+      lines={@cargo.lines}
+      on.close={@is_correcting = false}
+    />
   }
 }

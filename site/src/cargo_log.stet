@@ -22,8 +22,12 @@ view ChangeRow(change: Change) {
       match change.deed {
         :loaded => <strong>"Loaded"</strong>
         :unloaded => <strong>"Unloaded"</strong>
+        :corrected(reason) => {
+          <strong>"Corrected: {reason}"</strong>
+          for stay in change.removed key stay.period.start { <p><del>{stay_text(stay)}</del></p> }
+        }
       }
-      for stay in change.added key stay.period.start { <p>{stay_text(stay)}</p> }
+      for stay in change.added key stay.period.start { <p class="added">{stay_text(stay)}</p> }
       <small>"{change.author}, {locale.date_time(change.at)}"</small>
     </div>
   </li>
