@@ -1,7 +1,9 @@
 // Who may see and do what. An export that takes `Staff` is closed to senders, and every other test
 // of who the user is belongs here.
+import calls
 import server/backend { Staff, User }
 import server/private_rows { Private }
+import ./notice { Notice, Status }
 import ./roles { Role }
 import ./state { Box, State }
 
@@ -39,4 +41,27 @@ spec fn is_sender(db: State, user: User, code: Str) -> Bool {
 // Only an export that's closed to senders has a Staff to pass.
 pub fn box_for_staff(_: Staff, stored: Private<Box>) -> Box {
   stored.read(private_rows.read_as(stored.owner)) else panic("an owner can read their own row")
+}
+
+pub fn check_manager(rank: Int) {
+  if rank < Role.manager.rank() { fail calls.forbidden("Only a manager can do that.") }
+}
+
+pub fn notice(db: State, number: Int) -> Notice {
+  db.notices.get(number)
+    else fail calls.not_found("There's no such notice. It may have been discarded.")
+}
+
+// `needed` is the status that the change is for. Another manager may have moved the notice on.
+pub fn notice_to_change(db: State, rank: Int, number: Int, needed: Status) -> Notice {
+  check_manager(rank)
+  saved = notice(db, number)
+  if saved.status != needed { fail calls.invalid(why_not(saved.status)) }
+  saved
+}
+
+table why_not(status: Status) -> Str {
+  :draft     => "This notice hasn't been released yet."
+  :released  => "This notice has already been released."
+  :withdrawn => "This notice has been withdrawn."
 }

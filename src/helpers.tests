@@ -6,7 +6,9 @@ import ./boxes { Label }
 import ./cargo
 import ./cargo_file
 import ./corrections { Line }
+import ./drafts { Details }
 import ./loading
+import ./notice { Wording }
 import ./people { invited }
 
 pub fn label_for(sender: Str) -> Label {
@@ -72,4 +74,10 @@ pub fn correct(staff: TestClient, code: Str, stays: [(Str, Int, Int?)]) {
   })
 
   _ = staff.send(Server.corrections.correct(code, Edit.of(seen, lines), "A wrong scan"))
+}
+
+// A notice about the time between two days of February.
+pub fn delay(carrier: Str, start: Int, end: Int?) -> Details {
+  wording = Wording { headline: "Typhoon Ada", message: "We're waiting it out.", days_late: 5 }
+  Details { carrier, start: feb(start), end: end.map(feb), wording }
 }

@@ -7,8 +7,10 @@ import ./boxes
 import ./cargo
 import ./cargo_file
 import ./corrections
+import ./drafts
 import ./loading
 import ./my_boxes
+import ./notices
 import ./people
 import ./reset
 import ./state { database }
@@ -27,8 +29,10 @@ pub fn add(edit router: backend.Router) {
   cargo.add_routes(edit router)
   cargo_file.add_routes(edit router)
   corrections.add_routes(edit router)
+  drafts.add_routes(edit router)
   loading.add_routes(edit router)
   my_boxes.add_routes(edit router)
+  notices.add_routes(edit router)
   people.add_routes(edit router)
   reset.add_routes(edit router)
   backend.add_sign_out(edit router, database)

@@ -5,6 +5,7 @@ import server/private_rows { Private }
 import server/saved_state
 import server/store
 import ./account
+import ./notice { Notices }
 import ./records { Cargo, Records, Stay }
 import ./roles { Role }
 
@@ -45,9 +46,16 @@ pub type State {
   pub boxes: store.Table<Text, Private<Box>, store.InMemory, BoxIndexes> = store.Table(),
   pub records: Records = store.Table(),
   pub log: store.Table<(Text, Int), LogEntry> = store.Table(),  // by code and position
+  pub notices: Notices = store.Table(),                         // by number
+  pub last_notice_number: Int = 0,
 }
 
 pub State is store.Tables
+
+// Returns the email address that a box belongs to.
+pub fn State.sender_of(self, code: Str) -> Text {
+  @boxes.get(code)?.owner else panic("every box has a label")
+}
 
 pub const database = saved_state.Database<State>.new()
 
@@ -70,7 +78,7 @@ pub State is saved_state.Stored {
   // This runs after every change, whichever mutation, job or sign-up made it. If a rule is broken,
   // nothing is saved.
   fn rules(before: State, after: State, edit tx: saved_state.Tx) {
-    State { names, addresses, boxes, records, log } = after
+    State { names, addresses, boxes, records, log, notices, last_notice_number: _ } = after
 
     only_own_name = names.all_changes(before.names, (member_id, _, _) => member_id == tx.user_id)
     tx.guard_rule(
@@ -110,6 +118,11 @@ pub State is saved_state.Stored {
       and log.all_new_values(before.log, entry => entry.author_id, id => id == tx.user_id)
     kept_log = tx.keeps_rule("the log names who made each change, and is never edited", log_is_true)
     proved require kept_log
+
+    only_managers =
+      tx.role >= Role.manager.rank() or notices.all_changes(before.notices, (_, _, _) => false)
+    kept_only_managers = tx.keeps_rule("only a manager changes a notice", only_managers)
+    proved require kept_only_managers
   }
 
   // These are true of all the rows, so a new release also tests them as it starts.

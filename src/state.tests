@@ -1,8 +1,10 @@
 // These tests break each rule in `State.rules` on purpose. The mutations never do, so nothing else
 // would notice if a rule were weakened or removed.
 import ../share/period { Period }
+import ./notice { Notice, Status, Wording }
 
 const noon = Moment.from_seconds(43_200)
+const manager = Role.manager.rank()
 const staff = Role.staff.rank()
 
 // Returns whether the rules let `user_id` make this edit, starting from a State that has
@@ -70,4 +72,14 @@ test "cargo is only ever inside a registered carrier of the next size" {
   expect not is_allowed("sam", staff, current => force_stay(edit current, carrier, Period {
     start: noon,
   }))
+}
+
+fn notice_on(carrier: Str, status: Status) -> Notice {
+  wording = Wording { headline: "Late", message: "Sorry.", days_late: none }
+  Notice { carrier, period: Period { start: noon }, wording, status }
+}
+
+test "only a manager changes a notice" {
+  expect is_allowed("mia", manager, current => current.notices.put(9, notice_on("P1", :draft)))
+  expect not is_allowed("sam", staff, current => current.notices.put(9, notice_on("P1", :draft)))
 }

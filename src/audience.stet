@@ -1,0 +1,52 @@
+// Whose boxes a notice is about, and how each came to be inside its carrier.
+import fields
+import server/backend { Staff }
+import ../share/period { Period }
+import ./boxes
+import ./notice { Notice }
+import ./state { State }
+import ./tracing
+import ./whereabouts
+
+pub data AffectedBox {
+  code: Text,
+  sender: Text,
+  email: Text,
+  by_way_of: List<Text>,  // the pallets and containers between the box and the notice's carrier
+  inside: List<Period>,
+}
+
+pub AffectedBox is fields.Fields
+
+// The boxes are in the order of their codes.
+pub fn of(staff: Staff, db: State, notice: Notice) -> List<AffectedBox> {
+  codes = tracing.boxes_inside(db.records, notice.carrier, notice.period).into_list()
+  codes.sorted().map(code => describe(staff, db, notice, code))
+}
+
+fn describe(staff: Staff, db: State, notice: Notice, code: Str) -> AffectedBox {
+  label = boxes.label_of(staff, db, code) else panic("every box has a label")
+  legs = whereabouts.legs(db.records, code, notice.period)
+  visits = legs.filter(leg => leg.carrier == notice.carrier)
+  var by_way_of = List<Text>()
+  for leg in legs.sorted_by(leg => Int(leg.kind)) {
+    is_between = visits.any(
+      visit => Int(leg.kind) < Int(visit.kind) and leg.period.overlap(visit.period) is not none
+    )
+    if is_between and not by_way_of.has(leg.carrier) { by_way_of.push(leg.carrier) }
+  }
+
+  AffectedBox {
+    code,
+    sender: label.sender,
+    email: label.email,
+    by_way_of,
+    inside: visits.map(visit => visit.period),
+  }
+}
+
+pub data Reach { box_count: Int, sender_count: Int }
+
+pub fn reach(db: State, codes: Set<Text>) -> Reach {
+  Reach { box_count: codes.size, sender_count: Set.of(codes.map(code => db.sender_of(code))).size }
+}

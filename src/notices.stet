@@ -1,0 +1,43 @@
+// What staff and managers see of the notices.
+import server/backend { Staff }
+import ../share/codes
+import ../share/kinds { Kind }
+import ../share/period { Period }
+import ./access
+import ./audience { AffectedBox, Reach }
+import ./drafts { Details }
+import ./notice { Notice, Status }
+import ./state { State }
+import ./tracing
+import ./whereabouts
+
+pub data Summary { key number: Int, status: Status, kind: Kind, details: Details, reach: Reach }
+
+fn summary(db: State, number: Int, notice: Notice) -> Summary {
+  Summary {
+    number,
+    status: notice.status,
+    kind: whereabouts.kind_of(db.records, notice.carrier),
+    details: drafts.details_of(notice),
+    reach: audience.reach(db, tracing.boxes_inside(db.records, notice.carrier, notice.period)),
+  }
+}
+
+// The newest comes first.
+export query list(_: Staff, db: State) -> List<Summary> {
+  db.notices.all().reversed().to_list().map(((number, notice)) => summary(db, number, notice))
+}
+
+pub data NoticeFile { summary: Summary, boxes: List<AffectedBox> }
+
+export query one(staff: Staff, db: State, number: Int) -> NoticeFile {
+  notice = access.notice(db, number)
+  NoticeFile { summary: summary(db, number, notice), boxes: audience.of(staff, db, notice) }
+}
+
+// For a manager who is still choosing the carrier and the period. It's none until those make sense.
+export query estimate(_: Staff, db: State, carrier: Text, start: Moment?, end: Moment?) -> Reach? {
+  code = codes.tidy(carrier)
+  if not db.records.has(code) { return none }
+  audience.reach(db, tracing.boxes_inside(db.records, code, try Period.between(try start, end)))
+}
