@@ -3,10 +3,13 @@ import fields
 import server/backend { Staff }
 import ../share/period { Period }
 import ./boxes
+import ./coverage { Alert }
 import ./notice { Notice }
 import ./state { State }
 import ./tracing
 import ./whereabouts
+
+pub type Standing = previewed | told | read | retracted
 
 pub data AffectedBox {
   code: Text,
@@ -14,17 +17,38 @@ pub data AffectedBox {
   email: Text,
   by_way_of: List<Text>,  // the pallets and containers between the box and the notice's carrier
   inside: List<Period>,
+  standing: Standing,
 }
 
 pub AffectedBox is fields.Fields
 
-// The boxes are in the order of their codes.
-pub fn of(staff: Staff, db: State, notice: Notice) -> List<AffectedBox> {
-  codes = tracing.boxes_inside(db.records, notice.carrier, notice.period).into_list()
-  codes.sorted().map(code => describe(staff, db, notice, code))
+// The boxes that a notice covers, or that a draft would.
+pub fn boxes_of(db: State, number: Int, notice: Notice) -> Set<Text> {
+  if notice.status is :draft {
+    tracing.boxes_inside(db.records, notice.carrier, notice.period)
+  } else {
+    coverage.alerted_boxes(db.alerts, number)
+  }
 }
 
-fn describe(staff: Staff, db: State, notice: Notice, code: Str) -> AffectedBox {
+// The same in the order of their codes, with those whose alerts have been retracted too.
+pub fn of(staff: Staff, db: State, number: Int, notice: Notice) -> List<AffectedBox> {
+  if notice.status is :draft {
+    codes = boxes_of(db, number, notice).into_list().sorted()
+    return codes.map(code => describe(staff, db, notice, code, :previewed))
+  }
+
+  db.alerts.all()
+    .under(number)
+    .to_list()
+    .map(((key, alert)) => describe(staff, db, notice, key.1, standing_of(alert)))
+}
+
+fn standing_of(alert: Alert) -> Standing {
+  if alert.retraction is not none { :retracted } else if alert.is_read { :read } else { :told }
+}
+
+fn describe(staff: Staff, db: State, notice: Notice, code: Str, standing: Standing) -> AffectedBox {
   label = boxes.label_of(staff, db, code) else panic("every box has a label")
   legs = whereabouts.legs(db.records, code, notice.period)
   visits = legs.filter(leg => leg.carrier == notice.carrier)
@@ -42,6 +66,7 @@ fn describe(staff: Staff, db: State, notice: Notice, code: Str) -> AffectedBox {
     email: label.email,
     by_way_of,
     inside: visits.map(visit => visit.period),
+    standing,
   }
 }
 

@@ -51,7 +51,7 @@ export query contents(staff: Staff, db: State, now: Now, code: Text, at: Moment?
 
 fn branches(staff: Staff, db: State, carrier: Str, minute: Period) -> List<trees.Item> {
   tracing.direct_contents(db.records, carrier, minute).map(span => {
-    // allow(deep-input): There are only three levels.
+    // allow(may-not-terminate): There are only three levels.
     children = branches(staff, db, span.code, minute)
     detail = match whereabouts.kind_of(db.records, span.code).holds() {
       some(inner) => inner.counted(children.size)

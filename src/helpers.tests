@@ -1,5 +1,5 @@
 // What the scenes share.
-import calls { Edit, ExportCall }
+import calls { Edit, ExportCall, Seen }
 import time
 import server/scenarios { TestClient }
 import ./boxes { Label }
@@ -9,7 +9,9 @@ import ./corrections { Line }
 import ./drafts { Details }
 import ./loading
 import ./notice { Wording }
+import ./notices
 import ./people { invited }
+import ./releasing
 
 pub fn label_for(sender: Str) -> Label {
   Label {
@@ -80,4 +82,18 @@ pub fn correct(staff: TestClient, code: Str, stays: [(Str, Int, Int?)]) {
 pub fn delay(carrier: Str, start: Int, end: Int?) -> Details {
   wording = Wording { headline: "Typhoon Ada", message: "We're waiting it out.", days_late: 5 }
   Details { carrier, start: feb(start), end: end.map(feb), wording }
+}
+
+// Drafts a notice and releases it. Returns its number.
+pub fn release(manager: TestClient, details: Details) -> Int {
+  number = manager.send(Server.drafts.add(details))
+  manager.send(
+    Server.releasing.release(number, Seen.of(manager.send(Server.notices.one(number)).preview))
+  )
+  number
+}
+
+// Gives a line such as "A1 told" for each box that the notice lists.
+pub fn standings(staff: TestClient, number: Int) -> List<Text> {
+  staff.send(Server.notices.one(number)).boxes.map(box => "{box.code} {box.standing.name}")
 }

@@ -21,6 +21,25 @@ pub data Wording {
 
 pub type Status = draft | released | withdrawn
 
-pub data Notice { carrier: Text, period: Period, wording: Wording, status: Status = :draft }
+pub type Step = released
+
+pub data Event { step: Step, author_id: Text, at: Moment }
+
+pub data Notice {
+  carrier: Text,
+  period: Period,
+  wording: Wording,
+  status: Status = :draft,
+  events: List<Event> = [],
+}
+
+// Returns whether this is `earlier` with nothing unsaid. It may have been ended or withdrawn since.
+pub fn Notice.follows(self, earlier: Notice) -> Bool {
+  (@carrier, @period.start) == (earlier.carrier, earlier.period.start)
+    and @wording == earlier.wording
+    and (@status == earlier.status or @status is :withdrawn)
+    and @events.size >= earlier.events.size
+    and @events[..earlier.events.size] == earlier.events[..]
+}
 
 pub type Notices = store.Table<Int, Notice>

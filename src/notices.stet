@@ -7,6 +7,7 @@ import ./access
 import ./audience { AffectedBox, Reach }
 import ./drafts { Details }
 import ./notice { Notice, Status }
+import ./releasing { Preview }
 import ./state { State }
 import ./tracing
 import ./whereabouts
@@ -19,7 +20,7 @@ fn summary(db: State, number: Int, notice: Notice) -> Summary {
     status: notice.status,
     kind: whereabouts.kind_of(db.records, notice.carrier),
     details: drafts.details_of(notice),
-    reach: audience.reach(db, tracing.boxes_inside(db.records, notice.carrier, notice.period)),
+    reach: audience.reach(db, audience.boxes_of(db, number, notice)),
   }
 }
 
@@ -28,11 +29,15 @@ export query list(_: Staff, db: State) -> List<Summary> {
   db.notices.all().reversed().to_list().map(((number, notice)) => summary(db, number, notice))
 }
 
-pub data NoticeFile { summary: Summary, boxes: List<AffectedBox> }
+pub data NoticeFile { summary: Summary, boxes: List<AffectedBox>, preview: Preview }
 
 export query one(staff: Staff, db: State, number: Int) -> NoticeFile {
   notice = access.notice(db, number)
-  NoticeFile { summary: summary(db, number, notice), boxes: audience.of(staff, db, notice) }
+  NoticeFile {
+    summary: summary(db, number, notice),
+    boxes: audience.of(staff, db, number, notice),
+    preview: releasing.preview_of(db, notice),
+  }
 }
 
 // For a manager who is still choosing the carrier and the period. It's none until those make sense.

@@ -12,6 +12,7 @@ import ./loading
 import ./my_boxes
 import ./notices
 import ./people
+import ./releasing
 import ./reset
 import ./state { database }
 
@@ -34,6 +35,7 @@ pub fn add(edit router: backend.Router) {
   my_boxes.add_routes(edit router)
   notices.add_routes(edit router)
   people.add_routes(edit router)
+  releasing.add_routes(edit router)
   reset.add_routes(edit router)
   backend.add_sign_out(edit router, database)
   router.background(() => account_mail.send_codes(database))

@@ -5,6 +5,8 @@ import server/private_rows { Private }
 import server/saved_state
 import server/store
 import ./account
+import ./coverage { Alerts }
+import ./news
 import ./notice { Notices }
 import ./records { Cargo, Records, Stay }
 import ./roles { Role }
@@ -48,6 +50,7 @@ pub type State {
   pub log: store.Table<(Text, Int), LogEntry> = store.Table(),  // by code and position
   pub notices: Notices = store.Table(),                         // by number
   pub last_notice_number: Int = 0,
+  pub alerts: Alerts = store.Table(),
 }
 
 pub State is store.Tables
@@ -75,10 +78,14 @@ pub State is saved_state.Stored {
   keeps_jobs = true
   staff_role = Role.staff.rank()  // The lowest rank for an export that takes `Staff`.
 
+  fn add_to_change(before: State, edit after: State, edit tx: saved_state.Tx) {
+    news.spread(before, edit after, edit tx)
+  }
+
   // This runs after every change, whichever mutation, job or sign-up made it. If a rule is broken,
   // nothing is saved.
   fn rules(before: State, after: State, edit tx: saved_state.Tx) {
-    State { names, addresses, boxes, records, log, notices, last_notice_number: _ } = after
+    State { names, addresses, boxes, records, log, notices, last_notice_number: _, alerts } = after
 
     only_own_name = names.all_changes(before.names, (member_id, _, _) => member_id == tx.user_id)
     tx.guard_rule(
@@ -123,6 +130,17 @@ pub State is saved_state.Stored {
       tx.role >= Role.manager.rank() or notices.all_changes(before.notices, (_, _, _) => false)
     kept_only_managers = tx.keeps_rule("only a manager changes a notice", only_managers)
     proved require kept_only_managers
+
+    stay_as_sent = notices.all_changes(before.notices, (_, old_notice, new_notice) => {
+      old_notice is not some(earlier)
+        or earlier.status is :draft
+        or (new_notice is some(later) and later.follows(earlier))
+    })
+
+    tx.guard_rule("a released notice is never reworded or deleted", stay_as_sent)
+
+    none_vanish = alerts.all_changes(before.alerts, (_, _, alert) => alert is not none)
+    tx.guard_rule("an alert can be retracted, but never removed", none_vanish)
   }
 
   // These are true of all the rows, so a new release also tests them as it starts.

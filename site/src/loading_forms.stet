@@ -54,6 +54,8 @@ view FillForm(carrier: Str, inner: Kind, on.close) {
   live waiting = Server.loading.waiting(inner, @search)
 
   <h2>"Load {inner.plural} into {carrier}"</h2>
+
+  // allow(unchecked-edit): The form starts blank, and replaces nothing.
   <form
     on.submit={
       await Server.loading.load(carrier, form)
@@ -74,6 +76,8 @@ view EmptyForm(carrier: Str, inner: Kind, on.close) {
   live matching = @held?.filter(code => code.contains(@search.upper_ascii()))
 
   <h2>"Unload {inner.plural} from {carrier}"</h2>
+
+  // allow(unchecked-edit): The form starts blank, and replaces nothing.
   <form
     on.submit={
       await Server.loading.unload(carrier, form)
@@ -104,6 +108,7 @@ view PutInForm(item: Str, outer: Kind, on.close) {
   }
 
   <h2>"Put {item} {outer.preposition} a {outer.name}"</h2>
+  // allow(unchecked-edit): The form starts blank, and replaces nothing.
   <form
     on.submit={
       await put_in(form)
@@ -127,6 +132,8 @@ view PutInForm(item: Str, outer: Kind, on.close) {
 
 view TakeOutForm(item: Str, carrier: Str, on.close) {
   <h2>"Unload {item} from {carrier}"</h2>
+
+  // allow(unchecked-edit): The form starts blank, and replaces nothing.
   <form
     on.submit={
       await Server.loading.unload(carrier, [item], form)

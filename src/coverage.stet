@@ -1,0 +1,110 @@
+// Which boxes each notice covers. That follows from the loading records, but it's saved as well, as
+// alerts, since a retraction needs to know who was once told.
+import server/store
+import ./notice { Notice, Notices }
+import ./records { Records }
+import ./tracing { is_ever_inside }
+
+pub type Retraction = elsewhere | after_the_end | withdrawn
+
+// What one box's sender has been told about one notice.
+pub data Alert { retraction: Retraction? = none, news_at: Moment, is_read: Bool = false }
+
+pub data AlertIndexes { box: store.Index<Text> }
+
+pub AlertIndexes is store.Indexes<(Int, Text), Alert> {
+  fn add_keys(edit self, key: (Int, Text), _alert: Alert) { @box.add(key.1) }
+}
+
+// The key is the notice's number and the box's code.
+pub type Alerts = store.Table<(Int, Text), Alert, store.InMemory, AlertIndexes>
+
+pub spec fn covers(records: Records, notices: Notices, number: Int, code: Str) -> Bool {
+  notices.row(number) is some(notice)
+    and notice.status is :released
+    and records.row(code)?.kind == :box
+    and is_ever_inside(records, code, notice.carrier, notice.period)
+}
+
+pub spec fn stands(alerts: Alerts, number: Int, code: Str) -> Bool {
+  alerts.row((number, code)) is some(alert) and alert.retraction is none
+}
+
+pub fn covered_boxes(records: Records, notices: Notices, number: Int) -> Set<Text> {
+  claim every code: Text { result.has(code) == covers(records, notices, number, code) }
+
+  if notices.get(number) is some(notice) and notice.status is :released {
+    tracing.boxes_inside(records, notice.carrier, notice.period)
+  } else {
+    Set<Text>()
+  }
+}
+
+// The boxes whose senders have been told of this notice, and have had no retraction.
+pub fn alerted_boxes(alerts: Alerts, number: Int) -> Set<Text> {
+  claim every code: Text { result.has(code) == stands(alerts, number, code) }
+
+  keys = alerts.all().under(number).keys()
+  var codes = Set<Text>()
+  for done, key in keys {
+    invariant every code: Text {
+      codes.has(code) == (keys[..done].has((number, code)) and stands(alerts, number, code))
+    }
+
+    if alerts.get(key) is some(alert) and alert.retraction is none { codes.add(key.1) }
+  }
+
+  codes
+}
+
+// Makes one notice's alerts agree with the records, and returns the boxes for which that's news.
+pub fn refresh(
+  edit alerts: Alerts,
+  records: Records,
+  notices: Notices,
+  number: Int,
+  why: Retraction,
+  now: Moment,
+) -> List<Text> {
+  claim every code: Text {
+    stands(alerts, number, code) == covers(records, notices, number, code)
+  }
+
+  claim every code: Text {
+    result.has(code) == (stands(alerts, number, code) != stands(old alerts, number, code))
+  }
+
+  // No alert vanishes, so whoever was told wrongly is left with a retraction.
+  claim every key: (Int, Text) {
+    if (old alerts).row(key) is not none { alerts.row(key) is not none }
+  }
+
+  (covered, alerted) = (covered_boxes(records, notices, number), alerted_boxes(alerts, number))
+  added = covered.keys().filter(code => not alerted.has(code))
+  dropped = alerted.keys().filter(code => not covered.has(code))
+  put_all(edit alerts, number, added, Alert { news_at: now })
+  put_all(edit alerts, number, dropped, Alert { retraction: why, news_at: now })
+  added + dropped
+}
+
+pub fn put_all(edit alerts: Alerts, number: Int, codes: [Text], alert: Alert) {
+  claim every other: Int, code: Text {
+    alerts.row((other, code))
+      == if other == number and codes.has(code) {
+        some(alert)
+      } else {
+        (old alerts).row((other, code))
+      }
+  }
+
+  for code in codes { alerts.put((number, code), alert) }
+}
+
+// Returns whether any row that differs between the two was inside the notice's carrier during its
+// period, by either account. If none was, the notice covers the same boxes as it did.
+pub fn is_disturbed(before: Records, after: Records, notice: Notice) -> Bool {
+  not after.all_changes(before, (code, _, _) => {
+    not tracing.was_inside(before, code, notice.carrier, notice.period)
+      and not tracing.was_inside(after, code, notice.carrier, notice.period)
+  })
+}
