@@ -1,7 +1,7 @@
 // Which boxes each notice covers. That follows from the loading records, but it's saved as well, as
 // alerts, since a retraction needs to know who was once told.
 import server/store
-import ./notice { Notice, Notices }
+import ./notice { Notices }
 import ./records { Records }
 import ./tracing { is_ever_inside }
 
@@ -98,13 +98,4 @@ pub fn put_all(edit alerts: Alerts, number: Int, codes: [Text], alert: Alert) {
   }
 
   for code in codes { alerts.put((number, code), alert) }
-}
-
-// Returns whether any row that differs between the two was inside the notice's carrier during its
-// period, by either account. If none was, the notice covers the same boxes as it did.
-pub fn is_disturbed(before: Records, after: Records, notice: Notice) -> Bool {
-  not after.all_changes(before, (code, _, _) => {
-    not tracing.was_inside(before, code, notice.carrier, notice.period)
-      and not tracing.was_inside(after, code, notice.carrier, notice.period)
-  })
 }

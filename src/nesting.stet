@@ -81,3 +81,18 @@ pub proof fn nothing_is_deeper(
     is_inside(records, item, carrier, moment, all_levels)
   }
 }
+
+// Two sets of records agree about everything that the first has inside the carrier.
+pub spec fn agree_inside(one: Records, other: Records, carrier: Str, moment: Moment) -> Bool {
+  every item: Text {
+    if is_inside(one, item, carrier, moment, all_levels) { one.row(item) == other.row(item) }
+  }
+}
+
+// A change to what's outside a carrier can't take anything out of it.
+pub proof fn stays_inside(one: Records, other: Records, item: Str, carrier: Str, moment: Moment) {
+  require agree_inside(one, other, carrier, moment)
+  claim if is_inside(one, item, carrier, moment, all_levels) {
+    is_inside(other, item, carrier, moment, all_levels)
+  }
+}

@@ -1,24 +1,31 @@
 // Tells senders what a change means for them. It runs at the end of every change, in the same
 // transaction, so no mutation can forget to.
 import server/saved_state { Tx }
+import ./changes
 import ./coverage { Retraction }
+import ./disturbance { is_disturbed }
 import ./notice { Notice }
 import ./state { State }
 
 pub fn spread(before: State, edit after: State, edit tx: Tx) {
-  is_quiet = after.records.all_changes(before.records, (_, _, _) => false)
-    and after.notices.all_changes(before.notices, (_, _, _) => false)
-  if is_quiet { return }
+  for number in notices_to_refresh(before, after) {
+    notice = after.notices.get(number) else continue
+    why = retraction_for(before.notices.get(number), notice)
+    _ = coverage.refresh(edit after.alerts, after.records, after.notices, number, why, tx.now)
+  }
+}
 
+fn notices_to_refresh(before: State, after: State) -> Set<Int> {
+  var numbers = changes.keys(before.notices, after.notices)
+  moved = changes.keys(before.records, after.records)
+  if moved.is_empty() { return numbers }
   for (number, notice) in after.notices.all().to_list() {
-    earlier = before.notices.get(number)
-    if earlier != notice
-        or (notice.status is :released
-          and coverage.is_disturbed(before.records, after.records, notice)) {
-      why = retraction_for(earlier, notice)
-      _ = coverage.refresh(edit after.alerts, after.records, after.notices, number, why, tx.now)
+    if notice.status is :released and is_disturbed(before.records, after.records, moved, notice) {
+      numbers.add(number)
     }
   }
+
+  numbers
 }
 
 // Why a box that the notice covered before this change might not be covered now.

@@ -6,6 +6,7 @@ import server/saved_state
 import server/store
 import ./account
 import ./coverage { Alerts }
+import ./exactness
 import ./news
 import ./notice { Notices }
 import ./records { Cargo, Records, Stay }
@@ -152,6 +153,9 @@ pub State is saved_state.Stored {
     })
 
     checks.guard_rule("cargo is only ever inside a registered carrier of the next size", all_fit)
+
+    stays_exact = exactness.stays_exact(before, after)
+    checks.guard_rule("a notice covers exactly the boxes that were inside", stays_exact)
   }
 }
 

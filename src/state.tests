@@ -1,18 +1,22 @@
 // These tests break each rule in `State.rules` on purpose. The mutations never do, so nothing else
 // would notice if a rule were weakened or removed.
 import ../share/period { Period }
+import ./coverage { Alert }
 import ./notice { Notice, Status, Wording }
 
 const noon = Moment.from_seconds(43_200)
 const manager = Role.manager.rank()
 const staff = Role.staff.rank()
 
-// Returns whether the rules let `user_id` make this edit, starting from a State that has
-// one pallet, and a box that has never been loaded.
+// Returns whether the rules let `user_id` make this edit. It starts from two empty pallets, a box,
+// and a released notice that has been retracted for that box.
 fn is_allowed(user_id: Str, role: Int = 0, make_edit: fn(edit State)) -> Bool {
   var before = State {}
   before.records.insert("P1", Cargo { kind: :pallet })
   before.records.insert("B1", Cargo { kind: :box })
+  before.notices.insert(1, notice_on("P3", :released))
+  before.alerts.insert((1, "B1"), Alert { retraction: :elsewhere, news_at: noon })
+  before.records.insert("P3", Cargo { kind: :pallet })
   var after = copy before, tx = saved_state.fake_tx(user_id, noon, role)
   make_edit(edit after)
   saved_state.run_rules(before, after, edit tx)
@@ -82,4 +86,25 @@ fn notice_on(carrier: Str, status: Status) -> Notice {
 test "only a manager changes a notice" {
   expect is_allowed("mia", manager, current => current.notices.put(9, notice_on("P1", :draft)))
   expect not is_allowed("sam", staff, current => current.notices.put(9, notice_on("P1", :draft)))
+}
+
+test "a released notice can be withdrawn, but never reworded, deleted or made a draft again" {
+  expect is_allowed("mia", manager, current => current.notices.put(1, notice_on("P3", :withdrawn)))
+  expect not is_allowed("mia", manager, current => current.notices.put(1, notice_on("P3", :draft)))
+  expect not is_allowed(
+    "mia",
+    manager,
+    current => current.notices.put(1, notice_on("P1", :released)),
+  )
+  expect not is_allowed("mia", manager, current => current.notices.remove(1))
+  expect not is_allowed("mia", manager, current => {
+    _ = current.notices.update(1, notice => { notice.wording.message = "Never mind." })
+  })
+}
+
+test "an alert is never removed, and can't stand for a box that was elsewhere" {
+  expect not is_allowed("mia", manager, current => current.alerts.remove((1, "B1")))
+  expect not is_allowed("mia", manager, current => current.alerts.put((1, "B1"), Alert {
+    news_at: noon,
+  }))
 }

@@ -108,6 +108,7 @@ view PutInForm(item: Str, outer: Kind, on.close) {
   }
 
   <h2>"Put {item} {outer.preposition} a {outer.name}"</h2>
+
   // allow(unchecked-edit): The form starts blank, and replaces nothing.
   <form
     on.submit={

@@ -1,0 +1,26 @@
+import server/store
+
+// Returns the keys of the rows that the current change has added, edited or removed.
+pub fn keys<K: store.SavedKey + Key + Copy, V: Copy + Owned + Equal, By: store.Indexes<K, V>>(
+  before: store.Table<K, V, store.InMemory, By>,
+  after: store.Table<K, V, store.InMemory, By>,
+) -> Set<K> {
+  claim if after.has_same_origin(before) {
+    every key: K {
+      result.has(key) or identical(before.row(key), after.row(key))
+    }
+  }
+
+  var changed = Set<K>()
+  _ = after.all_changes(before, (key, _, _) => {
+    changed.add(key)
+    true
+  })
+
+  // A proof can't follow a rule that edits something, so this second pass tells it the outcome.
+  if not after.all_changes(before, (key, _, _) => changed.has(key)) {
+    panic("the first pass took every key")
+  }
+
+  changed
+}
