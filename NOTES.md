@@ -6,7 +6,7 @@ The brief is silent on these. Each line says what the app does today.
 - **Can a box travel loose in a container?** No. A box goes on a pallet, a pallet in a container, and a container on a ship.
 - **Does a box have to be inside for the whole period?** No. Any moment of it is enough.
 - **What if a record shows, after the release, that another box was inside?** Its sender is told at once, with no second release, since a notice has to cover exactly the boxes that were inside.
-- **Can a manager warn of a delay that hasn't begun?** No. Nobody knows yet which boxes will be inside, so a period can't start in the future.
+- **Can a manager warn of a delay that hasn't begun?** No. Nobody knows yet which boxes will be inside, so a period can't start or end in the future. A delay that's still going on has no end, and takes in whatever is loaded until a manager ends it.
 - **Who checks what a manager writes?** Nobody. Every affected sender reads the same words, so the form warns against naming a person or a box.
 
 ## Rules that always hold

@@ -53,7 +53,7 @@ fn to_draft(db: State, details: Details, now: Moment) -> Notice {
   }
 
   start = times.past(details.start, now, "start")
-  period = Period.between(start, details.end.map(times.to_minute))
+  period = Period.between(start, details.end.map(end => times.past(end, now, "end")))
     else fail calls.invalid("The end has to be after the start.", field: "end")
   Notice { carrier, period, wording: details.wording }
 }

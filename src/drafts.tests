@@ -30,6 +30,7 @@ test "a draft needs a carrier, and a period that has begun" {
       (delay("A1", 6, 9), "Choose a pallet, a container or a ship."),
       (delay("X9", 6, 9), "Choose a pallet, a container or a ship."),
       (delay("S1", 6, 6), "The end has to be after the start."),
+      (delay("S1", 6, 30), "That time hasn't come yet."),
       (delay("S1", 30, none), "That time hasn't come yet."),
     ] {
       expect mia.send(Server.drafts.add(details)) fails e and e.message == reason

@@ -21,9 +21,16 @@ pub data Wording {
 
 pub type Status = draft | released | withdrawn
 
-pub type Step = released
+pub type Step = released | updated | ended | withdrawn
 
-pub data Event { step: Step, author_id: Text, at: Moment }
+// Something that a manager did with a notice. Senders see all of it but its author.
+pub data Event {
+  step: Step,
+  author_id: Text,
+  at: Moment,
+  message: Message? = none,
+  days_late: DaysLate? = none,
+}
 
 pub data Notice {
   carrier: Text,
@@ -31,6 +38,12 @@ pub data Notice {
   wording: Wording,
   status: Status = :draft,
   events: List<Event> = [],
+}
+
+// The latest estimate of the delay.
+pub fn Notice.days_late(self) -> DaysLate? {
+  latest = @events.last_where(event => event.days_late is not none) else return @wording.days_late
+  latest.days_late
 }
 
 // Returns whether this is `earlier` with nothing unsaid. It may have been ended or withdrawn since.
