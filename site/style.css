@@ -2,6 +2,7 @@
 
 /* The blue of the Philippine flag, on grays as warm as cardboard. */
 @palette { color: #17469e; gray: warm }
+:root { --sun: #f5b301 }
 
 .account-link { display: flex; align-items: center; gap: .5rem; color: inherit; text-decoration: none }
 .short-form { max-width: 28rem }

@@ -1,11 +1,10 @@
 // Which boxes each notice covers. That follows from the loading records, but it's saved as well, as
 // alerts, since a retraction needs to know who was once told.
 import server/store
+import ../share/retractions { Retraction }
 import ./notice { Notices }
 import ./records { Records }
 import ./tracing { is_ever_inside }
-
-pub type Retraction = elsewhere | after_the_end | withdrawn
 
 // What one box's sender has been told about one notice.
 pub data Alert { retraction: Retraction? = none, news_at: Moment, is_read: Bool = false }

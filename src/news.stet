@@ -1,8 +1,9 @@
 // Tells senders what a change means for them. It runs at the end of every change, in the same
 // transaction, so no mutation can forget to.
 import server/saved_state { Tx }
+import ../share/retractions { Retraction }
 import ./changes
-import ./coverage { Retraction }
+import ./coverage { Alert }
 import ./disturbance { is_disturbed }
 import ./notice { Notice }
 import ./state { State }
@@ -10,8 +11,13 @@ import ./state { State }
 pub fn spread(before: State, edit after: State, edit tx: Tx) {
   for number in notices_to_refresh(before, after) {
     notice = after.notices.get(number) else continue
-    why = retraction_for(before.notices.get(number), notice)
+    earlier = before.notices.get(number)
+    why = retraction_for(earlier, notice)
     _ = coverage.refresh(edit after.alerts, after.records, after.notices, number, why, tx.now)
+    if earlier?.events.size != notice.events.size {
+      alerted = coverage.alerted_boxes(after.alerts, number).into_list()
+      coverage.put_all(edit after.alerts, number, alerted, Alert { news_at: tx.now })
+    }
   }
 }
 

@@ -142,6 +142,13 @@ pub State is saved_state.Stored {
 
     none_vanish = alerts.all_changes(before.alerts, (_, _, alert) => alert is not none)
     tx.guard_rule("an alert can be retracted, but never removed", none_vanish)
+
+    only_own_alerts = tx.role >= Role.staff.rank()
+      or alerts.all_changes(before.alerts, (key, _, _) => {
+        boxes.get(key.1) is some(box) and addresses.get(tx.user_id) == box.owner
+      })
+
+    tx.guard_rule("a sender can't touch anyone else's alerts", only_own_alerts)
   }
 
   // These are true of all the rows, so a new release also tests them as it starts.

@@ -8,8 +8,8 @@ const noon = Moment.from_seconds(43_200)
 const manager = Role.manager.rank()
 const staff = Role.staff.rank()
 
-// Returns whether the rules let `user_id` make this edit. It starts from two empty pallets, a box,
-// and a released notice that has been retracted for that box.
+// Returns whether the rules let `user_id` make this edit. It starts from two empty pallets, a box
+// of Ann's, and a released notice that has been retracted for that box.
 fn is_allowed(user_id: Str, role: Int = 0, make_edit: fn(edit State)) -> Bool {
   var before = State {}
   before.records.insert("P1", Cargo { kind: :pallet })
@@ -17,6 +17,8 @@ fn is_allowed(user_id: Str, role: Int = 0, make_edit: fn(edit State)) -> Bool {
   before.notices.insert(1, notice_on("P3", :released))
   before.alerts.insert((1, "B1"), Alert { retraction: :elsewhere, news_at: noon })
   before.records.insert("P3", Cargo { kind: :pallet })
+  before.boxes.insert("B1", box_of("ann"))
+  before.addresses.insert("ann", "ann@example.com")
   var after = copy before, tx = saved_state.fake_tx(user_id, noon, role)
   make_edit(edit after)
   saved_state.run_rules(before, after, edit tx)
@@ -39,7 +41,7 @@ test "only staff can set someone else's name" {
 
 test "only staff change the labels and the loading records" {
   expect is_allowed("sam", staff, current => current.records.remove("P1"))
-  expect not is_allowed("ann", current => current.boxes.put("B1", box_of("ann")))
+  expect not is_allowed("ann", current => current.boxes.put("B1", box_of("bo")))
   expect not is_allowed("ann", current => current.records.remove("P1"))
   expect not is_allowed("ann", current => current.records.put("P2", Cargo { kind: :pallet }))
 }
@@ -107,4 +109,10 @@ test "an alert is never removed, and can't stand for a box that was elsewhere" {
   expect not is_allowed("mia", manager, current => current.alerts.put((1, "B1"), Alert {
     news_at: noon,
   }))
+}
+
+test "a sender can't touch anyone else's alerts" {
+  read_alert = Alert { retraction: :elsewhere, news_at: noon, is_read: true }
+  expect is_allowed("ann", current => current.alerts.put((1, "B1"), read_alert))
+  expect not is_allowed("bo", current => current.alerts.put((1, "B1"), read_alert))
 }

@@ -1,13 +1,21 @@
-// A sender's own boxes.
+// A sender's own boxes, and the notices about them.
 import icons { Icon }
-import ../../src/my_boxes { MyBox }
+import ../../share/kinds { carriers, Kind }
+import ../../src/my_boxes { MyBox, MyNotice }
+import ../../src/whereabouts { Leg }
+import ./journey { Journey }
 import ./layout { Shell }
+import ./notice_card { DelayBadge, MyNoticeCard }
+import ./wording { KindIcon }
 
 view MyBoxesScreen() at "/my-boxes" in Shell {
   live overview = await Server.my_boxes.overview()
 
   <title>"My boxes"</title>
-  <h1>"My boxes"</h1>
+  <hgroup>
+    <h1>"My boxes"</h1>
+    <p>"If one is held up, we'll say so here, and email {@overview.email}."</p>
+  </hgroup>
   if @overview.boxes.is_empty() {
     <div class="empty">
       <Icon name={icons.gift}/>
@@ -16,13 +24,69 @@ view MyBoxesScreen() at "/my-boxes" in Shell {
       </p>
     </div>
   }
-  <div class="box-cards">
-    for box in @overview.boxes { <BoxCard box={box}/> }
+  <div class="sender-layout">
+    <div class="box-cards">
+      for box in @overview.boxes { <BoxCard box={box} notices={@overview.notices}/> }
+    </div>
+    if not @overview.boxes.is_empty() { <NoticeList notices={@overview.notices}/> }
   </div>
 }
 
-view BoxCard(box: MyBox) {
-  <article class="card stack box-card">
-    <hgroup><h3>"For {box.recipient}"</h3><p>"{box.destination} · {box.code}"</p></hgroup>
-  </article>
+view MyBoxScreen(code: Text) at "/my-boxes/{code}" in Shell {
+  live overview = await Server.my_boxes.one(code)
+
+  box = @overview.boxes.first() else return
+
+  <title>"For {box.recipient}"</title>
+  <hgroup><h1>"For {box.recipient}"</h1><p>"{box.destination} · {box.code}"</p></hgroup>
+  <section><h2>"Journey"</h2><Journey legs={box.legs}/></section>
+  <section><h2>"Notices"</h2><NoticeList notices={@overview.notices}/></section>
+}
+
+view NoticeList(notices: [MyNotice]) {
+  <div class="stack notice-list">
+    if notices.is_empty() {
+      <div class="empty">
+        <Icon name={icons.sun}/><p>"Good news: there are no delays to report."</p>
+      </div>
+    }
+    for notice in notices { <MyNoticeCard notice={notice}/> }
+  </div>
+}
+
+view BoxCard(box: MyBox, notices: [MyNotice]) {
+  live delays =
+    notices.filter(notice => notice.boxes.any(it => it.code == box.code and it.retraction is none))
+
+  // A delay that's still going on matters more than one that's over.
+  live worst = @delays.max_by(it => (it.bulletin.period.end is none, it.bulletin.days_late else 0))
+
+  <a class="card stack box-card" href="/my-boxes/{box.code}" aria-label="Box {box.code}">
+    <div class="row">
+      <hgroup><h3>"For {box.recipient}"</h3><p>"{box.destination} · {box.code}"</p></hgroup>
+      if @worst is some(notice) {
+        <DelayBadge bulletin={notice.bulletin}/>
+      } else {
+        <span class="badge success">"No delays"</span>
+      }
+    </div>
+    <ol class="stages">
+      for kind in carriers { <Stage kind={kind} legs={box.legs}/> }
+    </ol>
+  </a>
+}
+
+// The latest carrier of one kind that the box has been inside.
+view Stage(kind: Kind, legs: [Leg]) {
+  live latest = legs.last_where(leg => leg.kind == kind)
+
+  <li class.reached={@latest is some(leg) and leg.period.end is none}>
+    <KindIcon kind={kind}/>
+    <small>{kind.title}</small>
+    match @latest {
+      some(leg) if leg.period.end is none => <span>{leg.carrier}</span>
+      some(leg) => <span>"Left {leg.carrier}"</span>
+      none => <span>"Not yet"</span>
+    }
+  </li>
 }

@@ -1,0 +1,32 @@
+// A notice as a sender reads it. It has nothing about any box, nor who wrote it.
+import ../share/kinds { Kind }
+import ../share/period { Period }
+import ./notice { DaysLate, Notice, Step, Wording }
+import ./records { Records }
+import ./whereabouts
+
+pub data Post { step: Step, at: Moment, message: Text? }
+
+pub data Bulletin {
+  carrier: Text,
+  kind: Kind,
+  period: Period,
+  wording: Wording,
+  days_late: DaysLate?,  // the latest estimate
+  posts: List<Post>,
+}
+
+pub fn of(records: Records, notice: Notice) -> Bulletin {
+  Bulletin {
+    carrier: notice.carrier,
+    kind: whereabouts.kind_of(records, notice.carrier),
+    period: notice.period,
+    wording: notice.wording,
+    days_late: notice.days_late(),
+    posts: notice.events.map(event => Post {
+      step: event.step,
+      at: event.at,
+      message: event.message,
+    }),
+  }
+}

@@ -1,0 +1,104 @@
+import test_tabs { css }
+import server/scenarios { becomes_true, kill, start, wait }
+import ./account { joined }
+import ./drafts
+import ./follow_ups
+import ./helpers { at_sea, correct, delay, feb, load, release, standings, unload }
+import ./main { play }
+import ./people { invited }
+
+with scenarios, test_tabs
+
+test "a sender sees a notice once it's released, for just those of their boxes that it covers" {
+  play(() => {
+    (sam, mia) = (at_sea(), invited("mia", :manager).0)
+    tab = joined("ann").open_tab("/")
+    _ = mia.send(Server.drafts.add(delay("P2", 1, none)))
+    _ = release(mia, delay("C2", 1, none))
+    wait(15s)
+    expect tab.is_visible("Good news: there are no delays to report.")
+
+    number = release(mia, delay("S1", 12, none))
+    expect becomes_true(15s, () => tab.is_visible("This affects your box A1 for Lola of ann."))
+    expect tab.texts(css(".notice hgroup > *"))
+      == ["Typhoon Ada", "Bad weather · Ship S1, since Feb 12, 2027, 12:00 PM"]
+    expect tab.texts(css(".box-card .badge")) == ["Delayed about 5 days", "No delays"]
+    expect tab.texts(css(".stages li > span")) == ["P1", "C1", "S1", "P2", "Left C1", "Not yet"]
+    expect not tab.received_text().contains("\"B1\"")
+
+    tab.click("Mark Typhoon Ada as read")
+    expect not tab.is_visible("New") and standings(sam, number) == ["A1 read", "B1 told"]
+  })
+}
+
+test "a correction brings a retraction, which outlasts a restart and gets no more updates" {
+  play(() => {
+    (sam, mia, ann) = (at_sea(), invited("mia", :manager).0, joined("ann"))
+    number = release(mia, delay("S1", 12, none))
+    correct(sam, "A1", [("P2", 1, none)])
+    wait(1m)
+    mia.send(Server.follow_ups.post_update(number, "Still waiting", 9))
+    kill()
+    start([])
+
+    tab = ann.open_tab("/")
+    expect tab.texts(css(".retraction")) == [
+      "This doesn't apply to your box A1 for Lola of ann. We corrected our loading records, and it was somewhere else at the time.",
+    ]
+    expect tab.texts(css(".badge")) == ["No delays", "No delays", "Retracted"]
+    expect not tab.received_text().contains("Still waiting")
+    expect joined("bo").open_tab("/", browser: "bo").is_visible("Still waiting")
+  })
+}
+
+test "a sender follows a delay from its update to its end and its withdrawal" {
+  play(() => {
+    (sam, mia, ann) = (at_sea(), invited("mia", :manager).0, joined("ann"))
+    number = release(mia, delay("S1", 12, none))
+    sam.send(load("C1", ["P2"], feb(20)))
+    mia.send(Server.follow_ups.post_update(number, "Still waiting", 9))
+    mia.send(Server.follow_ups.post_update(number, "No change", none))
+    tab = ann.open_tab("/")
+    expect tab.texts(css(".box-card .badge")) == ["Delayed about 9 days", "Delayed about 9 days"]
+
+    mia.send(Server.follow_ups.end_delay(number, "Sailing", feb(18)))
+    tab.reload()
+    expect tab.texts(css(".box-card .badge")) == ["Was delayed about 9 days", "No delays"]
+    expect tab.has_text(
+      css(".retraction"),
+      "A2 for Lola of ann. It was only loaded after the delay had ended.",
+    )
+
+    mia.send(Server.follow_ups.withdraw(number, "Wrong ship"))
+    tab.click("Box A1")
+    expect tab.has_text(css(".retraction"), "A1 for Lola of ann. We have withdrawn the notice.")
+    expect tab.texts(css(".posts .message"))
+      == ["Still waiting", "No change", "Sailing", "Wrong ship"]
+  })
+}
+
+test "news that comes while a notice is being read stays unread" {
+  play(() => {
+    (sam, mia, ann) = (at_sea(), invited("mia", :manager).0, joined("ann"))
+    number = release(mia, delay("S1", 12, none))
+    read_it =
+      Server.my_boxes.mark_read(number, ann.send(Server.my_boxes.overview()).notices[0].news_at)
+    ann.send(read_it)
+    wait(1m)
+    match each(0..2) {
+      0 => sam.send(unload("P1", ["A1"], feb(11)))
+      else => mia.send(Server.follow_ups.post_update(number, "Still waiting", none))
+    }
+
+    ann.send(read_it)
+    expect not ann.send(Server.my_boxes.overview()).notices[0].is_read
+  })
+}
+
+test "someone else's box looks just like one that doesn't exist" {
+  play(() => {
+    (_, tab) = (at_sea(), joined("ann").open_tab("/"))
+    tab.visit(each("/my-boxes/B1", "/my-boxes/X9", "/my-boxes/P1"))
+    expect tab.is_visible("You have no box with that code.")
+  })
+}
