@@ -18,6 +18,8 @@
 .stay-fields { display: flex; flex-flow: row wrap; align-items: end; gap: .5rem }
 .stay-fields > .field { flex: 1 1 13rem }
 .stay-fields > .field:first-child { flex-basis: 8rem }
+.bulletin { max-width: 48rem }
+.notice-form { max-width: none }
 .contents { max-height: 24rem }
 .capitalized { text-transform: capitalize }
 .code { font-weight: 600; font-variant-numeric: tabular-nums; white-space: nowrap }

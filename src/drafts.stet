@@ -20,6 +20,13 @@ pub fn details_of(notice: Notice) -> Details {
   }
 }
 
+// The page asks these before it shows a form, so that nobody writes what they can't save.
+export query check_may_write(staff: Staff) { access.check_manager(staff.role) }
+
+export query to_edit(staff: Staff, db: State, number: Int) -> Details {
+  details_of(access.notice_to_change(db, staff.role, number, :draft))
+}
+
 // Returns the notice's number.
 export mutation add(_: Staff, edit db: State, edit tx: Tx, details: Details) -> Int {
   access.check_manager(tx.role)

@@ -1,25 +1,23 @@
 // What staff and managers see of the notices.
 import server/backend { Staff }
 import ../share/codes
-import ../share/kinds { Kind }
 import ../share/period { Period }
 import ./access
+import ./account
 import ./audience { AffectedBox, Reach }
-import ./drafts { Details }
+import ./bulletin { Bulletin }
 import ./notice { Notice, Status }
 import ./releasing { Preview }
 import ./state { State }
 import ./tracing
-import ./whereabouts
 
-pub data Summary { key number: Int, status: Status, kind: Kind, details: Details, reach: Reach }
+pub data Summary { key number: Int, status: Status, bulletin: Bulletin, reach: Reach }
 
 fn summary(db: State, number: Int, notice: Notice) -> Summary {
   Summary {
     number,
     status: notice.status,
-    kind: whereabouts.kind_of(db.records, notice.carrier),
-    details: drafts.details_of(notice),
+    bulletin: bulletin.of(db.records, notice),
     reach: audience.reach(db, audience.boxes_of(db, number, notice)),
   }
 }
@@ -29,7 +27,12 @@ export query list(_: Staff, db: State) -> List<Summary> {
   db.notices.all().reversed().to_list().map(((number, notice)) => summary(db, number, notice))
 }
 
-pub data NoticeFile { summary: Summary, boxes: List<AffectedBox>, preview: Preview }
+pub data NoticeFile {
+  summary: Summary,
+  boxes: List<AffectedBox>,
+  preview: Preview,
+  managers: List<Text>,
+}
 
 export query one(staff: Staff, db: State, number: Int) -> NoticeFile {
   notice = access.notice(db, number)
@@ -37,6 +40,8 @@ export query one(staff: Staff, db: State, number: Int) -> NoticeFile {
     summary: summary(db, number, notice),
     boxes: audience.of(staff, db, number, notice),
     preview: releasing.preview_of(db, notice),
+    managers: Set.of(notice.events.map(event => event.author_id))
+      .map(id => account.name_of(db, id)),
   }
 }
 

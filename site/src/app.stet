@@ -7,6 +7,8 @@ import ./cargo_screen
 import ./home_screen
 import ./layout { Entrance }
 import ./my_boxes_screen
+import ./notice_editor
+import ./notice_screen
 import ./people_screen
 import ./reset_screens
 import ./sign_in { SignInForm }

@@ -3,6 +3,8 @@ import icons { Icon }
 import locale
 import ../../share/kinds { Kind }
 import ../../share/period { Period }
+import ../../src/audience { Reach }
+import ../../src/notices { Summary }
 import ../../src/whereabouts { Leg }
 
 pub fn period_text(period: Period) -> Text {
@@ -15,7 +17,20 @@ pub fn period_text(period: Period) -> Text {
 // Gives words such as "On PAL-07" or "Aboard MV LUZON STAR".
 pub fn leg_text(leg: Leg) -> Text { capitalized("{leg.kind.preposition} {leg.carrier}") }
 
-pub fn capitalized(text: Str) -> Text {
+pub fn reach_text(reach: Reach) -> Text {
+  "{Kind.box.counted(reach.box_count)} from {reach.sender_count.with_noun("sender", "senders")}"
+}
+
+pub view StatusBadge(summary: Summary) {
+  match summary.status {
+    :draft => <span class="badge primary">"Draft"</span>
+    :released if summary.bulletin.period.end is none => <span class="badge warning">"Ongoing"</span>
+    :released => <span class="badge success">"Over"</span>
+    :withdrawn => <span class="badge">"Withdrawn"</span>
+  }
+}
+
+fn capitalized(text: Str) -> Text {
   initial = text.first_bytes(1)
   "{initial.upper_ascii()}{text.strip_prefix(initial) else ""}"
 }
