@@ -20,6 +20,9 @@
 .stay-fields > .field:first-child { flex-basis: 8rem }
 .bulletin { max-width: 48rem }
 .notice-form { max-width: none }
+.tiles { display: grid; gap: 1rem; grid-template-columns: repeat(auto-fill, minmax(min(26rem, 100%), 1fr)) }
+.tile { color: inherit; text-decoration: none; align-content: space-between }
+.tile:hover { border-color: var(--primary) }
 .contents { max-height: 24rem }
 .capitalized { text-transform: capitalize }
 .code { font-weight: 600; font-variant-numeric: tabular-nums; white-space: nowrap }

@@ -36,7 +36,7 @@ test "a draft needs a carrier, and a period that has begun" {
       expect mia.send(Server.drafts.add(details)) fails e and e.message == reason
     }
 
-    expect mia.send(Server.notices.list()).is_empty()
+    expect mia.send(Server.notices.board()).drafts.is_empty()
   })
 }
 

@@ -6,6 +6,7 @@ import ./access
 import ./account
 import ./audience { AffectedBox, Reach }
 import ./bulletin { Bulletin }
+import ./coverage
 import ./notice { Notice, Status }
 import ./releasing { Preview }
 import ./state { State }
@@ -22,9 +23,32 @@ fn summary(db: State, number: Int, notice: Notice) -> Summary {
   }
 }
 
-// The newest comes first.
-export query list(_: Staff, db: State) -> List<Summary> {
-  db.notices.all().reversed().to_list().map(((number, notice)) => summary(db, number, notice))
+// In each list, the newest comes first. A box that's under two delays is held up only once.
+pub data Board {
+  drafts: List<Summary>,
+  ongoing: List<Summary>,
+  past: List<Summary>,
+  held_up: Reach,
+}
+
+export query board(_: Staff, db: State) -> Board {
+  all = db.notices.all().reversed().to_list().map(((number, notice)) => summary(db, number, notice))
+  ongoing = all.filter(is_ongoing)
+  var held_up = Set<Text>()
+  for notice in ongoing {
+    held_up.add_all(coverage.alerted_boxes(db.alerts, notice.number))
+  }
+
+  Board {
+    drafts: all.filter(notice => notice.status is :draft),
+    ongoing,
+    past: all.filter(notice => notice.status is not :draft and not is_ongoing(notice)),
+    held_up: audience.reach(db, held_up),
+  }
+}
+
+fn is_ongoing(notice: Summary) -> Bool {
+  notice.status is :released and notice.bulletin.period.end is none
 }
 
 pub data NoticeFile {

@@ -1,11 +1,12 @@
 import test_tabs { BrowserTab, css }
 import server/scenarios { becomes_true, wait }
 import ./account { joined }
+import ./drafts
+import ./follow_ups
 import ./helpers { at_sea, correct, delay, feb, load, release, standings }
 import ./main { play }
 import ./my_boxes
 import ./people { invited }
-import ./drafts
 
 with scenarios, test_tabs
 
@@ -67,11 +68,66 @@ test "staff see who has read a notice and who got a retraction, but can't write 
     tab = sam.open_tab("/notices/{number}")
     expect figures(tab) == ["2", "1", "1", "1"]
     expect tab.texts(css("tbody .badge")) == ["Read", "Read", "Retracted"]
-    expect tab.is_visible("Handled by mia.")
+    expect tab.is_visible("Handled by mia.") and not tab.is_visible("Withdraw")
 
     tab.visit("/notices/{mia.send(Server.drafts.add(delay("S1", 12, none)))}")
     expect not tab.is_visible("Release")
     tab.visit(each("/notices/new", "/notices/2/edit"))
     expect tab.is_visible("Only a manager can do that.")
+  })
+}
+
+test "the board sorts the notices, and counts a box that's under two delays once" {
+  play(() => {
+    (_, mia) = (at_sea(), invited("mia", :manager).0)
+    tab = mia.open_tab("/")
+    expect figures(tab) == ["0", "0", "0", "0"] and tab.is_visible("Nothing is held up.")
+
+    _ = release(mia, delay("S1", 12, none))
+    _ = release(mia, delay("P1", 8, none))
+    _ = release(mia, delay("C1", 6, 7))
+    mia.send(Server.follow_ups.withdraw(release(mia, delay("P2", 7, none)), "Wrong pallet"))
+    _ = mia.send(Server.drafts.add(delay("P2", 7, none)))
+    tab.reload()
+    expect figures(tab) == ["2", "2", "2", "1"]
+    expect tab.texts(css(".reach")) == [
+      "A draft, which would cover 1 box from 1 sender",
+      "Covers 2 boxes from 2 senders",
+      "Covers 2 boxes from 2 senders",
+    ]
+    expect tab.texts(css("tbody td:nth-child(4)")) == ["0", "3"]
+    expect tab.texts(css("tbody .badge")) == ["Withdrawn", "Over"]
+
+    tab.click("Notice 5")
+    tab.click("Discard")
+    tab.click("Discard it")
+    expect figures(tab) == ["2", "2", "2", "0"]
+  })
+}
+
+test "a manager updates a notice once though its reply is lost, ends it and withdraws it" {
+  play(() => {
+    (_, mia) = (at_sea(), invited("mia", :manager).0)
+    tab = mia.open_tab("/notices/{release(mia, delay("S1", 12, none))}")
+    tab.click("Post an update")
+    tab.type("Message", "Still waiting")
+    tab.type("Days late, in all", "9")
+    tab.set_network(:lost_reply(1), only: "/_calls/follow_ups/post_update")
+    tab.click("Send the update")
+    wait(40s)
+    expect tab.texts(css(".badge"))[..2] == ["Ongoing", "Delayed about 9 days"]
+
+    tab.click("End the delay")
+    tab.type("Message", "Sailing")
+    tab.type("When it ended", "2027-02-20T06:00")
+    tab.click("End it")
+    expect tab.texts(css("main > header p"))
+      == ["Ship S1, Feb 12, 2027, 12:00 PM to Feb 20, 2027, 6:00 AM"]
+
+    tab.click("Withdraw")
+    tab.type("Message", "Wrong ship")
+    tab.click("Withdraw it")
+    expect tab.texts(css(".posts .message")) == ["Still waiting", "Sailing", "Wrong ship"]
+    expect figures(tab) == ["0", "0", "0", "2"]
   })
 }

@@ -2,6 +2,7 @@
 import calls { CallError }
 import site
 import ./account_screen
+import ./board_screen
 import ./cargo_file_screen
 import ./cargo_screen
 import ./home_screen

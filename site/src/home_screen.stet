@@ -7,6 +7,6 @@ view Home() at "/" in Shell {
   live powers = await Server.account.powers()
 
   task leave {
-    router.replace(if @powers.is_staff { "/cargo" } else { "/my-boxes" })
+    router.replace(if @powers.is_staff { "/notices" } else { "/my-boxes" })
   }
 }

@@ -32,6 +32,9 @@ pub view Shell(children: view()) in Layout {
       <Brand/>
       <nav>
         if @powers.is_staff {
+          <a href="/notices" aria-current={current("notices")}>
+            <Icon name={icons.megaphone}/>"Notices"
+          </a>
           <a href="/cargo" aria-current={current("cargo")}><Icon name={icons.container}/>"Cargo"</a>
           <a href="/people" aria-current={current("people")}><Icon name={icons.users}/>"People"</a>
         }

@@ -10,6 +10,7 @@ import ../../src/drafts
 import ../../src/notices { NoticeFile }
 import ../../src/releasing
 import ./audience_table { AudienceTable }
+import ./follow_up_forms { FollowUpButtons }
 import ./layout { Shell }
 import ./notice_card { BulletinBody, BulletinHeading }
 import ./wording { CargoLink, period_text, reach_text, StatusBadge }
@@ -31,6 +32,7 @@ view NoticeScreen(number: Int) at "/notices/{number}" in Shell {
       </p>
     </hgroup>
     if @powers.is_manager and @summary.status is :draft { <DraftButtons file={@file}/> }
+    if @powers.is_manager and @summary.status is :released { <FollowUpButtons notice={@summary}/> }
   </header>
   <Figures file={@file}/>
   <section>

@@ -1,0 +1,110 @@
+// The office's first screen, with what's delayed now and what's waiting for a manager.
+import fields
+import icons { Icon }
+import locale
+import extra/data_table { DataTable }
+import ../../src/account
+import ../../src/notices { Summary }
+import ./layout { Shell }
+import ./notice_card { BulletinHeading }
+import ./wording { reach_text }
+
+view BoardScreen() at "/notices" in Shell {
+  live board = await Server.notices.board()
+  live powers = await Server.account.powers()
+
+  <title>"Notices"</title>
+  <header>
+    <hgroup><h1>"Notices"</h1><p>"What's held up, and who has been told."</p></hgroup>
+    if @powers.is_manager {
+      <a class="button primary" href="/notices/new"><Icon name={icons.plus}/>"Write a notice"</a>
+    }
+  </header>
+  <dl class="stats">
+    <div><dt>"Ongoing delays"</dt><dd>{@board.ongoing.size.with_commas()}</dd></div>
+    <div><dt>"Boxes held up"</dt><dd>{@board.held_up.box_count.with_commas()}</dd></div>
+    <div><dt>"Senders waiting"</dt><dd>{@board.held_up.sender_count.with_commas()}</dd></div>
+    <div><dt>"Drafts"</dt><dd>{@board.drafts.size.with_commas()}</dd></div>
+  </dl>
+  if not @board.drafts.is_empty() {
+    <section class="drafts">
+      <h2>"Waiting to be released"</h2><NoticeTiles notices={@board.drafts}/>
+    </section>
+  }
+  <section class="ongoing">
+    <h2>"Ongoing"</h2>
+    if @board.ongoing.is_empty() {
+      <div class="empty"><Icon name={icons.sun}/><p>"Nothing is held up."</p></div>
+    }
+    <NoticeTiles notices={@board.ongoing}/>
+  </section>
+  if not @board.past.is_empty() {
+    <section><h2>"Past"</h2><PastTable notices={@board.past}/></section>
+  }
+}
+
+pub view NoticeTiles(notices: [Summary]) {
+  <div class="tiles">
+    for notice in notices {
+      <a
+        class="card stack tile"
+        href="/notices/{notice.number}"
+        aria-label="Notice {notice.number}"
+      >
+        <BulletinHeading bulletin={notice.bulletin} is_retracted={notice.status is :withdrawn}/>
+        <p class="reach">
+          if notice.status is :draft { "A draft, which would cover " } else { "Covers " }
+          <strong>{reach_text(notice.reach)}</strong>
+        </p>
+      </a>
+    }
+  </div>
+}
+
+type Outcome = over | withdrawn
+
+data PastRow {
+  number: Int,
+  headline: Text,
+  carrier: Text,
+  began: Moment,
+  boxes: Int,
+  outcome: Outcome,
+}
+
+PastRow is fields.Fields
+
+fn past_row(notice: Summary) -> PastRow {
+  PastRow {
+    number: notice.number,
+    headline: notice.bulletin.wording.headline,
+    carrier: notice.bulletin.carrier,
+    began: notice.bulletin.period.start,
+    boxes: notice.reach.box_count,
+    outcome: if notice.status is :withdrawn { :withdrawn } else { :over },
+  }
+}
+
+view PastTable(notices: [Summary]) {
+  live rows = notices.map(past_row)
+  live columns = [
+    data_table.column("headline", "Notice", cell_class: "wrap"),
+    data_table.column("carrier", "Carrier"),
+    data_table.column("began", "Began"),
+    data_table.column("boxes", "Boxes"),
+    data_table.column("outcome", "Status"),
+  ]
+  live table = data_table.table(@rows, row => "{row.number}", @columns, default_sort: "-began")
+
+  <DataTable table={@table} label="Past notices">
+    view cell(row, field) {
+      match field {
+        "headline" => <a class="row-link" href="/notices/{row.number}">{row.headline}</a>
+        "began" => "{locale.moment_date(row.began)}"
+        "outcome" if row.outcome is :over => <span class="badge success">"Over"</span>
+        "outcome" => <span class="badge">"Withdrawn"</span>
+        else => "{@table.cell_text(row, field)}"
+      }
+    }
+  </DataTable>
+}
