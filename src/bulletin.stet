@@ -1,7 +1,8 @@
 // A notice as a sender reads it. It has nothing about any box, nor who wrote it.
 import ../share/kinds { Kind }
 import ../share/period { Period }
-import ./notice { DaysLate, Notice, Step, Wording }
+import ../share/steps { Step }
+import ./notice { DaysLate, Notice, Wording }
 import ./records { Records }
 import ./whereabouts
 

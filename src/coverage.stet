@@ -56,7 +56,7 @@ pub fn alerted_boxes(alerts: Alerts, number: Int) -> Set<Text> {
   codes
 }
 
-// Makes one notice's alerts agree with the records, and returns the boxes for which that's news.
+// Makes one notice's alerts agree with the records.
 pub fn refresh(
   edit alerts: Alerts,
   records: Records,
@@ -64,13 +64,16 @@ pub fn refresh(
   number: Int,
   why: Retraction,
   now: Moment,
-) -> List<Text> {
+) {
   claim every code: Text {
     stands(alerts, number, code) == covers(records, notices, number, code)
   }
 
+  // Nobody is told the same thing again.
   claim every code: Text {
-    result.has(code) == (stands(alerts, number, code) != stands(old alerts, number, code))
+    if stands(alerts, number, code) == stands(old alerts, number, code) {
+      alerts.row((number, code)) == (old alerts).row((number, code))
+    }
   }
 
   // No alert vanishes, so whoever was told wrongly is left with a retraction.
@@ -83,7 +86,6 @@ pub fn refresh(
   dropped = alerted.keys().filter(code => not covered.has(code))
   put_all(edit alerts, number, added, Alert { news_at: now })
   put_all(edit alerts, number, dropped, Alert { retraction: why, news_at: now })
-  added + dropped
 }
 
 pub fn put_all(edit alerts: Alerts, number: Int, codes: [Text], alert: Alert) {

@@ -5,7 +5,6 @@ import ../share/retractions { Retraction }
 import ./access
 import ./bulletin { Bulletin }
 import ./coverage { Alert }
-import ./notice { Notice }
 import ./state { Box, State }
 import ./times
 import ./whereabouts { Leg }
@@ -78,12 +77,9 @@ fn notices_for(db: State, boxes: [(Text, Box)]) -> List<MyNotice> {
 fn my_notice(db: State, number: Int, own: [(NoticedBox, Alert)]) -> MyNotice {
   notice = db.notices.get(number) else panic("a released notice is never deleted")
   news_at = own.map(((_, alert)) => alert.news_at).max() else panic("it has an alert")
-
-  // What's posted after a retraction is no longer for this sender.
-  as_told = Notice { ..notice, events: notice.events.filter(event => event.at <= news_at) }
   MyNotice {
     number,
-    bulletin: bulletin.of(db.records, as_told),
+    bulletin: bulletin.of(db.records, notice.as_of(news_at)),
     boxes: own.map(((box, _)) => box),
     news_at,
     is_read: own.all(((_, alert)) => alert.is_read),

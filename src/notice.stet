@@ -2,6 +2,7 @@
 import server/store
 import ../share/causes { Cause }
 import ../share/period { Period }
+import ../share/steps { Step }
 
 pub type Headline = Text
   where not it.is_blank() and it.char_count() <= 100, "Write a headline of up to 100 characters."
@@ -21,8 +22,6 @@ pub data Wording {
 
 pub type Status = draft | released | withdrawn
 
-pub type Step = released | updated | ended | withdrawn
-
 // Something that a manager did with a notice. Senders see all of it but its author.
 pub data Event {
   step: Step,
@@ -38,6 +37,12 @@ pub data Notice {
   wording: Wording,
   status: Status = :draft,
   events: List<Event> = [],
+}
+
+// The notice as a sender knows it, given when they last had news. What's posted after a retraction
+// is no longer for them.
+pub fn Notice.as_of(self, news_at: Moment) -> Notice {
+  Notice { ..self, events: @events.filter(event => event.at <= news_at) }
 }
 
 // The latest estimate of the delay.

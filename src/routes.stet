@@ -11,6 +11,7 @@ import ./drafts
 import ./follow_ups
 import ./loading
 import ./my_boxes
+import ./notice_mail
 import ./notices
 import ./people
 import ./releasing
@@ -42,6 +43,7 @@ pub fn add(edit router: backend.Router) {
   backend.add_sign_out(edit router, database)
   router.background(() => account_mail.send_codes(database))
   router.background(() => account_mail.send_links(database))
+  router.background(() => notice_mail.send_queued())
 }
 
 // Says who sent each request.

@@ -4,7 +4,6 @@ import locale
 import ../../share/causes { Cause }
 import ../../src/bulletin { Bulletin, Post }
 import ../../src/my_boxes { MyNotice, NoticedBox }
-import ../../src/notice { Step }
 import ./wording { period_text }
 
 pub view MyNoticeCard(notice: MyNotice) {
@@ -87,16 +86,9 @@ pub view BulletinBody(bulletin: Bulletin) {
 
 view PostRow(post: Post) {
   <li>
-    <small class="muted">"{step_title(post.step)} · {locale.date_time(post.at)}"</small>
+    <small class="muted">"{post.step.title} · {locale.date_time(post.at)}"</small>
     if post.message is some(message) { <p class="message">{message}</p> }
   </li>
-}
-
-pub table step_title(step: Step) -> Str {
-  :released  => "Posted"
-  :updated   => "Update"
-  :ended     => "Moving again"
-  :withdrawn => "Withdrawn"
 }
 
 pub view CauseIcon(cause: Cause) {

@@ -1,0 +1,50 @@
+// Mails senders their news. Each mail is queued in the change that causes it, so none is lost.
+import error
+import json { Json }
+import smtp
+import server/jobs
+import server/mail
+import server/saved_state { Tx }
+import ./letters
+import ./mail_settings { Mailer }
+import ./state { database }
+
+pub data Envelope { address: Text, number: Int }
+Envelope is Json { is_saved = true }
+
+data Outbox {}
+
+Outbox is jobs.Queue {
+  name = "notices"
+  Value = Envelope
+}
+
+pub fn queue(edit tx: Tx, envelope: Envelope) {
+  // No such domain can exist, which is why the sample's senders use it.
+  if envelope.address.ends_with(".invalid") { return }
+
+  // Owners take turns, so a whole ship's mail doesn't hold up another notice's.
+  Outbox {}.add(edit tx, "{envelope.number}", envelope)
+}
+
+// Runs until the server stops. account_mail.stet logs what's wrong with the settings.
+pub fn send_queued() {
+  (mailer, site_url) = (mail_settings.mailer(), mail_settings.site_url()) catch _ { return }
+  Outbox {}.run_calls(database, :one_peer, job => send(mailer, site_url, job.value))
+}
+
+// If this fails, it's called again later.
+fn send(mailer: Mailer, site_url: Href, envelope: Envelope) {
+  letter = letters.write(database.state(), envelope.address, envelope.number) else return
+  address = smtp.Address.parse_international(envelope.address)
+    else fail jobs.give_up(error.other("bad address"))
+  link: Href = "{site_url}/my-boxes"
+  message = smtp.Mail {
+    sender: smtp.Mailbox { name: "Padala", address: mailer.sender },
+    to: [smtp.Mailbox { name: "", address }],
+    subject: letter.subject,
+    text: "{letter.text}\n\nTo follow your boxes, sign in or join with this address:\n{link}\n",
+  }
+
+  jobs.require_sent(mail.try_send_smtp(mailer.relay, "", message))
+}

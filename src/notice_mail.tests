@@ -1,0 +1,87 @@
+import calls { Edit }
+import server/scenarios { Checkpoint, checkpoint, kill, set_peer, start, wait }
+import ./account { joined }
+import ./boxes
+import ./follow_ups
+import ./helpers { at_sea, correct, delay, feb, label_for, release, unload }
+import ./main { play }
+import ./my_boxes
+import ./people { invited }
+
+with scenarios
+
+// Waits for the mail to go, and gives the text of each one that this person got.
+fn mail_to(name: Str, since: Checkpoint) -> List<Text> {
+  wait(30s)
+  since.outgoing_calls("MAIL {name}@example.com").map(it => "{it.text}\n{it.body}")
+}
+
+test "each affected sender gets one mail that names only their boxes, even with no account" {
+  play(() => {
+    (_, mia, since) = (at_sea(), invited("mia", :manager).0, checkpoint())
+    _ = release(mia, delay("C1", 6, none))
+    ([ann], [bo]) = (mail_to("ann", since), mail_to("bo", since)) else panic("not one each")
+    expect ann.contains("Delay: Typhoon Ada") and ann.contains("about 5 days")
+    expect ann.contains("This affects your box A1.") and ann.contains("This affects your box A2.")
+    expect bo.contains("This affects your box B1.")
+    expect not ann.contains("box B1") and not bo.contains("box A")
+
+    later = checkpoint()
+    _ = release(mia, delay("P2", 7, none))
+    expect mail_to("ann", later).size == 1 and mail_to("bo", later).is_empty()
+  })
+}
+
+test "a retraction is mailed to its sender alone, and an update only to those still affected" {
+  play(() => {
+    (sam, mia, ann) = (at_sea(), invited("mia", :manager).0, joined("ann"))
+    number = release(mia, delay("C1", 6, none))
+    wait(1m)
+    since = checkpoint()
+    ann.send(Server.my_boxes.mark_read(number, feb(40)))
+    sam.send(unload("P1", ["A1"], feb(20)))
+    correct(sam, "B1", [])
+    expect mail_to("ann", since).is_empty()
+
+    mia.send(Server.follow_ups.post_update(number, "Still waiting", 9))
+    ([update], [retraction]) =
+      (mail_to("ann", since), mail_to("bo", since)) else panic("not one each")
+    expect update.contains("Update: Typhoon Ada") and update.contains("about 9 days")
+    expect retraction.contains("Retracted: Typhoon Ada")
+    expect retraction.contains("This doesn't apply to your box B1.")
+
+    later = checkpoint()
+    correct(sam, "A2", [])
+    expect mail_to("ann", later)[0].contains("Correction: Typhoon Ada")
+  })
+}
+
+test "a box's real sender is told of its delay once its label is put right" {
+  play(() => {
+    (sam, mia) = (at_sea(), invited("mia", :manager).0)
+    _ = release(mia, delay("S1", 12, none))
+    wait(1m)
+    since = checkpoint()
+    _ = sam.send(Server.boxes.relabel("B1", Edit.of(label_for("bo"), label_for("cy"))))
+    expect mail_to("cy", since)[0].contains("This affects your box B1.")
+    expect mail_to("bo", since).is_empty()
+  })
+}
+
+test "mail outlasts an outage and a restart, and says what's true when it goes" {
+  play(() => {
+    (sam, mia) = (at_sea(), invited("mia", :manager).0)
+    set_peer("smtp", :down)
+    _ = release(mia, delay("S1", 12, none))
+    correct(sam, "B1", [])
+    wait(1m)
+    kill()
+    since = checkpoint()
+    set_peer("smtp", :ok)
+    start([])
+    wait(15m)
+    expect mail_to("ann", since).size == 1
+    expect not mail_to("bo", since).is_empty()
+    expect mail_to("bo", since).all(it => it.contains("Retracted: Typhoon Ada"))
+  })
+}
