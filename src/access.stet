@@ -14,7 +14,7 @@ pub fn powers(user: User) -> Powers {
   Powers {
     is_staff: user.role >= Role.staff.rank(),
     is_manager: user.role >= Role.manager.rank(),
-    is_admin: user.role >= Role.admin.rank(),
+    is_admin: is_admin(user.role),
   }
 }
 
@@ -41,6 +41,12 @@ spec fn is_sender(db: State, user: User, code: Str) -> Bool {
 // Only an export that's closed to senders has a Staff to pass.
 pub fn box_for_staff(_: Staff, stored: Private<Box>) -> Box {
   stored.read(private_rows.read_as(stored.owner)) else panic("an owner can read their own row")
+}
+
+pub fn is_admin(rank: Int) -> Bool { rank >= Role.admin.rank() }
+
+pub fn check_admin(rank: Int) {
+  if not is_admin(rank) { fail calls.forbidden("Only an admin can do that.") }
 }
 
 pub fn check_manager(rank: Int) {

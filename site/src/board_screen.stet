@@ -5,6 +5,7 @@ import locale
 import extra/data_table { DataTable }
 import ../../src/account
 import ../../src/notices { Summary }
+import ../../src/sample
 import ./layout { Shell }
 import ./notice_card { BulletinHeading }
 import ./wording { reach_text }
@@ -12,6 +13,7 @@ import ./wording { reach_text }
 view BoardScreen() at "/notices" in Shell {
   live board = await Server.notices.board()
   live powers = await Server.account.powers()
+  live may_load_sample = await Server.sample.may_load()
 
   <title>"Notices"</title>
   <header>
@@ -20,6 +22,17 @@ view BoardScreen() at "/notices" in Shell {
       <a class="button primary" href="/notices/new"><Icon name={icons.plus}/>"Write a notice"</a>
     }
   </header>
+  if @may_load_sample {
+    <div class="card row">
+      <hgroup>
+        <h2>"New here?"</h2>
+        <p>
+          "Register your cargo, or try things out on made-up ships and boxes. The sample can't be removed afterward."
+        </p>
+      </hgroup>
+      <button class="end" on.click={await Server.sample.load()}>"Load sample data"</button>
+    </div>
+  }
   <dl class="stats">
     <div><dt>"Ongoing delays"</dt><dd>{@board.ongoing.size.with_commas()}</dd></div>
     <div><dt>"Boxes held up"</dt><dd>{@board.held_up.box_count.with_commas()}</dd></div>

@@ -1,0 +1,26 @@
+import test_tabs { css }
+import server/scenarios { checkpoint, wait }
+import ./account { signed_in }
+import ./main { play }
+import ./people { invited }
+
+test "only an admin loads the sample, once, and nobody else is mailed about it"
+    with scenarios, test_tabs {
+  play(() => {
+    (mia, admin) = (invited("mia", :manager).0, signed_in("admin"))
+    expect not mia.send(Server.sample.may_load())
+    expect mia.send(Server.sample.load()) fails e and e.kind is :forbidden
+
+    (tab, since) = (admin.open_tab("/"), checkpoint())
+    tab.click("Load sample data")
+    wait(1m)
+
+    // Three pallets of six are aboard the delayed ship, less the box that was found elsewhere.
+    // All eleven made-up senders have a box there, and so does the admin.
+    expect tab.texts(css(".stats dd")) == ["1", "17", "12", "1"]
+    expect since.outgoing_calls("MAIL").size == 2 and since.outgoing_calls("MAIL admin@").size == 2
+    expect not tab.is_visible("Load sample data")
+    expect admin.send(Server.sample.load()) fails e
+      and e.message.starts_with("There's cargo already")
+  })
+}
