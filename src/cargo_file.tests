@@ -1,7 +1,8 @@
 import test_tabs { css }
 import server/scenarios { wait }
-import ./helpers { at_sea, label_for }
+import ./helpers { at_sea, correct, delay, label_for, release }
 import ./main { play }
+import ./people { invited }
 
 with scenarios, test_tabs
 
@@ -66,5 +67,37 @@ test "staff edit a box's label, and a bad address is explained" {
     tab.click("Save")
     expect sam.send(Server.cargo_file.summary("A1")).label
       == Label { ..label_for("ann"), email: "bo@example.com" }
+  })
+}
+
+test "the timeline puts each leg and each delay where it belongs" {
+  play(() => {
+    (sam, mia) = (at_sea(), invited("mia", :manager).0)
+    correct(sam, "A1", [("P1", 1, 21)])
+    _ = release(mia, delay("S1", 11, 16))
+    _ = release(mia, delay("S1", 21, none))
+
+    // The scale is the 20 days that the box was loaded for, so a day is 5%.
+    tab = sam.open_tab("/cargo/A1")
+    expect tab.count(css(".bar")) == 4
+    for (bar, start, width) in [
+      ("pallet", 0, 100), ("container", 20, 80), ("ship", 45, 55), ("delay", 50, 25),
+    ] {
+      style = tab.attribute(css(".bar.{bar}"), "style") else ""
+      expect style.contains("start: {start}%") and style.contains("width: {width}%")
+    }
+  })
+}
+
+test "a carrier lists the notices that touch it, and a manager starts one from there" {
+  play(() => {
+    (_, mia) = (at_sea(), invited("mia", :manager).0)
+    for carrier in ["S1", "C1", "C2", "P1"] { _ = release(mia, delay(carrier, 11, none)) }
+    tab = mia.open_tab("/cargo/C1")
+    expect tab.count(css(".tile")) == 2
+      and tab.is_visible("Notice 1")
+      and tab.is_visible("Notice 2")
+    tab.click("Write a notice")
+    expect tab.value("Pallet, container or ship") == "C1"
   })
 }

@@ -51,6 +51,20 @@ fn is_ongoing(notice: Summary) -> Bool {
   notice.status is :released and notice.bulletin.period.end is none
 }
 
+// The notices about a box or a carrier, or about something that it was inside at the time.
+export query about(_: Staff, db: State, code: Text) -> List<Summary> {
+  saved_code = codes.tidy(code)
+  db.notices.all()
+    .reversed()
+    .to_list()
+    .filter(
+      ((_, notice)) => notice.status is not :withdrawn
+        and (notice.carrier == saved_code
+          or tracing.was_inside(db.records, saved_code, notice.carrier, notice.period))
+    )
+    .map(((number, notice)) => summary(db, number, notice))
+}
+
 pub data NoticeFile {
   summary: Summary,
   boxes: List<AffectedBox>,

@@ -7,8 +7,7 @@ import ../../src/account
 import ../../src/notices { Summary }
 import ../../src/sample
 import ./layout { Shell }
-import ./notice_card { BulletinHeading }
-import ./wording { reach_text }
+import ./notice_tiles { NoticeTiles }
 
 view BoardScreen() at "/notices" in Shell {
   live board = await Server.notices.board()
@@ -54,24 +53,6 @@ view BoardScreen() at "/notices" in Shell {
   if not @board.past.is_empty() {
     <section><h2>"Past"</h2><PastTable notices={@board.past}/></section>
   }
-}
-
-pub view NoticeTiles(notices: [Summary]) {
-  <div class="tiles">
-    for notice in notices {
-      <a
-        class="card stack tile"
-        href="/notices/{notice.number}"
-        aria-label="Notice {notice.number}"
-      >
-        <BulletinHeading bulletin={notice.bulletin} is_retracted={notice.status is :withdrawn}/>
-        <p class="reach">
-          if notice.status is :draft { "A draft, which would cover " } else { "Covers " }
-          <strong>{reach_text(notice.reach)}</strong>
-        </p>
-      </a>
-    }
-  </div>
 }
 
 type Outcome = over | withdrawn

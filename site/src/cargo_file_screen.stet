@@ -1,16 +1,22 @@
 // One box or carrier, as staff see it.
+import ../../src/account
 import ../../src/cargo_file
+import ../../src/notices
 import ./cargo_contents { ContentsSection }
 import ./cargo_log { LogSection }
 import ./correction_form { CorrectionDialog }
 import ./journey { Journey }
 import ./layout { Shell }
 import ./loading_forms { LoadingButtons }
+import ./notice_tiles { NoticeTiles }
 import ./register_forms { LabelSection }
 import ./wording { KindIcon, Place }
 
 view CargoFileScreen(code: Text) at "/cargo/{code}" in Shell {
   live cargo = await Server.cargo_file.summary(code)
+  live notices = await Server.notices.about(code)
+  live powers = await Server.account.powers()
+  live delays = @notices.filter(notice => notice.status is :released).map(notice => notice.bulletin)
   live travels = @cargo.kind.goes_into() is not none
   var is_correcting = false
 
@@ -33,11 +39,23 @@ view CargoFileScreen(code: Text) at "/cargo/{code}" in Shell {
           <h2>"Journey"</h2>
           <button on.click={@is_correcting = true}>"Correct the records"</button>
         </header>
-        <Journey legs={@cargo.legs}/>
+        <Journey legs={@cargo.legs} delays={@delays} now={@cargo.as_of}/>
       </section>
       <LogSection code={@cargo.code}/>
     </div>
   }
+  <section>
+    <header>
+      <h2>"Notices"</h2>
+      if @powers.is_manager and @cargo.kind is not :box {
+        <a class="button" href="/notices/new?carrier={@cargo.code}">"Write a notice"</a>
+      }
+    </header>
+    if @notices.is_empty() {
+      <p class="muted">"No delay has touched this {@cargo.kind.name}."</p>
+    }
+    <NoticeTiles notices={@notices}/>
+  </section>
   if @is_correcting and @cargo.kind.goes_into() is some(outer) {
     <CorrectionDialog
       code={@cargo.code}

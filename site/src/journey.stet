@@ -1,13 +1,16 @@
 // Where something has been, for both its sender and the staff.
+import ../../src/bulletin { Bulletin }
 import ../../src/whereabouts { Leg }
+import ./timeline { Timeline }
 import ./wording { KindIcon, leg_text, period_text }
 
-pub view Journey(legs: [Leg]) {
+pub view Journey(legs: [Leg], delays: [Bulletin], now: Moment) {
   if legs.is_empty() {
     <p class="empty">"It hasn't been loaded yet."</p>
     return
   }
 
+  <Timeline legs={legs} delays={delays} now={now}/>
   <ol class="list legs">
     for leg in legs.reversed() key "{leg.carrier} {leg.period.start}" {
       <li>

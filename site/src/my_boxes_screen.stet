@@ -1,6 +1,7 @@
 // A sender's own boxes, and the notices about them.
 import icons { Icon }
 import ../../share/kinds { carriers, Kind }
+import ../../src/bulletin { Bulletin }
 import ../../src/my_boxes { MyBox, MyNotice }
 import ../../src/whereabouts { Leg }
 import ./journey { Journey }
@@ -39,7 +40,10 @@ view MyBoxScreen(code: Text) at "/my-boxes/{code}" in Shell {
 
   <title>"For {box.recipient}"</title>
   <hgroup><h1>"For {box.recipient}"</h1><p>"{box.destination} · {box.code}"</p></hgroup>
-  <section><h2>"Journey"</h2><Journey legs={box.legs}/></section>
+  <section>
+    <h2>"Journey"</h2>
+    <Journey legs={box.legs} delays={covering(@overview.notices, box)} now={@overview.as_of}/>
+  </section>
   <section><h2>"Notices"</h2><NoticeList notices={@overview.notices}/></section>
 }
 
@@ -54,18 +58,22 @@ view NoticeList(notices: [MyNotice]) {
   </div>
 }
 
-view BoxCard(box: MyBox, notices: [MyNotice]) {
-  live delays =
-    notices.filter(notice => notice.boxes.any(it => it.code == box.code and it.retraction is none))
+// The notices that stand for this box.
+fn covering(notices: [MyNotice], box: MyBox) -> List<Bulletin> {
+  notices
+    .filter(notice => notice.boxes.any(it => it.code == box.code and it.retraction is none))
+    .map(notice => notice.bulletin)
+}
 
+view BoxCard(box: MyBox, notices: [MyNotice]) {
   // A delay that's still going on matters more than one that's over.
-  live worst = @delays.max_by(it => (it.bulletin.period.end is none, it.bulletin.days_late else 0))
+  live worst = covering(notices, box).max_by(it => (it.period.end is none, it.days_late else 0))
 
   <a class="card stack box-card" href="/my-boxes/{box.code}" aria-label="Box {box.code}">
     <div class="row">
       <hgroup><h3>"For {box.recipient}"</h3><p>"{box.destination} · {box.code}"</p></hgroup>
-      if @worst is some(notice) {
-        <DelayBadge bulletin={notice.bulletin}/>
+      if @worst is some(delay) {
+        <DelayBadge bulletin={delay}/>
       } else {
         <span class="badge success">"No delays"</span>
       }

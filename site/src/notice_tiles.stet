@@ -1,0 +1,22 @@
+// Links to notices, each with how many it reaches.
+import ../../src/notices { Summary }
+import ./notice_card { BulletinHeading }
+import ./wording { reach_text }
+
+pub view NoticeTiles(notices: [Summary]) {
+  <div class="tiles">
+    for notice in notices {
+      <a
+        class="card stack tile"
+        href="/notices/{notice.number}"
+        aria-label="Notice {notice.number}"
+      >
+        <BulletinHeading bulletin={notice.bulletin} is_retracted={notice.status is :withdrawn}/>
+        <p class="reach">
+          if notice.status is :draft { "A draft, which would cover " } else { "Covers " }
+          <strong>{reach_text(notice.reach)}</strong>
+        </p>
+      </a>
+    }
+  </div>
+}
