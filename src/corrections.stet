@@ -1,11 +1,13 @@
 // Correcting an item's loading records. They're replaced all at once, so that moving the time at
 // which a box changed pallets never leaves it on both, or on neither, in between.
 import calls { Edit }
-import server/backend { Staff, Tx }
+import server/backend { Now, Staff, Tx }
 import ../share/codes
 import ../share/period { Period }
+import ./coverage
+import ./disturbance { is_disturbed }
 import ./loading
-import ./records { Stay }
+import ./records { Cargo, Stay }
 import ./state { Reason, State }
 import ./times
 
@@ -34,6 +36,36 @@ export mutation correct(
   if stays == saved { fail calls.invalid("Nothing has been changed.") }
   loading.save_stays(edit db, edit tx, code, stays, :corrected(reason))
   lines_of(stays)
+}
+
+// How many boxes a correction would add to one notice, and how many it would retract it for.
+pub data Effect { key number: Int, headline: Text, added: Int, retracted: Int }
+
+// Senders are mailed as soon as a correction is saved, so staff see this first. It's none while the
+// lines don't make sense.
+export query effects(
+  _: Staff,
+  db: State,
+  now: Now,
+  code: Text,
+  lines: List<Line>,
+) -> List<Effect>? {
+  stays = to_stays(db, code, lines, now) catch _ { return none }
+  var corrected = copy db.records
+  corrected.put(code, Cargo { kind: loading.find(db, code).kind, stays })
+
+  var found = List<Effect>()
+  for (number, notice) in db.notices.all().to_list() {
+    if not is_disturbed(db.records, corrected, Set.of([code]), notice) { continue }
+    alerted = coverage.alerted_boxes(db.alerts, number)
+    covered = coverage.covered_boxes(corrected, db.notices, number)
+    (added, retracted) = (covered.difference(alerted).size, alerted.difference(covered).size)
+    if added + retracted > 0 {
+      found.push(Effect { number, headline: notice.wording.headline, added, retracted })
+    }
+  }
+
+  found
 }
 
 // Checks the lines, and puts them in order.

@@ -1,9 +1,10 @@
 import test_tabs { css }
-import server/scenarios
+import server/scenarios { wait }
 import ./account { joined }
 import ./cargo_file
-import ./helpers { at_sea, correct, feb, unload }
+import ./helpers { at_sea, correct, delay, feb, release, standings, unload }
 import ./main { play }
+import ./people { invited }
 
 with scenarios
 
@@ -60,5 +61,30 @@ test "staff remove, change and add records in one correction, which is logged" w
       == ["P1, Feb 1, 2027, 12:00 PM to Feb 7, 2027, 12:00 PM", "P2, since Feb 7, 2027, 12:00 PM"]
     expect tab.texts(css(".log li:first-child .added"))
       == ["P2, Feb 1, 2027, 12:00 PM to Feb 12, 2027, 8:30 AM", "P1, since Feb 12, 2027, 8:30 AM"]
+  })
+}
+
+test "staff see whom a correction will reach before they save it" with test_tabs {
+  play(() => {
+    (sam, mia) = (at_sea(), invited("mia", :manager).0)
+    (first, second) = (release(mia, delay("S1", 12, none)), release(mia, delay("C2", 6, none)))
+    tab = sam.open_tab("/cargo/P1")
+    tab.click("Correct the records")
+    tab.type(field(1, 2), "2027-02-04T12:00")
+    wait(1s)
+    expect tab.texts(css(".effects p")) == ["This won't change what any sender has been told."]
+
+    tab.type(field(1, 1), "C2")
+    wait(1s)
+    expect tab.texts(css(".effects p")) == [
+      "“Typhoon Ada” will be retracted for 2 boxes.",
+      "“Typhoon Ada” will be sent for 3 more boxes.",
+    ]
+    expect standings(sam, first) == ["A1 told", "B1 told"]
+
+    tab.type("Reason", "Wrong container")
+    tab.click("Save the correction")
+    expect standings(sam, first) == ["A1 retracted", "B1 retracted"]
+    expect standings(sam, second) == ["A1 told", "A2 told", "B1 told"]
   })
 }

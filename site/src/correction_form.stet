@@ -4,7 +4,7 @@ import icons { Icon }
 import widgets/dialog
 import widgets/toasts
 import ../../share/kinds { Kind }
-import ../../src/corrections { Line }
+import ../../src/corrections { Effect, Line }
 import ./layout { Field, FormButtons }
 
 pub view CorrectionDialog(code: Str, outer: Kind, lines: List<Line>, on.close) {
@@ -47,6 +47,9 @@ pub view CorrectionDialog(code: Str, outer: Kind, lines: List<Line>, on.close) {
           <Icon name={icons.plus}/>"Add a missing record"
         </button>
       </div>
+      if @draft.value() is some(entered) and entered != lines {
+        <Effects code={code} lines={entered}/>
+      }
       <Field
         label="Reason"
         name="reason"
@@ -57,4 +60,30 @@ pub view CorrectionDialog(code: Str, outer: Kind, lines: List<Line>, on.close) {
       <FormButtons accept="Save the correction" on.cancel={on.close()}/>
     </form>
   </dialog.Dialog>
+}
+
+view Effects(code: Str, lines: List<Line>) {
+  live fresh = Server.corrections.effects(code, lines)
+
+  <div class="stack effects" role="status">
+    if @fresh is some(some(effects)) {
+      if effects.is_empty() {
+        <p class="alert">"This won't change what any sender has been told."</p>
+      }
+      for effect in effects { <p class="alert warning">{effect_text(effect)}</p> }
+    }
+  </div>
+}
+
+fn effect_text(effect: Effect) -> Text {
+  var outcomes = List<Text>()
+  if effect.retracted > 0 {
+    outcomes.push("retracted for {Kind.box.counted(effect.retracted)}")
+  }
+
+  if effect.added > 0 {
+    outcomes.push("sent for {effect.added.with_noun("more box", "more boxes")}")
+  }
+
+  "“{effect.headline}” will be {outcomes.join(" and ")}."
 }
