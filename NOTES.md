@@ -33,7 +33,7 @@ Each role may also do all that the ones above it may.
 
 ## Other rules
 - A box belongs to the email address that staff give it, in any mix of capitals. Its sender needs no account to get mail, and sees the box on joining with that address.
-- Each box and carrier has a code of its own, which is kept in capitals.
+- Each box and carrier has a code of its own, which is kept in capitals. It can be removed only if no loading record or notice has used it.
 - Times are kept to the minute, and shown in the reader's time zone. A stay or a period includes its first minute and not its last, so a box that comes off at 10:00 misses a delay that starts at 10:00.
 - A sender gets one mail for each notice that has news for them, and the notice is unread again. After a retraction they get no more of its updates.
 - If a box's address is changed, its new sender is told of the notices that cover it. The old one stops seeing the box, and isn't mailed about that.

@@ -47,6 +47,22 @@ export mutation add_carrier(_: Staff, edit db: State, kind: Kind, code: Text) ->
   register(edit db, kind, code)
 }
 
+// For a code that was mistyped. Anything with a history is kept, so that the history makes sense.
+export mutation remove(_: Staff, edit db: State, code: Text) {
+  if not is_unused(db, code) {
+    fail calls.invalid("{code} has been used, so it has to stay.")
+  }
+
+  db.records.remove(code)
+  db.boxes.remove(code)
+}
+
+pub fn is_unused(db: State, code: Str) -> Bool {
+  db.log.count_under(code) == 0
+    and db.records.count_by(it => it.carrier, code) == 0
+    and db.notices.all().values().all(notice => notice.carrier != code)
+}
+
 pub fn register(edit db: State, kind: Kind, typed_code: Str) -> Text {
   code = codes.tidy(typed_code)
   if not codes.is_valid(code) {

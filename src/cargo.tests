@@ -1,7 +1,10 @@
 import test_tabs { css }
 import server/scenarios
 import ./account { joined }
+import ./drafts
+import ./helpers { delay, feb, load, stocked }
 import ./main { play }
+import ./my_boxes
 import ./people { invited }
 
 with scenarios
@@ -36,5 +39,23 @@ test "a code is refused if it's taken or malformed, or comes from a sender" {
     expect sam.send(Server.cargo.add_carrier(:box, "B1")) fails e and e.kind is :invalid
     expect joined("ann").send(Server.cargo.add_carrier(:pallet, "P1")) fails e
       and e.kind is :forbidden
+  })
+}
+
+test "a mistyped code can be removed, but nothing that has been used" with test_tabs {
+  play(() => {
+    (sam, ann) = (stocked(), joined("ann"))
+    sam.send(load("P1", ["A1"], feb(1)))
+    _ = invited("mia", :manager).0.send(Server.drafts.add(delay("S1", 1, none)))
+    for code in ["A1", "P1", "S1"] {
+      expect sam.send(Server.cargo.remove(code)) fails e and e.message.contains("has been used")
+    }
+
+    expect ann.send(Server.cargo.remove("A2")) fails e and e.kind is :forbidden
+    tab = sam.open_tab("/cargo/A2")
+    tab.click("Registered by mistake? Remove this box")
+    tab.click("Remove it")
+    expect tab.texts(css("tbody td:first-child")) == ["A1", "B1"]
+    expect ann.send(Server.my_boxes.overview()).boxes.size == 1
   })
 }

@@ -7,6 +7,7 @@ import ../share/kinds { Kind }
 import ../share/period { Period }
 import ./account
 import ./boxes { Label }
+import ./cargo
 import ./corrections { Line }
 import ./records { Stay }
 import ./state { Deed, State }
@@ -20,19 +21,21 @@ pub data Summary {
   label: Label?,
   legs: List<Leg>,
   lines: List<Line>,
+  is_unused: Bool,
   as_of: Moment,
 }
 
 export query summary(staff: Staff, db: State, now: Now, code: Text) -> Summary {
   saved_code = codes.tidy(code)
-  cargo = db.records.get(saved_code)
+  saved = db.records.get(saved_code)
     else fail calls.not_found("Nothing called {saved_code} is registered.")
   Summary {
     code: saved_code,
-    kind: cargo.kind,
+    kind: saved.kind,
     label: boxes.label_of(staff, db, saved_code),
     legs: whereabouts.legs(db.records, saved_code),
-    lines: corrections.lines_of(cargo.stays),
+    lines: corrections.lines_of(saved.stays),
+    is_unused: cargo.is_unused(db, saved_code),
     as_of: times.to_minute(now),
   }
 }

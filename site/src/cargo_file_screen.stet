@@ -9,7 +9,7 @@ import ./journey { Journey }
 import ./layout { Shell }
 import ./loading_forms { LoadingButtons }
 import ./notice_tiles { NoticeTiles }
-import ./register_forms { LabelSection }
+import ./register_forms { LabelSection, RemoveButton }
 import ./wording { KindIcon, Place }
 
 view CargoFileScreen(code: Text) at "/cargo/{code}" in Shell {
@@ -56,6 +56,7 @@ view CargoFileScreen(code: Text) at "/cargo/{code}" in Shell {
     }
     <NoticeTiles notices={@notices}/>
   </section>
+  if @cargo.is_unused { <RemoveButton code={@cargo.code} kind={@cargo.kind}/> }
   if @is_correcting and @cargo.kind.goes_into() is some(outer) {
     <CorrectionDialog
       code={@cargo.code}

@@ -1,5 +1,6 @@
-// The forms that add to the register, and the one that edits a label.
+// The forms that add to the register, edit a label and take back a mistyped code.
 import editing { Draft }
+import router
 import widgets/dialog
 import widgets/toasts
 import ../../share/kinds { Kind }
@@ -122,4 +123,24 @@ view LabelFields(edit label: Draft<Label>) {
   <p class="muted">
     "Notices about this box go to that address, and only its owner can see the box."
   </p>
+}
+
+pub view RemoveButton(code: Str, kind: Kind) {
+  <div>
+    <button
+      class="ghost"
+      on.click={
+        if await dialog.confirm(
+          "Remove {code} from the register?",
+          accept: "Remove it",
+          is_destructive: true,
+        ) {
+          await Server.cargo.remove(code)
+          router.replace("/cargo?kind={kind.name}")
+        }
+      }
+    >
+      "Registered by mistake? Remove this {kind.name}"
+    </button>
+  </div>
 }
