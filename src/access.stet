@@ -20,12 +20,19 @@ pub fn powers(user: User) -> Powers {
 
 // Returns the boxes that were sent from the user's address, with their codes.
 pub fn own_boxes(db: State, user: User) -> List<(Text, Box)> {
-  claim every own in result { is_sender(db, user, own.0) }
+  claim every code: Text {
+    result.any(own => own.0 == code) == is_sender(db, user, code)
+  }
 
   address = db.addresses.get(user.id) else return []
   reader = private_rows.read_as(address)
+  codes = db.boxes.all_with_key(it => it.owner, address).keys()
   var boxes = List<(Text, Box)>()
-  for code in db.boxes.all_with_key(it => it.owner, address).keys() {
+  for done, code in codes {
+    invariant every other: Text {
+      boxes.any(own => own.0 == other) == (codes[..done].has(other) and is_sender(db, user, other))
+    }
+
     if db.boxes.get(code) is some(stored) and stored.read(reader) is some(box) {
       boxes.push((code, box))
     }
@@ -34,7 +41,7 @@ pub fn own_boxes(db: State, user: User) -> List<(Text, Box)> {
   boxes
 }
 
-spec fn is_sender(db: State, user: User, code: Str) -> Bool {
+pub spec fn is_sender(db: State, user: User, code: Str) -> Bool {
   db.boxes.row(code) is some(stored) and db.addresses.row(user.id) == stored.owner
 }
 

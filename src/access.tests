@@ -1,10 +1,19 @@
+import calls { Edit, Seen }
 import server/access_test { Customer }
-import server/scenarios { anonymous }
+import server/scenarios { TestClient, anonymous }
 import server/two_worlds
+import ../share/kinds { Kind }
 import ./account { joined, signed_in }
-import ./helpers { add_box }
+import ./cargo
+import ./corrections
+import ./drafts
+import ./follow_ups
+import ./helpers { add_box, at_sea, delay, feb, load, release, unload }
 import ./main { play }
+import ./my_boxes
 import ./people { invited }
+import ./releasing { Preview }
+import ./sample
 
 // This fails if a user can see or change what's another's, or use what's only for staff. It finds
 // each export by itself.
@@ -28,7 +37,62 @@ test "only staff can tell what a member's email address is" with scenarios {
       () => admin.post_call(Server.people.invite("Ann", "ann@example.com", :sender)),
       () => admin.post_call(Server.people.invite("Ann", "amy@example.com", :sender)),
     )
+
+    try_staff_work(bo, "B1")
   })
+}
+
+// Bo's box shares Ann's pallet and her notice in one world, and doesn't exist in the other.
+test "a sender can't tell that anyone else's box exists" with scenarios {
+  set_time_limit(5m)
+  two_worlds.run(play, worlds => {
+    (sam, mia, ann, bo) = (at_sea(), invited("mia", :manager).0, joined("ann"), joined("bo"))
+    _ = worlds.secretly(owner: bo, outsiders: [ann, anonymous()], () => {
+      add_box(sam, "B2", "bo")
+      sam.post_call(load("P1", ["B2"], feb(2)))
+    })
+
+    number = release(mia, delay("S1", 12, none))
+    ann.send(Server.my_boxes.mark_read(number, feb(40)))
+    expect ann.send(Server.my_boxes.one("B2")) fails e and e.kind is :not_found
+    try_staff_work(ann, "B2")
+  })
+}
+
+test "a sender can't tell that someone else's box was delayed, or had a retraction" with scenarios {
+  set_time_limit(5m)
+  two_worlds.run(play, worlds => {
+    (sam, mia, ann, bo) = (at_sea(), invited("mia", :manager).0, joined("ann"), joined("bo"))
+    _ = release(mia, delay("S1", 12, none))
+    _ = release(mia, delay("C2", 1, none))
+    _ = sam.send(Server.cargo.add_carrier(:pallet, "P3"))
+    sam.send(load("C2", ["P3"], feb(1)))
+    _ = worlds.secretly(owner: bo, outsiders: [ann, anonymous()], () => {
+      sam.send(unload("P1", ["B1"], feb(3)))
+      sam.post_call(load("P3", ["B1"], feb(3)))
+    })
+
+    try_staff_work(ann, "B1")
+  })
+}
+
+// The test can't make up arguments for these calls, so a scene sends them.
+fn try_staff_work(sender: TestClient, box: Str) {
+  details = delay("S1", 12, none)
+  for reply in [
+    sender.post_call(load("P2", [box], feb(20))),
+    sender.post_call(unload("P1", [box], feb(20))),
+    sender.post_call(Server.corrections.correct(box, Edit.of([], []), "Why not")),
+    sender.post_call(Server.drafts.add(details)),
+    sender.post_call(Server.drafts.discard(1, Seen.of(details))),
+    sender.post_call(Server.releasing.release(1, Seen.of(Preview { details, audience: "" }))),
+    sender.post_call(Server.follow_ups.post_update(1, "Hello", none)),
+    sender.post_call(Server.follow_ups.end_delay(1, "Hello", none)),
+    sender.post_call(Server.follow_ups.withdraw(1, "Hello")),
+    sender.post_call(Server.sample.load()),
+  ] {
+    expect reply.status() == 403
+  }
 }
 
 const only_for_staff = """
@@ -37,8 +101,9 @@ const only_for_staff = """
   """
 
 // List what a lower role may use after `except`, so that a route that's added later is refused too.
-const only_for_admins = """
-  /_calls/people/* except /_calls/people/list /_calls/people/invite /_calls/people/withdraw
+const above_staff = """
+  /_calls/people/* /_calls/drafts/* /_calls/releasing/* /_calls/follow_ups/* /_calls/sample/load
+  except /_calls/people/list /_calls/people/invite /_calls/people/withdraw
   /_calls/people/set_disabled
   """
 
@@ -49,12 +114,21 @@ fn set_up_users(name: Str) -> Customer {
   expect signed_out.post("/_calls/sign_out", "").status() == 204
   ((clerk, _), (leaver, leaver_id)) =
     (invited("clerk-{name}", :staff), invited("left-{name}", :staff))
-  add_box(clerk, "BOX-{name}", name)
+  (box, pallet) = ("BOX-{name}".upper_ascii(), "PAL-{name}".upper_ascii())
+  add_box(clerk, box, name)
+  _ = clerk.send(Server.cargo.add_carrier(:pallet, pallet))
+  clerk.send(load(pallet, [box], feb(1)))
+  for kind in [Kind.container, :ship] {
+    _ = clerk.send(Server.cargo.add_carrier(kind, "{kind.name}-{name}"))
+  }
+
+  _ = release(admin, delay(pallet, 2, none))
+  admin.send(Server.follow_ups.end_delay(release(admin, delay(pallet, 3, none)), "Over", feb(4)))
   Customer {
     people: [user],
     staff: [copy admin, copy clerk],  // They may see every user's data.
     staff_only: [only_for_staff],
-    refused: [(signed_out, "/_calls/account/my_name"), (clerk, only_for_admins)],
+    refused: [(signed_out, "/_calls/account/my_name"), (clerk, above_staff)],
     leavers: [(leaver, admin.new_call(Server.people.set_disabled(leaver_id, true)))],
   }
 }

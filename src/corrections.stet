@@ -34,7 +34,7 @@ export mutation correct(
   saved = copy loading.find(db, code).stays
   stays = to_stays(db, code, lines.over(lines_of(saved)), tx.now)
   if stays == saved { fail calls.invalid("Nothing has been changed.") }
-  loading.save_stays(edit db, edit tx, code, stays, :corrected(reason))
+  loading.save_stays(edit db, tx, code, stays, :corrected(reason))
   lines_of(stays)
 }
 
@@ -52,6 +52,8 @@ export query effects(
 ) -> List<Effect>? {
   stays = to_stays(db, code, lines, now) catch _ { return none }
   var corrected = copy db.records
+
+  // allow(lost-edit): This is a dry run.
   corrected.put(code, Cargo { kind: loading.find(db, code).kind, stays })
 
   var found = List<Effect>()

@@ -26,7 +26,7 @@ export mutation load(
     }
 
     stays.push(Stay { carrier, period: Period { start } })
-    save_stays(edit db, edit tx, code, stays, :loaded)
+    save_stays(edit db, tx, code, stays, :loaded)
   }
 }
 
@@ -53,7 +53,7 @@ export mutation unload(
       field: "at",
     )
     stays.push(Stay { carrier, period })
-    save_stays(edit db, edit tx, code, stays, :unloaded)
+    save_stays(edit db, tx, code, stays, :unloaded)
   }
 }
 
@@ -118,7 +118,7 @@ fn why_not_free(db: State, code: Str, latest: Stay) -> Text {
 fn place_name(db: State, carrier: Str) -> Text { "{find(db, carrier).kind.preposition} {carrier}" }
 
 // Replaces an item's stays, which have to be in order, and logs the difference.
-pub fn save_stays(edit db: State, edit tx: Tx, code: Str, stays: List<Stay>, deed: Deed) {
+pub fn save_stays(edit db: State, tx: Tx, code: Str, stays: List<Stay>, deed: Deed) {
   saved = find(db, code)
   entry = LogEntry {
     author_id: tx.user_id,

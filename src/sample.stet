@@ -11,7 +11,7 @@ import ./coverage { Alert }
 import ./loading
 import ./notice { Event, Notice, Wording }
 import ./records { Stay }
-import ./state { State }
+import ./state { Deed, LabelText, State }
 
 // Each has the carrier that it's in, if any, and how many days ago it went in.
 const carriers: List<(Kind, Text, Text?, Int)> = [
@@ -30,12 +30,12 @@ const carriers: List<(Kind, Text, Text?, Int)> = [
   (:pallet, "PAL-07", none, 0),
 ]
 
-const senders: List<Text> = [
+const senders: List<LabelText> = [
   "Maria Santos", "Jose Reyes", "Liza Bautista", "Ramon Cruz", "Cora Villanueva", "Dante Ramos",
   "Imelda Aquino", "Noel Mendoza", "Grace Navarro", "Arnel Castillo", "Divina Flores",
 ]
 
-const recipients: List<(Text, Text)> = [
+const recipients: List<(LabelText, LabelText)> = [
   ("Lola Nena", "Jaro, Iloilo"),
   ("Tito Boy", "Lipa, Batangas"),
   ("Ate Marivic", "Mandaue, Cebu"),
@@ -48,6 +48,7 @@ const recipients: List<(Text, Text)> = [
 const boxes_per_pallet = 6
 const loaded_boxes = 7 * boxes_per_pallet
 const waiting_boxes = 5
+const misplaced_box = 2
 const admins_boxes: List<Int> = [0, 22, 38]
 
 export query may_load(staff: Staff, db: State) -> Bool {
@@ -60,28 +61,46 @@ export mutation load(_: Staff, edit db: State, edit tx: Tx) {
     fail calls.invalid("There's cargo already, so the sample would be mixed in with it.")
   }
 
-  for (kind, code, holder, days) in carriers {
-    _ = cargo.register(edit db, kind, code)
-    if holder is some(carrier) {
-      loading.save_stays(edit db, edit tx, code, stay_in(carrier, days, tx.now), :loaded)
-    }
+  for (kind, code, _, _) in carriers { _ = cargo.register(edit db, kind, code) }
+  for position in 0..loaded_boxes + waiting_boxes { add_box(edit db, tx, position) }
+  for (code, carrier, days, deed) in moves() {
+    loading.save_stays(
+      edit db,
+      tx,
+      code,
+      [Stay { carrier, period: Period { start: days_ago(days, tx.now) } }],
+      deed,
+    )
   }
 
-  for position in 0..loaded_boxes + waiting_boxes { add_box(edit db, edit tx, position) }
-  add_typhoon(edit db, edit tx)
+  add_typhoon(edit db, tx)
   add_inspection(edit db, tx)
   add_congestion(edit db, tx)
 }
 
 fn days_ago(days: Int, now: Moment) -> Moment { now.round_down(1h) - 24h * days }
 
-fn stay_in(carrier: Str, days: Int, now: Moment) -> List<Stay> {
-  [Stay { carrier, period: Period { start: days_ago(days, now) } }]
+// What went into which carrier, how many days ago, and how the log has it.
+fn moves() -> List<(Text, Text, Int, Deed)> {
+  var all = List<(Text, Text, Int, Deed)>()
+  for (_, code, holder, days) in carriers {
+    if holder is some(carrier) { all.push((code, carrier, days, :loaded)) }
+  }
+
+  for position in 0..loaded_boxes {
+    pallet = 1 + position / boxes_per_pallet
+    all.push((box_code(position), "PAL-0{pallet}", 30 - 2 * pallet, :loaded))
+  }
+
+  all.push(
+    (box_code(misplaced_box), "PAL-07", 28, :corrected("It was found on PAL-07 in a stock count."))
+  )
+  all
 }
 
 fn box_code(position: Int) -> Text { "BB-{1001 + position}" }
 
-fn add_box(edit db: State, edit tx: Tx, position: Int) {
+fn add_box(edit db: State, tx: Tx, position: Int) {
   code = cargo.register(edit db, :box, box_code(position))
   (recipient, destination) = recipients[position % recipients.size]
   (sender, email) = if admins_boxes.has(position) {
@@ -95,16 +114,6 @@ fn add_box(edit db: State, edit tx: Tx, position: Int) {
   }
 
   _ = boxes.save_label(edit db, code, Label { sender, email, recipient, destination })
-  if position < loaded_boxes {
-    pallet = 1 + position / boxes_per_pallet
-    loading.save_stays(
-      edit db,
-      edit tx,
-      code,
-      stay_in("PAL-0{pallet}", 30 - 2 * pallet, tx.now),
-      :loaded,
-    )
-  }
 }
 
 fn add_notice(edit db: State, take notice: Notice) {
@@ -114,7 +123,7 @@ fn add_notice(edit db: State, take notice: Notice) {
 
 // This one is still going on. It has been retracted for a box that was scanned onto the wrong
 // pallet.
-fn add_typhoon(edit db: State, edit tx: Tx) {
+fn add_typhoon(edit db: State, tx: Tx) {
   wording = Wording {
     cause: :weather,
     headline: "Sheltering from a typhoon near Guam",
@@ -140,15 +149,7 @@ fn add_typhoon(edit db: State, edit tx: Tx) {
     events,
   })
 
-  misplaced = box_code(2)
-  loading.save_stays(
-    edit db,
-    edit tx,
-    misplaced,
-    stay_in("PAL-07", 28, tx.now),
-    :corrected("It was found on PAL-07 in a stock count."),
-  )
-  db.alerts.put((db.last_notice_number, misplaced), Alert {
+  db.alerts.put((db.last_notice_number, box_code(misplaced_box)), Alert {
     retraction: :elsewhere,
     news_at: tx.now,
   })
