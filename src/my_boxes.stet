@@ -65,7 +65,7 @@ fn describe(db: State, user: User, boxes: [(Text, Box)], now: Moment) -> Overvie
   }
 }
 
-// The one with the latest news comes first.
+// The latest news comes first.
 fn notices_for(db: State, boxes: [(Text, Box)]) -> List<MyNotice> {
   claim every notice in result { is_about(db, notice, boxes) }
 

@@ -91,9 +91,9 @@ test "the board sorts the notices, and counts a box that's under two delays once
     tab.reload()
     expect figures(tab) == ["2", "2", "2", "1"]
     expect tab.texts(css(".reach")) == [
+      "Covers 2 boxes from 2 senders",
+      "Covers 2 boxes from 2 senders",
       "A draft, which would cover 1 box from 1 sender",
-      "Covers 2 boxes from 2 senders",
-      "Covers 2 boxes from 2 senders",
     ]
     expect tab.texts(css("tbody td:nth-child(4)")) == ["0", "3"]
     expect tab.texts(css("tbody .badge")) == ["Withdrawn", "Over"]

@@ -103,17 +103,20 @@ fn box_code(position: Int) -> Text { "BB-{1001 + position}" }
 fn add_box(edit db: State, tx: Tx, position: Int) {
   code = cargo.register(edit db, :box, box_code(position))
   (recipient, destination) = recipients[position % recipients.size]
-  (sender, email) = if admins_boxes.has(position) {
-    (
-      db.names.get(tx.user_id) else "Admin",
-      db.addresses.get(tx.user_id) else "admin@sample.invalid",
-    )
-  } else {
-    name = senders[position % senders.size]
-    (name, "{name.replace(" ", ".")}@sample.invalid")
+  sender = senders[position % senders.size]
+  var label = Label {
+    sender,
+    email: "{sender.replace(" ", ".")}@sample.invalid",
+    recipient,
+    destination,
   }
 
-  _ = boxes.save_label(edit db, code, Label { sender, email, recipient, destination })
+  if admins_boxes.has(position) and db.addresses.get(tx.user_id) is some(address) {
+    label.sender = "The admin"
+    label.email = address
+  }
+
+  _ = boxes.save_label(edit db, code, label)
 }
 
 fn add_notice(edit db: State, take notice: Notice) {

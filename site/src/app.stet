@@ -6,24 +6,27 @@ import ./board_screen
 import ./cargo_file_screen
 import ./cargo_screen
 import ./home_screen
-import ./layout { Entrance }
+import ./layout { Brand, Layout }
 import ./my_boxes_screen
 import ./notice_editor
 import ./notice_screen
 import ./people_screen
 import ./reset_screens
-import ./sign_in { SignInForm }
+import ./welcome { Welcome }
 
 const config = site.Config {}
 
 // This takes a screen's place if there's no such address, or if a query that the screen awaits is
 // refused.
-view ErrorPage(error: CallError) at else in Entrance {
+view ErrorPage(error: CallError) at else in Layout {
   // If a session has just ended, the layout is already offering a sign-in.
   if error.kind is :signed_out and not Server.session_ended {
-    <SignInForm/>
+    <Welcome/>
   } else {
-    <h1>{error.message}</h1>
-    <a href="/">"Go to the first screen"</a>
+    <main class="flow narrow">
+      <Brand/>
+      <h1>{error.message}</h1>
+      <p><a href="/">"Go to the first screen"</a></p>
+    </main>
   }
 }

@@ -38,18 +38,18 @@ view BoardScreen() at "/notices" in Shell {
     <div><dt>"Senders waiting"</dt><dd>{@board.held_up.sender_count.with_commas()}</dd></div>
     <div><dt>"Drafts"</dt><dd>{@board.drafts.size.with_commas()}</dd></div>
   </dl>
-  if not @board.drafts.is_empty() {
-    <section class="drafts">
-      <h2>"Waiting to be released"</h2><NoticeTiles notices={@board.drafts}/>
+  <div class="columns">
+    <section>
+      <h2>"Ongoing"</h2>
+      if @board.ongoing.is_empty() {
+        <div class="empty"><Icon name={icons.sun}/><p>"Nothing is held up."</p></div>
+      }
+      <NoticeTiles notices={@board.ongoing}/>
     </section>
-  }
-  <section class="ongoing">
-    <h2>"Ongoing"</h2>
-    if @board.ongoing.is_empty() {
-      <div class="empty"><Icon name={icons.sun}/><p>"Nothing is held up."</p></div>
+    if not @board.drafts.is_empty() {
+      <section><h2>"Waiting to be released"</h2><NoticeTiles notices={@board.drafts}/></section>
     }
-    <NoticeTiles notices={@board.ongoing}/>
-  </section>
+  </div>
   if not @board.past.is_empty() {
     <section><h2>"Past"</h2><PastTable notices={@board.past}/></section>
   }

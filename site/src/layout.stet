@@ -28,7 +28,7 @@ pub view Shell(children: view()) in Layout {
   task live { await Server.follow_changes() }
 
   <div class="shell">
-    <header>
+    <header class="dark">
       <Brand/>
       <nav>
         if @powers.is_staff {
@@ -44,7 +44,7 @@ pub view Shell(children: view()) in Layout {
       </nav>
       <div class="row">
         <a href="/account" class="account-link" aria-label="Your account">
-          <Avatar name={@name}/><span class="wide-only">{@name}</span>
+          <span class="light"><Avatar name={@name}/></span><span class="wide-only">{@name}</span>
         </a>
         <button class="ghost" on.click={Server.sign_out("/")}>"Sign out"</button>
       </div>
@@ -64,7 +64,7 @@ pub view Entrance(children: view()) in Layout {
   <main class="flow narrow"><Brand/> children()</main>
 }
 
-view Brand() {
+pub view Brand() {
   <a class="brand" href="/"><Icon name={icons.ship}/>"Padala"</a>
 }
 

@@ -4,7 +4,7 @@ import locale
 import ../../share/causes { Cause }
 import ../../src/bulletin { Bulletin, Post }
 import ../../src/my_boxes { MyNotice, NoticedBox }
-import ./wording { period_text }
+import ./wording { capitalized, period_text }
 
 pub view MyNoticeCard(notice: MyNotice) {
   live affected = notice.boxes.filter(box => box.retraction is none)
@@ -47,12 +47,13 @@ fn box_text(box: NoticedBox) -> Text { "your box {box.code} for {box.recipient}"
 
 pub view BulletinHeading(bulletin: Bulletin, is_retracted: Bool) {
   <div class="notice-heading">
-    <span class="cause"><CauseIcon cause={bulletin.wording.cause}/></span>
+    <span class="cause" class.active={bulletin.period.end is none and not is_retracted}>
+      <CauseIcon cause={bulletin.wording.cause}/>
+    </span>
     <hgroup>
       <h3>{bulletin.wording.headline}</h3>
-      <p>
-        "{bulletin.wording.cause.title} · {bulletin.kind.title} {bulletin.carrier}, {period_text(bulletin.period)}"
-      </p>
+      <p>"{bulletin.wording.cause.title} · {bulletin.kind.title} {bulletin.carrier}"</p>
+      <p>{capitalized(period_text(bulletin.period))}</p>
     </hgroup>
     if is_retracted {
       <span class="badge success">"Retracted"</span>

@@ -30,7 +30,7 @@ pub view StatusBadge(summary: Summary) {
   }
 }
 
-fn capitalized(text: Str) -> Text {
+pub fn capitalized(text: Str) -> Text {
   initial = text.first_bytes(1)
   "{initial.upper_ascii()}{text.strip_prefix(initial) else ""}"
 }
