@@ -59,12 +59,15 @@ export mutation unload(
 
 const max_suggestions = 30
 
-// Suggests what could be loaded. What has never been comes first, ahead of boxes from past voyages.
-export query waiting(_: Staff, db: State, kind: Kind, search: Text) -> List<Text> {
-  wanted = codes.tidy(search)
+// Suggests what could be loaded. Carriers are used again, but most unloaded boxes have arrived.
+export query waiting(_: Staff, db: State, kind: Kind) -> List<Text> {
   var found = db.records.all_with_key(it => it.kind, kind.name).to_list()
-  found.retain(((code, cargo)) => code.contains(wanted) and not cargo.is_loaded())
-  found.sort_by(((_, cargo)) => not cargo.stays.is_empty())
+  found.retain(((_, cargo)) => if kind is :box {
+    cargo.stays.is_empty()
+  } else {
+    not cargo.is_loaded()
+  })
+
   found.truncate(max_suggestions)
   found.map(((code, _)) => code)
 }
@@ -129,5 +132,7 @@ pub fn save_stays(edit db: State, tx: Tx, code: Str, stays: List<Stay>, deed: De
   }
 
   db.log.insert((code, db.log.count_under(code)), entry)
+
+  // allow(slow-guard): This guard is what keeps an item out of two carriers at once.
   db.records.put(code, Cargo { kind: saved.kind, stays })
 }

@@ -3,7 +3,7 @@ import test_tabs { css, open_blank_tab, role }
 import server/scenarios { kill, start, wait }
 import ./account { joined }
 import ./cargo_file
-import ./helpers { at_sea, feb, load, stocked, unload }
+import ./helpers { add_box, at_sea, feb, load, stocked, unload }
 import ./main { play }
 import ./people { invited }
 
@@ -122,15 +122,30 @@ test "a box moves to another pallet once, even if a reply is lost" with test_tab
 test "someone whose screen is behind is told where the box has gone" with test_tabs {
   play(() => {
     sam = stocked()
-    expect sam.send(Server.loading.waiting(:box, "a")) == ["A1", "A2"]
+    expect sam.send(Server.loading.waiting(:box)) == ["A1", "A2", "B1"]
     tab = invited("tess", :staff).0.open_tab("/cargo/P1")
     tab.click("Load boxes")
-    tab.type("Which boxes", "A1")
-    tab.press("enter")
+    tab.click("Add A1")
     sam.send(load("P2", ["A1"], feb(1)))
     tab.focus("When")
     tab.click("Load")
     expect tab.is_visible("A1 is still on P2. Unload it from there first.")
-    expect sam.send(Server.loading.waiting(:box, "a")) == ["A2"]
+    expect sam.send(Server.loading.waiting(:box)) == ["A2", "B1"]
+  })
+}
+
+test "a scanned code is taken as it is, even if a longer one is being suggested" with test_tabs {
+  play(() => {
+    sam = at_sea()
+    add_box(sam, "A10", "bo")
+    tab = sam.open_tab("/cargo/P2")
+    tab.click("Load boxes")
+    tab.type("Which boxes", "A1")
+    wait(1s)
+    expect tab.is_visible("Add A10")
+    tab.press("enter")
+    tab.focus("When")
+    tab.click("Load")
+    expect tab.is_visible("A1 is still on P1. Unload it from there first.")
   })
 }

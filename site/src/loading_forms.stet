@@ -3,6 +3,7 @@ import icons { Icon }
 import widgets/combobox { Option }
 import widgets/dialog
 import widgets/toasts
+import ../../share/codes { tidy }
 import ../../share/kinds { Kind }
 import ../../src/cargo_file { Summary }
 import ../../src/loading
@@ -50,8 +51,7 @@ pub view LoadingButtons(cargo: Summary) {
 
 view FillForm(carrier: Str, inner: Kind, on.close) {
   var chosen = List<Option>()
-  var search = ""
-  live waiting = Server.loading.waiting(inner, @search)
+  live waiting = Server.loading.waiting(inner)
 
   <h2>"Load {inner.plural} into {carrier}"</h2>
 
@@ -63,7 +63,7 @@ view FillForm(carrier: Str, inner: Kind, on.close) {
       await on.close()
     }
   >
-    <ItemPicker inner={inner} codes={@waiting} chosen={edit @chosen} search={edit @search}/>
+    <ItemPicker inner={inner} codes={@waiting else []} chosen={edit @chosen}/>
     <TimeField/>
     <FormButtons accept="Load" on.cancel={on.close()}/>
   </form>
@@ -71,9 +71,7 @@ view FillForm(carrier: Str, inner: Kind, on.close) {
 
 view EmptyForm(carrier: Str, inner: Kind, on.close) {
   var chosen = List<Option>()
-  var search = ""
   live held = Server.loading.held_by(carrier)
-  live matching = @held?.filter(code => code.contains(@search.upper_ascii()))
 
   <h2>"Unload {inner.plural} from {carrier}"</h2>
 
@@ -85,7 +83,7 @@ view EmptyForm(carrier: Str, inner: Kind, on.close) {
       await on.close()
     }
   >
-    <ItemPicker inner={inner} codes={@matching} chosen={edit @chosen} search={edit @search}/>
+    <ItemPicker inner={inner} codes={@held else []} chosen={edit @chosen}/>
     if @held is some(held) and held.size > 1 {
       <div>
         <button type="button" class="small" on.click={@chosen = options(held)}>
@@ -147,8 +145,11 @@ view TakeOutForm(item: Str, carrier: Str, on.close) {
   </form>
 }
 
-// A barcode scanner types a code and presses Enter, which adds it as a chip.
-view ItemPicker(inner: Kind, codes: List<Text>?, edit chosen: List<Option>, edit search: Text) {
+// A barcode scanner types a code and presses Enter. If the field had options, Enter would pick the
+// first of those, which may be another box. So the suggestions are buttons under it.
+view ItemPicker(inner: Kind, codes: [Text], edit chosen: List<Option>) {
+  live unchosen = codes.filter(code => not @chosen.any(it => tidy(it.value) == code))
+
   <div class="field">
     <label for="items">"Which {inner.plural}"</label>
     <combobox.MultiSelect
@@ -156,13 +157,26 @@ view ItemPicker(inner: Kind, codes: List<Text>?, edit chosen: List<Option>, edit
       name="items"
       allows_custom={true}
       chosen={@chosen}
-      options={codes.map(it => options(it))}
-      on.search={@search = value}
+      options={[]}
       on.change={@chosen = value}
       autofocus
     />
-    <small class="muted">"Scan, type or paste their codes, or pick from the list."</small>
+    <small class="muted">"Scan, type or paste their codes."</small>
   </div>
+  if not @unchosen.is_empty() {
+    <div class="suggestions" role="group" aria-label="Suggestions">
+      for code in @unchosen {
+        <button
+          type="button"
+          class="small"
+          aria-label="Add {code}"
+          on.click={@chosen.append(options([code]))}
+        >
+          <Icon name={icons.plus}/>{code}
+        </button>
+      }
+    </div>
+  }
 }
 
 view TimeField() {
@@ -174,8 +188,6 @@ view TimeField() {
   />
 }
 
-pub fn options(codes: [Text]) -> List<Option> {
-  codes.map(code => Option { value: code, label: code })
-}
+fn options(codes: [Text]) -> List<Option> { codes.map(code => Option { value: code, label: code }) }
 
 fn announce(text: Str) { toasts.show(text, kind: :success) }
