@@ -125,7 +125,7 @@ test "someone whose screen is behind is told where the box has gone" with test_t
     expect sam.send(Server.loading.waiting(:box)) == ["A1", "A2", "B1"]
     tab = invited("tess", :staff).0.open_tab("/cargo/P1")
     tab.click("Load boxes")
-    tab.click("Add A1")
+    tab.click("Choose A1")
     sam.send(load("P2", ["A1"], feb(1)))
     tab.focus("When")
     tab.click("Load")
@@ -142,7 +142,7 @@ test "a scanned code is taken as it is, even if a longer one is being suggested"
     tab.click("Load boxes")
     tab.type("Which boxes", "A1")
     wait(1s)
-    expect tab.is_visible("Add A10")
+    expect tab.is_visible("Choose A10")
     tab.press("enter")
     tab.focus("When")
     tab.click("Load")

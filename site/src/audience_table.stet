@@ -15,7 +15,7 @@ fn columns_for(is_draft: Bool) -> List<Column> {
   var columns: List<Column> = [
     data_table.column("code", "Box"),
     data_table.column("sender", "Sender", also_shows: ["email"]),
-    data_table.column("route", "By way of", has_data: false),
+    data_table.column("route", "By way of", cell_class: "wide-only", has_data: false),
     data_table.column("times", "Inside", cell_class: "wrap", has_data: false),
   ]
 

@@ -52,7 +52,7 @@ view CargoFileScreen(code: Text) at "/cargo/{code}" in Shell {
       }
     </header>
     if @notices.is_empty() {
-      <p class="muted">"No delay has touched this {@cargo.kind.name}."</p>
+      <p class="muted">"No notice applies to this {@cargo.kind.name}."</p>
     }
     <NoticeTiles notices={@notices}/>
   </section>

@@ -148,7 +148,16 @@ view TakeOutForm(item: Str, carrier: Str, on.close) {
 // A barcode scanner types a code and presses Enter. If the field had options, Enter would pick the
 // first of those, which may be another box. So the suggestions are buttons under it.
 view ItemPicker(inner: Kind, codes: [Text], edit chosen: List<Option>) {
-  live unchosen = codes.filter(code => not @chosen.any(it => tidy(it.value) == code))
+  fn is_chosen(code: Str) -> Bool { @chosen.any(it => tidy(it.value) == code) }
+
+  // Each button stays where it is, so a double click can't add its neighbor.
+  fn toggle(code: Str) {
+    if is_chosen(code) {
+      @chosen.retain(it => tidy(it.value) != code)
+    } else {
+      @chosen.append(options([code]))
+    }
+  }
 
   <div class="field">
     <label for="items">"Which {inner.plural}"</label>
@@ -163,16 +172,17 @@ view ItemPicker(inner: Kind, codes: [Text], edit chosen: List<Option>) {
     />
     <small class="muted">"Scan, type or paste their codes."</small>
   </div>
-  if not @unchosen.is_empty() {
+  if not codes.is_empty() {
     <div class="suggestions" role="group" aria-label="Suggestions">
-      for code in @unchosen {
+      for code in codes {
         <button
           type="button"
           class="small"
-          aria-label="Add {code}"
-          on.click={@chosen.append(options([code]))}
+          aria-label="Choose {code}"
+          aria-pressed={is_chosen(code)}
+          on.click={toggle(code)}
         >
-          <Icon name={icons.plus}/>{code}
+          {code}
         </button>
       }
     </div>
