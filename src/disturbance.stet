@@ -1,17 +1,22 @@
 // Whether a change to the loading records can matter to a notice.
-import ./nesting { all_levels, is_inside }
+import ../share/period { Period }
+import ./nesting { agree_on, all_levels, is_inside }
 import ./notice { Notice }
 import ./records { Records }
-import ./tracing { is_ever_inside }
+import ./tracing { direct_carriers, is_ever_inside }
 
-// Returns whether any of the rows that have `moved` was inside the notice's carrier during its
-// period, by either account. If none was, the notice covers the same boxes as it did.
+// Returns whether any of the rows that have `moved` now says something else about the notice's
+// period, and was inside its carrier then, by either account. If none does, the notice covers the
+// same boxes as it did.
 pub fn is_disturbed(before: Records, after: Records, moved: Set<Text>, notice: Notice) -> Bool {
   claim if not result and lists_changes(moved, before, after) {
     keeps_contents(before, after, notice) and keeps_contents(after, before, notice)
   }
 
-  if has_any_of(before, moved, notice) or has_any_of(after, moved, notice) { return true }
+  for code in moved {
+    if matters(before, after, code, notice) { return true }
+  }
+
   proof contents_stay(before, after, notice)
   proof contents_stay(after, before, notice)
   false
@@ -21,29 +26,45 @@ pub spec fn lists_changes(moved: Set<Text>, before: Records, after: Records) -> 
   every code: Text { moved.has(code) or before.row(code) == after.row(code) }
 }
 
-fn has_any_of(records: Records, codes: Set<Text>, notice: Notice) -> Bool {
-  claim result or every code in codes {
-    not is_ever_inside(records, code, notice.carrier, notice.period)
-  }
+fn matters(before: Records, after: Records, code: Str, notice: Notice) -> Bool {
+  claim result
+    or (keeps_item(before, after, code, notice) and keeps_item(after, before, code, notice))
 
-  for code in codes {
-    if tracing.was_inside(records, code, notice.carrier, notice.period) { return true }
-  }
+  not is_unchanged(before, after, code, notice.period)
+    and (tracing.was_inside(before, code, notice.carrier, notice.period)
+      or tracing.was_inside(after, code, notice.carrier, notice.period))
+}
 
-  false
+// A pallet is used again and again, and today's trip mustn't have all its old notices traced
+// afresh.
+fn is_unchanged(before: Records, after: Records, code: Str, during: Period) -> Bool {
+  claim if result { agree_during(before, after, code, during) }
+
+  before.get(code)?.kind == after.get(code)?.kind
+    and direct_carriers(before, code, during) == direct_carriers(after, code, during)
+}
+
+spec fn agree_during(one: Records, other: Records, code: Str, during: Period) -> Bool {
+  one.row(code)?.kind == other.row(code)?.kind and every moment: Moment {
+    if during.has(moment) { agree_on(one, other, code, moment) }
+  }
+}
+
+spec fn keeps_item(one: Records, other: Records, code: Str, notice: Notice) -> Bool {
+  if is_ever_inside(one, code, notice.carrier, notice.period) {
+    agree_during(one, other, code, notice.period)
+  }
 }
 
 spec fn keeps_rows(one: Records, other: Records, notice: Notice) -> Bool {
-  every code: Text {
-    if is_ever_inside(one, code, notice.carrier, notice.period) { one.row(code) == other.row(code) }
-  }
+  every code: Text { keeps_item(one, other, code, notice) }
 }
 
 spec fn keeps_contents(one: Records, other: Records, notice: Notice) -> Bool {
   every code: Text {
     if is_ever_inside(one, code, notice.carrier, notice.period) {
       is_ever_inside(other, code, notice.carrier, notice.period)
-        and one.row(code) == other.row(code)
+        and one.row(code)?.kind == other.row(code)?.kind
     }
   }
 }

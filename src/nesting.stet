@@ -82,10 +82,17 @@ pub proof fn nothing_is_deeper(
   }
 }
 
-// Two sets of records agree about everything that the first has inside the carrier.
+// Both sets of records have the item in the same place at that moment.
+pub spec fn agree_on(one: Records, other: Records, item: Str, moment: Moment) -> Bool {
+  every holder: Text {
+    is_directly_inside(one, item, holder, moment) == is_directly_inside(other, item, holder, moment)
+  }
+}
+
+// They agree on everything that the first has inside the carrier.
 pub spec fn agree_inside(one: Records, other: Records, carrier: Str, moment: Moment) -> Bool {
   every item: Text {
-    if is_inside(one, item, carrier, moment, all_levels) { one.row(item) == other.row(item) }
+    if is_inside(one, item, carrier, moment, all_levels) { agree_on(one, other, item, moment) }
   }
 }
 

@@ -4,8 +4,10 @@ import ../share/causes { Cause }
 import ../share/period { Period }
 import ../share/steps { Step }
 
+// A headline is also a mail's subject, which can't have a line break.
 pub type Headline = Text
-  where not it.is_blank() and it.char_count() <= 100, "Write a headline of up to 100 characters."
+  where not it.is_blank() and it.char_count() <= 100 and it.bytes.all(byte => byte >= ' '),
+    "Write a headline of one line, with up to 100 characters."
 
 pub type Message = Text
   where not it.is_blank() and it.char_count() <= 2_000, "Write a message of up to 2,000 characters."
@@ -61,3 +63,5 @@ pub fn Notice.follows(self, earlier: Notice) -> Bool {
 }
 
 pub type Notices = store.Table<Int, Notice>
+
+expect Headline.of("Late") is not none and Headline.of("Late\r\nBcc: all") is none

@@ -7,7 +7,7 @@ import ./records { Records }
 // A box or a carrier that was found, and when. One that came and went has a span for each time.
 pub data Span { code: Text, period: Period }
 
-spec fn shows(spans: [Span], code: Str, moment: Moment) -> Bool {
+pub spec fn shows(spans: [Span], code: Str, moment: Moment) -> Bool {
   any span in spans { span.code == code and span.period.has(moment) }
 }
 
@@ -80,7 +80,7 @@ pub fn contents(
   spans
 }
 
-fn direct_carriers(records: Records, item: Str, during: Period) -> List<Span> {
+pub fn direct_carriers(records: Records, item: Str, during: Period) -> List<Span> {
   claim every carrier: Text, moment: Moment {
     shows(result, carrier, moment)
       == (during.has(moment) and is_directly_inside(records, item, carrier, moment))

@@ -1,0 +1,120 @@
+#!/usr/bin/env python3
+"""Takes a full ship through the built server: 4,000 boxes, a notice, a correction and a restart.
+
+To measure years of work, set VOYAGES. Each one uses the same pallets and containers again.
+"""
+import http.client
+import json
+import os
+import subprocess
+import tempfile
+import time
+from datetime import datetime, timedelta
+
+VOYAGES = int(os.environ.get("VOYAGES", "1"))
+CONTAINERS, PALLETS_EACH, BOXES_EACH, SENDERS = 10, 20, 20, 1500
+PALLETS = CONTAINERS * PALLETS_EACH
+BOXES = PALLETS * BOXES_EACH
+ADMIN = {"email": "admin@example.com", "password": "a-long-password"}
+
+
+class Server:
+    def __init__(self, folder):
+        self.folder = folder
+        self.headers = {"content-type": "application/json", "origin": os.environ["URL"]}
+        self.slowest = {}
+
+    def start(self):
+        settings = {"DATA": self.folder, "ADMIN_EMAIL": ADMIN["email"], "ADMIN_PASSWORD": ADMIN["password"]}
+        self.process = subprocess.Popen(
+            [os.environ["PROGRAM"]], env=os.environ | settings, stderr=subprocess.DEVNULL
+        )
+        self.connection = http.client.HTTPConnection("127.0.0.1", os.environ["PORT"], timeout=60)
+        for _ in range(600):
+            try:
+                return self.connection.connect()
+            except ConnectionRefusedError:
+                time.sleep(0.1)
+        raise TimeoutError("the server didn't start")
+
+    def stop(self):
+        self.process.kill()
+        self.process.wait()
+
+    def call(self, export, **arguments):
+        began = time.monotonic()
+        self.connection.request("POST", f"/_calls/{export}", json.dumps(arguments), self.headers)
+        reply = self.connection.getresponse()
+        body = reply.read()
+        assert reply.status == 200, (export, reply.status, body)
+        if cookie := reply.getheader("set-cookie"):
+            self.headers["cookie"] = cookie.split(";")[0]
+        self.slowest[export] = max(self.slowest.get(export, 0), time.monotonic() - began)
+        return json.loads(body) if body else None
+
+
+def day(voyage, number):
+    return (datetime(2020, 1, 1) + timedelta(days=30 * voyage + number)).isoformat() + "Z"
+
+
+def loads(voyage):
+    """Gives each carrier of one voyage, with what goes into it."""
+    for pallet in range(PALLETS):
+        yield f"P{pallet}", [f"B{voyage}-{pallet * BOXES_EACH + n}" for n in range(BOXES_EACH)]
+    for container in range(CONTAINERS):
+        yield f"C{container}", [f"P{container * PALLETS_EACH + n}" for n in range(PALLETS_EACH)]
+    yield "S0", [f"C{n}" for n in range(CONTAINERS)]
+
+
+def sail(server, voyage):
+    """Fills the ship and releases a notice about it. Returns the notice's number."""
+    for box in range(BOXES):
+        email = f"sender{box % SENDERS}@sample.invalid"
+        label = {"sender": "Ann", "email": email, "recipient": "Lola", "destination": "Cebu"}
+        server.call("boxes/add", label=label, code=f"B{voyage}-{box}")
+    for carrier, items in loads(voyage):
+        server.call("loading/load", carrier=carrier, items=items, at=day(voyage, 1))
+
+    wording = {"cause": "weather", "headline": "A storm", "message": "We're waiting."}
+    details = {"carrier": "S0", "start": day(voyage, 5), "end": day(voyage, 9), "wording": wording}
+    number = server.call("drafts/add", details=details)
+    preview = server.call("notices/one", number=number)["preview"]
+    server.call("releasing/release", number=number, seen=preview)
+    return number
+
+
+def check(server):
+    server.call("account/sign_in", **ADMIN)
+    for kind, count in [("pallet", PALLETS), ("container", CONTAINERS), ("ship", 1)]:
+        for n in range(count):
+            server.call("cargo/add_carrier", kind=kind, code=f"{kind[0]}{n}")
+    for voyage in range(VOYAGES - 1):
+        sail(server, voyage)
+        for carrier, items in loads(voyage):
+            server.call("loading/unload", carrier=carrier, items=items, at=day(voyage, 20))
+    number = sail(server, VOYAGES - 1)
+
+    # One container missed the ship.
+    lines = server.call("cargo_file/summary", code="C0")["lines"]
+    server.call("corrections/correct", code="C0", lines={"was": lines, "now": lines[:-1]}, reason="Left behind")
+    server.stop()
+    server.start()
+
+    left_behind = BOXES // CONTAINERS
+    standings = [box["standing"] for box in server.call("notices/one", number=number)["boxes"]]
+    assert (standings.count("told"), standings.count("retracted")) == (BOXES - left_behind, left_behind)
+    assert server.call("cargo_file/contents", code="S0")["box_count"] == BOXES - left_behind
+    assert server.call("notices/board")["past"][0]["reach"]["sender_count"] == SENDERS
+    assert server.call("cargo/list", kind="box", query={"search": "sender1499@"})["total"] == 2 * VOYAGES
+    assert server.call("cargo/list", kind="pallet", query={})["rows"][0]["item_count"] == BOXES_EACH
+
+
+with tempfile.TemporaryDirectory() as folder:
+    server = Server(f"{folder}/data")
+    server.start()
+    try:
+        check(server)
+    finally:
+        server.stop()
+    for export, seconds in server.slowest.items():
+        print(f"{export}: at most {seconds * 1000:.0f} ms")
