@@ -73,6 +73,8 @@ proof fn contents_stay(one: Records, other: Records, notice: Notice) {
   claim if keeps_rows(one, other, notice) { keeps_contents(one, other, notice) }
 
   if not keeps_rows(one, other, notice) { return }
+
+  // Each link from a box out to the carrier is itself inside the carrier, so none has changed.
   prove every code: Text, moment: Moment {
     if notice.period.has(moment) and is_inside(one, code, notice.carrier, moment, all_levels) {
       is_inside(other, code, notice.carrier, moment, all_levels)

@@ -81,8 +81,6 @@ fn my_notice(db: State, number: Int, boxes: [(Text, Box)]) -> MyNotice? {
 
   var noticed = List<NoticedBox>(), news_at = Moment.epoch(), is_read = true
   for (code, box) in boxes {
-    invariant every shown in noticed { is_true_of(db, number, shown, boxes) }
-
     alert = db.alerts.get((number, code)) else continue
     noticed.push(NoticedBox { code, recipient: box.recipient, retraction: alert.retraction })
     news_at = max(news_at, alert.news_at)

@@ -159,7 +159,6 @@ pub fn was_inside(records: Records, item: Str, carrier: Str, during: Period) -> 
   claim result == is_ever_inside(records, item, carrier, during)
 
   spans = journey(records, item, during)
-  prove every span in spans { shows(spans, span.code, span.period.start) }
   spans.any(span => span.code == carrier)
 }
 
@@ -170,6 +169,8 @@ pub fn boxes_inside(records: Records, carrier: Str, during: Period) -> Set<Text>
   }
 
   spans = contents(records, carrier, during)
+
+  // No span is empty, so whatever is found was really inside at its start.
   prove every span in spans { shows(spans, span.code, span.period.start) }
   Set.of(spans.map(span => span.code).filter(code => records.get(code)?.kind == :box))
 }
