@@ -73,6 +73,15 @@ test "a load that's sent again after a restart gets its first answer, and is sti
   })
 }
 
+test "a time is kept to the minute, so the one that's shown can be typed back in" {
+  play(() => {
+    sam = stocked()
+    sam.send(load("P1", ["A1"], feb(1)))
+    sam.send(unload("P1", ["A1"], feb(3) + 40s))
+    sam.send(load("P2", ["A1"], feb(3)))
+  })
+}
+
 // ## Through the page
 
 test "staff scan boxes onto a pallet at a time in their own zone, and unload them all"

@@ -102,3 +102,22 @@ test "someone else's box looks just like one that doesn't exist" {
     expect tab.is_visible("You have no box with that code.")
   })
 }
+
+test "the latest news comes first, and a box's badge is for the delay that's still going on" {
+  play(() => {
+    (sam, mia, ann) = (at_sea(), invited("mia", :manager).0, joined("ann"))
+    ongoing = release(mia, delay("S1", 12, none))
+    wait(1m)
+    over = release(mia, delay("C1", 6, 7))
+    for number in [ongoing, over] { ann.send(Server.my_boxes.mark_read(number, feb(40))) }
+    tab = ann.open_tab("/")
+    expect tab.texts(css(".notice .badge")) == ["Was delayed about 5 days", "Delayed about 5 days"]
+    expect tab.texts(css(".box-card .badge"))
+      == ["Delayed about 5 days", "Was delayed about 5 days"]
+    expect not tab.is_visible("New")
+
+    // News of just one of a notice's two boxes makes it unread.
+    correct(sam, "A1", [("P1", 8, none)])
+    expect ann.send(Server.my_boxes.overview()).notices.map(it => it.is_read) == [false, true]
+  })
+}
