@@ -32,6 +32,7 @@ main section { border-top: 1px solid var(--border) }
 .stay-fields > .field { flex: 1 1 14rem }
 .stay-fields > .field:first-child { flex-basis: 8rem }
 .suggestions { display: flex; flex-wrap: wrap; gap: .375rem; max-height: 8rem; overflow: auto; padding: 2px }
+.suggestions > [aria-pressed=true] { background: var(--primary); color: var(--primary-foreground) }
 .effects > p { max-width: none }
 .effects:empty { display: none }
 
