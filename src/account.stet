@@ -14,6 +14,23 @@ pub fn name_of(db: State, user_id: Str) -> Text { db.names.get(user_id) else "" 
 // Addresses that differ only in their capitals belong to the same person.
 pub fn tidy_address(typed: Str) -> Text { unicode.fold_simple(unicode.trim(typed)) }
 
+// Folding also turns "ſ" into "s", and the Kelvin sign into "k". Mail to roſa@ needn't reach rosa@,
+// so whoever can read it hasn't shown that Rosa's boxes are theirs.
+pub fn has_plain_letters(address: Str) -> Bool {
+  for letter in address.chars {
+    folded = unicode.fold_char(letter)
+    if letter != folded and letter != unicode.upper_char(folded) { return false }
+  }
+
+  true
+}
+
+pub fn check_plain_letters(address: Str) {
+  if not has_plain_letters(address) {
+    fail calls.invalid("That address has a letter that stands for another.", field: "email")
+  }
+}
+
 pub fn save_person(edit db: State, id: Str, name: UserName, email: Str) {
   db.names.put(id, name)
   db.addresses.put(id, tidy_address(email))
@@ -37,6 +54,7 @@ export mutation join(
   safe to repeat
 
   if not anyone_may_join { fail calls.forbidden("You need an invitation to join.") }
+  check_plain_letters(email)
   account_mail.check_can_send()
   backend.sign_up_with_code(edit session, email, password, code, database, (draft, user) => {
     save_person(edit draft.state, user.id, name, user.name)

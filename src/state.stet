@@ -97,7 +97,9 @@ pub State is saved_state.Stored {
     // An address is the key to its owner's boxes, so it has to be the one that they've confirmed.
     are_confirmed = addresses.all_changes(before.addresses, (id, _, address) => {
       address is none
-        or address == tx.members.get(id).map(member => account.tidy_address(member.name))
+        or (tx.members.get(id) is some(member)
+          and account.has_plain_letters(member.name)
+          and address == account.tidy_address(member.name))
     })
 
     tx.guard_rule("an account's address is the one that it signs in with", are_confirmed)
