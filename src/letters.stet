@@ -11,10 +11,11 @@ pub fn write(db: State, address: Str, number: Int) -> Letter? {
   codes = db.boxes.all_with_key(it => it.owner, address).keys()
   alerts = codes.filter_map(code => db.alerts.get((number, code)).map(alert => (code, alert)))
   news_at = try alerts.map(((_, alert)) => alert.news_at).max()
-  notice = (try db.notices.get(number)).as_of(news_at)
+  is_affected = alerts.any(((_, alert)) => alert.retraction is none)
+  notice = (try db.notices.get(number)).as_told(is_affected, news_at)
 
   var paragraphs = alerts.map(((code, alert)) => verdict(code, alert))
-  if alerts.any(((_, alert)) => alert.retraction is none) and notice.days_late() is some(days) {
+  if is_affected and notice.days_late() is some(days) {
     paragraphs.push("Our estimate of the delay is about {days.with_noun("day", "days")}.")
   }
 

@@ -89,9 +89,10 @@ fn my_notice(db: State, number: Int, boxes: [(Text, Box)]) -> MyNotice? {
 
   if noticed.is_empty() { return none }
   notice = db.notices.get(number) else panic("a released notice is never deleted")
+  is_affected = noticed.any(box => box.retraction is none)
   MyNotice {
     number,
-    bulletin: bulletin.of(db.records, notice.as_of(news_at)),
+    bulletin: bulletin.of(db.records, notice.as_told(is_affected, news_at)),
     boxes: noticed,
     news_at,
     is_read,

@@ -42,9 +42,9 @@ pub data Notice {
 }
 
 // The notice as a sender knows it, given when they last had news. What's posted after a retraction
-// is no longer for them.
-pub fn Notice.as_of(self, news_at: Moment) -> Notice {
-  Notice { ..self, events: @events.filter(event => event.at <= news_at) }
+// is no longer for them. Someone who is still affected gets it all, even if the clock was set back.
+pub fn Notice.as_told(self, is_affected: Bool, news_at: Moment) -> Notice {
+  Notice { ..self, events: @events.filter(event => is_affected or event.at <= news_at) }
 }
 
 // The latest estimate of the delay.

@@ -1,5 +1,5 @@
 import calls { Edit }
-import server/scenarios { Checkpoint, checkpoint, kill, set_peer, start, wait }
+import server/scenarios { Checkpoint, checkpoint, kill, move_clock, set_peer, start, wait }
 import ./account { joined }
 import ./boxes
 import ./follow_ups
@@ -83,5 +83,23 @@ test "mail outlasts an outage and a restart, and says what's true when it goes" 
     expect mail_to("ann", since).size == 1
     expect not mail_to("bo", since).is_empty()
     expect mail_to("bo", since).all(it => it.contains("Retracted: Typhoon Ada"))
+  })
+}
+
+test "a sender who is still affected loses no post when the server's clock is set back" {
+  play(() => {
+    (_, mia, ann) = (at_sea(), invited("mia", :manager).0, joined("ann"))
+    number = release(mia, delay("S1", 12, none))
+    mia.send(Server.follow_ups.post_update(number, "Still waiting", 9))
+    wait(1m)
+    move_clock(-10m)
+    since = checkpoint()
+    mia.send(Server.follow_ups.post_update(number, "No change", none))
+
+    shown = ann.send(Server.my_boxes.overview()).notices[0].bulletin
+    expect shown.posts.map(post => post.message) == [none, "Still waiting", "No change"]
+    expect shown.days_late == 9
+    [mail] = mail_to("ann", since) else panic("not one")
+    expect mail.contains("about 9 days") and mail.contains("Still waiting")
   })
 }
