@@ -9,13 +9,15 @@ import ./tracing { is_ever_inside }
 // What one box's sender has been told about one notice.
 pub data Alert { retraction: Retraction? = none, news_at: Moment, is_read: Bool = false }
 
+// The notice's number and the box's code.
+pub type AlertKey = (Int, Text)
+
 pub data AlertIndexes { box: store.Index<Text> }
 
 pub AlertIndexes is store.Indexes<(Int, Text), Alert> {
   fn add_keys(edit self, key: (Int, Text), _alert: Alert) { @box.add(key.1) }
 }
 
-// The key is the notice's number and the box's code.
 pub type Alerts = store.Table<(Int, Text), Alert, store.InMemory, AlertIndexes>
 
 pub spec fn covers(records: Records, notices: Notices, number: Int, code: Str) -> Bool {
@@ -56,6 +58,40 @@ pub fn alerted_boxes(alerts: Alerts, number: Int) -> Set<Text> {
   codes
 }
 
+pub fn of_notices(alerts: Alerts, numbers: [Int]) -> List<AlertKey> {
+  claim every key: AlertKey {
+    result.has(key) == (alerts.row(key) is not none and numbers.has(key.0))
+  }
+
+  var keys = List<AlertKey>()
+  for done, number in numbers {
+    invariant every key: AlertKey {
+      keys.has(key) == (alerts.row(key) is not none and numbers[..done].has(key.0))
+    }
+
+    keys.append(alerts.all().under(number).keys())
+  }
+
+  keys
+}
+
+pub fn of_boxes(alerts: Alerts, codes: [Text]) -> List<AlertKey> {
+  claim every key: AlertKey {
+    result.has(key) == (alerts.row(key) is not none and codes.has(key.1))
+  }
+
+  var keys = List<AlertKey>()
+  for done, code in codes {
+    invariant every key: AlertKey {
+      keys.has(key) == (alerts.row(key) is not none and codes[..done].has(key.1))
+    }
+
+    keys.append(alerts.all_with_key(it => it.box, code).keys())
+  }
+
+  keys
+}
+
 // Makes one notice's alerts agree with the records.
 pub fn refresh(
   edit alerts: Alerts,
@@ -77,7 +113,7 @@ pub fn refresh(
   }
 
   // No alert vanishes, so whoever was told wrongly is left with a retraction.
-  claim every key: (Int, Text) {
+  claim every key: AlertKey {
     if (old alerts).row(key) is not none { alerts.row(key) is not none }
   }
 
@@ -88,7 +124,7 @@ pub fn refresh(
   put_all(edit alerts, number, dropped, Alert { retraction: why, news_at: now })
 }
 
-pub fn put_all(edit alerts: Alerts, number: Int, codes: [Text], alert: Alert) {
+fn put_all(edit alerts: Alerts, number: Int, codes: [Text], alert: Alert) {
   claim every other: Int, code: Text {
     alerts.row((other, code))
       == if other == number and codes.has(code) {
@@ -99,4 +135,21 @@ pub fn put_all(edit alerts: Alerts, number: Int, codes: [Text], alert: Alert) {
   }
 
   for code in codes { alerts.put((number, code), alert) }
+}
+
+pub fn mark_unread(edit alerts: Alerts, keys: [AlertKey], now: Moment) {
+  claim every key: AlertKey {
+    alerts.row(key)
+      == if keys.has(key) and (old alerts).row(key) is some(alert) {
+        some(Alert { retraction: alert.retraction, news_at: now })
+      } else {
+        (old alerts).row(key)
+      }
+  }
+
+  for key in keys {
+    if alerts.get(key) is some(alert) {
+      alerts.put(key, Alert { retraction: alert.retraction, news_at: now })
+    }
+  }
 }

@@ -13,12 +13,17 @@ import server/http
 import server/private_rows
 import server/saved_state
 import ./access
+import ./news
+import ./notice_mail
 import ./people
 import ./routes
 import ./state { database }
 
 // Only a box's sender and the staff can read its label.
 claim never uses private_rows.read_as except [access.own_boxes, access.box_for_staff]
+
+// A notice's mail is only ever queued by the function that's proved to address it.
+claim never uses notice_mail.queue except [news.announce]
 
 fn main() {
   system.private_file_modes()  // so that this machine's other users can't read what it saves

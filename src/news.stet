@@ -3,7 +3,7 @@
 import server/saved_state { Tx }
 import ../share/retractions { Retraction }
 import ./changes
-import ./coverage { Alert }
+import ./coverage { Alert, AlertKey, Alerts, stands }
 import ./disturbance { is_disturbed }
 import ./notice { Notice }
 import ./notice_mail { Envelope }
@@ -11,40 +11,10 @@ import ./state { State }
 
 pub fn spread(before: State, edit after: State, edit tx: Tx) {
   for number in notices_to_refresh(before, after) { refresh(before, edit after, number, tx.now) }
-  for code in changes.keys(before.boxes, after.boxes) {
-    if before.boxes.get(code)?.owner != after.boxes.get(code)?.owner {
-      tell_new_sender(edit after, code, tx.now)
-    }
-  }
-
-  for envelope in envelopes(before, after) { notice_mail.queue(edit tx, envelope) }
+  announce(before, edit after, edit tx)
 }
 
-fn refresh(before: State, edit after: State, number: Int, now: Moment) {
-  notice = after.notices.get(number) else return
-  earlier = before.notices.get(number)
-  why = retraction_for(earlier, notice)
-  coverage.refresh(edit after.alerts, after.records, after.notices, number, why, now)
-
-  // A manager's new post is news for everyone who is still affected.
-  if earlier?.events.size != notice.events.size {
-    alerted = coverage.alerted_boxes(after.alerts, number).into_list()
-    coverage.put_all(edit after.alerts, number, alerted, Alert { news_at: now })
-  }
-}
-
-fn tell_new_sender(edit db: State, code: Str, now: Moment) {
-  for (key, alert) in db.alerts.all_with_key(it => it.box, code).to_list() {
-    if alert.retraction is none { db.alerts.put(key, Alert { news_at: now }) }
-  }
-}
-
-// A sender gets one mail about each notice, however many of their boxes have news.
-fn envelopes(before: State, after: State) -> Set<Envelope> {
-  unread =
-    changes.keys(before.alerts, after.alerts).filter(key => after.alerts.get(key)?.is_read == false)
-  Set.of(unread.map(((number, code)) => Envelope { address: after.sender_of(code), number }))
-}
+// ## Which alerts stand
 
 fn notices_to_refresh(before: State, after: State) -> Set<Int> {
   var numbers = changes.keys(before.notices, after.notices)
@@ -59,8 +29,124 @@ fn notices_to_refresh(before: State, after: State) -> Set<Int> {
   numbers
 }
 
+fn refresh(before: State, edit after: State, number: Int, now: Moment) {
+  notice = after.notices.get(number) else return
+  why = retraction_for(before.notices.get(number), notice)
+  coverage.refresh(edit after.alerts, after.records, after.notices, number, why, now)
+}
+
 // Why a box that the notice covered before this change might not be covered now.
 fn retraction_for(earlier: Notice?, notice: Notice) -> Retraction {
   if notice.status is :withdrawn { return :withdrawn }
   if earlier?.period == notice.period { :elsewhere } else { :after_the_end }
+}
+
+// ## Who has news
+
+// The notice has begun or ceased to cover the box. Or it still does, and has a new post, or the box
+// has a new sender.
+spec fn has_news(before: State, after: State, number: Int, code: Str) -> Bool {
+  stands(before.alerts, number, code) != stands(after.alerts, number, code)
+    or (stands(after.alerts, number, code)
+      and (has_new_post(before, after, number) or has_new_sender(before, after, code)))
+}
+
+spec fn has_new_post(before: State, after: State, number: Int) -> Bool {
+  before.notices.row(number)?.events.size != after.notices.row(number)?.events.size
+}
+
+spec fn has_new_sender(before: State, after: State, code: Str) -> Bool {
+  before.boxes.row(code)?.owner != after.boxes.row(code)?.owner
+}
+
+spec fn is_owed(before: State, after: State, envelope: Envelope) -> Bool {
+  any code: Text {
+    after.boxes.row(code)?.owner == envelope.address
+      and has_news(before, after, envelope.number, code)
+  }
+}
+
+// A table only knows what has changed since the change began.
+spec fn is_one_change(before: State, after: State) -> Bool {
+  after.alerts.has_same_origin(before.alerts)
+    and after.notices.has_same_origin(before.notices)
+    and after.boxes.has_same_origin(before.boxes)
+}
+
+fn announce(before: State, edit after: State, edit tx: Tx) {
+  // Everyone with news is mailed once, and nobody else is.
+  claim before notice_mail.queue(_, envelope) {
+    is_owed(before, old after, envelope) and not notice_mail.queue(_, envelope) called
+  }
+
+  claim if is_one_change(before, old after) {
+    every envelope: Envelope {
+      if is_owed(before, old after, envelope) { notice_mail.queue(_, envelope) called }
+    }
+  }
+
+  // News makes an alert unread, and nothing else does.
+  claim every number: Int, code: Text {
+    if not has_news(before, old after, number, code) {
+      after.alerts.row((number, code)) == (old after).alerts.row((number, code))
+    } else if is_one_change(before, old after) {
+      after.alerts.row((number, code))?.is_read != true
+    }
+  }
+
+  news = alerts_with_news(before, after)
+  mail = envelopes(after, news)
+  coverage.mark_unread(edit after.alerts, news, tx.now)
+  for envelope in mail { notice_mail.queue(edit tx, envelope) }
+}
+
+// This doesn't go by an alert's time, since two changes can be made in one millisecond.
+fn alerts_with_news(before: State, after: State) -> List<AlertKey> {
+  claim every key in result { has_news(before, after, key.0, key.1) }
+  claim if is_one_change(before, after) {
+    every number: Int, code: Text {
+      if has_news(before, after, number, code) { result.has((number, code)) }
+    }
+  }
+
+  touched_alerts(before, after).keys().filter(key => is_news(before, after, key))
+}
+
+// Those that have changed, and those whose notice or label has.
+fn touched_alerts(before: State, after: State) -> Set<AlertKey> {
+  claim if is_one_change(before, after) {
+    every number: Int, code: Text {
+      if has_news(before, after, number, code) { result.has((number, code)) }
+    }
+  }
+
+  var keys = changes.keys(before.alerts, after.alerts)
+  keys.extend(coverage.of_notices(after.alerts, changes.keys(before.notices, after.notices).keys()))
+  keys.extend(coverage.of_boxes(after.alerts, changes.keys(before.boxes, after.boxes).keys()))
+  keys
+}
+
+fn is_news(before: State, after: State, key: AlertKey) -> Bool {
+  claim result == has_news(before, after, key.0, key.1)
+
+  (number, code) = key
+  if is_standing(before.alerts, key) != is_standing(after.alerts, key) { return true }
+  if not is_standing(after.alerts, key) { return false }
+  before.notices.get(number)?.events.size != after.notices.get(number)?.events.size
+    or before.boxes.get(code)?.owner != after.boxes.get(code)?.owner
+}
+
+fn is_standing(alerts: Alerts, key: AlertKey) -> Bool {
+  alerts.get(key) is some(alert) and alert.retraction is none
+}
+
+// A sender gets one mail about each notice, however many of their boxes have news.
+fn envelopes(db: State, news: [AlertKey]) -> Set<Envelope> {
+  claim every envelope: Envelope {
+    result.has(envelope) == any key in news {
+      key.0 == envelope.number and db.boxes.row(key.1)?.owner == envelope.address
+    }
+  }
+
+  Set.of(news.map(((number, code)) => Envelope { address: db.sender_of(code), number }))
 }

@@ -1,12 +1,17 @@
 import calls { Edit }
+import server/private_rows { Private }
+import server/saved_state
 import server/scenarios { Checkpoint, checkpoint, kill, move_clock, set_peer, start, wait }
 import ./account { joined }
 import ./boxes
+import ./coverage { Alert }
 import ./follow_ups
 import ./helpers { at_sea, correct, delay, feb, label_for, release, unload }
 import ./main { play }
 import ./my_boxes
+import ./news
 import ./people { invited }
+import ./state { Box, State }
 
 with scenarios
 
@@ -102,4 +107,16 @@ test "a sender who is still affected loses no post when the server's clock is se
     [mail] = mail_to("ann", since) else panic("not one")
     expect mail.contains("about 9 days") and mail.contains("Still waiting")
   })
+}
+
+test "a box's new sender is mailed even if its old one was told in the same millisecond" {
+  (now, box) = (feb(20), Box { sender: "Bo", recipient: "Lola", destination: "Cebu" })
+  var before = State {}
+  before.boxes.put("B1", Private("bo@example.com", box))
+  before.alerts.put((1, "B1"), Alert { news_at: now })
+  var after = copy before, tx = saved_state.fake_tx("sam", now)
+  after.boxes.put("B1", Private("cy@example.com", box))
+  news.spread(before, edit after, edit tx)
+  expect Outbox {}.count_for(tx, "1") == 1
+  expect Outbox {}.first_for(tx, "1")?.value == Envelope { address: "cy@example.com", number: 1 }
 }
