@@ -36,4 +36,4 @@ Each role may also do all that the ones above it may.
 - Each box and carrier has a code of its own, which is kept in capitals. It can be removed only if no loading record or notice has used it.
 - Times are kept to the minute, and shown in the reader's time zone. A stay or a period includes its first minute and not its last, so a box that comes off at 10:00 misses a delay that starts at 10:00.
 - A sender gets one mail for each notice that has news for them, and the notice is unread again. After a retraction they get no more of its updates.
-- If a box's address is changed, its new sender is told of the notices that cover it. The old one stops seeing the box, and isn't mailed about that.
+- If a box's address is changed, its new sender is told of the notices that cover it. The old one stops seeing the box, and isn't mailed about that. The new one sees its earlier retractions too, but is mailed those only if the box was theirs before, after its first notice.

@@ -12,6 +12,7 @@ import ./state { State }
 pub fn spread(before: State, edit after: State, edit tx: Tx) {
   for number in notices_to_refresh(before, after) { refresh(before, edit after, number, tx.now) }
   announce(before, edit after, edit tx)
+  remember_former_senders(before, edit after, tx.now)
 }
 
 // ## Which alerts stand
@@ -44,11 +45,12 @@ fn retraction_for(earlier: Notice?, notice: Notice) -> Retraction {
 // ## Who has news
 
 // The notice has begun or ceased to cover the box. Or it still does, and has a new post, or the box
-// has a new sender.
+// has a new sender. Or it once did, and the box is back with someone who may have been told so.
 spec fn has_news(before: State, after: State, number: Int, code: Str) -> Bool {
   stands(before.alerts, number, code) != stands(after.alerts, number, code)
     or (stands(after.alerts, number, code)
       and (has_new_post(before, after, number) or has_new_sender(before, after, code)))
+    or (after.alerts.row((number, code)) is not none and has_come_back(before, after, code))
 }
 
 spec fn has_new_post(before: State, after: State, number: Int) -> Bool {
@@ -57,6 +59,12 @@ spec fn has_new_post(before: State, after: State, number: Int) -> Bool {
 
 spec fn has_new_sender(before: State, after: State, code: Str) -> Bool {
   before.boxes.row(code)?.owner != after.boxes.row(code)?.owner
+}
+
+spec fn has_come_back(before: State, after: State, code: Str) -> Bool {
+  has_new_sender(before, after, code)
+    and after.boxes.row(code) is some(box)
+    and before.former_senders.row((code, box.owner)) is not none
 }
 
 spec fn is_owed(before: State, after: State, envelope: Envelope) -> Bool {
@@ -131,9 +139,16 @@ fn is_news(before: State, after: State, key: AlertKey) -> Bool {
 
   (number, code) = key
   if is_standing(before.alerts, key) != is_standing(after.alerts, key) { return true }
-  if not is_standing(after.alerts, key) { return false }
-  before.notices.get(number)?.events.size != after.notices.get(number)?.events.size
-    or before.boxes.get(code)?.owner != after.boxes.get(code)?.owner
+  (old_sender, sender) = (before.boxes.get(code)?.owner, after.boxes.get(code)?.owner)
+  if is_standing(after.alerts, key) {
+    return old_sender != sender
+      or before.notices.get(number)?.events.size != after.notices.get(number)?.events.size
+  }
+
+  after.alerts.has(key)
+    and old_sender != sender
+    and sender is some(address)
+    and before.former_senders.has((code, address))
 }
 
 fn is_standing(alerts: Alerts, key: AlertKey) -> Bool {
@@ -149,4 +164,15 @@ fn envelopes(db: State, news: [AlertKey]) -> Set<Envelope> {
   }
 
   Set.of(news.map(((number, code)) => Envelope { address: db.sender_of(code), number }))
+}
+
+// If a box is taken from its sender by mistake, they'll be owed any retraction that it has
+// meanwhile.
+fn remember_former_senders(before: State, edit after: State, now: Moment) {
+  for code in changes.keys(before.boxes, after.boxes) {
+    address = before.boxes.get(code)?.owner else continue
+    if after.boxes.get(code)?.owner != address and after.alerts.count_by(it => it.box, code) > 0 {
+      after.former_senders.put((code, address), now)
+    }
+  }
 }

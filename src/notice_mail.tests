@@ -73,6 +73,26 @@ test "a box's real sender is told of its delay once its label is put right" {
   })
 }
 
+test "a sender whose box comes back to them is mailed the retraction that it had meanwhile" {
+  play(() => {
+    (sam, mia) = (at_sea(), invited("mia", :manager).0)
+    _ = release(mia, delay("S1", 12, none))
+    _ = sam.send(Server.boxes.relabel("B1", Edit.of(label_for("bo"), label_for("cy"))))
+    correct(sam, "B1", [])
+    wait(1m)
+
+    // Di was never told of the delay, so there's nothing to take back.
+    since = checkpoint()
+    _ = sam.send(Server.boxes.relabel("B1", Edit.of(label_for("cy"), label_for("di"))))
+    expect mail_to("di", since).is_empty()
+
+    _ = sam.send(Server.boxes.relabel("B1", Edit.of(label_for("di"), label_for("bo"))))
+    [mail] = mail_to("bo", since) else panic("not one")
+    expect mail.contains("Retracted: Typhoon Ada")
+    expect mail.contains("This doesn't apply to your box B1.")
+  })
+}
+
 test "mail outlasts an outage and a restart, and says what's true when it goes" {
   play(() => {
     (sam, mia) = (at_sea(), invited("mia", :manager).0)

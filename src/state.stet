@@ -52,6 +52,8 @@ pub type State {
   pub notices: Notices = store.Table(),                         // by number
   pub last_notice_number: Int = 0,
   pub alerts: Alerts = store.Table(),
+  // When a box that had alerts was last taken from an address, by its code and that address.
+  pub former_senders: store.Table<(Text, Text), Moment> = store.Table(),
 }
 
 pub State is store.Tables
@@ -86,7 +88,17 @@ pub State is saved_state.Stored {
   // This runs after every change, whichever mutation, job or sign-up made it. If a rule is broken,
   // nothing is saved.
   fn rules(before: State, after: State, edit tx: saved_state.Tx) {
-    State { names, addresses, boxes, records, log, notices, last_notice_number: _, alerts } = after
+    State {
+      names,
+      addresses,
+      boxes,
+      records,
+      log,
+      notices,
+      last_notice_number: _,
+      alerts,
+      former_senders: _,
+    } = after
 
     only_own_name = names.all_changes(before.names, (member_id, _, _) => member_id == tx.user_id)
     tx.guard_rule(
