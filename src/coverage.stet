@@ -105,6 +105,17 @@ pub fn refresh(
     stands(alerts, number, code) == covers(records, notices, number, code)
   }
 
+  // A box that's no longer covered is told why, and other notices are left alone.
+  claim every code: Text {
+    if stands(old alerts, number, code) and not stands(alerts, number, code) {
+      alerts.row((number, code))?.retraction == why
+    }
+  }
+
+  claim every other: Int, code: Text {
+    other == number or alerts.row((other, code)) == (old alerts).row((other, code))
+  }
+
   // Nobody is told the same thing again.
   claim every code: Text {
     if stands(alerts, number, code) == stands(old alerts, number, code) {

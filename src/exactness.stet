@@ -7,7 +7,7 @@ import ./disturbance { is_disturbed, lists_changes }
 import ./state { State }
 import ./tracing
 
-spec fn is_exact(state: State) -> Bool {
+pub spec fn is_exact(state: State) -> Bool {
   every number: Int, code: Text {
     stands(state.alerts, number, code) == covers(state.records, state.notices, number, code)
   }

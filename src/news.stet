@@ -1,45 +1,32 @@
 // Tells senders what a change means for them. It runs at the end of every change, in the same
 // transaction, so no mutation can forget to.
 import server/saved_state { Tx }
-import ../share/retractions { Retraction }
 import ./changes
-import ./coverage { Alert, AlertKey, Alerts, stands }
-import ./disturbance { is_disturbed }
-import ./notice { Notice }
+import ./coverage { AlertKey, Alerts, stands }
+import ./exactness { is_exact }
 import ./notice_mail { Envelope }
+import ./refreshing
 import ./state { State }
 
 pub fn spread(before: State, edit after: State, edit tx: Tx) {
-  for number in notices_to_refresh(before, after) { refresh(before, edit after, number, tx.now) }
+  // Whatever a mutation does to the records and the notices, each notice ends up with just its
+  // boxes.
+  claim if is_one_change(before, old after)
+      and is_exact(before)
+      and tells_nobody(before, old after) {
+    is_exact(after)
+  }
+
+  refreshing.refresh_all(before, edit after.alerts, after.records, after.notices, tx.now)
   announce(before, edit after, edit tx)
   remember_former_senders(before, edit after, tx.now)
 }
 
-// ## Which alerts stand
-
-fn notices_to_refresh(before: State, after: State) -> Set<Int> {
-  var numbers = changes.keys(before.notices, after.notices)
-  moved = changes.keys(before.records, after.records)
-  if moved.is_empty() { return numbers }
-  for (number, notice) in after.notices.all().to_list() {
-    if notice.status is :released and is_disturbed(before.records, after.records, moved, notice) {
-      numbers.add(number)
-    }
+// The mutation has neither added an alert that stands, nor retracted one.
+spec fn tells_nobody(before: State, after: State) -> Bool {
+  every number: Int, code: Text {
+    stands(before.alerts, number, code) == stands(after.alerts, number, code)
   }
-
-  numbers
-}
-
-fn refresh(before: State, edit after: State, number: Int, now: Moment) {
-  notice = after.notices.get(number) else return
-  why = retraction_for(before.notices.get(number), notice)
-  coverage.refresh(edit after.alerts, after.records, after.notices, number, why, now)
-}
-
-// Why a box that the notice covered before this change might not be covered now.
-fn retraction_for(earlier: Notice?, notice: Notice) -> Retraction {
-  if notice.status is :withdrawn { return :withdrawn }
-  if earlier?.period == notice.period { :elsewhere } else { :after_the_end }
 }
 
 // ## Who has news
@@ -78,6 +65,7 @@ spec fn is_owed(before: State, after: State, envelope: Envelope) -> Bool {
 spec fn is_one_change(before: State, after: State) -> Bool {
   after.alerts.has_same_origin(before.alerts)
     and after.notices.has_same_origin(before.notices)
+    and after.records.has_same_origin(before.records)
     and after.boxes.has_same_origin(before.boxes)
 }
 
@@ -100,6 +88,12 @@ fn announce(before: State, edit after: State, edit tx: Tx) {
     } else if is_one_change(before, old after) {
       after.alerts.row((number, code))?.is_read != true
     }
+  }
+
+  claim identical(after, State { ..old after, alerts: after.alerts })
+  claim every key: AlertKey {
+    after.alerts.row(key).map(it => it.retraction)
+      == (old after).alerts.row(key).map(it => it.retraction)
   }
 
   news = alerts_with_news(before, after)
@@ -169,6 +163,8 @@ fn envelopes(db: State, news: [AlertKey]) -> Set<Envelope> {
 // If a box is taken from its sender by mistake, they'll be owed any retraction that it has
 // meanwhile.
 fn remember_former_senders(before: State, edit after: State, now: Moment) {
+  claim identical(after, State { ..old after, former_senders: after.former_senders })
+
   for code in changes.keys(before.boxes, after.boxes) {
     address = before.boxes.get(code)?.owner else continue
     if after.boxes.get(code)?.owner != address and after.alerts.count_by(it => it.box, code) > 0 {
