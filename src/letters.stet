@@ -1,20 +1,58 @@
 // What one sender is mailed about one notice. It's written as it's sent, from what's true by then,
 // so a mail that was held up can't announce a delay that has since been retracted.
+import ../share/retractions { Retraction }
 import ./coverage { Alert }
 import ./notice { Notice }
 import ./state { State }
 
-pub data Letter { subject: Text, text: Text }
+// It has a paragraph for each of its reader's boxes, and then those about the notice.
+pub data Letter { subject: Text, verdicts: List<Text>, story: List<Text> }
+
+pub fn Letter.text(self) -> Text { (@verdicts + @story).join("\n\n") }
 
 // Returns none if the address no longer has a box that the notice is about.
 pub fn write(db: State, address: Str, number: Int) -> Letter? {
-  codes = db.boxes.all_with_key(it => it.owner, address).keys()
-  alerts = codes.filter_map(code => db.alerts.get((number, code)).map(alert => (code, alert)))
-  news_at = try alerts.map(((_, alert)) => alert.news_at).max()
-  is_affected = alerts.any(((_, alert)) => alert.retraction is none)
-  notice = (try db.notices.get(number)).as_told(is_affected, news_at)
+  claim (result is not none)
+    == (db.notices.row(number) is not none
+      and any code: Text { alert_for(db, address, number, code) is not none })
 
-  var paragraphs = alerts.map(((code, alert)) => verdict(code, alert))
+  claim if result is some(letter) { names_their_boxes(db, address, number, letter) }
+  claim if result is some(letter) { names_no_other_box(db, address, number, letter) }
+  claim if result is some(letter) { tells_of_notice(db, address, number, letter) }
+
+  own = own_alerts(db, address, number)
+  alerts = own.map(((_, alert)) => alert)
+  news_at = try alerts.map(alert => alert.news_at).max()
+  is_affected = alerts.any(alert => alert.retraction is none)
+  notice = (try db.notices.get(number)).as_told(is_affected, news_at)
+  Letter {
+    subject: "{topic(notice, alerts, news_at)}: {notice.wording.headline}",
+    verdicts: own.map(((code, alert)) => verdict(code, alert.retraction)),
+    story: story(notice, is_affected),
+  }
+}
+
+fn own_alerts(db: State, address: Str, number: Int) -> List<(Text, Alert)> {
+  claim every own in result { alert_for(db, address, number, own.0) == own.1 }
+  claim every code: Text {
+    if alert_for(db, address, number, code) is some(alert) { result.has((code, alert)) }
+  }
+
+  codes = db.boxes.all_with_key(it => it.owner, address).keys()
+  codes.filter_map(code => db.alerts.get((number, code)).map(alert => (code, alert)))
+}
+
+// What follows is never given the State, so it has no other box to name.
+
+fn verdict(code: Str, retraction: Retraction?) -> Text {
+  match retraction {
+    some(why) => "This doesn't apply to your box {code}. {why.explanation}"
+    none => "This affects your box {code}."
+  }
+}
+
+fn story(notice: Notice, is_affected: Bool) -> List<Text> {
+  var paragraphs = List<Text>()
   if is_affected and notice.days_late() is some(days) {
     paragraphs.push("Our estimate of the delay is about {days.with_noun("day", "days")}.")
   }
@@ -24,20 +62,13 @@ pub fn write(db: State, address: Str, number: Int) -> Letter? {
   }
 
   paragraphs.push("The notice, about {notice.carrier}: {notice.wording.message}")
-  Letter {
-    subject: "{topic(notice, alerts.map(((_, alert)) => alert), news_at)}: {notice.wording.headline}",
-    text: paragraphs.join("\n\n"),
-  }
-}
-
-fn verdict(code: Str, alert: Alert) -> Text {
-  match alert.retraction {
-    some(why) => "This doesn't apply to your box {code}. {why.explanation}"
-    none => "This affects your box {code}."
-  }
+  paragraphs
 }
 
 fn topic(notice: Notice, alerts: [Alert], news_at: Moment) -> Text {
+  // Nobody who only reads the subject is told that all is well while a box of theirs is affected.
+  claim (result == "Retracted") == every alert in alerts { alert.retraction is not none }
+
   if alerts.all(alert => alert.retraction is not none) { return "Retracted" }
   if alerts.any(alert => alert.retraction is not none and alert.news_at == news_at) {
     return "Correction"
@@ -46,5 +77,41 @@ fn topic(notice: Notice, alerts: [Alert], news_at: Moment) -> Text {
   match notice.events.last() {
     some(event) if event.at == news_at and event.step is not :released => event.step.title
     else => "Delay"
+  }
+}
+
+// ## What's proved of a letter
+
+// It's none for a box that belongs to another address.
+spec fn alert_for(db: State, address: Str, number: Int, code: Str) -> Alert? {
+  if db.boxes.row(code)?.owner == address { db.alerts.row((number, code)) } else { none }
+}
+
+spec fn names_their_boxes(db: State, address: Str, number: Int, letter: Letter) -> Bool {
+  every code: Text {
+    if alert_for(db, address, number, code) is some(alert) {
+      letter.verdicts.has(verdict(code, alert.retraction))
+    }
+  }
+}
+
+spec fn names_no_other_box(db: State, address: Str, number: Int, letter: Letter) -> Bool {
+  every paragraph in letter.verdicts {
+    any code: Text {
+      alert_for(db, address, number, code) is some(alert)
+        and paragraph == verdict(code, alert.retraction)
+    }
+  }
+}
+
+// The rest of it comes from the notice, and from its reader's own alerts.
+spec fn tells_of_notice(db: State, address: Str, number: Int, letter: Letter) -> Bool {
+  alerts = own_alerts(db, address, number).map(own => own.1)
+  is_affected = any alert in alerts { alert.retraction is none }
+  db.notices.row(number) is some(notice) and any latest in alerts {
+    told = notice.as_told(is_affected, latest.news_at)
+    (every alert in alerts { alert.news_at <= latest.news_at })
+      and letter.story == story(told, is_affected)
+      and letter.subject == "{topic(told, alerts, latest.news_at)}: {notice.wording.headline}"
   }
 }

@@ -5,7 +5,7 @@ import smtp
 import server/jobs
 import server/mail
 import server/saved_state { Tx }
-import ./letters
+import ./letters { Letter }
 import ./mail_settings { Mailer }
 import ./state { database }
 
@@ -35,16 +35,32 @@ pub fn send_queued() {
 
 // If this fails, it's called again later.
 fn send(mailer: Mailer, site_url: Href, envelope: Envelope) {
+  // It goes to the address that it was written for, and to no other.
+  claim before mail.try_send_smtp(_, _, sent) {
+    last letters.write(_, envelope.address, envelope.number) returned some(written)
+      and sent.subject == written.subject
+      and sent.text == with_link(written, site_url)
+      and sent.to.map(reader => reader.address.as_str()) == [envelope.address]
+      and sent.cc.is_empty()
+      and sent.bcc.is_empty()
+  }
+
+  claim if succeeds { letters.write returned none or mail.try_send_smtp called }
+
   letter = letters.write(database.state(), envelope.address, envelope.number) else return
   address = smtp.Address.parse_international(envelope.address)
     else fail jobs.give_up(error.other("bad address"))
-  link: Href = "{site_url}/my-boxes"
   message = smtp.Mail {
     sender: smtp.Mailbox { name: "Padala", address: mailer.sender },
     to: [smtp.Mailbox { name: "", address }],
     subject: letter.subject,
-    text: "{letter.text}\n\nTo follow your boxes, sign in or join with this address:\n{link}\n",
+    text: with_link(letter, site_url),
   }
 
   jobs.require_sent(mail.try_send_smtp(mailer.relay, "", message))
+}
+
+fn with_link(letter: Letter, site_url: Href) -> Text {
+  link: Href = "{site_url}/my-boxes"
+  "{letter.text()}\n\nTo follow your boxes, sign in or join with this address:\n{link}\n"
 }

@@ -140,3 +140,21 @@ test "a box's new sender is mailed even if its old one was told in the same mill
   expect Outbox {}.count_for(tx, "1") == 1
   expect Outbox {}.first_for(tx, "1")?.value == Envelope { address: "cy@example.com", number: 1 }
 }
+
+test "a mail that was held up doesn't name a box that has since gone to another address" {
+  play(() => {
+    (sam, mia) = (at_sea(), invited("mia", :manager).0)
+    set_peer("smtp", :down)
+    _ = release(mia, delay("C1", 6, none))
+    _ = sam.send(Server.boxes.relabel("A2", Edit.of(label_for("ann"), label_for("cy"))))
+    _ = sam.send(Server.boxes.relabel("B1", Edit.of(label_for("bo"), label_for("cy"))))
+    wait(1m)
+    since = checkpoint()
+    set_peer("smtp", :ok)
+    wait(15m)
+    [ann] = mail_to("ann", since) else panic("not one")
+    expect ann.contains("box A1") and not ann.contains("box A2")
+    expect mail_to("bo", since).is_empty()
+    expect mail_to("cy", since).any(it => it.contains("box A2") and it.contains("box B1"))
+  })
+}
