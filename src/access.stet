@@ -24,6 +24,8 @@ pub fn own_boxes(db: State, user: User) -> List<(Text, Box)> {
     result.any(own => own.0 == code) == is_sender(db, user, code)
   }
 
+  claim every own in result { label(db, own.0) == own.1 }
+
   address = db.addresses.get(user.id) else return []
   reader = private_rows.read_as(address)
   codes = db.boxes.all_with_key(it => it.owner, address).keys()
@@ -32,6 +34,8 @@ pub fn own_boxes(db: State, user: User) -> List<(Text, Box)> {
     invariant every other: Text {
       boxes.any(own => own.0 == other) == (codes[..done].has(other) and is_sender(db, user, other))
     }
+
+    invariant every own in boxes { label(db, own.0) == own.1 }
 
     if db.boxes.get(code) is some(stored) and stored.read(reader) is some(box) {
       boxes.push((code, box))
@@ -43,6 +47,11 @@ pub fn own_boxes(db: State, user: User) -> List<(Text, Box)> {
 
 pub spec fn is_sender(db: State, user: User, code: Str) -> Bool {
   db.boxes.row(code) is some(stored) and db.addresses.row(user.id) == stored.owner
+}
+
+pub spec fn label(db: State, code: Str) -> Box? {
+  stored = try db.boxes.row(code)
+  stored.read(private_rows.read_as(stored.owner))
 }
 
 // Only an export that's closed to senders has a Staff to pass.

@@ -18,6 +18,8 @@ pub data Bulletin {
 }
 
 pub fn of(records: Records, notice: Notice) -> Bulletin {
+  claim tells(result, notice)
+
   Bulletin {
     carrier: notice.carrier,
     kind: whereabouts.kind_of(records, notice.carrier),
@@ -30,4 +32,16 @@ pub fn of(records: Records, notice: Notice) -> Bulletin {
       message: event.message,
     }),
   }
+}
+
+// It has the notice's own carrier, period and words, and each of its posts in order.
+pub spec fn tells(bulletin: Bulletin, notice: Notice) -> Bool {
+  (bulletin.carrier, bulletin.period) == (notice.carrier, notice.period)
+    and bulletin.wording == notice.wording
+    and bulletin.days_late == notice.days_late()
+    and bulletin.posts.size == notice.events.size
+    and every position, event in notice.events {
+      post = bulletin.posts[position]
+      post.step == event.step and post.at == event.at and post.message == event.message
+    }
 }

@@ -1,10 +1,11 @@
 // All that a sender sees. It begins from access.own_boxes, and never looks into a carrier.
 import calls
 import server/backend { Now, User }
+import ../share/period { all_time }
 import ../share/retractions { Retraction }
 import ./access { is_sender }
 import ./bulletin { Bulletin }
-import ./coverage { Alert }
+import ./coverage { Alert, AlertKey }
 import ./state { Box, State }
 import ./times
 import ./whereabouts { Leg }
@@ -25,14 +26,25 @@ pub data MyNotice {
 pub data Overview { email: Text, boxes: List<MyBox>, notices: List<MyNotice>, as_of: Moment }
 
 export query overview(user: User, db: State, now: Now) -> Overview {
-  claim if succeeds { is_own(db, user, result) }
+  claim succeeds
+    and is_own(db, user, result)
+    and is_true(db, result)
+    and has_every_alert(db, result)
+  claim succeeds and every code: Text { lists(result, code) == is_sender(db, user, code) }
 
   describe(db, user, access.own_boxes(db, user), now)
 }
 
 // The same, for just one box. Someone else's gets the same answer as one that doesn't exist.
 export query one(user: User, db: State, now: Now, code: Text) -> Overview {
-  claim if succeeds { is_own(db, user, result) }
+  claim succeeds == is_sender(db, user, code)
+  claim if succeeds {
+    is_own(db, user, result) and is_true(db, result) and has_every_alert(db, result)
+  }
+
+  claim if succeeds {
+    every other: Text { lists(result, other) == (other == code) }
+  }
 
   found = access.own_boxes(db, user).filter(((own_code, _)) => own_code == code)
   if found.is_empty() { fail calls.not_found("You have no box with that code.") }
@@ -41,7 +53,26 @@ export query one(user: User, db: State, now: Now, code: Text) -> Overview {
 
 // `news_at` is from the notice as it was shown, so anything that has come since stays unread.
 export mutation mark_read(user: User, edit db: State, number: Int, news_at: Moment) {
-  for (code, _) in access.own_boxes(db, user) {
+  claim every key: AlertKey {
+    db.alerts.row(key)
+      == if key.0 == number and is_sender(old db, user, key.1) {
+        after_reading((old db).alerts.row(key), news_at)
+      } else {
+        (old db).alerts.row(key)
+      }
+  }
+
+  boxes = access.own_boxes(db, user)
+  for done, (code, _) in boxes {
+    invariant every key: AlertKey {
+      db.alerts.row(key)
+        == if key.0 == number and boxes[..done].any(own => own.0 == key.1) {
+          after_reading((old db).alerts.row(key), news_at)
+        } else {
+          (old db).alerts.row(key)
+        }
+    }
+
     if db.alerts.get((number, code)) is some(alert) and alert.news_at <= news_at {
       db.alerts.put((number, code), Alert { ..alert, is_read: true })
     }
@@ -49,47 +80,93 @@ export mutation mark_read(user: User, edit db: State, number: Int, news_at: Mome
 }
 
 fn describe(db: State, user: User, boxes: [(Text, Box)], now: Moment) -> Overview {
-  proved require every own in boxes { is_sender(db, user, own.0) }
+  proved require every own in boxes {
+    is_sender(db, user, own.0) and access.label(db, own.0) == own.1
+  }
+
   claim is_own(db, user, result)
+  claim is_true(db, result)
+  claim has_every_alert(db, result)
+  claim every code: Text { lists(result, code) == boxes.any(own => own.0 == code) }
 
   Overview {
     email: db.addresses.get(user.id) else "",
-    boxes: boxes.map(((code, box)) => MyBox {
-      code,
-      recipient: box.recipient,
-      destination: box.destination,
-      legs: whereabouts.legs(db.records, code),
-    }),
+    boxes: my_boxes(db, boxes),
     notices: notices_for(db, boxes),
     as_of: times.to_minute(now),
   }
 }
 
+fn my_boxes(db: State, boxes: [(Text, Box)]) -> List<MyBox> {
+  proved require every own in boxes { access.label(db, own.0) == own.1 }
+  claim result.map(box => box.code) == boxes.map(own => own.0)
+  claim every box in result { is_true_box(db, box) }
+
+  boxes.map(((code, box)) => MyBox {
+    code,
+    recipient: box.recipient,
+    destination: box.destination,
+    legs: whereabouts.legs(db.records, code),
+  })
+}
+
 // The latest news comes first.
 fn notices_for(db: State, boxes: [(Text, Box)]) -> List<MyNotice> {
-  claim every notice in result { is_about(db, notice, boxes) }
+  proved require every own in boxes { access.label(db, own.0) == own.1 }
+  claim every notice in result { is_about(db, notice, boxes) and is_true_notice(db, notice) }
+  claim every own in boxes { has_alerts_of(db, result, own.0) }
 
-  keys = boxes.flat_map(((code, _)) => db.alerts.all_with_key(it => it.box, code).keys())
-  numbers = Set.of(keys.map(key => key.0)).into_list()
-  numbers
-    .filter_map(number => my_notice(db, number, boxes))
-    .sorted_by(it => (-it.news_at.ms(), it.number))
+  numbers = notice_numbers(db, boxes)
+  var notices = List<MyNotice>()
+  for done, number in numbers {
+    invariant every notice in notices { is_about(db, notice, boxes) and is_true_notice(db, notice) }
+    invariant every own in boxes {
+      every earlier in numbers[..done] {
+        if db.alerts.row((earlier, own.0)) is not none {
+          any notice in notices { names(notice, earlier, own.0) }
+        }
+      }
+    }
+
+    if my_notice(db, number, boxes) is some(notice) { notices.push(notice) }
+  }
+
+  notices.sorted_by(it => (-it.news_at.ms(), it.number))
+}
+
+fn notice_numbers(db: State, boxes: [(Text, Box)]) -> List<Int> {
+  claim every own in boxes {
+    every number: Int {
+      if db.alerts.row((number, own.0)) is not none { result.has(number) }
+    }
+  }
+
+  keys = coverage.of_boxes(db.alerts, boxes.map(((code, _)) => code))
+  Set.of(keys.map(key => key.0)).into_list()
 }
 
 fn my_notice(db: State, number: Int, boxes: [(Text, Box)]) -> MyNotice? {
-  claim if result is some(notice) { is_about(db, notice, boxes) }
-
-  var noticed = List<NoticedBox>(), news_at = Moment.epoch(), is_read = true
-  for (code, box) in boxes {
-    alert = db.alerts.get((number, code)) else continue
-    noticed.push(NoticedBox { code, recipient: box.recipient, retraction: alert.retraction })
-    news_at = max(news_at, alert.news_at)
-    is_read = is_read and alert.is_read
+  proved require every own in boxes { access.label(db, own.0) == own.1 }
+  claim if result is some(notice) { is_about(db, notice, boxes) and is_true_notice(db, notice) }
+  claim every own in boxes {
+    if db.alerts.row((number, own.0)) is not none {
+      result is some(notice) and names(notice, number, own.0)
+    }
   }
 
-  if noticed.is_empty() { return none }
+  alerted = boxes.filter_map(
+    ((code, box)) => db.alerts.get((number, code)).map(alert => (code, box.recipient, alert))
+  )
+  news_at = try alerted.map(it => it.2.news_at).max()
   notice = db.notices.get(number) else panic("a released notice is never deleted")
-  is_affected = noticed.any(box => box.retraction is none)
+  is_affected = alerted.any(it => it.2.retraction is none)
+  is_read = alerted.all(it => it.2.is_read)
+  noticed = alerted.map(((code, recipient, alert)) => NoticedBox {
+    code,
+    recipient,
+    retraction: alert.retraction,
+  })
+
   MyNotice {
     number,
     bulletin: bulletin.of(db.records, notice.as_told(is_affected, news_at)),
@@ -122,4 +199,59 @@ spec fn is_true_of(db: State, number: Int, shown: NoticedBox, boxes: [(Text, Box
 
 spec fn matches_alert(db: State, number: Int, shown: NoticedBox) -> Bool {
   db.alerts.row((number, shown.code)) is some(alert) and alert.retraction == shown.retraction
+}
+
+spec fn lists(overview: Overview, code: Str) -> Bool {
+  any box in overview.boxes { box.code == code }
+}
+
+// No notice or retraction is left out for a box that it lists.
+spec fn has_every_alert(db: State, overview: Overview) -> Bool {
+  every box in overview.boxes { has_alerts_of(db, overview.notices, box.code) }
+}
+
+spec fn has_alerts_of(db: State, notices: [MyNotice], code: Str) -> Bool {
+  every number: Int {
+    if db.alerts.row((number, code)) is not none {
+      any notice in notices { names(notice, number, code) }
+    }
+  }
+}
+
+spec fn names(notice: MyNotice, number: Int, code: Str) -> Bool {
+  notice.number == number and any box in notice.boxes { box.code == code }
+}
+
+// What it says of each box and notice is what's saved for that one.
+spec fn is_true(db: State, overview: Overview) -> Bool {
+  (every box in overview.boxes { is_true_box(db, box) })
+    and every notice in overview.notices { is_true_notice(db, notice) }
+}
+
+spec fn is_true_box(db: State, shown: MyBox) -> Bool {
+  access.label(db, shown.code) is some(label)
+    and shown.recipient == label.recipient
+    and shown.destination == label.destination
+    and whereabouts.is_journey(db.records, shown.code, all_time, shown.legs)
+}
+
+spec fn is_true_notice(db: State, shown: MyNotice) -> Bool {
+  is_affected = any box in shown.boxes { box.retraction is none }
+  db.notices.row(shown.number) is some(notice)
+    and bulletin.tells(shown.bulletin, notice.as_told(is_affected, shown.news_at))
+    and (every box in shown.boxes {
+      access.label(db, box.code)?.recipient == box.recipient
+        and db.alerts.row((shown.number, box.code)) is some(alert)
+        and alert.news_at <= shown.news_at
+    })
+    and (any box in shown.boxes {
+      db.alerts.row((shown.number, box.code))?.news_at == shown.news_at
+    })
+    and shown.is_read
+      == every box in shown.boxes { db.alerts.row((shown.number, box.code))?.is_read == true }
+}
+
+spec fn after_reading(saved: Alert?, news_at: Moment) -> Alert? {
+  alert = try saved
+  Alert { ..alert, is_read: alert.is_read or alert.news_at <= news_at }
 }
