@@ -60,9 +60,23 @@ pub fn Notice.days_late(self) -> DaysLate? {
   latest.days_late
 }
 
-// Returns whether this is `earlier` with nothing unsaid. It may have been ended or withdrawn since.
+// Returns whether this is `earlier` with nothing unsaid. It may have been ended or withdrawn since,
+// but only with a post, since that's how its senders hear of it.
 pub fn Notice.follows(self, earlier: Notice) -> Bool {
+  // It never reaches a moment that it didn't, and a delay that's over keeps all of its moments.
+  claim if result {
+    every moment: Moment {
+      if earlier.period.end is none {
+        earlier.period.has(moment) or not @period.has(moment)
+      } else {
+        earlier.period.has(moment) == @period.has(moment)
+      }
+    }
+  }
+
+  if earlier.status is :withdrawn or @events.size == earlier.events.size { return self == earlier }
   (@carrier, @period.start) == (earlier.carrier, earlier.period.start)
+    and (earlier.period.end is none or @period.end == earlier.period.end)
     and @wording == earlier.wording
     and (@status == earlier.status or @status is :withdrawn)
     and @events.size >= earlier.events.size

@@ -152,7 +152,9 @@ pub State is saved_state.Stored {
         or (new_notice is some(later) and later.follows(earlier))
     })
 
-    tx.guard_rule("a released notice is never reworded or deleted", stay_as_sent)
+    kept_as_sent =
+      tx.keeps_rule("a released notice is never reworded, reopened or deleted", stay_as_sent)
+    proved require kept_as_sent
 
     none_vanish = alerts.all_changes(before.alerts, (_, _, alert) => alert is not none)
     tx.guard_rule("an alert can be retracted, but never removed", none_vanish)

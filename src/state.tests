@@ -2,7 +2,7 @@
 // would notice if a rule were weakened or removed.
 import ../share/period { Period }
 import ./coverage { Alert }
-import ./notice { Notice, Status, Wording }
+import ./notice { Event, Notice, Status, Wording }
 
 const noon = Moment.from_seconds(43_200)
 const manager = Role.manager.rank()
@@ -90,18 +90,57 @@ test "only a manager changes a notice" {
   expect not is_allowed("sam", staff, current => current.notices.put(9, notice_on("P1", :draft)))
 }
 
-test "a released notice can be withdrawn, but never reworded, deleted or made a draft again" {
-  expect is_allowed("mia", manager, current => current.notices.put(1, notice_on("P3", :withdrawn)))
-  expect not is_allowed("mia", manager, current => current.notices.put(1, notice_on("P3", :draft)))
-  expect not is_allowed(
-    "mia",
-    manager,
-    current => current.notices.put(1, notice_on("P1", :released)),
-  )
-  expect not is_allowed("mia", manager, current => current.notices.remove(1))
-  expect not is_allowed("mia", manager, current => {
-    _ = current.notices.update(1, notice => { notice.wording.message = "Never mind." })
+const post = Event { step: :updated, author_id: "mia", at: noon, message: "Still waiting" }
+
+// Returns whether the rules let a manager change a released notice, which has one post so far.
+fn may_change(end: Moment?, status: Status = :released, make_edit: fn(edit Notice)) -> Bool {
+  var before = State {}
+  period = Period { start: noon - 3h, end }
+  before.notices.insert(1, Notice { ..notice_on("P1", status), period, events: [post] })
+  var after = copy before, tx = saved_state.fake_tx("mia", noon, manager)
+  _ = after.notices.update(1, notice => make_edit(edit notice))
+  saved_state.run_rules(before, after, edit tx)
+  tx.broken_rule is none
+}
+
+// The same, for a change that comes with a post.
+fn may_post(end: Moment?, status: Status = :released, make_edit: fn(edit Notice)) -> Bool {
+  may_change(end, status, notice => {
+    make_edit(edit notice)
+    notice.events.push(post)
   })
+}
+
+fn set_end(edit notice: Notice, end: Moment?) {
+  notice.period = Period { start: notice.period.start, end }
+}
+
+test "a released notice can be withdrawn, but never reworded, deleted or made a draft again" {
+  expect may_post(none, notice => { notice.status = :withdrawn })
+  expect not may_post(none, notice => { notice.status = :draft })
+  expect not may_post(none, notice => { notice.carrier = "P2" })
+  expect not may_post(none, notice => { notice.period = Period { start: noon - 2h } })
+  expect not may_post(none, notice => { notice.wording.message = "Never mind." })
+  expect not may_post(none, notice => {
+    notice.events = [Event { ..post, message: "Never mind." }, post]
+  })
+
+  expect not may_change(none, notice => notice.events.clear())
+  expect not is_allowed("mia", manager, current => current.notices.remove(1))
+}
+
+test "a delay can be ended, but then it can't be reopened, or have its end moved" {
+  expect may_post(none, notice => set_end(edit notice, noon - 1h))
+  expect may_post(noon - 1h, _ => {})
+  other_end: Moment? = each(none, some(noon), some(noon - 2h))
+  expect not may_post(noon - 1h, notice => set_end(edit notice, other_end))
+}
+
+test "a notice isn't ended or withdrawn without a post, and a withdrawal is its last" {
+  expect not may_change(none, notice => set_end(edit notice, noon - 1h))
+  expect not may_change(none, notice => { notice.status = :withdrawn })
+  expect not may_post(none, :withdrawn, _ => {})
+  expect not may_post(none, :withdrawn, notice => { notice.status = :released })
 }
 
 test "an alert is never removed, and can't stand for a box that was elsewhere" {
