@@ -16,7 +16,7 @@ The brief is silent on these. Each line says what the app does today.
 4. If I was told of a delay and my box turns out to have been elsewhere, I get a retraction. The notice doesn't just vanish.
 5. A manager releases the notice that they previewed. If its words or its boxes have changed since, nothing goes out.
 6. A released notice is never reworded or deleted. It can be added to, ended or withdrawn, each with a post. An end is never moved or undone, and a withdrawal is final.
-7. Only staff change the loading records, and each change is logged for good, with who made it.
+7. Only staff change the loading records, and each change is logged for good, with who made it, when, and what it removed and added.
 8. Only a manager writes, releases or withdraws a notice.
 9. Nothing is recorded as loaded or unloaded in the future.
 

@@ -122,6 +122,18 @@ fn place_name(db: State, carrier: Str) -> Text { "{find(db, carrier).kind.prepos
 
 // Replaces an item's stays, which have to be in order, and logs the difference.
 pub fn save_stays(edit db: State, tx: Tx, code: Str, stays: List<Stay>, deed: Deed) {
+  claim if succeeds {
+    (old db).records.row(code) is some(was)
+      and db.records.row(code) is some(cargo)
+      and cargo.stays == stays
+      and db.log.row((code, (old db).log.count_in(:under(code)))) is some(logged)
+      and logged.deed == deed
+      and every stay: Stay {
+        logged.removed.has(stay) == (was.stays.has(stay) and not stays.has(stay))
+          and logged.added.has(stay) == (stays.has(stay) and not was.stays.has(stay))
+      }
+  }
+
   saved = find(db, code)
   entry = LogEntry {
     author_id: tx.user_id,

@@ -7,6 +7,7 @@ import server/store
 import ./account
 import ./coverage { Alerts }
 import ./exactness
+import ./logbook
 import ./news
 import ./notice { Notices }
 import ./records { Cargo, Records, Stay }
@@ -129,16 +130,20 @@ pub State is saved_state.Stored {
 
     tx.guard_rule("nothing is loaded or unloaded in the future", are_past)
 
-    is_logged = records.all_changes(before.records, (code, old_cargo, new_cargo) => {
-      stays_of(old_cargo) == stays_of(new_cargo)
-        or log.count_under(code) > before.log.count_under(code)
-    })
-
-    tx.guard_rule("each change to the loading records is logged", is_logged)
+    is_logged = records.all_changes(
+      before.records,
+      (code, _, _) => logbook.explains(before, after, code),
+    ) and log.all_changes(before.log, (key, _, _) => logbook.explains(before, after, key.0))
+    tx.guard_rule(
+      "the log says just what was removed from the loading records, and added",
+      is_logged,
+    )
 
     log_is_true = log.all_old_rows(before.log, _ => false)
       and log.all_new_values(before.log, entry => entry.author_id, id => id == tx.user_id)
-    kept_log = tx.keeps_rule("the log names who made each change, and is never edited", log_is_true)
+      and log.all_new_values(before.log, entry => entry.at, at => at == tx.now)
+    kept_log =
+      tx.keeps_rule("the log names who made each change and when, and is never edited", log_is_true)
     proved require kept_log
 
     only_managers =

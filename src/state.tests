@@ -46,14 +46,14 @@ test "only staff change the labels and the loading records" {
   expect not is_allowed("ann", current => current.records.put("P2", Cargo { kind: :pallet }))
 }
 
-fn entry_by(author_id: Str) -> LogEntry {
-  LogEntry { author_id, at: noon, deed: :loaded, removed: [], added: [] }
+fn entry(removed: List<Stay>, added: List<Stay>) -> LogEntry {
+  LogEntry { author_id: "sam", at: noon, deed: :loaded, removed, added }
 }
 
 // Loads B1 and logs that as Sam's work, with none of the mutations' checks.
 fn force_stay(edit current: State, carrier: Str, period: Period) {
   current.records.put("B1", Cargo { kind: :box, stays: [Stay { carrier, period }] })
-  current.log.put(("B1", 0), entry_by("sam"))
+  current.log.put(("B1", 0), entry([], [Stay { carrier, period }]))
 }
 
 test "nothing is loaded or unloaded in the future" {
@@ -71,6 +71,45 @@ test "each change to the loading records is logged, under its author's name" {
     force_stay(edit current, "P1", Period { start: noon })
     current.log.remove(("B1", 0))
   })
+}
+
+const on_p1 = Stay { carrier: "P1", period: Period { start: noon } }
+const on_p2 = Stay { carrier: "P2", period: Period { start: noon } }
+
+// B1 starts on P1, which the log has. Returns whether Sam may give it these stays, with these
+// entries in the log.
+fn may_log(stays: List<Stay>, entries: [LogEntry], code: Str = "B1", from: Int = 1) -> Bool {
+  var before = State {}
+  for pallet in ["P1", "P2"] { before.records.insert(pallet, Cargo { kind: :pallet }) }
+  before.boxes.insert("B1", box_of("ann"))
+  force_stay(edit before, "P1", on_p1.period)
+  var after = copy before, tx = saved_state.fake_tx("sam", noon, staff)
+  after.records.put("B1", Cargo { kind: :box, stays })
+  for offset, logged in entries { after.log.put((code, from + offset), logged) }
+  saved_state.run_rules(before, after, edit tx)
+  tx.broken_rule is none
+}
+
+test "an entry in the log has to say just what was removed and added" {
+  expect may_log([on_p2], [entry([on_p1], [on_p2])])
+  expect may_log([on_p2], [entry([on_p1], []), entry([], [on_p2])])
+  untrue = each(
+    entry([], []),
+    entry([on_p1], []),
+    entry([], [on_p2]),
+    entry([on_p2], [on_p1]),
+    entry([on_p1, on_p2], [on_p2]),
+  )
+  expect not may_log([on_p2], [untrue])
+}
+
+test "the log has no entry for a move that wasn't made, or at the wrong time or place" {
+  move = entry([on_p1], [on_p2])
+  expect not may_log([on_p1], [move])
+  expect not may_log([on_p1], [entry([on_p1], [on_p1])])
+  expect not may_log([on_p2], [LogEntry { ..move, at: noon - 1m }])
+  expect not may_log([on_p2], [move], code: "P1", from: 0)
+  expect not may_log([on_p2], [move], from: each(0, 2))
 }
 
 test "cargo is only ever inside a registered carrier of the next size" {

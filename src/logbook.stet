@@ -1,0 +1,41 @@
+// Whether the log tells the truth about a change to the loading records.
+import ./records { Stay }
+import ./state { LogEntry, State }
+
+// Returns whether the item's new entries, taken in order, turn its old stays into its new ones.
+pub fn explains(before: State, after: State, code: Str) -> Bool {
+  var entries = List<LogEntry>()
+  for position in before.log.count_under(code)..after.log.count_under(code) {
+    entries.push(after.log.get((code, position)) else return false)
+  }
+
+  lead_to(before.records.get(code)?.stays else [], entries, after.records.get(code)?.stays else [])
+}
+
+fn lead_to(first: [Stay], entries: [LogEntry], last: [Stay]) -> Bool {
+  // No stay goes or comes without an entry that says so.
+  claim if result {
+    every stay: Stay { is_accounted_for(stay, first, entries, last) }
+  }
+
+  var stays: List<Stay> = first
+  for done, entry in entries {
+    invariant every stay: Stay { is_accounted_for(stay, first, entries[..done], stays) }
+
+    if entry.removed.any(stay => not stays.has(stay)) or entry.added.any(stay => stays.has(stay)) {
+      return false
+    }
+
+    stays = stays.filter(stay => not entry.removed.has(stay)) + entry.added
+  }
+
+  stays.all(stay => last.has(stay)) and last.all(stay => stays.has(stay))
+}
+
+spec fn is_accounted_for(stay: Stay, first: [Stay], entries: [LogEntry], last: [Stay]) -> Bool {
+  match (first.has(stay), last.has(stay)) {
+    (true, false) => any entry in entries { entry.removed.has(stay) }
+    (false, true) => any entry in entries { entry.added.has(stay) }
+    else => true
+  }
+}
