@@ -1,6 +1,6 @@
 import calls { Edit, ExportCall }
 import tasks
-import server/scenarios { TestClient }
+import server/scenarios { TestClient, checkpoint, wait }
 import ./boxes
 import ./helpers { at_sea, correct, delay, feb, label_for, load, release, standings, unload }
 import ./main { play }
@@ -34,24 +34,86 @@ fn release_as_previewed(manager: TestClient, number: Int) -> ExportCall<()> {
   Server.releasing.release(number, Seen.of(manager.send(Server.notices.one(number)).preview))
 }
 
-test "nothing goes out if the words, the boxes or a sender has changed since the preview" {
+// Changes a draft in one way, which leaves it covering the same boxes.
+fn redraft(manager: TestClient, number: Int, make_edit: fn(edit Details)) {
+  seen = manager.send(Server.drafts.to_edit(number))
+  var changed = copy seen
+  make_edit(edit changed)
+  _ = manager.send(Server.drafts.change(number, Edit.of(seen, changed)))
+}
+
+type Meddling =
+  | box_in
+  | box_out
+  | box_swapped
+  | sender
+  | carrier
+  | start
+  | end
+  | no_end
+  | headline
+  | message
+  | cause
+  | days_late
+
+test "nothing goes out if the draft, the boxes or a sender has changed since the preview" {
+  meddling = Meddling.all[each(0..12)]
   play(() => {
-    (sam, mia, details) = (at_sea(), invited("mia", :manager).0, delay("S1", 12, 15))
-    number = mia.send(Server.drafts.add(details))
-    stale = release_as_previewed(mia, number)
-    match each(0..3) {
-      0 => sam.send(load("C1", ["P2"], feb(8)))
-      1 => _ = sam.send(Server.boxes.relabel("B1", Edit.of(label_for("bo"), label_for("cy"))))
-      else => {
-        var reworded = copy details
-        reworded.wording.headline = "Typhoon Bea"
-        _ = mia.send(Server.drafts.change(number, Edit.of(details, reworded)))
+    (sam, mia) = (at_sea(), invited("mia", :manager).0)
+    number = mia.send(Server.drafts.add(delay("S1", 12, 15)))
+    (stale, since) = (release_as_previewed(mia, number), checkpoint())
+    match meddling {
+      :box_in => sam.send(load("C1", ["P2"], feb(8)))
+      :box_out => sam.send(unload("P1", ["A1"], feb(11)))
+      :box_swapped => {
+        correct(sam, "A1", [("P2", 1, none)])
+        correct(sam, "A2", [("P1", 1, none)])
       }
+      :sender => _ = sam.send(Server.boxes.relabel("B1", Edit.of(label_for("bo"), label_for("cy"))))
+      :carrier => redraft(mia, number, draft => { draft.carrier = "C1" })
+      :start => redraft(mia, number, draft => { draft.start = feb(13) })
+      :end => redraft(mia, number, draft => { draft.end = feb(16) })
+      :no_end => redraft(mia, number, draft => { draft.end = none })
+      :headline => redraft(mia, number, draft => { draft.wording.headline = "Typhoon Bea" })
+      :message => redraft(mia, number, draft => { draft.wording.message = "We've turned back." })
+      :cause => redraft(mia, number, draft => { draft.wording.cause = :customs })
+      :days_late => redraft(mia, number, draft => { draft.wording.days_late = 6 })
     }
 
     expect mia.send(stale) fails e and e.code == "changed_elsewhere"
     expect standings(sam, number).all(it => it.ends_with("previewed"))
+    wait(30s)
+    expect since.outgoing_calls("MAIL").is_empty()
     mia.send(release_as_previewed(mia, number))
+  })
+}
+
+test "a move that changes nobody's news doesn't hold up a release" {
+  play(() => {
+    (sam, mia) = (at_sea(), invited("mia", :manager).0)
+    number = mia.send(Server.drafts.add(delay("S1", 12, 15)))
+    previewed = release_as_previewed(mia, number)
+    sam.send(load("C1", ["P2"], feb(15)))
+    sam.send(unload("P1", ["A1"], feb(13)))
+    mia.send(previewed)
+    expect standings(sam, number) == ["A1 told", "B1 told"]
+  })
+}
+
+test "a release that races with an unloading reaches the boxes that were previewed, or nobody" {
+  play(() => {
+    (sam, mia) = (at_sea(), invited("mia", :manager).0)
+    number = mia.send(Server.drafts.add(delay("S1", 12, 15)))
+    work = [
+      (copy mia, release_as_previewed(mia, number)),
+      (copy sam, unload("P1", ["B1"], feb(11))),
+    ]
+    simulate(only: [], () => {
+      replies = tasks.map_index(2, i => work[i].0.post_call(work[i].1))
+      expect replies[1].status() == 200
+      expect standings(sam, number)
+        == if replies[0].status() == 200 { ["A1 told", "B1 retracted"] } else { ["A1 previewed"] }
+    })
   })
 }
 

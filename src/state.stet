@@ -9,7 +9,7 @@ import ./coverage { Alerts }
 import ./exactness
 import ./logbook
 import ./news
-import ./notice { Notices }
+import ./notice { Notice, Notices }
 import ./records { Cargo, Records, Stay }
 import ./roles { Role }
 
@@ -117,9 +117,9 @@ pub State is saved_state.Stored {
 
     tx.guard_rule("an account's address is the one that it signs in with", are_confirmed)
 
-    only_staff = tx.role >= Role.staff.rank()
-      or (records.all_changes(before.records, (_, _, _) => false)
-        and boxes.all_changes(before.boxes, (_, _, _) => false))
+    is_cargo_unchanged = records.all_changes(before.records, (_, _, _) => false)
+      and boxes.all_changes(before.boxes, (_, _, _) => false)
+    only_staff = tx.role >= Role.staff.rank() or is_cargo_unchanged
     kept_only_staff =
       tx.keeps_rule("only staff change the labels and the loading records", only_staff)
     proved require kept_only_staff
@@ -160,6 +160,21 @@ pub State is saved_state.Stored {
     kept_as_sent =
       tx.keeps_rule("a released notice is never reworded, reopened or deleted", stay_as_sent)
     proved require kept_as_sent
+
+    // What was previewed is the draft, with the cargo as it was. Only the sample data, which comes
+    // before any cargo, has notices that were never drafts.
+    go_out_as_drafted = notices.all_changes(before.notices, (_, old_notice, new_notice) => {
+      match (old_notice, new_notice) {
+        (none, some(added)) => added.status is :draft or before.records.size() == 0
+        (some(draft), some(sent)) if draft.status is :draft and sent.status is not :draft => {
+          is_cargo_unchanged and sent == Notice { ..draft, status: :released, events: sent.events }
+        }
+        else => true
+      }
+    })
+
+    kept_as_drafted = tx.keeps_rule("a notice goes out as it was drafted", go_out_as_drafted)
+    proved require kept_as_drafted
 
     none_vanish = alerts.all_changes(before.alerts, (_, _, alert) => alert is not none)
     tx.guard_rule("an alert can be retracted, but never removed", none_vanish)

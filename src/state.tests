@@ -129,6 +129,34 @@ test "only a manager changes a notice" {
   expect not is_allowed("sam", staff, current => current.notices.put(9, notice_on("P1", :draft)))
 }
 
+// Returns whether the rules let a manager save this in place of a draft about P1, along with
+// another edit.
+fn may_release(sent: Notice, make_edit: fn(edit State)) -> Bool {
+  var before = State {}
+  before.records.insert("B1", Cargo { kind: :box })
+  before.boxes.insert("B1", box_of("ann"))
+  before.notices.insert(1, notice_on("P1", :draft))
+  var after = copy before, tx = saved_state.fake_tx("mia", noon, manager)
+  after.notices.put(1, sent)
+  make_edit(edit after)
+  saved_state.run_rules(before, after, edit tx)
+  tx.broken_rule is none
+}
+
+test "a notice goes out as it was drafted, in a change that leaves the cargo alone" {
+  sent = notice_on("P1", :released)
+  expect may_release(sent, _ => {})
+  expect not may_release(notice_on("P2", :released), _ => {})
+  expect not may_release(Notice { ..sent, period: Period { start: noon - 1h } }, _ => {})
+  expect not may_release(
+    Notice { ..sent, wording: Wording { ..sent.wording, days_late: 9 } },
+    _ => {},
+  )
+  expect not may_release(sent, current => current.boxes.put("B1", box_of("bo")))
+  expect not may_release(sent, current => current.records.put("P1", Cargo { kind: :pallet }))
+  expect not is_allowed("mia", manager, current => current.notices.put(9, sent))
+}
+
 const post = Event { step: :updated, author_id: "mia", at: noon, message: "Still waiting" }
 
 // Returns whether the rules let a manager change a released notice, which has one post so far.
