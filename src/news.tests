@@ -1,49 +1,23 @@
-// Plays random days of work against the real server, and against a model that knows nothing of
-// periods or tracing. It just writes down what held each thing on each day.
+// Plays random days of work against the real server, and against the model in model.tests. The
+// model says which calls are accepted, and after each, all that the senders see and are mailed.
+import calls { Edit, ExportCall }
 import random
-import server/scenarios { TestClient }
+import server/scenarios { Checkpoint, OutgoingCall, TestClient, checkpoint, wait }
+import ./account { joined }
+import ./boxes { Label }
+import ./cargo_file
 import ./follow_ups
-import ./helpers { correct, delay, feb, load, release, standings, stocked, unload }
+import ./helpers { correct, delay, feb, label_for, load, release, standings, stocked, unload }
 import ./main { play }
+import ./model { Card, days, Model, ModelNotice, Post }
+import ./my_boxes
 import ./people { invited }
 
-const days = 8
-const boxes: List<Text> = ["A1", "A2", "B1"]
 const items: List<Text> = ["A1", "A2", "B1", "P1", "P2", "C1", "C2"]
 const carriers: List<Text> = ["P1", "P2", "C1", "C2", "S1"]
 
-data ModelNotice {
-  carrier: Text,
-  start: Int,
-  end: Int?,
-  is_withdrawn: Bool = false,
-  ever_told: Set<Text> = Set(),
-}
-
-// The last day stands for every later one too.
-data Model { holders: Map<(Text, Int), Text> = Map(), notices: List<ModelNotice> = [] }
-
-fn Model.covers(self, notice: ModelNotice, box: Str) -> Bool {
-  for day in notice.start..(notice.end else days + 1) {
-    var place = Text(box)
-    while @holders.get((place, day)) is some(holder) {
-      if holder == notice.carrier { return not notice.is_withdrawn }
-      place = holder
-    }
-  }
-
-  false
-}
-
-fn Model.place(edit self, item: Str, holder: Str?, start: Int, end: Int? = none) {
-  for day in start..(end else days + 1) {
-    if holder is some(code) {
-      @holders[(item, day)] = code
-    } else {
-      _ = @holders.swap_remove((item, day))
-    }
-  }
-}
+// Cy never joins, so she only has her mail.
+const senders: List<Text> = ["ann", "bo", "cy"]
 
 fn pick(edit rng: random.Rng, choices: [Text]) -> Text { choices[rng.below(choices.size)] }
 
@@ -55,17 +29,21 @@ fn pick_holder(edit rng: random.Rng, item: Str) -> Text {
   }
 }
 
-fn move_something(edit model: Model, edit rng: random.Rng, sam: TestClient) {
+// A call that isn't fair has to be refused with a reason, and not by one of the rules.
+fn attempt(client: TestClient, call: ExportCall<()>, is_fair: Bool) -> Bool {
+  if is_fair { client.send(call) } else { expect client.send(call) fails e and e.kind is :invalid }
+  is_fair
+}
+
+fn move_something(edit world: Model, edit rng: random.Rng, sam: TestClient) {
   (item, day) = (pick(edit rng, items), rng.below(days))
   holder = pick_holder(edit rng, item)
   match rng.below(3) {
-    0 => {
-      is_free = every later in day..=days { not model.holders.has((item, later)) }
-      expect is_free != (sam.send(load(holder, [item], feb(day))) fails _)
-      if is_free { model.place(item, holder, day) }
+    0 => if attempt(sam, load(holder, [item], feb(day)), world.may_load(item, day)) {
+      world.place(item, holder, day)
     }
-    1 => if sam.post_call(unload(holder, [item], feb(day))).status() == 200 {
-      model.place(item, none, day)
+    1 => if attempt(sam, unload(holder, [item], feb(day)), world.may_unload(item, holder, day)) {
+      world.place(item, none, day)
     }
     else => {
       (start, next) = (rng.below(day + 1) - 1, pick_holder(edit rng, item))
@@ -73,53 +51,141 @@ fn move_something(edit model: Model, edit rng: random.Rng, sam: TestClient) {
         expect e.message == "Nothing has been changed."
       }
 
-      model.place(item, none, -1)
-      model.place(item, holder, start, day)
-      model.place(item, next, day)
+      world.place(item, none, -1)
+      world.place(item, holder, start, day)
+      world.place(item, next, day)
     }
   }
+
+  world.settle(:elsewhere)
 }
 
-fn manage_notices(edit model: Model, edit rng: random.Rng, mia: TestClient) {
-  (position, day) = (rng.below(model.notices.size + 2), rng.below(days))
-  if position >= model.notices.size {
-    (carrier, end) =
-      (pick(edit rng, carriers), if rng.below(2) == 0 { some(day + 1) } else { none })
-    _ = release(mia, delay(carrier, day, end))
-    model.notices.push(ModelNotice { carrier, start: day, end })
-  } else if rng.below(3) == 0 {
-    _ = mia.post_call(Server.follow_ups.withdraw(position + 1, "A mistake"))
-    model.notices[position].is_withdrawn = true
-  } else if mia.post_call(Server.follow_ups.end_delay(position + 1, "Over", feb(day))).status()
-      == 200 {
-    model.notices[position].end = day
+// The new label may have the same address as the old one.
+fn relabel(edit world: Model, edit rng: random.Rng, sam: TestClient) {
+  (box, sender) = (pick(edit rng, model.boxes), pick(edit rng, senders))
+  seen = sam.send(Server.cargo_file.summary(box)).label else panic("a box has a label")
+  label = Label {
+    ..label_for(sender),
+    email: "{sender}@Example.com",
+    destination: "Town {world.turn}",
   }
+
+  _ = sam.send(Server.boxes.relabel(box, Edit.of(seen, label)))
+  world.give(box, sender)
 }
 
-test "after any day's work, each sender stands told or retracted just as a plain model says"
+fn release_one(edit world: Model, edit rng: random.Rng, mia: TestClient) {
+  (carrier, day, number) = (pick(edit rng, carriers), rng.below(days), world.notices.size + 1)
+  end = if rng.below(2) == 0 { some(day + 1) } else { none }
+  var details = delay(carrier, day, end)
+  details.wording.headline = "Typhoon {number}"
+  expect release(mia, details) == number
+  world.notices[number] = ModelNotice { carrier, start: day, end }
+  world.settle(:elsewhere)
+}
+
+// Returns what was posted, or none if that was refused.
+fn follow_up(edit world: Model, edit rng: random.Rng, mia: TestClient) -> Post? {
+  (number, day) = (1 + rng.below(world.notices.size), rng.below(days))
+  message: Text = "Message {world.turn}"
+  var notice = world.notice(number), post = Post { title: "Update", message }
+  is_out = not notice.is_withdrawn
+  match rng.below(5) {
+    0 => {
+      if not attempt(mia, Server.follow_ups.withdraw(number, message), is_out) { return none }
+      notice.is_withdrawn = true
+      post.title = "Withdrawn"
+    }
+    1 | 2 => {
+      is_fair = is_out and notice.end is none and notice.start < day
+      if not attempt(mia, Server.follow_ups.end_delay(number, message, feb(day)), is_fair) {
+        return none
+      }
+
+      notice.end = day
+      post.title = "Moving again"
+    }
+    else => {
+      post.days_late = if day >= 2 { some(day) } else { none }
+      if not attempt(mia, Server.follow_ups.post_update(number, message, post.days_late), is_out) {
+        return none
+      }
+    }
+  }
+
+  world.notices[number] = notice
+  world.post(number, post)
+  world.settle(if world.notice(number).is_withdrawn { :withdrawn } else { :after_the_end })
+  post
+}
+
+fn check_screen(world: Model, name: Str, sender: TestClient) {
+  overview = sender.send(Server.my_boxes.overview())
+  expect overview.boxes.map(box => box.code) == world.boxes_of(name)
+  for box in overview.boxes {
+    for day in -1..=days {
+      legs = box.legs.filter(leg => leg.period.has(feb(day))).sorted_by(leg => Int(leg.kind))
+      expect legs.map(leg => leg.carrier) == world.around(box.code, day)
+    }
+  }
+
+  cards = overview.notices.map(shown => Card {
+    number: shown.number,
+    boxes: shown.boxes.map(box => (box.code, box.retraction)),
+    messages: shown.bulletin.posts.filter_map(post => post.message),
+    days_late: shown.bulletin.days_late,
+    is_read: shown.is_read,
+  })
+
+  expect cards == world.cards(name)
+}
+
+// Gives the subject, and then each paragraph on one line.
+fn read_mail(mail: OutgoingCall) -> List<Text> {
+  paragraphs =
+    mail.body.trim().split_text("\n\n").list().map(paragraph => paragraph.replace("\n", " "))
+  [mail.header("subject")] + paragraphs
+}
+
+fn check_mail(world: Model, since: Checkpoint, post: Post?) {
+  for name in senders {
+    expect since.outgoing_calls("MAIL {name}@example.com").map(read_mail).sorted()
+      == world.mail(name, post).sorted()
+  }
+
+  expect since.outgoing_calls("MAIL").size == senders.sum(name => world.mail(name, post).size)
+}
+
+test "after any day's work, each sender sees and is mailed just what a plain model says"
     with scenarios {
-  set_time_limit(2m)
+  set_time_limit(3m)
   var rng = random.new(each(0..12))
   play(() => {
     (sam, mia) = (stocked(), invited("mia", :manager).0)
-    var model = Model {}
-    for _ in 0..70 {
-      if rng.below(6) == 0 {
-        manage_notices(edit model, edit rng, mia)
-      } else {
-        move_something(edit model, edit rng, sam)
+    members = [joined("ann"), joined("bo")]
+    var world = Model {}
+    for turn in 0..110 {
+      world.turn = turn
+      var post: Post? = none
+      since = checkpoint()
+      match rng.below(20) {
+        0..=10 => move_something(edit world, edit rng, sam)
+        11..=13 if not world.notices.is_empty() => post = follow_up(edit world, edit rng, mia)
+        11..=15 => release_one(edit world, edit rng, mia)
+        16 | 17 => relabel(edit world, edit rng, sam)
+        else => {
+          (reader, number) = (rng.below(2), 1 + rng.below(world.notices.size + 1))
+          members[reader].send(Server.my_boxes.mark_read(number, feb(40)))
+          world.mark_read(senders[reader], number)
+        }
       }
 
-      for position in 0..model.notices.size {
-        covered = boxes.filter(box => model.covers(model.notices[position], box))
-        model.notices[position].ever_told.extend(covered)
-        expected = boxes
-          .filter(box => model.notices[position].ever_told.has(box))
-          .map(box => if covered.has(box) { "{box} told" } else { "{box} retracted" })
-        expect standings(sam, position + 1) == expected
-      }
+      wait(5s)
+      check_mail(world, since, post)
+      for reader, member in members { check_screen(world, senders[reader], member) }
+      for number, _ in world.notices { expect standings(sam, number) == world.standings(number) }
     }
 
-    expect model.notices.any(notice => not notice.ever_told.is_empty())
+    expect not world.told.is_empty()
   })
 }

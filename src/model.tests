@@ -1,0 +1,199 @@
+// A plain model of the app, which knows nothing of periods or tracing. It just writes down what held
+// each thing on each day, and what each box's sender has been told. news.tests plays against it.
+import ../share/retractions { Retraction }
+
+// The last day stands for every later one too.
+pub const days = 8
+pub const boxes: List<Text> = ["A1", "A2", "B1"]
+
+pub data Post { title: Text, message: Text, days_late: Int? = none }
+
+pub data ModelNotice {
+  carrier: Text,
+  start: Int,
+  end: Int?,
+  is_withdrawn: Bool = false,
+  posts: List<Post> = [],
+}
+
+// `turn` is when the box last had news, and `posts_heard` is how many posts there were by then.
+pub data Told { retraction: Retraction?, turn: Int, posts_heard: Int, is_read: Bool = false }
+
+pub data Model {
+  turn: Int = 0,
+  holders: Map<(Text, Int), Text> = Map(),  // by item and day
+  last_loaded: Map<Text, Int> = Map(),
+  senders: Map<Text, Text> = Map.of([("A1", "ann"), ("A2", "ann"), ("B1", "bo")], it => it),
+  once_told: Set<(Text, Text)> = Set(),  // each box that has had a notice, with each of its senders
+  notices: Map<Int, ModelNotice> = Map(),
+  told: Map<(Int, Text), Told> = Map(),  // by notice and box
+}
+
+// ## Where things are
+
+// What the item was inside on that day, with the innermost first.
+pub fn Model.around(self, item: Str, day: Int) -> List<Text> {
+  var found = List<Text>(), place = Text(item)
+  while @holders.get((place, day)) is some(holder) {
+    found.push(holder)
+    place = holder
+  }
+
+  found
+}
+
+pub fn Model.place(edit self, item: Str, holder: Str?, start: Int, end: Int? = none) {
+  if holder is not none { @last_loaded[item] = start }
+  for day in start..(end else days + 1) {
+    if holder is some(code) {
+      @holders[(item, day)] = code
+    } else {
+      _ = @holders.swap_remove((item, day))
+    }
+  }
+}
+
+pub fn Model.may_load(self, item: Str, day: Int) -> Bool {
+  every later in day..=days { not @holders.has((item, later)) }
+}
+
+pub fn Model.may_unload(self, item: Str, holder: Str, day: Int) -> Bool {
+  @holders.get((item, days)) == holder and @last_loaded.get(item) is some(loaded) and loaded < day
+}
+
+fn Model.covers(self, notice: ModelNotice, box: Str) -> Bool {
+  not notice.is_withdrawn
+    and any day in notice.start..(notice.end else days + 1) { @around(box, day).has(notice.carrier) }
+}
+
+// ## Who is told
+
+pub fn Model.notice(self, number: Int) -> ModelNotice { @notices.get(number) else panic("no such notice") }
+
+pub fn Model.sender_of(self, box: Str) -> Text { @senders.get(box) else panic("no such box") }
+
+fn Model.stands(self, number: Int, box: Str) -> Bool {
+  @told.get((number, box)) is some(told) and told.retraction is none
+}
+
+fn Model.tell(edit self, number: Int, box: Str, retraction: Retraction?) {
+  @told[(number, box)] = Told { retraction, turn: @turn, posts_heard: @notice(number).posts.size }
+  @once_told.add((box, @sender_of(box)))
+}
+
+// Call this after whatever could change which boxes a notice covers.
+pub fn Model.settle(edit self, why: Retraction) {
+  for number in 1..=@notices.size {
+    for box in boxes {
+      is_covered = @covers(@notice(number), box)
+      if is_covered != @stands(number, box) {
+        @tell(number, box, if is_covered { none } else { why })
+      }
+    }
+  }
+}
+
+pub fn Model.post(edit self, number: Int, post: Post) {
+  if edit @notices.get(number) is some(notice) { notice.posts.push(post) }
+  for box in boxes {
+    if @stands(number, box) { @tell(number, box, none) }
+  }
+}
+
+pub fn Model.give(edit self, box: Str, sender: Str) {
+  if @sender_of(box) == sender { return }
+  is_back = @once_told.has((box, sender))
+  @senders[box] = sender
+  for number in 1..=@notices.size {
+    told = copy (@told.get((number, box)) else continue)
+    @once_told.add((box, sender))
+    if told.retraction is none or is_back { @tell(number, box, told.retraction) }
+  }
+}
+
+pub fn Model.mark_read(edit self, sender: Str, number: Int) {
+  for box in @boxes_of(sender) {
+    if edit @told.get((number, box)) is some(told) { told.is_read = true }
+  }
+}
+
+// ## What people see
+
+pub fn Model.standings(self, number: Int) -> List<Text> {
+  boxes.filter_map(box => {
+    told = try @told.get((number, box))
+    word = if told.retraction is not none { "retracted" } else if told.is_read { "read" } else { "told" }
+    some("{box} {word}")
+  })
+}
+
+pub fn Model.boxes_of(self, sender: Str) -> List<Text> { boxes.filter(box => @sender_of(box) == sender) }
+
+// What one sender knows of one notice.
+pub data Card {
+  number: Int,
+  boxes: List<(Text, Retraction?)>,
+  messages: List<Text>,
+  days_late: Int?,
+  is_read: Bool,
+}
+
+fn Model.told_to(self, sender: Str, number: Int) -> List<(Text, Told)> {
+  @boxes_of(sender).filter_map(box => @told.get((number, box)).map(told => (copy box, copy told)))
+}
+
+fn Model.heard_by(self, sender: Str, number: Int) -> List<Post> {
+  @notice(number).posts[..(@told_to(sender, number).map(it => it.1.posts_heard).max() else 0)]
+}
+
+// Each notice starts with an estimate of five days.
+fn estimate(posts: [Post]) -> Int { posts.filter_map(post => post.days_late).last() else 5 }
+
+// The latest news comes first.
+pub fn Model.cards(self, sender: Str) -> List<Card> {
+  @notices.keys()
+    .filter(number => not @told_to(sender, number).is_empty())
+    .sorted_by(number => -(@told_to(sender, number).map(it => it.1.turn).max() else 0))
+    .map(number => Card {
+      number,
+      boxes: @told_to(sender, number).map(((box, told)) => (box, told.retraction)),
+      messages: @heard_by(sender, number).map(post => post.message),
+      days_late: estimate(@heard_by(sender, number)),
+      is_read: @told_to(sender, number).all(it => it.1.is_read),
+    })
+}
+
+// The mail that a sender is owed for this turn. Each is its subject, and then its paragraphs.
+// `post` is what a manager posted in this turn, if anything.
+pub fn Model.mail(self, sender: Str, post: Post?) -> List<List<Text>> {
+  @notices.keys()
+    .filter(number => @told_to(sender, number).any(it => it.1.turn == @turn))
+    .map(number => @letter(sender, number, post))
+}
+
+fn Model.letter(self, sender: Str, number: Int, post: Post?) -> List<Text> {
+  (own, heard) = (@told_to(sender, number), @heard_by(sender, number))
+  retracted = own.filter(it => it.1.retraction is not none)
+  topic: Text = if retracted.size == own.size {
+    "Retracted"
+  } else if retracted.any(it => it.1.turn == @turn) {
+    "Correction"
+  } else {
+    post?.title else "Delay"
+  }
+
+  var lines: List<Text> = ["{topic}: Typhoon {number}"]
+  for (box, told) in own {
+    lines.push(match told.retraction {
+      some(why) => "This doesn't apply to your box {box}. {why.explanation}"
+      none => "This affects your box {box}."
+    })
+  }
+
+  if retracted.size < own.size { lines.push("Our estimate of the delay is about {estimate(heard)} days.") }
+  for earlier in heard.reversed() { lines.push("{earlier.title}: {earlier.message}") }
+  lines + [
+    "The notice, about {@notice(number).carrier}: We're waiting it out.",
+    "To follow your boxes, sign in or join with this address: https://app.example/my-boxes",
+  ]
+}
