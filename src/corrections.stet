@@ -72,6 +72,10 @@ export query effects(
 
 // Checks the lines, and puts them in order.
 fn to_stays(db: State, code: Str, lines: [Line], now: Moment) -> List<Stay> {
+  claim if succeeds {
+    every stay in result { stay.is_past(now) }
+  }
+
   stays = lines.map(line => to_stay(db, code, line, now)).sorted_by(stay => stay.period.start)
   for next in 1..stays.size {
     (earlier, later) = (stays[next - 1], stays[next])
@@ -86,6 +90,8 @@ fn to_stays(db: State, code: Str, lines: [Line], now: Moment) -> List<Stay> {
 }
 
 fn to_stay(db: State, code: Str, line: Line, now: Moment) -> Stay {
+  claim if succeeds { result.is_past(now) }
+
   carrier = codes.tidy(line.carrier)
   loading.check_fits(db, code, carrier)
   period = Period.between(times.to_minute(line.start), line.end.map(times.to_minute))

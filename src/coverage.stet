@@ -31,6 +31,10 @@ pub spec fn stands(alerts: Alerts, number: Int, code: Str) -> Bool {
   alerts.row((number, code)) is some(alert) and alert.retraction is none
 }
 
+pub spec fn keeps_all(before: Alerts, after: Alerts) -> Bool {
+  every key: AlertKey { before.row(key) is none or after.row(key) is not none }
+}
+
 pub fn covered_boxes(records: Records, notices: Notices, number: Int) -> Set<Text> {
   claim every code: Text { result.has(code) == covers(records, notices, number, code) }
 
@@ -124,9 +128,7 @@ pub fn refresh(
   }
 
   // No alert vanishes, so whoever was told wrongly is left with a retraction.
-  claim every key: AlertKey {
-    if (old alerts).row(key) is not none { alerts.row(key) is not none }
-  }
+  claim keeps_all(old alerts, alerts)
 
   (covered, alerted) = (covered_boxes(records, notices, number), alerted_boxes(alerts, number))
   added = covered.keys().filter(code => not alerted.has(code))

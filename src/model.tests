@@ -1,5 +1,6 @@
-// A plain model of the app, which knows nothing of periods or tracing. It just writes down what held
-// each thing on each day, and what each box's sender has been told. news.tests plays against it.
+// A plain model of the app, which knows nothing of periods or tracing. It just writes down what
+// held each thing on each day, and what each box's sender has been told. news.tests plays against
+// it.
 import ../share/retractions { Retraction }
 
 // The last day stands for every later one too.
@@ -62,13 +63,16 @@ pub fn Model.may_unload(self, item: Str, holder: Str, day: Int) -> Bool {
 }
 
 fn Model.covers(self, notice: ModelNotice, box: Str) -> Bool {
-  not notice.is_withdrawn
-    and any day in notice.start..(notice.end else days + 1) { @around(box, day).has(notice.carrier) }
+  not notice.is_withdrawn and any day in notice.start..(notice.end else days + 1) {
+    @around(box, day).has(notice.carrier)
+  }
 }
 
 // ## Who is told
 
-pub fn Model.notice(self, number: Int) -> ModelNotice { @notices.get(number) else panic("no such notice") }
+pub fn Model.notice(self, number: Int) -> ModelNotice {
+  @notices.get(number) else panic("no such notice")
+}
 
 pub fn Model.sender_of(self, box: Str) -> Text { @senders.get(box) else panic("no such box") }
 
@@ -122,12 +126,21 @@ pub fn Model.mark_read(edit self, sender: Str, number: Int) {
 pub fn Model.standings(self, number: Int) -> List<Text> {
   boxes.filter_map(box => {
     told = try @told.get((number, box))
-    word = if told.retraction is not none { "retracted" } else if told.is_read { "read" } else { "told" }
+    word = if told.retraction is not none {
+      "retracted"
+    } else if told.is_read {
+      "read"
+    } else {
+      "told"
+    }
+
     some("{box} {word}")
   })
 }
 
-pub fn Model.boxes_of(self, sender: Str) -> List<Text> { boxes.filter(box => @sender_of(box) == sender) }
+pub fn Model.boxes_of(self, sender: Str) -> List<Text> {
+  boxes.filter(box => @sender_of(box) == sender)
+}
 
 // What one sender knows of one notice.
 pub data Card {
@@ -190,7 +203,10 @@ fn Model.letter(self, sender: Str, number: Int, post: Post?) -> List<Text> {
     })
   }
 
-  if retracted.size < own.size { lines.push("Our estimate of the delay is about {estimate(heard)} days.") }
+  if retracted.size < own.size {
+    lines.push("Our estimate of the delay is about {estimate(heard)} days.")
+  }
+
   for earlier in heard.reversed() { lines.push("{earlier.title}: {earlier.message}") }
   lines + [
     "The notice, about {@notice(number).carrier}: We're waiting it out.",

@@ -35,9 +35,15 @@ export query overview(user: User, db: State, now: Now) -> Overview {
   describe(db, user, access.own_boxes(db, user), now)
 }
 
+const no_such_box = "You have no box with that code."
+
 // The same, for just one box. Someone else's gets the same answer as one that doesn't exist.
 export query one(user: User, db: State, now: Now, code: Text) -> Overview {
   claim succeeds == is_sender(db, user, code)
+  claim if fails refusal {
+    refusal is calls.CallError(error) and error == calls.not_found(no_such_box)
+  }
+
   claim if succeeds {
     is_own(db, user, result) and is_true(db, result) and has_every_alert(db, result)
   }
@@ -47,7 +53,7 @@ export query one(user: User, db: State, now: Now, code: Text) -> Overview {
   }
 
   found = access.own_boxes(db, user).filter(((own_code, _)) => own_code == code)
-  if found.is_empty() { fail calls.not_found("You have no box with that code.") }
+  if found.is_empty() { fail calls.not_found(no_such_box) }
   describe(db, user, found, now)
 }
 

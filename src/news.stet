@@ -17,6 +17,8 @@ pub fn spread(before: State, edit after: State, edit tx: Tx) {
     is_exact(after)
   }
 
+  claim coverage.keeps_all((old after).alerts, after.alerts)
+
   refreshing.refresh_all(before, edit after.alerts, after.records, after.notices, tx.now)
   announce(before, edit after, edit tx)
   remember_former_senders(before, edit after, tx.now)

@@ -6,7 +6,11 @@ import ../share/period { Period }
 // A time that something spent directly inside one carrier.
 pub data Stay { carrier: Text, period: Period }
 
-pub fn Stay.is_past(self, now: Moment) -> Bool { (@period.end else @period.start) <= now }
+pub fn Stay.is_past(self, now: Moment) -> Bool {
+  claim result == (@period.start <= now and (@period.end is not some(end) or end <= now))
+
+  (@period.end else @period.start) <= now
+}
 
 // All of an item's stays are in its own row, so no row can be made that has it in two places.
 pub data Cargo { kind: Kind, stays: List<Stay> = [] } where are_in_order(stays)

@@ -23,6 +23,8 @@ pub fn refresh_all(
     }
   }
 
+  claim coverage.keeps_all(old alerts, alerts)
+
   numbers = notices_to_refresh(before, records, notices).keys()
   for done, number in numbers {
     invariant every other: Int, code: Text {
@@ -33,6 +35,8 @@ pub fn refresh_all(
           stands(old alerts, other, code)
         }
     }
+
+    invariant coverage.keeps_all(old alerts, alerts)
 
     why = retraction_for(before.notices.get(number), notices.get(number))
     coverage.refresh(edit alerts, records, notices, number, why, now)

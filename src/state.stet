@@ -128,7 +128,8 @@ pub State is saved_state.Stored {
       stays_of(new_cargo).all(stay => stay.is_past(tx.now) or stays_of(old_cargo).has(stay))
     })
 
-    tx.guard_rule("nothing is loaded or unloaded in the future", are_past)
+    kept_are_past = tx.keeps_rule("nothing is loaded or unloaded in the future", are_past)
+    proved require kept_are_past
 
     is_logged = records.all_changes(
       before.records,
@@ -177,7 +178,8 @@ pub State is saved_state.Stored {
     proved require kept_as_drafted
 
     none_vanish = alerts.all_changes(before.alerts, (_, _, alert) => alert is not none)
-    tx.guard_rule("an alert can be retracted, but never removed", none_vanish)
+    kept_none_vanish = tx.keeps_rule("an alert can be retracted, but never removed", none_vanish)
+    proved require kept_none_vanish
 
     only_own_alerts = tx.role >= Role.staff.rank()
       or alerts.all_changes(before.alerts, (key, _, _) => {
