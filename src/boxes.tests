@@ -47,10 +47,12 @@ test "a corrected address moves the box to its real sender, who may have been in
   })
 }
 
+// A release's preview lists addresses with tabs and line breaks between them.
 test "a box with a bad address isn't registered" {
+  email = each("ann", "ann@example.com\nB2\tbo@example.com", "\"a\tb\"@example.com")
   play(() => {
     sam = invited("sam", :staff).0
-    expect sam.send(Server.boxes.add(Label { ..label_for("ann"), email: "ann" }, "B1")) fails e
+    expect sam.send(Server.boxes.add(Label { ..label_for("ann"), email }, "B1")) fails e
       and e.message.contains("Enter an email address")
     add_box(sam, "B1", "ann")
   })

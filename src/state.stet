@@ -199,12 +199,23 @@ pub State is saved_state.Stored {
 
     checks.guard_rule("cargo is only ever inside a registered carrier of the next size", all_fit)
 
+    // A box with no label has nobody to tell, so a notice that reached it couldn't be released.
+    have_labels = after.records.all_changes(
+      before.records,
+      (code, _, _) => is_labeled_if_box(after, code),
+    ) and after.boxes.all_changes(before.boxes, (code, _, _) => is_labeled_if_box(after, code))
+    checks.guard_rule("every box has a label, and nothing else does", have_labels)
+
     stays_exact = exactness.stays_exact(before, after)
     checks.guard_rule("a notice covers exactly the boxes that were inside", stays_exact)
   }
 }
 
 fn stays_of(cargo: Cargo?) -> List<Stay> { cargo?.stays else [] }
+
+fn is_labeled_if_box(state: State, code: Str) -> Bool {
+  (state.records.get(code)?.kind == :box) == state.boxes.has(code)
+}
 
 fn fits_its_carriers(records: Records, cargo: Cargo) -> Bool {
   cargo.stays.all(

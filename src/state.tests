@@ -119,6 +119,33 @@ test "cargo is only ever inside a registered carrier of the next size" {
   }))
 }
 
+test "a carrier that has held something isn't removed, or made another kind" {
+  var before = State {}
+  before.records.insert("P1", Cargo { kind: :pallet })
+  before.boxes.insert("B1", box_of("ann"))
+  force_stay(edit before, "P1", on_p1.period)
+  var after = copy before, tx = saved_state.fake_tx("sam", noon, staff)
+  if each(true, false) {
+    after.records.remove("P1")
+  } else {
+    after.records.put("P1", Cargo { kind: :ship })
+  }
+
+  saved_state.run_rules(before, after, edit tx)
+  expect tx.broken_rule is not none
+}
+
+test "every box has a label, and nothing else does" {
+  expect is_allowed("sam", staff, current => {
+    current.records.put("B2", Cargo { kind: :box })
+    current.boxes.put("B2", box_of("bo"))
+  })
+
+  expect not is_allowed("sam", staff, current => current.records.put("B2", Cargo { kind: :box }))
+  expect not is_allowed("sam", staff, current => current.boxes.remove("B1"))
+  expect not is_allowed("sam", staff, current => current.boxes.put(each("P1", "X9"), box_of("bo")))
+}
+
 fn notice_on(carrier: Str, status: Status) -> Notice {
   wording = Wording { headline: "Late", message: "Sorry.", days_late: none }
   Notice { carrier, period: Period { start: noon }, wording, status }
