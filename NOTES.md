@@ -7,6 +7,7 @@ The brief is silent on these. Each line says what the app does today.
 - **Does a box have to be inside for the whole period?** No. Any moment of it is enough.
 - **What if a record shows, after the release, that another box was inside?** Its sender is told at once, with no second release, since a notice has to cover exactly the boxes that were inside.
 - **Can a manager warn of a delay that hasn't begun?** No. Nobody knows yet which boxes will be inside, so a period can't start or end in the future. A delay that's still going on has no end, and takes in whatever is loaded until a manager ends it.
+- **Is a box's new sender mailed its old retractions?** Only if the box was theirs before, while it had a notice, since they may have been told of that delay. Anyone else just sees them on their screen.
 - **Who checks what a manager writes?** Nobody. Every affected sender reads the same words, so the form warns against naming a person or a box.
 
 ## Rules that always hold
@@ -35,5 +36,5 @@ Each role may also do all that the ones above it may.
 - A box belongs to the email address that staff give it, in any mix of capitals. Its sender needs no account to get mail, and sees the box on joining with that address. Nobody can join or be invited with a letter that only stands for another, such as "ſ" for "s".
 - Each box and carrier has a code of its own, which is kept in capitals. It can be removed only if no loading record or notice has used it.
 - Times are kept to the minute, and shown in the reader's time zone. A stay or a period includes its first minute and not its last, so a box that comes off at 10:00 misses a delay that starts at 10:00.
-- A sender gets one mail for each notice that has news for them, and the notice is unread again. After a retraction they get no more of its updates.
-- If a box's address is changed, its new sender is told of the notices that cover it. The old one stops seeing the box, and isn't mailed about that. The new one sees its earlier retractions too, but is mailed those only if the box was theirs before, after its first notice.
+- A sender gets one mail for each notice that has news for them, and the notice is unread again. Once it's retracted for all of their boxes they get no more of its updates, though their screen still says when it ended.
+- If a box's address is changed, its new sender is told of the notices that cover it. The old one stops seeing the box, and isn't mailed about that.
