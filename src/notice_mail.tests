@@ -111,6 +111,32 @@ test "mail outlasts an outage and a restart, and says what's true when it goes" 
   })
 }
 
+test "mail that the relay refused for a while goes once it's accepted again" {
+  play(() => {
+    (_, mia) = (at_sea(), invited("mia", :manager).0)
+    set_peer("smtp", :status(550))
+    _ = release(mia, delay("S1", 12, none))
+    wait(10m)
+    since = checkpoint()
+    set_peer("smtp", :ok)
+    wait(1h)
+    expect mail_to("ann", since).size == 1
+  })
+}
+
+test "mail outlasts an outage of four days" {
+  play(() => {
+    (_, mia) = (at_sea(), invited("mia", :manager).0)
+    set_peer("smtp", :down)
+    _ = release(mia, delay("S1", 12, none))
+    wait(96h)
+    since = checkpoint()
+    set_peer("smtp", :ok)
+    wait(1h)
+    expect mail_to("ann", since).size == 1
+  })
+}
+
 test "a sender who is still affected loses no post when the server's clock is set back" {
   play(() => {
     (_, mia, ann) = (at_sea(), invited("mia", :manager).0, joined("ann"))
