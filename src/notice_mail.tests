@@ -1,7 +1,9 @@
 import calls { Edit }
 import server/private_rows { Private }
 import server/saved_state
-import server/scenarios { Checkpoint, checkpoint, kill, move_clock, set_peer, start, wait }
+import server/scenarios {
+  Checkpoint, PeerResponse, checkpoint, kill, move_clock, set_peer, start, wait,
+}
 import ./account { joined }
 import ./boxes
 import ./coverage { Alert }
@@ -134,6 +136,31 @@ test "mail outlasts an outage of four days" {
     set_peer("smtp", :ok)
     wait(1h)
     expect mail_to("ann", since).size == 1
+  })
+}
+
+const troubles: List<PeerResponse> = [
+  :down, :drop, :stall, :status(421), :status(452), :status(535), :status(550), :status(552),
+  :status(554),
+]
+
+test "whatever is wrong with the relay for up to four weeks, everyone is mailed once it's over" {
+  set_time_limit(3m)
+  (trouble, duration) = (troubles[each(0..9)], each(1m, 24h * 28))
+  play(() => {
+    (sam, mia) = (at_sea(), invited("mia", :manager).0)
+    _ = release(mia, delay("S1", 12, none))
+    wait(1m)
+    set_peer("smtp", trouble)
+    correct(sam, "B1", [])
+    correct(sam, "A2", [("P1", 1, none)])
+    wait(duration)
+    since = checkpoint()
+    set_peer("smtp", :ok)
+    wait(2h)
+    ([ann], [bo]) = (mail_to("ann", since), mail_to("bo", since)) else panic("not one each")
+    expect ann.contains("This affects your box A2.")
+    expect bo.contains("This doesn't apply to your box B1.")
   })
 }
 
