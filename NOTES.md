@@ -37,4 +37,5 @@ Each role may also do all that the ones above it may.
 - Each box and carrier has a code of its own, which is kept in capitals. It can be removed only if no loading record or notice has used it.
 - Times are kept to the minute, and shown in the reader's time zone. A stay or a period includes its first minute and not its last, so a box that comes off at 10:00 misses a delay that starts at 10:00.
 - A sender gets one mail for each notice that has news for them, and the notice is unread again. Once it's retracted for all of their boxes they get no more of its updates, though their screen still says when it ended.
+- A mail that can't go is tried again, at least hourly, for as long as the relay is down. If the relay refuses it, it's tried until it's 30 days old.
 - If a box's address is changed, its new sender is told of the notices that cover it. The old one stops seeing the box, and isn't mailed about that.

@@ -30,11 +30,20 @@ pub fn queue(edit tx: Tx, envelope: Envelope) {
 // Runs until the server stops. account_mail.stet logs what's wrong with the settings.
 pub fn send_queued() {
   (mailer, site_url) = (mail_settings.mailer(), mail_settings.site_url()) catch _ { return }
-  Outbox {}.run_calls(database, :one_peer, job => send(mailer, site_url, job.value))
+  Outbox {}.run_calls(
+    database,
+    :one_peer,
+    job => send(mailer, site_url, job.value, job.added_at),
+    options: jobs.Options { waits: jobs.doubling(1s, 1h), give_up: :not_ever },
+  )
 }
 
+// A relay refuses a mail in the same way for a sending limit as for an address that doesn't exist.
+// Only time tells them apart.
+const longest_refusal = 24h * 30
+
 // If this fails, it's called again later.
-fn send(mailer: Mailer, site_url: Href, envelope: Envelope) {
+fn send(mailer: Mailer, site_url: Href, envelope: Envelope, queued_at: Moment) {
   // It goes to the address that it was written for, and to no other.
   claim before mail.try_send_smtp(_, _, sent) {
     last letters.write(_, envelope.address, envelope.number) returned some(written)
@@ -57,7 +66,12 @@ fn send(mailer: Mailer, site_url: Href, envelope: Envelope) {
     text: with_link(letter, site_url),
   }
 
-  jobs.require_sent(mail.try_send_smtp(mailer.relay, "", message))
+  outcome = mail.try_send_smtp(mailer.relay, "", message)
+  if outcome is :give_up(refusal, _) and Clock.now() - queued_at > longest_refusal {
+    fail jobs.give_up(refusal)
+  }
+
+  jobs.require_sent(outcome)
 }
 
 fn with_link(letter: Letter, site_url: Href) -> Text {

@@ -164,6 +164,20 @@ test "whatever is wrong with the relay for up to four weeks, everyone is mailed 
   })
 }
 
+test "a mail is dropped once it has been refused for 30 days, but never for an outage" {
+  (trouble, delivered) = each((PeerResponse.status(550), 0), (PeerResponse.down, 1))
+  play(() => {
+    (_, mia) = (at_sea(), invited("mia", :manager).0)
+    set_peer("smtp", trouble)
+    _ = release(mia, delay("S1", 12, none))
+    wait(24h * 32)
+    since = checkpoint()
+    set_peer("smtp", :ok)
+    wait(2h)
+    expect mail_to("ann", since).size == delivered
+  })
+}
+
 test "a sender who is still affected loses no post when the server's clock is set back" {
   play(() => {
     (_, mia, ann) = (at_sea(), invited("mia", :manager).0, joined("ann"))
