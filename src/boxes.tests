@@ -57,3 +57,13 @@ test "a box with a bad address isn't registered" {
     add_box(sam, "B1", "ann")
   })
 }
+
+// The second has a space of no width, as a pasted address may.
+test "a box isn't given to an address that nobody can join with" {
+  email = each("ann@gmail", "ann\u{200B}@example.com", "roſa@example.com")
+  play(() => {
+    sam = invited("sam", :staff).0
+    expect sam.send(Server.boxes.add(Label { ..label_for("ann"), email }, "B1")) fails e
+      and e.kind is :invalid
+  })
+}
