@@ -67,3 +67,46 @@ test "a box isn't given to an address that nobody can join with" {
       and e.kind is :invalid
   })
 }
+
+const local_parts: List<Text> = [
+  "ann",
+  "Ann.B+1",
+  "a..b",
+  "PEÑA",
+  "roſa",
+  "\u{212A}im",
+  "οδος",
+  "a\u{200B}b",
+  "a\u{AD}b",
+  "a b",
+  "a!b",
+  "",
+  "a".repeat(65),
+]
+
+const domains: List<Text> = [
+  "example.com",
+  "Example.PH",
+  "müller.de",
+  "gmail",
+  "example.com.",
+  "example..com",
+  "[10.0.0.1]",
+  "example.com\u{200B}",
+  "ſite.com",
+  "-x.com",
+  "",
+]
+
+test "a label takes just the addresses that an account can have" {
+  local_part = local_parts[each(0..13)]
+  play(() => {
+    sam = invited("sam", :staff).0
+    for position, domain in domains {
+      email: Text = "{local_part}@{domain}"
+      labeling = Server.boxes.add(Label { ..label_for("ann"), email }, "B{position}")
+      inviting = Server.people.invite("Ann", email, :sender)
+      expect (email, sam.post_call(labeling).status()) == (email, sam.post_call(inviting).status())
+    }
+  })
+}
