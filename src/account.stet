@@ -1,6 +1,8 @@
 // Joining, signing in, and a user's own account.
 import calls
+import smtp
 import unicode
+import server/account as account_rules
 import server/backend { Password, Session, User }
 import ../share/joining { anyone_may_join }
 import ./access { Powers }
@@ -25,9 +27,15 @@ pub fn has_plain_letters(address: Str) -> Bool {
   true
 }
 
-pub fn check_plain_letters(address: Str) {
-  if not has_plain_letters(address) {
+// For an address on a label or an account. It has to be one that can both be mailed and sign in.
+pub fn check_address(typed: Str) {
+  if not has_plain_letters(typed) {
     fail calls.invalid("That address has a letter that stands for another.", field: "email")
+  }
+
+  address = tidy_address(typed)
+  if not account_rules.is_email(address) or smtp.Address.parse_international(address) is none {
+    fail calls.invalid("Enter an email address, such as maria@example.com.", field: "email")
   }
 }
 
@@ -54,7 +62,7 @@ export mutation join(
   safe to repeat
 
   if not anyone_may_join { fail calls.forbidden("You need an invitation to join.") }
-  check_plain_letters(email)
+  check_address(email)
   account_mail.check_can_send()
   backend.sign_up_with_code(edit session, email, password, code, database, (draft, user) => {
     save_person(edit draft.state, user.id, name, user.name)

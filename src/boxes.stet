@@ -1,7 +1,6 @@
 // Who sent each box, and to whom. Staff copy that from the box's label.
 import calls { Edit }
 import fields
-import smtp
 import server/backend { Staff }
 import server/private_rows { Private }
 import ./access
@@ -33,11 +32,8 @@ export mutation relabel(staff: Staff, edit db: State, code: Text, change: Edit<L
 
 // Returns the label as it was saved.
 pub fn save_label(edit db: State, code: Str, label: Label) -> Label {
+  account.check_address(label.email)
   email = account.tidy_address(label.email)
-  if smtp.Address.parse_international(email) is none {
-    fail calls.invalid("Enter an email address, such as maria@example.com.", field: "email")
-  }
-
   Label { sender, recipient, destination, .. } = label
   db.boxes.put(code, Private(email, Box { sender, recipient, destination }))
   Label { ..label, email }
