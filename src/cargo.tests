@@ -2,7 +2,7 @@ import test_tabs { css }
 import server/scenarios
 import ./account { joined }
 import ./drafts
-import ./helpers { delay, feb, load, stocked }
+import ./helpers { correct, delay, feb, load, stocked }
 import ./main { play }
 import ./my_boxes
 import ./people { invited }
@@ -57,5 +57,14 @@ test "a mistyped code can be removed, but nothing that has been used" with test_
     tab.click("Remove it")
     expect tab.texts(css("tbody td:first-child")) == ["A1", "B1"]
     expect ann.send(Server.my_boxes.overview()).boxes.size == 1
+  })
+}
+
+test "a carrier stays once it has been used, even if that record was corrected" {
+  play(() => {
+    sam = stocked()
+    sam.send(load("P1", ["A1"], feb(1)))
+    correct(sam, "A1", [("P2", 1, none)])
+    expect sam.send(Server.cargo.remove("P1")) fails e and e.message.contains("has been used")
   })
 }
