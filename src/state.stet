@@ -43,14 +43,24 @@ pub data LogEntry {
   added: List<Stay>,
 }
 
+// Each carrier that an entry put something in, even if that has since been corrected.
+pub data LogIndexes { carrier: store.Index<Text> }
+
+pub LogIndexes is store.Indexes<(Text, Int), LogEntry> {
+  fn add_keys(edit self, _key: (Text, Int), entry: LogEntry) {
+    for stay in entry.added { @carrier.add(stay.carrier) }
+  }
+}
+
 pub type State {
   pub names: store.Table<Text, UserName> = store.Table(),  // by account id
   pub addresses: store.Table<Text, Text> = store.Table(),  // by account id
   // by code
   pub boxes: store.Table<Text, Private<Box>, store.InMemory, BoxIndexes> = store.Table(),
   pub records: Records = store.Table(),
-  pub log: store.Table<(Text, Int), LogEntry> = store.Table(),  // by code and position
-  pub notices: Notices = store.Table(),                         // by number
+  // by code and position
+  pub log: store.Table<(Text, Int), LogEntry, store.InMemory, LogIndexes> = store.Table(),
+  pub notices: Notices = store.Table(),  // by number
   pub last_notice_number: Int = 0,
   pub alerts: Alerts = store.Table(),
   // When a box that had alerts was last taken from an address, by its code and that address.
@@ -62,6 +72,13 @@ pub State is store.Tables
 // Returns the email address that a box belongs to.
 pub fn State.sender_of(self, code: Str) -> Text {
   @boxes.get(code)?.owner else panic("every box has a label")
+}
+
+// Returns whether the log or a notice names this box or carrier.
+pub fn State.has_history(self, code: Str) -> Bool {
+  @log.count_under(code) > 0
+    or @log.count_by(it => it.carrier, code) > 0
+    or @notices.all().values().any(notice => notice.carrier == code)
 }
 
 pub const database = saved_state.Database<State>.new()
@@ -146,6 +163,12 @@ pub State is saved_state.Stored {
     kept_log =
       tx.keeps_rule("the log names who made each change and when, and is never edited", log_is_true)
     proved require kept_log
+
+    keep_history = records.all_changes(before.records, (code, old_cargo, new_cargo) => {
+      old_cargo is none or old_cargo?.kind == new_cargo?.kind or not after.has_history(code)
+    })
+
+    tx.guard_rule("whatever the log or a notice names stays registered as it was", keep_history)
 
     only_managers =
       tx.role >= Role.manager.rank() or notices.all_changes(before.notices, (_, _, _) => false)

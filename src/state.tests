@@ -135,6 +135,27 @@ test "a carrier that has held something isn't removed, or made another kind" {
   expect tx.broken_rule is not none
 }
 
+test "nothing that the log or a notice names is removed, or made another kind" {
+  var before = State {}
+  for pallet in ["P1", "P2", "P3", "UNUSED"] {
+    before.records.insert(pallet, Cargo { kind: :pallet })
+  }
+
+  before.log.insert(("P1", 0), entry([], []))
+  before.log.insert(("B1", 0), entry([], [on_p2]))
+  before.notices.insert(1, notice_on("P3", :draft))
+  var after = copy before, tx = saved_state.fake_tx("sam", noon, staff)
+  code = each("P1", "P2", "P3", "UNUSED")
+  if each(true, false) {
+    after.records.remove(code)
+  } else {
+    after.records.put(code, Cargo { kind: :ship })
+  }
+
+  saved_state.run_rules(before, after, edit tx)
+  expect (tx.broken_rule is none) == (code == "UNUSED")
+}
+
 test "every box has a label, and nothing else does" {
   expect is_allowed("sam", staff, current => {
     current.records.put("B2", Cargo { kind: :box })
