@@ -34,7 +34,7 @@ Each role may also do all that the ones above it may.
 
 ## Other rules
 - A box belongs to the email address that staff give it, in any mix of capitals. Its sender needs no account to get mail, and sees the box on joining with that address. Labels and accounts take the same addresses. That leaves out one such as ann@gmail, and one with an invisible character or a letter that only stands for another, such as "ſ" for "s".
-- Each box and carrier has a code of its own, which is kept in capitals. It can be removed only if no loading record or notice has used it.
+- Each box and carrier has a code of its own, which is kept in capitals. It can be removed only if no notice is about it and no loading record has used it, even one that was later corrected.
 - Times are kept to the minute, and shown in the reader's time zone. A stay or a period includes its first minute and not its last, so a box that comes off at 10:00 misses a delay that starts at 10:00.
 - A sender gets one mail for each notice that has news for them, and the notice is unread again. Once it's retracted for all of their boxes they get no more of its updates, though their screen still says when it ended.
 - A mail that can't go is tried again, at least hourly, for as long as the relay is down. If the relay refuses it, it's tried until it's 30 days old.

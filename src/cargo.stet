@@ -49,18 +49,12 @@ export mutation add_carrier(_: Staff, edit db: State, kind: Kind, code: Text) ->
 
 // For a code that was mistyped. Anything with a history is kept, so that the history makes sense.
 export mutation remove(_: Staff, edit db: State, code: Text) {
-  if not is_unused(db, code) {
+  if db.has_history(code) {
     fail calls.invalid("{code} has been used, so it has to stay.")
   }
 
   db.records.remove(code)
   db.boxes.remove(code)
-}
-
-pub fn is_unused(db: State, code: Str) -> Bool {
-  db.log.count_under(code) == 0
-    and db.records.count_by(it => it.carrier, code) == 0
-    and db.notices.all().values().all(notice => notice.carrier != code)
 }
 
 pub fn register(edit db: State, kind: Kind, typed_code: Str) -> Text {

@@ -7,7 +7,6 @@ import ../share/kinds { Kind }
 import ../share/period { Period }
 import ./account
 import ./boxes { Label }
-import ./cargo
 import ./corrections { Line }
 import ./records { Stay }
 import ./state { Deed, State }
@@ -35,7 +34,7 @@ export query summary(staff: Staff, db: State, now: Now, code: Text) -> Summary {
     label: boxes.label_of(staff, db, saved_code),
     legs: whereabouts.legs(db.records, saved_code),
     lines: corrections.lines_of(saved.stays),
-    is_unused: cargo.is_unused(db, saved_code),
+    is_unused: not db.has_history(saved_code),
     as_of: times.to_minute(now),
   }
 }
