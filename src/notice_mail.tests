@@ -196,6 +196,27 @@ test "a sender who is still affected loses no post when the server's clock is se
   })
 }
 
+test "a sender gets no post that came after their retraction" {
+  is_given_back = each(true, false)
+  play(() => {
+    (sam, mia, bo) = (at_sea(), invited("mia", :manager).0, joined("bo"))
+    number = release(mia, delay("S1", 12, none))
+    correct(sam, "B1", [])
+    wait(1m)
+    since = checkpoint()
+    if not is_given_back { move_clock(-10m) }
+    mia.send(Server.follow_ups.post_update(number, "Your box got wet", 9))
+    if is_given_back {
+      _ = sam.send(Server.boxes.relabel("B1", Edit.of(label_for("bo"), label_for("cy"))))
+      _ = sam.send(Server.boxes.relabel("B1", Edit.of(label_for("cy"), label_for("bo"))))
+    }
+
+    expect not mail_to("bo", since).any(it => it.contains("got wet"))
+    shown = bo.send(Server.my_boxes.overview()).notices[0].bulletin
+    expect shown.posts.map(post => post.message) == [none]
+  })
+}
+
 test "a box's new sender is mailed even if its old one was told in the same millisecond" {
   (now, box) = (feb(20), Box { sender: "Bo", recipient: "Lola", destination: "Cebu" })
   var before = State {}
