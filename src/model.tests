@@ -17,7 +17,7 @@ pub data ModelNotice {
   posts: List<Post> = [],
 }
 
-// `turn` is when the box last had news, and `posts_heard` is how many posts there were by then.
+// `turn` is when the box last had news. `posts_heard` stops growing once it has a retraction.
 pub data Told { retraction: Retraction?, turn: Int, posts_heard: Int, is_read: Bool = false }
 
 pub data Model {
@@ -111,7 +111,9 @@ pub fn Model.give(edit self, box: Str, sender: Str) {
   for number in 1..=@notices.size {
     told = copy (@told.get((number, box)) else continue)
     @once_told.add((box, sender))
-    if told.retraction is none or is_back { @tell(number, box, told.retraction) }
+    if told.retraction is none or is_back {
+      @told[(number, box)] = Told { ..told, turn: @turn, is_read: false }
+    }
   }
 }
 

@@ -1,9 +1,12 @@
+import calls { Edit }
+import random
 import test_tabs { css }
-import server/scenarios { becomes_true, kill, start, wait }
+import server/scenarios { becomes_true, kill, move_clock, start, wait }
 import ./account { joined }
+import ./boxes
 import ./drafts
 import ./follow_ups
-import ./helpers { at_sea, correct, delay, feb, load, release, standings, unload }
+import ./helpers { at_sea, correct, delay, feb, label_for, load, release, standings, unload }
 import ./main { play }
 import ./people { invited }
 
@@ -74,6 +77,39 @@ test "a sender follows a delay from its update to its end and its withdrawal" {
     expect tab.has_text(css(".retraction"), "A1 for Lola of ann. We have withdrawn the notice.")
     expect tab.texts(css(".posts .message"))
       == ["Still waiting", "No change", "Sailing", "Wrong ship"]
+  })
+}
+
+test "a sender has just the posts from before their box's retraction, whatever happens around it" {
+  set_time_limit(2m)
+  var rng = random.new(each(0..4))
+  play(() => {
+    (sam, mia) = (at_sea(), invited("mia", :manager).0)
+    (names, senders) = (["bo", "cy"], [joined("bo"), joined("cy")])
+    number = release(mia, delay("S1", 12, none))
+    var posted = List<Text>(), heard = List<Text>(), is_aboard = true, owner = 0
+    for turn in 0..40 {
+      match rng.below(4) {
+        0 => {
+          posted.push("Post {turn}")
+          mia.send(Server.follow_ups.post_update(number, "Post {turn}", none))
+        }
+        1 => {
+          is_aboard = not is_aboard
+          correct(sam, "B1", [(if is_aboard { "P1" } else { "P2" }, 1, none)])
+        }
+        2 => {
+          change = Edit.of(label_for(names[owner]), label_for(names[1 - owner]))
+          _ = sam.send(Server.boxes.relabel("B1", change))
+          owner = 1 - owner
+        }
+        else => move_clock(1m * (rng.below(21) - 10))
+      }
+
+      if is_aboard { heard = posted }
+      shown = senders[owner].send(Server.my_boxes.overview()).notices[0].bulletin
+      expect shown.posts.filter_map(post => post.message) == heard
+    }
   })
 }
 
