@@ -2,12 +2,28 @@
 // alerts, since a retraction needs to know who was once told.
 import server/store
 import ../share/retractions { Retraction }
-import ./notice { Notices }
+import ./notice { Notice, Notices }
 import ./records { Records }
 import ./tracing { is_ever_inside }
 
 // What one box's sender has been told about one notice.
-pub data Alert { retraction: Retraction? = none, news_at: Moment, is_read: Bool = false }
+pub data Alert {
+  retraction: Retraction? = none,
+  news_at: Moment,
+  is_read: Bool = false,
+  posts_at_retraction: Size? = none,  // how many the notice had by then
+}
+
+// How many of the notice's posts are for this box's sender. Those after a retraction aren't.
+pub fn Alert.posts_heard(self, notice: Notice) -> Size {
+  claim @retraction is not none or result == notice.events.size
+  claim if @retraction is not none and @posts_at_retraction is some(count) { result == count }
+
+  if @retraction is none { return notice.events.size }
+
+  // A retraction that an older release saved has only its time to go by.
+  @posts_at_retraction else notice.events.count(event => event.at <= @news_at)
+}
 
 // The notice's number and the box's code.
 pub type AlertKey = (Int, Text)
@@ -109,10 +125,13 @@ pub fn refresh(
     stands(alerts, number, code) == covers(records, notices, number, code)
   }
 
-  // A box that's no longer covered is told why, and other notices are left alone.
+  // A box that's no longer covered is told why, and has the posts so far. Other notices are left
+  // alone.
   claim every code: Text {
     if stands(old alerts, number, code) and not stands(alerts, number, code) {
-      alerts.row((number, code))?.retraction == why
+      alerts.row((number, code)) is some(alert)
+        and alert.retraction == why
+        and alert.posts_at_retraction == notices.row(number)?.events.size
     }
   }
 
@@ -134,7 +153,12 @@ pub fn refresh(
   added = covered.keys().filter(code => not alerted.has(code))
   dropped = alerted.keys().filter(code => not covered.has(code))
   put_all(edit alerts, number, added, Alert { news_at: now })
-  put_all(edit alerts, number, dropped, Alert { retraction: why, news_at: now })
+  posts_at_retraction = notices.get(number)?.events.size
+  put_all(edit alerts, number, dropped, Alert {
+    retraction: why,
+    news_at: now,
+    posts_at_retraction,
+  })
 }
 
 fn put_all(edit alerts: Alerts, number: Int, codes: [Text], alert: Alert) {
@@ -154,7 +178,7 @@ pub fn mark_unread(edit alerts: Alerts, keys: [AlertKey], now: Moment) {
   claim every key: AlertKey {
     alerts.row(key)
       == if keys.has(key) and (old alerts).row(key) is some(alert) {
-        some(Alert { retraction: alert.retraction, news_at: now })
+        some(Alert { ..alert, news_at: now, is_read: false })
       } else {
         (old alerts).row(key)
       }
@@ -162,7 +186,7 @@ pub fn mark_unread(edit alerts: Alerts, keys: [AlertKey], now: Moment) {
 
   for key in keys {
     if alerts.get(key) is some(alert) {
-      alerts.put(key, Alert { retraction: alert.retraction, news_at: now })
+      alerts.put(key, Alert { ..alert, news_at: now, is_read: false })
     }
   }
 }

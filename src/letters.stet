@@ -24,7 +24,8 @@ pub fn write(db: State, address: Str, number: Int) -> Letter? {
   alerts = own.map(((_, alert)) => alert)
   news_at = try alerts.map(alert => alert.news_at).max()
   is_affected = alerts.any(alert => alert.retraction is none)
-  notice = (try db.notices.get(number)).as_told(is_affected, news_at)
+  saved = try db.notices.get(number)
+  notice = saved.as_told(try alerts.map(alert => alert.posts_heard(saved)).max())
   Letter {
     subject: "{topic(notice, alerts, news_at)}: {notice.wording.headline}",
     verdicts: own.map(((code, alert)) => verdict(code, alert.retraction)),
@@ -108,10 +109,15 @@ spec fn names_no_other_box(db: State, address: Str, number: Int, letter: Letter)
 spec fn tells_of_notice(db: State, address: Str, number: Int, letter: Letter) -> Bool {
   alerts = own_alerts(db, address, number).map(own => own.1)
   is_affected = any alert in alerts { alert.retraction is none }
-  db.notices.row(number) is some(notice) and any latest in alerts {
-    told = notice.as_told(is_affected, latest.news_at)
-    (every alert in alerts { alert.news_at <= latest.news_at })
-      and letter.story == story(told, is_affected)
-      and letter.subject == "{topic(told, alerts, latest.news_at)}: {notice.wording.headline}"
+  db.notices.row(number) is some(notice) and any fullest in alerts {
+    heard = fullest.posts_heard(notice)
+    (every alert in alerts { alert.posts_heard(notice) <= heard })
+      and heard <= notice.events.size
+      and letter.story == story(notice.as_told(heard), is_affected)
+      and any latest in alerts {
+        (every alert in alerts { alert.news_at <= latest.news_at })
+          and letter.subject
+            == "{topic(notice.as_told(heard), alerts, latest.news_at)}: {notice.wording.headline}"
+      }
   }
 }

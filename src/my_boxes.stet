@@ -6,6 +6,7 @@ import ../share/retractions { Retraction }
 import ./access { is_sender }
 import ./bulletin { Bulletin }
 import ./coverage { Alert, AlertKey }
+import ./notice { Notice }
 import ./state { Box, State }
 import ./times
 import ./whereabouts { Leg }
@@ -165,7 +166,7 @@ fn my_notice(db: State, number: Int, boxes: [(Text, Box)]) -> MyNotice? {
   )
   news_at = try alerted.map(it => it.2.news_at).max()
   notice = db.notices.get(number) else panic("a released notice is never deleted")
-  is_affected = alerted.any(it => it.2.retraction is none)
+  posts_heard = try alerted.map(it => it.2.posts_heard(notice)).max()
   is_read = alerted.all(it => it.2.is_read)
   noticed = alerted.map(((code, recipient, alert)) => NoticedBox {
     code,
@@ -175,7 +176,7 @@ fn my_notice(db: State, number: Int, boxes: [(Text, Box)]) -> MyNotice? {
 
   MyNotice {
     number,
-    bulletin: bulletin.of(db.records, notice.as_told(is_affected, news_at)),
+    bulletin: bulletin.of(db.records, notice.as_told(posts_heard)),
     boxes: noticed,
     news_at,
     is_read,
@@ -242,9 +243,8 @@ spec fn is_true_box(db: State, shown: MyBox) -> Bool {
 }
 
 spec fn is_true_notice(db: State, shown: MyNotice) -> Bool {
-  is_affected = any box in shown.boxes { box.retraction is none }
   db.notices.row(shown.number) is some(notice)
-    and bulletin.tells(shown.bulletin, notice.as_told(is_affected, shown.news_at))
+    and has_its_posts(db, shown, notice)
     and (every box in shown.boxes {
       access.label(db, box.code)?.recipient == box.recipient
         and db.alerts.row((shown.number, box.code)) is some(alert)
@@ -255,6 +255,19 @@ spec fn is_true_notice(db: State, shown: MyNotice) -> Bool {
     })
     and shown.is_read
       == every box in shown.boxes { db.alerts.row((shown.number, box.code))?.is_read == true }
+}
+
+// It has each post that's for one of its boxes, and no other.
+spec fn has_its_posts(db: State, shown: MyNotice, notice: Notice) -> Bool {
+  count = shown.bulletin.posts.size
+  count <= notice.events.size
+    and bulletin.tells(shown.bulletin, notice.as_told(count))
+    and (every box in shown.boxes {
+      db.alerts.row((shown.number, box.code)) is some(alert) and alert.posts_heard(notice) <= count
+    })
+    and any box in shown.boxes {
+      db.alerts.row((shown.number, box.code)) is some(alert) and alert.posts_heard(notice) == count
+    }
 }
 
 spec fn after_reading(saved: Alert?, news_at: Moment) -> Alert? {

@@ -4,7 +4,9 @@ import test_tabs { css }
 import server/scenarios { becomes_true, kill, move_clock, start, wait }
 import ./account { joined }
 import ./boxes
-import ./drafts
+import ./drafts { Details }
+import ./notice { Event }
+import ../share/period { Period }
 import ./follow_ups
 import ./helpers { at_sea, correct, delay, feb, label_for, load, release, standings, unload }
 import ./main { play }
@@ -111,6 +113,13 @@ test "a sender has just the posts from before their box's retraction, whatever h
       expect shown.posts.filter_map(post => post.message) == heard
     }
   })
+}
+
+test "a retraction that an older release saved has the posts up to its time" {
+  events = [1, 2, 3].map(day => Event { step: :updated, author_id: "mia", at: feb(day) })
+  Details { carrier, start: began, wording, .. } = delay("S1", 1, none)
+  notice = Notice { carrier, period: Period { start: began }, wording, events }
+  expect Alert { retraction: :elsewhere, news_at: feb(2) }.posts_heard(notice) == 2
 }
 
 test "news that comes while a notice is being read stays unread" {

@@ -94,8 +94,8 @@ fn announce(before: State, edit after: State, edit tx: Tx) {
 
   claim identical(after, State { ..old after, alerts: after.alerts })
   claim every key: AlertKey {
-    after.alerts.row(key).map(it => it.retraction)
-      == (old after).alerts.row(key).map(it => it.retraction)
+    after.alerts.row(key).map(it => (it.retraction, it.posts_at_retraction))
+      == (old after).alerts.row(key).map(it => (it.retraction, it.posts_at_retraction))
   }
 
   news = alerts_with_news(before, after)

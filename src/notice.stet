@@ -41,17 +41,13 @@ pub data Notice {
   events: List<Event> = [],
 }
 
-// The notice as a sender knows it, given when they last had news. What's posted after a retraction
-// is no longer for them. Someone who is still affected gets it all, even if the clock was set back.
-pub fn Notice.as_told(self, is_affected: Bool, news_at: Moment) -> Notice {
+// The notice as a sender knows it, who has heard only its first posts.
+pub fn Notice.as_told(self, posts_heard: Size) -> Notice {
+  require posts_heard <= @events.size
   claim result == Notice { ..self, events: result.events }
-  claim if is_affected {
-    result.events == @events
-  } else {
-    result.events == @events.filter(event => event.at <= news_at)
-  }
+  claim result.events[..] == @events[..posts_heard]
 
-  Notice { ..self, events: @events.filter(event => is_affected or event.at <= news_at) }
+  Notice { ..self, events: @events[..posts_heard] }
 }
 
 // The latest estimate of the delay.

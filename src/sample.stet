@@ -155,6 +155,7 @@ fn add_typhoon(edit db: State, tx: Tx) {
   db.alerts.put((db.last_notice_number, box_code(misplaced_box)), Alert {
     retraction: :elsewhere,
     news_at: tx.now,
+    posts_at_retraction: events.size,
   })
 }
 
