@@ -19,6 +19,18 @@ pub fn spread(before: State, edit after: State, edit tx: Tx) {
 
   claim coverage.keeps_all((old after).alerts, after.alerts)
 
+  // A box that stays retracted gets no more posts.
+  claim every number: Int, code: Text {
+    if is_retracted((old after).alerts, number, code) and is_retracted(after.alerts, number, code) {
+      after.alerts.row((number, code))?.posts_at_retraction
+        == (old after).alerts.row((number, code))?.posts_at_retraction
+    }
+  }
+
+  // Senders are told once, and only after their alerts are up to date.
+  claim announce.calls.size == 1
+  claim before announce(_, _, _) { refreshing.refresh_all called }
+
   refreshing.refresh_all(before, edit after.alerts, after.records, after.notices, tx.now)
   announce(before, edit after, edit tx)
   remember_former_senders(before, edit after, tx.now)
@@ -29,6 +41,10 @@ spec fn tells_nobody(before: State, after: State) -> Bool {
   every number: Int, code: Text {
     stands(before.alerts, number, code) == stands(after.alerts, number, code)
   }
+}
+
+spec fn is_retracted(alerts: Alerts, number: Int, code: Str) -> Bool {
+  alerts.row((number, code)) is some(alert) and alert.retraction is not none
 }
 
 // ## Who has news

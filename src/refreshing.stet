@@ -24,6 +24,7 @@ pub fn refresh_all(
   }
 
   claim coverage.keeps_all(old alerts, alerts)
+  claim keeps_retractions(old alerts, alerts)
 
   numbers = notices_to_refresh(before, records, notices).keys()
   for done, number in numbers {
@@ -37,9 +38,19 @@ pub fn refresh_all(
     }
 
     invariant coverage.keeps_all(old alerts, alerts)
+    invariant keeps_retractions(old alerts, alerts)
 
     why = retraction_for(before.notices.get(number), notices.get(number))
     coverage.refresh(edit alerts, records, notices, number, why, now)
+  }
+}
+
+// A retraction is left as it is, unless its box is covered again.
+spec fn keeps_retractions(before: Alerts, after: Alerts) -> Bool {
+  every number: Int, code: Text {
+    stands(before, number, code)
+      or stands(after, number, code)
+      or after.row((number, code)) == before.row((number, code))
   }
 }
 
