@@ -8,6 +8,10 @@ The brief is silent on these. Each line says what the app does today.
 - **What if a record shows, after the release, that another box was inside?** Its sender is told at once, with no second release, since a notice has to cover exactly the boxes that were inside.
 - **Can a manager warn of a delay that hasn't begun?** No. Nobody knows yet which boxes will be inside, so a period can't start or end in the future. A delay that's still going on has no end, and takes in whatever is loaded until a manager ends it.
 - **Is a box's new sender mailed its old retractions?** Only if the box was theirs before, while it had a notice, since they may have been told of that delay. Anyone else just sees them on their screen.
+- **Should staff see that a mail hasn't gone?** They don't. "Told" means that the notice is on the sender's screen and a mail was queued. A mail that fails shows only in the server's log.
+- **Should a sender hear that a box was taken from them?** They don't. If its address is changed, the box and its notices leave their screen with no mail, even if they were told of a delay.
+- **Should mail that was held up be merged?** It isn't. Each is written as it's sent, so three pieces of news during an outage arrive as three copies of the latest.
+- **Should a mail say when the delay was?** It doesn't, since the sender's time zone isn't known. So the first mail about a delay that's already over reads like one that's still going on, unless the manager's words say so.
 - **Who checks what a manager writes?** Nobody. Every affected sender reads the same words, so the form warns against naming a person or a box.
 
 ## Rules that always hold
@@ -38,4 +42,5 @@ Each role may also do all that the ones above it may.
 - Times are kept to the minute, and shown in the reader's time zone. A stay or a period includes its first minute and not its last, so a box that comes off at 10:00 misses a delay that starts at 10:00.
 - A sender gets one mail for each notice that has news for them, and the notice is unread again. Once it's retracted for all of their boxes they get no more of its updates, though their screen still says when it ended.
 - A mail that can't go is tried again, at least hourly, for as long as the relay is down. If the relay refuses it, it's tried until it's 30 days old.
+- Someone who has been invited can't join by themselves. If the invitation has expired, staff have to send it again or withdraw it.
 - If a box's address is changed, its new sender is told of the notices that cover it. The old one stops seeing the box, and isn't mailed about that.
