@@ -3,16 +3,9 @@
 ## Open questions
 The brief is silent on these. Each line says what the app does today.
 
-- **Can a box travel loose in a container?** No. A box goes on a pallet, a pallet in a container, and a container on a ship.
-- **Does a box have to be inside for the whole period?** No. Any moment of it is enough.
-- **What if a record shows, after the release, that another box was inside?** Its sender is told at once, with no second release, since a notice has to cover exactly the boxes that were inside.
-- **Can a manager warn of a delay that hasn't begun?** No. Nobody knows yet which boxes will be inside, so a period can't start or end in the future. A delay that's still going on has no end, and takes in whatever is loaded until a manager ends it.
-- **Is a box's new sender mailed its old retractions?** Only if the box was theirs before, while it had a notice, since they may have been told of that delay. Anyone else just sees them on their screen.
 - **Should staff see that a mail hasn't gone?** They don't. "Told" means that the notice is on the sender's screen and a mail was queued. A mail that fails shows only in the server's log.
 - **Should a sender hear that a box was taken from them?** They don't. If its address is changed, the box and its notices leave their screen with no mail, even if they were told of a delay.
-- **Should mail that was held up be merged?** It isn't. Each is written as it's sent, so three pieces of news during an outage arrive as three copies of the latest.
 - **Should a mail say when the delay was?** It doesn't, since the sender's time zone isn't known. So the first mail about a delay that's already over reads like one that's still going on, unless the manager's words say so.
-- **Who checks what a manager writes?** Nobody. Every affected sender reads the same words, so the form warns against naming a person or a box.
 
 ## Rules that always hold
 1. A released notice covers exactly the boxes that were inside its carrier at some moment of its period, at any depth.
@@ -24,6 +17,8 @@ The brief is silent on these. Each line says what the app does today.
 7. Only staff change the loading records, and each change is logged for good, with who made it, when, and what it removed and added.
 8. Only a manager writes, releases or withdraws a notice.
 9. Nothing is recorded as loaded or unloaded in the future.
+10. Merging loses nothing: whoever has news is sent a mail that was written after it.
+11. No mail names a box that isn't its reader's when it's written.
 
 ## Who may do what
 Each role may also do all that the ones above it may.
@@ -39,8 +34,13 @@ Each role may also do all that the ones above it may.
 ## Other rules
 - A box belongs to the email address that staff give it, in any mix of capitals. Its sender needs no account to get mail, and sees the box on joining with that address. Labels and accounts take the same addresses. That leaves out one such as ann@gmail, and one with an invisible character or a letter that only stands for another, such as "ſ" for "s".
 - Each box and carrier has a code of its own, which is kept in capitals. It can be removed only if no notice is about it and no loading record has used it, even one that was later corrected.
+- A box goes on a pallet, a pallet in a container, and a container on a ship. A loose box in a container is refused.
+- A period can't start or end in the future. A delay that's still going on has no end, and takes in whatever is loaded until a manager ends it.
+- If a record shows, after the release, that another box was inside, its sender is told at once, with no second release.
+- Nobody checks what a manager writes. Every affected sender reads the same words, so the form warns against naming a person or a box.
 - Times are kept to the minute, and shown in the reader's time zone. A stay or a period includes its first minute and not its last, so a box that comes off at 10:00 misses a delay that starts at 10:00.
 - A sender gets one mail for each notice that has news for them, and the notice is unread again. Once it's retracted for all of their boxes they get no more of its updates, though their screen still says when it ended.
-- A mail that can't go is tried again, at least hourly, for as long as the relay is down. If the relay refuses it, it's tried until it's 30 days old.
+- News joins any mail that's still waiting for the same sender and notice, and goes with that mail's next try. News that comes while the mail is being sent gets another, afterward. A crash may repeat a mail.
+- A mail that can't go is tried again, at least hourly, for as long as the relay is down. If the relay refuses its address or its text, it's tried until its latest news is 30 days old.
 - Someone who has been invited can't join by themselves. If the invitation has expired, staff have to send it again or withdraw it.
-- If a box's address is changed, its new sender is told of the notices that cover it. The old one stops seeing the box, and isn't mailed about that.
+- If a box's address is changed, its new sender is told of the notices that cover it. They see its old retractions, but are mailed those only if the box was theirs before, while it had a notice. The old one stops seeing the box, and isn't mailed about that.
