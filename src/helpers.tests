@@ -1,7 +1,7 @@
 // What the scenes share.
 import calls { Edit, ExportCall, Seen }
 import time
-import server/scenarios { TestClient }
+import server/scenarios { Checkpoint, OutgoingCall, TestClient, wait }
 import ./boxes { Label }
 import ./cargo
 import ./cargo_file
@@ -27,9 +27,9 @@ pub fn add_box(staff: TestClient, code: Str, sender: Str) {
 }
 
 // Noon on a day of February 2027. A scene starts on the morning of March 1, which is day 29.
-pub fn feb(day: Int) -> Moment {
-  (time.parse("2027-01-31T12:00:00Z") else panic("that's a valid time")) + 24h * day
-}
+pub fn feb(day: Int) -> Moment { utc("2027-01-31T12:00") + 24h * day }
+
+pub fn utc(minute: Str) -> Moment { time.parse("{minute}:00Z") else panic("that's a valid time") }
 
 // Returns Sam, who is on the staff. He has registered Ann's boxes A1 and A2, Bo's B1, the pallets
 // P1 and P2, the containers C1 and C2, and the ship S1.
@@ -96,4 +96,31 @@ pub fn release(manager: TestClient, details: Details) -> Int {
 // Gives a line such as "A1 told" for each box that the notice lists.
 pub fn standings(staff: TestClient, number: Int) -> List<Text> {
   staff.send(Server.notices.one(number)).boxes.map(box => "{box.code} {box.standing.name}")
+}
+
+// Returns Sam and Mia, who is a manager. A1, A2 and B1 have been on P1 since October.
+pub fn on_one_pallet() -> (TestClient, TestClient) {
+  sam = stocked()
+  sam.send(load("P1", ["A1", "A2", "B1"], utc("2026-10-20T00:00")))
+  (sam, invited("mia", :manager).0)
+}
+
+pub fn storm(end: Moment? = none) -> Details {
+  wording = Wording { headline: "Storm", message: "We're waiting it out.", days_late: 5 }
+  Details { carrier: "P1", start: utc("2026-11-01T05:00"), end, wording }
+}
+
+pub const storm_end = utc("2026-11-02T20:00")
+
+// Gives the subject, and then each paragraph on one line.
+pub fn read_mail(mail: OutgoingCall) -> List<Text> {
+  paragraphs =
+    mail.body.trim().split_text("\n\n").list().map(paragraph => paragraph.replace("\n", " "))
+  [mail.header("subject")] + paragraphs
+}
+
+// Waits for the mail to go, and reads each one that this person got.
+pub fn letters_to(name: Str, since: Checkpoint) -> List<List<Text>> {
+  wait(30s)
+  since.outgoing_calls("MAIL {name}@example.com").map(read_mail)
 }

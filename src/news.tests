@@ -2,12 +2,14 @@
 // model says which calls are accepted, and after each, all that the senders see and are mailed.
 import calls { Edit, ExportCall }
 import random
-import server/scenarios { Checkpoint, OutgoingCall, TestClient, checkpoint, wait }
+import server/scenarios { Checkpoint, TestClient, checkpoint, wait }
 import ./account { joined }
 import ./boxes { Label }
 import ./cargo_file
 import ./follow_ups
-import ./helpers { correct, delay, feb, label_for, load, release, standings, stocked, unload }
+import ./helpers {
+  correct, delay, feb, label_for, load, read_mail, release, standings, stocked, unload,
+}
 import ./main { play }
 import ./model { Card, days, Model, ModelNotice, Post }
 import ./my_boxes
@@ -138,13 +140,6 @@ fn check_screen(world: Model, name: Str, sender: TestClient) {
   })
 
   expect cards == world.cards(name)
-}
-
-// Gives the subject, and then each paragraph on one line.
-fn read_mail(mail: OutgoingCall) -> List<Text> {
-  paragraphs =
-    mail.body.trim().split_text("\n\n").list().map(paragraph => paragraph.replace("\n", " "))
-  [mail.header("subject")] + paragraphs
 }
 
 fn check_mail(world: Model, since: Checkpoint, post: Post?) {
