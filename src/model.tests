@@ -189,29 +189,44 @@ pub fn Model.mail(self, sender: Str, post: Post?) -> List<List<Text>> {
 fn Model.letter(self, sender: Str, number: Int, post: Post?) -> List<Text> {
   (own, heard) = (@told_to(sender, number), @heard_by(sender, number))
   retracted = own.filter(it => it.1.retraction is not none)
+  notice = @notice(number)
+  is_over = retracted.size < own.size and notice.end is not none
   topic: Text = if retracted.size == own.size {
     "Retracted"
   } else if retracted.any(it => it.1.turn == @turn) {
     "Correction"
   } else {
-    post?.title else "Delay"
+    post?.title else if is_over { "Past delay" } else { "Delay" }
   }
 
   var lines: List<Text> = ["{topic}: Typhoon {number}"]
+  if is_over { lines.push("This delay is over.") }
   for (box, told) in own {
     lines.push(match told.retraction {
       some(why) => "This doesn't apply to your box {box}. {why.explanation}"
+      none if is_over => "This affected your box {box}."
       none => "This affects your box {box}."
     })
   }
 
   if retracted.size < own.size {
+    span: Text = match notice.end {
+      some(end) => "lasted from {in_manila(notice.start)} to {in_manila(end)}"
+      none => "began on {in_manila(notice.start)}"
+    }
+
+    lines.push("The delay {span}, Philippine time (UTC+8).")
     lines.push("Our estimate of the delay is about {estimate(heard)} days.")
   }
 
   for earlier in heard.reversed() { lines.push("{earlier.title}: {earlier.message}") }
   lines + [
-    "The notice, about {@notice(number).carrier}: We're waiting it out.",
+    "The notice, about {notice.carrier}: We're waiting it out.",
     "To follow your boxes, sign in or join with this address: https://app.example/my-boxes",
   ]
+}
+
+// Each of the model's days begins at noon UTC.
+fn in_manila(day: Int) -> Text {
+  if day == 0 { "31 January at 20:00" } else { "{day} February at 20:00" }
 }
