@@ -5,7 +5,7 @@ The brief is silent on these. Each line says what the app does today.
 
 - **Should staff see that a mail hasn't gone?** They don't. "Told" means that the notice is on the sender's screen and a mail was queued. A mail that fails shows only in the server's log.
 - **Should a sender hear that a box was taken from them?** They don't. If its address is changed, the box and its notices leave their screen with no mail, even if they were told of a delay.
-- **Should a mail say when the delay was?** It doesn't, since the sender's time zone isn't known. So the first mail about a delay that's already over reads like one that's still going on, unless the manager's words say so.
+- **Should a mail's dates have a year?** They don't, as in the ticket's examples. So a delay from over a year ago reads like a recent one.
 
 ## Rules that always hold
 1. A released notice covers exactly the boxes that were inside its carrier at some moment of its period, at any depth.
@@ -38,8 +38,9 @@ Each role may also do all that the ones above it may.
 - A period can't start or end in the future. A delay that's still going on has no end, and takes in whatever is loaded until a manager ends it.
 - If a record shows, after the release, that another box was inside, its sender is told at once, with no second release.
 - Nobody checks what a manager writes. Every affected sender reads the same words, so the form warns against naming a person or a box.
-- Times are kept to the minute, and shown in the reader's time zone. A stay or a period includes its first minute and not its last, so a box that comes off at 10:00 misses a delay that starts at 10:00.
+- Times are kept to the minute, and a screen shows them in the reader's time zone. A stay or a period includes its first minute and not its last, so a box that comes off at 10:00 misses a delay that starts at 10:00.
 - A sender gets one mail for each notice that has news for them, and the notice is unread again. Once it's retracted for all of their boxes they get no more of its updates, though their screen still says when it ended.
+- If any of its reader's boxes is affected, a mail gives the delay's start and any end, in Philippine time (UTC+8). If the delay has ended, such a mail opens with "This delay is over." and says "affected", and a subject that would have begun "Delay" begins "Past delay".
 - News joins any mail that's still waiting for the same sender and notice, and goes with that mail's next try. News that comes while the mail is being sent gets another, afterward. A crash may repeat a mail.
 - A mail that can't go is tried again, at least hourly, for as long as the relay is down. If the relay refuses its address or its text, it's tried until its latest news is 30 days old.
 - Someone who has been invited can't join by themselves. If the invitation has expired, staff have to send it again or withdraw it.

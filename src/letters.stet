@@ -1,14 +1,19 @@
 // What one sender is mailed about one notice. It's written as it's sent, from what's true by then,
 // so a mail that was held up can't announce a delay that has since been retracted.
+import zone
+import ../share/period { Period }
 import ../share/retractions { Retraction }
 import ./coverage { Alert }
 import ./notice { Notice }
 import ./state { State }
 
-// It has a paragraph for each of its reader's boxes, and then those about the notice.
-pub data Letter { subject: Text, verdicts: List<Text>, story: List<Text> }
+// After its opening, it has a paragraph for each of its reader's boxes, and then those about the
+// notice.
+pub data Letter { subject: Text, opening: List<Text>, verdicts: List<Text>, story: List<Text> }
 
-pub fn Letter.text(self) -> Text { (@verdicts + @story).join("\n\n") }
+pub fn Letter.text(self) -> Text { (@opening + @verdicts + @story).join("\n\n") }
+
+const delay_is_over = "This delay is over."
 
 // Returns none if the address no longer has a box that the notice is about.
 pub fn write(db: State, address: Str, number: Int) -> Letter? {
@@ -20,15 +25,23 @@ pub fn write(db: State, address: Str, number: Int) -> Letter? {
   claim if result is some(letter) { names_no_other_box(db, address, number, letter) }
   claim if result is some(letter) { tells_of_notice(db, address, number, letter) }
 
+  // Nobody is left thinking that a delay is still going on, or told that one is over when it isn't.
+  claim if result is some(letter) {
+    (letter.opening.first() == delay_is_over)
+      == (has_ended(db, number) and has_affected_box(db, address, number))
+  }
+
   own = own_alerts(db, address, number)
   alerts = own.map(((_, alert)) => alert)
   news_at = try alerts.map(alert => alert.news_at).max()
   is_affected = alerts.any(alert => alert.retraction is none)
   saved = try db.notices.get(number)
   notice = saved.as_told(try alerts.map(alert => alert.posts_heard(saved)).max())
+  is_over = notice.period.end is not none
   Letter {
     subject: "{topic(notice, alerts, news_at)}: {notice.wording.headline}",
-    verdicts: own.map(((code, alert)) => verdict(code, alert.retraction)),
+    opening: opening(is_affected and is_over),
+    verdicts: own.map(((code, alert)) => verdict(code, alert.retraction, is_over)),
     story: story(notice, is_affected),
   }
 }
@@ -45,15 +58,21 @@ fn own_alerts(db: State, address: Str, number: Int) -> List<(Text, Alert)> {
 
 // What follows is never given the State, so it has no other box to name.
 
-fn verdict(code: Str, retraction: Retraction?) -> Text {
+fn opening(is_over: Bool) -> List<Text> {
+  if is_over { [delay_is_over] } else { [] }
+}
+
+fn verdict(code: Str, retraction: Retraction?, is_over: Bool) -> Text {
   match retraction {
     some(why) => "This doesn't apply to your box {code}. {why.explanation}"
+    none if is_over => "This affected your box {code}."
     none => "This affects your box {code}."
   }
 }
 
 fn story(notice: Notice, is_affected: Bool) -> List<Text> {
   var paragraphs = List<Text>()
+  if is_affected { paragraphs.push(period_text(notice.period)) }
   if is_affected and notice.days_late() is some(days) {
     paragraphs.push("Our estimate of the delay is about {days.with_noun("day", "days")}.")
   }
@@ -66,6 +85,18 @@ fn story(notice: Notice, is_affected: Bool) -> List<Text> {
   paragraphs
 }
 
+// A sender's own time zone isn't known, so this uses that of the boxes' destination.
+fn period_text(period: Period) -> Text {
+  span: Text = match period.end {
+    some(end) => "lasted from {in_philippines(period.start)} to {in_philippines(end)}"
+    none => "began on {in_philippines(period.start)}"
+  }
+
+  "The delay {span}, Philippine time (UTC+8)."
+}
+
+fn in_philippines(moment: Moment) -> Text { zone.format("%-d %B at %H:%M", moment + 8h) }
+
 fn topic(notice: Notice, alerts: [Alert], news_at: Moment) -> Text {
   // Nobody who only reads the subject is told that all is well while a box of theirs is affected.
   claim (result == "Retracted") == every alert in alerts { alert.retraction is not none }
@@ -77,7 +108,7 @@ fn topic(notice: Notice, alerts: [Alert], news_at: Moment) -> Text {
 
   match notice.events.last() {
     some(event) if event.at == news_at and event.step is not :released => event.step.title
-    else => "Delay"
+    else => if notice.period.end is none { "Delay" } else { "Past delay" }
   }
 }
 
@@ -88,10 +119,20 @@ spec fn alert_for(db: State, address: Str, number: Int, code: Str) -> Alert? {
   if db.boxes.row(code)?.owner == address { db.alerts.row((number, code)) } else { none }
 }
 
+spec fn has_ended(db: State, number: Int) -> Bool {
+  db.notices.row(number) is some(notice) and notice.period.end is not none
+}
+
+spec fn has_affected_box(db: State, address: Str, number: Int) -> Bool {
+  any code: Text {
+    alert_for(db, address, number, code) is some(alert) and alert.retraction is none
+  }
+}
+
 spec fn names_their_boxes(db: State, address: Str, number: Int, letter: Letter) -> Bool {
   every code: Text {
     if alert_for(db, address, number, code) is some(alert) {
-      letter.verdicts.has(verdict(code, alert.retraction))
+      letter.verdicts.has(verdict(code, alert.retraction, has_ended(db, number)))
     }
   }
 }
@@ -100,7 +141,7 @@ spec fn names_no_other_box(db: State, address: Str, number: Int, letter: Letter)
   every paragraph in letter.verdicts {
     any code: Text {
       alert_for(db, address, number, code) is some(alert)
-        and paragraph == verdict(code, alert.retraction)
+        and paragraph == verdict(code, alert.retraction, has_ended(db, number))
     }
   }
 }
@@ -113,6 +154,7 @@ spec fn tells_of_notice(db: State, address: Str, number: Int, letter: Letter) ->
     heard = fullest.posts_heard(notice)
     (every alert in alerts { alert.posts_heard(notice) <= heard })
       and heard <= notice.events.size
+      and letter.opening == opening(is_affected and has_ended(db, number))
       and letter.story == story(notice.as_told(heard), is_affected)
       and any latest in alerts {
         (every alert in alerts { alert.news_at <= latest.news_at })

@@ -1,6 +1,6 @@
 import server/scenarios { checkpoint }
 import ./follow_ups
-import ./helpers { letters_to, on_one_pallet, release, storm, storm_end }
+import ./helpers { letters_to, on_one_pallet, release, storm, storm_end, utc }
 import ./main { play }
 
 with scenarios
@@ -40,4 +40,10 @@ test "a mail gives a delay's start, and says that it's over once a manager ends 
       "The delay lasted from 1 November at 13:00 to 3 November at 04:00, Philippine time (UTC+8).",
     ]
   })
+}
+
+test "the date in the Philippines changes at 16:00 UTC, all year round" {
+  expect in_philippines(utc("2026-12-31T15:59")) == "31 December at 23:59"
+  expect in_philippines(utc("2026-12-31T16:00")) == "1 January at 00:00"
+  expect in_philippines(utc("2026-06-30T16:00")) == "1 July at 00:00"
 }
