@@ -124,3 +124,8 @@ pub fn letters_to(name: Str, since: Checkpoint) -> List<List<Text>> {
   wait(30s)
   since.outgoing_calls("MAIL {name}@example.com").map(read_mail)
 }
+
+// The latest comes first.
+pub fn updates_in(letter: List<Text>) -> List<Text> {
+  letter[1..].filter_map(paragraph => paragraph.strip_prefix("Update: ").map(it => Text(it)))
+}

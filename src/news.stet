@@ -89,13 +89,13 @@ spec fn is_one_change(before: State, after: State) -> Bool {
 
 fn announce(before: State, edit after: State, edit tx: Tx) {
   // Everyone with news is mailed once, and nobody else is.
-  claim before notice_mail.queue(_, envelope) {
-    is_owed(before, old after, envelope) and not notice_mail.queue(_, envelope) called
+  claim before notice_mail.queue(_, _, envelope, _) {
+    is_owed(before, old after, envelope) and not notice_mail.queue(_, _, envelope, _) called
   }
 
   claim if is_one_change(before, old after) {
     every envelope: Envelope {
-      if is_owed(before, old after, envelope) { notice_mail.queue(_, envelope) called }
+      if is_owed(before, old after, envelope) { notice_mail.queue(_, _, envelope, _) called }
     }
   }
 
@@ -108,7 +108,7 @@ fn announce(before: State, edit after: State, edit tx: Tx) {
     }
   }
 
-  claim identical(after, State { ..old after, alerts: after.alerts })
+  claim identical(after, State { ..old after, alerts: after.alerts, unsent: after.unsent })
   claim every key: AlertKey {
     after.alerts.row(key).map(it => (it.retraction, it.posts_at_retraction))
       == (old after).alerts.row(key).map(it => (it.retraction, it.posts_at_retraction))
@@ -117,7 +117,7 @@ fn announce(before: State, edit after: State, edit tx: Tx) {
   news = alerts_with_news(before, after)
   mail = envelopes(after, news)
   coverage.mark_unread(edit after.alerts, news, tx.now)
-  for envelope in mail { notice_mail.queue(edit tx, envelope) }
+  for envelope in mail { notice_mail.queue(edit after.unsent, edit tx, envelope, tx.now) }
 }
 
 // This doesn't go by an alert's time, since two changes can be made in one millisecond.

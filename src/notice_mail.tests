@@ -8,8 +8,11 @@ import ./account { joined }
 import ./boxes
 import ./coverage { Alert }
 import ./follow_ups
-import ./helpers { at_sea, correct, delay, feb, label_for, release, unload }
-import ./main { play }
+import ./helpers {
+  at_sea, correct, delay, feb, label_for, letters_to, on_one_pallet, release, storm, unload,
+  updates_in,
+}
+import ./main { play, play_on }
 import ./my_boxes
 import ./news
 import ./people { invited }
@@ -108,8 +111,7 @@ test "mail outlasts an outage and a restart, and says what's true when it goes" 
     start([])
     wait(15m)
     expect mail_to("ann", since).size == 1
-    expect not mail_to("bo", since).is_empty()
-    expect mail_to("bo", since).all(it => it.contains("Retracted: Typhoon Ada"))
+    expect letters_to("bo", since).map(it => it[0]) == ["Retracted: Typhoon Ada"]
   })
 }
 
@@ -244,5 +246,45 @@ test "a mail that was held up doesn't name a box that has since gone to another 
     expect ann.contains("box A1") and not ann.contains("box A2")
     expect mail_to("bo", since).is_empty()
     expect mail_to("cy", since).any(it => it.contains("box A2") and it.contains("box B1"))
+  })
+}
+
+// With COPIES set, the server first finds that many of an older release's jobs for Bo.
+fn after_older_release() -> u8 {
+  copies = Env.get("COPIES")?.to_int() else 0
+  leave_former_jobs(copies) catch e { panic("{e}") }
+  main.main()
+}
+
+fn leave_former_jobs(copies: Int) {
+  if copies == 0 { return }
+  with saved_state.Store = database.open(state.store_options) {
+    database.change(rules.no_caller(), (_, tx) => {
+      for _ in 0..copies {
+        FormerOutbox {}.add(edit tx, "1", Envelope { address: "bo@example.com", number: 1 })
+      }
+    })
+
+    database.close()
+  }
+}
+
+test "mail that an older release left waiting still goes, once, with any news since" {
+  play_on(after_older_release, () => {
+    (_, mia) = on_one_pallet()
+    number = release(mia, storm())
+    wait(1m)
+    since = checkpoint()
+    start(["COPIES=3"])
+    expect letters_to("bo", since).map(it => it[0]) == ["Delay: Storm"]
+
+    set_peer("smtp", :down)
+    start(["COPIES=3"])
+    mia.send(Server.follow_ups.post_update(number, "One", none))
+    later = checkpoint()
+    set_peer("smtp", :ok)
+    start(["COPIES=0"])
+    wait(1h)
+    expect letters_to("bo", later).map(updates_in) == [["One"]]
   })
 }

@@ -12,6 +12,7 @@ import ./news
 import ./notice { Notice, Notices }
 import ./records { Cargo, Records, Stay }
 import ./roles { Role }
+import ./unsent { UnsentMail }
 
 // A form shows the message that follows each `where`.
 pub type UserName = Text
@@ -65,6 +66,7 @@ pub type State {
   pub alerts: Alerts = store.Table(),
   // When a box that had alerts was last taken from an address, by its code and that address.
   pub former_senders: store.Table<(Text, Text), Moment> = store.Table(),
+  pub unsent: UnsentMail = store.Table(),
 }
 
 pub State is store.Tables
@@ -116,6 +118,7 @@ pub State is saved_state.Stored {
       last_notice_number: _,
       alerts,
       former_senders: _,
+      unsent: _,
     } = after
 
     only_own_name = names.all_changes(before.names, (member_id, _, _) => member_id == tx.user_id)
