@@ -1,7 +1,7 @@
 // What the scenes share.
 import calls { Edit, ExportCall, Seen }
 import time
-import server/scenarios { Checkpoint, OutgoingCall, TestClient, wait }
+import server/scenarios { Behavior, Checkpoint, OutgoingCall, TestClient, set_peer_behavior, wait }
 import ./boxes { Label }
 import ./cargo
 import ./cargo_file
@@ -24,6 +24,12 @@ pub fn label_for(sender: Str) -> Label {
 
 pub fn add_box(staff: TestClient, code: Str, sender: Str) {
   _ = staff.send(Server.boxes.add(label_for(sender), code))
+}
+
+// Changes the address on a box's label.
+pub fn give(staff: TestClient, code: Str, sender: Str) {
+  seen = staff.send(Server.cargo_file.summary(code)).label else panic("a box has a label")
+  _ = staff.send(Server.boxes.relabel(code, Edit.of(seen, label_for(sender))))
 }
 
 // Noon on a day of February 2027. A scene starts on the morning of March 1, which is day 29.
@@ -111,6 +117,12 @@ pub fn storm(end: Moment? = none) -> Details {
 }
 
 pub const storm_end = utc("2026-11-02T20:00")
+
+// Has the relay refuse this person's mail, and take everyone else's.
+pub fn refuse(name: Str) {
+  refusal = Behavior { response: :status(550), path: "{name}@example.com" }
+  set_peer_behavior("smtp", refusal, optional: true)
+}
 
 // Gives the subject, and then each paragraph on one line.
 pub fn read_mail(mail: OutgoingCall) -> List<Text> {

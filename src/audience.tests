@@ -1,0 +1,64 @@
+import test_tabs { BrowserTab, css }
+import server/scenarios { checkpoint, kill, set_peer, start, wait }
+import ./account { joined, signed_in }
+import ./follow_ups
+import ./helpers { give, letters_to, on_one_pallet, refuse, release, storm, storm_end }
+import ./main { play }
+
+with scenarios, test_tabs
+
+// Gives each box's mark, and then the counts. The board has to have the same counts.
+fn marks_shown(tab: BrowserTab) -> (List<Text>, List<Text>) {
+  tab.visit("/notices")
+  on_board = tab.texts(css(".mail-counts .badge"))
+  tab.visit("/notices/1")
+  expect tab.texts(css(".mail-counts .badge")) == on_board
+  (tab.texts(css("tbody .mail-mark")), on_board)
+}
+
+test "a refused mail is marked, through a restart and 31 days, until its label is put right" {
+  end = each(none, some(storm_end))
+  play(() => {
+    (_, mia) = on_one_pallet()
+    refuse("bo")
+    _ = release(mia, storm(end: end))
+    wait(1m)
+    for pause in [0s, 1m, 24h * 31] {
+      if pause > 0s {
+        kill()
+        start([])
+        wait(pause)
+      }
+
+      expect marks_shown(signed_in("admin").open_tab("/"))
+        == (["", "", "Mail refused"], ["Mail refused for 1 sender"])
+    }
+
+    (admin, since) = (signed_in("admin"), checkpoint())
+    give(admin, "B1", "eve")
+    [letter] = letters_to("eve", since) else panic("not one")
+    expect letter[0] == if end is none { "Delay: Storm" } else { "Past delay: Storm" }
+    expect marks_shown(admin.open_tab("/")) == (["", "", ""], [])
+  })
+}
+
+test "mail is marked as waiting until the relay is back, and senders don't see that" {
+  play(() => {
+    ((sam, mia), ann) = (on_one_pallet(), joined("ann"))
+    set_peer("smtp", :down)
+    number = release(mia, storm())
+    for message in ["One", "Two", "Three"] {
+      mia.send(Server.follow_ups.post_update(number, message, none))
+    }
+
+    tab = sam.open_tab("/")
+    expect marks_shown(tab)
+      == (List.filled(3, Text("Mail waiting")), ["Mail waiting for 2 senders"])
+    own_tab = ann.open_tab("/")
+    expect own_tab.is_visible("Storm") and not own_tab.screen().contains("Mail ")
+
+    set_peer("smtp", :ok)
+    wait(5m)
+    expect marks_shown(tab) == (["", "", ""], [])
+  })
+}
