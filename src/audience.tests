@@ -1,8 +1,10 @@
 import test_tabs { BrowserTab, css }
-import server/scenarios { checkpoint, kill, set_peer, start, wait }
+import server/scenarios { PeerResponse, checkpoint, kill, set_peer, start, wait }
 import ./account { joined, signed_in }
 import ./follow_ups
-import ./helpers { give, letters_to, on_one_pallet, refuse, release, storm, storm_end }
+import ./helpers {
+  correct, feb, give, letters_to, on_one_pallet, refuse, release, storm, storm_end,
+}
 import ./main { play }
 
 with scenarios, test_tabs
@@ -60,5 +62,49 @@ test "mail is marked as waiting until the relay is back, and senders don't see t
     set_peer("smtp", :ok)
     wait(5m)
     expect marks_shown(tab) == (["", "", ""], [])
+  })
+}
+
+// A relay that only puts a mail off, or doesn't answer, hasn't refused it.
+const troubles: List<(PeerResponse, Text)> = [
+  (:down, "Mail waiting"),
+  (:drop, "Mail waiting"),
+  (:stall, "Mail waiting"),
+  (:status(421), "Mail waiting"),
+  (:status(452), "Mail waiting"),
+  (:status(550), "Mail refused"),
+  (:status(552), "Mail refused"),
+  (:status(554), "Mail refused"),
+]
+
+test "whatever the news, and whatever is wrong with the relay, a box is marked until its mail goes" {
+  set_time_limit(3m)
+  (trouble, mark) = troubles[each(0..8)]
+  play(() => {
+    (sam, mia) = on_one_pallet()
+    tab = sam.open_tab("/")
+    for step in 0..7 {
+      set_peer("smtp", trouble)
+      match step {
+        0 => _ = release(mia, storm())
+        1 => mia.send(Server.follow_ups.post_update(1, "Still waiting", none))
+        2 => correct(sam, "B1", [])
+        3 => correct(sam, "B1", [("P1", 1, none)])
+        4 => give(sam, "B1", "cy")
+        5 => mia.send(Server.follow_ups.end_delay(1, "Sailing", feb(5)))
+        else => mia.send(Server.follow_ups.withdraw(1, "Wrong pallet"))
+      }
+
+      wait(5s)
+      for_ann: Text = if step is 2..=4 { "" } else { mark }
+      count = if step is 2..=4 { "1 sender" } else { "2 senders" }
+      expect marks_shown(tab) == ([for_ann, for_ann, mark], ["{mark} for {count}"])
+
+      since = checkpoint()
+      set_peer("smtp", :ok)
+      wait(15m, jumps: 10)
+      expect letters_to(if step < 4 { "bo" } else { "cy" }, since).size == 1
+      expect marks_shown(tab) == (["", "", ""], [])
+    }
   })
 }
