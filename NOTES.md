@@ -3,7 +3,6 @@
 ## Open questions
 The brief is silent on these. Each line says what the app does today.
 
-- **Should staff see that a mail hasn't gone?** They don't. "Told" means that the notice is on the sender's screen and a mail was queued. A mail that fails shows only in the server's log.
 - **Should a sender hear that a box was taken from them?** They don't. If its address is changed, the box and its notices leave their screen with no mail, even if they were told of a delay.
 - **Should a mail's dates have a year?** They don't, as in the ticket's examples. So a delay from over a year ago reads like a recent one.
 
@@ -19,6 +18,7 @@ The brief is silent on these. Each line says what the app does today.
 9. Nothing is recorded as loaded or unloaded in the future.
 10. Merging loses nothing: whoever has news is sent a mail that was written after it.
 11. No mail names a box that isn't its reader's when it's written.
+12. If a box on a released notice has no mark, the relay has taken its sender's latest news. That leaves out an address that ends in .invalid, and mail that an older release gave up.
 
 ## Who may do what
 Each role may also do all that the ones above it may.
@@ -43,5 +43,7 @@ Each role may also do all that the ones above it may.
 - If any of its reader's boxes is affected, a mail gives the delay's start and any end, in Philippine time (UTC+8). If the delay has ended, such a mail opens with "This delay is over." and says "affected", and a subject that would have begun "Delay" begins "Past delay".
 - News joins any mail that's still waiting for the same sender and notice, and goes with that mail's next try. News that comes while the mail is being sent gets another, afterward. A crash may repeat a mail.
 - A mail that can't go is tried again, at least hourly, for as long as the relay is down. If the relay refuses its address or its text, it's tried until its latest news is 30 days old.
+- In a notice's list, staff see "Mail waiting" on each of a sender's boxes until the relay has taken their latest news. It's "Mail refused" once the relay rejects the mail, and not if it only puts it off. That stays, even after the app gives up, until the relay takes one. A box whose address is changed has its new sender's mark. Senders see no marks.
+- Staff can narrow that list to either mark. The notice, and its tile or its row on the board, say how many senders have each, unless there are none.
 - Someone who has been invited can't join by themselves. If the invitation has expired, staff have to send it again or withdraw it.
 - If a box's address is changed, its new sender is told of the notices that cover it. They see its old retractions, but are mailed those only if the box was theirs before, while it had a notice. The old one stops seeing the box, and isn't mailed about that.

@@ -51,6 +51,8 @@ article.card > * { margin-block: 0 }
 .tiles { display: grid; gap: 1rem; grid-template-columns: repeat(auto-fill, minmax(min(26rem, 100%), 1fr)) }
 .tile { color: inherit; text-decoration: none; align-content: space-between }
 .tile:hover { border-color: var(--primary) }
+.mail-counts { display: flex; flex-wrap: wrap; gap: .375rem }
+td .mail-counts { margin-block: .25rem }
 
 /* Signing in */
 .sign-in { width: 100%; max-width: 24rem; margin-inline: auto }

@@ -1,6 +1,7 @@
 // Whose boxes a notice is about, and how each came to be inside its carrier.
 import fields
 import server/backend { Staff }
+import ../share/marks { Mark }
 import ../share/period { Period }
 import ./boxes
 import ./coverage { Alert }
@@ -18,6 +19,7 @@ pub data AffectedBox {
   by_way_of: List<Text>,  // the pallets and containers between the box and the notice's carrier
   inside: List<Period>,
   standing: Standing,
+  mark: Mark?,  // none once the relay has taken its sender's latest news
 }
 
 pub AffectedBox is fields.Fields
@@ -35,20 +37,27 @@ pub fn boxes_of(db: State, number: Int, notice: Notice) -> Set<Text> {
 pub fn of(staff: Staff, db: State, number: Int, notice: Notice) -> List<AffectedBox> {
   if notice.status is :draft {
     codes = boxes_of(db, number, notice).into_list().sorted()
-    return codes.map(code => describe(staff, db, notice, code, :previewed))
+    return codes.map(code => describe(staff, db, number, notice, code, :previewed))
   }
 
   db.alerts.all()
     .under(number)
     .to_list()
-    .map(((key, alert)) => describe(staff, db, notice, key.1, standing_of(alert)))
+    .map(((key, alert)) => describe(staff, db, number, notice, key.1, standing_of(alert)))
 }
 
 fn standing_of(alert: Alert) -> Standing {
   if alert.retraction is not none { :retracted } else if alert.is_read { :read } else { :told }
 }
 
-fn describe(staff: Staff, db: State, notice: Notice, code: Str, standing: Standing) -> AffectedBox {
+fn describe(
+  staff: Staff,
+  db: State,
+  number: Int,
+  notice: Notice,
+  code: Str,
+  standing: Standing,
+) -> AffectedBox {
   label = boxes.label_of(staff, db, code) else panic("every box has a label")
   legs = whereabouts.legs(db.records, code, notice.period)
   visits = legs.filter(leg => leg.carrier == notice.carrier)
@@ -67,6 +76,7 @@ fn describe(staff: Staff, db: State, notice: Notice, code: Str, standing: Standi
     by_way_of,
     inside: visits.map(visit => visit.period),
     standing,
+    mark: db.unsent.get((number, label.email))?.mark(),
   }
 }
 
@@ -74,4 +84,21 @@ pub data Reach { box_count: Int, sender_count: Int }
 
 pub fn reach(db: State, codes: Set<Text>) -> Reach {
   Reach { box_count: codes.size, sender_count: Set.of(codes.map(code => db.sender_of(code))).size }
+}
+
+// How many senders have each mark.
+pub data MailCounts { waiting: Int, refused: Int }
+pub MailCounts is fields.Fields
+
+// Someone who no longer has a box in the notice isn't counted, since there's no label to put right.
+pub fn mail_counts(db: State, number: Int) -> MailCounts {
+  shown = db.unsent.all()
+    .under(number)
+    .to_list()
+    .filter(((key, _)) => not db.boxes_in_notice(key.1, number).is_empty())
+    .map(((_, mail)) => mail.mark())
+  MailCounts {
+    waiting: shown.count(mark => mark is :waiting),
+    refused: shown.count(mark => mark is :refused),
+  }
 }

@@ -1,21 +1,25 @@
-import test_tabs { BrowserTab, css }
-import server/scenarios { PeerResponse, checkpoint, kill, set_peer, start, wait }
+import calls { Edit }
+import test_tabs { css }
+import server/scenarios { PeerResponse, TestClient, checkpoint, kill, set_peer, start, wait }
 import ./account { joined, signed_in }
+import ./boxes { Label }
 import ./follow_ups
 import ./helpers {
-  correct, feb, give, letters_to, on_one_pallet, refuse, release, storm, storm_end,
+  correct, feb, give, label_for, letters_to, on_one_pallet, refuse, release, storm, storm_end,
 }
 import ./main { play }
 
 with scenarios, test_tabs
 
 // Gives each box's mark, and then the counts. The board has to have the same counts.
-fn marks_shown(tab: BrowserTab) -> (List<Text>, List<Text>) {
-  tab.visit("/notices")
+fn marks_shown(staff: TestClient) -> (List<Text>, List<Text>) {
+  tab = staff.open_tab("/notices")
   on_board = tab.texts(css(".mail-counts .badge"))
   tab.visit("/notices/1")
   expect tab.texts(css(".mail-counts .badge")) == on_board
-  (tab.texts(css("tbody .mail-mark")), on_board)
+  marks = tab.texts(css("tbody .mail-mark"))
+  tab.close()  // so that it doesn't poll through the long waits
+  (marks, on_board)
 }
 
 test "a refused mail is marked, through a restart and 31 days, until its label is put right" {
@@ -32,7 +36,7 @@ test "a refused mail is marked, through a restart and 31 days, until its label i
         wait(pause)
       }
 
-      expect marks_shown(signed_in("admin").open_tab("/"))
+      expect marks_shown(signed_in("admin"))
         == (["", "", "Mail refused"], ["Mail refused for 1 sender"])
     }
 
@@ -40,7 +44,7 @@ test "a refused mail is marked, through a restart and 31 days, until its label i
     give(admin, "B1", "eve")
     [letter] = letters_to("eve", since) else panic("not one")
     expect letter[0] == if end is none { "Delay: Storm" } else { "Past delay: Storm" }
-    expect marks_shown(admin.open_tab("/")) == (["", "", ""], [])
+    expect marks_shown(admin) == (["", "", ""], [])
   })
 }
 
@@ -53,15 +57,14 @@ test "mail is marked as waiting until the relay is back, and senders don't see t
       mia.send(Server.follow_ups.post_update(number, message, none))
     }
 
-    tab = sam.open_tab("/")
-    expect marks_shown(tab)
+    expect marks_shown(sam)
       == (List.filled(3, Text("Mail waiting")), ["Mail waiting for 2 senders"])
     own_tab = ann.open_tab("/")
     expect own_tab.is_visible("Storm") and not own_tab.screen().contains("Mail ")
 
     set_peer("smtp", :ok)
     wait(5m)
-    expect marks_shown(tab) == (["", "", ""], [])
+    expect marks_shown(sam) == (["", "", ""], [])
   })
 }
 
@@ -82,7 +85,6 @@ test "whatever the news, and whatever is wrong with the relay, a box is marked u
   (trouble, mark) = troubles[each(0..8)]
   play(() => {
     (sam, mia) = on_one_pallet()
-    tab = sam.open_tab("/")
     for step in 0..7 {
       set_peer("smtp", trouble)
       match step {
@@ -98,13 +100,56 @@ test "whatever the news, and whatever is wrong with the relay, a box is marked u
       wait(5s)
       for_ann: Text = if step is 2..=4 { "" } else { mark }
       count = if step is 2..=4 { "1 sender" } else { "2 senders" }
-      expect marks_shown(tab) == ([for_ann, for_ann, mark], ["{mark} for {count}"])
+      expect marks_shown(sam) == ([for_ann, for_ann, mark], ["{mark} for {count}"])
 
       since = checkpoint()
       set_peer("smtp", :ok)
       wait(15m, jumps: 10)
       expect letters_to(if step < 4 { "bo" } else { "cy" }, since).size == 1
-      expect marks_shown(tab) == (["", "", ""], [])
+      expect marks_shown(sam) == (["", "", ""], [])
     }
+  })
+}
+
+test "a refusal stays marked through more news and an outage, until the relay takes a mail" {
+  days = each(1, 31)
+  play(() => {
+    (_, mia) = on_one_pallet()
+    refuse("ann")
+    _ = release(mia, storm())
+    wait(24h * days)
+    set_peer("smtp", :down)
+    admin = signed_in("admin")
+    admin.send(Server.follow_ups.post_update(1, "Still waiting", none))
+    wait(2h)
+    expect marks_shown(admin)
+      == (
+        ["Mail refused", "Mail refused", "Mail waiting"],
+        ["Mail refused for 1 sender", "Mail waiting for 1 sender"],
+      )
+
+    since = checkpoint()
+    set_peer("smtp", :ok)
+    wait(2h)
+    expect letters_to("ann", since).size == 1 and marks_shown(admin) == (["", "", ""], [])
+  })
+}
+
+test "staff narrow the list to either mark, and an address that ends in .invalid has none" {
+  (choice, code) = each(("Mail waiting", "A1"), ("Mail refused", "B1"))
+  play(() => {
+    (sam, mia) = on_one_pallet()
+    made_up = Label { ..label_for("ann"), email: "ann@sample.invalid" }
+    _ = sam.send(Server.boxes.relabel("A2", Edit.of(label_for("ann"), made_up)))
+    refuse("bo")
+    _ = release(mia, storm())
+    wait(1s)
+    set_peer("smtp", :down)
+    mia.send(Server.follow_ups.post_update(1, "Still waiting", none))
+    tab = sam.open_tab("/notices/1")
+    expect tab.texts(css("tbody .mail-mark")) == ["Mail waiting", "", "Mail refused"]
+    tab.click(css("button:not(th button)", text: "Mail"))
+    tab.click(css("label", text: "{choice} 1"))
+    expect tab.texts(css("tbody .code")) == [code]
   })
 }

@@ -117,7 +117,9 @@ fn announce(before: State, edit after: State, edit tx: Tx) {
   news = alerts_with_news(before, after)
   mail = envelopes(after, news)
   coverage.mark_unread(edit after.alerts, news, tx.now)
-  for envelope in mail { notice_mail.queue(edit after.unsent, edit tx, envelope, tx.now) }
+  for envelope in mail {
+    notice_mail.queue(edit after.unsent, edit tx, envelope, tx.now)
+  }
 }
 
 // This doesn't go by an alert's time, since two changes can be made in one millisecond.

@@ -9,7 +9,7 @@ import server/saved_state { Tx }
 import ./letters { Letter }
 import ./mail_settings { Mailer }
 import ./state { State, database }
-import ./unsent { Unsent, UnsentMail }
+import ./unsent { Ending, Unsent, UnsentMail }
 
 pub data Envelope { address: Text, number: Int }
 Envelope is Json { is_saved = true }
@@ -30,7 +30,7 @@ pub fn queue(edit waiting: UnsentMail, edit tx: Tx, envelope: Envelope, news_at:
   if envelope.address.ends_with(".invalid") { return }
 
   earlier = waiting.get(envelope.key())
-  if earlier is none { add_job(edit tx, envelope) }
+  if earlier?.is_given_up != false { add_job(edit tx, envelope) }
   waiting.put(envelope.key(), unsent.with_news(earlier, news_at))
 }
 
@@ -55,10 +55,11 @@ pub fn send_queued() {
 // Only time tells them apart.
 const longest_refusal = 24h * 30
 
-// Returns how much news the mail had when it was written. If this fails, it's called again later.
-fn send(mailer: Mailer, site_url: Href, envelope: Envelope) -> Int {
+// If this fails, it's called again later. It never has the queue give up, since `save` wouldn't
+// hear of that.
+fn send(mailer: Mailer, site_url: Href, envelope: Envelope) -> Ending {
   // It goes to the address that it was written for, and to no other.
-  claim before mail.try_send_smtp(_, _, sent) {
+  claim before mail.send(_, sent, _) {
     last letters.write(_, envelope.address, envelope.number) returned some(written)
       and sent.subject == written.subject
       and sent.text == with_link(written, site_url)
@@ -67,15 +68,13 @@ fn send(mailer: Mailer, site_url: Href, envelope: Envelope) -> Int {
       and sent.bcc.is_empty()
   }
 
-  claim if succeeds { letters.write returned none or mail.try_send_smtp called }
+  claim if succeeds and result.is_taken { letters.write returned none or mail.send called }
 
   (waiting, written) = write(database.state(), envelope)
-  letter = written else return waiting.news_count
-  address = smtp.Address.parse_international(envelope.address) else {
-    logging.error("gave up on a mail about notice {envelope.number}: bad address")
-    return waiting.news_count
-  }
-
+  taken = Ending { is_taken: true, news_count: waiting.news_count }
+  letter = written else return taken
+  address = smtp.Address.parse_international(envelope.address)
+    else return give_up(envelope, waiting, "bad address")
   message = smtp.Mail {
     sender: smtp.Mailbox { name: "Padala", address: mailer.sender },
     to: [smtp.Mailbox { name: "", address }],
@@ -83,28 +82,49 @@ fn send(mailer: Mailer, site_url: Href, envelope: Envelope) -> Int {
     text: with_link(letter, site_url),
   }
 
-  outcome = mail.try_send_smtp(mailer.relay, "", message)
+  reply = mail.send(mailer.relay, message, mail.Options {})
+  if reply is :rejected(receipt) {
+    if receipt.stage is :invalid { return give_up(envelope, waiting, "it isn't valid") }
+    if not waiting.is_refused { save_refusal(envelope) }
+  }
+
+  outcome = mail.verdict(reply)
   if outcome is :give_up(refusal, _) and Clock.now() - waiting.news_at > longest_refusal {
-    logging.error("gave up on a mail about notice {envelope.number}: {refusal}")
-    return waiting.news_count
+    return give_up(envelope, waiting, "{refusal}")
   }
 
   jobs.require_sent(outcome)
-  waiting.news_count
+  taken
 }
 
 // Both come from one State, so the letter has all of the news that's counted.
 fn write(db: State, envelope: Envelope) -> (Unsent, Letter?) {
-  waiting = db.unsent.get(envelope.key()) else panic("a job's mail stays until the job is done")
-  (waiting, letters.write(db, envelope.address, envelope.number))
+  (unsent_for(db, envelope), letters.write(db, envelope.address, envelope.number))
 }
 
-// News that came while the mail was being sent needs another.
-fn save(edit db: State, edit tx: Tx, envelope: Envelope, news_count: Int) {
-  if db.unsent.get(envelope.key())?.news_count == news_count {
-    db.unsent.remove(envelope.key())
+fn unsent_for(db: State, envelope: Envelope) -> Unsent {
+  db.unsent.get(envelope.key()) else panic("a job's mail stays until the job is done")
+}
+
+fn give_up(envelope: Envelope, waiting: Unsent, why: LogLine) -> Ending {
+  logging.error("gave up on a mail about notice {envelope.number}: {why}")
+  Ending { is_taken: false, news_count: waiting.news_count }
+}
+
+// The job goes on being tried, so this can't wait for `save`.
+fn save_refusal(envelope: Envelope) {
+  database.change(rules.no_caller(), (db, _) => {
+    db.unsent.put(envelope.key(), Unsent { ..unsent_for(db, envelope), is_refused: true })
+  })
+}
+
+// News that came while the mail was being sent needs another job.
+fn save(edit db: State, edit tx: Tx, envelope: Envelope, ending: Ending) {
+  if unsent_for(db, envelope).after(ending) is some(rest) {
+    if not rest.is_given_up { add_job(edit tx, envelope) }
+    db.unsent.put(envelope.key(), rest)
   } else {
-    add_job(edit tx, envelope)
+    db.unsent.remove(envelope.key())
   }
 }
 

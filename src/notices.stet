@@ -4,7 +4,7 @@ import ../share/codes
 import ../share/period { Period }
 import ./access
 import ./account
-import ./audience { AffectedBox, Reach }
+import ./audience { AffectedBox, MailCounts, Reach }
 import ./bulletin { Bulletin }
 import ./coverage
 import ./notice { Notice, Status }
@@ -12,7 +12,13 @@ import ./releasing { Preview }
 import ./state { State }
 import ./tracing
 
-pub data Summary { key number: Int, status: Status, bulletin: Bulletin, reach: Reach }
+pub data Summary {
+  key number: Int,
+  status: Status,
+  bulletin: Bulletin,
+  reach: Reach,
+  mail: MailCounts,
+}
 
 fn summary(db: State, number: Int, notice: Notice) -> Summary {
   Summary {
@@ -20,6 +26,7 @@ fn summary(db: State, number: Int, notice: Notice) -> Summary {
     status: notice.status,
     bulletin: bulletin.of(db.records, notice),
     reach: audience.reach(db, audience.boxes_of(db, number, notice)),
+    mail: audience.mail_counts(db, number),
   }
 }
 

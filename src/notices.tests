@@ -65,6 +65,7 @@ test "staff see who has read a notice and who got a retraction, but can't write 
     number = release(mia, delay("C1", 6, none))
     ann.send(Server.my_boxes.mark_read(number, feb(40)))
     correct(sam, "B1", [])
+    wait(1s)  // for the mail to go
     tab = sam.open_tab("/notices/{number}")
     expect figures(tab) == ["2", "1", "1", "1"]
     expect tab.texts(css("tbody .badge")) == ["Read", "Read", "Retracted"]

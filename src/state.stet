@@ -76,6 +76,11 @@ pub fn State.sender_of(self, code: Str) -> Text {
   @boxes.get(code)?.owner else panic("every box has a label")
 }
 
+// Returns the codes of the address's boxes that the notice covers, or once did.
+pub fn State.boxes_in_notice(self, address: Str, number: Int) -> List<Text> {
+  @boxes.all_with_key(it => it.owner, address).keys().filter(code => @alerts.has((number, code)))
+}
+
 // Returns whether the log or a notice names this box or carrier.
 pub fn State.has_history(self, code: Str) -> Bool {
   @log.count_under(code) > 0

@@ -1,8 +1,9 @@
 // The boxes that a notice is about, with the evidence for each.
 import extra/data_table { Column, DataTable, FilterOption }
+import ../../share/marks { Mark }
 import ../../src/audience { AffectedBox, Standing }
 import ./layout { TwoLines }
-import ./wording { CargoLink, period_text }
+import ./wording { CargoLink, MarkBadge, period_text }
 
 table standing_title(standing: Standing) -> Str {
   :previewed => "Not told yet"
@@ -26,6 +27,8 @@ fn columns_for(is_draft: Bool) -> List<Column> {
     })
 
     columns.push(data_table.column("standing", "Status", options: options))
+    marks = Mark.all.map(it => FilterOption { value: it.name, label: it.title })
+    columns.push(data_table.column("mark", "Mail", options: marks, cell_class: "mail-mark"))
   }
 
   columns
@@ -54,6 +57,7 @@ view AudienceCell(box: AffectedBox, field: Str) {
         {box.inside.map(period => period_text(period)).join(", and ")}
       }
     </span>
+    "mark" => if box.mark is some(mark) { <MarkBadge mark={mark}>{mark.title}</MarkBadge> }
     else => <span
       class="badge"
       class.primary={box.standing is :read}

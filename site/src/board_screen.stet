@@ -4,10 +4,12 @@ import icons { Icon }
 import locale
 import extra/data_table { DataTable }
 import ../../src/account
+import ../../src/audience { MailCounts }
 import ../../src/notices { Summary }
 import ../../src/sample
 import ./layout { Shell }
 import ./notice_tiles { NoticeTiles }
+import ./wording { MailBadges }
 
 view BoardScreen() at "/notices" in Shell {
   live board = await Server.notices.board()
@@ -64,6 +66,7 @@ data PastRow {
   began: Moment,
   boxes: Int,
   outcome: Outcome,
+  mail: MailCounts,
 }
 
 PastRow is fields.Fields
@@ -76,6 +79,7 @@ fn past_row(notice: Summary) -> PastRow {
     began: notice.bulletin.period.start,
     boxes: notice.reach.box_count,
     outcome: if notice.status is :withdrawn { :withdrawn } else { :over },
+    mail: notice.mail,
   }
 }
 
@@ -93,7 +97,10 @@ view PastTable(notices: [Summary]) {
   <DataTable table={@table} label="Past notices">
     view cell(row, field) {
       match field {
-        "headline" => <a class="row-link" href="/notices/{row.number}">{row.headline}</a>
+        "headline" => {
+          <a class="row-link" href="/notices/{row.number}">{row.headline}</a>
+          <MailBadges counts={row.mail}/>
+        }
         "began" => "{locale.moment_date(row.began)}"
         "outcome" if row.outcome is :over => <span class="badge success">"Over"</span>
         "outcome" => <span class="badge">"Withdrawn"</span>

@@ -13,7 +13,7 @@ import ./audience_table { AudienceTable }
 import ./follow_up_forms { FollowUpButtons }
 import ./layout { Shell }
 import ./notice_card { BulletinBody, BulletinHeading }
-import ./wording { CargoLink, period_text, reach_text, StatusBadge }
+import ./wording { CargoLink, MailBadges, period_text, reach_text, StatusBadge }
 
 view NoticeScreen(number: Int) at "/notices/{number}" in Shell {
   live file = await Server.notices.one(number)
@@ -34,6 +34,7 @@ view NoticeScreen(number: Int) at "/notices/{number}" in Shell {
     if @powers.is_manager and @summary.status is :draft { <DraftButtons file={@file}/> }
     if @powers.is_manager and @summary.status is :released { <FollowUpButtons notice={@summary}/> }
   </header>
+  <MailBadges counts={@summary.mail}/>
   <Figures file={@file}/>
   <section>
     <h2>

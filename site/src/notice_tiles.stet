@@ -1,7 +1,7 @@
 // Links to notices, each with how many it reaches.
 import ../../src/notices { Summary }
 import ./notice_card { BulletinHeading }
-import ./wording { reach_text }
+import ./wording { MailBadges, reach_text }
 
 pub view NoticeTiles(notices: [Summary]) {
   <div class="tiles">
@@ -16,6 +16,7 @@ pub view NoticeTiles(notices: [Summary]) {
           if notice.status is :draft { "A draft, which would cover " } else { "Covers " }
           <strong>{reach_text(notice.reach)}</strong>
         </p>
+        <MailBadges counts={notice.mail}/>
       </a>
     }
   </div>

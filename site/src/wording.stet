@@ -2,8 +2,9 @@
 import icons { Icon }
 import locale
 import ../../share/kinds { Kind }
+import ../../share/marks { Mark }
 import ../../share/period { Period }
-import ../../src/audience { Reach }
+import ../../src/audience { MailCounts, Reach }
 import ../../src/notices { Summary }
 import ../../src/whereabouts { Leg }
 
@@ -27,6 +28,25 @@ pub view StatusBadge(summary: Summary) {
     :released if summary.bulletin.period.end is none => <span class="badge warning">"Ongoing"</span>
     :released => <span class="badge success">"Over"</span>
     :withdrawn => <span class="badge">"Withdrawn"</span>
+  }
+}
+
+pub view MarkBadge(mark: Mark, children: view()) {
+  <span class="badge" class.warning={mark is :waiting} class.danger={mark is :refused}>
+    children()
+  </span>
+}
+
+// It draws nothing once all of a notice's mail has gone.
+pub view MailBadges(counts: MailCounts) {
+  marks = [(Mark.refused, counts.refused), (Mark.waiting, counts.waiting)].filter(it => it.1 > 0)
+
+  if not marks.is_empty() {
+    <span class="mail-counts">
+      for (mark, count) in marks key mark.name {
+        <MarkBadge mark={mark}>"{mark.title} for {count.with_noun("sender", "senders")}"</MarkBadge>
+      }
+    </span>
   }
 }
 
