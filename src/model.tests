@@ -7,7 +7,7 @@ import ../share/retractions { Retraction }
 pub const days = 8
 pub const boxes: List<Text> = ["A1", "A2", "B1"]
 
-pub data Post { title: Text, message: Text, days_late: Int? = none }
+pub data Post { title: Text, message: Text, days_late: Int? = none, turn: Int = 0 }
 
 pub data ModelNotice {
   carrier: Text,
@@ -28,6 +28,11 @@ pub data Model {
   once_told: Set<(Text, Text)> = Set(),  // each box that has had a notice, with each of its senders
   notices: Map<Int, ModelNotice> = Map(),
   told: Map<(Int, Text), Told> = Map(),  // by notice and box
+
+  // What hasn't been mailed yet, by sender, notice and box.
+  owed: Set<(Text, Int)> = Set(),
+  owed_retractions: Set<(Text, Int, Text)> = Set(),
+  lost: Set<(Text, Int, Text)> = Set(),
 }
 
 // ## Where things are
@@ -83,6 +88,12 @@ fn Model.stands(self, number: Int, box: Str) -> Bool {
 fn Model.tell(edit self, number: Int, box: Str, retraction: Retraction?) {
   @told[(number, box)] = Told { retraction, turn: @turn, posts_heard: @notice(number).posts.size }
   @once_told.add((box, @sender_of(box)))
+  @owe(number, box)
+}
+
+fn Model.owe(edit self, number: Int, box: Str) {
+  @owed.add((@sender_of(box), number))
+  if not @stands(number, box) { @owed_retractions.add((@sender_of(box), number, box)) }
 }
 
 // Call this after whatever could change which boxes a notice covers.
@@ -98,14 +109,15 @@ pub fn Model.settle(edit self, why: Retraction) {
 }
 
 pub fn Model.post(edit self, number: Int, post: Post) {
-  if edit @notices.get(number) is some(notice) { notice.posts.push(post) }
+  if edit @notices.get(number) is some(notice) { notice.posts.push(Post { ..post, turn: @turn }) }
   for box in boxes {
     if @stands(number, box) { @tell(number, box, none) }
   }
 }
 
 pub fn Model.give(edit self, box: Str, sender: Str) {
-  if @sender_of(box) == sender { return }
+  old_sender = @sender_of(box)
+  if old_sender == sender { return }
   is_back = @once_told.has((box, sender))
   @senders[box] = sender
   for number in 1..=@notices.size {
@@ -113,6 +125,13 @@ pub fn Model.give(edit self, box: Str, sender: Str) {
     @once_told.add((box, sender))
     if told.retraction is none or is_back {
       @told[(number, box)] = Told { ..told, turn: @turn, is_read: false }
+      @owe(number, box)
+    }
+
+    _ = @lost.swap_remove((sender, number, box))
+    if told.retraction is none or @owed_retractions.has((old_sender, number, box)) {
+      @owed.add((old_sender, number))
+      @lost.add((old_sender, number, box))
     }
   }
 }
@@ -138,6 +157,16 @@ pub fn Model.standings(self, number: Int) -> List<Text> {
 
     some("{box} {word}")
   })
+}
+
+// The senders in the notice's list whose mail hasn't gone.
+pub fn Model.marked(self, number: Int) -> Set<Text> {
+  listed = boxes.filter(box => @told.has((number, box))).map(box => @sender_of(box))
+  Set.of(listed.filter(sender => @owed.has((sender, number))))
+}
+
+pub fn Model.affected(self, sender: Str, number: Int) -> List<Text> {
+  @boxes_of(sender).filter(box => @covers(@notice(number), box))
 }
 
 pub fn Model.boxes_of(self, sender: Str) -> List<Text> {
@@ -178,22 +207,27 @@ pub fn Model.cards(self, sender: Str) -> List<Card> {
     })
 }
 
-// The mail that a sender is owed for this turn. Each is its subject, and then its paragraphs.
-// `post` is what a manager posted in this turn, if anything.
-pub fn Model.mail(self, sender: Str, post: Post?) -> List<List<Text>> {
-  @notices.keys()
-    .filter(number => @told_to(sender, number).any(it => it.1.turn == @turn))
-    .map(number => @letter(sender, number, post))
+// Sends all the mail that a sender is owed. Each is its subject, and then its paragraphs.
+pub fn Model.send_mail(edit self, sender: Str) -> List<List<Text>> {
+  numbers = @notices.keys().filter(number => @owed.has((sender, number)))
+  letters = numbers.map(number => @letter(sender, number))
+  @owed.retain(it => it.0 != sender)
+  @owed_retractions.retain(it => it.0 != sender)
+  @lost.retain(it => it.0 != sender)
+  letters
 }
 
-fn Model.letter(self, sender: Str, number: Int, post: Post?) -> List<Text> {
+fn Model.letter(self, sender: Str, number: Int) -> List<Text> {
   (own, heard) = (@told_to(sender, number), @heard_by(sender, number))
+  latest_turn = own.map(it => it.1.turn).max()
+  post = heard.last_where(it => it.turn == latest_turn)
+  has_lost = boxes.any(box => @lost.has((sender, number, box)))
   retracted = own.filter(it => it.1.retraction is not none)
   notice = @notice(number)
   is_over = retracted.size < own.size and notice.end is not none
   topic: Text = if retracted.size == own.size {
     "Retracted"
-  } else if retracted.any(it => it.1.turn == @turn) {
+  } else if has_lost or retracted.any(it => it.1.turn == latest_turn) {
     "Correction"
   } else {
     post?.title else if is_over { "Past delay" } else { "Delay" }
@@ -201,6 +235,10 @@ fn Model.letter(self, sender: Str, number: Int, post: Post?) -> List<Text> {
 
   var lines: List<Text> = ["{topic}: Typhoon {number}"]
   if is_over { lines.push("This delay is over.") }
+  if has_lost {
+    lines.push("A box that this notice was about is no longer registered to this address.")
+  }
+
   for (box, told) in own {
     lines.push(match told.retraction {
       some(why) => "This doesn't apply to your box {box}. {why.explanation}"

@@ -1,19 +1,22 @@
 // Plays random days of work against the real server, and against the model in model.tests. The
-// model says which calls are accepted, and after each, all that the senders see and are mailed.
+// model says which calls are accepted, and after each, all that the senders see and are mailed,
+// and which mail the staff see as held up.
 import calls { Edit, ExportCall }
 import random
-import server/scenarios { Checkpoint, TestClient, checkpoint, wait }
+import server/scenarios { Checkpoint, TestClient, checkpoint, set_peer, wait }
+import ../share/marks { Mark }
 import ./account { joined }
 import ./boxes { Label }
 import ./cargo_file
 import ./follow_ups
 import ./helpers {
-  correct, delay, feb, label_for, load, read_mail, release, standings, stocked, unload,
+  correct, delay, feb, label_for, load, read_mail, refuse, release, standings, stocked, unload,
 }
 import ./main { play }
 import ./model { Card, days, Model, ModelNotice, Post }
 import ./my_boxes
 import ./people { invited }
+import ./notices
 
 const items: List<Text> = ["A1", "A2", "B1", "P1", "P2", "C1", "C2"]
 const carriers: List<Text> = ["P1", "P2", "C1", "C2", "S1"]
@@ -86,22 +89,21 @@ fn release_one(edit world: Model, edit rng: random.Rng, mia: TestClient) {
   world.settle(:elsewhere)
 }
 
-// Returns what was posted, or none if that was refused.
-fn follow_up(edit world: Model, edit rng: random.Rng, mia: TestClient) -> Post? {
+fn follow_up(edit world: Model, edit rng: random.Rng, mia: TestClient) {
   (number, day) = (1 + rng.below(world.notices.size), rng.below(days))
   message: Text = "Message {world.turn}"
   var notice = world.notice(number), post = Post { title: "Update", message }
   is_out = not notice.is_withdrawn
   match rng.below(5) {
     0 => {
-      if not attempt(mia, Server.follow_ups.withdraw(number, message), is_out) { return none }
+      if not attempt(mia, Server.follow_ups.withdraw(number, message), is_out) { return }
       notice.is_withdrawn = true
       post.title = "Withdrawn"
     }
     1 | 2 => {
       is_fair = is_out and notice.end is none and notice.start < day
       if not attempt(mia, Server.follow_ups.end_delay(number, message, feb(day)), is_fair) {
-        return none
+        return
       }
 
       notice.end = day
@@ -110,7 +112,7 @@ fn follow_up(edit world: Model, edit rng: random.Rng, mia: TestClient) -> Post? 
     else => {
       post.days_late = if day >= 2 { some(day) } else { none }
       if not attempt(mia, Server.follow_ups.post_update(number, message, post.days_late), is_out) {
-        return none
+        return
       }
     }
   }
@@ -118,7 +120,6 @@ fn follow_up(edit world: Model, edit rng: random.Rng, mia: TestClient) -> Post? 
   world.notices[number] = notice
   world.post(number, post)
   world.settle(if world.notice(number).is_withdrawn { :withdrawn } else { :after_the_end })
-  post
 }
 
 fn check_screen(world: Model, name: Str, sender: TestClient) {
@@ -142,32 +143,88 @@ fn check_screen(world: Model, name: Str, sender: TestClient) {
   expect cards == world.cards(name)
 }
 
-fn check_mail(world: Model, since: Checkpoint, post: Post?) {
+type Relay = working | down | refusing(Text)
+
+fn Relay.takes(self, name: Str) -> Bool {
+  match self {
+    :working => true
+    :down => false
+    :refusing(refused) => name != refused
+  }
+}
+
+// Breaks a relay that works. Otherwise it mends it, and waits for the mail that was held up.
+fn change_relay(edit relay: Relay, edit rng: random.Rng) {
+  if relay is not :working {
+    relay = :working
+    set_peer("smtp", :ok, optional: true)
+    wait(15m, jumps: 10)
+  } else if rng.below(2) == 0 {
+    relay = :down
+    set_peer("smtp", :down, optional: true)
+  } else {
+    name = pick(edit rng, senders)
+    refuse(name)
+    relay = :refusing(name)
+  }
+}
+
+fn check_mail(edit world: Model, since: Checkpoint, relay: Relay) {
+  var count = 0
   for name in senders {
+    letters: List<List<Text>> = if relay.takes(name) { world.send_mail(name) } else { [] }
     expect since.outgoing_calls("MAIL {name}@example.com").map(read_mail).sorted()
-      == world.mail(name, post).sorted()
+      == letters.sorted()
+    count += letters.size
   }
 
-  expect since.outgoing_calls("MAIL").size == senders.sum(name => world.mail(name, post).size)
+  expect since.outgoing_calls("MAIL").size == count
+}
+
+fn check_marks(world: Model, number: Int, sam: TestClient, relay: Relay) {
+  (file, marked) = (sam.send(Server.notices.one(number)), world.marked(number))
+  mark = if relay is :down { Mark.waiting } else { Mark.refused }
+  for box in file.boxes {
+    expect box.mark == if marked.has(box.sender) { some(mark) } else { none }
+  }
+
+  counts = (file.summary.mail.waiting, file.summary.mail.refused)
+  expect counts == if relay is :down { (marked.size, 0) } else { (0, marked.size) }
+}
+
+// This goes by the mail alone, and not by the model's rules for sending it. Someone who believes
+// their latest mail about each notice has to be right about which boxes it affects.
+fn check_beliefs(world: Model, name: Str, start: Checkpoint) {
+  letters = start.outgoing_calls("MAIL {name}@example.com").map(read_mail)
+  for number, _ in world.notices {
+    latest: List<Text> = letters.last_where(it => it[0].ends_with(": Typhoon {number}")) else []
+    believed = model.boxes.filter(box => {
+      latest.has("This affects your box {box}.") or latest.has("This affected your box {box}.")
+    })
+
+    expect believed == world.affected(name, number)
+  }
 }
 
 test "after any day's work, each sender sees and is mailed just what a plain model says"
     with scenarios {
   set_time_limit(3m)
   var rng = random.new(each(0..12))
+  has_troubles = each(false, true)
   play(() => {
     (sam, mia) = (stocked(), invited("mia", :manager).0)
     members = [joined("ann"), joined("bo")]
-    var world = Model {}
+    start = checkpoint()
+    var world = Model {}, relay = Relay.working
     for turn in 0..110 {
       world.turn = turn
-      var post: Post? = none
       since = checkpoint()
-      match rng.below(20) {
+      match rng.below(if has_troubles { 26 } else { 20 }) {
+        20..=22 => change_relay(edit relay, edit rng)
         0..=10 => move_something(edit world, edit rng, sam)
-        11..=13 if not world.notices.is_empty() => post = follow_up(edit world, edit rng, mia)
+        11..=13 if not world.notices.is_empty() => follow_up(edit world, edit rng, mia)
         11..=15 => release_one(edit world, edit rng, mia)
-        16 | 17 => relabel(edit world, edit rng, sam)
+        16 | 17 | 23..=25 => relabel(edit world, edit rng, sam)
         else => {
           (reader, number) = (rng.below(2), 1 + rng.below(world.notices.size + 1))
           members[reader].send(Server.my_boxes.mark_read(number, feb(40)))
@@ -176,9 +233,16 @@ test "after any day's work, each sender sees and is mailed just what a plain mod
       }
 
       wait(5s)
-      check_mail(world, since, post)
+      for name in senders {
+        if relay.takes(name) { check_beliefs(world, name, start) }
+      }
+
+      check_mail(edit world, since, relay)
       for reader, member in members { check_screen(world, senders[reader], member) }
-      for number, _ in world.notices { expect standings(sam, number) == world.standings(number) }
+      for number, _ in world.notices {
+        expect standings(sam, number) == world.standings(number)
+        check_marks(world, number, sam, relay)
+      }
     }
 
     expect not world.told.is_empty()
