@@ -3,7 +3,6 @@
 ## Open questions
 The brief is silent on these. Each line says what the app does today.
 
-- **Should a sender hear that a box was taken from them?** They don't. If its address is changed, the box and its notices leave their screen with no mail, even if they were told of a delay.
 - **Should a mail's dates have a year?** They don't, as in the ticket's examples. So a delay from over a year ago reads like a recent one.
 
 ## Rules that always hold
@@ -46,4 +45,6 @@ Each role may also do all that the ones above it may.
 - In a notice's list, staff see "Mail waiting" on each of a sender's boxes until the relay has taken their latest news. It's "Mail refused" once the relay rejects the mail, and not if it only puts it off. That stays, even after the app gives up, until the relay takes one. A box whose address is changed has its new sender's mark. Senders see no marks.
 - Staff can narrow that list to either mark. The notice, and its tile or its row on the board, say how many senders have each, unless there are none.
 - Someone who has been invited can't join by themselves. If the invitation has expired, staff have to send it again or withdraw it.
-- If a box's address is changed, its new sender is told of the notices that cover it. They see its old retractions, but are mailed those only if the box was theirs before, while it had a notice. The old one stops seeing the box, and isn't mailed about that.
+- If a box's address is changed, its new sender is told of the notices that cover it. They see its old retractions, but are mailed those only if the box was theirs before, while it had a notice.
+- The old sender stops seeing the box. They're mailed once for each notice that covers it, or whose retraction for it they haven't been mailed, unless the box is theirs again by then. That mail says that a box is no longer registered to their address, and names neither the box nor its new sender. Its subject begins "Correction" if a box of theirs is still affected, and otherwise "Retracted".
+- If they have other boxes in that notice, it also has the usual mail about those. If not, it has the notice's first words, with no updates, estimate or period, and isn't counted in the marks.

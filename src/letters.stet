@@ -14,12 +14,14 @@ pub data Letter { subject: Text, opening: List<Text>, verdicts: List<Text>, stor
 pub fn Letter.text(self) -> Text { (@opening + @verdicts + @story).join("\n\n") }
 
 const delay_is_over = "This delay is over."
+const box_is_lost = "A box that this notice was about is no longer registered to this address."
 
-// Returns none if the address no longer has a box that the notice is about.
+// Returns none if the address has no box that the notice is about, and no loss to be told of.
 pub fn write(db: State, address: Str, number: Int) -> Letter? {
   claim (result is not none)
-    == (db.notices.row(number) is not none
-      and any code: Text { alert_for(db, address, number, code) is not none })
+    == (db.notices.row(number) is not none and any code: Text {
+      alert_for(db, address, number, code) is not none or is_lost(db, address, number, code)
+    })
 
   claim if result is some(letter) { names_their_boxes(db, address, number, letter) }
   claim if result is some(letter) { names_no_other_box(db, address, number, letter) }
@@ -31,16 +33,21 @@ pub fn write(db: State, address: Str, number: Int) -> Letter? {
       == (has_ended(db, number) and has_affected_box(db, address, number))
   }
 
-  own = own_alerts(db, address, number)
+  // It says that a box has gone just when one has, and its reader hasn't been told.
+  claim if result is some(letter) {
+    letter.opening.has(box_is_lost) == any code: Text { is_lost(db, address, number, code) }
+  }
+
+  (own, has_lost) = (own_alerts(db, address, number), has_lost_box(db, address, number))
+  if own.is_empty() and not has_lost { return none }
   alerts = own.map(((_, alert)) => alert)
-  news_at = try alerts.map(alert => alert.news_at).max()
   is_affected = alerts.any(alert => alert.retraction is none)
   saved = try db.notices.get(number)
-  notice = saved.as_told(try alerts.map(alert => alert.posts_heard(saved)).max())
+  notice = saved.as_told(alerts.map(alert => alert.posts_heard(saved)).max() else 0)
   is_over = notice.period.end is not none
   Letter {
-    subject: "{topic(notice, alerts, news_at)}: {notice.wording.headline}",
-    opening: opening(is_affected and is_over),
+    subject: "{topic(notice, alerts, has_lost)}: {notice.wording.headline}",
+    opening: opening(is_affected and is_over, has_lost),
     verdicts: own.map(((code, alert)) => verdict(code, alert.retraction, is_over)),
     story: story(notice, is_affected),
   }
@@ -56,10 +63,21 @@ fn own_alerts(db: State, address: Str, number: Int) -> List<(Text, Alert)> {
   codes.filter_map(code => db.alerts.get((number, code)).map(alert => (code, alert)))
 }
 
+// A box that's theirs again by now doesn't count.
+fn has_lost_box(db: State, address: Str, number: Int) -> Bool {
+  claim result == any code: Text { is_lost(db, address, number, code) }
+
+  mail = db.unsent.get((number, address)) else return false
+  mail.boxes.any((code, _) => db.boxes.get(code)?.owner != address)
+}
+
 // What follows is never given the State, so it has no other box to name.
 
-fn opening(is_over: Bool) -> List<Text> {
-  if is_over { [delay_is_over] } else { [] }
+fn opening(is_over: Bool, has_lost: Bool) -> List<Text> {
+  var paragraphs = List<Text>()
+  if is_over { paragraphs.push(delay_is_over) }
+  if has_lost { paragraphs.push(box_is_lost) }
+  paragraphs
 }
 
 fn verdict(code: Str, retraction: Retraction?, is_over: Bool) -> Text {
@@ -97,12 +115,13 @@ fn period_text(period: Period) -> Text {
 
 fn in_philippines(moment: Moment) -> Text { zone.format("%-d %B at %H:%M", moment + 8h) }
 
-fn topic(notice: Notice, alerts: [Alert], news_at: Moment) -> Text {
+fn topic(notice: Notice, alerts: [Alert], has_lost: Bool) -> Text {
   // Nobody who only reads the subject is told that all is well while a box of theirs is affected.
   claim (result == "Retracted") == every alert in alerts { alert.retraction is not none }
 
   if alerts.all(alert => alert.retraction is not none) { return "Retracted" }
-  if alerts.any(alert => alert.retraction is not none and alert.news_at == news_at) {
+  news_at = alerts.map(alert => alert.news_at).max()
+  if has_lost or alerts.any(alert => alert.retraction is not none and alert.news_at == news_at) {
     return "Correction"
   }
 
@@ -117,6 +136,12 @@ fn topic(notice: Notice, alerts: [Alert], news_at: Moment) -> Text {
 // It's none for a box that belongs to another address.
 spec fn alert_for(db: State, address: Str, number: Int, code: Str) -> Alert? {
   if db.boxes.row(code)?.owner == address { db.alerts.row((number, code)) } else { none }
+}
+
+spec fn is_lost(db: State, address: Str, number: Int, code: Str) -> Bool {
+  db.unsent.row((number, address)) is some(mail)
+    and mail.boxes.has(code)
+    and db.boxes.row(code)?.owner != address
 }
 
 spec fn has_ended(db: State, number: Int) -> Bool {
@@ -150,16 +175,18 @@ spec fn names_no_other_box(db: State, address: Str, number: Int, letter: Letter)
 spec fn tells_of_notice(db: State, address: Str, number: Int, letter: Letter) -> Bool {
   alerts = own_alerts(db, address, number).map(own => own.1)
   is_affected = any alert in alerts { alert.retraction is none }
-  db.notices.row(number) is some(notice) and any fullest in alerts {
-    heard = fullest.posts_heard(notice)
-    (every alert in alerts { alert.posts_heard(notice) <= heard })
-      and heard <= notice.events.size
-      and letter.opening == opening(is_affected and has_ended(db, number))
+  has_lost = any code: Text { is_lost(db, address, number, code) }
+  db.notices.row(number) is some(notice) and any heard in 0..=notice.events.size {
+    is_most_heard(notice, alerts, heard)
+      and letter.opening == opening(is_affected and has_ended(db, number), has_lost)
       and letter.story == story(notice.as_told(heard), is_affected)
-      and any latest in alerts {
-        (every alert in alerts { alert.news_at <= latest.news_at })
-          and letter.subject
-            == "{topic(notice.as_told(heard), alerts, latest.news_at)}: {notice.wording.headline}"
-      }
+      and letter.subject
+        == "{topic(notice.as_told(heard), alerts, has_lost)}: {notice.wording.headline}"
   }
+}
+
+// Someone with no box left gets none of the posts.
+spec fn is_most_heard(notice: Notice, alerts: [Alert], heard: Int) -> Bool {
+  (every alert in alerts { alert.posts_heard(notice) <= heard })
+    and (heard == 0 or any alert in alerts { alert.posts_heard(notice) == heard })
 }

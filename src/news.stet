@@ -72,11 +72,25 @@ spec fn has_come_back(before: State, after: State, code: Str) -> Bool {
     and before.former_senders.row((code, box.owner)) is not none
 }
 
+// The box has been taken from a sender while the notice covered it, or before they were mailed its
+// retraction.
+spec fn is_lost(before: State, after: State, number: Int, code: Str) -> Bool {
+  has_new_sender(before, after, code)
+    and before.boxes.row(code) is some(box)
+    and before.alerts.row((number, code)) is some(alert)
+    and (alert.retraction is none
+      or (before.unsent.row((number, box.owner)) is some(mail) and mail.boxes.has(code)))
+}
+
+spec fn is_news_for(before: State, after: State, envelope: Envelope, code: Str) -> Bool {
+  (after.boxes.row(code)?.owner == envelope.address
+      and has_news(before, after, envelope.number, code))
+    or (before.boxes.row(code)?.owner == envelope.address
+      and is_lost(before, after, envelope.number, code))
+}
+
 spec fn is_owed(before: State, after: State, envelope: Envelope) -> Bool {
-  any code: Text {
-    after.boxes.row(code)?.owner == envelope.address
-      and has_news(before, after, envelope.number, code)
-  }
+  any code: Text { is_news_for(before, after, envelope, code) }
 }
 
 // A table only knows what has changed since the change began.
@@ -89,13 +103,13 @@ spec fn is_one_change(before: State, after: State) -> Bool {
 
 fn announce(before: State, edit after: State, edit tx: Tx) {
   // Everyone with news is mailed once, and nobody else is.
-  claim before notice_mail.queue(_, _, envelope, _) {
-    is_owed(before, old after, envelope) and not notice_mail.queue(_, _, envelope, _) called
+  claim before notice_mail.queue(_, _, envelope, _, _) {
+    is_owed(before, old after, envelope) and not notice_mail.queue(_, _, envelope, _, _) called
   }
 
   claim if is_one_change(before, old after) {
     every envelope: Envelope {
-      if is_owed(before, old after, envelope) { notice_mail.queue(_, _, envelope, _) called }
+      if is_owed(before, old after, envelope) { notice_mail.queue(_, _, envelope, _, _) called }
     }
   }
 
@@ -115,10 +129,12 @@ fn announce(before: State, edit after: State, edit tx: Tx) {
   }
 
   news = alerts_with_news(before, after)
-  mail = envelopes(after, news)
+  var mail = Map<Envelope, List<Text>>()
+  add_envelopes(edit mail, after, news)
+  add_envelopes(edit mail, before, alerts_lost(before, after))
   coverage.mark_unread(edit after.alerts, news, tx.now)
-  for envelope in mail {
-    notice_mail.queue(edit after.unsent, edit tx, envelope, tx.now)
+  for envelope, codes in mail {
+    notice_mail.queue(edit after.unsent, edit tx, envelope, codes, tx.now)
   }
 }
 
@@ -169,15 +185,33 @@ fn is_standing(alerts: Alerts, key: AlertKey) -> Bool {
   alerts.get(key) is some(alert) and alert.retraction is none
 }
 
-// A sender gets one mail about each notice, however many of their boxes have news.
-fn envelopes(db: State, news: [AlertKey]) -> Set<Envelope> {
-  claim every envelope: Envelope {
-    result.has(envelope) == any key in news {
-      key.0 == envelope.number and db.boxes.row(key.1)?.owner == envelope.address
+fn alerts_lost(before: State, after: State) -> List<AlertKey> {
+  claim every key in result { is_lost(before, after, key.0, key.1) }
+  claim if is_one_change(before, after) {
+    every number: Int, code: Text {
+      if is_lost(before, after, number, code) { result.has((number, code)) }
     }
   }
 
-  Set.of(news.map(((number, code)) => Envelope { address: db.sender_of(code), number }))
+  relabeled = changes.keys(before.boxes, after.boxes).keys()
+  coverage.of_boxes(before.alerts, relabeled).filter(key => is_loss(before, after, key))
+}
+
+fn is_loss(before: State, after: State, key: AlertKey) -> Bool {
+  claim if before.alerts.row(key) is not none { result == is_lost(before, after, key.0, key.1) }
+
+  (number, code) = key
+  address = before.boxes.get(code)?.owner else return false
+  after.boxes.get(code)?.owner != address
+    and (is_standing(before.alerts, key)
+      or before.unsent.get((number, address))?.boxes.has(code) == true)
+}
+
+// A sender gets one mail about each notice, however many of their boxes have news.
+fn add_envelopes(edit mail: Map<Envelope, List<Text>>, db: State, keys: [AlertKey]) {
+  for (number, code) in keys {
+    mail.get_or_insert(Envelope { address: db.sender_of(code), number }, []).push(code)
+  }
 }
 
 // If a box is taken from its sender by mistake, they'll be owed any retraction that it has

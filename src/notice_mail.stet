@@ -24,14 +24,20 @@ Outbox is jobs.Queue {
   Value = Envelope
 }
 
-// The news joins any mail that's already waiting.
-pub fn queue(edit waiting: UnsentMail, edit tx: Tx, envelope: Envelope, news_at: Moment) {
+// `codes` are the boxes that the news is about. It joins any mail that's already waiting.
+pub fn queue(
+  edit waiting: UnsentMail,
+  edit tx: Tx,
+  envelope: Envelope,
+  codes: [Text],
+  news_at: Moment,
+) {
   // No such domain can exist, which is why the sample's senders use it.
   if envelope.address.ends_with(".invalid") { return }
 
   earlier = waiting.get(envelope.key())
   if earlier?.is_given_up != false { add_job(edit tx, envelope) }
-  waiting.put(envelope.key(), unsent.with_news(earlier, news_at))
+  waiting.put(envelope.key(), unsent.with_news(earlier, codes, news_at))
 }
 
 // Owners take turns, so a whole ship's mail doesn't hold up another notice's.
@@ -68,11 +74,9 @@ fn send(mailer: Mailer, site_url: Href, envelope: Envelope) -> Ending {
       and sent.bcc.is_empty()
   }
 
-  claim if succeeds and result.is_taken { letters.write returned none or mail.send called }
+  claim if succeeds and result.is_taken { mail.send called }
 
-  (waiting, written) = write(database.state(), envelope)
-  taken = Ending { is_taken: true, news_count: waiting.news_count }
-  letter = written else return taken
+  (waiting, letter) = write(database.state(), envelope)
   address = smtp.Address.parse_international(envelope.address)
     else return give_up(envelope, waiting, "bad address")
   message = smtp.Mail {
@@ -94,12 +98,14 @@ fn send(mailer: Mailer, site_url: Href, envelope: Envelope) -> Ending {
   }
 
   jobs.require_sent(outcome)
-  taken
+  Ending { is_taken: true, news_count: waiting.news_count }
 }
 
 // Both come from one State, so the letter has all of the news that's counted.
-fn write(db: State, envelope: Envelope) -> (Unsent, Letter?) {
-  (unsent_for(db, envelope), letters.write(db, envelope.address, envelope.number))
+fn write(db: State, envelope: Envelope) -> (Unsent, Letter) {
+  letter = letters.write(db, envelope.address, envelope.number)
+    else panic("a mail is about a box that its reader has, or has lost")
+  (unsent_for(db, envelope), letter)
 }
 
 fn unsent_for(db: State, envelope: Envelope) -> Unsent {
@@ -152,7 +158,12 @@ pub fn adopt_former_jobs() {
   database.change(rules.no_caller(), (db, tx) => {
     for number in db.notices.all().keys() {
       while FormerOutbox {}.first_for(tx, "{number}") is some(job) {
-        queue(edit db.unsent, edit tx, job.value, job.added_at)
+        // The job doesn't say which boxes have news, so any of them may.
+        codes = db.boxes_in_notice(job.value.address, number)
+        if not codes.is_empty() {
+          queue(edit db.unsent, edit tx, job.value, codes, job.added_at)
+        }
+
         FormerOutbox {}.cancel(edit tx, job)
       }
 

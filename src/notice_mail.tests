@@ -74,7 +74,7 @@ test "a box's real sender is told of its delay once its label is put right" {
     since = checkpoint()
     _ = sam.send(Server.boxes.relabel("B1", Edit.of(label_for("bo"), label_for("cy"))))
     expect mail_to("cy", since)[0].contains("This affects your box B1.")
-    expect mail_to("bo", since).is_empty()
+    expect letters_to("bo", since).map(it => it[0]) == ["Retracted: Typhoon Ada"]
   })
 }
 
@@ -227,8 +227,8 @@ test "a box's new sender is mailed even if its old one was told in the same mill
   var after = copy before, tx = saved_state.fake_tx("sam", now)
   after.boxes.put("B1", Private("cy@example.com", box))
   news.spread(before, edit after, edit tx)
-  expect Outbox {}.count_for(tx, "1") == 1
-  expect Outbox {}.first_for(tx, "1")?.value == Envelope { address: "cy@example.com", number: 1 }
+  expect Outbox {}.count_for(tx, "1") == 2
+  expect after.unsent.all().keys() == [(1, "bo@example.com"), (1, "cy@example.com")]
 }
 
 test "a mail that was held up doesn't name a box that has since gone to another address" {
@@ -244,8 +244,10 @@ test "a mail that was held up doesn't name a box that has since gone to another 
     wait(15m)
     [ann] = mail_to("ann", since) else panic("not one")
     expect ann.contains("box A1") and not ann.contains("box A2")
-    expect mail_to("bo", since).is_empty()
-    expect mail_to("cy", since).any(it => it.contains("box A2") and it.contains("box B1"))
+    [bo] = mail_to("bo", since) else panic("not one")
+    expect bo.contains("no longer registered") and not bo.contains("B1")
+    [cy] = mail_to("cy", since) else panic("not one")
+    expect cy.contains("box A2") and cy.contains("box B1")
   })
 }
 

@@ -8,8 +8,9 @@ import ../share/marks { Mark }
 pub data Unsent {
   news_count: Int,
   news_at: Moment,
-  is_refused: Bool = false,   // since the relay last took one
-  is_given_up: Bool = false,  // until there's more news
+  boxes: Map<Text, Int> = Map(),  // each that has news, with the count at its latest
+  is_refused: Bool = false,       // since the relay last took one
+  is_given_up: Bool = false,      // until there's more news
 }
 
 // By the notice's number and the sender's address.
@@ -19,14 +20,13 @@ pub fn Unsent.mark(self) -> Mark {
   if @is_refused { :refused } else { :waiting }
 }
 
-pub fn with_news(earlier: Unsent?, at: Moment) -> Unsent {
-  mail = earlier else Unsent { news_count: 0, news_at: at }
-  Unsent {
-    ..mail,
-    news_count: mail.news_count + 1,
-    news_at: max(mail.news_at, at),
-    is_given_up: false,
-  }
+pub fn with_news(earlier: Unsent?, codes: [Text], at: Moment) -> Unsent {
+  var mail = earlier else Unsent { news_count: 0, news_at: at }
+  mail.news_count += 1
+  mail.news_at = max(mail.news_at, at)
+  mail.is_given_up = false
+  for code in codes { mail.boxes[code] = mail.news_count }
+  mail
 }
 
 // How the tries at a letter ended, and the mail's `news_count` when that was written.
@@ -34,10 +34,11 @@ pub data Ending { is_taken: Bool, news_count: Int }
 
 // Returns none if nothing is left to send.
 pub fn Unsent.after(self, ending: Ending) -> Unsent? {
-  is_latest = @news_count == ending.news_count
   if not ending.is_taken {
-    return Unsent { ..self, is_refused: true, is_given_up: is_latest }
+    return Unsent { ..self, is_refused: true, is_given_up: @news_count == ending.news_count }
   }
 
-  if is_latest { none } else { Unsent { ..self, is_refused: false } }
+  var rest = Unsent { ..self, is_refused: false }
+  rest.boxes.retain((_, count) => count > ending.news_count)
+  if rest.boxes.is_empty() { none } else { rest }
 }
