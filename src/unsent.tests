@@ -1,7 +1,13 @@
-import server/scenarios { checkpoint, set_peer, wait }
+import calls { Edit }
+import tasks
+import server/scenarios { checkpoint, set_peer, stored_rows, wait }
+import ./boxes
 import ./follow_ups
-import ./helpers { letters_to, on_one_pallet, release, storm, updates_in }
+import ./helpers {
+  give, label_for, letters_to, on_one_pallet, release, storm, storm_end, updates_in,
+}
 import ./main { play }
+import ./notices
 
 with scenarios
 
@@ -58,5 +64,69 @@ test "a refused mail's 30 days count from its latest news" {
     set_peer("smtp", :ok)
     wait(2h)
     expect letters_to("bo", since).size == delivered
+  })
+}
+
+test "a loss is told once, though more news comes while that mail is being sent" {
+  play(() => {
+    (sam, mia) = on_one_pallet()
+    number = release(mia, storm())
+    wait(1m)
+    since = checkpoint()
+    set_peer("smtp", :slow(10s))
+    give(sam, "A1", "cy")
+    wait(2s)
+    mia.send(Server.follow_ups.post_update(number, "One", none))
+    expect letters_to("ann", since).map(it => it[0]) == ["Correction: Storm", "Update: Storm"]
+  })
+}
+
+test "a box that's given away while its mail is being sent is taken back by the next" {
+  play(() => {
+    ((sam, mia), since) = (on_one_pallet(), checkpoint())
+    set_peer("smtp", :slow(10s))
+    _ = release(mia, storm())
+    wait(2s)
+    set_peer("smtp", :ok)
+    give(sam, "B1", "cy")
+    expect letters_to("bo", since).map(it => it[0]) == ["Delay: Storm", "Retracted: Storm"]
+  })
+}
+
+test "news that comes during a mail's last try isn't given up with it" {
+  written = with_news(none, ["B1"], storm_end)
+  ending = Ending { is_taken: false, news_count: written.news_count }
+  expect written.after(ending)?.is_given_up == true
+  expect with_news(written, ["B1"], storm_end).after(ending)?.is_given_up == false
+}
+
+test "whatever fails while people act at once, each sender's last mail has all of their news" {
+  set_time_limit(3m)
+  play(() => {
+    ((sam, mia), since) = (on_one_pallet(), checkpoint())
+    number = release(mia, storm())
+    wait(1m)
+    relabel = Server.boxes.relabel("B1", Edit.of(label_for("bo"), label_for("cy")))
+    simulate(() => {
+      _ = tasks.map_index(3, turn => {
+        if turn == 1 { return sam.post_call(relabel) }
+        mia.post_call(Server.follow_ups.post_update(number, "Number {turn}", none))
+      })
+
+      wait(1s)
+    })
+
+    wait(1h, jumps: 10)
+    file = sam.send(Server.notices.one(number))
+    posted = file.summary.bulletin.posts.filter_map(post => post.message).reversed()
+    for box in file.boxes {
+      letter = letters_to(box.sender, since).last() else panic("no mail")
+      expect box.mark is none and updates_in(letter) == posted
+      expect letter.has("This affects your box {box.code}.")
+    }
+
+    is_lost = file.boxes[2].sender == "cy"
+    expect (letters_to("bo", since).last()?.first() == "Retracted: Storm") == is_lost
+    expect stored_rows("unsent").is_empty()
   })
 }
