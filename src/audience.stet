@@ -35,6 +35,12 @@ pub fn boxes_of(db: State, number: Int, notice: Notice) -> Set<Text> {
 
 // The same in the order of their codes, with those whose alerts have been retracted too.
 pub fn of(staff: Staff, db: State, number: Int, notice: Notice) -> List<AffectedBox> {
+  // A box has no mark just when its sender has no news of this notice that's unsent.
+  claim every box in result {
+    db.boxes.row(box.code) is some(stored)
+      and (box.mark is none) == (db.unsent.row((number, stored.owner)) is none)
+  }
+
   if notice.status is :draft {
     codes = boxes_of(db, number, notice).into_list().sorted()
     return codes.map(code => describe(staff, db, number, notice, code, :previewed))

@@ -4,7 +4,7 @@ import server/saved_state { Tx }
 import ./changes
 import ./coverage { AlertKey, Alerts, stands }
 import ./exactness { is_exact }
-import ./notice_mail { Envelope }
+import ./notice_mail { Envelope, has_unsent }
 import ./refreshing
 import ./state { State }
 
@@ -113,6 +113,15 @@ fn announce(before: State, edit after: State, edit tx: Tx) {
     }
   }
 
+  // Each piece of news is saved as unsent, and none that was already there is dropped.
+  claim if is_one_change(before, old after) {
+    every envelope: Envelope, code: Text {
+      has_unsent(after.unsent, envelope, code)
+        == (has_unsent((old after).unsent, envelope, code)
+          or (is_news_for(before, old after, envelope, code) and not envelope.is_made_up()))
+    }
+  }
+
   // News makes an alert unread, and nothing else does.
   claim every number: Int, code: Text {
     if not has_news(before, old after, number, code) {
@@ -129,23 +138,46 @@ fn announce(before: State, edit after: State, edit tx: Tx) {
   }
 
   news = alerts_with_news(before, after)
-  var mail = Map<Envelope, List<Text>>()
-  add_envelopes(edit mail, after, news)
-  add_envelopes(edit mail, before, alerts_lost(before, after))
+  mail = envelopes(before, after, news)
   coverage.mark_unread(edit after.alerts, news, tx.now)
   for envelope, codes in mail {
+    invariant every other: Envelope, code: Text {
+      has_unsent(after.unsent, other, code)
+        == (has_unsent((old after).unsent, other, code)
+          or (lists(mail, other, code) and not _rest.has(other) and not other.is_made_up()))
+    }
+
     notice_mail.queue(edit after.unsent, edit tx, envelope, codes, tx.now)
+  }
+}
+
+// Returns the boxes that each sender has news of, with those that they've lost.
+fn envelopes(before: State, after: State, news: [AlertKey]) -> Map<Envelope, List<Text>> {
+  proved require every key in news { has_news(before, after, key.0, key.1) }
+  claim every envelope, _ in result { is_owed(before, after, envelope) }
+  claim every envelope: Envelope, code: Text {
+    if lists(result, envelope, code) { is_news_for(before, after, envelope, code) }
+  }
+
+  claim if is_one_change(before, after) and has_all_news(before, after, news) {
+    every envelope: Envelope, code: Text {
+      if is_news_for(before, after, envelope, code) { lists(result, envelope, code) }
+    }
+  }
+
+  by_envelope(addressed(after, news) + addressed(before, alerts_lost(before, after)))
+}
+
+spec fn has_all_news(before: State, after: State, keys: [AlertKey]) -> Bool {
+  every number: Int, code: Text {
+    if has_news(before, after, number, code) { keys.has((number, code)) }
   }
 }
 
 // This doesn't go by an alert's time, since two changes can be made in one millisecond.
 fn alerts_with_news(before: State, after: State) -> List<AlertKey> {
   claim every key in result { has_news(before, after, key.0, key.1) }
-  claim if is_one_change(before, after) {
-    every number: Int, code: Text {
-      if has_news(before, after, number, code) { result.has((number, code)) }
-    }
-  }
+  claim if is_one_change(before, after) { has_all_news(before, after, result) }
 
   touched_alerts(before, after).keys().filter(key => is_news(before, after, key))
 }
@@ -208,10 +240,39 @@ fn is_loss(before: State, after: State, key: AlertKey) -> Bool {
 }
 
 // A sender gets one mail about each notice, however many of their boxes have news.
-fn add_envelopes(edit mail: Map<Envelope, List<Text>>, db: State, keys: [AlertKey]) {
-  for (number, code) in keys {
-    mail.get_or_insert(Envelope { address: db.sender_of(code), number }, []).push(code)
+fn by_envelope(items: [(Envelope, Text)]) -> Map<Envelope, List<Text>> {
+  claim every envelope: Envelope, code: Text {
+    lists(result, envelope, code) == items.has((envelope, code))
   }
+
+  claim every _, codes in result { not codes.is_empty() }
+
+  var mail = Map<Envelope, List<Text>>()
+  for done, (envelope, code) in items {
+    invariant every other: Envelope, listed: Text {
+      lists(mail, other, listed) == items[..done].has((other, listed))
+    }
+
+    invariant every _, codes in mail { not codes.is_empty() }
+
+    mail.get_or_insert(envelope, []).push(code)
+  }
+
+  mail
+}
+
+spec fn lists(mail: Map<Envelope, List<Text>>, envelope: Envelope, code: Text) -> Bool {
+  mail.get(envelope) is some(codes) and codes.has(code)
+}
+
+// Pairs each box with the envelope for its sender in `db`.
+fn addressed(db: State, keys: [AlertKey]) -> List<(Envelope, Text)> {
+  claim every envelope: Envelope, code: Text {
+    result.has((envelope, code))
+      == (keys.has((envelope.number, code)) and db.boxes.row(code)?.owner == envelope.address)
+  }
+
+  keys.map(((number, code)) => (Envelope { address: db.sender_of(code), number }, code))
 }
 
 // If a box is taken from its sender by mistake, they'll be owed any retraction that it has

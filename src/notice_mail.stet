@@ -16,6 +16,17 @@ Envelope is Json { is_saved = true }
 
 fn Envelope.key(self) -> (Int, Text) { (@number, @address) }
 
+// No such domain can exist, which is why the sample's senders use it.
+pub fn Envelope.is_made_up(self) -> Bool { @address.ends_with(".invalid") }
+
+pub spec fn has_unsent(waiting: UnsentMail, envelope: Envelope, code: Str) -> Bool {
+  unsent.news_of(waiting.row((envelope.number, envelope.address)), code) is not none
+}
+
+spec fn is_being_tried(waiting: UnsentMail, envelope: Envelope) -> Bool {
+  waiting.row(envelope.key()) is some(mail) and not mail.is_given_up
+}
+
 // It has one job for each mail that's waiting, so a sender's mails can't overtake one another.
 data Outbox {}
 
@@ -32,8 +43,18 @@ pub fn queue(
   codes: [Text],
   news_at: Moment,
 ) {
-  // No such domain can exist, which is why the sample's senders use it.
-  if envelope.address.ends_with(".invalid") { return }
+  claim waiting.differs_only_at(old waiting, envelope.key())
+  claim every code: Text {
+    has_unsent(waiting, envelope, code)
+      == (has_unsent(old waiting, envelope, code)
+        or (codes.has(code) and not envelope.is_made_up()))
+  }
+
+  // It gets a job unless it has one.
+  claim add_job.calls.size
+    == if envelope.is_made_up() or is_being_tried(old waiting, envelope) { 0 } else { 1 }
+
+  if envelope.is_made_up() { return }
 
   earlier = waiting.get(envelope.key())
   if earlier?.is_given_up != false { add_job(edit tx, envelope) }
@@ -74,7 +95,14 @@ fn send(mailer: Mailer, site_url: Href, envelope: Envelope) -> Ending {
       and sent.bcc.is_empty()
   }
 
-  claim if succeeds and result.is_taken { mail.send called }
+  // News counts as mailed only if it was there when the letter was written, and the relay took
+  // that.
+  claim if succeeds and result.is_taken {
+    last write(_, envelope) returned (read, _)
+      and result.news_count == read.news_count
+      and last mail.send returned reply
+      and last mail.verdict(reply) returned :done(_)
+  }
 
   (waiting, letter) = write(database.state(), envelope)
   address = smtp.Address.parse_international(envelope.address)
@@ -126,6 +154,11 @@ fn save_refusal(envelope: Envelope) {
 
 // News that came while the mail was being sent needs another job.
 fn save(edit db: State, edit tx: Tx, envelope: Envelope, ending: Ending) {
+  claim db.unsent.differs_only_at((old db).unsent, envelope.key())
+  claim (old db).unsent.row(envelope.key()) is some(mail)
+    and db.unsent.row(envelope.key()) == mail.after(ending)
+  claim add_job.calls.size == if is_being_tried(db.unsent, envelope) { 1 } else { 0 }
+
   if unsent_for(db, envelope).after(ending) is some(rest) {
     if not rest.is_given_up { add_job(edit tx, envelope) }
     db.unsent.put(envelope.key(), rest)

@@ -123,7 +123,7 @@ pub State is saved_state.Stored {
       last_notice_number: _,
       alerts,
       former_senders: _,
-      unsent: _,
+      unsent,
     } = after
 
     only_own_name = names.all_changes(before.names, (member_id, _, _) => member_id == tx.user_id)
@@ -218,6 +218,14 @@ pub State is saved_state.Stored {
       })
 
     tx.guard_rule("a sender can't touch anyone else's alerts", only_own_alerts)
+
+    // Mail is sent by jobs, which have no user.
+    keep_news = tx.user_id == "" or unsent.all_changes(before.unsent, (_, old_mail, new_mail) => {
+      old_mail is not some(earlier)
+        or (new_mail is some(later) and earlier.boxes.all((code, _) => later.boxes.has(code)))
+    })
+
+    tx.guard_rule("nobody can clear news that hasn't been mailed", keep_news)
   }
 
   // These are true of all the rows, so a new release also tests them as it starts.

@@ -9,7 +9,7 @@ const manager = Role.manager.rank()
 const staff = Role.staff.rank()
 
 // Returns whether the rules let `user_id` make this edit. It starts from two empty pallets, a box
-// of Ann's, and a released notice that has been retracted for that box.
+// of Ann's, and a released notice that has been retracted for that box. Her mail is waiting.
 fn is_allowed(user_id: Str, role: Int = 0, make_edit: fn(edit State)) -> Bool {
   var before = State {}
   before.records.insert("P1", Cargo { kind: :pallet })
@@ -19,6 +19,7 @@ fn is_allowed(user_id: Str, role: Int = 0, make_edit: fn(edit State)) -> Bool {
   before.records.insert("P3", Cargo { kind: :pallet })
   before.boxes.insert("B1", box_of("ann"))
   before.addresses.insert("ann", "ann@example.com")
+  before.unsent.insert((1, "ann@example.com"), unsent.with_news(none, ["B1"], noon))
   var after = copy before, tx = saved_state.fake_tx(user_id, noon, role)
   make_edit(edit after)
   saved_state.run_rules(before, after, edit tx)
@@ -269,4 +270,12 @@ test "a sender can't touch anyone else's alerts" {
   read_alert = Alert { retraction: :elsewhere, news_at: noon, is_read: true }
   expect is_allowed("ann", current => current.alerts.put((1, "B1"), read_alert))
   expect not is_allowed("bo", current => current.alerts.put((1, "B1"), read_alert))
+}
+
+test "nobody can clear news that hasn't been mailed" {
+  key = (1, Text("ann@example.com"))
+  other_news = unsent.with_news(none, ["B2"], noon)
+  expect is_allowed("", current => current.unsent.remove(key))
+  expect not is_allowed("mia", manager, current => current.unsent.remove(key))
+  expect not is_allowed("mia", manager, current => current.unsent.put(key, other_news))
 }

@@ -20,7 +20,21 @@ pub fn Unsent.mark(self) -> Mark {
   if @is_refused { :refused } else { :waiting }
 }
 
+// The mail's count at the box's latest news, or none if the relay has taken that.
+pub spec fn news_of(mail: Unsent?, code: Str) -> Int? {
+  if mail is some(waiting) { waiting.boxes.get(code) } else { none }
+}
+
 pub fn with_news(earlier: Unsent?, codes: [Text], at: Moment) -> Unsent {
+  claim result.news_count == (earlier?.news_count else 0) + 1
+  claim every code: Text {
+    news_of(result, code)
+      == if codes.has(code) { some(result.news_count) } else { news_of(earlier, code) }
+  }
+
+  claim result.is_refused == (earlier?.is_refused == true)
+  claim result.news_at >= at and not result.is_given_up
+
   var mail = earlier else Unsent { news_count: 0, news_at: at }
   mail.news_count += 1
   mail.news_at = max(mail.news_at, at)
@@ -34,6 +48,15 @@ pub data Ending { is_taken: Bool, news_count: Int }
 
 // Returns none if nothing is left to send.
 pub fn Unsent.after(self, ending: Ending) -> Unsent? {
+  // Only a letter that the relay took clears any news, and just what came before it was written.
+  claim every code: Text {
+    is_told = ending.is_taken and news_of(self, code) is some(count) and count <= ending.news_count
+    news_of(result, code) == if is_told { none } else { news_of(self, code) }
+  }
+
+  claim if result is some(rest) { rest.is_refused != ending.is_taken }
+  claim if @news_count != ending.news_count and not @is_given_up { result?.is_given_up != true }
+
   if not ending.is_taken {
     return Unsent { ..self, is_refused: true, is_given_up: @news_count == ending.news_count }
   }
@@ -41,4 +64,11 @@ pub fn Unsent.after(self, ending: Ending) -> Unsent? {
   var rest = Unsent { ..self, is_refused: false }
   rest.boxes.retain((_, count) => count > ending.news_count)
   if rest.boxes.is_empty() { none } else { rest }
+}
+
+// However a letter ends, news that came after it was written is still waiting to be sent.
+pub proof fn merging_loses_nothing(written: Unsent, code: Text, at: Moment, is_taken: Bool) {
+  spec rest =
+    with_news(written, [code], at).after(Ending { is_taken, news_count: written.news_count })
+  claim news_of(rest, code) is not none and rest?.is_given_up == false
 }
