@@ -1,13 +1,16 @@
 #!/usr/bin/env python3
-"""Takes a full ship through the built server: 4,000 boxes, a notice, a correction and a restart.
+"""Takes a full ship through the built server: 4,000 boxes, a notice, a correction and a restart,
+and then the mail to their 1,500 senders.
 
 To measure years of work, set VOYAGES. Each one uses the same pallets and containers again.
 """
 import http.client
 import json
 import os
+import socketserver
 import subprocess
 import tempfile
+import threading
 import time
 from datetime import datetime, timedelta
 
@@ -16,16 +19,53 @@ CONTAINERS, PALLETS_EACH, BOXES_EACH, SENDERS = 10, 20, 20, 1500
 PALLETS = CONTAINERS * PALLETS_EACH
 BOXES = PALLETS * BOXES_EACH
 ADMIN = {"email": "admin@example.com", "password": "a-long-password"}
+REFUSED = "sender7@example.com"
+
+
+class Relay(socketserver.StreamRequestHandler):
+    """Takes every mail but those to REFUSED, once it's open."""
+
+    is_open = False
+    readers = []
+
+    def reply(self, line):
+        self.wfile.write(f"{line}\r\n".encode())
+
+    def handle(self):
+        if not Relay.is_open:
+            return self.reply("421 closed")
+        self.reply("220 ready")
+        for line in self.rfile:
+            if line.startswith(b"RCPT"):
+                reader = line.decode().split("<")[1].split(">")[0]
+                self.reply("550 5.1.1 no such user" if reader == REFUSED else "250 ok")
+            elif line.startswith(b"DATA"):
+                self.reply("354 go on")
+                if b".\r\n" in self.rfile:
+                    Relay.readers.append(reader)
+                    self.reply("250 taken")
+            else:
+                self.reply("221 bye" if line.startswith(b"QUIT") else "250 ok")
+
+
+class RelayServer(socketserver.ThreadingTCPServer):
+    daemon_threads = True
+    request_queue_size = 64
+
+    def handle_error(self, request, client_address):
+        """The server is killed with its connections open."""
 
 
 class Server:
-    def __init__(self, folder):
+    def __init__(self, folder, relay_port):
         self.folder = folder
+        self.relay_port = relay_port
         self.headers = {"content-type": "application/json", "origin": os.environ["URL"]}
         self.slowest = {}
 
     def start(self):
         settings = {"DATA": self.folder, "ADMIN_EMAIL": ADMIN["email"], "ADMIN_PASSWORD": ADMIN["password"]}
+        settings |= {"SMTP": f"127.0.0.1:{self.relay_port}", "MAIL_FROM": "app@example.com", "SITE_URL": os.environ["URL"]}
         self.process = subprocess.Popen(
             [os.environ["PROGRAM"]], env=os.environ | settings, stderr=subprocess.DEVNULL
         )
@@ -69,7 +109,7 @@ def loads(voyage):
 def sail(server, voyage):
     """Fills the ship and releases a notice about it. Returns the notice's number."""
     for box in range(BOXES):
-        email = f"sender{box % SENDERS}@sample.invalid"
+        email = f"sender{box % SENDERS}@example.com"
         label = {"sender": "Ann", "email": email, "recipient": "Lola", "destination": "Cebu"}
         server.call("boxes/add", label=label, code=f"B{voyage}-{box}")
     for carrier, items in loads(voyage):
@@ -97,7 +137,9 @@ def check(server):
     # One container missed the ship.
     lines = server.call("cargo_file/summary", code="C0")["lines"]
     server.call("corrections/correct", code="C0", lines={"was": lines, "now": lines[:-1]}, reason="Left behind")
+    assert server.call("notices/board")["past"][0]["mail"] == {"waiting": SENDERS, "refused": 0}
     server.stop()
+    Relay.is_open = True
     server.start()
 
     left_behind = BOXES // CONTAINERS
@@ -108,9 +150,20 @@ def check(server):
     assert server.call("cargo/list", kind="box", query={"search": "sender1499@"})["total"] == 2 * VOYAGES
     assert server.call("cargo/list", kind="pallet", query={})["rows"][0]["item_count"] == BOXES_EACH
 
+    # The release and the correction arrive as one mail for each sender.
+    deadline = time.monotonic() + 120 * VOYAGES
+    while any(notice["mail"]["waiting"] for notice in server.call("notices/board")["past"]):
+        assert time.monotonic() < deadline, "the mail didn't go"
+        time.sleep(0.2)
+    others = {f"sender{n}@example.com" for n in range(SENDERS)} - {REFUSED}
+    assert sorted(Relay.readers) == sorted(list(others) * VOYAGES)
+    boxes = server.call("notices/one", number=number)["boxes"]
+    assert all(box.get("mark") == ("refused" if box["email"] == REFUSED else None) for box in boxes)
 
-with tempfile.TemporaryDirectory() as folder:
-    server = Server(f"{folder}/data")
+
+with tempfile.TemporaryDirectory() as folder, RelayServer(("127.0.0.1", 0), Relay) as relay:
+    threading.Thread(target=relay.serve_forever, daemon=True).start()
+    server = Server(f"{folder}/data", relay.server_address[1])
     server.start()
     try:
         check(server)
