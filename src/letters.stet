@@ -113,7 +113,7 @@ fn period_text(period: Period) -> Text {
   "The delay {span}, Philippine time (UTC+8)."
 }
 
-fn in_philippines(moment: Moment) -> Text { zone.format("%-d %B at %H:%M", moment + 8h) }
+fn in_philippines(moment: Moment) -> Text { zone.format("%-d %B %Y at %H:%M", moment + 8h) }
 
 fn topic(notice: Notice, alerts: [Alert], has_lost: Bool) -> Text {
   // Nobody who only reads the subject is told that all is well while a box of theirs is affected.

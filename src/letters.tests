@@ -16,7 +16,7 @@ test "a delay that had ended before its release is mailed as over, with its star
       "Past delay: Storm",
       "This delay is over.",
       "This affected your box B1.",
-      "The delay lasted from 1 November at 13:00 to 3 November at 04:00, Philippine time (UTC+8).",
+      "The delay lasted from 1 November 2026 at 13:00 to 3 November 2026 at 04:00, Philippine time (UTC+8).",
     ]
   })
 }
@@ -29,7 +29,7 @@ test "a mail gives a delay's start, and says that it's over once a manager ends 
     expect first[..3] == [
       "Delay: Storm",
       "This affects your box B1.",
-      "The delay began on 1 November at 13:00, Philippine time (UTC+8).",
+      "The delay began on 1 November 2026 at 13:00, Philippine time (UTC+8).",
     ]
 
     later = checkpoint()
@@ -39,15 +39,15 @@ test "a mail gives a delay's start, and says that it's over once a manager ends 
       "Moving again: Storm",
       "This delay is over.",
       "This affected your box B1.",
-      "The delay lasted from 1 November at 13:00 to 3 November at 04:00, Philippine time (UTC+8).",
+      "The delay lasted from 1 November 2026 at 13:00 to 3 November 2026 at 04:00, Philippine time (UTC+8).",
     ]
   })
 }
 
 test "the date in the Philippines changes at 16:00 UTC, all year round" {
-  expect in_philippines(utc("2026-12-31T15:59")) == "31 December at 23:59"
-  expect in_philippines(utc("2026-12-31T16:00")) == "1 January at 00:00"
-  expect in_philippines(utc("2026-06-30T16:00")) == "1 July at 00:00"
+  expect in_philippines(utc("2026-12-31T15:59")) == "31 December 2026 at 23:59"
+  expect in_philippines(utc("2026-12-31T16:00")) == "1 January 2027 at 00:00"
+  expect in_philippines(utc("2026-06-30T16:00")) == "1 July 2026 at 00:00"
 }
 
 // ## A box that goes to another address

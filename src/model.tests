@@ -266,5 +266,5 @@ fn Model.letter(self, sender: Str, number: Int) -> List<Text> {
 
 // Each of the model's days begins at noon UTC.
 fn in_manila(day: Int) -> Text {
-  if day == 0 { "31 January at 20:00" } else { "{day} February at 20:00" }
+  if day == 0 { "31 January 2027 at 20:00" } else { "{day} February 2027 at 20:00" }
 }
