@@ -28,7 +28,8 @@ export mutation post_update(
   db.notices.put(number, notice)
 }
 
-// Any box that only went in after `at` gets a retraction.
+// Any box that only went in after `at` gets a retraction. With no `days_late`, the last estimate
+// stands.
 export mutation end_delay(
   _: Staff,
   edit db: State,
@@ -36,12 +37,13 @@ export mutation end_delay(
   number: Int,
   message: Message,
   at: Moment?,
+  days_late: DaysLate? = none,
 ) {
   var notice = access.notice_to_change(db, tx.role, number, :released)
   if notice.period.end is not none { fail calls.invalid("This delay has already ended.") }
   notice.period = Period.between(notice.period.start, times.past(at, tx.now, "at"))
     else fail calls.invalid("Choose a time after the delay began.", field: "at")
-  notice.events.push(Event { step: :ended, author_id: tx.user_id, at: tx.now, message })
+  notice.events.push(Event { step: :ended, author_id: tx.user_id, at: tx.now, message, days_late })
   db.notices.put(number, notice)
 }
 

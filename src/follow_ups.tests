@@ -1,8 +1,10 @@
+import test_tabs
 import server/scenarios
 import ./helpers { at_sea, delay, feb, load, release, standings }
 import ./main { play }
 import ./people { invited }
 import ./drafts
+import ./notices
 
 with scenarios
 
@@ -49,4 +51,19 @@ fn follow_ups(number: Int) -> List<calls.ExportCall<()>> {
     Server.follow_ups.end_delay(number, "Sailing", none),
     Server.follow_ups.withdraw(number, "Wrong ship"),
   ]
+}
+
+test "ending a delay takes a final estimate, and a blank one keeps the last" with test_tabs {
+  (typed, days_late) = each(("20", 20), ("", 5))
+  play(() => {
+    (_, mia) = (at_sea(), invited("mia", :manager).0)
+    number = release(mia, delay("S1", 12, none))
+    tab = mia.open_tab("/notices/{number}")
+    tab.click("End the delay")
+    tab.type("Message", "Sailing")
+    tab.type("Days late, in all", typed)
+    tab.click("End it")
+    bulletin = mia.send(Server.notices.one(number)).summary.bulletin
+    expect bulletin.period.end is not none and bulletin.days_late == days_late
+  })
 }

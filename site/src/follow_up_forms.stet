@@ -50,22 +50,29 @@ view FollowUpForm(number: Int, follow_up: FollowUp, on.close) {
       <label>"Message" <textarea name="message" rows="3" required autofocus></textarea></label>
     </div>
     match follow_up {
-      :update => <Field
-        label="Days late, in all"
-        name="days_late"
-        inputmode="numeric"
-        hint="Leave this blank to keep the last estimate."
-      />
-      :end => <Field
-        label="When it ended"
-        name="at"
-        type="datetime-local"
-        hint="Blank means just now. A box that was only loaded afterward gets a retraction."
-      />
+      :update => <EstimateField/>
+      :end => {
+        <Field
+          label="When it ended"
+          name="at"
+          type="datetime-local"
+          hint="Blank means just now. A box that was only loaded afterward gets a retraction."
+        />
+        <EstimateField/>
+      }
       :withdraw => <p class="alert warning">
         "This is for a notice that was wrong. Every box gets a retraction, and that can't be undone."
       </p>
     }
     <FormButtons accept={follow_up.accept} on.cancel={on.close()}/>
   </form>
+}
+
+view EstimateField() {
+  <Field
+    label="Days late, in all"
+    name="days_late"
+    inputmode="numeric"
+    hint="Leave this blank to keep the last estimate."
+  />
 }
