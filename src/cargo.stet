@@ -55,6 +55,7 @@ export mutation remove(_: Staff, edit db: State, code: Text) {
 
   db.records.remove(code)
   db.boxes.remove(code)
+  db.due_days.remove(code)
 }
 
 pub fn register(edit db: State, kind: Kind, typed_code: Str) -> Text {

@@ -1,6 +1,6 @@
 // What the scenes share.
 import calls { Edit, ExportCall, Seen }
-import time
+import time { Date }
 import server/scenarios { Behavior, Checkpoint, OutgoingCall, TestClient, set_peer_behavior, wait }
 import ./boxes { Label }
 import ./cargo
@@ -29,8 +29,18 @@ pub fn add_box(staff: TestClient, code: Str, sender: Str) {
 // Changes the address on a box's label.
 pub fn give(staff: TestClient, code: Str, sender: Str) {
   seen = staff.send(Server.cargo_file.summary(code)).label else panic("a box has a label")
-  _ = staff.send(Server.boxes.relabel(code, Edit.of(seen, label_for(sender))))
+  _ = staff.send(Server.boxes.relabel(code, Edit.of(seen, Label { ..label_for(sender), due: seen.due })))
 }
+
+// Changes the due day on a box's label.
+pub fn set_due(staff: TestClient, code: Str, due: Date?) {
+  seen = staff.send(Server.cargo_file.summary(code)).label else panic("a box has a label")
+  _ = staff.send(Server.boxes.relabel(code, Edit.of(seen, Label { ..seen, due })))
+}
+
+pub fn date(text: Str) -> Date { Date.parse(text) else panic("that's a valid date") }
+
+pub const march_10 = date("2027-03-10")
 
 // Noon on a day of February 2027. A scene starts on the morning of March 1, which is day 29.
 pub fn feb(day: Int) -> Moment { utc("2027-01-31T12:00") + 24h * day }

@@ -2,6 +2,7 @@
 // so a mail that was held up can't announce a delay that has since been retracted.
 import zone
 import ../share/period { Period }
+import ../share/philippines
 import ../share/retractions { Retraction }
 import ./coverage { Alert }
 import ./notice { Notice }
@@ -113,7 +114,7 @@ fn period_text(period: Period) -> Text {
   "The delay {span}, Philippine time (UTC+8)."
 }
 
-fn in_philippines(moment: Moment) -> Text { zone.format("%-d %B %Y at %H:%M", moment + 8h) }
+fn in_philippines(moment: Moment) -> Text { zone.format("%-d %B %Y at %H:%M", moment + philippines.offset) }
 
 fn topic(notice: Notice, alerts: [Alert], has_lost: Bool) -> Text {
   // Nobody who only reads the subject is told that all is well while a box of theirs is affected.

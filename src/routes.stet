@@ -8,6 +8,7 @@ import ./cargo
 import ./cargo_file
 import ./corrections
 import ./drafts
+import ./due_days
 import ./follow_ups
 import ./loading
 import ./my_boxes
@@ -34,6 +35,7 @@ pub fn add(edit router: backend.Router) {
   cargo_file.add_routes(edit router)
   corrections.add_routes(edit router)
   drafts.add_routes(edit router)
+  due_days.add_routes(edit router)
   follow_ups.add_routes(edit router)
   loading.add_routes(edit router)
   my_boxes.add_routes(edit router)

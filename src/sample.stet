@@ -116,7 +116,7 @@ fn add_box(edit db: State, tx: Tx, position: Int) {
     label.email = address
   }
 
-  _ = boxes.save_label(edit db, code, label)
+  _ = boxes.save_label(edit db, code, label, tx.now)
 }
 
 fn add_notice(edit db: State, take notice: Notice) {

@@ -1,5 +1,6 @@
 // What the server saves, and the rules that it follows. Rows are held in memory, and each change is
 // synced to a log on disk before the reply is sent.
+import time { Date }
 import server/members
 import server/private_rows { Private }
 import server/saved_state
@@ -67,6 +68,7 @@ pub type State {
   // When a box that had alerts was last taken from an address, by its code and that address.
   pub former_senders: store.Table<(Text, Text), Moment> = store.Table(),
   pub unsent: UnsentMail = store.Table(),
+  pub due_days: store.Table<Text, Date> = store.Table(),  // by the box's code
 }
 
 pub State is store.Tables
@@ -124,6 +126,7 @@ pub State is saved_state.Stored {
       alerts,
       former_senders: _,
       unsent,
+      due_days,
     } = after
 
     only_own_name = names.all_changes(before.names, (member_id, _, _) => member_id == tx.user_id)
@@ -144,6 +147,7 @@ pub State is saved_state.Stored {
 
     is_cargo_unchanged = records.all_changes(before.records, (_, _, _) => false)
       and boxes.all_changes(before.boxes, (_, _, _) => false)
+      and due_days.all_changes(before.due_days, (_, _, _) => false)
     only_staff = tx.role >= Role.staff.rank() or is_cargo_unchanged
     kept_only_staff =
       tx.keeps_rule("only staff change the labels and the loading records", only_staff)
@@ -245,6 +249,12 @@ pub State is saved_state.Stored {
     ) and after.boxes.all_changes(before.boxes, (code, _, _) => is_labeled_if_box(after, code))
     checks.guard_rule("every box has a label, and nothing else does", have_labels)
 
+    only_boxes_are_due = after.due_days.all_changes(
+      before.due_days,
+      (code, _, _) => is_labeled_if_due(after, code),
+    ) and after.boxes.all_changes(before.boxes, (code, _, _) => is_labeled_if_due(after, code))
+    checks.guard_rule("only a box has a due day", only_boxes_are_due)
+
     stays_exact = exactness.stays_exact(before, after)
     checks.guard_rule("a notice covers exactly the boxes that were inside", stays_exact)
   }
@@ -254,6 +264,10 @@ fn stays_of(cargo: Cargo?) -> List<Stay> { cargo?.stays else [] }
 
 fn is_labeled_if_box(state: State, code: Str) -> Bool {
   (state.records.get(code)?.kind == :box) == state.boxes.has(code)
+}
+
+fn is_labeled_if_due(state: State, code: Str) -> Bool {
+  state.boxes.has(code) or not state.due_days.has(code)
 }
 
 fn fits_its_carriers(records: Records, cargo: Cargo) -> Bool {

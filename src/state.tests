@@ -2,6 +2,7 @@
 // would notice if a rule were weakened or removed.
 import ../share/period { Period }
 import ./coverage { Alert }
+import ./helpers { march_10 }
 import ./notice { Event, Notice, Status, Wording }
 
 const noon = Moment.from_seconds(43_200)
@@ -45,6 +46,12 @@ test "only staff change the labels and the loading records" {
   expect not is_allowed("ann", current => current.boxes.put("B1", box_of("bo")))
   expect not is_allowed("ann", current => current.records.remove("P1"))
   expect not is_allowed("ann", current => current.records.put("P2", Cargo { kind: :pallet }))
+}
+
+test "only staff set a due day, and only for a box" {
+  expect is_allowed("sam", staff, current => current.due_days.put("B1", march_10))
+  expect not is_allowed("ann", current => current.due_days.put("B1", march_10))
+  expect not is_allowed("sam", staff, current => current.due_days.put(each("P1", "X9"), march_10))
 }
 
 fn entry(removed: List<Stay>, added: List<Stay>) -> LogEntry {

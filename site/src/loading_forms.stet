@@ -7,6 +7,7 @@ import ../../share/codes { tidy }
 import ../../share/kinds { Kind }
 import ../../src/cargo_file { Summary }
 import ../../src/loading
+import ./due_day_form { DueDayButton }
 import ./layout { Field, FormButtons }
 
 type Move = fill(inner: Kind) | empty(inner: Kind) | put_in(outer: Kind) | take_out(carrier: Text)
@@ -24,6 +25,7 @@ pub view LoadingButtons(cargo: Summary) {
       <button on.click={@move = :empty(inner)}>
         <Icon name={icons.arrow_up_from_line}/>"Unload {inner.plural}"
       </button>
+      <DueDayButton carrier={cargo.code}/>
     }
     if @holder is some(leg) {
       <button on.click={@move = :take_out(leg.carrier)}>"Unload from {leg.carrier}"</button>

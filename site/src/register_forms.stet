@@ -1,5 +1,6 @@
 // The forms that add to the register, edit a label and take back a mistyped code.
 import editing { Draft }
+import locale
 import router
 import widgets/dialog
 import widgets/toasts
@@ -82,6 +83,7 @@ pub view LabelSection(code: Str, label: Label) {
       <div>
         <dt>"To"</dt><dd><TwoLines first={label.recipient} second={label.destination}/></dd>
       </div>
+      if label.due is some(due) { <div><dt>"Due"</dt><dd class="due">{locale.date(due)}</dd></div> }
     </dl>
   </section>
   if @is_editing {
@@ -118,6 +120,12 @@ view LabelFields(edit label: Draft<Label>) {
       value={edit @label.destination}
       placeholder="Town and province"
       required
+    />
+    <Field
+      label="Due day"
+      type="date"
+      value={edit @label.due}
+      hint="In the Philippines, before any delay. It can be blank."
     />
   </div>
   <p class="muted">
