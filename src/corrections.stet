@@ -54,7 +54,7 @@ export query effects(
   var corrected = copy db.records
 
   // allow(lost-edit): This is a dry run.
-  corrected.put(code, Cargo { kind: loading.find(db, code).kind, stays })
+  corrected.put(code, Cargo { ..loading.find(db, code), stays })
 
   var found = List<Effect>()
   for (number, notice) in db.notices.all().to_list() {
@@ -84,6 +84,10 @@ fn to_stays(db: State, code: Str, lines: [Line], now: Moment) -> List<Stay> {
         "{code} has to leave {earlier.carrier} before its time in {later.carrier} begins."
       )
     }
+  }
+
+  if loading.find(db, code).delivered_at is some(at) and not records.are_over_by(stays, at) {
+    fail calls.invalid("{code} has to be unloaded by the time that it was delivered.")
   }
 
   stays

@@ -6,6 +6,7 @@ import ./boxes { Label }
 import ./cargo
 import ./cargo_file
 import ./corrections { Line }
+import ./deliveries
 import ./drafts { Details }
 import ./loading
 import ./notice { Wording }
@@ -64,6 +65,19 @@ pub fn load(carrier: Str, items: List<Text>, at: Moment) -> ExportCall<()> {
 
 pub fn unload(carrier: Str, items: List<Text>, at: Moment) -> ExportCall<()> {
   Server.loading.unload(carrier, items, at)
+}
+
+pub fn deliver(items: List<Text>, at: Moment?) -> ExportCall<()> {
+  Server.deliveries.deliver(items, at)
+}
+
+// Returns Sam and Mia, who is a manager. A1, A2 and B1 have been on P1 since February 1, and P1 in
+// C1 since February 5.
+pub fn in_one_container() -> (TestClient, TestClient) {
+  sam = stocked()
+  sam.send(load("P1", ["A1", "A2", "B1"], feb(1)))
+  sam.send(load("C1", ["P1"], feb(5)))
+  (sam, invited("mia", :manager).0)
 }
 
 // Returns Sam, after he has recorded this:

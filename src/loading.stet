@@ -19,8 +19,13 @@ export mutation load(
 ) {
   start = times.past(at, tx.now, "at")
   for code in batch(items) {
-    var stays = copy find(db, code).stays
+    saved = find(db, code)
     check_fits(db, code, carrier)
+    if saved.delivered_at is not none {
+      fail calls.invalid("{code} has been delivered, so it can't be loaded.")
+    }
+
+    var stays = copy saved.stays
     if stays.last() is some(latest) and not latest.period.is_over_by(start) {
       fail calls.invalid(why_not_free(db, code, latest))
     }
@@ -63,7 +68,7 @@ const max_suggestions = 30
 export query waiting(_: Staff, db: State, kind: Kind) -> List<Text> {
   var found = db.records.all_with_key(it => it.kind, kind.name).to_list()
   found.retain(((_, cargo)) => if kind is :box {
-    cargo.stays.is_empty()
+    cargo.stays.is_empty() and cargo.delivered_at is none
   } else {
     not cargo.is_loaded()
   })
@@ -90,7 +95,7 @@ export query held_by(_: Staff, db: State, carrier: Text) -> List<Text> {
 }
 
 // A label that's scanned twice counts once.
-fn batch(typed: [Text]) -> Set<Text> {
+pub fn batch(typed: [Text]) -> Set<Text> {
   if typed.is_empty() { fail calls.invalid("Choose at least one.", field: "items") }
   Set.of(typed.map(code => codes.tidy(code)))
 }
@@ -120,7 +125,8 @@ fn why_not_free(db: State, code: Str, latest: Stay) -> Text {
 // Gives words such as "on PAL-07".
 fn place_name(db: State, carrier: Str) -> Text { "{find(db, carrier).kind.preposition} {carrier}" }
 
-// Replaces an item's stays, which have to be in order, and logs the difference.
+// Replaces an item's stays, which have to be in order, and logs the difference. The deed says
+// what becomes of its delivery.
 pub fn save_stays(edit db: State, tx: Tx, code: Str, stays: List<Stay>, deed: Deed) {
   claim if succeeds {
     (old db).records.row(code) is some(was)
@@ -145,6 +151,11 @@ pub fn save_stays(edit db: State, tx: Tx, code: Str, stays: List<Stay>, deed: De
 
   db.log.insert((code, db.log.count_under(code)), entry)
 
-  // allow(slow-guard): This guard is what keeps an item out of two carriers at once.
-  db.records.put(code, Cargo { kind: saved.kind, stays })
+  delivered_at = match deed {
+    :delivered(at) => some(at)
+    :loaded | :unloaded | :corrected(_) => saved.delivered_at
+  }
+
+  // allow(slow-guard): This keeps an item out of two carriers at once, or any after its delivery.
+  db.records.put(code, Cargo { kind: saved.kind, stays, delivered_at })
 }

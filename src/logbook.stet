@@ -2,14 +2,30 @@
 import ./records { Stay }
 import ./state { LogEntry, State }
 
-// Returns whether the item's new entries, taken in order, turn its old stays into its new ones.
+// Returns whether the item's new entries, taken in order, turn its old stays and delivery into its
+// new ones.
 pub fn explains(before: State, after: State, code: Str) -> Bool {
   var entries = List<LogEntry>()
   for position in before.log.count_under(code)..after.log.count_under(code) {
     entries.push(after.log.get((code, position)) else return false)
   }
 
-  lead_to(before.records.get(code)?.stays else [], entries, after.records.get(code)?.stays else [])
+  (first, last) = (before.records.get(code), after.records.get(code))
+  lead_to(first?.stays else [], entries, last?.stays else [])
+    and lead_to_delivery(first?.delivered_at, entries, last?.delivered_at)
+}
+
+fn lead_to_delivery(first: Moment?, entries: [LogEntry], last: Moment?) -> Bool {
+  var delivered_at = first
+  for entry in entries {
+    match entry.deed {
+      :delivered(at) if delivered_at is none => delivered_at = at
+      :delivered(_) => return false
+      :loaded | :unloaded | :corrected(_) => {}
+    }
+  }
+
+  delivered_at == last
 }
 
 fn lead_to(first: [Stay], entries: [LogEntry], last: [Stay]) -> Bool {

@@ -12,8 +12,10 @@ pub fn Stay.is_past(self, now: Moment) -> Bool {
   (@period.end else @period.start) <= now
 }
 
-// All of an item's stays are in its own row, so no row can be made that has it in two places.
-pub data Cargo { kind: Kind, stays: List<Stay> = [] } where are_in_order(stays)
+// All of an item's stays are in its own row, so no row can be made that has it in two places, or
+// in any once it's delivered.
+pub data Cargo { kind: Kind, stays: List<Stay> = [], delivered_at: Moment? = none }
+  where are_in_order(stays) and (delivered_at is not some(at) or are_over_by(stays, at))
 
 pub fn Cargo.is_loaded(self) -> Bool { @stays.any(stay => stay.period.end is none) }
 
@@ -22,6 +24,10 @@ pub fn are_in_order(stays: [Stay]) -> Bool {
   every later in 0..stays.size {
     every earlier in 0..later { stays[earlier].period.is_over_by(stays[later].period.start) }
   }
+}
+
+pub fn are_over_by(stays: [Stay], moment: Moment) -> Bool {
+  stays.all(stay => stay.period.is_over_by(moment))
 }
 
 // Nothing is ever directly inside two carriers at once.

@@ -7,6 +7,7 @@ import ./boxes
 import ./cargo
 import ./cargo_file
 import ./corrections
+import ./deliveries
 import ./drafts
 import ./due_days
 import ./follow_ups
@@ -34,6 +35,7 @@ pub fn add(edit router: backend.Router) {
   cargo.add_routes(edit router)
   cargo_file.add_routes(edit router)
   corrections.add_routes(edit router)
+  deliveries.add_routes(edit router)
   drafts.add_routes(edit router)
   due_days.add_routes(edit router)
   follow_ups.add_routes(edit router)

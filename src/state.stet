@@ -34,7 +34,7 @@ pub BoxIndexes is store.Indexes<Text, Private<Box>> {
 pub type Reason = Text
   where not it.is_blank() and it.char_count() <= 300, "Give a reason, in up to 300 characters."
 
-pub type Deed = loaded | unloaded | corrected(Reason)
+pub type Deed = loaded | unloaded | corrected(Reason) | delivered(Moment)
 
 // One change to an item's loading records.
 pub data LogEntry {
@@ -160,14 +160,18 @@ pub State is saved_state.Stored {
     kept_are_past = tx.keeps_rule("nothing is loaded or unloaded in the future", are_past)
     proved require kept_are_past
 
+    have_arrived = records.all_new_values(
+      before.records,
+      cargo => cargo.delivered_at,
+      delivered_at => delivered_at is not some(at) or at <= tx.now,
+    )
+    tx.guard_rule("nothing is delivered in the future", have_arrived)
+
     is_logged = records.all_changes(
       before.records,
       (code, _, _) => logbook.explains(before, after, code),
     ) and log.all_changes(before.log, (key, _, _) => logbook.explains(before, after, key.0))
-    tx.guard_rule(
-      "the log says just what was removed from the loading records, and added",
-      is_logged,
-    )
+    tx.guard_rule("the log says just which stays and deliveries were removed, and added", is_logged)
 
     log_is_true = log.all_old_rows(before.log, _ => false)
       and log.all_new_values(before.log, entry => entry.author_id, id => id == tx.user_id)

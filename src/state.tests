@@ -120,6 +120,36 @@ test "the log has no entry for a move that wasn't made, or at the wrong time or 
   expect not may_log([on_p2], [move], from: each(0, 2))
 }
 
+// Gives B1 this delivery, and logs these deeds as the author's.
+fn force_delivery(
+  edit current: State,
+  delivered_at: Moment?,
+  deeds: [Deed],
+  author_id: Str = "sam",
+) {
+  current.records.put("B1", Cargo { kind: :box, delivered_at })
+  for position, deed in deeds {
+    current.log.put(("B1", position), LogEntry { ..entry([], []), author_id, deed })
+  }
+}
+
+fn may_deliver(delivered_at: Moment?, deeds: [Deed]) -> Bool {
+  is_allowed("sam", staff, current => force_delivery(edit current, delivered_at, deeds))
+}
+
+test "only staff record a delivery, never in the future, and the log has just what they did" {
+  expect may_deliver(noon, [:delivered(noon)])
+  expect not is_allowed(
+    "ann",
+    current => force_delivery(edit current, noon, [:delivered(noon)], "ann"),
+  )
+  expect not may_deliver(noon + 1m, [:delivered(noon + 1m)])
+  expect not may_deliver(noon, []) and not may_deliver(noon, [:unloaded])
+  expect not may_deliver(noon, [:delivered(noon - 1m)])
+  expect not may_deliver(noon, [:delivered(noon - 1m), :delivered(noon)])
+  expect not may_deliver(none, [:delivered(noon)])
+}
+
 test "cargo is only ever inside a registered carrier of the next size" {
   carrier = each("B1", "X9")
   expect not is_allowed("sam", staff, current => force_stay(edit current, carrier, Period {

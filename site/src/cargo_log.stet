@@ -22,6 +22,7 @@ view ChangeRow(change: Change) {
       match change.deed {
         :loaded => <strong>"Loaded"</strong>
         :unloaded => <strong>"Unloaded"</strong>
+        :delivered(at) => <strong>"Delivered on {locale.date_time(at)}"</strong>
         :corrected(reason) => {
           <strong>"Corrected: {reason}"</strong>
           for stay in change.removed key stay.period.start { <p><del>{stay_text(stay)}</del></p> }

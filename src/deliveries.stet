@@ -1,0 +1,36 @@
+// The end of a box's journey. A batch is saved whole or not at all.
+import calls
+import server/backend { Staff, Tx }
+import ../share/period { Period }
+import ./loading
+import ./records { Cargo, Stay }
+import ./state { State }
+import ./times
+
+export mutation deliver(_: Staff, edit db: State, edit tx: Tx, items: List<Text>, at: Moment?) {
+  moment = times.past(at, tx.now, "at")
+  for code in loading.batch(items) {
+    stays = stays_on_delivery(code, loading.find(db, code), moment)
+    loading.save_stays(edit db, tx, code, stays, :delivered(moment))
+  }
+}
+
+// A box that's still on a pallet comes off. This fails if it can't be delivered at that time.
+fn stays_on_delivery(code: Str, cargo: Cargo, at: Moment) -> List<Stay> {
+  if cargo.kind is not :box {
+    fail calls.invalid("{code} is a {cargo.kind.name}, and only a box can be delivered.")
+  }
+
+  if cargo.delivered_at is not none { fail calls.invalid("{code} has already been delivered.") }
+  var stays = copy cargo.stays
+  latest = stays.pop() else return stays
+  end = latest.period.end else at
+  if end > at {
+    fail calls.invalid("{code} was on {latest.carrier} until after that time.", field: "at")
+  }
+
+  period = Period.between(latest.period.start, end)
+    else fail calls.invalid("Choose a time after {code} was loaded.", field: "at")
+  stays.push(Stay { ..latest, period })
+  stays
+}

@@ -1,0 +1,104 @@
+import tasks
+import server/scenarios { TestClient }
+import ./account { joined }
+import ./cargo
+import ./cargo_file
+import ./corrections { Line }
+import ./helpers {
+  correct, delay, deliver, feb, in_one_container, load, release, standings, stocked, unload, utc,
+}
+import ./main { play }
+
+with scenarios
+
+// When each of a box's stays ended.
+fn ends(staff: TestClient, code: Str) -> List<Moment?> {
+  staff.send(Server.cargo_file.summary(code)).lines.map(line => line.end)
+}
+
+// The newest comes first.
+fn deeds(staff: TestClient, code: Str) -> List<state.Deed> {
+  staff.send(Server.cargo_file.log(code)).map(change => change.deed)
+}
+
+test "a delivered box comes off its pallet, and the notices follow" {
+  play(() => {
+    (sam, mia) = in_one_container()
+    (earlier, later) = (release(mia, delay("C1", 19, none)), release(mia, delay("C1", 20, none)))
+    sam.send(deliver(["a1", "A2", " A1"], feb(20) + 30s))
+    expect ends(sam, "A1") == [feb(20)] and ends(sam, "B1") == [none]
+    expect deeds(sam, "A1") == [:delivered(feb(20)), :loaded]
+    expect standings(sam, earlier) == ["A1 told", "A2 told", "B1 told"]
+    expect standings(sam, later) == ["A1 retracted", "A2 retracted", "B1 told"]
+
+    sam.send(deliver(["B1"], none))
+    expect ends(sam, "B1") == [utc("2027-03-01T09:00")]
+  })
+}
+
+test "a batch is refused whole, and the refusal names the box" {
+  play(() => {
+    (sam, _) = in_one_container()
+    sam.send(deliver(["A1"], feb(20)))
+    sam.send(unload("P1", ["A2"], feb(22)))
+    for (call, message) in [
+      (deliver(["B1", "A1"], feb(21)), "A1 has already been delivered."),
+      (deliver(["B1"], feb(30)), "That time hasn't come yet."),
+      (deliver(["B1"], feb(1) + 59s), "Choose a time after B1 was loaded."),
+      (deliver(["B1", "A2"], feb(22) - 1m), "A2 was on P1 until after that time."),
+      (deliver(["B1", "P1"], feb(21)), "P1 is a pallet, and only a box can be delivered."),
+      (deliver(["B1", "X9"], feb(21)), "Nothing called X9 is registered."),
+      (deliver([], feb(21)), "Choose at least one."),
+      (load("P2", ["A1"], feb(21)), "A1 has been delivered, so it can't be loaded."),
+    ] {
+      expect sam.send(call) fails e and e.message == message
+    }
+
+    expect joined("ann").send(deliver(["A2"], none)) fails e and e.kind is :forbidden
+    expect ends(sam, "B1") == [none] and deeds(sam, "B1") == [:loaded]
+    expect ends(sam, "A1") == [feb(20)]
+
+    sam.send(deliver(["A2"], feb(each(22, 25))))
+    expect ends(sam, "A2") == [feb(22)]
+  })
+}
+
+test "a delivered box's records can be corrected, if every stay ends by its delivery" {
+  play(() => {
+    (sam, _) = in_one_container()
+    sam.send(deliver(["A1"], feb(20)))
+    for end in [some(21), none] {
+      expect correct(sam, "A1", [("P1", 1, end)]) fails e
+        and e.message == "A1 has to be unloaded by the time that it was delivered."
+      line = Line { id: 1, carrier: "P1", start: feb(1), end: end.map(feb) }
+      expect sam.send(Server.corrections.effects("A1", [line])) is none
+    }
+
+    correct(sam, "A1", [("P1", 1, 7), ("P2", 7, 20)])
+    expect ends(sam, "A1") == [feb(7), feb(20)]
+    expect sam.send(deliver(["A1"], none)) fails e and e.message == "A1 has already been delivered."
+  })
+}
+
+test "a box that was never loaded can be delivered, and is then neither suggested nor removed" {
+  play(() => {
+    sam = stocked()
+    sam.send(deliver(["A2"], none))
+    expect sam.send(Server.loading.waiting(:box)) == ["A1", "B1"]
+    expect sam.send(Server.cargo.remove("A2")) fails e and e.kind is :invalid
+  })
+}
+
+test "of two batches that share a box and come at once, just one is saved" {
+  play(() => {
+    (sam, mia) = in_one_container()
+    replies = tasks.map_index(2, turn => {
+      if turn == 0 { return sam.post_call(deliver(["A1", "B1"], feb(20))) }
+      mia.post_call(deliver(["A2", "B1"], feb(21)))
+    })
+
+    expect replies.count(reply => reply.status() == 200) == 1
+    (saved, refused) = if replies[0].status() == 200 { ("A1", "A2") } else { ("A2", "A1") }
+    expect deeds(sam, saved) == deeds(sam, "B1") and deeds(sam, refused) == [:loaded]
+  })
+}
