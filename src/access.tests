@@ -9,7 +9,7 @@ import ./corrections
 import ./drafts
 import ./due_days
 import ./follow_ups
-import ./helpers { add_box, at_sea, delay, deliver, feb, load, march_10, release, unload }
+import ./helpers { add_box, at_sea, delay, deliver, feb, load, march_10, release, undo, unload }
 import ./main { play }
 import ./my_boxes
 import ./people { invited }
@@ -84,6 +84,7 @@ fn try_staff_work(sender: TestClient, box: Str) {
     sender.post_call(load("P2", [box], feb(20))),
     sender.post_call(unload("P1", [box], feb(20))),
     sender.post_call(deliver([box], feb(20))),
+    sender.post_call(undo(box, feb(20))),
     sender.post_call(Server.corrections.correct(box, Edit.of([], []), "Why not")),
     sender.post_call(Server.due_days.set_inside("P1", march_10)),
     sender.post_call(Server.drafts.add(details)),

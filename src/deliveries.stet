@@ -1,10 +1,10 @@
 // The end of a box's journey. A batch is saved whole or not at all.
-import calls
+import calls { Seen }
 import server/backend { Staff, Tx }
 import ../share/period { Period }
 import ./loading
 import ./records { Cargo, Stay }
-import ./state { State }
+import ./state { Reason, State }
 import ./times
 
 export mutation deliver(_: Staff, edit db: State, edit tx: Tx, items: List<Text>, at: Moment?) {
@@ -33,4 +33,33 @@ fn stays_on_delivery(code: Str, cargo: Cargo, at: Moment) -> List<Stay> {
     else fail calls.invalid("Choose a time after {code} was loaded.", field: "at")
   stays.push(Stay { ..latest, period })
   stays
+}
+
+// `seen` is the delivery's time, as it was shown.
+export mutation undo(
+  _: Staff,
+  edit db: State,
+  edit tx: Tx,
+  code: Text,
+  seen: Seen<Moment>,
+  reason: Reason,
+) {
+  saved = loading.find(db, code)
+  delivered_at = saved.delivered_at else fail calls.invalid("{code} hasn't been delivered.")
+  seen.check_unchanged(delivered_at, message: "{code} has since been delivered at another time.")
+
+  // If the delivery is the log's last entry, the records haven't been corrected since.
+  var stays = copy saved.stays
+  latest = db.log.get((code, db.log.count_under(code) - 1)) else panic("a delivery is logged")
+  if latest.deed is :delivered(_) and latest.removed.first() is some(cut_short) {
+    // The server's clock may have been set back.
+    if not cut_short.is_past(tx.now) {
+      fail calls.invalid("The time at which {code} was loaded hasn't come yet.")
+    }
+
+    _ = stays.pop()
+    stays.push(cut_short)
+  }
+
+  loading.save_stays(edit db, tx, code, stays, :delivery_undone(reason))
 }

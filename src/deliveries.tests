@@ -1,11 +1,12 @@
 import tasks
-import server/scenarios { TestClient }
+import server/scenarios { TestClient, move_clock }
 import ./account { joined }
 import ./cargo
 import ./cargo_file
 import ./corrections { Line }
 import ./helpers {
-  correct, delay, deliver, feb, in_one_container, load, release, standings, stocked, unload, utc,
+  correct, delay, deliver, feb, in_one_container, load, release, standings, stocked, undo, unload,
+  utc,
 }
 import ./main { play }
 
@@ -100,5 +101,60 @@ test "of two batches that share a box and come at once, just one is saved" {
     expect replies.count(reply => reply.status() == 200) == 1
     (saved, refused) = if replies[0].status() == 200 { ("A1", "A2") } else { ("A2", "A1") }
     expect deeds(sam, saved) == deeds(sam, "B1") and deeds(sam, refused) == [:loaded]
+  })
+}
+
+// ## Undoing
+
+test "undoing a delivery puts the box back as if it had never left, and the log has both" {
+  play(() => {
+    (sam, mia) = in_one_container()
+    number = release(mia, delay("P1", 25, none))
+    legs = sam.send(Server.cargo_file.summary("B1")).legs
+    sam.send(deliver(["B1"], feb(20)))
+    sam.send(undo("B1", feb(20)))
+    expect sam.send(Server.cargo_file.summary("B1")).legs == legs
+    expect standings(sam, number) == ["A1 told", "A2 told", "B1 told"]
+    expect deeds(sam, "B1") == [:delivery_undone("A wrong scan"), :delivered(feb(20)), :loaded]
+  })
+}
+
+test "a box stays off if it was unloaded before its delivery, or has been corrected since" {
+  play(() => {
+    (sam, _) = in_one_container()
+    sam.send(unload("P1", ["A1"], feb(20)))
+    sam.send(deliver(["A1", "A2", "B1"], feb(20)))
+    correct(sam, "A2", [("P1", 2, 20)])
+    correct(sam, "B1", [("P1", 1, 19)])
+    for (code, end) in [("A1", 20), ("A2", 20), ("B1", 19)] {
+      sam.send(undo(code, feb(20)))
+      expect ends(sam, code) == [feb(end)]
+      sam.send(load("P2", [code], feb(21)))
+    }
+  })
+}
+
+test "only staff undo a delivery, and only the one that they were shown" {
+  play(() => {
+    (sam, _) = in_one_container()
+    sam.send(deliver(["A1"], feb(20)))
+    expect sam.send(undo("B1", feb(20))) fails e and e.message == "B1 hasn't been delivered."
+    expect joined("ann").send(undo("A1", feb(20))) fails e and e.kind is :forbidden
+
+    sam.send(undo("A1", feb(20)))
+    sam.send(deliver(["A1"], feb(21)))
+    expect sam.send(undo("A1", feb(20))) fails e
+      and e.message == "A1 has since been delivered at another time."
+    expect ends(sam, "A1") == [feb(21)]
+  })
+}
+
+test "an undoing doesn't load a box in the future, if the clock has been set back" {
+  play(() => {
+    sam = stocked()
+    sam.send(load("P1", ["B1"], utc("2027-03-01T08:55")))
+    sam.send(deliver(["B1"], utc("2027-03-01T08:58")))
+    move_clock(-10m)
+    expect sam.send(undo("B1", utc("2027-03-01T08:58"))) fails e and e.kind is :invalid
   })
 }

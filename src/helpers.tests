@@ -71,6 +71,10 @@ pub fn deliver(items: List<Text>, at: Moment?) -> ExportCall<()> {
   Server.deliveries.deliver(items, at)
 }
 
+pub fn undo(code: Str, delivered_at: Moment) -> ExportCall<()> {
+  Server.deliveries.undo(code, Seen.of(delivered_at), "A wrong scan")
+}
+
 // Returns Sam and Mia, who is a manager. A1, A2 and B1 have been on P1 since February 1, and P1 in
 // C1 since February 5.
 pub fn in_one_container() -> (TestClient, TestClient) {

@@ -153,6 +153,7 @@ pub fn save_stays(edit db: State, tx: Tx, code: Str, stays: List<Stay>, deed: De
 
   delivered_at = match deed {
     :delivered(at) => some(at)
+    :delivery_undone(_) => none
     :loaded | :unloaded | :corrected(_) => saved.delivered_at
   }
 

@@ -20,7 +20,8 @@ fn lead_to_delivery(first: Moment?, entries: [LogEntry], last: Moment?) -> Bool 
   for entry in entries {
     match entry.deed {
       :delivered(at) if delivered_at is none => delivered_at = at
-      :delivered(_) => return false
+      :delivery_undone(_) if delivered_at is not none => delivered_at = none
+      :delivered(_) | :delivery_undone(_) => return false
       :loaded | :unloaded | :corrected(_) => {}
     }
   }

@@ -150,6 +150,13 @@ test "only staff record a delivery, never in the future, and the log has just wh
   expect not may_deliver(none, [:delivered(noon)])
 }
 
+test "a delivery is only undone with an entry that says so" {
+  expect may_deliver(none, [:delivered(noon), :delivery_undone("A wrong scan")])
+  expect not may_deliver(none, [:delivered(noon), :corrected("A wrong scan")])
+  expect not may_deliver(noon, [:delivered(noon), :delivery_undone("A wrong scan")])
+  expect not may_deliver(none, [:delivery_undone("A wrong scan")])
+}
+
 test "cargo is only ever inside a registered carrier of the next size" {
   carrier = each("B1", "X9")
   expect not is_allowed("sam", staff, current => force_stay(edit current, carrier, Period {

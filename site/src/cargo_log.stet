@@ -23,6 +23,7 @@ view ChangeRow(change: Change) {
         :loaded => <strong>"Loaded"</strong>
         :unloaded => <strong>"Unloaded"</strong>
         :delivered(at) => <strong>"Delivered on {locale.date_time(at)}"</strong>
+        :delivery_undone(reason) => <strong>"Delivery undone: {reason}"</strong>
         :corrected(reason) => {
           <strong>"Corrected: {reason}"</strong>
           for stay in change.removed key stay.period.start { <p><del>{stay_text(stay)}</del></p> }
