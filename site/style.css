@@ -40,6 +40,8 @@ main section { border-top: 1px solid var(--border) }
 .facts { display: flex; flex-wrap: wrap; gap: 1rem 3rem }
 .facts dt { color: var(--muted-foreground); font-size: .85em }
 .facts dd { margin: 0 }
+.arrival { margin-bottom: 0; font-weight: 600 }
+.arrival > svg { flex: none }
 .contents { max-height: 24rem; padding: .5rem; border: 1px solid var(--border); border-radius: var(--radius); background: var(--card) }
 .legs > li { align-items: center }
 .log p { font-size: .9em }

@@ -6,6 +6,7 @@ import ../share/codes
 import ../share/kinds { Kind }
 import ../share/period { Period }
 import ./account
+import ./arrival { Arrival }
 import ./boxes { Label }
 import ./corrections { Line }
 import ./records { Stay }
@@ -18,6 +19,7 @@ pub data Summary {
   code: Text,
   kind: Kind,
   label: Label?,
+  arrival: Arrival,
   legs: List<Leg>,
   lines: List<Line>,
   is_unused: Bool,
@@ -32,6 +34,7 @@ export query summary(staff: Staff, db: State, now: Now, code: Text) -> Summary {
     code: saved_code,
     kind: saved.kind,
     label: boxes.label_of(staff, db, saved_code),
+    arrival: arrival.of(db, saved_code, now),
     legs: whereabouts.legs(db.records, saved_code),
     lines: corrections.lines_of(saved.stays),
     is_unused: not db.has_history(saved_code),

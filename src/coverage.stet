@@ -78,6 +78,16 @@ pub fn alerted_boxes(alerts: Alerts, number: Int) -> Set<Text> {
   codes
 }
 
+// The same from the box's side: the numbers of the notices that stand for it.
+pub fn standing_notices(alerts: Alerts, code: Str) -> Set<Int> {
+  keys = alerts.all_with_key(it => it.box, code).keys()
+  Set.of(keys.filter(key => is_standing(alerts, key)).map(key => key.0))
+}
+
+pub fn is_standing(alerts: Alerts, key: AlertKey) -> Bool {
+  alerts.get(key) is some(alert) and alert.retraction is none
+}
+
 pub fn of_notices(alerts: Alerts, numbers: [Int]) -> List<AlertKey> {
   claim every key: AlertKey {
     result.has(key) == (alerts.row(key) is not none and numbers.has(key.0))

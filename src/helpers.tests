@@ -8,8 +8,9 @@ import ./cargo_file
 import ./corrections { Line }
 import ./deliveries
 import ./drafts { Details }
+import ./due_days
 import ./loading
-import ./notice { Wording }
+import ./notice { DaysLate, Headline, Wording }
 import ./notices
 import ./people { invited }
 import ./releasing
@@ -84,6 +85,14 @@ pub fn in_one_container() -> (TestClient, TestClient) {
   (sam, invited("mia", :manager).0)
 }
 
+// The same, once C1's boxes are due on March 10 and any mail has gone.
+pub fn due_in_march() -> (TestClient, TestClient) {
+  (sam, mia) = in_one_container()
+  _ = sam.send(Server.due_days.set_inside("C1", march_10))
+  wait(1m)
+  (sam, mia)
+}
+
 // Returns Sam, after he has recorded this:
 // - February 1: A1, A2 and B1 go on P1.
 // - February 5: P1 goes into C1.
@@ -116,6 +125,10 @@ pub fn correct(staff: TestClient, code: Str, stays: [(Str, Int, Int?)]) {
 pub fn delay(carrier: Str, start: Int, end: Int?) -> Details {
   wording = Wording { headline: "Typhoon Ada", message: "We're waiting it out.", days_late: 5 }
   Details { carrier, start: feb(start), end: end.map(feb), wording }
+}
+
+pub fn titled(headline: Headline, days_late: DaysLate?, details: Details) -> Details {
+  Details { ..details, wording: Wording { ..details.wording, headline, days_late } }
 }
 
 // Drafts a notice and releases it. Returns its number.

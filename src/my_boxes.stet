@@ -4,6 +4,7 @@ import server/backend { Now, User }
 import ../share/period { all_time }
 import ../share/retractions { Retraction }
 import ./access { is_sender }
+import ./arrival { Arrival }
 import ./bulletin { Bulletin }
 import ./coverage { Alert, AlertKey }
 import ./notice { Notice }
@@ -11,7 +12,13 @@ import ./state { Box, State }
 import ./times
 import ./whereabouts { Leg }
 
-pub data MyBox { key code: Text, recipient: Text, destination: Text, legs: List<Leg> }
+pub data MyBox {
+  key code: Text,
+  recipient: Text,
+  destination: Text,
+  legs: List<Leg>,
+  arrival: Arrival,
+}
 
 pub data NoticedBox { key code: Text, recipient: Text, retraction: Retraction? }
 
@@ -96,15 +103,16 @@ fn describe(db: State, user: User, boxes: [(Text, Box)], now: Moment) -> Overvie
   claim has_every_alert(db, result)
   claim every code: Text { lists(result, code) == boxes.any(own => own.0 == code) }
 
+  as_of = times.to_minute(now)
   Overview {
     email: db.addresses.get(user.id) else "",
-    boxes: my_boxes(db, boxes),
+    boxes: my_boxes(db, boxes, as_of),
     notices: notices_for(db, boxes),
-    as_of: times.to_minute(now),
+    as_of,
   }
 }
 
-fn my_boxes(db: State, boxes: [(Text, Box)]) -> List<MyBox> {
+fn my_boxes(db: State, boxes: [(Text, Box)], now: Moment) -> List<MyBox> {
   proved require every own in boxes { access.label(db, own.0) == own.1 }
   claim result.map(box => box.code) == boxes.map(own => own.0)
   claim every box in result { is_true_box(db, box) }
@@ -114,6 +122,7 @@ fn my_boxes(db: State, boxes: [(Text, Box)]) -> List<MyBox> {
     recipient: box.recipient,
     destination: box.destination,
     legs: whereabouts.legs(db.records, code),
+    arrival: arrival.of(db, code, now),
   })
 }
 

@@ -2,7 +2,7 @@
 // transaction, so no mutation can forget to.
 import server/saved_state { Tx }
 import ./changes
-import ./coverage { AlertKey, Alerts, stands }
+import ./coverage { AlertKey, Alerts, is_standing, stands }
 import ./exactness { is_exact }
 import ./notice_mail { Envelope, has_unsent }
 import ./refreshing
@@ -211,10 +211,6 @@ fn is_news(before: State, after: State, key: AlertKey) -> Bool {
     and old_sender != sender
     and sender is some(address)
     and before.former_senders.has((code, address))
-}
-
-fn is_standing(alerts: Alerts, key: AlertKey) -> Bool {
-  alerts.get(key) is some(alert) and alert.retraction is none
 }
 
 fn alerts_lost(before: State, after: State) -> List<AlertKey> {

@@ -2,6 +2,7 @@
 import ../../src/account
 import ../../src/cargo_file
 import ../../src/notices
+import ./arrival_line { ArrivalLine }
 import ./cargo_contents { ContentsSection }
 import ./cargo_log { LogSection }
 import ./correction_form { CorrectionDialog }
@@ -30,6 +31,7 @@ view CargoFileScreen(code: Text) at "/cargo/{code}" in Shell {
     </hgroup>
     <LoadingButtons cargo={@cargo}/>
   </header>
+  <ArrivalLine arrival={@cargo.arrival}/>
   if @cargo.label is some(label) { <LabelSection code={@cargo.code} label={label}/> }
   if @cargo.kind.holds() is some(inner) { <ContentsSection carrier={@cargo.code} inner={inner}/> }
   if @travels {

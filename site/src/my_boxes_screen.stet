@@ -4,6 +4,7 @@ import ../../share/kinds { carriers, Kind }
 import ../../src/bulletin { Bulletin }
 import ../../src/my_boxes { MyBox, MyNotice }
 import ../../src/whereabouts { Leg }
+import ./arrival_line { ArrivalLine }
 import ./journey { Journey }
 import ./layout { Shell }
 import ./notice_card { DelayBadge, MyNoticeCard }
@@ -40,6 +41,7 @@ view MyBoxScreen(code: Text) at "/my-boxes/{code}" in Shell {
 
   <title>"For {box.recipient}"</title>
   <hgroup><h1>"For {box.recipient}"</h1><p>"{box.destination} · {box.code}"</p></hgroup>
+  <ArrivalLine arrival={box.arrival}/>
   <section>
     <h2>"Journey"</h2>
     <Journey legs={box.legs} delays={covering(@overview.notices, box)} now={@overview.as_of}/>
@@ -78,6 +80,7 @@ view BoxCard(box: MyBox, notices: [MyNotice]) {
         <span class="badge success">"No delays"</span>
       }
     </div>
+    <ArrivalLine arrival={box.arrival}/>
     <ol class="stages">
       for kind in carriers { <Stage kind={kind} legs={box.legs}/> }
     </ol>
