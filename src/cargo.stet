@@ -11,7 +11,7 @@ import ./records { Cargo }
 import ./state { State }
 import ./whereabouts { Leg }
 
-pub data CargoRow { code: Text, label: Label?, around: List<Leg>, item_count: Int }
+pub data CargoRow { code: Text, label: Label?, around: List<Leg>, item_count: Int, is_delivered: Bool }
 pub CargoRow is fields.Fields
 
 export query list(staff: Staff, db: State, kind: Kind, query: Query) -> ServerPage<CargoRow> {
@@ -28,6 +28,7 @@ export query list(staff: Staff, db: State, kind: Kind, query: Query) -> ServerPa
     label: boxes.label_of(staff, db, code),
     around: whereabouts.current(db.records, code),
     item_count: whereabouts.held_now(db.records, code).size,
+    is_delivered: db.is_delivered(code),
   })
 
   ServerPage { rows, total: page.total, query }

@@ -1,4 +1,5 @@
 import tasks
+import test_tabs { css }
 import server/scenarios { TestClient, move_clock }
 import ./account { joined }
 import ./cargo
@@ -156,5 +157,52 @@ test "an undoing doesn't load a box in the future, if the clock has been set bac
     sam.send(deliver(["B1"], utc("2027-03-01T08:58")))
     move_clock(-10m)
     expect sam.send(undo("B1", utc("2027-03-01T08:58"))) fails e and e.kind is :invalid
+  })
+}
+
+// ## On the page
+
+test "staff scan or paste a batch, and a delivered box has no delay badge" with test_tabs {
+  play(() => {
+    (sam, mia) = in_one_container()
+    _ = release(mia, delay("C1", 10, none))
+    tab = sam.open_tab("/cargo")
+    tab.click("Record a delivery")
+    for typed in each("a1\nB1", "a1, B1").lines() {
+      tab.type("Which boxes", typed)
+      tab.press("enter")
+    }
+
+    tab.type("When", "2027-02-20T18:00")
+    tab.click("Record it")
+    expect tab.texts(css("tbody .place")) == ["Delivered", "on P1 in C1", "Delivered"]
+
+    delivered: List<Text> = ["Delivered on Feb 20, 2027, 6:00 PM"]
+    tab.visit("/cargo/A1")
+    expect tab.texts(css(".arrival")) == delivered and not tab.is_visible("Put on a pallet")
+    expect tab.count(css(".tile")) == 1 and tab.count(css(".notice-heading .badge")) == 0
+
+    home = joined("ann").open_tab("/", browser: "home")
+    expect home.texts(css(".badge"))
+      == ["Delivered", "Delayed about 5 days", "Delayed about 5 days"]
+    expect home.texts(css(".arrival")) == delivered
+    home.click("Box A1")
+    expect home.texts(css(".arrival")) == delivered
+    expect home.count(css(".notice")) == 1 and home.count(css(".badge")) == 0
+  })
+}
+
+test "staff deliver a box from its own screen, and undo that there" with test_tabs {
+  play(() => {
+    tab = in_one_container().0.open_tab("/cargo/B1")
+    tab.click("Record a delivery")
+    tab.click("Record it")
+    tab.click("Undo the delivery")
+    tab.type("Reason", "It was B7")
+    tab.click("Undo it")
+    expect tab.is_visible("The delivery of B1 is undone.")
+    expect tab.texts(css("main > header p")) == ["Box, on P1 in C1"]
+    expect tab.texts(css(".log strong"))
+      == ["Delivery undone: It was B7", "Delivered on Mar 1, 2027, 9:00 AM", "Loaded"]
   })
 }

@@ -78,6 +78,8 @@ pub fn State.sender_of(self, code: Str) -> Text {
   @boxes.get(code)?.owner else panic("every box has a label")
 }
 
+pub fn State.is_delivered(self, code: Str) -> Bool { @records.get(code)?.delivered_at is not none }
+
 // Returns the codes of the address's boxes that the notice covers, or once did.
 pub fn State.boxes_in_notice(self, address: Str, number: Int) -> List<Text> {
   @boxes.all_with_key(it => it.owner, address).keys().filter(code => @alerts.has((number, code)))

@@ -6,6 +6,7 @@ import ./arrival_line { ArrivalLine }
 import ./cargo_contents { ContentsSection }
 import ./cargo_log { LogSection }
 import ./correction_form { CorrectionDialog }
+import ./delivery_forms { UndoButton }
 import ./journey { Journey }
 import ./layout { Shell }
 import ./loading_forms { LoadingButtons }
@@ -19,6 +20,7 @@ view CargoFileScreen(code: Text) at "/cargo/{code}" in Shell {
   live powers = await Server.account.powers()
   live delays = @notices.filter(notice => notice.status is :released).map(notice => notice.bulletin)
   live travels = @cargo.kind.goes_into() is not none
+  live is_delivered = @cargo.arrival is :delivered(_)
   var is_correcting = false
 
   <title>{@cargo.code}</title>
@@ -26,10 +28,14 @@ view CargoFileScreen(code: Text) at "/cargo/{code}" in Shell {
     <hgroup>
       <h1 class="with-icon"><KindIcon kind={@cargo.kind}/>{@cargo.code}</h1>
       <p>
-        {@cargo.kind.title} if @travels { ", " <Place legs={@cargo.legs}/> }
+        {@cargo.kind.title} if @travels and not @is_delivered { ", " <Place legs={@cargo.legs}/> }
       </p>
     </hgroup>
-    <LoadingButtons cargo={@cargo}/>
+    if @cargo.arrival is :delivered(at) {
+      <UndoButton code={@cargo.code} delivered_at={at}/>
+    } else {
+      <LoadingButtons cargo={@cargo}/>
+    }
   </header>
   <ArrivalLine arrival={@cargo.arrival}/>
   if @cargo.label is some(label) { <LabelSection code={@cargo.code} label={label}/> }
@@ -41,7 +47,7 @@ view CargoFileScreen(code: Text) at "/cargo/{code}" in Shell {
           <h2>"Journey"</h2>
           <button on.click={@is_correcting = true}>"Correct the records"</button>
         </header>
-        <Journey legs={@cargo.legs} delays={@delays} now={@cargo.as_of}/>
+        <Journey legs={@cargo.legs} delays={@delays} now={@cargo.as_of} is_delivered={@is_delivered}/>
       </section>
       <LogSection code={@cargo.code}/>
     </div>
@@ -56,7 +62,7 @@ view CargoFileScreen(code: Text) at "/cargo/{code}" in Shell {
     if @notices.is_empty() {
       <p class="muted">"No notice applies to this {@cargo.kind.name}."</p>
     }
-    <NoticeTiles notices={@notices}/>
+    <NoticeTiles notices={@notices} shows_delay={not @is_delivered}/>
   </section>
   if @cargo.is_unused { <RemoveButton code={@cargo.code} kind={@cargo.kind}/> }
   if @is_correcting and @cargo.kind.goes_into() is some(outer) {

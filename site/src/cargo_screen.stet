@@ -4,6 +4,7 @@ import extra/data_table { Column, Query }
 import widgets/tabs
 import ../../share/kinds { Kind }
 import ../../src/cargo { CargoRow }
+import ./delivery_forms { DeliverButton }
 import ./layout { Shell, TwoLines }
 import ./register_forms { RegisterDialog }
 import ./wording { Place }
@@ -39,9 +40,12 @@ view CargoScreen(
   <title>"Cargo"</title>
   <header>
     <hgroup><h1>"Cargo"</h1><p>"Every box and carrier, and where it is now."</p></hgroup>
-    <button class="primary" on.click={@is_adding = true}>
-      <Icon name={icons.plus}/>"New {@kind.name}"
-    </button>
+    <div class="row">
+      <DeliverButton/>
+      <button class="primary" on.click={@is_adding = true}>
+        <Icon name={icons.plus}/>"New {@kind.name}"
+      </button>
+    </div>
   </header>
   <tabs.Tabs
     id="kinds"
@@ -91,6 +95,7 @@ view CargoCell(kind: Kind, row: CargoRow, field: Str) {
     ("sender", some(label)) => <TwoLines first={label.sender} second={label.email}/>
     ("recipient", some(label)) => <TwoLines first={label.recipient} second={label.destination}/>
     ("load", _) => <span class="load">{kind.holds()?.counted(row.item_count) else ""}</span>
+    ("place", _) if row.is_delivered => <span class="place success">"Delivered"</span>
     ("place", _) => <Place legs={row.around}/>
     else => <a class="code row-link" href="/cargo/{row.code}">{row.code}</a>
   }

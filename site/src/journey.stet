@@ -4,9 +4,11 @@ import ../../src/whereabouts { Leg }
 import ./timeline { Timeline }
 import ./wording { KindIcon, leg_text, period_text }
 
-pub view Journey(legs: [Leg], delays: [Bulletin], now: Moment) {
+pub view Journey(legs: [Leg], delays: [Bulletin], now: Moment, is_delivered: Bool) {
   if legs.is_empty() {
-    <p class="empty">"It hasn't been loaded yet."</p>
+    <p class="empty">
+      if is_delivered { "No loading was recorded." } else { "It hasn't been loaded yet." }
+    </p>
     return
   }
 

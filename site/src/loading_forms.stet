@@ -7,6 +7,7 @@ import ../../share/codes { tidy }
 import ../../share/kinds { Kind }
 import ../../src/cargo_file { Summary }
 import ../../src/loading
+import ./delivery_forms { DeliverButton }
 import ./due_day_form { DueDayButton }
 import ./layout { Field, FormButtons }
 
@@ -34,6 +35,7 @@ pub view LoadingButtons(cargo: Summary) {
         "Put {outer.preposition} a {outer.name}"
       </button>
     }
+    if cargo.kind is :box { <DeliverButton codes={[cargo.code]}/> }
   </div>
   if @move is some(move) {
     <dialog.Dialog aria-label="Record a move" on.close={@move = none}>
@@ -149,7 +151,7 @@ view TakeOutForm(item: Str, carrier: Str, on.close) {
 
 // A barcode scanner types a code and presses Enter. If the field had options, Enter would pick the
 // first of those, which may be another box. So the suggestions are buttons under it.
-view ItemPicker(inner: Kind, codes: [Text], edit chosen: List<Option>) {
+pub view ItemPicker(inner: Kind, codes: [Text], edit chosen: List<Option>) {
   fn is_chosen(code: Str) -> Bool { @chosen.any(it => tidy(it.value) == code) }
 
   // Each button stays where it is, so a double click can't add its neighbor.
@@ -191,7 +193,7 @@ view ItemPicker(inner: Kind, codes: [Text], edit chosen: List<Option>) {
   }
 }
 
-view TimeField() {
+pub view TimeField() {
   <Field
     label="When"
     name="at"
@@ -200,6 +202,6 @@ view TimeField() {
   />
 }
 
-fn options(codes: [Text]) -> List<Option> { codes.map(code => Option { value: code, label: code }) }
+pub fn options(codes: [Text]) -> List<Option> { codes.map(code => Option { value: code, label: code }) }
 
-fn announce(text: Str) { toasts.show(text, kind: :success) }
+pub fn announce(text: Str) { toasts.show(text, kind: :success) }

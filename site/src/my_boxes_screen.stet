@@ -2,7 +2,7 @@
 import icons { Icon }
 import ../../share/kinds { carriers, Kind }
 import ../../src/bulletin { Bulletin }
-import ../../src/my_boxes { MyBox, MyNotice }
+import ../../src/my_boxes { MyBox, MyNotice, Overview }
 import ../../src/whereabouts { Leg }
 import ./arrival_line { ArrivalLine }
 import ./journey { Journey }
@@ -30,7 +30,7 @@ view MyBoxesScreen() at "/my-boxes" in Shell {
     <div class="box-cards">
       for box in @overview.boxes { <BoxCard box={box} notices={@overview.notices}/> }
     </div>
-    if not @overview.boxes.is_empty() { <NoticeList notices={@overview.notices}/> }
+    if not @overview.boxes.is_empty() { <NoticeList overview={@overview}/> }
   </div>
 }
 
@@ -44,19 +44,21 @@ view MyBoxScreen(code: Text) at "/my-boxes/{code}" in Shell {
   <ArrivalLine arrival={box.arrival}/>
   <section>
     <h2>"Journey"</h2>
-    <Journey legs={box.legs} delays={covering(@overview.notices, box)} now={@overview.as_of}/>
+    <Journey legs={box.legs} delays={covering(@overview.notices, box)} now={@overview.as_of} is_delivered={box.arrival is :delivered(_)}/>
   </section>
-  <section><h2>"Notices"</h2><NoticeList notices={@overview.notices}/></section>
+  <section><h2>"Notices"</h2><NoticeList overview={@overview}/></section>
 }
 
-view NoticeList(notices: [MyNotice]) {
+view NoticeList(overview: Overview) {
+  live delivered = overview.boxes.filter(box => box.arrival is :delivered(_)).map(box => box.code)
+
   <div class="stack notice-list">
-    if notices.is_empty() {
+    if overview.notices.is_empty() {
       <div class="empty">
         <Icon name={icons.sun}/><p>"Good news: there are no delays to report."</p>
       </div>
     }
-    for notice in notices { <MyNoticeCard notice={notice}/> }
+    for notice in overview.notices { <MyNoticeCard notice={notice} delivered={@delivered}/> }
   </div>
 }
 
@@ -74,16 +76,20 @@ view BoxCard(box: MyBox, notices: [MyNotice]) {
   <a class="card stack box-card" href="/my-boxes/{box.code}" aria-label="Box {box.code}">
     <div class="row">
       <hgroup><h3>"For {box.recipient}"</h3><p>"{box.destination} · {box.code}"</p></hgroup>
-      if @worst is some(delay) {
+      if box.arrival is :delivered(_) {
+        <span class="badge success">"Delivered"</span>
+      } else if @worst is some(delay) {
         <DelayBadge bulletin={delay}/>
       } else {
         <span class="badge success">"No delays"</span>
       }
     </div>
     <ArrivalLine arrival={box.arrival}/>
-    <ol class="stages">
-      for kind in carriers { <Stage kind={kind} legs={box.legs}/> }
-    </ol>
+    if box.arrival is not :delivered(_) {
+      <ol class="stages">
+        for kind in carriers { <Stage kind={kind} legs={box.legs}/> }
+      </ol>
+    }
   </a>
 }
 

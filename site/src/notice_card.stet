@@ -6,15 +6,17 @@ import ../../src/bulletin { Bulletin, Post }
 import ../../src/my_boxes { MyNotice, NoticedBox }
 import ./wording { capitalized, period_text }
 
-pub view MyNoticeCard(notice: MyNotice) {
+// `delivered` has the codes of the sender's boxes that have arrived.
+pub view MyNoticeCard(notice: MyNotice, delivered: [Text]) {
   live affected = notice.boxes.filter(box => box.retraction is none)
+  live is_awaited = @affected.any(box => not delivered.has(box.code))
 
   <article
     class="card stack notice"
-    class.ongoing={not @affected.is_empty() and notice.bulletin.period.end is none}
+    class.ongoing={@is_awaited and notice.bulletin.period.end is none}
     class.retracted={@affected.is_empty()}
   >
-    <BulletinHeading bulletin={notice.bulletin} is_retracted={@affected.is_empty()}/>
+    <BulletinHeading bulletin={notice.bulletin} is_retracted={@affected.is_empty()} shows_delay={@is_awaited}/>
     for box in notice.boxes {
       if box.retraction is some(why) {
         <p class="alert success retraction">
@@ -45,7 +47,7 @@ pub view MyNoticeCard(notice: MyNotice) {
 
 fn box_text(box: NoticedBox) -> Text { "your box {box.code} for {box.recipient}" }
 
-pub view BulletinHeading(bulletin: Bulletin, is_retracted: Bool) {
+pub view BulletinHeading(bulletin: Bulletin, is_retracted: Bool, shows_delay: Bool = true) {
   <div class="notice-heading">
     <span class="cause" class.active={bulletin.period.end is none and not is_retracted}>
       <CauseIcon cause={bulletin.wording.cause}/>
@@ -57,7 +59,7 @@ pub view BulletinHeading(bulletin: Bulletin, is_retracted: Bool) {
     </hgroup>
     if is_retracted {
       <span class="badge success">"Retracted"</span>
-    } else {
+    } else if shows_delay {
       <DelayBadge bulletin={bulletin}/>
     }
   </div>
