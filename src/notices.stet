@@ -30,7 +30,8 @@ fn summary(db: State, number: Int, notice: Notice) -> Summary {
   }
 }
 
-// In each list, the newest comes first. A box that's under two delays is held up only once.
+// In each list, the newest comes first. A box that's under two delays is held up only once, and
+// one that has been delivered isn't held up.
 pub data Board {
   drafts: List<Summary>,
   ongoing: List<Summary>,
@@ -46,6 +47,7 @@ export query board(_: Staff, db: State) -> Board {
     held_up.add_all(coverage.alerted_boxes(db.alerts, notice.number))
   }
 
+  held_up.retain(code => not db.is_delivered(code))
   Board {
     drafts: all.filter(notice => notice.status is :draft),
     ongoing,

@@ -82,7 +82,7 @@ test "the board sorts the notices, and counts a box that's under two delays once
   play(() => {
     (_, mia) = (at_sea(), invited("mia", :manager).0)
     tab = mia.open_tab("/")
-    expect figures(tab) == ["0", "0", "0", "0"] and tab.is_visible("Nothing is held up.")
+    expect figures(tab) == ["0", "0", "0", "0", "0"] and tab.is_visible("Nothing is held up.")
 
     _ = release(mia, delay("S1", 12, none))
     _ = release(mia, delay("P1", 8, none))
@@ -90,7 +90,7 @@ test "the board sorts the notices, and counts a box that's under two delays once
     mia.send(Server.follow_ups.withdraw(release(mia, delay("P2", 7, none)), "Wrong pallet"))
     _ = mia.send(Server.drafts.add(delay("P2", 7, none)))
     tab.reload()
-    expect figures(tab) == ["2", "2", "2", "1"]
+    expect figures(tab) == ["2", "2", "2", "1", "0"]
     expect tab.texts(css(".reach")) == [
       "Covers 2 boxes from 2 senders",
       "Covers 2 boxes from 2 senders",
@@ -102,7 +102,7 @@ test "the board sorts the notices, and counts a box that's under two delays once
     tab.click("Notice 5")
     tab.click("Discard")
     tab.click("Discard it")
-    expect figures(tab) == ["2", "2", "2", "0"]
+    expect figures(tab) == ["2", "2", "2", "0", "0"]
   })
 }
 

@@ -15,6 +15,7 @@ import ./loading
 import ./my_boxes
 import ./notice_mail
 import ./notices
+import ./overdue
 import ./people
 import ./releasing
 import ./reset
@@ -42,6 +43,7 @@ pub fn add(edit router: backend.Router) {
   loading.add_routes(edit router)
   my_boxes.add_routes(edit router)
   notices.add_routes(edit router)
+  overdue.add_routes(edit router)
   people.add_routes(edit router)
   releasing.add_routes(edit router)
   reset.add_routes(edit router)

@@ -17,7 +17,7 @@ test "only an admin loads the sample, once, and nobody else is mailed about it"
 
     // Three pallets of six are aboard the delayed ship, less the box that was found elsewhere.
     // All eleven made-up senders have a box there, and so does the admin.
-    expect tab.texts(css(".stats dd")) == ["1", "17", "12", "1"]
+    expect tab.texts(css(".stats dd")) == ["1", "17", "12", "1", "0"]
     expect since.outgoing_calls("MAIL").size == 2 and since.outgoing_calls("MAIL admin@").size == 2
     expect not tab.is_visible("Load sample data")
     expect admin.send(Server.sample.load()) fails e

@@ -10,6 +10,7 @@ import ./layout { Brand, Layout }
 import ./my_boxes_screen
 import ./notice_editor
 import ./notice_screen
+import ./overdue_screen
 import ./people_screen
 import ./reset_screens
 import ./welcome { Welcome }

@@ -18,7 +18,7 @@ pub view ArrivalLine(arrival: Arrival) {
   }
 }
 
-fn day_text(forecast: Forecast) -> Text {
+pub fn day_text(forecast: Forecast) -> Text {
   day = locale.date(forecast.day)
   if forecast.may_be_later { "{day} or later" } else { day }
 }

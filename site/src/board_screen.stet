@@ -6,6 +6,7 @@ import extra/data_table { DataTable }
 import ../../src/account
 import ../../src/audience { MailCounts }
 import ../../src/notices { Summary }
+import ../../src/overdue
 import ../../src/sample
 import ./layout { Shell }
 import ./notice_tiles { NoticeTiles }
@@ -13,6 +14,7 @@ import ./wording { MailBadges }
 
 view BoardScreen() at "/notices" in Shell {
   live board = await Server.notices.board()
+  live overdue_count = await Server.overdue.count()
   live powers = await Server.account.powers()
   live may_load_sample = await Server.sample.may_load()
 
@@ -39,6 +41,10 @@ view BoardScreen() at "/notices" in Shell {
     <div><dt>"Boxes held up"</dt><dd>{@board.held_up.box_count.with_commas()}</dd></div>
     <div><dt>"Senders waiting"</dt><dd>{@board.held_up.sender_count.with_commas()}</dd></div>
     <div><dt>"Drafts"</dt><dd>{@board.drafts.size.with_commas()}</dd></div>
+    <div>
+      <dt><a href="/cargo/boxes/overdue">"Boxes overdue"</a></dt>
+      <dd>{@overdue_count.with_commas()}</dd>
+    </div>
   </dl>
   <div class="columns">
     <section>

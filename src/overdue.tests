@@ -1,0 +1,70 @@
+import test_tabs { css }
+import server/scenarios { becomes_true, checkpoint, wait }
+import ./account { joined }
+import ./helpers {
+  add_box, at_sea, date, delay, deliver, due_in_march, feb, release, set_due, titled,
+}
+import ./main { play }
+import ./notices
+import ./people { invited }
+
+with scenarios
+
+test "boxes are overdue once their day is over, which mails nobody" with test_tabs {
+  play(() => {
+    ((sam, mia), bo) = (due_in_march(), joined("bo"))
+    since = checkpoint()
+    wait(24h * 9 + 6h + 58m)  // It's 15:59 on March 10.
+    (board, home) = (sam.open_tab("/notices"), bo.open_tab("/", browser: "home"))
+    wait(45s)
+    expect board.texts(css(".stats dd")).last() == "0"
+    expect home.is_visible("Expected on Mar 10, 2027")
+
+    wait(20s)
+    expect board.texts(css(".stats dd")).last() == "3"
+    expect home.is_visible("Overdue: was expected on Mar 10, 2027")
+    wait(1m)
+    expect since.outgoing_calls("MAIL").is_empty()
+
+    sam.send(deliver(["A1"], none))
+    expect becomes_true(5s, () => board.texts(css(".stats dd")).last() == "2")
+    _ = release(mia, titled("Storm", 5, delay("C1", 10, none)))
+    expect becomes_true(5s, () => board.texts(css(".stats dd")).last() == "0")
+  })
+}
+
+test "staff list the overdue boxes, earliest first, with where each is" with test_tabs {
+  play(() => {
+    (sam, mia) = (at_sea(), invited("mia", :manager).0)
+    tab = sam.open_tab("/notices")
+    tab.click("Boxes overdue")
+    expect tab.is_visible("No box is overdue.")
+
+    for code in ["D1", "D2"] { add_box(sam, code, "di") }
+    for (code, day) in [
+      ("A1", "02-18"), ("A2", "02-20"), ("B1", "02-10"), ("D1", "02-28"), ("D2", "03-01"),
+    ] {
+      set_due(sam, code, date("2027-{day}"))
+    }
+
+    _ = release(mia, delay("S1", 12, none))
+    _ = release(mia, titled("Strike", none, delay("P2", 12, none)))
+    tab.reload()
+    expect tab.texts(css("tbody .row-link")) == ["B1", "A2", "A1", "D1"]
+    expect tab.texts(css("tbody .day"))
+      == ["Feb 15, 2027", "Feb 20, 2027 or later", "Feb 23, 2027", "Feb 28, 2027"]
+    expect tab.texts(css("tbody .place"))
+      == ["on P1 in C1 aboard S1", "on P2", "on P1 in C1 aboard S1", "not loaded"]
+  })
+}
+
+test "a notice still covers a delivered box, but the board doesn't count it as held up" {
+  play(() => {
+    (sam, mia) = due_in_march()
+    _ = release(mia, delay("P1", 19, none))
+    sam.send(deliver(["A1", "A2"], feb(20)))
+    board = sam.send(Server.notices.board())
+    expect board.ongoing[0].reach.box_count == 3
+    expect (board.held_up.box_count, board.held_up.sender_count) == (1, 1)
+  })
+}
