@@ -4,6 +4,7 @@ import zone
 import ../share/period { Period }
 import ../share/philippines
 import ../share/retractions { Retraction }
+import ./arrival { Arrival }
 import ./coverage { Alert }
 import ./notice { Notice }
 import ./state { State }
@@ -18,14 +19,14 @@ const delay_is_over = "This delay is over."
 const box_is_lost = "A box that this notice was about is no longer registered to this address."
 
 // Returns none if the address has no box that the notice is about, and no loss to be told of.
-pub fn write(db: State, address: Str, number: Int) -> Letter? {
+pub fn write(db: State, address: Str, number: Int, now: Moment) -> Letter? {
   claim (result is not none)
     == (db.notices.row(number) is not none and any code: Text {
       alert_for(db, address, number, code) is not none or is_lost(db, address, number, code)
     })
 
-  claim if result is some(letter) { names_their_boxes(db, address, number, letter) }
-  claim if result is some(letter) { names_no_other_box(db, address, number, letter) }
+  claim if result is some(letter) { names_their_boxes(db, address, number, now, letter) }
+  claim if result is some(letter) { names_no_other_box(db, address, number, now, letter) }
   claim if result is some(letter) { tells_of_notice(db, address, number, letter) }
 
   // Nobody is left thinking that a delay is still going on, or told that one is over when it isn't.
@@ -49,7 +50,9 @@ pub fn write(db: State, address: Str, number: Int) -> Letter? {
   Letter {
     subject: "{topic(notice, alerts, has_lost)}: {notice.wording.headline}",
     opening: opening(is_affected and is_over, has_lost),
-    verdicts: own.map(((code, alert)) => verdict(code, alert.retraction, is_over)),
+    verdicts: own.map(
+      ((code, alert)) => verdict(code, alert.retraction, is_over, arrival.of(db, code, now))
+    ),
     story: story(notice, is_affected),
   }
 }
@@ -81,11 +84,26 @@ fn opening(is_over: Bool, has_lost: Bool) -> List<Text> {
   paragraphs
 }
 
-fn verdict(code: Str, retraction: Retraction?, is_over: Bool) -> Text {
-  match retraction {
+fn verdict(code: Str, retraction: Retraction?, is_over: Bool, outlook: Arrival) -> Text {
+  sentence: Text = match retraction {
     some(why) => "This doesn't apply to your box {code}. {why.explanation}"
     none if is_over => "This affected your box {code}."
     none => "This affects your box {code}."
+  }
+
+  if arrival_text(outlook) is some(words) { "{sentence} It {words}." } else { sentence }
+}
+
+// Gives words that follow a box's name, such as "is expected on 10 March 2027".
+pub fn arrival_text(outlook: Arrival) -> Text? {
+  match outlook {
+    :unknown => none
+    :delivered(at) => "was delivered on {in_philippines(at)}, Philippine time (UTC+8)"
+    :expected(forecast) => {
+      verb = if forecast.is_overdue { "was" } else { "is" }
+      day = zone.format("%-d %B %Y", forecast.day.start_of_day())
+      "{verb} expected on {day}{if forecast.may_be_later { " or later" } else { "" }}"
+    }
   }
 }
 
@@ -114,7 +132,9 @@ fn period_text(period: Period) -> Text {
   "The delay {span}, Philippine time (UTC+8)."
 }
 
-fn in_philippines(moment: Moment) -> Text { zone.format("%-d %B %Y at %H:%M", moment + philippines.offset) }
+fn in_philippines(moment: Moment) -> Text {
+  zone.format("%-d %B %Y at %H:%M", moment + philippines.offset)
+}
 
 fn topic(notice: Notice, alerts: [Alert], has_lost: Bool) -> Text {
   // Nobody who only reads the subject is told that all is well while a box of theirs is affected.
@@ -155,19 +175,34 @@ spec fn has_affected_box(db: State, address: Str, number: Int) -> Bool {
   }
 }
 
-spec fn names_their_boxes(db: State, address: Str, number: Int, letter: Letter) -> Bool {
+spec fn names_their_boxes(
+  db: State,
+  address: Str,
+  number: Int,
+  now: Moment,
+  letter: Letter,
+) -> Bool {
   every code: Text {
     if alert_for(db, address, number, code) is some(alert) {
-      letter.verdicts.has(verdict(code, alert.retraction, has_ended(db, number)))
+      letter.verdicts.has(
+        verdict(code, alert.retraction, has_ended(db, number), arrival.of(db, code, now))
+      )
     }
   }
 }
 
-spec fn names_no_other_box(db: State, address: Str, number: Int, letter: Letter) -> Bool {
+spec fn names_no_other_box(
+  db: State,
+  address: Str,
+  number: Int,
+  now: Moment,
+  letter: Letter,
+) -> Bool {
   every paragraph in letter.verdicts {
     any code: Text {
       alert_for(db, address, number, code) is some(alert)
-        and paragraph == verdict(code, alert.retraction, has_ended(db, number))
+        and paragraph
+          == verdict(code, alert.retraction, has_ended(db, number), arrival.of(db, code, now))
     }
   }
 }

@@ -1,7 +1,9 @@
-import server/scenarios { TestClient, checkpoint, set_peer, wait }
+import server/scenarios { Checkpoint, TestClient, checkpoint, set_peer, wait }
+import ./drafts { Details }
 import ./follow_ups
 import ./helpers {
-  correct, give, updates_in, letters_to, on_one_pallet, release, storm, storm_end, utc,
+  correct, date, delay, deliver, due_in_march, give, letters_to, on_one_pallet, release, set_due,
+  standings, storm, storm_end, titled, updates_in, utc,
 }
 import ./main { play }
 
@@ -48,6 +50,61 @@ test "the date in the Philippines changes at 16:00 UTC, all year round" {
   expect in_philippines(utc("2026-12-31T15:59")) == "31 December 2026 at 23:59"
   expect in_philippines(utc("2026-12-31T16:00")) == "1 January 2027 at 00:00"
   expect in_philippines(utc("2026-06-30T16:00")) == "1 July 2026 at 00:00"
+}
+
+// ## Expected days and deliveries
+
+// The paragraphs about boxes, from each mail whose subject this is.
+fn verdicts(name: Str, since: Checkpoint, subject: Str) -> List<Text> {
+  letters_to(name, since)
+    .filter(letter => letter[0] == subject)
+    .flat_map(letter => letter.filter(paragraph => paragraph.contains("your box ")))
+}
+
+test "a notice's mail gives each box's expected day, and so does its retraction" {
+  play(() => {
+    ((_, mia), since) = (due_in_march(), checkpoint())
+    number = release(mia, titled("Storm", 5, delay("C1", 10, none)))
+    expect verdicts("bo", since, "Delay: Storm")
+      == ["This affects your box B1. It is expected on 15 March 2027."]
+    customs = release(mia, titled("Customs", 3, delay("P1", 12, 14)))
+    expect verdicts("bo", since, "Past delay: Customs")
+      == ["This affected your box B1. It is expected on 18 March 2027."]
+    mia.send(Server.follow_ups.end_delay(number, "Sailing", none, 20))
+    expect verdicts("bo", since, "Moving again: Storm")
+      == ["This affected your box B1. It is expected on 2 April 2027."]
+    mia.send(Server.follow_ups.withdraw(customs, "Wrong pallet"))
+    expect verdicts("bo", since, "Retracted: Customs") == [
+      "This doesn't apply to your box B1. We have withdrawn the notice. It is expected on 30 March 2027.",
+    ]
+  })
+}
+
+test "a mail says when a day may be later, and when it's over" {
+  play(() => {
+    ((sam, mia), since) = (due_in_march(), checkpoint())
+    set_due(sam, "A2", date("2027-02-28"))
+    _ = release(mia, titled("Storm", none, delay("C1", 10, none)))
+    expect verdicts("ann", since, "Delay: Storm") == [
+      "This affects your box A1. It is expected on 10 March 2027 or later.",
+      "This affects your box A2. It was expected on 28 February 2027 or later.",
+    ]
+  })
+}
+
+test "a notice covers a box until the minute of its delivery, and its mail gives that" {
+  play(() => {
+    ((sam, mia), since, at) = (due_in_march(), checkpoint(), utc("2027-02-20T18:00"))
+    sam.send(deliver(["A1", "A2"], at))
+    later = release(mia, Details { ..storm(), start: at })
+    earlier = release(mia, Details { ..storm(), start: at - 1m })
+    expect standings(sam, later) == ["B1 told"]
+    expect standings(sam, earlier) == ["A1 told", "A2 told", "B1 told"]
+    expect verdicts("ann", since, "Delay: Storm") == [
+      "This affects your box A1. It was delivered on 21 February 2027 at 02:00, Philippine time (UTC+8).",
+      "This affects your box A2. It was delivered on 21 February 2027 at 02:00, Philippine time (UTC+8).",
+    ]
+  })
 }
 
 // ## A box that goes to another address

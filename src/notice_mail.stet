@@ -87,7 +87,7 @@ const longest_refusal = 24h * 30
 fn send(mailer: Mailer, site_url: Href, envelope: Envelope) -> Ending {
   // It goes to the address that it was written for, and to no other.
   claim before mail.send(_, sent, _) {
-    last letters.write(_, envelope.address, envelope.number) returned some(written)
+    last letters.write(_, envelope.address, envelope.number, _) returned some(written)
       and sent.subject == written.subject
       and sent.text == with_link(written, site_url)
       and sent.to.map(reader => reader.address.as_str()) == [envelope.address]
@@ -98,13 +98,13 @@ fn send(mailer: Mailer, site_url: Href, envelope: Envelope) -> Ending {
   // News counts as mailed only if it was there when the letter was written, and the relay took
   // that.
   claim if succeeds and result.is_taken {
-    last write(_, envelope) returned (read, _)
+    last write(_, envelope, _) returned (read, _)
       and result.news_count == read.news_count
       and last mail.send returned reply
       and last mail.verdict(reply) returned :done(_)
   }
 
-  (waiting, letter) = write(database.state(), envelope)
+  (waiting, letter) = write(database.state(), envelope, Clock.now())
   address = smtp.Address.parse_international(envelope.address)
     else return give_up(envelope, waiting, "bad address")
   message = smtp.Mail {
@@ -130,8 +130,8 @@ fn send(mailer: Mailer, site_url: Href, envelope: Envelope) -> Ending {
 }
 
 // Both come from one State, so the letter has all of the news that's counted.
-fn write(db: State, envelope: Envelope) -> (Unsent, Letter) {
-  letter = letters.write(db, envelope.address, envelope.number)
+fn write(db: State, envelope: Envelope, now: Moment) -> (Unsent, Letter) {
+  letter = letters.write(db, envelope.address, envelope.number, now)
     else panic("a mail is about a box that its reader has, or has lost")
   (unsent_for(db, envelope), letter)
 }
