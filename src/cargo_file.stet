@@ -4,6 +4,7 @@ import extra/viewers/trees
 import server/backend { Now, Staff }
 import ../share/codes
 import ../share/kinds { Kind }
+import ../share/marks { Mark }
 import ../share/period { Period }
 import ./account
 import ./arrival { Arrival }
@@ -13,6 +14,7 @@ import ./records { Stay }
 import ./state { Deed, State }
 import ./times
 import ./tracing
+import ./unsent { arrivals }
 import ./whereabouts { Leg }
 
 pub data Summary {
@@ -20,6 +22,7 @@ pub data Summary {
   kind: Kind,
   label: Label?,
   arrival: Arrival,
+  mark: Mark?,  // none once the relay has taken the latest news of its due day or delivery
   legs: List<Leg>,
   lines: List<Line>,
   is_unused: Bool,
@@ -35,11 +38,18 @@ export query summary(staff: Staff, db: State, now: Now, code: Text) -> Summary {
     kind: saved.kind,
     label: boxes.label_of(staff, db, saved_code),
     arrival: arrival.of(db, saved_code, now),
+    mark: mark_of(db, saved_code),
     legs: whereabouts.legs(db.records, saved_code),
     lines: corrections.lines_of(saved.stays),
     is_unused: not db.has_history(saved_code),
     as_of: times.to_minute(now),
   }
+}
+
+fn mark_of(db: State, code: Str) -> Mark? {
+  address = try db.boxes.get(code)?.owner
+  mail = try db.unsent.get((arrivals, address))
+  if mail.boxes.has(code) { mail.mark() } else { none }
 }
 
 pub data Contents { box_count: Int, tree: List<trees.Item> }

@@ -1,6 +1,7 @@
 // Tells senders what a change means for them. It runs at the end of every change, in the same
 // transaction, so no mutation can forget to.
 import server/saved_state { Tx }
+import ./arrival_news
 import ./changes
 import ./coverage { AlertKey, Alerts, is_standing, stands }
 import ./exactness { is_exact }
@@ -87,6 +88,7 @@ spec fn is_news_for(before: State, after: State, envelope: Envelope, code: Str) 
       and has_news(before, after, envelope.number, code))
     or (before.boxes.row(code)?.owner == envelope.address
       and is_lost(before, after, envelope.number, code))
+    or arrival_news.is_news_for(before, after, envelope, code)
 }
 
 spec fn is_owed(before: State, after: State, envelope: Envelope) -> Bool {
@@ -99,17 +101,18 @@ spec fn is_one_change(before: State, after: State) -> Bool {
     and after.notices.has_same_origin(before.notices)
     and after.records.has_same_origin(before.records)
     and after.boxes.has_same_origin(before.boxes)
+    and after.due_days.has_same_origin(before.due_days)
 }
 
 fn announce(before: State, edit after: State, edit tx: Tx) {
   // Everyone with news is mailed once, and nobody else is.
-  claim before notice_mail.queue(_, _, envelope, _, _) {
-    is_owed(before, old after, envelope) and not notice_mail.queue(_, _, envelope, _, _) called
+  claim before notice_mail.queue(_, _, envelope, _, _, _) {
+    is_owed(before, old after, envelope) and not notice_mail.queue(_, _, envelope, _, _, _) called
   }
 
   claim if is_one_change(before, old after) {
     every envelope: Envelope {
-      if is_owed(before, old after, envelope) { notice_mail.queue(_, _, envelope, _, _) called }
+      if is_owed(before, old after, envelope) { notice_mail.queue(_, _, envelope, _, _, _) called }
     }
   }
 
@@ -147,7 +150,8 @@ fn announce(before: State, edit after: State, edit tx: Tx) {
           or (lists(mail, other, code) and not _rest.has(other) and not other.is_made_up()))
     }
 
-    notice_mail.queue(edit after.unsent, edit tx, envelope, codes, tx.now)
+    is_undoing = arrival_news.tells_of_undoing(before, after, envelope, codes)
+    notice_mail.queue(edit after.unsent, edit tx, envelope, codes, tx.now, is_undoing)
   }
 }
 
@@ -165,7 +169,7 @@ fn envelopes(before: State, after: State, news: [AlertKey]) -> Map<Envelope, Lis
     }
   }
 
-  by_envelope(addressed(after, news) + addressed(before, alerts_lost(before, after)))
+  by_envelope(addressed(after, news) + addressed(before, alerts_lost(before, after)) + arrival_news.addressed(before, after))
 }
 
 spec fn has_all_news(before: State, after: State, keys: [AlertKey]) -> Bool {

@@ -6,11 +6,13 @@ import server/jobs
 import server/mail
 import server/rules
 import server/saved_state { Tx }
+import ./arrival_letters
 import ./letters { Letter }
 import ./mail_settings { Mailer }
 import ./state { State, database }
-import ./unsent { Ending, Unsent, UnsentMail }
+import ./unsent { arrivals, Ending, Unsent, UnsentMail }
 
+// `number` is a notice's, or else `arrivals`.
 pub data Envelope { address: Text, number: Int }
 Envelope is Json { is_saved = true }
 
@@ -42,6 +44,7 @@ pub fn queue(
   envelope: Envelope,
   codes: [Text],
   news_at: Moment,
+  is_undoing: Bool = false,
 ) {
   claim waiting.differs_only_at(old waiting, envelope.key())
   claim every code: Text {
@@ -58,7 +61,7 @@ pub fn queue(
 
   earlier = waiting.get(envelope.key())
   if earlier?.is_given_up != false { add_job(edit tx, envelope) }
-  waiting.put(envelope.key(), unsent.with_news(earlier, codes, news_at))
+  waiting.put(envelope.key(), unsent.with_news(earlier, codes, news_at, is_undoing))
 }
 
 // Owners take turns, so a whole ship's mail doesn't hold up another notice's.
@@ -87,7 +90,7 @@ const longest_refusal = 24h * 30
 fn send(mailer: Mailer, site_url: Href, envelope: Envelope) -> Ending {
   // It goes to the address that it was written for, and to no other.
   claim before mail.send(_, sent, _) {
-    last letters.write(_, envelope.address, envelope.number, _) returned some(written)
+    last letter_for(_, envelope, _) returned some(written)
       and sent.subject == written.subject
       and sent.text == with_link(written, site_url)
       and sent.to.map(reader => reader.address.as_str()) == [envelope.address]
@@ -131,9 +134,17 @@ fn send(mailer: Mailer, site_url: Href, envelope: Envelope) -> Ending {
 
 // Both come from one State, so the letter has all of the news that's counted.
 fn write(db: State, envelope: Envelope, now: Moment) -> (Unsent, Letter) {
-  letter = letters.write(db, envelope.address, envelope.number, now)
+  letter = letter_for(db, envelope, now)
     else panic("a mail is about a box that its reader has, or has lost")
   (unsent_for(db, envelope), letter)
+}
+
+fn letter_for(db: State, envelope: Envelope, now: Moment) -> Letter? {
+  if envelope.number == arrivals {
+    arrival_letters.write(db, envelope.address, now)
+  } else {
+    letters.write(db, envelope.address, envelope.number, now)
+  }
 }
 
 fn unsent_for(db: State, envelope: Envelope) -> Unsent {
@@ -141,7 +152,8 @@ fn unsent_for(db: State, envelope: Envelope) -> Unsent {
 }
 
 fn give_up(envelope: Envelope, waiting: Unsent, why: LogLine) -> Ending {
-  logging.error("gave up on a mail about notice {envelope.number}: {why}")
+  topic: LogLine = if envelope.number == arrivals { "arrivals" } else { "notice {envelope.number}" }
+  logging.error("gave up on a mail about {topic}: {why}")
   Ending { is_taken: false, news_count: waiting.news_count }
 }
 

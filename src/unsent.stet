@@ -1,5 +1,5 @@
-// The news that the relay hasn't taken yet. A sender has one mail waiting for each notice, however
-// much news has joined it.
+// The news that the relay hasn't taken yet. A sender has one mail waiting for each notice, and one
+// for their due days and deliveries, however much news has joined it.
 import server/store
 import ../share/marks { Mark }
 
@@ -11,10 +11,14 @@ pub data Unsent {
   boxes: Map<Text, Int> = Map(),  // each that has news, with the count at its latest
   is_refused: Bool = false,       // since the relay last took one
   is_given_up: Bool = false,      // until there's more news
+  undoing: Int? = none,           // the count at the latest news of an undone delivery
 }
 
 // By the notice's number and the sender's address.
 pub type UnsentMail = store.Table<(Int, Text), Unsent>
+
+// The mail about due days and deliveries goes under this number, since notices' begin at 1.
+pub const arrivals = 0
 
 pub fn Unsent.mark(self) -> Mark {
   if @is_refused { :refused } else { :waiting }
@@ -25,7 +29,7 @@ pub spec fn news_of(mail: Unsent?, code: Str) -> Int? {
   if mail is some(waiting) { waiting.boxes.get(code) } else { none }
 }
 
-pub fn with_news(earlier: Unsent?, codes: [Text], at: Moment) -> Unsent {
+pub fn with_news(earlier: Unsent?, codes: [Text], at: Moment, is_undoing: Bool = false) -> Unsent {
   claim result.news_count == (earlier?.news_count else 0) + 1
   claim every code: Text {
     news_of(result, code)
@@ -39,6 +43,7 @@ pub fn with_news(earlier: Unsent?, codes: [Text], at: Moment) -> Unsent {
   mail.news_count += 1
   mail.news_at = max(mail.news_at, at)
   mail.is_given_up = false
+  if is_undoing { mail.undoing = mail.news_count }
   for code in codes { mail.boxes[code] = mail.news_count }
   mail
 }
@@ -63,6 +68,7 @@ pub fn Unsent.after(self, ending: Ending) -> Unsent? {
 
   var rest = Unsent { ..self, is_refused: false }
   rest.boxes.retain((_, count) => count > ending.news_count)
+  if @undoing is some(count) and count <= ending.news_count { rest.undoing = none }
   if rest.boxes.is_empty() { none } else { rest }
 }
 

@@ -12,7 +12,7 @@ import ./layout { Shell }
 import ./loading_forms { LoadingButtons }
 import ./notice_tiles { NoticeTiles }
 import ./register_forms { LabelSection, RemoveButton }
-import ./wording { KindIcon, Place }
+import ./wording { KindIcon, MarkBadge, Place }
 
 view CargoFileScreen(code: Text) at "/cargo/{code}" in Shell {
   live cargo = await Server.cargo_file.summary(code)
@@ -38,6 +38,7 @@ view CargoFileScreen(code: Text) at "/cargo/{code}" in Shell {
     }
   </header>
   <ArrivalLine arrival={@cargo.arrival}/>
+  if @cargo.mark is some(mark) { <p class="mail-mark"><MarkBadge mark={mark}>{mark.title}</MarkBadge></p> }
   if @cargo.label is some(label) { <LabelSection code={@cargo.code} label={label}/> }
   if @cargo.kind.holds() is some(inner) { <ContentsSection carrier={@cargo.code} inner={inner}/> }
   if @travels {

@@ -1,0 +1,61 @@
+// Who has news of a due day or a delivery. news.stet mails them.
+import time { Date }
+import ./changes
+import ./notice_mail { Envelope }
+import ./state { State }
+import ./unsent { arrivals }
+
+// The box is theirs, and its due day or delivery has changed. Or it has come to them or gone from
+// them, with a due day, a delivery or unmailed news of those.
+pub spec fn is_news_for(before: State, after: State, envelope: Envelope, code: Str) -> Bool {
+  was_theirs = before.boxes.row(code)?.owner == envelope.address
+  is_theirs = after.boxes.row(code)?.owner == envelope.address
+  envelope.number == arrivals
+    and ((is_theirs and dates(before, code) != dates(after, code))
+      or (was_theirs != is_theirs and is_followed(before, code)))
+}
+
+spec fn dates(db: State, code: Str) -> (Date?, Moment?) {
+  (db.due_days.row(code), db.records.row(code)?.delivered_at)
+}
+
+spec fn is_followed(db: State, code: Str) -> Bool {
+  db.boxes.row(code) is some(box)
+    and (dates(db, code) is not (none, none)
+      or (db.unsent.row((arrivals, box.owner)) is some(mail) and mail.boxes.has(code)))
+}
+
+// Pairs each box that has such news with the envelope of each sender who is to be told.
+pub fn addressed(before: State, after: State) -> List<(Envelope, Text)> {
+  var touched = changes.keys(before.due_days, after.due_days)
+  touched.add_all(changes.keys(before.records, after.records))
+  touched.add_all(changes.keys(before.boxes, after.boxes))
+  lost = touched.keys().filter(code => is_lost(before, after, code))
+  changed = touched.keys().filter(code => has_changed(before, after, code))
+  to_senders(before, lost) + to_senders(after, lost + changed)
+}
+
+fn has_changed(before: State, after: State, code: Str) -> Bool {
+  before.due_days.get(code) != after.due_days.get(code)
+    or before.records.get(code)?.delivered_at != after.records.get(code)?.delivered_at
+}
+
+// The box has been given away or removed, and its sender may believe something of its arrival.
+fn is_lost(before: State, after: State, code: Str) -> Bool {
+  address = before.boxes.get(code)?.owner else return false
+  after.boxes.get(code)?.owner != address
+    and (before.due_days.has(code)
+      or before.is_delivered(code)
+      or before.unsent.get((arrivals, address))?.boxes.has(code) == true)
+}
+
+// A box that has been removed has no sender.
+fn to_senders(db: State, codes: [Text]) -> List<(Envelope, Text)> {
+  codes.filter(code => db.boxes.has(code))
+    .map(code => (Envelope { address: db.sender_of(code), number: arrivals }, code))
+}
+
+pub fn tells_of_undoing(before: State, after: State, envelope: Envelope, codes: [Text]) -> Bool {
+  envelope.number == arrivals
+    and codes.any(code => before.is_delivered(code) and not after.is_delivered(code))
+}
