@@ -6,6 +6,7 @@ The brief is silent on these. Each line says what the app does today.
 - **Should a box that was delivered, but never loaded, be removable?** It isn't, even once that's undone, since its log is kept for good. It can be given to another address.
 - **Should a final estimate be able to say that no time was lost?** It can't. Like any estimate, it's from 1 to 365 days.
 - **Is a box overdue while its day reads "or later"?** It is, once that day is over. It then "was expected" on that day "or later".
+- **Should a box that comes back to an address always be mailed about?** Not if it has no due day, delivery or unmailed news by then. So someone who heard "Delivered", and then that the box wasn't theirs, isn't mailed an undoing that came while it was away. Their screen has it right.
 
 ## Rules that always hold
 1. A released notice covers exactly the boxes that were inside its carrier at some moment of its period, at any depth.

@@ -1,10 +1,13 @@
 // A plain model of the app, which knows nothing of periods or tracing. It just writes down what
 // held each thing on each day, and what each box's sender has been told. news.tests plays against
 // it.
+import time
 import ../share/retractions { Retraction }
+import ./helpers { feb }
 
 // The last day stands for every later one too.
 pub const days = 8
+pub const today = 29
 pub const boxes: List<Text> = ["A1", "A2", "B1"]
 
 pub data Post { title: Text, message: Text, days_late: Int? = none, turn: Int = 0 }
@@ -28,11 +31,18 @@ pub data Model {
   once_told: Set<(Text, Text)> = Set(),  // each box that has had a notice, with each of its senders
   notices: Map<Int, ModelNotice> = Map(),
   told: Map<(Int, Text), Told> = Map(),  // by notice and box
+  due: Map<Text, Int> = Map(),
+  delivered: Map<Text, Int> = Map(),
+  taken_off: Map<Text, Text> = Map(),  // the pallet that undoing a box's delivery would put it on
 
   // What hasn't been mailed yet, by sender, notice and box.
   owed: Set<(Text, Int)> = Set(),
   owed_retractions: Set<(Text, Int, Text)> = Set(),
   lost: Set<(Text, Int, Text)> = Set(),
+
+  // The same for due days and deliveries, by sender and box.
+  owed_arrivals: Set<(Text, Text)> = Set(),
+  owed_undoings: Set<Text> = Set(),
 }
 
 // ## Where things are
@@ -60,7 +70,7 @@ pub fn Model.place(edit self, item: Str, holder: Str?, start: Int, end: Int? = n
 }
 
 pub fn Model.may_load(self, item: Str, day: Int) -> Bool {
-  every later in day..=days { not @holders.has((item, later)) }
+  not @delivered.has(item) and every later in day..=days { not @holders.has((item, later)) }
 }
 
 pub fn Model.may_unload(self, item: Str, holder: Str, day: Int) -> Bool {
@@ -71,6 +81,43 @@ fn Model.covers(self, notice: ModelNotice, box: Str) -> Bool {
   not notice.is_withdrawn and any day in notice.start..(notice.end else days + 1) {
     @around(box, day).has(notice.carrier)
   }
+}
+
+// ## Due days and deliveries
+
+pub fn Model.set_due(edit self, box: Str, due: Int?) {
+  if @due.get(box) != due { @owed_arrivals.add((@sender_of(box), box)) }
+  if due is some(day) { @due[box] = day } else { _ = @due.swap_remove(box) }
+}
+
+pub fn Model.may_deliver(self, box: Str, day: Int) -> Bool {
+  @may_load(box, day)
+    or (@holders.get((box, days)) is some(pallet) and @may_unload(box, pallet, day))
+}
+
+pub fn Model.deliver(edit self, box: Str, day: Int) {
+  if @holders.get((box, days)) is some(pallet) { @taken_off[box] = pallet }
+  @place(box, none, day)
+  @delivered[box] = day
+  @owed_arrivals.add((@sender_of(box), box))
+}
+
+pub fn Model.undo(edit self, box: Str) {
+  delivered = @delivered.swap_remove(box) else panic("it wasn't delivered")
+  if @taken_off.swap_remove(box) is some(pallet) {
+    for day in delivered..=days { @holders[(box, day)] = pallet }
+  }
+
+  @owed_arrivals.add((@sender_of(box), box))
+  @owed_undoings.add(@sender_of(box))
+}
+
+// It's none once the box is delivered.
+pub fn Model.expected(self, box: Str) -> Int? {
+  if @delivered.has(box) { return none }
+  due = try @due.get(box)
+  due
+    + @notices.values().filter(notice => @covers(notice, box)).sum(notice => estimate(notice.posts))
 }
 
 // ## Who is told
@@ -120,6 +167,11 @@ pub fn Model.give(edit self, box: Str, sender: Str) {
   if old_sender == sender { return }
   is_back = @once_told.has((box, sender))
   @senders[box] = sender
+  if @due.has(box) or @delivered.has(box) or @owed_arrivals.has((old_sender, box)) {
+    @owed_arrivals.add((old_sender, box))
+    @owed_arrivals.add((sender, box))
+  }
+
   for number in 1..=@notices.size {
     told = copy (@told.get((number, box)) else continue)
     @once_told.add((box, sender))
@@ -210,7 +262,10 @@ pub fn Model.cards(self, sender: Str) -> List<Card> {
 // Sends all the mail that a sender is owed. Each is its subject, and then its paragraphs.
 pub fn Model.send_mail(edit self, sender: Str) -> List<List<Text>> {
   numbers = @notices.keys().filter(number => @owed.has((sender, number)))
-  letters = numbers.map(number => @letter(sender, number))
+  var letters = numbers.map(number => @letter(sender, number))
+  if @arrival_letter(sender) is some(letter) { letters.push(letter) }
+  @owed_arrivals.retain(it => it.0 != sender)
+  @owed_undoings.retain(it => it != sender)
   @owed.retain(it => it.0 != sender)
   @owed_retractions.retain(it => it.0 != sender)
   @lost.retain(it => it.0 != sender)
@@ -240,10 +295,15 @@ fn Model.letter(self, sender: Str, number: Int) -> List<Text> {
   }
 
   for (box, told) in own {
-    lines.push(match told.retraction {
+    verdict: Text = match told.retraction {
       some(why) => "This doesn't apply to your box {box}. {why.explanation}"
       none if is_over => "This affected your box {box}."
       none => "This affects your box {box}."
+    }
+
+    lines.push(match @delivered.get(box) {
+      some(day) => "{verdict} It {delivery_text(day)}"
+      none => if @expected(box) is some(day) { "{verdict} {expectation(day)}" } else { verdict }
     })
   }
 
@@ -258,10 +318,46 @@ fn Model.letter(self, sender: Str, number: Int) -> List<Text> {
   }
 
   for earlier in heard.reversed() { lines.push("{earlier.title}: {earlier.message}") }
-  lines + [
-    "The notice, about {notice.carrier}: We're waiting it out.",
-    "To follow your boxes, sign in or join with this address: https://app.example/my-boxes",
-  ]
+  lines + ["The notice, about {notice.carrier}: We're waiting it out.", closing]
+}
+
+const closing =
+  "To follow your boxes, sign in or join with this address: https://app.example/my-boxes"
+
+fn Model.arrival_letter(self, sender: Str) -> List<Text>? {
+  with_news = boxes.filter(box => @owed_arrivals.has((sender, box)))
+  if with_news.is_empty() { return none }
+  own = with_news.filter(box => @sender_of(box) == sender)
+  var lines: List<Text> = if own != with_news {
+    ["Correction", "A box is no longer registered to this address."]
+  } else if @owed_undoings.has(sender) {
+    ["Correction"]
+  } else if own.all(box => @delivered.has(box)) {
+    ["Delivered"]
+  } else {
+    ["On the way"]
+  }
+
+  for box in own {
+    outlook = @expected(box).map(expectation) else "We have no expected day for it."
+    lines.push(match @delivered.get(box) {
+      some(day) => "Your box {box} {delivery_text(day)}"
+      none => "Your box {box} hasn't been delivered. {outlook}"
+    })
+  }
+
+  lines.push(closing)
+  lines
+}
+
+fn delivery_text(day: Int) -> Text {
+  "was delivered on {in_manila(day)}, Philippine time (UTC+8)."
+}
+
+fn expectation(day: Int) -> Text {
+  date = time.date(feb(day))
+  verb = if day < today { "was" } else { "is" }
+  "It {verb} expected on {date.day} {time.month_names[date.month - 1]} {date.year}."
 }
 
 // Each of the model's days begins at noon UTC.

@@ -169,7 +169,11 @@ fn envelopes(before: State, after: State, news: [AlertKey]) -> Map<Envelope, Lis
     }
   }
 
-  by_envelope(addressed(after, news) + addressed(before, alerts_lost(before, after)) + arrival_news.addressed(before, after))
+  by_envelope(
+    addressed(after, news)
+      + addressed(before, alerts_lost(before, after))
+      + arrival_news.addressed(before, after)
+  )
 }
 
 spec fn has_all_news(before: State, after: State, keys: [AlertKey]) -> Bool {

@@ -3,20 +3,25 @@
 // and which mail the staff see as held up.
 import calls { Edit, ExportCall }
 import random
+import time
 import server/scenarios { Checkpoint, TestClient, checkpoint, set_peer, wait }
 import ../share/marks { Mark }
 import ./account { joined }
+import ./arrival { Arrival, Forecast }
 import ./boxes { Label }
 import ./cargo_file
+import ./due_days
 import ./follow_ups
 import ./helpers {
-  correct, delay, feb, label_for, load, read_mail, refuse, release, standings, stocked, unload,
+  correct, delay, deliver, feb, label_for, load, read_mail, refuse, release, set_due, standings,
+  stocked, undo, unload,
 }
 import ./main { play }
 import ./model { Card, days, Model, ModelNotice, Post }
 import ./my_boxes
 import ./people { invited }
 import ./notices
+import ./overdue
 
 const items: List<Text> = ["A1", "A2", "B1", "P1", "P2", "C1", "C2"]
 const carriers: List<Text> = ["P1", "P2", "C1", "C2", "S1"]
@@ -52,13 +57,22 @@ fn move_something(edit world: Model, edit rng: random.Rng, sam: TestClient) {
     }
     else => {
       (start, next) = (rng.below(day + 1) - 1, pick_holder(edit rng, item))
-      correct(sam, item, [(holder, start, day), (next, day, none)]) catch e {
-        expect e.message == "Nothing has been changed."
+      end = if world.delivered.has(item) { some(day + 1) } else { none }
+      stays: List<(Str, Int, Int?)> = [(holder, start, day), (next, day, end)]
+      if world.delivered.get(item) is some(delivered) and delivered <= day {
+        expect correct(sam, item, stays) fails e and e.kind is :invalid
+        return
       }
 
+      correct(sam, item, stays) catch e {
+        expect e.message == "Nothing has been changed."
+        return
+      }
+
+      _ = world.taken_off.swap_remove(item)
       world.place(item, none, -1)
       world.place(item, holder, start, day)
-      world.place(item, next, day)
+      world.place(item, next, day, end)
     }
   }
 
@@ -73,10 +87,43 @@ fn relabel(edit world: Model, edit rng: random.Rng, sam: TestClient) {
     ..label_for(sender),
     email: "{sender}@Example.com",
     destination: "Town {world.turn}",
+    due: seen.due,
   }
 
   _ = sam.send(Server.boxes.relabel(box, Edit.of(seen, label)))
   world.give(box, sender)
+}
+
+fn change_due_days(edit world: Model, edit rng: random.Rng, sam: TestClient) {
+  day = model.today - 12 + 3 * rng.below(6)
+  if rng.below(2) == 0 {
+    (box, due) = (pick(edit rng, model.boxes), if rng.below(2) == 0 { some(day) } else { none })
+    set_due(sam, box, due.map(it => time.date(feb(it))))
+    world.set_due(box, due)
+  } else {
+    carrier = pick(edit rng, carriers)
+    inside = model.boxes.filter(box => world.around(box, days).has(carrier))
+    expect sam.send(Server.due_days.set_inside(carrier, time.date(feb(day)))) == inside.size
+    for box in inside { world.set_due(box, day) }
+  }
+}
+
+fn deliver_or_undo(edit world: Model, edit rng: random.Rng, sam: TestClient) {
+  (box, day) = (pick(edit rng, model.boxes), rng.below(days + 1))
+  if rng.below(2) == 0 {
+    batch = Set.of([box, pick(edit rng, model.boxes)]).into_list()
+    if attempt(sam, deliver(batch, feb(day)), batch.all(it => world.may_deliver(it, day))) {
+      for code in batch { world.deliver(code, day) }
+    }
+  } else if attempt(
+    sam,
+    undo(box, feb(world.delivered.get(box) else day)),
+    world.delivered.has(box),
+  ) {
+    world.undo(box)
+  }
+
+  world.settle(:elsewhere)
 }
 
 fn release_one(edit world: Model, edit rng: random.Rng, mia: TestClient) {
@@ -102,9 +149,9 @@ fn follow_up(edit world: Model, edit rng: random.Rng, mia: TestClient) {
     }
     1 | 2 => {
       is_fair = is_out and notice.end is none and notice.start < day
-      if not attempt(mia, Server.follow_ups.end_delay(number, message, feb(day)), is_fair) {
-        return
-      }
+      post.days_late = if day >= 4 { some(day) } else { none }
+      call = Server.follow_ups.end_delay(number, message, feb(day), post.days_late)
+      if not attempt(mia, call, is_fair) { return }
 
       notice.end = day
       post.title = "Moving again"
@@ -122,10 +169,21 @@ fn follow_up(edit world: Model, edit rng: random.Rng, mia: TestClient) {
   world.settle(if world.notice(number).is_withdrawn { :withdrawn } else { :after_the_end })
 }
 
+fn arrival_of(world: Model, box: Str) -> Arrival {
+  if world.delivered.get(box) is some(day) { return :delivered(feb(day)) }
+  day = world.expected(box) else return :unknown
+  :expected(Forecast {
+    day: time.date(feb(day)),
+    may_be_later: false,
+    is_overdue: day < model.today,
+  })
+}
+
 fn check_screen(world: Model, name: Str, sender: TestClient) {
   overview = sender.send(Server.my_boxes.overview())
   expect overview.boxes.map(box => box.code) == world.boxes_of(name)
   for box in overview.boxes {
+    expect box.arrival == arrival_of(world, box.code)
     for day in -1..=days {
       legs = box.legs.filter(leg => leg.period.has(feb(day))).sorted_by(leg => Int(leg.kind))
       expect legs.map(leg => leg.carrier) == world.around(box.code, day)
@@ -199,16 +257,27 @@ fn check_beliefs(world: Model, name: Str, start: Checkpoint) {
   for number, _ in world.notices {
     latest: List<Text> = letters.last_where(it => it[0].ends_with(": Typhoon {number}")) else []
     believed = model.boxes.filter(box => {
-      latest.has("This affects your box {box}.") or latest.has("This affected your box {box}.")
+      latest.any(
+        it => it.starts_with("This affects your box {box}.")
+          or it.starts_with("This affected your box {box}.")
+      )
     })
 
     expect believed == world.affected(name, number)
   }
 }
 
+// Likewise, the latest mail to name a box has to be right about whether it has arrived. That's of
+// the mail since it last came to its sender, since losing it took back any that came before.
+fn check_belief_of_arrival(world: Model, box: Str, given: Checkpoint) {
+  letters = given.outgoing_calls("MAIL {world.sender_of(box)}@example.com").map(read_mail)
+  naming = letters.flat_map(letter => letter.filter(it => it.contains(" box {box}")))
+  expect (naming.last() else "").contains("was delivered") == world.delivered.has(box)
+}
+
 test "after any day's work, each sender sees and is mailed just what a plain model says"
     with scenarios {
-  set_time_limit(3m)
+  set_time_limit(5m)
   var rng = random.new(each(0..12))
   has_troubles = each(false, true)
   play(() => {
@@ -216,10 +285,13 @@ test "after any day's work, each sender sees and is mailed just what a plain mod
     members = [joined("ann"), joined("bo")]
     start = checkpoint()
     var world = Model {}, relay = Relay.working
-    for turn in 0..110 {
+    var given = Map<Text, Checkpoint>()
+    for turn in 0..148 {
       world.turn = turn
-      since = checkpoint()
+      (since, owners) = (checkpoint(), copy world.senders)
       match rng.below(if has_troubles { 26 } else { 20 }) {
+        _ if turn % 4 == 3 and rng.below(3) == 0 => change_due_days(edit world, edit rng, sam)
+        _ if turn % 4 == 3 => deliver_or_undo(edit world, edit rng, sam)
         20..=22 => change_relay(edit relay, edit rng)
         0..=10 => move_something(edit world, edit rng, sam)
         11..=13 if not world.notices.is_empty() => follow_up(edit world, edit rng, mia)
@@ -237,8 +309,17 @@ test "after any day's work, each sender sees and is mailed just what a plain mod
         if relay.takes(name) { check_beliefs(world, name, start) }
       }
 
+      for box, sender in world.senders {
+        if owners.get(box) != sender { given[box] = since }
+        if relay.takes(sender) {
+          check_belief_of_arrival(world, box, given.get(box) else start)
+        }
+      }
+
       check_mail(edit world, since, relay)
       for reader, member in members { check_screen(world, senders[reader], member) }
+      expect sam.send(Server.overdue.count())
+        == model.boxes.count(box => world.expected(box) is some(day) and day < model.today)
       for number, _ in world.notices {
         expect standings(sam, number) == world.standings(number)
         check_marks(world, number, sam, relay)
