@@ -1,9 +1,10 @@
-// A few weeks of made-up shipping, for an admin who wants to try the app. Three of the boxes are
+// A few weeks of made-up shipping, for an admin who wants to try the app. Four of the boxes are
 // the admin's own, so that they can see a sender's side too.
 import calls
 import server/backend { Staff, Tx }
 import ../share/kinds { Kind }
 import ../share/period { Period }
+import ../share/philippines
 import ./access
 import ./boxes { Label }
 import ./cargo
@@ -49,7 +50,8 @@ const boxes_per_pallet = 6
 const loaded_boxes = 7 * boxes_per_pallet
 const waiting_boxes = 5
 const misplaced_box = 2
-const admins_boxes: List<Int> = [0, 22, 38]
+const delivered_box = loaded_boxes + waiting_boxes
+const admins_boxes: List<Int> = [0, 22, 38, delivered_box]
 
 export query may_load(staff: Staff, db: State) -> Bool {
   access.is_admin(staff.role) and db.records.size() == 0
@@ -62,7 +64,7 @@ export mutation load(_: Staff, edit db: State, edit tx: Tx) {
   }
 
   for (kind, code, _, _) in carriers { _ = cargo.register(edit db, kind, code) }
-  for position in 0..loaded_boxes + waiting_boxes { add_box(edit db, tx, position) }
+  for position in 0..=delivered_box { add_box(edit db, tx, position) }
   for (code, carrier, days, deed) in moves() {
     loading.save_stays(
       edit db,
@@ -73,6 +75,7 @@ export mutation load(_: Staff, edit db: State, edit tx: Tx) {
     )
   }
 
+  add_delivery(edit db, tx)
   add_typhoon(edit db, tx)
   add_inspection(edit db, tx)
   add_congestion(edit db, tx)
@@ -100,6 +103,17 @@ fn moves() -> List<(Text, Text, Int, Deed)> {
 
 fn box_code(position: Int) -> Text { "BB-{1001 + position}" }
 
+// The boxes that were left behind on PAL-07 are overdue.
+fn days_until_due(position: Int) -> Int? {
+  pallet = if position == misplaced_box { 7 } else { 1 + position / boxes_per_pallet }
+  match pallet {
+    1..=3 => 12
+    4 | 5 => 25
+    7 => -2
+    else => none
+  }
+}
+
 fn add_box(edit db: State, tx: Tx, position: Int) {
   code = cargo.register(edit db, :box, box_code(position))
   (recipient, destination) = recipients[position % recipients.size]
@@ -109,6 +123,7 @@ fn add_box(edit db: State, tx: Tx, position: Int) {
     email: "{sender.replace(" ", ".")}@sample.invalid",
     recipient,
     destination,
+    due: days_until_due(position).map(days => philippines.day_at(tx.now + 24h * days)),
   }
 
   if admins_boxes.has(position) and db.addresses.get(tx.user_id) is some(address) {
@@ -117,6 +132,17 @@ fn add_box(edit db: State, tx: Tx, position: Int) {
   }
 
   _ = boxes.save_label(edit db, code, label, tx.now)
+}
+
+// This box was on an earlier trip.
+fn add_delivery(edit db: State, tx: Tx) {
+  (code, start, end) = (box_code(delivered_box), days_ago(70, tx.now), days_ago(35, tx.now))
+  for (period, deed) in [
+    (Period { start }, Deed.loaded),
+    (Period { start, end }, Deed.delivered(end)),
+  ] {
+    loading.save_stays(edit db, tx, code, [Stay { carrier: "PAL-07", period }], deed)
+  }
 }
 
 fn add_notice(edit db: State, take notice: Notice) {

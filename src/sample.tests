@@ -16,11 +16,21 @@ test "only an admin loads the sample, once, and nobody else is mailed about it"
     wait(1m)
 
     // Three pallets of six are aboard the delayed ship, less the box that was found elsewhere.
-    // All eleven made-up senders have a box there, and so does the admin.
-    expect tab.texts(css(".stats dd")) == ["1", "17", "12", "1", "0"]
-    expect since.outgoing_calls("MAIL").size == 2 and since.outgoing_calls("MAIL admin@").size == 2
+    // All eleven made-up senders have a box there, and so does the admin. That box and the six
+    // others on PAL-07 are overdue.
+    expect tab.texts(css(".stats dd")) == ["1", "17", "12", "1", "7"]
+    expect since.outgoing_calls("MAIL").size == 3 and since.outgoing_calls("MAIL admin@").size == 3
     expect not tab.is_visible("Load sample data")
     expect admin.send(Server.sample.load()) fails e
       and e.message.starts_with("There's cargo already")
+
+    // The typhoon adds eight days to the first, and the inspection three to the second.
+    tab.click("My boxes")
+    expect tab.texts(css(".arrival")) == [
+      "Expected on Mar 21, 2027",
+      "Expected on Mar 29, 2027",
+      "Overdue: was expected on Feb 27, 2027",
+      "Delivered on Jan 25, 2027, 9:00 AM",
+    ]
   })
 }
