@@ -1,6 +1,6 @@
 #!/usr/bin/env python3
 """Takes a full ship through the built server: 4,000 boxes, a notice, a correction and a restart,
-and then the mail to their 1,500 senders.
+and then the mail to their 1,500 senders. Then the boxes are overdue, and are delivered.
 
 To measure years of work, set VOYAGES. Each one uses the same pallets and containers again.
 """
@@ -161,12 +161,41 @@ def check(server):
     assert all(box.get("mark") == ("refused" if box["email"] == REFUSED else None) for box in boxes)
 
 
+def wait_for_one_mail_each(server):
+    others = {f"sender{n}@example.com" for n in range(SENDERS)} - {REFUSED}
+    server.connection.close()  # It would be left idle for too long.
+    deadline = time.monotonic() + 120
+    while len(Relay.readers) < len(others):
+        assert time.monotonic() < deadline, "the mail didn't go"
+        time.sleep(0.2)
+    assert sorted(Relay.readers) == sorted(others)
+    Relay.readers.clear()
+
+
+def check_arrivals(server):
+    Relay.readers.clear()
+    aboard = BOXES - BOXES // CONTAINERS
+    due = (datetime.now() - timedelta(days=10)).date().isoformat()
+    assert server.call("due_days/set_inside", carrier="S0", due=due) == aboard
+    assert server.call("overdue/count") == server.call("overdue/list", query={})["total"] == aboard
+    wait_for_one_mail_each(server)
+
+    codes, at = [f"B{VOYAGES - 1}-{box}" for box in range(BOXES)], day(VOYAGES - 1, 20)
+    server.call("deliveries/deliver", items=codes, at=at)
+    assert server.call("overdue/count") == server.call("cargo_file/contents", code="S0")["box_count"] == 0
+    wait_for_one_mail_each(server)
+
+    server.call("deliveries/undo", code=codes[-1], seen=at, reason="A wrong scan")
+    assert server.call("overdue/count") == server.call("cargo_file/contents", code="S0")["box_count"] == 1
+
+
 with tempfile.TemporaryDirectory() as folder, RelayServer(("127.0.0.1", 0), Relay) as relay:
     threading.Thread(target=relay.serve_forever, daemon=True).start()
     server = Server(f"{folder}/data", relay.server_address[1])
     server.start()
     try:
         check(server)
+        check_arrivals(server)
     finally:
         server.stop()
     for export, seconds in server.slowest.items():
