@@ -78,6 +78,6 @@ test "a delivery takes the expected day's place, until it's undone" {
 }
 
 test "a box is overdue from midnight in the Philippines" {
-  expect not forecast(march_10, [], utc("2027-03-10T16:00") - 1ms).is_overdue
-  expect forecast(march_10, [], utc("2027-03-10T16:00")).is_overdue
+  expect not forecast(march_10, State {}.notices, [], utc("2027-03-10T16:00") - 1ms).is_overdue
+  expect forecast(march_10, State {}.notices, [], utc("2027-03-10T16:00")).is_overdue
 }

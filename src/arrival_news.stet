@@ -1,6 +1,7 @@
 // Who has news of a due day or a delivery. news.stet mails them.
 import time { Date }
 import ./changes
+import ./news
 import ./notice_mail { Envelope }
 import ./state { State }
 import ./unsent { arrivals }
@@ -27,21 +28,49 @@ spec fn is_followed(db: State, code: Str) -> Bool {
 
 // Pairs each box that has such news with the envelope of each sender who is to be told.
 pub fn addressed(before: State, after: State) -> List<(Envelope, Text)> {
-  var touched = changes.keys(before.due_days, after.due_days)
-  touched.add_all(changes.keys(before.records, after.records))
-  touched.add_all(changes.keys(before.boxes, after.boxes))
-  lost = touched.keys().filter(code => is_lost(before, after, code))
-  changed = touched.keys().filter(code => has_changed(before, after, code))
-  to_senders(before, lost) + to_senders(after, lost + changed)
+  claim every envelope: Envelope, code: Text {
+    if result.has((envelope, code)) { is_news_for(before, after, envelope, code) }
+  }
+
+  claim if news.is_one_change(before, after) {
+    every envelope: Envelope, code: Text {
+      if is_news_for(before, after, envelope, code) { result.has((envelope, code)) }
+    }
+  }
+
+  touched = touched_codes(before, after)
+  lost = touched.filter(code => is_lost(before, after, code))
+  changed = touched.filter(code => is_lost(before, after, code) or has_changed(before, after, code))
+  to_senders(before, lost) + to_senders(after, changed)
+}
+
+fn touched_codes(before: State, after: State) -> List<Text> {
+  claim if news.is_one_change(before, after) {
+    every code: Text {
+      result.has(code)
+        or (dates(before, code) == dates(after, code)
+          and before.boxes.row(code)?.owner == after.boxes.row(code)?.owner)
+    }
+  }
+
+  changes.keys(before.due_days, after.due_days)
+    .union(changes.keys(before.records, after.records))
+    .union(changes.keys(before.boxes, after.boxes))
+    .keys()
 }
 
 fn has_changed(before: State, after: State, code: Str) -> Bool {
+  claim result == (dates(before, code) != dates(after, code))
+
   before.due_days.get(code) != after.due_days.get(code)
     or before.records.get(code)?.delivered_at != after.records.get(code)?.delivered_at
 }
 
 // The box has been given away or removed, and its sender may believe something of its arrival.
 fn is_lost(before: State, after: State, code: Str) -> Bool {
+  claim result
+    == (before.boxes.row(code)?.owner != after.boxes.row(code)?.owner and is_followed(before, code))
+
   address = before.boxes.get(code)?.owner else return false
   after.boxes.get(code)?.owner != address
     and (before.due_days.has(code)
@@ -51,7 +80,15 @@ fn is_lost(before: State, after: State, code: Str) -> Bool {
 
 // A box that has been removed has no sender.
 fn to_senders(db: State, codes: [Text]) -> List<(Envelope, Text)> {
-  codes.filter(code => db.boxes.has(code))
+  claim every envelope: Envelope, code: Text {
+    result.has((envelope, code))
+      == (envelope.number == arrivals
+        and codes.has(code)
+        and db.boxes.row(code)?.owner == envelope.address)
+  }
+
+  codes
+    .filter(code => db.boxes.has(code))
     .map(code => (Envelope { address: db.sender_of(code), number: arrivals }, code))
 }
 

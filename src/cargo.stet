@@ -11,7 +11,14 @@ import ./records { Cargo }
 import ./state { State }
 import ./whereabouts { Leg }
 
-pub data CargoRow { code: Text, label: Label?, around: List<Leg>, item_count: Int, is_delivered: Bool }
+pub data CargoRow {
+  code: Text,
+  label: Label?,
+  around: List<Leg>,
+  item_count: Int,
+  is_delivered: Bool,
+}
+
 pub CargoRow is fields.Fields
 
 export query list(staff: Staff, db: State, kind: Kind, query: Query) -> ServerPage<CargoRow> {

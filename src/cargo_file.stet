@@ -47,6 +47,10 @@ export query summary(staff: Staff, db: State, now: Now, code: Text) -> Summary {
 }
 
 fn mark_of(db: State, code: Str) -> Mark? {
+  claim (result is not none)
+    == (db.boxes.row(code) is some(box)
+      and unsent.news_of(db.unsent.row((arrivals, box.owner)), code) is not none)
+
   address = try db.boxes.get(code)?.owner
   mail = try db.unsent.get((arrivals, address))
   if mail.boxes.has(code) { mail.mark() } else { none }

@@ -80,8 +80,19 @@ pub fn alerted_boxes(alerts: Alerts, number: Int) -> Set<Text> {
 
 // The same from the box's side: the numbers of the notices that stand for it.
 pub fn standing_notices(alerts: Alerts, code: Str) -> Set<Int> {
-  keys = alerts.all_with_key(it => it.box, code).keys()
-  Set.of(keys.filter(key => is_standing(alerts, key)).map(key => key.0))
+  claim every number: Int { result.has(number) == stands(alerts, number, code) }
+
+  keys = of_boxes(alerts, [code])
+  var numbers = Set<Int>()
+  for done, key in keys {
+    invariant every number: Int {
+      numbers.has(number) == (keys[..done].has((number, code)) and stands(alerts, number, code))
+    }
+
+    if is_standing(alerts, key) { numbers.add(key.0) }
+  }
+
+  numbers
 }
 
 pub fn is_standing(alerts: Alerts, key: AlertKey) -> Bool {

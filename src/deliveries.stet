@@ -17,6 +17,20 @@ export mutation deliver(_: Staff, edit db: State, edit tx: Tx, items: List<Text>
 
 // A box that's still on a pallet comes off. This fails if it can't be delivered at that time.
 fn stays_on_delivery(code: Str, cargo: Cargo, at: Moment) -> List<Stay> {
+  claim succeeds
+    == (cargo.kind is :box and cargo.delivered_at is none and every stay in cargo.stays {
+      stay.period.start < at and (stay.period.end is not some(end) or end <= at)
+    })
+
+  // It was wherever the records had it until then, and is nowhere afterward.
+  claim if succeeds {
+    result.size == cargo.stays.size and every position, stay in cargo.stays {
+      result[position].carrier == stay.carrier and every moment: Moment {
+        result[position].period.has(moment) == (stay.period.has(moment) and moment < at)
+      }
+    }
+  }
+
   if cargo.kind is not :box {
     fail calls.invalid("{code} is a {cargo.kind.name}, and only a box can be delivered.")
   }

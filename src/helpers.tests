@@ -31,7 +31,10 @@ pub fn add_box(staff: TestClient, code: Str, sender: Str) {
 // Changes the address on a box's label.
 pub fn give(staff: TestClient, code: Str, sender: Str) {
   seen = staff.send(Server.cargo_file.summary(code)).label else panic("a box has a label")
-  _ = staff.send(Server.boxes.relabel(code, Edit.of(seen, Label { ..label_for(sender), due: seen.due })))
+  _ = staff.send(Server.boxes.relabel(code, Edit.of(seen, Label {
+    ..label_for(sender),
+    due: seen.due,
+  })))
 }
 
 // Changes the due day on a box's label.

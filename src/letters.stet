@@ -68,7 +68,7 @@ fn own_alerts(db: State, address: Str, number: Int) -> List<(Text, Alert)> {
 }
 
 // A box that's theirs again by now doesn't count.
-fn has_lost_box(db: State, address: Str, number: Int) -> Bool {
+pub fn has_lost_box(db: State, address: Str, number: Int) -> Bool {
   claim result == any code: Text { is_lost(db, address, number, code) }
 
   mail = db.unsent.get((number, address)) else return false

@@ -133,12 +133,33 @@ pub fn save_stays(edit db: State, tx: Tx, code: Str, stays: List<Stay>, deed: De
       and db.records.row(code) is some(cargo)
       and cargo.stays == stays
       and db.log.row((code, (old db).log.count_in(:under(code)))) is some(logged)
+      and cargo.kind == was.kind
+      and cargo.delivered_at == match deed {
+        :delivered(at) => some(at)
+        :delivery_undone(_) => none
+        else => was.delivered_at
+      }
       and logged.deed == deed
+      and logged.author_id == tx.user_id
+      and logged.at == tx.now
       and every stay: Stay {
         logged.removed.has(stay) == (was.stays.has(stay) and not stays.has(stay))
           and logged.added.has(stay) == (stays.has(stay) and not was.stays.has(stay))
       }
   }
+
+  // Nothing else changes, and no entry is written over.
+  claim identical(db, State { ..old db, records: db.records, log: db.log })
+  claim db.records.differs_only_at((old db).records, code)
+  claim every other: Text, position: Int {
+    if succeeds and other == code and position == (old db).log.count_in(:under(code)) {
+      (old db).log.row((other, position)) is none
+    } else {
+      identical(db.log.row((other, position)), (old db).log.row((other, position)))
+    }
+  }
+
+  claim if fails { identical(db, old db) }
 
   saved = find(db, code)
   entry = LogEntry {

@@ -16,8 +16,13 @@ pub fn explains(before: State, after: State, code: Str) -> Bool {
 }
 
 fn lead_to_delivery(first: Moment?, entries: [LogEntry], last: Moment?) -> Bool {
+  // No delivery comes or goes without an entry that says so.
+  claim if result { is_delivery_accounted_for(first, entries, last) }
+
   var delivered_at = first
-  for entry in entries {
+  for done, entry in entries {
+    invariant is_delivery_accounted_for(first, entries[..done], delivered_at)
+
     match entry.deed {
       :delivered(at) if delivered_at is none => delivered_at = at
       :delivery_undone(_) if delivered_at is not none => delivered_at = none
@@ -27,6 +32,12 @@ fn lead_to_delivery(first: Moment?, entries: [LogEntry], last: Moment?) -> Bool 
   }
 
   delivered_at == last
+}
+
+spec fn is_delivery_accounted_for(first: Moment?, entries: [LogEntry], last: Moment?) -> Bool {
+  first == last
+    or ((first is none or any entry in entries { entry.deed is :delivery_undone(_) })
+      and (last is not some(at) or any entry in entries { entry.deed == :delivered(at) }))
 }
 
 fn lead_to(first: [Stay], entries: [LogEntry], last: [Stay]) -> Bool {

@@ -22,7 +22,7 @@ import ./state { database }
 // Only a box's sender and the staff can read its label.
 claim never uses private_rows.read_as except [access.own_boxes, access.box_for_staff]
 
-// A notice's mail is only ever queued by the function that's proved to address it, or for a job
+// A sender's mail is only ever queued by the function that's proved to address it, or for a job
 // that an older release left.
 claim never uses notice_mail.queue except [news.announce, notice_mail.adopt_former_jobs]
 

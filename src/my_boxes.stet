@@ -115,7 +115,7 @@ fn describe(db: State, user: User, boxes: [(Text, Box)], now: Moment) -> Overvie
 fn my_boxes(db: State, boxes: [(Text, Box)], now: Moment) -> List<MyBox> {
   proved require every own in boxes { access.label(db, own.0) == own.1 }
   claim result.map(box => box.code) == boxes.map(own => own.0)
-  claim every box in result { is_true_box(db, box) }
+  claim every box in result { is_true_box(db, box, now) }
 
   boxes.map(((code, box)) => MyBox {
     code,
@@ -240,15 +240,16 @@ spec fn names(notice: MyNotice, number: Int, code: Str) -> Bool {
 
 // What it says of each box and notice is what's saved for that one.
 spec fn is_true(db: State, overview: Overview) -> Bool {
-  (every box in overview.boxes { is_true_box(db, box) })
+  (every box in overview.boxes { is_true_box(db, box, overview.as_of) })
     and every notice in overview.notices { is_true_notice(db, notice) }
 }
 
-spec fn is_true_box(db: State, shown: MyBox) -> Bool {
+spec fn is_true_box(db: State, shown: MyBox, now: Moment) -> Bool {
   access.label(db, shown.code) is some(label)
     and shown.recipient == label.recipient
     and shown.destination == label.destination
     and whereabouts.is_journey(db.records, shown.code, all_time, shown.legs)
+    and shown.arrival == arrival.of(db, shown.code, now)
 }
 
 spec fn is_true_notice(db: State, shown: MyNotice) -> Bool {

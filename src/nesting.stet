@@ -82,6 +82,19 @@ pub proof fn nothing_is_deeper(
   }
 }
 
+// From the minute of its delivery, a box is in no carrier.
+pub proof fn delivery_ends_the_journey(
+  records: Records,
+  item: Str,
+  carrier: Str,
+  moment: Moment,
+  levels: Int,
+) {
+  claim if records.row(item)?.delivered_at is some(at) and at <= moment {
+    not is_inside(records, item, carrier, moment, levels)
+  }
+}
+
 // Both sets of records have the item in the same place at that moment.
 pub spec fn agree_on(one: Records, other: Records, item: Str, moment: Moment) -> Bool {
   every holder: Text {

@@ -96,7 +96,7 @@ spec fn is_owed(before: State, after: State, envelope: Envelope) -> Bool {
 }
 
 // A table only knows what has changed since the change began.
-spec fn is_one_change(before: State, after: State) -> Bool {
+pub spec fn is_one_change(before: State, after: State) -> Bool {
   after.alerts.has_same_origin(before.alerts)
     and after.notices.has_same_origin(before.notices)
     and after.records.has_same_origin(before.records)

@@ -140,6 +140,12 @@ fn write(db: State, envelope: Envelope, now: Moment) -> (Unsent, Letter) {
 }
 
 fn letter_for(db: State, envelope: Envelope, now: Moment) -> Letter? {
+  claim if envelope.number == arrivals {
+    result == arrival_letters.write(db, envelope.address, now)
+  } else {
+    result == letters.write(db, envelope.address, envelope.number, now)
+  }
+
   if envelope.number == arrivals {
     arrival_letters.write(db, envelope.address, now)
   } else {

@@ -28,6 +28,11 @@ export query list(staff: Staff, db: State, now: Now, query: Query) -> ServerPage
 }
 
 fn find(db: State, now: Moment) -> List<(Text, Forecast)> {
+  claim every code: Text, forecast: Forecast {
+    result.has((code, forecast))
+      == (arrival.of(db, code, now) == :expected(forecast) and forecast.is_overdue)
+  }
+
   db.due_days.all().keys().filter_map(code => match arrival.of(db, code, now) {
     :expected(forecast) if forecast.is_overdue => some((code, forecast))
     else => none

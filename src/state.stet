@@ -167,7 +167,8 @@ pub State is saved_state.Stored {
       cargo => cargo.delivered_at,
       delivered_at => delivered_at is not some(at) or at <= tx.now,
     )
-    tx.guard_rule("nothing is delivered in the future", have_arrived)
+    kept_have_arrived = tx.keeps_rule("nothing is delivered in the future", have_arrived)
+    proved require kept_have_arrived
 
     is_logged = records.all_changes(
       before.records,

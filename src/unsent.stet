@@ -37,6 +37,7 @@ pub fn with_news(earlier: Unsent?, codes: [Text], at: Moment, is_undoing: Bool =
   }
 
   claim result.is_refused == (earlier?.is_refused == true)
+  claim result.undoing == if is_undoing { some(result.news_count) } else { earlier?.undoing }
   claim result.news_at >= at and not result.is_given_up
 
   var mail = earlier else Unsent { news_count: 0, news_at: at }
@@ -57,6 +58,11 @@ pub fn Unsent.after(self, ending: Ending) -> Unsent? {
   claim every code: Text {
     is_told = ending.is_taken and news_of(self, code) is some(count) and count <= ending.news_count
     news_of(result, code) == if is_told { none } else { news_of(self, code) }
+  }
+
+  claim if result is some(rest) {
+    is_told = ending.is_taken and @undoing is some(count) and count <= ending.news_count
+    rest.undoing == if is_told { none } else { @undoing }
   }
 
   claim if result is some(rest) { rest.is_refused != ending.is_taken }

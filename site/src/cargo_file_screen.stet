@@ -38,7 +38,9 @@ view CargoFileScreen(code: Text) at "/cargo/{code}" in Shell {
     }
   </header>
   <ArrivalLine arrival={@cargo.arrival}/>
-  if @cargo.mark is some(mark) { <p class="mail-mark"><MarkBadge mark={mark}>{mark.title}</MarkBadge></p> }
+  if @cargo.mark is some(mark) {
+    <p class="mail-mark"><MarkBadge mark={mark}>{mark.title}</MarkBadge></p>
+  }
   if @cargo.label is some(label) { <LabelSection code={@cargo.code} label={label}/> }
   if @cargo.kind.holds() is some(inner) { <ContentsSection carrier={@cargo.code} inner={inner}/> }
   if @travels {
@@ -48,7 +50,12 @@ view CargoFileScreen(code: Text) at "/cargo/{code}" in Shell {
           <h2>"Journey"</h2>
           <button on.click={@is_correcting = true}>"Correct the records"</button>
         </header>
-        <Journey legs={@cargo.legs} delays={@delays} now={@cargo.as_of} is_delivered={@is_delivered}/>
+        <Journey
+          legs={@cargo.legs}
+          delays={@delays}
+          now={@cargo.as_of}
+          is_delivered={@is_delivered}
+        />
       </section>
       <LogSection code={@cargo.code}/>
     </div>

@@ -202,6 +202,8 @@ pub view TimeField() {
   />
 }
 
-pub fn options(codes: [Text]) -> List<Option> { codes.map(code => Option { value: code, label: code }) }
+pub fn options(codes: [Text]) -> List<Option> {
+  codes.map(code => Option { value: code, label: code })
+}
 
 pub fn announce(text: Str) { toasts.show(text, kind: :success) }

@@ -44,7 +44,12 @@ view MyBoxScreen(code: Text) at "/my-boxes/{code}" in Shell {
   <ArrivalLine arrival={box.arrival}/>
   <section>
     <h2>"Journey"</h2>
-    <Journey legs={box.legs} delays={covering(@overview.notices, box)} now={@overview.as_of} is_delivered={box.arrival is :delivered(_)}/>
+    <Journey
+      legs={box.legs}
+      delays={covering(@overview.notices, box)}
+      now={@overview.as_of}
+      is_delivered={box.arrival is :delivered(_)}
+    />
   </section>
   <section><h2>"Notices"</h2><NoticeList overview={@overview}/></section>
 }

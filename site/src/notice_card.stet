@@ -16,7 +16,11 @@ pub view MyNoticeCard(notice: MyNotice, delivered: [Text]) {
     class.ongoing={@is_awaited and notice.bulletin.period.end is none}
     class.retracted={@affected.is_empty()}
   >
-    <BulletinHeading bulletin={notice.bulletin} is_retracted={@affected.is_empty()} shows_delay={@is_awaited}/>
+    <BulletinHeading
+      bulletin={notice.bulletin}
+      is_retracted={@affected.is_empty()}
+      shows_delay={@is_awaited}
+    />
     for box in notice.boxes {
       if box.retraction is some(why) {
         <p class="alert success retraction">

@@ -11,7 +11,11 @@ pub view NoticeTiles(notices: [Summary], shows_delay: Bool = true) {
         href="/notices/{notice.number}"
         aria-label="Notice {notice.number}"
       >
-        <BulletinHeading bulletin={notice.bulletin} is_retracted={notice.status is :withdrawn} shows_delay={shows_delay}/>
+        <BulletinHeading
+          bulletin={notice.bulletin}
+          is_retracted={notice.status is :withdrawn}
+          shows_delay={shows_delay}
+        />
         <p class="reach">
           if notice.status is :draft { "A draft, which would cover " } else { "Covers " }
           <strong>{reach_text(notice.reach)}</strong>

@@ -6,7 +6,10 @@ import ./layout { Shell, TwoLines }
 import ./wording { Place }
 
 // At /cargo/overdue, it would hide a box or a carrier with that code.
-view OverdueScreen(edit page: Int = 1, edit page_size: Int = 25) at "/cargo/boxes/overdue" in Shell {
+view OverdueScreen(
+  edit page: Int = 1,
+  edit page_size: Int = 25,
+) at "/cargo/boxes/overdue" in Shell {
   live found = await Server.overdue.list(Query { page: @page, page_size: @page_size })
   live query = Query { page: @page, page_size: @page_size }
   live columns = [

@@ -83,7 +83,9 @@ pub view LabelSection(code: Str, label: Label) {
       <div>
         <dt>"To"</dt><dd><TwoLines first={label.recipient} second={label.destination}/></dd>
       </div>
-      if label.due is some(due) { <div><dt>"Due"</dt><dd class="due">{locale.date(due)}</dd></div> }
+      if label.due is some(due) {
+        <div><dt>"Due"</dt><dd class="due">{locale.date(due)}</dd></div>
+      }
     </dl>
   </section>
   if @is_editing {
