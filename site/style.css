@@ -41,6 +41,7 @@ main section { border-top: 1px solid var(--border) }
 .facts dt { color: var(--muted-foreground); font-size: .85em }
 .facts dd { margin: 0 }
 .arrival { margin-bottom: 0; font-weight: 600 }
+.arrival + .mail-mark { margin-top: .5rem }
 .arrival > svg { flex: none }
 .contents { max-height: 24rem; padding: .5rem; border: 1px solid var(--border); border-radius: var(--radius); background: var(--card) }
 .legs > li { align-items: center }
