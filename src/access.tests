@@ -4,12 +4,15 @@ import server/scenarios { TestClient, anonymous }
 import server/two_worlds
 import ../share/kinds { Kind }
 import ./account { joined, signed_in }
+import ./boxes { Label }
 import ./cargo
 import ./corrections
 import ./drafts
 import ./due_days
 import ./follow_ups
-import ./helpers { add_box, at_sea, delay, deliver, feb, load, march_10, release, undo, unload }
+import ./helpers {
+  add_box, at_sea, delay, deliver, feb, label_for, load, march_10, release, set_due, undo, unload,
+}
 import ./main { play }
 import ./my_boxes
 import ./people { invited }
@@ -60,7 +63,8 @@ test "a sender can't tell that anyone else's box exists" with scenarios {
   })
 }
 
-test "a sender can't tell that someone else's box was delayed, or had a retraction" with scenarios {
+test "a sender can't tell that someone else's box was delayed, retracted, due or delivered"
+    with scenarios {
   set_time_limit(5m)
   two_worlds.run(play, worlds => {
     (sam, mia, ann, bo) = (at_sea(), invited("mia", :manager).0, joined("ann"), joined("bo"))
@@ -70,7 +74,9 @@ test "a sender can't tell that someone else's box was delayed, or had a retracti
     sam.send(load("C2", ["P3"], feb(1)))
     _ = worlds.secretly(owner: bo, outsiders: [ann, anonymous()], () => {
       sam.send(unload("P1", ["B1"], feb(3)))
-      sam.post_call(load("P3", ["B1"], feb(3)))
+      sam.send(load("P3", ["B1"], feb(3)))
+      set_due(sam, "B1", march_10)
+      sam.post_call(deliver(["B1"], feb(20)))
     })
 
     try_staff_work(ann, "B1")
@@ -119,7 +125,7 @@ fn set_up_users(name: Str) -> Customer {
   ((clerk, _), (leaver, leaver_id)) =
     (invited("clerk-{name}", :staff), invited("left-{name}", :staff))
   (box, pallet) = ("BOX-{name}".upper_ascii(), "PAL-{name}".upper_ascii())
-  add_box(clerk, box, name)
+  _ = clerk.send(Server.boxes.add(Label { ..label_for(name), due: march_10 }, box))
   _ = clerk.send(Server.cargo.add_carrier(:pallet, pallet))
   clerk.send(load(pallet, [box], feb(1)))
   for kind in [Kind.container, :ship] {

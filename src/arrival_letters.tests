@@ -1,3 +1,5 @@
+import calls { Edit }
+import tasks
 import test_tabs { css }
 import server/scenarios { Checkpoint, TestClient, becomes_true, checkpoint, set_peer, wait }
 import ../share/marks { Mark }
@@ -170,5 +172,37 @@ test "a removed box is a loss, unless its due day was cleared and that has been 
     sam.send(Server.cargo.remove("D1"))
     bring_relay_back()
     expect mail("di", since) == if was_mailed { [] } else { [["Correction", lost]] }
+  })
+}
+
+test "whatever fails while people act at once, each sender's last mail is true of their boxes" {
+  set_time_limit(3m)
+  play(() => {
+    ((sam, mia), since) = (due_in_march(), checkpoint())
+    sam.send(deliver(["B1"], evening))
+    wait(1m)
+    label = Label { ..label_for("bo"), due: march_10 }
+    relabel = Server.boxes.relabel("B1", Edit.of(label, Label { ..label_for("cy"), due: march_10 }))
+    simulate(() => {
+      _ = tasks.map_index(3, turn => match turn {
+        0 => sam.post_call(deliver(["A1", "A2"], evening))
+        1 => mia.post_call(undo("B1", evening))
+        else => sam.post_call(relabel)
+      })
+
+      wait(1s)
+    })
+
+    wait(1h, jumps: 10)
+    files = ["A1", "A2", "B1"].map(code => sam.send(Server.cargo_file.summary(code)))
+    expect files[0].arrival == files[1].arrival
+    for file in files {
+      sender = file.label?.sender else panic("a box has a label")
+      latest: List<Text> = mail(sender, since).last() else [awaited("A1"), awaited("A2")]
+      truth = if file.arrival is :delivered(_) { delivered(file.code) } else { awaited(file.code) }
+      expect file.mark is none and latest.has(truth)
+    }
+
+    expect (mail("bo", since).last()?.has(lost) == true) == (files[2].label?.sender == "cy")
   })
 }

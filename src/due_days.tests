@@ -17,6 +17,12 @@ fn due_days(staff: TestClient) -> List<Date?> {
 test "staff give a box a due day on its label, change it and clear it" with test_tabs {
   play(() => {
     tab = stocked().open_tab("/cargo/A1")
+    tab.click("Edit the label")
+    tab.type("Due day", "2072-03-10")
+    tab.click("Save")
+    expect tab.texts(css(".field-error")) == ["Choose a day within 365 days of today."]
+    tab.click("Cancel")
+
     for (typed, shown) in [
       ("2027-03-10", "Mar 10, 2027"), ("2027-04-01", "Apr 1, 2027"), ("", ""),
     ] {
