@@ -60,7 +60,7 @@ Each role may also do all that the ones above it may.
 - Staff set, change or clear a due day on a box's label. Setting one for a carrier replaces that of each box that's inside it now, at any depth. A box that's loaded later doesn't get it.
 - A box's expected day is its due day plus the latest estimate of each released notice that covers it. It reads "or later" while one of those has neither an estimate nor an end. With no due day, it has none. Only staff see the due day itself.
 - Ending a delay takes a final estimate. Left blank, the last one stands.
-- Once its expected day is over, an undelivered box is overdue, and "was expected", on a screen and in a mail. That mails nobody. The board counts those boxes, and lists them by expected day and then by code.
+- Once its expected day is over, an undelivered box is overdue, and "was expected", on a screen and in a mail. That mails nobody. Its card says "Overdue" in place of "No delays". The board counts those boxes, and lists them by expected day and then by code.
 
 ### Delivery
 - A batch is delivered at one time, whole or not at all. That time is after the box itself last went on a pallet, and not before it last came off one. A box that was never loaded can be delivered.

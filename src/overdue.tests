@@ -23,6 +23,7 @@ test "boxes are overdue once their day is over, which mails nobody" with test_ta
     wait(20s)
     expect board.texts(css(".stats dd")).last() == "3"
     expect home.is_visible("Overdue: was expected on Mar 10, 2027")
+    expect home.texts(css(".badge")) == ["Overdue"]
     wait(1m)
     expect since.outgoing_calls("MAIL").is_empty()
 

@@ -85,6 +85,8 @@ view BoxCard(box: MyBox, notices: [MyNotice]) {
         <span class="badge success">"Delivered"</span>
       } else if @worst is some(delay) {
         <DelayBadge bulletin={delay}/>
+      } else if box.arrival is :expected(forecast) and forecast.is_overdue {
+        <span class="badge danger">"Overdue"</span>
       } else {
         <span class="badge success">"No delays"</span>
       }
