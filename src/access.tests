@@ -132,6 +132,8 @@ fn set_up_users(name: Str) -> Customer {
     _ = clerk.send(Server.cargo.add_carrier(kind, "{kind.name}-{name}"))
   }
 
+  draft = admin.send(Server.drafts.add(delay(pallet, 1, none)))
+  _ = admin.send(Server.drafts.change(draft, Edit.of(delay(pallet, 1, none), delay(pallet, 1, 2))))
   _ = release(admin, delay(pallet, 2, none))
   admin.send(Server.follow_ups.end_delay(release(admin, delay(pallet, 3, none)), "Over", feb(4)))
   Customer {
