@@ -3,10 +3,8 @@
 ## Open questions
 The brief is silent on these. Each line says what the app does today.
 
-- **Should a box that was delivered, but never loaded, be removable?** It isn't, even once that's undone, since its log is kept for good. It can be given to another address.
-- **Should a final estimate be able to say that no time was lost?** It can't. Like any estimate, it's from 1 to 365 days.
-- **Is a box overdue while its day reads "or later"?** It is, once that day is over. It then "was expected" on that day "or later".
-- **Should a box that comes back to an address always be mailed about?** Not if it has no due day, delivery or unmailed news by then. So someone who heard "Delivered", and then that the box wasn't theirs, isn't mailed an undoing that came while it was away. Their screen has it right.
+- **Should a move take an item that has since been unloaded or delivered?** It does, since the item was inside at that minute. It's in the second carrier until the time that it was recorded as leaving the first, and its later records stay. So it isn't in the second carrier now.
+- **Should a move also take what's only later found to have been inside?** It doesn't. If a loading is entered late, or a delivery from before the move is undone, that item is in the first carrier. Staff can make the same move again, which takes just that item.
 
 ## Rules that always hold
 1. A released notice covers exactly the boxes that were inside its carrier at some moment of its period, at any depth.
@@ -17,13 +15,16 @@ The brief is silent on these. Each line says what the app does today.
 6. A released notice is never reworded or deleted. It can be added to, ended or withdrawn, each with a post. An end is never moved or undone, and a withdrawal is final.
 7. Only staff change the loading records, and each change is logged for good, with who made it, when, and what it removed and added.
 8. Only a manager writes, releases or withdraws a notice.
-9. Nothing is recorded as loaded, unloaded or delivered in the future.
+9. Nothing is recorded as loaded, unloaded, moved or delivered in the future.
 10. Merging loses nothing: whoever has news is sent a mail that was written after it.
 11. No mail names a box that isn't its reader's when it's written.
 12. If a box on a released notice has no mark, the relay has taken its sender's latest news. That leaves out an address that ends in .invalid, and mail that an older release gave up.
 13. From the minute of its delivery, a box is in no carrier.
 14. An expected day counts exactly the notices that cover its box.
 15. Only staff record or undo a delivery, and each is logged for good.
+16. A move changes nothing about where anything was before its minute.
+17. At that minute, each moved item is in the second carrier, with no gap.
+18. Only staff move cargo, and each move is logged for good.
 
 ## Who may do what
 Each role may also do all that the ones above it may.
@@ -32,13 +33,13 @@ Each role may also do all that the ones above it may.
 |-|-|
 | Visitor | Join, sign in, and reset a password |
 | Sender | See their own boxes, where those have been, when they're expected or were delivered, and the notices about them, and mark a notice as read |
-| Staff | Register boxes and carriers, record and correct loading, set due days, record and undo deliveries, see all cargo and notices, and invite or disable senders |
+| Staff | Register boxes and carriers, record and correct loading, move whole loads, set due days, record and undo deliveries, see all cargo and notices, and invite or disable senders |
 | Manager | Write, release, update, end and withdraw notices, and disable staff |
 | Admin | Give roles, demote or disable another admin, and load the sample data while there's no cargo |
 
 ## Other rules
 - A box belongs to the email address that staff give it, in any mix of capitals. Its sender needs no account to get mail, and sees the box on joining with that address. Labels and accounts take the same addresses. That leaves out one such as ann@gmail, and one with an invisible character or a letter that only stands for another, such as "ſ" for "s".
-- Each box and carrier has a code of its own, which is kept in capitals. It can be removed only if no notice is about it and no loading record or delivery has used it, even one that was later corrected or undone.
+- Each box and carrier has a code of its own, which is kept in capitals. It can be removed only if no notice is about it and no loading record or delivery has used it, even one that was later corrected or undone. A box that has to stay can still be given to another address.
 - A box goes on a pallet, a pallet in a container, and a container on a ship. A loose box in a container is refused.
 - A period can't start or end in the future. A delay that's still going on has no end, and takes in whatever is loaded until a manager ends it.
 - If a record shows, after the release, that another box was inside, its sender is told at once, with no second release.
@@ -55,17 +56,24 @@ Each role may also do all that the ones above it may.
 - The old sender stops seeing the box. They're mailed once for each notice that covers it, or whose retraction for it they haven't been mailed, unless the box is theirs again by then. That mail says that a box is no longer registered to their address, and names neither the box nor its new sender. Its subject begins "Correction" if a box of theirs is still affected, and otherwise "Retracted".
 - If they have other boxes in that notice, it also has the usual mail about those. If not, it has the notice's first words, with no updates, estimate or period, and isn't counted in the marks.
 
+### Moving a whole load
+- "Move everything" takes whatever was directly inside a pallet, a container or a ship at one minute, and puts it into another of the same kind at that minute, with all that it holds. A blank time is now. The page then says how many items were moved.
+- Anything that left the first carrier at that minute, or was loaded into it later, isn't moved. The second keeps what it has.
+- A move is saved whole or not at all. It's refused if its time is in the future, if nothing was inside then, or if any item was loaded into the first carrier at that very minute. That refusal names each such item.
+- Each moved item's log gets one entry, "Moved", with its time in each carrier. What it holds gets none.
+- The notices follow, as they do a correction, and nobody else is mailed. Due days and deliveries stay as they are.
+
 ### Due and expected days
 - These are days in the Philippines, where a day ends at 16:00 UTC. A new due day is at most 365 days before or after today. A label can keep one that has since grown older.
 - Staff set, change or clear a due day on a box's label. Setting one for a carrier replaces that of each box that's inside it now, at any depth. A box that's loaded later doesn't get it.
 - A box's expected day is its due day plus the latest estimate of each released notice that covers it. It reads "or later" while one of those has neither an estimate nor an end. With no due day, it has none. Only staff see the due day itself.
-- Ending a delay takes a final estimate. Left blank, the last one stands.
-- Once its expected day is over, an undelivered box is overdue, and "was expected", on a screen and in a mail. That mails nobody. Its card says "Overdue" in place of "No delays". The board counts those boxes, and lists them by expected day and then by code.
+- Ending a delay takes a final estimate. Left blank, the last one stands. It may be 0 days, where any other estimate is from 1 to 365. The notice then still covers its boxes and adds nothing to their expected day, and its screens and mail say "No time was lost" in place of an estimate. A box's card says that only if no other notice has delayed the box.
+- Once its expected day is over, an undelivered box is overdue, and "was expected", on a screen and in a mail, even if its day reads "or later". That mails nobody. Its card says "Overdue" in place of "No delays". The board counts those boxes, and lists them by expected day and then by code.
 
 ### Delivery
 - A batch is delivered at one time, whole or not at all. That time is after the box itself last went on a pallet, and not before it last came off one. A box that was never loaded can be delivered.
 - A box that's still on a pallet comes off then, and the notices follow. A delivered box can't be loaded or delivered again, and a correction has to end each of its stays by its delivery.
-- Undoing a delivery takes a reason, and is refused if the delivery isn't the one on the screen. It puts the box back on the pallet that it took it off, unless any of that box's own records have been corrected since.
+- Undoing a delivery takes a reason, and is refused if the delivery isn't the one on the screen. It puts the box back on the pallet that it took it off, unless any of that box's own records have been corrected since. A move isn't a correction: if one has since taken the box to another pallet before its delivery, it goes back on that one.
 - A delivered box keeps its notices, and is mailed their updates. It isn't held up, and its card and pages have no delay badge. Nor does a sender's notice, once each of their boxes that it covers is delivered.
 
 ### Mail about due days and deliveries
@@ -74,3 +82,4 @@ Each role may also do all that the ones above it may.
 - Its subject is "Correction" if it tells of a lost box, or if a delivery was undone since their last such mail, even if the box has been delivered again. Otherwise it's "Delivered" if each box that it names is, and else "On the way".
 - Its mark is on the staff's page for each box that it would name.
 - If a box with a due day, a delivery or unmailed news of those is given away or removed, its old address is told only that a box is no longer registered there, unless it's theirs again by then. That joins any news of their other boxes. A new address gets the usual mail.
+- A box that comes back to an address with no due day, delivery or unmailed news of those sends no such mail, even if its delivery was undone while it was away.
