@@ -2,7 +2,7 @@
 import ../share/kinds { Kind }
 import ../share/period { Period }
 import ../share/steps { Step }
-import ./notice { DaysLate, Notice, Wording }
+import ./notice { FinalDaysLate, Notice, Wording }
 import ./records { Records }
 import ./whereabouts
 
@@ -13,7 +13,7 @@ pub data Bulletin {
   kind: Kind,
   period: Period,
   wording: Wording,
-  days_late: DaysLate?,  // the latest estimate
+  days_late: FinalDaysLate?,  // the latest estimate
   posts: List<Post>,
 }
 

@@ -3,7 +3,7 @@ import calls
 import server/backend { Staff, Tx }
 import ../share/period { Period }
 import ./access
-import ./notice { DaysLate, Event, Message }
+import ./notice { DaysLate, Event, FinalDaysLate, Message }
 import ./state { State }
 import ./times
 
@@ -37,7 +37,7 @@ export mutation end_delay(
   number: Int,
   message: Message,
   at: Moment?,
-  days_late: DaysLate? = none,
+  days_late: FinalDaysLate? = none,
 ) {
   var notice = access.notice_to_change(db, tx.role, number, :released)
   if notice.period.end is not none { fail calls.invalid("This delay has already ended.") }

@@ -96,6 +96,23 @@ pub fn due_in_march() -> (TestClient, TestClient) {
   (sam, mia)
 }
 
+// Returns Sam and Mia, who is a manager, once any mail has gone. The ship S2 is empty, and:
+// - February 1: A1 and A2 go on P1, and B1 on P2. They're all due on March 10.
+// - February 5: P1 goes into C1, and P2 into C2.
+// - February 8: both containers go aboard S1.
+pub fn two_ships() -> (TestClient, TestClient) {
+  sam = stocked()
+  _ = sam.send(Server.cargo.add_carrier(:ship, "S2"))
+  sam.send(load("P1", ["A1", "A2"], feb(1)))
+  sam.send(load("P2", ["B1"], feb(1)))
+  sam.send(load("C1", ["P1"], feb(5)))
+  sam.send(load("C2", ["P2"], feb(5)))
+  sam.send(load("S1", ["C1", "C2"], feb(8)))
+  _ = sam.send(Server.due_days.set_inside("S1", march_10))
+  wait(1m)
+  (sam, invited("mia", :manager).0)
+}
+
 // Returns Sam, after he has recorded this:
 // - February 1: A1, A2 and B1 go on P1.
 // - February 5: P1 goes into C1.

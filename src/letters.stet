@@ -110,16 +110,18 @@ pub fn arrival_text(outlook: Arrival) -> Text? {
 fn story(notice: Notice, is_affected: Bool) -> List<Text> {
   var paragraphs = List<Text>()
   if is_affected { paragraphs.push(period_text(notice.period)) }
-  if is_affected and notice.days_late() is some(days) {
-    paragraphs.push("Our estimate of the delay is about {days.with_noun("day", "days")}.")
-  }
-
+  if is_affected and notice.days_late() is some(days) { paragraphs.push(estimate_text(days)) }
   for event in notice.events.reversed() {
     if event.message is some(message) { paragraphs.push("{event.step.title}: {message}") }
   }
 
   paragraphs.push("The notice, about {notice.carrier}: {notice.wording.message}")
   paragraphs
+}
+
+fn estimate_text(days: Int) -> Text {
+  if days == 0 { return "No time was lost." }
+  "Our estimate of the delay is about {days.with_noun("day", "days")}."
 }
 
 // A sender's own time zone isn't known, so this uses that of the boxes' destination.

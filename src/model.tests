@@ -314,7 +314,10 @@ fn Model.letter(self, sender: Str, number: Int) -> List<Text> {
     }
 
     lines.push("The delay {span}, Philippine time (UTC+8).")
-    lines.push("Our estimate of the delay is about {estimate(heard)} days.")
+    lines.push(match estimate(heard) {
+      0 => "No time was lost."
+      late => "Our estimate of the delay is about {late} days."
+    })
   }
 
   for earlier in heard.reversed() { lines.push("{earlier.title}: {earlier.message}") }

@@ -149,7 +149,7 @@ fn follow_up(edit world: Model, edit rng: random.Rng, mia: TestClient) {
     }
     1 | 2 => {
       is_fair = is_out and notice.end is none and notice.start < day
-      post.days_late = if day >= 4 { some(day) } else { none }
+      post.days_late = if day >= 6 { some(day) } else if day >= 4 { some(0) } else { none }
       call = Server.follow_ups.end_delay(number, message, feb(day), post.days_late)
       if not attempt(mia, call, is_fair) { return }
 

@@ -14,6 +14,9 @@ pub type Message = Text
 
 pub type DaysLate = Int where 1 <= it <= 365, "Enter from 1 to 365 days, or leave this blank."
 
+// A ship can make up its time, so the estimate that ends a delay may be 0.
+pub type FinalDaysLate = Int where 0 <= it <= 365, "Enter from 0 to 365 days, or leave this blank."
+
 // What senders are told.
 pub data Wording {
   cause: Cause = :weather,
@@ -30,7 +33,7 @@ pub data Event {
   author_id: Text,
   at: Moment,
   message: Message? = none,
-  days_late: DaysLate? = none,
+  days_late: FinalDaysLate? = none,
 }
 
 pub data Notice {
@@ -51,7 +54,7 @@ pub fn Notice.as_told(self, posts_heard: Size) -> Notice {
 }
 
 // The latest estimate of the delay.
-pub fn Notice.days_late(self) -> DaysLate? {
+pub fn Notice.days_late(self) -> FinalDaysLate? {
   latest = @events.last_where(event => event.days_late is not none) else return @wording.days_late
   latest.days_late
 }

@@ -50,7 +50,7 @@ view FollowUpForm(number: Int, follow_up: FollowUp, on.close) {
       <label>"Message" <textarea name="message" rows="3" required autofocus></textarea></label>
     </div>
     match follow_up {
-      :update => <EstimateField/>
+      :update => <EstimateField hint="Leave this blank to keep the last estimate."/>
       :end => {
         <Field
           label="When it ended"
@@ -58,7 +58,7 @@ view FollowUpForm(number: Int, follow_up: FollowUp, on.close) {
           type="datetime-local"
           hint="Blank means just now. A box that was only loaded afterward gets a retraction."
         />
-        <EstimateField/>
+        <EstimateField hint="Enter 0 if no time was lost. Blank keeps the last estimate."/>
       }
       :withdraw => <p class="alert warning">
         "This is for a notice that was wrong. Every box gets a retraction, and that can't be undone."
@@ -68,11 +68,6 @@ view FollowUpForm(number: Int, follow_up: FollowUp, on.close) {
   </form>
 }
 
-view EstimateField() {
-  <Field
-    label="Days late, in all"
-    name="days_late"
-    inputmode="numeric"
-    hint="Leave this blank to keep the last estimate."
-  />
+view EstimateField(hint: Str) {
+  <Field label="Days late, in all" name="days_late" inputmode="numeric" hint={hint}/>
 }

@@ -75,8 +75,10 @@ fn covering(notices: [MyNotice], box: MyBox) -> List<Bulletin> {
 }
 
 view BoxCard(box: MyBox, notices: [MyNotice]) {
-  // A delay that's still going on matters more than one that's over.
-  live worst = covering(notices, box).max_by(it => (it.period.end is none, it.days_late else 0))
+  // A delay that's still going on matters more than one that's over, and one of unknown length more
+  // than one that lost no time.
+  live worst = covering(notices, box)
+    .max_by(it => (it.period.end is none, it.days_late != 0, it.days_late else 0))
 
   <a class="card stack box-card" href="/my-boxes/{box.code}" aria-label="Box {box.code}">
     <div class="row">

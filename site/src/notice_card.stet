@@ -75,6 +75,7 @@ pub view DelayBadge(bulletin: Bulletin) {
 
 fn delay_text(bulletin: Bulletin) -> Text {
   match (bulletin.period.end, bulletin.days_late) {
+    (_, some(0)) => "No time was lost"
     (none, some(days)) => "Delayed about {days.with_noun("day", "days")}"
     (none, none) => "Delayed"
     (some(_), some(days)) => "Was delayed about {days.with_noun("day", "days")}"
