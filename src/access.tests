@@ -11,7 +11,8 @@ import ./drafts
 import ./due_days
 import ./follow_ups
 import ./helpers {
-  add_box, at_sea, delay, deliver, feb, label_for, load, march_10, release, set_due, undo, unload,
+  add_box, at_sea, delay, deliver, feb, label_for, load, march_10, move_all, release, set_due, undo,
+  unload,
 }
 import ./main { play }
 import ./my_boxes
@@ -89,6 +90,7 @@ fn try_staff_work(sender: TestClient, box: Str) {
   for reply in [
     sender.post_call(load("P2", [box], feb(20))),
     sender.post_call(unload("P1", [box], feb(20))),
+    sender.post_call(move_all("P1", "P2", feb(20))),
     sender.post_call(deliver([box], feb(20))),
     sender.post_call(undo(box, feb(20))),
     sender.post_call(Server.corrections.correct(box, Edit.of([], []), "Why not")),

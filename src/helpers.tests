@@ -10,6 +10,7 @@ import ./deliveries
 import ./drafts { Details }
 import ./due_days
 import ./loading
+import ./moves
 import ./notice { DaysLate, Headline, Wording }
 import ./notices
 import ./people { invited }
@@ -69,6 +70,10 @@ pub fn load(carrier: Str, items: List<Text>, at: Moment) -> ExportCall<()> {
 
 pub fn unload(carrier: Str, items: List<Text>, at: Moment) -> ExportCall<()> {
   Server.loading.unload(carrier, items, at)
+}
+
+pub fn move_all(source: Str, target: Str, at: Moment?) -> ExportCall<Int> {
+  Server.moves.move_all(source, target, at)
 }
 
 pub fn deliver(items: List<Text>, at: Moment?) -> ExportCall<()> {

@@ -175,7 +175,7 @@ pub fn save_stays(edit db: State, tx: Tx, code: Str, stays: List<Stay>, deed: De
   delivered_at = match deed {
     :delivered(at) => some(at)
     :delivery_undone(_) => none
-    :loaded | :unloaded | :corrected(_) => saved.delivered_at
+    :loaded | :unloaded | :corrected(_) | :moved => saved.delivered_at
   }
 
   // allow(slow-guard): This keeps an item out of two carriers at once, or any after its delivery.

@@ -27,7 +27,7 @@ fn lead_to_delivery(first: Moment?, entries: [LogEntry], last: Moment?) -> Bool 
       :delivered(at) if delivered_at is none => delivered_at = at
       :delivery_undone(_) if delivered_at is not none => delivered_at = none
       :delivered(_) | :delivery_undone(_) => return false
-      :loaded | :unloaded | :corrected(_) => {}
+      :loaded | :unloaded | :corrected(_) | :moved => {}
     }
   }
 

@@ -12,6 +12,7 @@ import ./drafts
 import ./due_days
 import ./follow_ups
 import ./loading
+import ./moves
 import ./my_boxes
 import ./notice_mail
 import ./notices
@@ -41,6 +42,7 @@ pub fn add(edit router: backend.Router) {
   due_days.add_routes(edit router)
   follow_ups.add_routes(edit router)
   loading.add_routes(edit router)
+  moves.add_routes(edit router)
   my_boxes.add_routes(edit router)
   notices.add_routes(edit router)
   overdue.add_routes(edit router)

@@ -34,7 +34,13 @@ pub BoxIndexes is store.Indexes<Text, Private<Box>> {
 pub type Reason = Text
   where not it.is_blank() and it.char_count() <= 300, "Give a reason, in up to 300 characters."
 
-pub type Deed = loaded | unloaded | corrected(Reason) | delivered(Moment) | delivery_undone(Reason)
+pub type Deed =
+  | loaded
+  | unloaded
+  | corrected(Reason)
+  | delivered(Moment)
+  | delivery_undone(Reason)
+  | moved
 
 // One change to an item's loading records.
 pub data LogEntry {

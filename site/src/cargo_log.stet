@@ -22,6 +22,7 @@ view ChangeRow(change: Change) {
       match change.deed {
         :loaded => <strong>"Loaded"</strong>
         :unloaded => <strong>"Unloaded"</strong>
+        :moved => <strong>"Moved"</strong>
         :delivered(at) => <strong>"Delivered on {locale.date_time(at)}"</strong>
         :delivery_undone(reason) => <strong>"Delivery undone: {reason}"</strong>
         :corrected(reason) => {

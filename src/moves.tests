@@ -1,0 +1,178 @@
+import server/scenarios { TestClient, checkpoint, move_clock, wait }
+import ./account { joined }
+import ./arrival { Arrival, Forecast }
+import ./cargo
+import ./cargo_file
+import ./helpers {
+  add_box, date, delay, deliver, feb, letters_to, load, move_all, release, standings, titled,
+  two_ships, unload, utc,
+}
+import ./main { play }
+import ./state { Deed }
+
+with scenarios
+
+const handover = utc("2027-02-15T10:00")
+const travelers: List<Text> = ["A1", "A2", "B1", "P1", "P2", "C1", "C2"]
+
+// What was directly inside at that time, or else now.
+fn held(staff: TestClient, carrier: Str, at: Moment? = none) -> List<Text> {
+  staff.send(Server.cargo_file.contents(carrier, at)).tree.map(item => item.id)
+}
+
+fn stays(staff: TestClient, code: Str) -> List<(Text, Moment, Moment?)> {
+  staff.send(Server.cargo_file.summary(code)).lines
+    .map(line => (line.carrier, line.start, line.end))
+}
+
+// The newest comes first.
+fn deeds(staff: TestClient, code: Str) -> List<Deed> {
+  staff.send(Server.cargo_file.log(code)).map(change => change.deed)
+}
+
+fn expected(day: Str) -> Arrival {
+  :expected(Forecast { day: date(day), may_be_later: false, is_overdue: false })
+}
+
+test "a ship's containers go to another at one minute, each with one entry, and nobody is mailed" {
+  play(() => {
+    ((sam, _), since) = (two_ships(), checkpoint())
+    expect sam.send(move_all("s1", " s2", handover + 59s)) == 2
+    for (at, counts) in [(some(handover - 1m), [3, 0]), (some(handover), [0, 3]), (none, [0, 3])] {
+      expect ["S1", "S2"].map(ship => sam.send(Server.cargo_file.contents(ship, at)).box_count)
+        == counts
+    }
+
+    for code in travelers {
+      expect deeds(sam, code) == if code.starts_with("C") { [:moved, :loaded] } else { [:loaded] }
+    }
+
+    wait(1m)
+    expect since.outgoing_calls("MAIL").is_empty()
+    expect sam.send(Server.cargo.remove("S2")) fails e and e.kind is :invalid
+  })
+}
+
+test "a move retracts the first ship's notice and sends the second's, each with the new day" {
+  play(() => {
+    (sam, mia) = two_ships()
+    _ = release(mia, titled("Storm", 5, delay("S1", 20, none)))
+    _ = release(mia, titled("Engine", 3, delay("S2", 18, none)))
+    wait(1m)
+    expect sam.send(Server.cargo_file.summary("B1")).arrival == expected("2027-03-15")
+
+    since = checkpoint()
+    _ = sam.send(move_all("S1", "S2", handover))
+    for (sender, box) in [("ann", "A1"), ("bo", "B1")] {
+      [notice, retraction] = letters_to(sender, since).sorted() else panic("not two")
+      expect notice[0] == "Delay: Engine" and retraction[0] == "Retracted: Storm"
+      expect notice[1] == "This affects your box {box}. It is expected on 13 March 2027."
+      expect retraction[1].starts_with("This doesn't apply to your box {box}.")
+      expect retraction[1].ends_with("It is expected on 13 March 2027.")
+    }
+  })
+}
+
+test "a notice keeps its boxes if it began a minute before the move, and not if it began with it" {
+  (start, standing, mail_count) = each((handover - 1m, "told", 0), (handover, "retracted", 2))
+  play(() => {
+    (sam, mia) = two_ships()
+    var storm = delay("S1", 15, none)
+    storm.start = start
+    number = release(mia, storm)
+    wait(1m)
+    since = checkpoint()
+    _ = sam.send(move_all("S1", "S2", handover))
+    wait(1m)
+    expect standings(sam, number) == ["A1 {standing}", "A2 {standing}", "B1 {standing}"]
+    expect since.outgoing_calls("MAIL").size == mail_count
+  })
+}
+
+test "an item that was loaded at that very minute stops a move, and a later one stays behind" {
+  loaded = utc("2027-02-20T10:00")
+  play(() => {
+    (sam, _) = two_ships()
+    for code in ["D1", "D2"] { add_box(sam, code, "cy") }
+    sam.send(load("P1", ["D1", "D2"], loaded))
+    expect sam.send(move_all("P1", "P2", loaded)) fails e
+      and e.message.starts_with("D1, D2 went into P1 at that very minute.")
+    expect held(sam, "P1") == ["A1", "A2", "D1", "D2"] and deeds(sam, "A1") == [:loaded]
+
+    expect sam.send(move_all("P1", "P2", feb(15))) == 2
+    expect held(sam, "P1") == ["D1", "D2"] and held(sam, "P2") == ["A1", "A2", "B1"]
+  })
+}
+
+test "each mistake is explained, and changes nothing" {
+  play(() => {
+    (sam, _) = two_ships()
+    for (call, message) in [
+      (move_all("S1", "s1", none), "Choose another ship for the load of S1."),
+      (move_all("S1", "C2", none), "Choose another ship for the load of S1."),
+      (move_all("S1", "X9", none), "Nothing called X9 is registered."),
+      (move_all("X9", "S2", none), "Nothing called X9 is registered."),
+      (move_all("A1", "B1", none), "A1 is a box, so it has no load to move."),
+      (move_all("S2", "S1", none), "Nothing was inside S2 at that time."),
+      (move_all("S1", "S2", feb(30)), "That time hasn't come yet."),
+      (move_all("S1", "S2", feb(7)), "Nothing was inside S1 at that time."),
+    ] {
+      expect sam.send(call) fails e and e.kind is :invalid and e.message == message
+    }
+
+    expect joined("ann").send(move_all("S1", "S2", none)) fails e and e.kind is :forbidden
+    expect travelers.all(code => deeds(sam, code) == [:loaded])
+    expect held(sam, "S1") == ["C1", "C2"]
+  })
+}
+
+// ## Moves that staff hear of late
+
+test "an item that has left since is in the second carrier until it left, and keeps its later stays" {
+  play(() => {
+    (sam, _) = two_ships()
+    sam.send(unload("S1", ["C2"], handover))
+    sam.send(unload("S1", ["C1"], feb(20)))
+    sam.send(load("S1", ["C1"], feb(22)))
+    expect sam.send(move_all("S1", "S2", handover)) == 1
+    expect stays(sam, "C1")
+      == [("S1", feb(8), handover), ("S2", handover, feb(20)), ("S1", feb(22), none)]
+    expect stays(sam, "C2") == [("S1", feb(8), handover)]
+  })
+}
+
+test "the same move can be made again, and then takes just what was entered late" {
+  play(() => {
+    (sam, _) = two_ships()
+    _ = sam.send(move_all("P1", "P2", handover))
+    add_box(sam, "D1", "cy")
+    sam.send(load("P1", ["D1"], feb(2)))
+    expect held(sam, "P1") == ["D1"]
+    expect sam.send(move_all("P1", "P2", handover)) == 1
+    expect held(sam, "P2") == ["A1", "A2", "B1", "D1"] and deeds(sam, "A1") == [:moved, :loaded]
+  })
+}
+
+test "a box that has been delivered since is moved, and stays delivered" {
+  play(() => {
+    (sam, _) = two_ships()
+    sam.send(deliver(["A1"], feb(20)))
+    wait(1m)
+    since = checkpoint()
+    expect sam.send(move_all("P1", "P2", handover)) == 2
+    expect stays(sam, "A1") == [("P1", feb(1), handover), ("P2", handover, feb(20))]
+    expect sam.send(Server.cargo_file.summary("A1")).arrival == :delivered(feb(20))
+    expect letters_to("ann", since).is_empty()
+  })
+}
+
+test "a move doesn't unload anything in the future, if the clock has been set back" {
+  play(() => {
+    (sam, _) = two_ships()
+    sam.send(unload("S1", ["C2"], utc("2027-03-01T08:58")))
+    move_clock(-10m)
+    expect sam.send(move_all("S1", "S2", handover)) fails e
+      and e.message == "The time at which C2 was unloaded hasn't come yet."
+    expect deeds(sam, "C1") == [:loaded] and held(sam, "S2", handover).is_empty()
+  })
+}
