@@ -62,17 +62,21 @@ export mutation undo(
   delivered_at = saved.delivered_at else fail calls.invalid("{code} hasn't been delivered.")
   seen.check_unchanged(delivered_at, message: "{code} has since been delivered at another time.")
 
-  // If the delivery is the log's last entry, the records haven't been corrected since.
+  // If only moves follow the delivery in the log, the records haven't been corrected since.
   var stays = copy saved.stays
-  latest = db.log.get((code, db.log.count_under(code) - 1)) else panic("a delivery is logged")
-  if latest.deed is :delivered(_) and latest.removed.first() is some(cut_short) {
+  latest = db.log.all().under(code).values().last_where(entry => entry.deed is not :moved)
+    else panic("a delivery is logged")
+  if latest.deed is :delivered(_) and not latest.removed.is_empty() {
+    // A move may have put it on another pallet than the one in that entry.
+    cut_short = stays.pop() else panic("it came off a pallet")
+    resumed = Stay { ..cut_short, period: Period { start: cut_short.period.start } }
+
     // The server's clock may have been set back.
-    if not cut_short.is_past(tx.now) {
+    if not resumed.is_past(tx.now) {
       fail calls.invalid("The time at which {code} was loaded hasn't come yet.")
     }
 
-    _ = stays.pop()
-    stays.push(cut_short)
+    stays.push(resumed)
   }
 
   loading.save_stays(edit db, tx, code, stays, :delivery_undone(reason))

@@ -6,8 +6,8 @@ import ./cargo
 import ./cargo_file
 import ./corrections { Line }
 import ./helpers {
-  correct, delay, deliver, feb, in_one_container, load, release, standings, stocked, undo, unload,
-  utc,
+  correct, delay, deliver, feb, in_one_container, load, move_all, release, standings, stocked, undo,
+  unload, utc,
 }
 import ./main { play }
 
@@ -132,6 +132,22 @@ test "a box stays off if it was unloaded before its delivery, or has been correc
       expect ends(sam, code) == [feb(end)]
       sam.send(load("P2", [code], feb(21)))
     }
+  })
+}
+
+test "undoing a delivery puts the box on the pallet that a move has since given it" {
+  play(() => {
+    (sam, _) = in_one_container()
+    sam.send(unload("P1", ["A1"], feb(20)))
+    sam.send(deliver(["A1", "A2", "B1"], feb(20)))
+    correct(sam, "A2", [("P1", 2, 20)])
+    expect sam.send(move_all("P1", "P2", feb(10))) == 3
+    for code in ["A1", "A2", "B1"] { sam.send(undo(code, feb(20))) }
+
+    // A1 had been unloaded, and A2 corrected.
+    expect sam.send(Server.loading.held_by("P2")) == ["B1"]
+    expect ends(sam, "B1") == [feb(10), none]
+    expect ends(sam, "A1") == [feb(10), feb(20)] and ends(sam, "A2") == [feb(10), feb(20)]
   })
 }
 
