@@ -1,3 +1,4 @@
+import test_tabs { becomes_true, css, role, BrowserTab }
 import server/scenarios { TestClient, checkpoint, move_clock, wait }
 import ./account { joined }
 import ./arrival { Arrival, Forecast }
@@ -174,5 +175,80 @@ test "a move doesn't unload anything in the future, if the clock has been set ba
     expect sam.send(move_all("S1", "S2", handover)) fails e
       and e.message == "The time at which C2 was unloaded hasn't come yet."
     expect deeds(sam, "C1") == [:loaded] and held(sam, "S2", handover).is_empty()
+  })
+}
+
+// ## On the page
+
+// Opens the form, and chooses where the load goes.
+fn begin_move(tab: BrowserTab, kind: Str, target: Str) {
+  tab.click("Move everything")
+  tab.type("To which {kind}", target)
+  wait(1s)
+  tab.click(role(:option, target))
+}
+
+test "staff move a ship's load on its page, and the log and a sender's journey show both ships"
+    with test_tabs {
+  play(() => {
+    tab = two_ships().0.open_tab("/cargo/S1")
+    begin_move(tab, "ship", "S2")
+    tab.type("When", "2027-02-15T10:00")
+    tab.click("Move it")
+    expect tab.is_visible("2 containers were moved to S2.")
+    expect tab.texts(css(".tally")) == ["0 containers, with 0 boxes in all"]
+    tab.type("Look back to", "2027-02-15T09:59")
+    wait(1s)
+    expect tab.texts(css(".tally")) == ["2 containers, with 3 boxes in all"]
+
+    (until, since) =
+      ("Feb 8, 2027, 12:00 PM to Feb 15, 2027, 10:00 AM", "since Feb 15, 2027, 10:00 AM")
+    tab.visit("/cargo/C1")
+    expect tab.texts(css(".log strong")) == ["Moved", "Loaded"]
+    expect tab.texts(css(".log li:first-child p")) == ["S1, {until}", "S2, {since}"]
+
+    home = joined("ann").open_tab("/my-boxes/A1", browser: "home")
+    expect home.texts(css(".legs span")) == ["Aboard S2", "Aboard S1", "In C1", "On P1"]
+    expect home.texts(css(".legs small"))[..2] == [since, until]
+  })
+}
+
+test "a pallet is restacked now, once, even if the reply is lost" with test_tabs {
+  play(() => {
+    (sam, _) = two_ships()
+    tab = sam.open_tab("/cargo/P1")
+    begin_move(tab, "pallet", "P2")
+    tab.set_network(:lost_reply(1), only: "/_calls/moves/move_all")
+    tab.click("Move it")
+    expect becomes_true(40s, () => tab.is_visible("2 boxes were moved to P2."))
+    expect tab.texts(css(".tally")) == ["0 boxes"]
+    expect tab.texts(css("main > header p")) == ["Pallet, in C1 aboard S1"]
+    expect held(sam, "P2") == ["A1", "A2", "B1"]
+    expect stays(sam, "A1")[1..] == [("P2", utc("2027-03-01T09:01"), none)]
+
+    home = joined("ann").open_tab("/", browser: "home")
+    expect home.texts(css(".stages span")) == ["P2", "C2", "S1", "P2", "C2", "S1"]
+    expect home.texts(css(".arrival")) == ["Expected on Mar 10, 2027"; 2]
+  })
+}
+
+test "the form offers only other carriers of its kind, and says what stands in the way"
+    with test_tabs {
+  play(() => {
+    tab = two_ships().0.open_tab("/cargo/A1")
+    expect not tab.is_visible("Move everything")
+    tab.visit("/cargo/C1")
+    tab.click("Move everything")
+    tab.press("down")
+    wait(1s)
+    expect tab.texts(css("[role=option]")) == ["C2"]
+    tab.click(role(:option, "C2"))
+    tab.type("When", "2027-02-05T12:00")
+    tab.click("Move it")
+    expect tab.texts(css(".field-error"))
+      == ["P1 went into C1 at that very minute. Choose another time, or correct the records."]
+    tab.type("When", "2027-02-05T12:01")
+    tab.click("Move it")
+    expect tab.is_visible("1 pallet was moved to C2.")
   })
 }

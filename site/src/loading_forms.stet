@@ -10,6 +10,7 @@ import ../../src/loading
 import ./delivery_forms { DeliverButton }
 import ./due_day_form { DueDayButton }
 import ./layout { Field, FormButtons }
+import ./move_form { MoveButton }
 
 type Move = fill(inner: Kind) | empty(inner: Kind) | put_in(outer: Kind) | take_out(carrier: Text)
 
@@ -26,6 +27,7 @@ pub view LoadingButtons(cargo: Summary) {
       <button on.click={@move = :empty(inner)}>
         <Icon name={icons.arrow_up_from_line}/>"Unload {inner.plural}"
       </button>
+      <MoveButton source={cargo.code} kind={cargo.kind} inner={inner}/>
       <DueDayButton carrier={cargo.code}/>
     }
     if @holder is some(leg) {
