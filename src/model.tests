@@ -26,14 +26,14 @@ pub data Told { retraction: Retraction?, turn: Int, posts_heard: Int, is_read: B
 pub data Model {
   turn: Int = 0,
   holders: Map<(Text, Int), Text> = Map(),  // by item and day
-  last_loaded: Map<Text, Int> = Map(),
+  loadings: Set<(Text, Int)> = Set(),  // each item, with each day that it went into something
   senders: Map<Text, Text> = Map.of([("A1", "ann"), ("A2", "ann"), ("B1", "bo")], it => it),
   once_told: Set<(Text, Text)> = Set(),  // each box that has had a notice, with each of its senders
   notices: Map<Int, ModelNotice> = Map(),
   told: Map<(Int, Text), Told> = Map(),  // by notice and box
   due: Map<Text, Int> = Map(),
   delivered: Map<Text, Int> = Map(),
-  taken_off: Map<Text, Text> = Map(),  // the pallet that undoing a box's delivery would put it on
+  taken_off: Set<Text> = Set(),  // the boxes that undoing a delivery would put back on a pallet
 
   // What hasn't been mailed yet, by sender, notice and box.
   owed: Set<(Text, Int)> = Set(),
@@ -59,14 +59,16 @@ pub fn Model.around(self, item: Str, day: Int) -> List<Text> {
 }
 
 pub fn Model.place(edit self, item: Str, holder: Str?, start: Int, end: Int? = none) {
-  if holder is not none { @last_loaded[item] = start }
   for day in start..(end else days + 1) {
+    _ = @loadings.swap_remove((item, day))
     if holder is some(code) {
       @holders[(item, day)] = code
     } else {
       _ = @holders.swap_remove((item, day))
     }
   }
+
+  if holder is not none { @loadings.add((item, start)) }
 }
 
 pub fn Model.may_load(self, item: Str, day: Int) -> Bool {
@@ -74,7 +76,20 @@ pub fn Model.may_load(self, item: Str, day: Int) -> Bool {
 }
 
 pub fn Model.may_unload(self, item: Str, holder: Str, day: Int) -> Bool {
-  @holders.get((item, days)) == holder and @last_loaded.get(item) is some(loaded) and loaded < day
+  @holders.get((item, days)) == holder and every later in day..=days { not @loadings.has((item, later)) }
+}
+
+pub fn Model.held(self, carrier: Str, day: Int) -> List<Text> {
+  @holders.keys().filter(key => key.1 == day and @holders.get(key) == carrier).map(key => key.0)
+}
+
+// Each item is in the second carrier for as long as it would have stayed in the first.
+pub fn Model.move_all(edit self, first: Str, second: Str, day: Int) {
+  for item in @held(first, day) {
+    var end = day
+    while @holders.get((item, end)) == first and not @loadings.has((item, end)) { end += 1 }
+    @place(item, second, day, end)
+  }
 }
 
 fn Model.covers(self, notice: ModelNotice, box: Str) -> Bool {
@@ -96,7 +111,7 @@ pub fn Model.may_deliver(self, box: Str, day: Int) -> Bool {
 }
 
 pub fn Model.deliver(edit self, box: Str, day: Int) {
-  if @holders.get((box, days)) is some(pallet) { @taken_off[box] = pallet }
+  if @holders.has((box, days)) { @taken_off.add(box) }
   @place(box, none, day)
   @delivered[box] = day
   @owed_arrivals.add((@sender_of(box), box))
@@ -104,7 +119,8 @@ pub fn Model.deliver(edit self, box: Str, day: Int) {
 
 pub fn Model.undo(edit self, box: Str) {
   delivered = @delivered.swap_remove(box) else panic("it wasn't delivered")
-  if @taken_off.swap_remove(box) is some(pallet) {
+  if @taken_off.swap_remove(box) {
+    pallet = copy (@holders.get((box, delivered - 1)) else panic("it was on a pallet"))
     for day in delivered..=days { @holders[(box, day)] = pallet }
   }
 

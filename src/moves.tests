@@ -1,3 +1,4 @@
+import tasks
 import test_tabs { becomes_true, css, role, BrowserTab }
 import server/scenarios { TestClient, checkpoint, move_clock, wait }
 import ./account { joined }
@@ -175,6 +176,45 @@ test "a move doesn't unload anything in the future, if the clock has been set ba
     expect sam.send(move_all("S1", "S2", handover)) fails e
       and e.message == "The time at which C2 was unloaded hasn't come yet."
     expect deeds(sam, "C1") == [:loaded] and held(sam, "S2", handover).is_empty()
+  })
+}
+
+// ## People acting at once
+
+test "through any fault, one of two moves is saved whole or neither is, and the mail agrees" {
+  play(() => {
+    (sam, mia) = two_ships()
+    _ = sam.send(Server.cargo.add_carrier(:ship, "S3"))
+    number = release(mia, titled("Storm", 5, delay("S1", 20, none)))
+    wait(1m)
+    since = checkpoint()
+    var saved = List<Text>()
+    simulate(() => {
+      replies = tasks.map_index(2, turn => {
+        if turn == 0 { return sam.post_call(move_all("S1", "S2", handover)) }
+        mia.post_call(move_all("S1", "S3", handover))
+      })
+
+      for turn, reply in replies {
+        if reply.end is :status(200) { saved.push("S{turn + 2}") }
+      }
+
+      wait(1s)
+    })
+
+    wait(1h, jumps: 10)
+    [ship] = ["S1", "S2", "S3"].filter(code => not held(sam, code).is_empty())
+      else panic("the load is split")
+    expect held(sam, ship) == ["C1", "C2"] and saved.all(target => target == ship)
+    is_moved = ship != "S1"
+    for code in ["C1", "C2"] {
+      expect deeds(sam, code) == if is_moved { [:moved, :loaded] } else { [:loaded] }
+    }
+
+    expect standings(sam, number).all(line => line.ends_with("retracted") == is_moved)
+    for sender in ["ann", "bo"] {
+      expect letters_to(sender, since).any(letter => letter[0] == "Retracted: Storm") == is_moved
+    }
   })
 }
 

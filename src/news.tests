@@ -9,12 +9,13 @@ import ../share/marks { Mark }
 import ./account { joined }
 import ./arrival { Arrival, Forecast }
 import ./boxes { Label }
+import ./cargo
 import ./cargo_file
 import ./due_days
 import ./follow_ups
 import ./helpers {
-  correct, delay, deliver, feb, label_for, load, read_mail, refuse, release, set_due, standings,
-  stocked, undo, unload,
+  correct, delay, deliver, feb, label_for, load, move_all, read_mail, refuse, release, set_due,
+  standings, stocked, undo, unload,
 }
 import ./main { play }
 import ./model { Card, days, Model, ModelNotice, Post }
@@ -24,7 +25,7 @@ import ./notices
 import ./overdue
 
 const items: List<Text> = ["A1", "A2", "B1", "P1", "P2", "C1", "C2"]
-const carriers: List<Text> = ["P1", "P2", "C1", "C2", "S1"]
+const carriers: List<Text> = ["P1", "P2", "C1", "C2", "S1", "S2"]
 
 // Cy never joins, so she only has her mail.
 const senders: List<Text> = ["ann", "bo", "cy"]
@@ -33,7 +34,7 @@ fn pick(edit rng: random.Rng, choices: [Text]) -> Text { choices[rng.below(choic
 
 fn pick_holder(edit rng: random.Rng, item: Str) -> Text {
   match item[0] {
-    'C' => "S1"
+    'C' => pick(edit rng, ["S1", "S2"])
     'P' => pick(edit rng, ["C1", "C2"])
     else => pick(edit rng, ["P1", "P2"])
   }
@@ -77,6 +78,23 @@ fn move_something(edit world: Model, edit rng: random.Rng, sam: TestClient) {
   }
 
   world.settle(:elsewhere)
+}
+
+// A carrier is usually asked to move its load to the other one of its kind.
+fn move_a_load(edit world: Model, edit rng: random.Rng, sam: TestClient) {
+  (first, day) = (pick(edit rng, carriers), rng.below(days))
+  alike = carriers.filter(code => code[0] == first[0] and code != first)
+  second = pick(edit rng, if rng.below(8) == 0 { carriers } else { alike })
+  (held, call) = (world.held(first, day), move_all(first, second, feb(day)))
+  if alike.has(second)
+      and not held.is_empty()
+      and held.all(item => not world.loadings.has((item, day))) {
+    expect sam.send(call) == held.size
+    world.move_all(first, second, day)
+    world.settle(:elsewhere)
+  } else {
+    expect sam.send(call) fails e and e.kind is :invalid
+  }
 }
 
 // The new label may have the same address as the old one.
@@ -282,16 +300,18 @@ test "after any day's work, each sender sees and is mailed just what a plain mod
   has_troubles = each(false, true)
   play(() => {
     (sam, mia) = (stocked(), invited("mia", :manager).0)
+    _ = sam.send(Server.cargo.add_carrier(:ship, "S2"))
     members = [joined("ann"), joined("bo")]
     start = checkpoint()
     var world = Model {}, relay = Relay.working
     var given = Map<Text, Checkpoint>()
-    for turn in 0..148 {
+    for turn in 0..177 {
       world.turn = turn
       (since, owners) = (checkpoint(), copy world.senders)
       match rng.below(if has_troubles { 26 } else { 20 }) {
         _ if turn % 4 == 3 and rng.below(3) == 0 => change_due_days(edit world, edit rng, sam)
         _ if turn % 4 == 3 => deliver_or_undo(edit world, edit rng, sam)
+        _ if turn % 8 == 1 => move_a_load(edit world, edit rng, sam)
         20..=22 => change_relay(edit relay, edit rng)
         0..=10 => move_something(edit world, edit rng, sam)
         11..=13 if not world.notices.is_empty() => follow_up(edit world, edit rng, mia)
