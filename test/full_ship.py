@@ -1,6 +1,7 @@
 #!/usr/bin/env python3
 """Takes a full ship through the built server: 4,000 boxes, a notice, a correction and a restart,
-and then the mail to their 1,500 senders. Then the boxes are overdue, and are delivered.
+and then the mail to their 1,500 senders. Then the load goes to another ship and back, and the boxes
+are overdue, and are delivered.
 
 To measure years of work, set VOYAGES. Each one uses the same pallets and containers again.
 """
@@ -159,6 +160,7 @@ def check(server):
     assert sorted(Relay.readers) == sorted(list(others) * VOYAGES)
     boxes = server.call("notices/one", number=number)["boxes"]
     assert all(box.get("mark") == ("refused" if box["email"] == REFUSED else None) for box in boxes)
+    return number
 
 
 def wait_for_one_mail_each(server):
@@ -172,8 +174,19 @@ def wait_for_one_mail_each(server):
     Relay.readers.clear()
 
 
-def check_arrivals(server):
+def check_moves(server, number):
+    """Both moves come before the storm, so the first retracts it and the second sends it again."""
     Relay.readers.clear()
+    aboard = BOXES - BOXES // CONTAINERS
+    server.call("cargo/add_carrier", kind="ship", code="S1")
+    for source, target, at, covered in [("S0", "S1", 2, 0), ("S1", "S0", 3, aboard)]:
+        assert server.call("moves/move_all", source=source, target=target, at=day(VOYAGES - 1, at)) == CONTAINERS - 1
+        assert server.call("cargo_file/contents", code=target)["box_count"] == aboard
+        assert server.call("notices/one", number=number)["summary"]["reach"]["box_count"] == covered
+        wait_for_one_mail_each(server)
+
+
+def check_arrivals(server):
     aboard = BOXES - BOXES // CONTAINERS
     due = (datetime.now() - timedelta(days=10)).date().isoformat()
     assert server.call("due_days/set_inside", carrier="S0", due=due) == aboard
@@ -194,7 +207,8 @@ with tempfile.TemporaryDirectory() as folder, RelayServer(("127.0.0.1", 0), Rela
     server = Server(f"{folder}/data", relay.server_address[1])
     server.start()
     try:
-        check(server)
+        number = check(server)
+        check_moves(server, number)
         check_arrivals(server)
     finally:
         server.stop()
