@@ -26,7 +26,7 @@ pub data Told { retraction: Retraction?, turn: Int, posts_heard: Int, is_read: B
 pub data Model {
   turn: Int = 0,
   holders: Map<(Text, Int), Text> = Map(),  // by item and day
-  loadings: Set<(Text, Int)> = Set(),  // each item, with each day that it went into something
+  loadings: Set<(Text, Int)> = Set(),       // each item, with each day that it went into something
   senders: Map<Text, Text> = Map.of([("A1", "ann"), ("A2", "ann"), ("B1", "bo")], it => it),
   once_told: Set<(Text, Text)> = Set(),  // each box that has had a notice, with each of its senders
   notices: Map<Int, ModelNotice> = Map(),
@@ -76,7 +76,8 @@ pub fn Model.may_load(self, item: Str, day: Int) -> Bool {
 }
 
 pub fn Model.may_unload(self, item: Str, holder: Str, day: Int) -> Bool {
-  @holders.get((item, days)) == holder and every later in day..=days { not @loadings.has((item, later)) }
+  @holders.get((item, days)) == holder
+    and every later in day..=days { not @loadings.has((item, later)) }
 }
 
 pub fn Model.held(self, carrier: Str, day: Int) -> List<Text> {

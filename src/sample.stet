@@ -81,10 +81,16 @@ export mutation load(_: Staff, edit db: State, edit tx: Tx) {
   add_congestion(edit db, tx)
 }
 
-fn days_ago(days: Int, now: Moment) -> Moment { now.round_down(1h) - 24h * days }
+fn days_ago(days: Int, now: Moment) -> Moment {
+  claim days < 0 or result <= now
+
+  now.round_down(1h) - 24h * days
+}
 
 // What went into which carrier, how many days ago, and how the log has it.
 fn moves() -> List<(Text, Text, Int, Deed)> {
+  claim every move in result { move.2 >= 0 }
+
   var all = List<(Text, Text, Int, Deed)>()
   for (_, code, holder, days) in carriers {
     if holder is some(carrier) { all.push((code, carrier, days, :loaded)) }
