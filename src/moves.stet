@@ -79,6 +79,7 @@ fn items_to_move(records: Records, carrier: Str, at: Moment) -> List<Text> {
     }
   }
 
+  // No item is moved twice.
   claim if succeeds {
     every later in 0..result.size {
       every earlier in 0..later { result[earlier] != result[later] }
