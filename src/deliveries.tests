@@ -151,6 +151,20 @@ test "undoing a delivery puts the box on the pallet that a move has since given 
   })
 }
 
+test "a box that was loaded back at the minute it came off can be delivered earlier, and put back" {
+  day = each(18, 20)
+  play(() => {
+    (sam, _) = in_one_container()
+    sam.send(unload("P1", ["A1"], feb(20)))
+    sam.send(load("P1", ["A1"], feb(20)))
+    sam.send(deliver(["A1"], feb(day)))
+    expect ends(sam, "A1") == [feb(day)]
+    sam.send(undo("A1", feb(day)))
+    expect sam.send(Server.cargo_file.summary("A1")).legs
+      == sam.send(Server.cargo_file.summary("A2")).legs
+  })
+}
+
 test "only staff undo a delivery, and only the one that they were shown" {
   play(() => {
     (sam, _) = in_one_container()

@@ -5,6 +5,7 @@ import ./account { joined }
 import ./arrival { Arrival, Forecast }
 import ./cargo
 import ./cargo_file
+import ./drafts
 import ./helpers {
   add_box, date, delay, deliver, feb, letters_to, load, move_all, release, standings, titled,
   two_ships, unload, utc,
@@ -176,6 +177,69 @@ test "a move doesn't unload anything in the future, if the clock has been set ba
     expect sam.send(move_all("S1", "S2", handover)) fails e
       and e.message == "The time at which C2 was unloaded hasn't come yet."
     expect deeds(sam, "C1") == [:loaded] and held(sam, "S2", handover).is_empty()
+  })
+}
+
+// ## Items that left and went back at one minute
+
+const feb_20 = utc("2027-02-20T10:00")
+
+// Returns Sam and Mia, once S1's load has been moved to S2 on the 25th, and again on the real day.
+fn moved_twice() -> (TestClient, TestClient) {
+  (sam, mia) = two_ships()
+  _ = sam.send(Server.cargo.add_carrier(:ship, "S3"))
+  for at in [feb(25), handover] { expect sam.send(move_all("S1", "S2", at)) == 2 }
+  (sam, mia)
+}
+
+test "a move lasts, though the one before it was entered twice" with test_tabs {
+  play(() => {
+    (sam, mia) = moved_twice()
+    expect sam.send(move_all("S2", "S3", feb_20)) == 2
+    expect ["S2", "S3"].map(ship => sam.send(Server.cargo_file.contents(ship, none)).box_count)
+      == [0, 3]
+
+    home = joined("ann").open_tab("/my-boxes/A1")
+    expect home.texts(css(".legs span"))
+      == ["Aboard S3", "Aboard S2", "Aboard S1", "In C1", "On P1"]
+    expect home.texts(css(".legs small"))[..3] == [
+      "since Feb 20, 2027, 10:00 AM",
+      "Feb 15, 2027, 10:00 AM to Feb 20, 2027, 10:00 AM",
+      "Feb 8, 2027, 12:00 PM to Feb 15, 2027, 10:00 AM",
+    ]
+    expect standings(sam, release(mia, delay("S3", 26, none))) == ["A1 told", "A2 told", "B1 told"]
+    expect standings(sam, mia.send(Server.drafts.add(delay("S2", 26, none)))).is_empty()
+  })
+}
+
+test "the time of a move that was entered again is no loading, but the real time is" {
+  play(() => {
+    (sam, _) = moved_twice()
+    expect sam.send(move_all("S2", "S3", handover)) fails e
+      and e.message.starts_with("C1, C2 went into S2 at that very minute.")
+    if each(true, false) {
+      expect sam.send(move_all("S2", "S3", feb(25))) == 2
+      expect held(sam, "S3") == ["C1", "C2"]
+    } else {
+      sam.send(unload("S2", ["C1"], feb_20))
+      expect stays(sam, "C1") == [("S1", feb(8), handover), ("S2", handover, feb_20)]
+    }
+  })
+}
+
+test "a move lasts past an unloading and a loading at one minute, but not if they're a minute apart" {
+  away = each(0m, 1m)
+  play(() => {
+    (sam, _) = two_ships()
+    sam.send(unload("S1", ["C1"], feb_20))
+    sam.send(load("S1", ["C1"], feb_20 + away))
+    expect sam.send(move_all("S1", "S2", handover)) == 2
+    expect stays(sam, "C2")[1..] == [("S2", handover, none)]
+    if away == 0m {
+      expect stays(sam, "C1") == stays(sam, "C2")
+    } else {
+      expect stays(sam, "C1")[1..] == [("S2", handover, feb_20), ("S1", feb_20 + 1m, none)]
+    }
   })
 }
 
