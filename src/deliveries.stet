@@ -3,7 +3,7 @@ import calls { Seen }
 import server/backend { Staff, Tx }
 import ../share/period { Period }
 import ./loading
-import ./records { Cargo, Stay }
+import ./records { are_over_by, Cargo, is_cut_off, is_still_in, Stay }
 import ./state { Reason, State }
 import ./times
 
@@ -17,19 +17,10 @@ export mutation deliver(_: Staff, edit db: State, edit tx: Tx, items: List<Text>
 
 // A box that's still on a pallet comes off. This fails if it can't be delivered at that time.
 fn stays_on_delivery(code: Str, cargo: Cargo, at: Moment) -> List<Stay> {
-  claim succeeds
-    == (cargo.kind is :box and cargo.delivered_at is none and every stay in cargo.stays {
-      stay.period.start < at and (stay.period.end is not some(end) or end <= at)
-    })
-
-  // It was wherever the records had it until then, and is nowhere afterward.
-  claim if succeeds {
-    result.size == cargo.stays.size and every position, stay in cargo.stays {
-      result[position].carrier == stay.carrier and every moment: Moment {
-        result[position].period.has(moment) == (stay.period.has(moment) and moment < at)
-      }
-    }
-  }
+  spec may_end = are_over_by(cargo.stays, at)
+    or any pallet: Text { is_still_in(cargo.stays, pallet, at) }
+  claim succeeds == (cargo.kind is :box and cargo.delivered_at is none and may_end)
+  claim if succeeds { is_cut_off(cargo.stays, result, at) }
 
   if cargo.kind is not :box {
     fail calls.invalid("{code} is a {cargo.kind.name}, and only a box can be delivered.")

@@ -4,7 +4,7 @@ import server/backend { Staff, Tx }
 import ../share/codes
 import ../share/kinds { Kind }
 import ../share/period { Period }
-import ./records { Cargo, Stay }
+import ./records { Cargo, is_cut_off, is_still_in, Stay }
 import ./state { Deed, LogEntry, State }
 import ./times
 import ./whereabouts
@@ -45,21 +45,29 @@ export mutation unload(
 ) {
   end = times.past(at, tx.now, "at")
   for code in batch(items) {
-    var stays = copy find(db, code).stays
-    latest = stays.pop()
-    if latest is not some(stay) or stay.carrier != carrier or stay.period.end is not none {
-      fail calls.invalid(
-        "{code} isn't {place_name(db, carrier)}, so it can't be unloaded from there."
-      )
-    }
-
-    period = Period.between(stay.period.start, end) else fail calls.invalid(
-      "Choose a time after {code} was loaded. If it never was, correct its records instead.",
-      field: "at",
-    )
-    stays.push(Stay { carrier, period })
+    stays = stays_on_unloading(db, code, find(db, code), carrier, end)
     save_stays(edit db, tx, code, stays, :unloaded)
   }
+}
+
+fn stays_on_unloading(db: State, code: Str, cargo: Cargo, carrier: Str, at: Moment) -> List<Stay> {
+  claim succeeds == is_still_in(cargo.stays, carrier, at)
+  claim if succeeds { is_cut_off(cargo.stays, result, at) }
+
+  var stays = copy cargo.stays
+  latest = stays.pop()
+  if latest is not some(stay) or stay.carrier != carrier or stay.period.end is not none {
+    fail calls.invalid(
+      "{code} isn't {place_name(db, carrier)}, so it can't be unloaded from there."
+    )
+  }
+
+  period = Period.between(stay.period.start, at) else fail calls.invalid(
+    "Choose a time after {code} was loaded. If it never was, correct its records instead.",
+    field: "at",
+  )
+  stays.push(Stay { carrier, period })
+  stays
 }
 
 const max_suggestions = 30

@@ -26,7 +26,6 @@ pub data Told { retraction: Retraction?, turn: Int, posts_heard: Int, is_read: B
 pub data Model {
   turn: Int = 0,
   holders: Map<(Text, Int), Text> = Map(),  // by item and day
-  loadings: Set<(Text, Int)> = Set(),       // each item, with each day that it went into something
   senders: Map<Text, Text> = Map.of([("A1", "ann"), ("A2", "ann"), ("B1", "bo")], it => it),
   once_told: Set<(Text, Text)> = Set(),  // each box that has had a notice, with each of its senders
   notices: Map<Int, ModelNotice> = Map(),
@@ -60,15 +59,16 @@ pub fn Model.around(self, item: Str, day: Int) -> List<Text> {
 
 pub fn Model.place(edit self, item: Str, holder: Str?, start: Int, end: Int? = none) {
   for day in start..(end else days + 1) {
-    _ = @loadings.swap_remove((item, day))
     if holder is some(code) {
       @holders[(item, day)] = code
     } else {
       _ = @holders.swap_remove((item, day))
     }
   }
+}
 
-  if holder is not none { @loadings.add((item, start)) }
+pub fn Model.is_loaded_on(self, item: Str, day: Int) -> Bool {
+  @holders.get((item, day)) is some(holder) and @holders.get((item, day - 1)) != holder
 }
 
 pub fn Model.may_load(self, item: Str, day: Int) -> Bool {
@@ -77,7 +77,7 @@ pub fn Model.may_load(self, item: Str, day: Int) -> Bool {
 
 pub fn Model.may_unload(self, item: Str, holder: Str, day: Int) -> Bool {
   @holders.get((item, days)) == holder
-    and every later in day..=days { not @loadings.has((item, later)) }
+    and every later in day..=days { not @is_loaded_on(item, later) }
 }
 
 pub fn Model.held(self, carrier: Str, day: Int) -> List<Text> {
@@ -88,7 +88,7 @@ pub fn Model.held(self, carrier: Str, day: Int) -> List<Text> {
 pub fn Model.move_all(edit self, first: Str, second: Str, day: Int) {
   for item in @held(first, day) {
     var end = day
-    while @holders.get((item, end)) == first and not @loadings.has((item, end)) { end += 1 }
+    while @holders.get((item, end)) == first { end += 1 }
     @place(item, second, day, end)
   }
 }

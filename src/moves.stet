@@ -5,7 +5,7 @@ import ../share/codes
 import ../share/period { Period }
 import ./loading
 import ./nesting { all_levels, is_directly_inside, is_inside }
-import ./records { Cargo, Records, Stay }
+import ./records { Cargo, is_in, is_in_throughout, Records, Stay }
 import ./state { State }
 import ./times
 
@@ -134,8 +134,9 @@ fn stays_on_move(code: Str, cargo: Cargo, target: Str, at: Moment, now: Moment) 
 // ## What's proved of a move
 
 spec fn is_loaded_at(records: Records, item: Str, carrier: Str, at: Moment) -> Bool {
-  records.row(item) is some(cargo)
-    and any stay in cargo.stays { stay.carrier == carrier and stay.period.start == at }
+  records.row(item) is some(cargo) and is_in(cargo.stays, carrier, at) and not any earlier: Moment {
+    earlier < at and is_in_throughout(cargo.stays, carrier, earlier, at)
+  }
 }
 
 spec fn logs_move(before: State, after: State, item: Text) -> Bool {
@@ -167,14 +168,13 @@ spec fn is_moved(before: Cargo?, after: Cargo?, target: Str, at: Moment) -> Bool
     and is_handed_over(was.stays, cargo.stays, target, at)
 }
 
-// It's in `target` from `at` until it would have left, and otherwise wherever it was.
+// It's in `target` from `at` until it really left the carrier that it was in then, and otherwise
+// wherever it was.
 spec fn is_handed_over(before: [Stay], after: [Stay], target: Str, at: Moment) -> Bool {
   every carrier: Text, moment: Moment {
-    (any stay in after { stay.carrier == carrier and stay.period.has(moment) })
-      == any stay in before {
-        stay.period.has(moment)
-          and carrier == if stay.period.has(at) and at <= moment { target } else { stay.carrier }
-      }
+    has_stayed = at <= moment and any first: Text { is_in_throughout(before, first, at, moment) }
+    is_in(after, carrier, moment)
+      == if has_stayed { carrier == target } else { is_in(before, carrier, moment) }
   }
 }
 

@@ -88,7 +88,7 @@ fn move_a_load(edit world: Model, edit rng: random.Rng, sam: TestClient) {
   (held, call) = (world.held(first, day), move_all(first, second, feb(day)))
   if alike.has(second)
       and not held.is_empty()
-      and held.all(item => not world.loadings.has((item, day))) {
+      and held.all(item => not world.is_loaded_on(item, day)) {
     expect sam.send(call) == held.size
     world.move_all(first, second, day)
     world.settle(:elsewhere)

@@ -39,6 +39,37 @@ pub proof fn is_in_one_place(cargo: Cargo, moment: Moment) {
   }
 }
 
+// ## Where an item was
+// Claims about a change use these, since they don't depend on how its time is cut into stays.
+
+pub spec fn is_in(stays: [Stay], carrier: Str, moment: Moment) -> Bool {
+  any stay in stays { stay.carrier == carrier and stay.period.has(moment) }
+}
+
+pub spec fn is_in_throughout(stays: [Stay], carrier: Str, first: Moment, last: Moment) -> Bool {
+  every moment: Moment {
+    if first <= moment <= last { is_in(stays, carrier, moment) }
+  }
+}
+
+// It went into the carrier before that moment, and is still there, with no break since.
+pub spec fn is_still_in(stays: [Stay], carrier: Str, at: Moment) -> Bool {
+  any earlier: Moment {
+    earlier < at and every moment: Moment {
+      if earlier <= moment { is_in(stays, carrier, moment) }
+    }
+  }
+}
+
+// It's wherever it was until that moment, and nowhere from then on.
+pub spec fn is_cut_off(before: [Stay], after: [Stay], at: Moment) -> Bool {
+  every carrier: Text, moment: Moment {
+    is_in(after, carrier, moment) == (is_in(before, carrier, moment) and moment < at)
+  }
+}
+
+// ## The table
+
 pub data CargoIndexes { kind: store.Index<Text>, carrier: store.Index<Text> }
 
 pub CargoIndexes is store.Indexes<Text, Cargo> {
