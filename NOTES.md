@@ -1,10 +1,7 @@
 # Notes
 
 ## Open questions
-The brief is silent on these. Each line says what the app does today.
-
-- **Should a move take an item that has since been unloaded or delivered?** It does, since the item was inside at that minute. It's in the second carrier until the time that it was recorded as leaving the first, and its later records stay. So it isn't in the second carrier now.
-- **Should a move also take what's only later found to have been inside?** It doesn't. If a loading is entered late, or a delivery from before the move is undone, that item is in the first carrier. Staff can make the same move again, which takes just that item.
+None.
 
 ## Rules that always hold
 1. A released notice covers exactly the boxes that were inside its carrier at some moment of its period, at any depth.
@@ -23,7 +20,7 @@ The brief is silent on these. Each line says what the app does today.
 14. An expected day counts exactly the notices that cover its box.
 15. Only staff record or undo a delivery, and each is logged for good.
 16. A move changes nothing about where anything was before its minute.
-17. At that minute, each moved item is in the second carrier, with no gap.
+17. From that minute, with no gap, each moved item is in the second carrier until it really left the first.
 18. Only staff move cargo, and each move is logged for good.
 
 ## Who may do what
@@ -41,6 +38,7 @@ Each role may also do all that the ones above it may.
 - A box belongs to the email address that staff give it, in any mix of capitals. Its sender needs no account to get mail, and sees the box on joining with that address. Labels and accounts take the same addresses. That leaves out one such as ann@gmail, and one with an invisible character or a letter that only stands for another, such as "ſ" for "s".
 - Each box and carrier has a code of its own, which is kept in capitals. It can be removed only if no notice is about it and no loading record or delivery has used it, even one that was later corrected or undone. A box that has to stay can still be given to another address.
 - A box goes on a pallet, a pallet in a container, and a container on a ship. A loose box in a container is refused.
+- An item that leaves a carrier and goes back into it at the same minute never left, however the records came to say so. That minute doesn't end a move, and isn't a loading that stops a move, an unloading or a delivery. A journey doesn't break there, though the log and the correction form may show two records. An item that was away for even a minute did leave.
 - A period can't start or end in the future. A delay that's still going on has no end, and takes in whatever is loaded until a manager ends it.
 - If a record shows, after the release, that another box was inside, its sender is told at once, with no second release.
 - Nobody checks what a manager writes. Every affected sender reads the same words, so the form warns against naming a person or a box.
@@ -59,8 +57,10 @@ Each role may also do all that the ones above it may.
 ### Moving a whole load
 - "Move everything" takes whatever was directly inside a pallet, a container or a ship at one minute, and puts it into another of the same kind at that minute, with all that it holds. A blank time is now. The page then says how many items were moved.
 - Anything that left the first carrier at that minute, or was loaded into it later, isn't moved. The second keeps what it has.
+- An item that has since been unloaded or delivered is still moved. It's in the second carrier until it left the first, and its later records stay.
+- A move doesn't take what's only later found to have been inside, from a loading that's entered late or a delivery that's undone. Staff can make the same move again, which takes just that item.
 - A move is saved whole or not at all. It's refused if its time is in the future, if nothing was inside then, or if any item was loaded into the first carrier at that very minute. That refusal names each such item.
-- Each moved item's log gets one entry, "Moved", with its time in each carrier. What it holds gets none.
+- Each moved item's log gets one entry, "Moved", with its time in each carrier. If it had been loaded back at the move's own minute, the entry strikes out that loading in place of its time in the first. What it holds gets none.
 - The notices follow, as they do a correction, and nobody else is mailed. Due days and deliveries stay as they are.
 
 ### Due and expected days

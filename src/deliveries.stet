@@ -3,7 +3,7 @@ import calls { Seen }
 import server/backend { Staff, Tx }
 import ../share/period { Period }
 import ./loading
-import ./records { are_over_by, Cargo, is_cut_off, is_still_in, Stay }
+import ./records { are_over_by, Cargo, is_cut_off, is_still_in, Stay, unbroken }
 import ./state { Reason, State }
 import ./times
 
@@ -27,7 +27,7 @@ fn stays_on_delivery(code: Str, cargo: Cargo, at: Moment) -> List<Stay> {
   }
 
   if cargo.delivered_at is not none { fail calls.invalid("{code} has already been delivered.") }
-  var stays = copy cargo.stays
+  var stays = unbroken(cargo.stays)
   latest = stays.pop() else return stays
   end = latest.period.end else at
   if end > at {
@@ -36,6 +36,7 @@ fn stays_on_delivery(code: Str, cargo: Cargo, at: Moment) -> List<Stay> {
 
   period = Period.between(latest.period.start, end)
     else fail calls.invalid("Choose a time after {code} was loaded.", field: "at")
+  prove latest.period.end is not none or is_still_in(cargo.stays, latest.carrier, at)
   stays.push(Stay { ..latest, period })
   stays
 }
@@ -57,7 +58,7 @@ export mutation undo(
   var stays = copy saved.stays
   latest = db.log.all().under(code).values().last_where(entry => entry.deed is not :moved)
     else panic("a delivery is logged")
-  if latest.deed is :delivered(_) and not latest.removed.is_empty() {
+  if latest.deed is :delivered(_) and latest.removed.any(stay => stay.period.end is none) {
     // A move may have put it on another pallet than the one in that entry.
     cut_short = stays.pop() else panic("it came off a pallet")
     resumed = Stay { ..cut_short, period: Period { start: cut_short.period.start } }

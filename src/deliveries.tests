@@ -165,6 +165,16 @@ test "a box that was loaded back at the minute it came off can be delivered earl
   })
 }
 
+test "a delivery that only joins two stays didn't take the box off its pallet" {
+  play(() => {
+    (sam, _) = in_one_container()
+    correct(sam, "A1", [("P1", 1, 10), ("P1", 10, 20)])
+    sam.send(deliver(["A1"], feb(20)))
+    sam.send(undo("A1", feb(20)))
+    expect ends(sam, "A1") == [feb(20)]
+  })
+}
+
 test "only staff undo a delivery, and only the one that they were shown" {
   play(() => {
     (sam, _) = in_one_container()

@@ -4,7 +4,7 @@ import server/backend { Staff, Tx }
 import ../share/codes
 import ../share/kinds { Kind }
 import ../share/period { Period }
-import ./records { Cargo, is_cut_off, is_still_in, Stay }
+import ./records { Cargo, is_cut_off, is_still_in, Stay, unbroken }
 import ./state { Deed, LogEntry, State }
 import ./times
 import ./whereabouts
@@ -54,7 +54,7 @@ fn stays_on_unloading(db: State, code: Str, cargo: Cargo, carrier: Str, at: Mome
   claim succeeds == is_still_in(cargo.stays, carrier, at)
   claim if succeeds { is_cut_off(cargo.stays, result, at) }
 
-  var stays = copy cargo.stays
+  var stays = unbroken(cargo.stays)
   latest = stays.pop()
   if latest is not some(stay) or stay.carrier != carrier or stay.period.end is not none {
     fail calls.invalid(

@@ -5,7 +5,7 @@ import ../share/codes
 import ../share/period { Period }
 import ./loading
 import ./nesting { all_levels, is_directly_inside, is_inside }
-import ./records { Cargo, is_in, is_in_throughout, Records, Stay }
+import ./records { Cargo, is_in, is_in_throughout, is_whole_stay, Records, Stay, unbroken }
 import ./state { State }
 import ./times
 
@@ -108,27 +108,57 @@ fn items_to_move(records: Records, carrier: Str, at: Moment) -> List<Text> {
 }
 
 fn stay_at(records: Records, code: Str, at: Moment) -> Stay? {
+  claim every carrier: Text {
+    is_there = result is some(stay) and stay.carrier == carrier
+    is_there == is_directly_inside(records, code, carrier, at)
+      and (is_there and result?.period.start == at) == is_loaded_at(records, code, carrier, at)
+  }
+
   cargo = try records.get(code)
-  cargo.stays.first_where(stay => stay.period.has(at))
+  stays = unbroken(cargo.stays)
+  found = try stays.first_where(stay => stay.period.has(at))
+  proof is_whole_stay(stays, found, at)
+  prove is_in_throughout(cargo.stays, found.carrier, found.period.start, at)
+  found
 }
 
 // Cuts the stay in two, and gives the rest of it to `target`. Staff often hear of a move days
 // later, so the item may have been unloaded since, and have later stays.
 fn stays_on_move(code: Str, cargo: Cargo, target: Str, at: Moment, now: Moment) -> List<Stay> {
   claim if succeeds { is_handed_over(cargo.stays, result, target, at) }
+  claim if succeeds {
+    every stay in result { stay.is_past(now) or cargo.stays.has(stay) }
+  }
 
-  var stays = copy cargo.stays
+  var stays = unbroken(cargo.stays)
   position = stays.find_where(stay => stay.period.has(at)) else panic("it was inside then")
-  whole = cargo.stays[position]
+  whole = stays[position].period
+  proof is_whole_stay(stays, stays[position], at)
+  prove every moment: Moment {
+    has_stayed(cargo.stays, at, moment) == (at <= moment and whole.has(moment))
+  }
+
+  stays[position].period.end = at
+  stays.insert(position + 1, Stay { carrier: target, period: Period { ..whole, start: at } })
+
+  prove every carrier: Text, moment: Moment {
+    is_in(stays, carrier, moment)
+      == if at <= moment and whole.has(moment) {
+        carrier == target
+      } else {
+        is_in(cargo.stays, carrier, moment)
+      }
+  }
+
+  // It may have gone on to `target` anyway.
+  moved = unbroken(stays)
 
   // The server's clock may have been set back.
-  if not whole.is_past(now) {
+  if not moved.all(stay => stay.is_past(now) or cargo.stays.has(stay)) {
     fail calls.invalid("The time at which {code} was unloaded hasn't come yet.")
   }
 
-  stays[position] = Stay { ..whole, period: Period { start: whole.period.start, end: at } }
-  stays.insert(position + 1, Stay { carrier: target, period: Period { ..whole.period, start: at } })
-  stays
+  moved
 }
 
 // ## What's proved of a move
@@ -172,10 +202,17 @@ spec fn is_moved(before: Cargo?, after: Cargo?, target: Str, at: Moment) -> Bool
 // wherever it was.
 spec fn is_handed_over(before: [Stay], after: [Stay], target: Str, at: Moment) -> Bool {
   every carrier: Text, moment: Moment {
-    has_stayed = at <= moment and any first: Text { is_in_throughout(before, first, at, moment) }
     is_in(after, carrier, moment)
-      == if has_stayed { carrier == target } else { is_in(before, carrier, moment) }
+      == if has_stayed(before, at, moment) {
+        carrier == target
+      } else {
+        is_in(before, carrier, moment)
+      }
   }
+}
+
+spec fn has_stayed(stays: [Stay], at: Moment, until: Moment) -> Bool {
+  at <= until and any carrier: Text { is_in_throughout(stays, carrier, at, until) }
 }
 
 // A move changes nothing about where anything was before its minute, at any depth.
@@ -214,6 +251,19 @@ pub proof fn leaves_no_gap(before: Records, after: Records, first: Str, second: 
     if is_directly_inside(before, item, carrier, moment) {
       is_directly_inside(after, item, carrier, moment)
         or is_directly_inside(after, item, second, moment)
+    }
+  }
+
+  prove every item: Text, carrier: Text, moment: Moment {
+    is_directly_inside(after, item, carrier, moment)
+      == (after.row(item) is some(cargo) and is_in(cargo.stays, carrier, moment))
+  }
+
+  prove every item: Text {
+    if is_directly_inside(before, item, first, at) {
+      before.row(item) is some(cargo)
+        and is_in_throughout(cargo.stays, first, at, at)
+        and has_stayed(cargo.stays, at, at)
     }
   }
 }

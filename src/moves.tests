@@ -7,8 +7,8 @@ import ./cargo
 import ./cargo_file
 import ./drafts
 import ./helpers {
-  add_box, date, delay, deliver, feb, letters_to, load, move_all, release, standings, titled,
-  two_ships, unload, utc,
+  add_box, correct, date, delay, deliver, feb, letters_to, load, move_all, release, standings,
+  titled, two_ships, unload, utc,
 }
 import ./main { play }
 import ./state { Deed }
@@ -240,6 +240,21 @@ test "a move lasts past an unloading and a loading at one minute, but not if the
     } else {
       expect stays(sam, "C1")[1..] == [("S2", handover, feb_20), ("S1", feb_20 + 1m, none)]
     }
+  })
+}
+
+test "a journey has one leg for such stays, and the log shows a move that's made at their minute"
+    with test_tabs {
+  play(() => {
+    (sam, _) = two_ships()
+    correct(sam, "C1", [("S1", 8, 20), ("S1", 20, none)])
+    tab = sam.open_tab("/cargo/C1")
+    expect tab.texts(css(".legs small")) == ["since Feb 8, 2027, 12:00 PM"]
+
+    expect sam.send(move_all("S1", "S2", feb(20))) == 2
+    tab.reload()
+    expect tab.texts(css(".log li:first-child del")) == ["S1, since Feb 20, 2027, 12:00 PM"]
+    expect tab.texts(css(".log li:first-child .added")) == ["S2, since Feb 20, 2027, 12:00 PM"]
   })
 }
 

@@ -30,6 +30,44 @@ pub fn are_over_by(stays: [Stay], moment: Moment) -> Bool {
   stays.all(stay => stay.period.is_over_by(moment))
 }
 
+// An item that left a carrier and went back at the same minute never left, though its records may
+// have that as two stays. This joins them, so each one that's returned really began and ended then.
+pub fn unbroken(stays: [Stay]) -> List<Stay> {
+  proved require are_in_order(stays)
+  claim are_in_order(result) and are_unbroken(result)
+  claim every carrier: Text, moment: Moment {
+    is_in(result, carrier, moment) == is_in(stays, carrier, moment)
+  }
+
+  var joined = List<Stay>()
+  for done, stay in stays {
+    invariant are_in_order(joined) and are_unbroken(joined)
+    invariant joined.last()?.period.end == stays[..done].last()?.period.end
+    invariant joined.is_empty() == (done == 0)
+    invariant every carrier: Text, moment: Moment {
+      is_in(joined, carrier, moment) == is_in(stays[..done], carrier, moment)
+    }
+
+    if joined.last() is some(latest)
+        and latest.carrier == stay.carrier
+        and latest.period.end == stay.period.start {
+      joined[joined.size - 1].period.end = stay.period.end
+    } else {
+      joined.push(stay)
+    }
+  }
+
+  joined
+}
+
+pub spec fn are_unbroken(stays: [Stay]) -> Bool {
+  every one in stays {
+    every other in stays {
+      one.carrier != other.carrier or one.period.end != other.period.start
+    }
+  }
+}
+
 // Nothing is ever directly inside two carriers at once.
 pub proof fn is_in_one_place(cargo: Cargo, moment: Moment) {
   claim every one in cargo.stays {
@@ -66,6 +104,28 @@ pub spec fn is_cut_off(before: [Stay], after: [Stay], at: Moment) -> Bool {
   every carrier: Text, moment: Moment {
     is_in(after, carrier, moment) == (is_in(before, carrier, moment) and moment < at)
   }
+}
+
+// An unbroken stay is all of the time around `at` that the item spent in that carrier.
+pub proof fn is_whole_stay(stays: [Stay], stay: Stay, at: Moment) {
+  require are_in_order(stays) and are_unbroken(stays) and stays.has(stay) and stay.period.has(at)
+  claim every carrier: Text { is_in(stays, carrier, at) == (carrier == stay.carrier) }
+  claim every first: Moment, last: Moment {
+    if first <= at <= last {
+      is_in_throughout(stays, stay.carrier, first, last)
+        == (stay.period.has(first) and stay.period.has(last))
+    }
+  }
+
+  prove every other in stays {
+    other == stay
+      or other.period.is_over_by(stay.period.start)
+      or stay.period.is_over_by(other.period.start)
+  }
+
+  if stay.period.end is some(end) { prove not is_in(stays, stay.carrier, end) }
+  spec just_before = stay.period.start - 1us
+  prove just_before == stay.period.start or not is_in(stays, stay.carrier, just_before)
 }
 
 // ## The table

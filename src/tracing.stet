@@ -2,7 +2,7 @@
 // period, so a box that left its pallet before that went into a container is never found there.
 import ../share/period { Period }
 import ./nesting { all_levels, both_sides_agree, holds, is_directly_inside, is_inside }
-import ./records { Records }
+import ./records { Records, unbroken }
 
 // A box or a carrier that was found, and when. One that came and went has a span for each time.
 pub data Span { code: Text, period: Period }
@@ -87,11 +87,12 @@ pub fn direct_carriers(records: Records, item: Str, during: Period) -> List<Span
   }
 
   cargo = records.get(item) else return []
+  stays = unbroken(cargo.stays)
   var spans = List<Span>()
-  for done, stay in cargo.stays {
+  for done, stay in stays {
     invariant every carrier: Text, moment: Moment {
       shows(spans, carrier, moment)
-        == (during.has(moment) and any earlier in cargo.stays[..done] {
+        == (during.has(moment) and any earlier in stays[..done] {
           earlier.carrier == carrier and earlier.period.has(moment)
         })
     }
