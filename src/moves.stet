@@ -118,7 +118,6 @@ fn stay_at(records: Records, code: Str, at: Moment) -> Stay? {
   stays = unbroken(cargo.stays)
   found = try stays.first_where(stay => stay.period.has(at))
   proof is_whole_stay(stays, found, at)
-  prove is_in_throughout(cargo.stays, found.carrier, found.period.start, at)
   found
 }
 

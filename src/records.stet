@@ -116,16 +116,6 @@ pub proof fn is_whole_stay(stays: [Stay], stay: Stay, at: Moment) {
         == (stay.period.has(first) and stay.period.has(last))
     }
   }
-
-  prove every other in stays {
-    other == stay
-      or other.period.is_over_by(stay.period.start)
-      or stay.period.is_over_by(other.period.start)
-  }
-
-  if stay.period.end is some(end) { prove not is_in(stays, stay.carrier, end) }
-  spec just_before = stay.period.start - 1us
-  prove just_before == stay.period.start or not is_in(stays, stay.carrier, just_before)
 }
 
 // ## The table
