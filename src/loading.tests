@@ -1,9 +1,9 @@
 import tasks
-import test_tabs { css, open_blank_tab, role }
-import server/scenarios { kill, start, wait }
+import test_tabs { css, open_blank_tab, role, BrowserTab }
+import server/scenarios { TestClient, kill, start, wait }
 import ./account { joined }
 import ./cargo_file
-import ./helpers { add_box, at_sea, feb, load, stocked, unload }
+import ./helpers { add_box, at_sea, feb, load, stocked, two_ships, unload }
 import ./main { play }
 import ./people { invited }
 
@@ -156,5 +156,60 @@ test "a scanned code is taken as it is, even if a longer one is being suggested"
     tab.focus("When")
     tab.click("Load")
     expect tab.is_visible("A1 is still on P1. Unload it from there first.")
+  })
+}
+
+// ## Scanning
+
+// A scanner types wherever the focus is.
+fn scan(tab: BrowserTab, code: Str) {
+  for key in code.chars { tab.press("{key}") }
+  tab.press("enter")
+}
+
+// Returns Sam. A1 and A2 are on P1, and B1 is on P2. D1, D2 and E1 have never been loaded.
+fn at_the_dock() -> TestClient {
+  (sam, _) = two_ships()
+  for (code, sender) in [("D1", "cy"), ("D2", "cy"), ("E1", "dee")] { add_box(sam, code, sender) }
+  sam
+}
+
+test "a scan after a click on a suggestion loads the box that was scanned" with test_tabs {
+  is_taken_back = each(true, false)
+  play(() => {
+    sam = at_the_dock()
+    tab = sam.open_tab("/cargo/P2")
+    tab.click("Load boxes")
+    if is_taken_back { tab.click("Choose D2") } else { scan(tab, "D1") }
+    tab.click("Choose D2")
+    scan(tab, "E1")
+    tab.click("Load")
+    expect sam.send(Server.loading.held_by("P2")).join(" ")
+      == if is_taken_back { "B1 E1" } else { "B1 D1 D2 E1" }
+  })
+}
+
+test "a scan after a click unloads both boxes" with test_tabs {
+  play(() => {
+    sam = at_the_dock()
+    tab = sam.open_tab("/cargo/P1")
+    tab.click("Unload boxes")
+    tab.click(each("Choose A1", "Choose all 2"))
+    scan(tab, "A2")
+    tab.click("Unload")
+    expect sam.send(Server.loading.held_by("P1")).is_empty()
+  })
+}
+
+test "a scan after a click on a chosen code isn't added to the end of that code" with test_tabs {
+  play(() => {
+    sam = at_the_dock()
+    tab = sam.open_tab("/cargo/P2")
+    tab.click("Load boxes")
+    scan(tab, "D1")
+    tab.click(role(:button, "D1"))
+    scan(tab, "E1")
+    tab.click("Load")
+    expect sam.send(Server.loading.held_by("P2")) == ["B1", "D1", "E1"]
   })
 }
