@@ -1,3 +1,4 @@
+import random
 import tasks
 import test_tabs { css, open_blank_tab, role, BrowserTab }
 import server/scenarios { TestClient, kill, start, wait }
@@ -211,5 +212,40 @@ test "a scan after a click on a chosen code isn't added to the end of that code"
     scan(tab, "E1")
     tab.click("Load")
     expect sam.send(Server.loading.held_by("P2")) == ["B1", "D1", "E1"]
+  })
+}
+
+// Each form's screen, the button that opens it, and what else can be clicked in it from the start.
+const batch_forms: List<(Text, Text, List<Text>)> = [
+  ("/cargo/P2", "Load boxes", ["Choose D1", "Choose D2", "Choose E1"]),
+  ("/cargo/P1", "Unload boxes", ["Choose A1", "Choose A2", "Choose all 2"]),
+  ("/cargo/S1", "Unload containers", ["Choose C1", "Choose C2", "Choose all 2"]),
+  ("/cargo/A1", "Record a delivery", []),
+]
+
+fn chosen(tab: BrowserTab) -> List<Text> {
+  tab.texts(css(".chip")).map(chip => Text(chip.replace("×", "").trim()))
+}
+
+test "whatever was clicked in a batch, a scan adds its own code and changes nothing else"
+    with test_tabs {
+  set_time_limit(3m)
+  (path, opener, buttons) = batch_forms[each(0..4)]
+  var rng = random.new(each(0..2))
+  codes: List<Text> = ["A1", "A2", "C1", "D1", "D2", "E1"]
+  play(() => {
+    tab = at_the_dock().open_tab(path)
+    tab.click(opener)
+    for _ in 0..12 {
+      for _ in 0..rng.below(3) {
+        on_chips = chosen(tab).flat_map(code => [role(:button, code), "Remove: {code}"])
+        targets = buttons + on_chips
+        if not targets.is_empty() { tab.click(targets[rng.below(targets.size)]) }
+      }
+
+      (earlier, code) = (chosen(tab), codes[rng.below(codes.size)])
+      scan(tab, code)
+      expect chosen(tab) == if earlier.has(code) { earlier } else { earlier + [code] }
+    }
   })
 }
