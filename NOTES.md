@@ -22,6 +22,7 @@ None.
 16. A move changes nothing about where anything was before its minute.
 17. From that minute, with no gap, each moved item is in the second carrier until it really left the first.
 18. Only staff move cargo, and each move is logged for good.
+19. A scan adds the code that was scanned, and no other.
 
 ## Who may do what
 Each role may also do all that the ones above it may.
@@ -39,6 +40,7 @@ Each role may also do all that the ones above it may.
 - Each box and carrier has a code of its own, which is kept in capitals. It can be removed only if no notice is about it and no loading record or delivery has used it, even one that was later corrected or undone. A box that has to stay can still be given to another address.
 - A box goes on a pallet, a pallet in a container, and a container on a ship. A loose box in a container is refused.
 - An item that leaves a carrier and goes back into it at the same minute never left, however the records came to say so. That minute doesn't end a move, and isn't a loading that stops a move, an unloading or a delivery. A journey doesn't break there, though the log and the correction form may show two records. An item that was away for even a minute did leave.
+- In each form that takes a batch, a click that chooses or drops codes leaves the field ready for the next scan. So does a click on a chosen code, which changes nothing. Its cross drops it, and Backspace puts the last one back in the field to be corrected.
 - A period can't start or end in the future. A delay that's still going on has no end, and takes in whatever is loaded until a manager ends it.
 - If a record shows, after the release, that another box was inside, its sender is told at once, with no second release.
 - Nobody checks what a manager writes. Every affected sender reads the same words, so the form warns against naming a person or a box.

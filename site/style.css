@@ -33,6 +33,9 @@ main section { border-top: 1px solid var(--border) }
 .stay-fields > .field:first-child { flex-basis: 8rem }
 .suggestions { display: flex; flex-wrap: wrap; gap: .375rem; max-height: 8rem; overflow: auto; padding: 2px }
 .suggestions > [aria-pressed=true] { background: var(--primary); color: var(--primary-foreground) }
+/* A chosen code takes every click on its chip, but for the cross. */
+.chip, .chip-remove { position: relative }
+.chip-code::after { content: ""; position: absolute; inset: 0 }
 .effects > p { max-width: none }
 .effects:empty { display: none }
 

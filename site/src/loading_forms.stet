@@ -89,14 +89,7 @@ view EmptyForm(carrier: Str, inner: Kind, on.close) {
       await on.close()
     }
   >
-    <ItemPicker inner={inner} codes={@held else []} chosen={edit @chosen}/>
-    if @held is some(held) and held.size > 1 {
-      <div>
-        <button type="button" class="small" on.click={@chosen = options(held)}>
-          "Choose all {held.size}"
-        </button>
-      </div>
-    }
+    <ItemPicker inner={inner} codes={@held else []} chosen={edit @chosen} offers_all={true}/>
     <TimeField/>
     <FormButtons accept="Unload" on.cancel={on.close()}/>
   </form>
@@ -153,8 +146,11 @@ view TakeOutForm(item: Str, carrier: Str, on.close) {
 
 // A barcode scanner types a code and presses Enter. If the field had options, Enter would pick the
 // first of those, which may be another box. So the suggestions are buttons under it.
-pub view ItemPicker(inner: Kind, codes: [Text], edit chosen: List<Option>) {
+pub view ItemPicker(inner: Kind, codes: [Text], edit chosen: List<Option>, offers_all: Bool = false) {
   fn is_chosen(code: Str) -> Bool { @chosen.any(it => tidy(it.value) == code) }
+
+  // A scanner types wherever the focus is, so its Enter would press the button that was clicked.
+  fn await_scan() { Window.focus("items") }
 
   // Each button stays where it is, so a double click can't add its neighbor.
   fn toggle(code: Str) {
@@ -163,6 +159,8 @@ pub view ItemPicker(inner: Kind, codes: [Text], edit chosen: List<Option>) {
     } else {
       @chosen.append(options([code]))
     }
+
+    await_scan()
   }
 
   <div class="field">
@@ -175,7 +173,20 @@ pub view ItemPicker(inner: Kind, codes: [Text], edit chosen: List<Option>) {
       options={[]}
       on.change={@chosen = value}
       autofocus
-    />
+    >
+      // A click would put the code back in the field, and the next scan would be added to its end.
+      view chip(option) {
+        <span
+          class="chip-code"
+          on.click={
+            event.stop_propagation()
+            await_scan()
+          }
+        >
+          {option.label}
+        </span>
+      }
+    </combobox.MultiSelect>
     <small class="muted">"Scan, type or paste their codes."</small>
   </div>
   if not codes.is_empty() {
@@ -191,6 +202,20 @@ pub view ItemPicker(inner: Kind, codes: [Text], edit chosen: List<Option>) {
           {code}
         </button>
       }
+    </div>
+  }
+  if offers_all and codes.size > 1 {
+    <div>
+      <button
+        type="button"
+        class="small"
+        on.click={
+          @chosen = options(codes)
+          await_scan()
+        }
+      >
+        "Choose all {codes.size}"
+      </button>
     </div>
   }
 }
