@@ -1,13 +1,13 @@
 import tasks
 import test_tabs { css }
-import server/scenarios { TestClient, move_clock }
+import server/scenarios { TestClient, checkpoint, move_clock, wait }
 import ./account { joined }
 import ./cargo
 import ./cargo_file
 import ./corrections { Line }
 import ./helpers {
-  correct, delay, deliver, feb, in_one_container, load, move_all, release, standings, stocked, undo,
-  unload, utc,
+  correct, delay, deliver, feb, in_one_container, letters_to, load, move_all, release, standings,
+  stocked, titled, two_ships, undo, unload, utc,
 }
 import ./main { play }
 
@@ -120,18 +120,41 @@ test "undoing a delivery puts the box back as if it had never left, and the log 
   })
 }
 
-test "a box stays off if it was unloaded before its delivery, or has been corrected since" {
+test "a box stays off if it was unloaded before its delivery, or a correction has it off by then" {
   play(() => {
     (sam, _) = in_one_container()
     sam.send(unload("P1", ["A1"], feb(20)))
     sam.send(deliver(["A1", "A2", "B1"], feb(20)))
-    correct(sam, "A2", [("P1", 2, 20)])
+    if each(true, false) { correct(sam, "A1", [("P1", 2, 20)]) }
+    correct(sam, "A2", [])
     correct(sam, "B1", [("P1", 1, 19)])
-    for (code, end) in [("A1", 20), ("A2", 20), ("B1", 19)] {
-      sam.send(undo(code, feb(20)))
-      expect ends(sam, code) == [feb(end)]
-      sam.send(load("P2", [code], feb(21)))
-    }
+    for code in ["A1", "A2", "B1"] { sam.send(undo(code, feb(20))) }
+    expect ends(sam, "A1") == [feb(20)] and ends(sam, "B1") == [feb(19)]
+    expect ends(sam, "A2").is_empty()
+    sam.send(load("P2", ["A1", "A2", "B1"], feb(21)))
+  })
+}
+
+test "undoing a delivery goes by the corrected records, and the notices and the mail follow" {
+  (stay, is_back, day) =
+    each((("P1", 2, 21), true, 15), (("P2", 1, 21), true, 15), (("P1", 1, 20), false, 10))
+  play(() => {
+    (sam, mia) = two_ships()
+    sam.send(deliver(["A1"], feb(21)))
+    number = release(mia, titled("Storm", 5, delay("S1", 22, none)))
+    expect standings(sam, number) == ["A2 told", "B1 told"]
+    correct(sam, "A1", [(stay.0, stay.1, some(stay.2))])
+    wait(1m)
+
+    since = checkpoint()
+    sam.send(undo("A1", feb(21)))
+    [line] = sam.send(Server.cargo_file.summary("A1")).lines else panic("not one")
+    expect (line.carrier, line.start) == (stay.0, feb(stay.1))
+    expect line.end == if is_back { none } else { some(feb(stay.2)) }
+    expect standings(sam, number).has("A1 told") == is_back
+    expect letters_to("ann", since).any(letter => {
+      letter.has("Your box A1 hasn't been delivered. It is expected on {day} March 2027.")
+    })
   })
 }
 
@@ -144,10 +167,10 @@ test "undoing a delivery puts the box on the pallet that a move has since given 
     expect sam.send(move_all("P1", "P2", feb(10))) == 3
     for code in ["A1", "A2", "B1"] { sam.send(undo(code, feb(20))) }
 
-    // A1 had been unloaded, and A2 corrected.
-    expect sam.send(Server.loading.held_by("P2")) == ["B1"]
-    expect ends(sam, "B1") == [feb(10), none]
-    expect ends(sam, "A1") == [feb(10), feb(20)] and ends(sam, "A2") == [feb(10), feb(20)]
+    // A1 had been unloaded.
+    expect sam.send(Server.loading.held_by("P2")) == ["A2", "B1"]
+    expect ends(sam, "A2") == [feb(10), none] and ends(sam, "B1") == [feb(10), none]
+    expect ends(sam, "A1") == [feb(10), feb(20)]
   })
 }
 
