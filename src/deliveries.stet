@@ -3,8 +3,8 @@ import calls { Seen }
 import server/backend { Staff, Tx }
 import ../share/period { Period }
 import ./loading
-import ./records { are_over_by, Cargo, is_cut_off, is_still_in, Stay, unbroken }
-import ./state { Reason, State }
+import ./records { are_over_by, Cargo, is_cut_off, is_in, is_still_in, Stay, unbroken }
+import ./state { LogEntry, Reason, State }
 import ./times
 
 export mutation deliver(_: Staff, edit db: State, edit tx: Tx, items: List<Text>, at: Moment?) {
@@ -54,22 +54,62 @@ export mutation undo(
   delivered_at = saved.delivered_at else fail calls.invalid("{code} hasn't been delivered.")
   seen.check_unchanged(delivered_at, message: "{code} has since been delivered at another time.")
 
+  entries = db.log.all().under(code).values()
+  stays = stays_on_undoing(code, saved, entries, delivered_at, tx.now)
+  loading.save_stays(edit db, tx, code, stays, :delivery_undone(reason))
+}
+
+// `entries` are the box's log, and `at` is when it was delivered.
+fn stays_on_undoing(
+  code: Str,
+  cargo: Cargo,
+  entries: [LogEntry],
+  at: Moment,
+  now: Moment,
+) -> List<Stay> {
+  proved require cargo.delivered_at == at
+
+  // If only the delivery has it off a pallet, it's there from then on. Nothing else changes.
+  claim if succeeds {
+    every pallet: Text, moment: Moment {
+      is_put_back = was_taken_off(entries) and is_on_until(cargo.stays, pallet, at)
+      is_in(result, pallet, moment)
+        == (is_in(cargo.stays, pallet, moment) or (is_put_back and at <= moment))
+    }
+  }
+
   // If only moves follow the delivery in the log, the records haven't been corrected since.
-  var stays = copy saved.stays
-  latest = db.log.all().under(code).values().last_where(entry => entry.deed is not :moved)
-    else panic("a delivery is logged")
+  var stays = copy cargo.stays
+  latest = entries.last_where(entry => entry.deed is not :moved) else panic("a delivery is logged")
   if latest.deed is :delivered(_) and latest.removed.any(stay => stay.period.end is none) {
     // A move may have put it on another pallet than the one in that entry.
     cut_short = stays.pop() else panic("it came off a pallet")
     resumed = Stay { ..cut_short, period: Period { start: cut_short.period.start } }
 
     // The server's clock may have been set back.
-    if not resumed.is_past(tx.now) {
+    if not resumed.is_past(now) {
       fail calls.invalid("The time at which {code} was loaded hasn't come yet.")
     }
 
     stays.push(resumed)
   }
 
-  loading.save_stays(edit db, tx, code, stays, :delivery_undone(reason))
+  stays
+}
+
+// The latest delivery ended a stay that was still going on.
+spec fn was_taken_off(entries: [LogEntry]) -> Bool {
+  any position, entry in entries {
+    entry.deed is :delivered(_)
+      and (any stay in entry.removed { stay.period.end is none })
+      and every later in position + 1..entries.size { entries[later].deed is not :delivered(_) }
+  }
+}
+
+spec fn is_on_until(stays: [Stay], pallet: Str, at: Moment) -> Bool {
+  any earlier: Moment {
+    earlier < at and every moment: Moment {
+      if earlier <= moment < at { is_in(stays, pallet, moment) }
+    }
+  }
 }

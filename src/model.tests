@@ -32,7 +32,7 @@ pub data Model {
   told: Map<(Int, Text), Told> = Map(),  // by notice and box
   due: Map<Text, Int> = Map(),
   delivered: Map<Text, Int> = Map(),
-  taken_off: Set<Text> = Set(),  // the boxes that undoing a delivery would put back on a pallet
+  taken_off: Set<Text> = Set(),  // the boxes whose delivery took them off a pallet
 
   // What hasn't been mailed yet, by sender, notice and box.
   owed: Set<(Text, Int)> = Set(),
@@ -120,10 +120,8 @@ pub fn Model.deliver(edit self, box: Str, day: Int) {
 
 pub fn Model.undo(edit self, box: Str) {
   delivered = @delivered.swap_remove(box) else panic("it wasn't delivered")
-  if @taken_off.swap_remove(box) {
-    pallet = copy (@holders.get((box, delivered - 1)) else panic("it was on a pallet"))
-    for day in delivered..=days { @holders[(box, day)] = pallet }
-  }
+  last_holder = @around(box, delivered - 1).first()
+  if @taken_off.swap_remove(box) { @place(box, last_holder, delivered) }
 
   @owed_arrivals.add((@sender_of(box), box))
   @owed_undoings.add(@sender_of(box))

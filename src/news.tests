@@ -70,7 +70,6 @@ fn move_something(edit world: Model, edit rng: random.Rng, sam: TestClient) {
         return
       }
 
-      _ = world.taken_off.swap_remove(item)
       world.place(item, none, -1)
       world.place(item, holder, start, day)
       world.place(item, next, day, end)
