@@ -23,6 +23,7 @@ None.
 17. From that minute, with no gap, each moved item is in the second carrier until it really left the first.
 18. Only staff move cargo, and each move is logged for good.
 19. A scan adds the code that was scanned, and no other.
+20. If only a delivery has a box off its pallet, undoing it puts the box back.
 
 ## Who may do what
 Each role may also do all that the ones above it may.
@@ -75,7 +76,7 @@ Each role may also do all that the ones above it may.
 ### Delivery
 - A batch is delivered at one time, whole or not at all. That time is after the box itself last went on a pallet, and not before it last came off one. A box that was never loaded can be delivered.
 - A box that's still on a pallet comes off then, and the notices follow. A delivered box can't be loaded or delivered again, and a correction has to end each of its stays by its delivery.
-- Undoing a delivery takes a reason, and is refused if the delivery isn't the one on the screen. It puts the box back on the pallet that it took it off, unless any of that box's own records have been corrected since. A move isn't a correction: if one has since taken the box to another pallet before its delivery, it goes back on that one.
+- Undoing a delivery takes a reason, and is refused if the delivery isn't the one on the screen. If the delivery took the box off a pallet, it goes back on whichever pallet its records now have it on until that minute, even after a move or a correction. If they have it on none until then, it stays off. So does a box that the delivery didn't take off a pallet.
 - A delivered box keeps its notices, and is mailed their updates. It isn't held up, and its card and pages have no delay badge. Nor does a sender's notice, once each of their boxes that it covers is delivered.
 
 ### Mail about due days and deliveries

@@ -78,20 +78,19 @@ fn stays_on_undoing(
     }
   }
 
-  // If only moves follow the delivery in the log, the records haven't been corrected since.
+  delivery =
+    entries.last_where(entry => entry.deed is :delivered(_)) else panic("a delivery is logged")
+  took_it_off = delivery.removed.any(stay => stay.period.end is none)
+
+  // A move or a correction may have changed the stay in that entry.
   var stays = copy cargo.stays
-  latest = entries.last_where(entry => entry.deed is not :moved) else panic("a delivery is logged")
-  if latest.deed is :delivered(_) and latest.removed.any(stay => stay.period.end is none) {
-    // A move may have put it on another pallet than the one in that entry.
-    cut_short = stays.pop() else panic("it came off a pallet")
-    resumed = Stay { ..cut_short, period: Period { start: cut_short.period.start } }
+  if took_it_off and edit stays.last() is some(latest) and latest.period.end == at {
+    latest.period.end = none
 
     // The server's clock may have been set back.
-    if not resumed.is_past(now) {
+    if not latest.is_past(now) {
       fail calls.invalid("The time at which {code} was loaded hasn't come yet.")
     }
-
-    stays.push(resumed)
   }
 
   stays
