@@ -178,6 +178,7 @@ pub view ItemPicker(inner: Kind, codes: [Text], edit chosen: List<Option>, offer
       view chip(option) {
         <span
           class="chip-code"
+          role="presentation"
           on.click={
             event.stop_propagation()
             await_scan()
