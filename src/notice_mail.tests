@@ -2,19 +2,22 @@ import calls { Edit }
 import server/private_rows { Private }
 import server/saved_state
 import server/scenarios {
-  Checkpoint, PeerResponse, checkpoint, kill, move_clock, set_peer, start, wait,
+  Behavior, Checkpoint, PeerResponse, checkpoint, kill, move_clock, set_peer, set_peer_behavior,
+  start, wait,
 }
-import ./account { joined }
+import ../share/marks { Mark }
+import ./account { joined, signed_in }
 import ./boxes
 import ./coverage { Alert }
 import ./follow_ups
 import ./helpers {
-  at_sea, correct, delay, feb, label_for, letters_to, on_one_pallet, release, storm, unload,
-  updates_in,
+  at_sea, correct, delay, feb, label_for, letters_to, on_one_pallet, release, storm, two_ships,
+  unload, updates_in,
 }
 import ./main { play, play_on }
 import ./my_boxes
 import ./news
+import ./notices
 import ./people { invited }
 import ./state { Box, State }
 
@@ -177,6 +180,22 @@ test "a mail is dropped once it has been refused for 30 days, but never for an o
     set_peer("smtp", :ok)
     wait(2h)
     expect mail_to("ann", since).size == delivered
+  })
+}
+
+test "mail to an address that's refused with 554 is given up after 30 days, and keeps its mark" {
+  (days, delivered, mark) = each((29, 1, none), (35, 0, some(Mark.refused)))
+  play(() => {
+    (_, mia) = two_ships()
+    set_peer_behavior("smtp", Behavior { response: :status(554), path: "bo@example.com" })
+    number = release(mia, delay("S1", 12, none))
+    wait(24h * days)
+    since = checkpoint()
+    set_peer("smtp", :ok)
+    wait(2h)
+    expect mail_to("bo", since).size == delivered
+    expect signed_in("admin").send(Server.notices.one(number)).boxes.map(box => box.mark)
+      == [none, none, mark]
   })
 }
 
