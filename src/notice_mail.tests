@@ -2,8 +2,8 @@ import calls { Edit }
 import server/private_rows { Private }
 import server/saved_state
 import server/scenarios {
-  Behavior, Checkpoint, PeerResponse, checkpoint, kill, move_clock, set_peer, set_peer_behavior,
-  start, wait,
+  Behavior, Checkpoint, PeerResponse, checkpoint, close, kill, listen_at, mail_relay_address,
+  move_clock, set_peer, set_peer_behavior, start, wait, write_bytes,
 }
 import ../share/marks { Mark }
 import ./account { joined, signed_in }
@@ -196,6 +196,51 @@ test "mail to an address that's refused with 554 is given up after 30 days, and 
     expect mail_to("bo", since).size == delivered
     expect signed_in("admin").send(Server.notices.one(number)).boxes.map(box => box.mark)
       == [none, none, mark]
+  })
+}
+
+// What a relay answers when it takes a mail: to the connection, our greeting, our own address, the
+// reader's address, the start of the text and its end.
+const relay_steps: List<(Text, Text)> = [
+  ("connection", "220 ready"), ("greeting", "250 hello"), ("sender", "250 ok"),
+  ("address", "250 ok"), ("start of text", "354 go on"), ("text", "250 taken"),
+]
+
+const permanent_refusals: List<Text> = [
+  "500 no", "550 no", "550 5.1.1 no such user", "550 5.4.1 rejected", "550 5.7.1 spam",
+  "553 5.7.1 no", "554 no", "554 5.7.1 spam", "571 no",
+]
+
+const other_troubles: List<Text> = [
+  "421 closing", "451 later", "530 5.7.0 sign in first", "534 5.7.9 sign in another way",
+  "535 5.7.8 wrong password", "538 5.7.11 sign in over TLS",
+]
+
+test "a 35-day-old mail is given up just if the relay refuses its address or its text for good" {
+  set_time_limit(3m)
+  (last, trouble) = (each(0..6), (permanent_refusals + other_troubles)[each(0..15)])
+  is_about_the_mail = relay_steps[last].0 is "address" | "start of text" | "text"
+  play(() => {
+    (_, mia) = two_ships()
+    set_peer("smtp", :down)
+    _ = release(mia, delay("C2", 12, none))
+    start(["SMTP=127.0.0.1:2525"])
+    listen_at("relay", 2525)
+    move_clock(24h * 35)
+    for (_, reply) in relay_steps[..last] {
+      expect not write_bytes("relay", "{reply}\r\n", 10s).is_closed()
+    }
+
+    _ = write_bytes("relay", "{trouble}\r\n", 10s)
+    close("relay")
+    wait(10s)
+
+    since = checkpoint()
+    set_peer("smtp", :ok)
+    start(["SMTP={mail_relay_address("smtp")}"])
+    wait(2h)
+    is_given_up = is_about_the_mail and permanent_refusals.has(trouble)
+    expect mail_to("bo", since).size == if is_given_up { 0 } else { 1 }
   })
 }
 
