@@ -49,7 +49,7 @@ Each role may also do all that the ones above it may.
 - A sender gets one mail for each notice that has news for them, and the notice is unread again. Once it's retracted for all of their boxes they get no more of its updates, though their screen still says when it ended.
 - If any of its reader's boxes is affected, a mail gives the delay's start and any end, in Philippine time (UTC+8). Every date in a mail has its year. If the delay has ended, such a mail opens with "This delay is over." and says "affected", and a subject that would have begun "Delay" begins "Past delay".
 - News joins any mail that's still waiting for the same sender and notice, and goes with that mail's next try, under the subject for its latest news. News that comes while the mail is being sent gets another, afterward. A crash may repeat a mail.
-- A mail that can't go is tried again, at least hourly, for as long as the relay is down. If the relay refuses its address or its text, it's tried until its latest news is 30 days old.
+- A mail that can't go is tried again, at least hourly, for as long as the relay is down, puts it off, or refuses our login or our own address. If the relay refuses its address or its text for good, with whatever code, it's tried until its latest news is 30 days old. A reply that means a login is needed (530, 534, 535 or 538), a command out of turn (503) or a spent quota (5.4.5) isn't such a refusal.
 - In a notice's list, staff see "Mail waiting" on each of a sender's boxes until the relay has taken their latest news. It's "Mail refused" once the relay rejects the mail, and not if it only puts it off. That stays, even after the app gives up, until the relay takes one. A box whose address is changed has its new sender's mark. Senders see no marks.
 - Staff can narrow that list to either mark. The notice, and its tile or its row on the board, say how many senders have each, unless there are none.
 - Someone who has been invited can't join by themselves. If the invitation has expired, staff have to send it again or withdraw it.

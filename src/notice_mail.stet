@@ -107,6 +107,11 @@ fn send(mailer: Mailer, site_url: Href, envelope: Envelope) -> Ending {
       and last mail.verdict(reply) returned :done(_)
   }
 
+  // A relay that's down or puts a mail off never has it given up.
+  claim if succeeds and not result.is_taken {
+    mail.send never called or last mail.send returned :rejected(_)
+  }
+
   (waiting, letter) = write(database.state(), envelope, Clock.now())
   address = smtp.Address.parse_international(envelope.address)
     else return give_up(envelope, waiting, "bad address")
@@ -121,15 +126,24 @@ fn send(mailer: Mailer, site_url: Href, envelope: Envelope) -> Ending {
   if reply is :rejected(receipt) {
     if receipt.stage is :invalid { return give_up(envelope, waiting, "it isn't valid") }
     if not waiting.is_refused { save_refusal(envelope) }
+    if refuses_the_mail(receipt) and Clock.now() - waiting.news_at > longest_refusal {
+      return give_up(envelope, waiting, "it was refused ({receipt.code} at {receipt.stage.name})")
+    }
   }
 
-  outcome = mail.verdict(reply)
-  if outcome is :give_up(refusal, _) and Clock.now() - waiting.news_at > longest_refusal {
-    return give_up(envelope, waiting, "{refusal}")
-  }
-
-  jobs.require_sent(outcome)
+  jobs.require_sent(mail.verdict(reply))
   Ending { is_taken: true, news_count: waiting.news_count }
+}
+
+// Returns whether a rejection is about the mail's address or its text, and not about us.
+fn refuses_the_mail(receipt: mail.Receipt) -> Bool {
+  match (receipt.stage, receipt.code) {
+    (_, 534 | 535 | 538) => false  // These ask for another login, at whichever step they come.
+    (:recipients | :data | :body | :end_of_data, _) => true
+
+    // Before it has the address, a relay can still refuse a mail for its size or its letters.
+    else => mail.verdict(:rejected(receipt)) is :give_up(_, _)
+  }
 }
 
 // Both come from one State, so the letter has all of the news that's counted.

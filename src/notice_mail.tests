@@ -208,7 +208,7 @@ const relay_steps: List<(Text, Text)> = [
 
 const permanent_refusals: List<Text> = [
   "500 no", "550 no", "550 5.1.1 no such user", "550 5.4.1 rejected", "550 5.7.1 spam",
-  "553 5.7.1 no", "554 no", "554 5.7.1 spam", "571 no",
+  "552 5.3.4 too large", "553 5.7.1 no", "554 no", "554 5.7.1 spam", "571 no",
 ]
 
 const other_troubles: List<Text> = [
@@ -218,8 +218,13 @@ const other_troubles: List<Text> = [
 
 test "a 35-day-old mail is given up just if the relay refuses its address or its text for good" {
   set_time_limit(3m)
-  (last, trouble) = (each(0..6), (permanent_refusals + other_troubles)[each(0..15)])
-  is_about_the_mail = relay_steps[last].0 is "address" | "start of text" | "text"
+  (last, trouble) = (each(0..6), (permanent_refusals + other_troubles)[each(0..16)])
+  is_about_the_mail = match relay_steps[last].0 {
+    "address" | "start of text" | "text" => true
+    "sender" => trouble.ends_with("too large")  // The mail's size is given with our address.
+    else => false
+  }
+
   play(() => {
     (_, mia) = two_ships()
     set_peer("smtp", :down)
