@@ -1,8 +1,9 @@
 import test_tabs { css }
 import server/scenarios { becomes_true, checkpoint, wait }
 import ./account { joined }
+import ./follow_ups
 import ./helpers {
-  add_box, at_sea, date, delay, deliver, due_in_march, feb, release, set_due, titled,
+  add_box, at_sea, date, delay, deliver, due_in_march, feb, release, set_due, titled, two_ships,
 }
 import ./main { play }
 import ./notices
@@ -67,5 +68,35 @@ test "a notice still covers a delivered box, but the board doesn't count it as h
     board = sam.send(Server.notices.board())
     expect board.ongoing[0].reach.box_count == 3
     expect (board.held_up.box_count, board.held_up.sender_count) == (1, 1)
+  })
+}
+
+// ## What a sender reads
+
+const good_news = "Good news: there are no delays to report."
+const no_report = "No delay has been reported yet."
+
+test "a screen with an overdue box and no notice has no good news" with test_tabs {
+  play(() => {
+    (sam, _) = two_ships()
+    set_due(sam, "A1", date("2027-02-20"))
+    tab = joined("ann").open_tab("/")
+    for (path, line) in [("", no_report), ("/A1", no_report), ("/A2", good_news)] {
+      tab.visit("/my-boxes{path}")
+      expect tab.texts(css(".notice-list")) == [line]
+    }
+
+    expect joined("bo").open_tab("/", browser: "bo").texts(css(".notice-list")) == [good_news]
+  })
+}
+
+test "an overdue box's badge says so, though its notice lost no time" with test_tabs {
+  play(() => {
+    (sam, mia) = two_ships()
+    set_due(sam, "A1", date("2027-02-20"))
+    mia.send(Server.follow_ups.end_delay(release(mia, delay("S1", 12, none)), "Sailing", none, 0))
+    tab = joined("ann").open_tab("/")
+    expect tab.texts(css(".box-card .badge")) == ["Overdue", "No time was lost"]
+    expect tab.texts(css(".notice .badge")) == ["No time was lost"]
   })
 }
