@@ -100,3 +100,43 @@ test "an overdue box's badge says so, though its notice lost no time" with test_
     expect tab.texts(css(".notice .badge")) == ["No time was lost"]
   })
 }
+
+type History = nothing | retracted | ongoing | ended(days_late: Int?)
+
+const histories: List<History> = [
+  :nothing, :retracted, :ongoing, :ended(none), :ended(some(0)), :ended(some(2)),
+]
+
+test "whatever its notices say, nothing but a notice reassures the sender of an overdue box"
+    with test_tabs {
+  set_time_limit(3m)
+  (history, is_other_delivered) = (histories[each(0..6)], each(false, true))
+  play(() => {
+    (sam, mia) = two_ships()
+    set_due(sam, "A2", date("2027-02-10"))
+    if is_other_delivered { sam.send(deliver(["A1"], none)) }
+    if history is not :nothing {
+      number = release(mia, titled("Storm", none, delay("S1", 12, none)))
+      match history {
+        :retracted => mia.send(Server.follow_ups.withdraw(number, "Wrong ship"))
+        :ended(days) => mia.send(Server.follow_ups.end_delay(number, "Sailing", none, days))
+        :nothing | :ongoing => {}
+      }
+    }
+
+    // The rest of a screen is all but its notices and the other box's card.
+    tab = joined("ann").open_tab("/")
+    for path in ["/my-boxes", "/my-boxes/A2"] {
+      tab.visit(path)
+      var rest = tab.texts(css("main")).join(" ")
+      for part in tab.texts(css(".notice, [aria-label='Box A1']")) { rest = rest.replace(part, "") }
+      expect rest.contains("Overdue: was expected on")
+      expect rest.contains(no_report) == (history is :nothing)
+      for comfort in ["Good news", "No delays", "No time was lost"] {
+        expect not rest.contains(comfort)
+      }
+
+      expect tab.count(css("[aria-label='Box A2'] .success")) == 0
+    }
+  })
+}
