@@ -70,8 +70,8 @@ Each role may also do all that the ones above it may.
 - These are days in the Philippines, where a day ends at 16:00 UTC. A new due day is at most 365 days before or after today. A label can keep one that has since grown older.
 - Staff set, change or clear a due day on a box's label. Setting one for a carrier replaces that of each box that's inside it now, at any depth. A box that's loaded later doesn't get it.
 - A box's expected day is its due day plus the latest estimate of each released notice that covers it. It reads "or later" while one of those has neither an estimate nor an end. With no due day, it has none. Only staff see the due day itself.
-- Ending a delay takes a final estimate. Left blank, the last one stands. It may be 0 days, where any other estimate is from 1 to 365. The notice then still covers its boxes and adds nothing to their expected day, and its screens and mail say "No time was lost" in place of an estimate. A box's card says that only if no other notice has delayed the box.
-- Once its expected day is over, an undelivered box is overdue, and "was expected", on a screen and in a mail, even if its day reads "or later". That mails nobody. Its card says "Overdue" in place of "No delays". The board counts those boxes, and lists them by expected day and then by code.
+- Ending a delay takes a final estimate. Left blank, the last one stands. It may be 0 days, where any other estimate is from 1 to 365. The notice then still covers its boxes and adds nothing to their expected day, and its screens and mail say "No time was lost" in place of an estimate. A box's card says that only if no other notice has delayed the box, and it isn't overdue.
+- Once its expected day is over, an undelivered box is overdue, and "was expected", on a screen and in a mail, even if its day reads "or later". That mails nobody. Its card says "Overdue" in place of "No delays" or "No time was lost", though a notice keeps its own words. A sender's screen that has an overdue box and no notice says "No delay has been reported yet." in place of "Good news". The board counts those boxes, and lists them by expected day and then by code.
 
 ### Delivery
 - A batch is delivered at one time, whole or not at all. That time is after the box itself last went on a pallet, and not before it last came off one. A box that was never loaded can be delivered.

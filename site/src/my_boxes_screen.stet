@@ -60,12 +60,18 @@ view NoticeList(overview: Overview) {
   <div class="stack notice-list">
     if overview.notices.is_empty() {
       <div class="empty">
-        <Icon name={icons.sun}/><p>"Good news: there are no delays to report."</p>
+        if overview.boxes.any(is_overdue) {
+          <Icon name={icons.clock}/><p>"No delay has been reported yet."</p>
+        } else {
+          <Icon name={icons.sun}/><p>"Good news: there are no delays to report."</p>
+        }
       </div>
     }
     for notice in overview.notices { <MyNoticeCard notice={notice} delivered={@delivered}/> }
   </div>
 }
+
+fn is_overdue(box: MyBox) -> Bool { box.arrival is :expected(forecast) and forecast.is_overdue }
 
 // The notices that stand for this box.
 fn covering(notices: [MyNotice], box: MyBox) -> List<Bulletin> {
@@ -85,10 +91,10 @@ view BoxCard(box: MyBox, notices: [MyNotice]) {
       <hgroup><h3>"For {box.recipient}"</h3><p>"{box.destination} · {box.code}"</p></hgroup>
       if box.arrival is :delivered(_) {
         <span class="badge success">"Delivered"</span>
+      } else if is_overdue(box) and (@worst is none or @worst?.days_late == 0) {
+        <span class="badge danger">"Overdue"</span>
       } else if @worst is some(delay) {
         <DelayBadge bulletin={delay}/>
-      } else if box.arrival is :expected(forecast) and forecast.is_overdue {
-        <span class="badge danger">"Overdue"</span>
       } else {
         <span class="badge success">"No delays"</span>
       }
