@@ -43,6 +43,7 @@ Each role may also do all that the ones above it may.
 - An item that leaves a carrier and goes back into it at the same minute never left, however the records came to say so. That minute doesn't end a move, and isn't a loading that stops a move, an unloading or a delivery. A journey doesn't break there, though the log and the correction form may show two records. An item that was away for even a minute did leave.
 - In each form that takes a batch, a click that chooses or drops codes leaves the field ready for the next scan. So does a click on a chosen code, which changes nothing. Its cross drops it, and Backspace puts the last one back in the field to be corrected.
 - A period can't start or end in the future. A delay that's still going on has no end, and takes in whatever is loaded until a manager ends it.
+- The board counts a box as held up until its notice ends or it's delivered, even once it has left that carrier.
 - If a record shows, after the release, that another box was inside, its sender is told at once, with no second release.
 - Nobody checks what a manager writes. Every affected sender reads the same words, so the form warns against naming a person or a box.
 - Times are kept to the minute, and a screen shows them in the reader's time zone. A stay or a period includes its first minute and not its last, so a box that comes off at 10:00 misses a delay that starts at 10:00.
@@ -63,6 +64,7 @@ Each role may also do all that the ones above it may.
 - An item that has since been unloaded or delivered is still moved. It's in the second carrier until it left the first, and its later records stay.
 - A move doesn't take what's only later found to have been inside, from a loading that's entered late or a delivery that's undone. Staff can make the same move again, which takes just that item.
 - A move is saved whole or not at all. It's refused if its time is in the future, if nothing was inside then, or if any item was loaded into the first carrier at that very minute. That refusal names each such item.
+- A move has no preview. A move to the wrong carrier is put right by correcting each item, since another at the same minute is refused.
 - Each moved item's log gets one entry, "Moved", with its time in each carrier. If it had been loaded back at the move's own minute, the entry strikes out that loading in place of its time in the first. What it holds gets none.
 - The notices follow, as they do a correction, and nobody else is mailed. Due days and deliveries stay as they are.
 
@@ -71,10 +73,11 @@ Each role may also do all that the ones above it may.
 - Staff set, change or clear a due day on a box's label. Setting one for a carrier replaces that of each box that's inside it now, at any depth. A box that's loaded later doesn't get it.
 - A box's expected day is its due day plus the latest estimate of each released notice that covers it. It reads "or later" while one of those has neither an estimate nor an end. With no due day, it has none. Only staff see the due day itself.
 - Ending a delay takes a final estimate. Left blank, the last one stands. It may be 0 days, where any other estimate is from 1 to 365. The notice then still covers its boxes and adds nothing to their expected day, and its screens and mail say "No time was lost" in place of an estimate. A box's card says that only if no other notice has delayed the box, and it isn't overdue.
+- A delay that has ended can't be given 0 days later. An update's estimate replaces even a final one, with no warning if its form was opened before the end.
 - Once its expected day is over, an undelivered box is overdue, and "was expected", on a screen and in a mail, even if its day reads "or later". That mails nobody. Its card says "Overdue" in place of "No delays" or "No time was lost", though a notice keeps its own words. A sender's screen that has an overdue box and no notice says "No delay has been reported yet." in place of "Good news". The board counts those boxes, and lists them by expected day and then by code.
 
 ### Delivery
-- A batch is delivered at one time, whole or not at all. That time is after the box itself last went on a pallet, and not before it last came off one. A box that was never loaded can be delivered.
+- A batch is delivered at one time, whole or not at all. That time is after the box itself last went on a pallet, and not before it last came off one. A box that was never loaded can be delivered, at any past time.
 - A box that's still on a pallet comes off then, and the notices follow. A delivered box can't be loaded or delivered again, and a correction has to end each of its stays by its delivery.
 - Undoing a delivery takes a reason, and is refused if the delivery isn't the one on the screen. If the delivery took the box off a pallet, it goes back on whichever pallet its records now have it on until that minute, even after a move or a correction. If they have it on none until then, it stays off. So does a box that the delivery didn't take off a pallet.
 - A delivered box keeps its notices, and is mailed their updates. It isn't held up, and its card and pages have no delay badge. Nor does a sender's notice, once each of their boxes that it covers is delivered.

@@ -1,4 +1,5 @@
 # Reviews
+Each review describes the code as it was on its day. The bugs below have been fixed, and NOTES.md has the rule for each point that was left to the owner.
 
 ## 9 January 2027, after "Move a whole load in one step"
 This review found one bug. All that follows was seen in the built server, with times in UTC.
