@@ -6,8 +6,8 @@ import ./cargo
 import ./cargo_file
 import ./corrections { Line }
 import ./helpers {
-  correct, delay, deliver, feb, in_one_container, letters_to, load, move_all, release, standings,
-  stocked, titled, two_ships, undo, unload, utc,
+  add_box, correct, delay, deliver, feb, in_one_container, letters_to, load, move_all, release,
+  standings, stocked, titled, two_ships, undo, unload, utc,
 }
 import ./main { play }
 
@@ -267,5 +267,17 @@ test "staff deliver a box from its own screen, and undo that there" with test_ta
     expect tab.texts(css("main > header p")) == ["Box, on P1 in C1"]
     expect tab.texts(css(".log strong"))
       == ["Delivery undone: It was B7", "Delivered on Mar 1, 2027, 9:00 AM", "Loaded"]
+  })
+}
+
+test "an empty journey says whether the box is still to be loaded" with test_tabs {
+  play(() => {
+    (sam, _) = two_ships()
+    for code in ["D1", "D2"] { add_box(sam, code, "cy") }
+    sam.send(deliver(["D1"], feb(20)))
+    home = joined("cy").open_tab("/my-boxes/D1")
+    expect home.texts(css("p.empty")) == ["No loading was recorded."]
+    home.visit("/my-boxes/D2")
+    expect home.texts(css("p.empty")) == ["It hasn't been loaded yet."]
   })
 }

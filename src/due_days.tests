@@ -1,10 +1,10 @@
 import calls { Edit }
 import test_tabs { css }
-import server/scenarios { TestClient, wait }
+import server/scenarios { TestClient, checkpoint, wait }
 import ./boxes { Label }
 import ./cargo
 import ./cargo_file
-import ./helpers { add_box, at_sea, date, give, label_for, march_10, set_due, stocked }
+import ./helpers { add_box, at_sea, date, give, label_for, march_10, set_due, stocked, two_ships }
 import ./main { play }
 
 with scenarios
@@ -47,6 +47,21 @@ test "a carrier's due day goes to just the boxes that are inside it now" with te
     tab.click("Set it")
     expect tab.is_visible("The due day is set for 2 boxes.")
     expect due_days(sam) == [march_10, none, march_10]
+  })
+}
+
+test "an empty carrier's due day goes to no box, and a box isn't a carrier" with test_tabs {
+  play(() => {
+    ((sam, _), since) = (two_ships(), checkpoint())
+    tab = sam.open_tab("/cargo/S2")
+    tab.click("Set a due day")
+    tab.type("Due day", "2027-03-20")
+    tab.click("Set it")
+    expect tab.is_visible("The due day is set for 0 boxes.")
+    expect sam.send(Server.due_days.set_inside("A1", date("2027-03-20"))) fails e
+      and e.message == "A1 is a box, so its due day goes on its label."
+    wait(1m)
+    expect since.outgoing_calls("MAIL").is_empty()
   })
 }
 

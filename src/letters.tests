@@ -1,9 +1,11 @@
+import test_tabs { css }
 import server/scenarios { Checkpoint, TestClient, checkpoint, set_peer, wait }
+import ./account { joined }
 import ./drafts { Details }
 import ./follow_ups
 import ./helpers {
   correct, date, delay, deliver, due_in_march, give, letters_to, on_one_pallet, release, set_due,
-  standings, storm, storm_end, titled, updates_in, utc,
+  standings, storm, storm_end, titled, two_ships, updates_in, utc,
 }
 import ./main { play }
 
@@ -77,6 +79,17 @@ test "a notice's mail gives each box's expected day, and so does its retraction"
     expect verdicts("bo", since, "Retracted: Customs") == [
       "This doesn't apply to your box B1. We have withdrawn the notice. It is expected on 30 March 2027.",
     ]
+  })
+}
+
+test "an estimate of one day is in the singular, in a mail and on a card" with test_tabs {
+  play(() => {
+    ((_, mia), since) = (two_ships(), checkpoint())
+    _ = release(mia, titled("Storm", 1, delay("S1", 12, none)))
+    [letter] = letters_to("bo", since) else panic("not one")
+    expect letter.has("Our estimate of the delay is about 1 day.")
+    expect letter.has("This affects your box B1. It is expected on 11 March 2027.")
+    expect joined("bo").open_tab("/").texts(css(".box-card .badge")) == ["Delayed about 1 day"]
   })
 }
 

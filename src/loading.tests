@@ -129,6 +129,21 @@ test "a box moves to another pallet once, even if a reply is lost" with test_tab
   })
 }
 
+test "a new pallet is offered each container, and nothing else" with test_tabs {
+  play(() => {
+    tab = two_ships().0.open_tab("/cargo?kind=pallet")
+    tab.click("New pallet")
+    tab.type("Code", "p3")
+    tab.click("Register")
+    expect tab.is_visible("P3 is registered.")
+    tab.visit("/cargo/P3")
+    tab.click("Put in a container")
+    tab.press("down")
+    wait(1s)
+    expect tab.texts(css("[role=option]")) == ["C1", "C2"]
+  })
+}
+
 test "someone whose screen is behind is told where the box has gone" with test_tabs {
   play(() => {
     sam = stocked()
@@ -212,6 +227,26 @@ test "a scan after a click on a chosen code isn't added to the end of that code"
     scan(tab, "E1")
     tab.click("Load")
     expect sam.send(Server.loading.held_by("P2")) == ["B1", "D1", "E1"]
+  })
+}
+
+test "Backspace puts the last code back in the field, to be corrected" with test_tabs {
+  play(() => {
+    sam = at_the_dock()
+    tab = sam.open_tab("/cargo/P2")
+    tab.click("Unload boxes")
+    expect tab.texts(css("dialog button.small")) == ["B1"]  // One box needs no "Choose all".
+    tab.click("Cancel")
+
+    tab.click("Load boxes")
+    scan(tab, "D1")
+    tab.press("backspace")
+    expect tab.value("Which boxes") == "D1"
+    tab.press("backspace")
+    scan(tab, "2")
+    tab.click("Load")
+    expect tab.is_visible("Loaded into P2.")
+    expect sam.send(Server.loading.held_by("P2")) == ["B1", "D2"]
   })
 }
 

@@ -8,11 +8,12 @@ import server/scenarios {
 import ../share/marks { Mark }
 import ./account { joined, signed_in }
 import ./boxes
+import ./cargo_file
 import ./coverage { Alert }
 import ./follow_ups
 import ./helpers {
-  at_sea, correct, delay, feb, label_for, letters_to, on_one_pallet, release, storm, two_ships,
-  unload, updates_in,
+  at_sea, correct, delay, deliver, feb, label_for, letters_to, on_one_pallet, release, storm,
+  titled, two_ships, undo, unload, updates_in,
 }
 import ./main { play, play_on }
 import ./my_boxes
@@ -116,6 +117,38 @@ test "mail outlasts an outage and a restart, and says what's true when it goes" 
     expect mail_to("ann", since).size == 1
     expect letters_to("bo", since).map(it => it[0]) == ["Retracted: Typhoon Ada"]
   })
+}
+
+test "both kinds of mail wait side by side through a restart, each with its own marks" {
+  play(() => {
+    ((sam, mia), since) = (two_ships(), checkpoint())
+    set_peer("smtp", :down)
+    number = release(mia, titled("Storm", 5, delay("S1", 12, none)))
+    sam.send(deliver(["B1"], feb(20)))
+    sam.send(undo("B1", feb(20)))
+    kill()
+    start([])
+    expect marks(sam, number) == ([:waiting, :waiting, :waiting], [none, none, :waiting])
+
+    set_peer("smtp", :ok)
+    wait(5m)
+    [correction, notice] = letters_to("bo", since).sorted() else panic("not two")
+    expect correction[..2]
+      == ["Correction", "Your box B1 hasn't been delivered. It is expected on 15 March 2027."]
+    expect notice[..2]
+      == ["Delay: Storm", "This affects your box B1. It is expected on 15 March 2027."]
+    expect letters_to("ann", since).map(it => it[0]) == ["Delay: Storm"]
+    expect marks(sam, number) == ([none, none, none], [none, none, none])
+  })
+}
+
+// Those of A1, A2 and B1 in the notice's list, and then on their own pages.
+fn marks(staff: scenarios.TestClient, number: Int) -> (List<Mark?>, List<Mark?>) {
+  boxes = staff.send(Server.notices.one(number)).boxes
+  (
+    boxes.map(box => box.mark),
+    boxes.map(box => staff.send(Server.cargo_file.summary(box.code)).mark),
+  )
 }
 
 test "mail that the relay refused for a while goes once it's accepted again" {
