@@ -3,19 +3,20 @@
 import ./arrival { Arrival }
 import ./letters { Letter }
 import ./state { State }
-import ./unsent { arrivals, Unsent }
+import ./unsent { Envelope, has_unsent, mail_in, Unsent }
 
 const box_is_lost = "A box is no longer registered to this address."
 
 // Returns none if the address has no such news.
 pub fn write(db: State, address: Str, now: Moment) -> Letter? {
-  claim (result is none) == (db.unsent.row((arrivals, address)) is none)
+  claim (result is none) == (mail_in(db.unsent, Envelope.about_arrivals(address)) is none)
   claim if result is some(letter) { names_just_their_news(db, address, now, letter) }
   claim if result is some(letter) { has_true_heading(db, address, letter) }
 
-  mail = try db.unsent.get((arrivals, address))
+  envelope = Envelope.about_arrivals(address)
+  mail = try unsent.find(db.unsent, envelope)
   own = own_codes(db, address, mail)
-  has_lost = letters.has_lost_box(db, address, arrivals)
+  has_lost = letters.has_lost_box(db, envelope)
   Letter {
     subject: subject(has_lost or mail.undoing is not none, own.all(code => db.is_delivered(code))),
     opening: if has_lost { [box_is_lost] } else { [] },
@@ -49,7 +50,7 @@ fn verdict(code: Str, outlook: Arrival) -> Text {
 // ## What's proved of a letter
 
 spec fn has_news(db: State, address: Str, code: Str) -> Bool {
-  db.unsent.row((arrivals, address)) is some(mail) and mail.boxes.has(code)
+  has_unsent(db.unsent, Envelope.about_arrivals(address), code)
 }
 
 spec fn has_own_news(db: State, address: Str, code: Str) -> Bool {
@@ -75,7 +76,8 @@ spec fn has_true_heading(db: State, address: Str, letter: Letter) -> Bool {
     has_news(db, address, code) and not has_own_news(db, address, code)
   }
 
-  is_correction = has_lost or db.unsent.row((arrivals, address))?.undoing is not none
+  mail = mail_in(db.unsent, Envelope.about_arrivals(address))
+  is_correction = has_lost or mail?.undoing is not none
   have_all_arrived = every code: Text {
     if has_own_news(db, address, code) { db.records.row(code)?.delivered_at is not none }
   }

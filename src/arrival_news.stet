@@ -2,16 +2,15 @@
 import time { Date }
 import ./changes
 import ./news
-import ./notice_mail { Envelope }
 import ./state { State }
-import ./unsent { arrivals }
+import ./unsent { Envelope, has_unsent }
 
 // The box is theirs, and its due day or delivery has changed. Or it has come to them or gone from
 // them, with a due day, a delivery or unmailed news of those.
 pub spec fn is_news_for(before: State, after: State, envelope: Envelope, code: Str) -> Bool {
   was_theirs = before.boxes.row(code)?.owner == envelope.address
   is_theirs = after.boxes.row(code)?.owner == envelope.address
-  envelope.number == arrivals
+  envelope.topic() is :arrivals
     and ((is_theirs and dates(before, code) != dates(after, code))
       or (was_theirs != is_theirs and is_followed(before, code)))
 }
@@ -23,7 +22,7 @@ spec fn dates(db: State, code: Str) -> (Date?, Moment?) {
 spec fn is_followed(db: State, code: Str) -> Bool {
   db.boxes.row(code) is some(box)
     and (dates(db, code) is not (none, none)
-      or (db.unsent.row((arrivals, box.owner)) is some(mail) and mail.boxes.has(code)))
+      or has_unsent(db.unsent, Envelope.about_arrivals(box.owner), code))
 }
 
 // Pairs each box that has such news with the envelope of each sender who is to be told.
@@ -75,24 +74,24 @@ fn is_lost(before: State, after: State, code: Str) -> Bool {
   after.boxes.get(code)?.owner != address
     and (before.due_days.has(code)
       or before.is_delivered(code)
-      or before.unsent.get((arrivals, address))?.boxes.has(code) == true)
+      or unsent.has_news_of(before.unsent, Envelope.about_arrivals(address), code))
 }
 
 // A box that has been removed has no sender.
 fn to_senders(db: State, codes: [Text]) -> List<(Envelope, Text)> {
   claim every envelope: Envelope, code: Text {
     result.has((envelope, code))
-      == (envelope.number == arrivals
+      == (envelope.topic() is :arrivals
         and codes.has(code)
         and db.boxes.row(code)?.owner == envelope.address)
   }
 
   codes
     .filter(code => db.boxes.has(code))
-    .map(code => (Envelope { address: db.sender_of(code), number: arrivals }, code))
+    .map(code => (Envelope.about_arrivals(db.sender_of(code)), code))
 }
 
 pub fn tells_of_undoing(before: State, after: State, envelope: Envelope, codes: [Text]) -> Bool {
-  envelope.number == arrivals
+  envelope.topic() is :arrivals
     and codes.any(code => before.is_delivered(code) and not after.is_delivered(code))
 }

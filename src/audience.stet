@@ -8,6 +8,7 @@ import ./coverage { Alert }
 import ./notice { Notice }
 import ./state { State }
 import ./tracing
+import ./unsent { Envelope, mail_in }
 import ./whereabouts
 
 pub type Standing = previewed | told | read | retracted
@@ -38,7 +39,8 @@ pub fn of(staff: Staff, db: State, number: Int, notice: Notice) -> List<Affected
   // A box has no mark just when its sender has no news of this notice that's unsent.
   claim every box in result {
     db.boxes.row(box.code) is some(stored)
-      and (box.mark is none) == (db.unsent.row((number, stored.owner)) is none)
+      and (box.mark is none)
+        == (mail_in(db.unsent, Envelope.about_notice(number, stored.owner)) is none)
   }
 
   if notice.status is :draft {
@@ -82,7 +84,7 @@ fn describe(
     by_way_of,
     inside: visits.map(visit => visit.period),
     standing,
-    mark: db.unsent.get((number, label.email))?.mark(),
+    mark: unsent.find(db.unsent, Envelope.about_notice(number, label.email))?.mark(),
   }
 }
 
@@ -98,10 +100,8 @@ pub MailCounts is fields.Fields
 
 // Someone who no longer has a box in the notice isn't counted, since there's no label to put right.
 pub fn mail_counts(db: State, number: Int) -> MailCounts {
-  shown = db.unsent.all()
-    .under(number)
-    .to_list()
-    .filter(((key, _)) => not db.boxes_in_notice(key.1, number).is_empty())
+  shown = unsent.of_notice(db.unsent, number)
+    .filter(((address, _)) => not db.boxes_in_notice(address, number).is_empty())
     .map(((_, mail)) => mail.mark())
   MailCounts {
     waiting: shown.count(mark => mark is :waiting),

@@ -14,7 +14,7 @@ import ./records { Stay }
 import ./state { Deed, State }
 import ./times
 import ./tracing
-import ./unsent { arrivals }
+import ./unsent { Envelope, has_unsent }
 import ./whereabouts { Leg }
 
 pub data Summary {
@@ -49,10 +49,10 @@ export query summary(staff: Staff, db: State, now: Now, code: Text) -> Summary {
 fn mark_of(db: State, code: Str) -> Mark? {
   claim (result is not none)
     == (db.boxes.row(code) is some(box)
-      and unsent.news_of(db.unsent.row((arrivals, box.owner)), code) is not none)
+      and has_unsent(db.unsent, Envelope.about_arrivals(box.owner), code))
 
   address = try db.boxes.get(code)?.owner
-  mail = try db.unsent.get((arrivals, address))
+  mail = try unsent.find(db.unsent, Envelope.about_arrivals(address))
   if mail.boxes.has(code) { mail.mark() } else { none }
 }
 

@@ -8,6 +8,7 @@ import ./arrival { Arrival }
 import ./coverage { Alert }
 import ./notice { Notice }
 import ./state { State }
+import ./unsent { Envelope, has_unsent }
 
 // After its opening, it has a paragraph for each of its reader's boxes, and then those about the
 // notice.
@@ -21,9 +22,9 @@ const box_is_lost = "A box that this notice was about is no longer registered to
 // Returns none if the address has no box that the notice is about, and no loss to be told of.
 pub fn write(db: State, address: Str, number: Int, now: Moment) -> Letter? {
   claim (result is not none)
-    == (db.notices.row(number) is not none and any code: Text {
-      alert_for(db, address, number, code) is not none or is_lost(db, address, number, code)
-    })
+    == (db.notices.row(number) is not none
+      and (owes_a_loss(db, address, number)
+        or any code: Text { alert_for(db, address, number, code) is not none }))
 
   claim if result is some(letter) { names_their_boxes(db, address, number, now, letter) }
   claim if result is some(letter) { names_no_other_box(db, address, number, now, letter) }
@@ -37,10 +38,11 @@ pub fn write(db: State, address: Str, number: Int, now: Moment) -> Letter? {
 
   // It says that a box has gone just when one has, and its reader hasn't been told.
   claim if result is some(letter) {
-    letter.opening.has(box_is_lost) == any code: Text { is_lost(db, address, number, code) }
+    letter.opening.has(box_is_lost) == owes_a_loss(db, address, number)
   }
 
-  (own, has_lost) = (own_alerts(db, address, number), has_lost_box(db, address, number))
+  own = own_alerts(db, address, number)
+  has_lost = has_lost_box(db, Envelope.about_notice(number, address))
   if own.is_empty() and not has_lost { return none }
   alerts = own.map(((_, alert)) => alert)
   is_affected = alerts.any(alert => alert.retraction is none)
@@ -68,11 +70,11 @@ fn own_alerts(db: State, address: Str, number: Int) -> List<(Text, Alert)> {
 }
 
 // A box that's theirs again by now doesn't count.
-pub fn has_lost_box(db: State, address: Str, number: Int) -> Bool {
-  claim result == any code: Text { is_lost(db, address, number, code) }
+pub fn has_lost_box(db: State, envelope: Envelope) -> Bool {
+  claim result == any code: Text { is_lost(db, envelope, code) }
 
-  mail = db.unsent.get((number, address)) else return false
-  mail.boxes.any((code, _) => db.boxes.get(code)?.owner != address)
+  mail = unsent.find(db.unsent, envelope) else return false
+  mail.boxes.any((code, _) => db.boxes.get(code)?.owner != envelope.address)
 }
 
 // What follows is never given the State, so it has no other box to name.
@@ -161,10 +163,12 @@ spec fn alert_for(db: State, address: Str, number: Int, code: Str) -> Alert? {
   if db.boxes.row(code)?.owner == address { db.alerts.row((number, code)) } else { none }
 }
 
-spec fn is_lost(db: State, address: Str, number: Int, code: Str) -> Bool {
-  db.unsent.row((number, address)) is some(mail)
-    and mail.boxes.has(code)
-    and db.boxes.row(code)?.owner != address
+spec fn is_lost(db: State, envelope: Envelope, code: Str) -> Bool {
+  has_unsent(db.unsent, envelope, code) and db.boxes.row(code)?.owner != envelope.address
+}
+
+spec fn owes_a_loss(db: State, address: Str, number: Int) -> Bool {
+  any code: Text { is_lost(db, Envelope.about_notice(number, address), code) }
 }
 
 spec fn has_ended(db: State, number: Int) -> Bool {
@@ -213,7 +217,7 @@ spec fn names_no_other_box(
 spec fn tells_of_notice(db: State, address: Str, number: Int, letter: Letter) -> Bool {
   alerts = own_alerts(db, address, number).map(own => own.1)
   is_affected = any alert in alerts { alert.retraction is none }
-  has_lost = any code: Text { is_lost(db, address, number, code) }
+  has_lost = owes_a_loss(db, address, number)
   db.notices.row(number) is some(notice) and any heard in 0..=notice.events.size {
     is_most_heard(notice, alerts, heard)
       and letter.opening == opening(is_affected and has_ended(db, number), has_lost)

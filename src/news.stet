@@ -5,9 +5,10 @@ import ./arrival_news
 import ./changes
 import ./coverage { AlertKey, Alerts, is_standing, stands }
 import ./exactness { is_exact }
-import ./notice_mail { Envelope, has_unsent }
+import ./notice_mail
 import ./refreshing
 import ./state { State }
+import ./unsent { Envelope, has_unsent }
 
 pub fn spread(before: State, edit after: State, edit tx: Tx) {
   // Whatever a mutation does to the records and the notices, each notice ends up with just its
@@ -80,15 +81,19 @@ spec fn is_lost(before: State, after: State, number: Int, code: Str) -> Bool {
     and before.boxes.row(code) is some(box)
     and before.alerts.row((number, code)) is some(alert)
     and (alert.retraction is none
-      or (before.unsent.row((number, box.owner)) is some(mail) and mail.boxes.has(code)))
+      or has_unsent(before.unsent, Envelope.about_notice(number, box.owner), code))
 }
 
 spec fn is_news_for(before: State, after: State, envelope: Envelope, code: Str) -> Bool {
-  (after.boxes.row(code)?.owner == envelope.address
-      and has_news(before, after, envelope.number, code))
-    or (before.boxes.row(code)?.owner == envelope.address
-      and is_lost(before, after, envelope.number, code))
-    or arrival_news.is_news_for(before, after, envelope, code)
+  match envelope.topic() {
+    :arrivals => arrival_news.is_news_for(before, after, envelope, code)
+    :notice(number) => {
+      was_theirs = before.boxes.row(code)?.owner == envelope.address
+      is_theirs = after.boxes.row(code)?.owner == envelope.address
+      (is_theirs and has_news(before, after, number, code))
+        or (was_theirs and is_lost(before, after, number, code))
+    }
+  }
 }
 
 spec fn is_owed(before: State, after: State, envelope: Envelope) -> Bool {
@@ -240,7 +245,7 @@ fn is_loss(before: State, after: State, key: AlertKey) -> Bool {
   address = before.boxes.get(code)?.owner else return false
   after.boxes.get(code)?.owner != address
     and (is_standing(before.alerts, key)
-      or before.unsent.get((number, address))?.boxes.has(code) == true)
+      or unsent.has_news_of(before.unsent, Envelope.about_notice(number, address), code))
 }
 
 // A sender gets one mail about each notice, however many of their boxes have news.
@@ -273,10 +278,12 @@ spec fn lists(mail: Map<Envelope, List<Text>>, envelope: Envelope, code: Text) -
 fn addressed(db: State, keys: [AlertKey]) -> List<(Envelope, Text)> {
   claim every envelope: Envelope, code: Text {
     result.has((envelope, code))
-      == (keys.has((envelope.number, code)) and db.boxes.row(code)?.owner == envelope.address)
+      == (envelope.topic() is :notice(number)
+        and keys.has((number, code))
+        and db.boxes.row(code)?.owner == envelope.address)
   }
 
-  keys.map(((number, code)) => (Envelope { address: db.sender_of(code), number }, code))
+  keys.map(((number, code)) => (Envelope.about_notice(number, db.sender_of(code)), code))
 }
 
 // If a box is taken from its sender by mistake, they'll be owed any retraction that it has

@@ -1,5 +1,4 @@
 // Mails senders their news. Each mail is queued in the change that causes it, so none is lost.
-import json { Json }
 import logging
 import smtp
 import server/jobs
@@ -10,23 +9,10 @@ import ./arrival_letters
 import ./letters { Letter }
 import ./mail_settings { Mailer }
 import ./state { State, database }
-import ./unsent { arrivals, Ending, Unsent, UnsentMail }
-
-// `number` is a notice's, or else `arrivals`.
-pub data Envelope { address: Text, number: Int }
-Envelope is Json { is_saved = true }
-
-fn Envelope.key(self) -> (Int, Text) { (@number, @address) }
-
-// No such domain can exist, which is why the sample's senders use it.
-pub fn Envelope.is_made_up(self) -> Bool { @address.ends_with(".invalid") }
-
-pub spec fn has_unsent(waiting: UnsentMail, envelope: Envelope, code: Str) -> Bool {
-  unsent.news_of(waiting.row((envelope.number, envelope.address)), code) is not none
-}
+import ./unsent { Ending, Envelope, has_unsent, keeps_other_mail, mail_in, Unsent, UnsentMail }
 
 spec fn is_being_tried(waiting: UnsentMail, envelope: Envelope) -> Bool {
-  waiting.row(envelope.key()) is some(mail) and not mail.is_given_up
+  mail_in(waiting, envelope) is some(mail) and not mail.is_given_up
 }
 
 // It has one job for each mail that's waiting, so a sender's mails can't overtake one another.
@@ -46,7 +32,7 @@ pub fn queue(
   news_at: Moment,
   is_undoing: Bool = false,
 ) {
-  claim waiting.differs_only_at(old waiting, envelope.key())
+  claim keeps_other_mail(old waiting, waiting, envelope)
   claim every code: Text {
     has_unsent(waiting, envelope, code)
       == (has_unsent(old waiting, envelope, code)
@@ -59,14 +45,14 @@ pub fn queue(
 
   if envelope.is_made_up() { return }
 
-  earlier = waiting.get(envelope.key())
+  earlier = unsent.find(waiting, envelope)
   if earlier?.is_given_up != false { add_job(edit tx, envelope) }
-  waiting.put(envelope.key(), unsent.with_news(earlier, codes, news_at, is_undoing))
+  unsent.put(edit waiting, envelope, unsent.with_news(earlier, codes, news_at, is_undoing))
 }
 
 // Owners take turns, so a whole ship's mail doesn't hold up another notice's.
 fn add_job(edit tx: Tx, envelope: Envelope) {
-  Outbox {}.add(edit tx, "{envelope.number}", envelope)
+  Outbox {}.add(edit tx, envelope.job_owner(), envelope)
 }
 
 // Runs until the server stops. account_mail.stet logs what's wrong with the settings.
@@ -154,25 +140,27 @@ fn write(db: State, envelope: Envelope, now: Moment) -> (Unsent, Letter) {
 }
 
 fn letter_for(db: State, envelope: Envelope, now: Moment) -> Letter? {
-  claim if envelope.number == arrivals {
-    result == arrival_letters.write(db, envelope.address, now)
-  } else {
-    result == letters.write(db, envelope.address, envelope.number, now)
+  claim match envelope.topic() {
+    :arrivals => result == arrival_letters.write(db, envelope.address, now)
+    :notice(number) => result == letters.write(db, envelope.address, number, now)
   }
 
-  if envelope.number == arrivals {
-    arrival_letters.write(db, envelope.address, now)
-  } else {
-    letters.write(db, envelope.address, envelope.number, now)
+  match envelope.topic() {
+    :arrivals => arrival_letters.write(db, envelope.address, now)
+    :notice(number) => letters.write(db, envelope.address, number, now)
   }
 }
 
 fn unsent_for(db: State, envelope: Envelope) -> Unsent {
-  db.unsent.get(envelope.key()) else panic("a job's mail stays until the job is done")
+  unsent.find(db.unsent, envelope) else panic("a job's mail stays until the job is done")
 }
 
 fn give_up(envelope: Envelope, waiting: Unsent, why: LogLine) -> Ending {
-  topic: LogLine = if envelope.number == arrivals { "arrivals" } else { "notice {envelope.number}" }
+  topic: LogLine = match envelope.topic() {
+    :arrivals => "arrivals"
+    :notice(number) => "notice {number}"
+  }
+
   logging.error("gave up on a mail about {topic}: {why}")
   Ending { is_taken: false, news_count: waiting.news_count }
 }
@@ -180,22 +168,22 @@ fn give_up(envelope: Envelope, waiting: Unsent, why: LogLine) -> Ending {
 // The job goes on being tried, so this can't wait for `save`.
 fn save_refusal(envelope: Envelope) {
   database.change(rules.no_caller(), (db, _) => {
-    db.unsent.put(envelope.key(), Unsent { ..unsent_for(db, envelope), is_refused: true })
+    unsent.put(edit db.unsent, envelope, Unsent { ..unsent_for(db, envelope), is_refused: true })
   })
 }
 
 // News that came while the mail was being sent needs another job.
 fn save(edit db: State, edit tx: Tx, envelope: Envelope, ending: Ending) {
-  claim db.unsent.differs_only_at((old db).unsent, envelope.key())
-  claim (old db).unsent.row(envelope.key()) is some(mail)
-    and db.unsent.row(envelope.key()) == mail.after(ending)
+  claim keeps_other_mail((old db).unsent, db.unsent, envelope)
+  claim mail_in((old db).unsent, envelope) is some(mail)
+    and mail_in(db.unsent, envelope) == mail.after(ending)
   claim add_job.calls.size == if is_being_tried(db.unsent, envelope) { 1 } else { 0 }
 
   if unsent_for(db, envelope).after(ending) is some(rest) {
     if not rest.is_given_up { add_job(edit tx, envelope) }
-    db.unsent.put(envelope.key(), rest)
+    unsent.put(edit db.unsent, envelope, rest)
   } else {
-    db.unsent.remove(envelope.key())
+    unsent.remove(edit db.unsent, envelope)
   }
 }
 

@@ -365,7 +365,7 @@ fn leave_former_jobs(copies: Int) {
   with saved_state.Store = database.open(state.store_options) {
     database.change(rules.no_caller(), (_, tx) => {
       for _ in 0..copies {
-        FormerOutbox {}.add(edit tx, "1", Envelope { address: "bo@example.com", number: 1 })
+        FormerOutbox {}.add(edit tx, "1", Envelope.about_notice(1, "bo@example.com"))
       }
     })
 

@@ -1,7 +1,46 @@
 // The news that the relay hasn't taken yet. A sender has one mail waiting for each notice, and one
 // for their due days and deliveries, however much news has joined it.
+import json { Json }
 import server/store
 import ../share/marks { Mark }
+
+// ## Which mail it is
+
+pub type Topic = notice(Int) | arrivals
+
+// It's saved as a number and an address, both in a job and as a key. Only this file sees that.
+pub type Envelope { pub readonly address: Text, number: Int }
+pub Envelope is Json { is_saved = true }
+
+// Stands for due days and deliveries, since notices' numbers begin at 1.
+const arrivals_number = 0
+
+pub fn Envelope.about_notice(number: Int, address: Str) -> Envelope {
+  require number != arrivals_number
+  claim result.topic() == :notice(number) and result.address == address
+
+  Envelope { address, number }
+}
+
+pub fn Envelope.about_arrivals(address: Str) -> Envelope {
+  claim result.topic() == :arrivals and result.address == address
+
+  Envelope { address, number: arrivals_number }
+}
+
+pub fn Envelope.topic(self) -> Topic {
+  if @number == arrivals_number { :arrivals } else { :notice(@number) }
+}
+
+// The name that the queue groups a topic's jobs under, which is saved with each of them.
+pub fn Envelope.job_owner(self) -> Text { "{@number}" }
+
+// No such domain can exist, which is why the sample's senders use it.
+pub fn Envelope.is_made_up(self) -> Bool { @address.ends_with(".invalid") }
+
+fn Envelope.key(self) -> (Int, Text) { (@number, @address) }
+
+// ## One mail's news
 
 // `news_count` shows whether more has come since a letter was written. A time wouldn't, since two
 // changes can be made in one millisecond.
@@ -13,12 +52,6 @@ pub data Unsent {
   is_given_up: Bool = false,      // until there's more news
   undoing: Int? = none,           // the count at the latest news of an undone delivery
 }
-
-// By the notice's number and the sender's address.
-pub type UnsentMail = store.Table<(Int, Text), Unsent>
-
-// The mail about due days and deliveries goes under this number, since notices' begin at 1.
-pub const arrivals = 0
 
 pub fn Unsent.mark(self) -> Mark {
   if @is_refused { :refused } else { :waiting }
@@ -83,4 +116,43 @@ pub proof fn merging_loses_nothing(written: Unsent, code: Text, at: Moment, is_t
   spec rest =
     with_news(written, [code], at).after(Ending { is_taken, news_count: written.news_count })
   claim news_of(rest, code) is not none and rest?.is_given_up == false
+}
+
+// ## The table
+
+pub type UnsentMail = store.Table<(Int, Text), Unsent>
+
+pub fn find(waiting: UnsentMail, envelope: Envelope) -> Unsent? {
+  claim result == mail_in(waiting, envelope)
+
+  waiting.get(envelope.key())
+}
+
+pub fn has_news_of(waiting: UnsentMail, envelope: Envelope, code: Str) -> Bool {
+  claim result == has_unsent(waiting, envelope, code)
+
+  find(waiting, envelope)?.boxes.has(code) == true
+}
+
+// Returns each address that has mail waiting about the notice, with that mail.
+pub fn of_notice(waiting: UnsentMail, number: Int) -> List<(Text, Unsent)> {
+  waiting.all().under(number).to_list().map(((key, mail)) => (key.1, mail))
+}
+
+pub fn put(edit waiting: UnsentMail, envelope: Envelope, take mail: Unsent) {
+  waiting.put(envelope.key(), mail)
+}
+
+pub fn remove(edit waiting: UnsentMail, envelope: Envelope) { waiting.remove(envelope.key()) }
+
+pub spec fn mail_in(waiting: UnsentMail, envelope: Envelope) -> Unsent? {
+  waiting.row((envelope.number, envelope.address))
+}
+
+pub spec fn has_unsent(waiting: UnsentMail, envelope: Envelope, code: Str) -> Bool {
+  news_of(mail_in(waiting, envelope), code) is not none
+}
+
+pub spec fn keeps_other_mail(before: UnsentMail, after: UnsentMail, envelope: Envelope) -> Bool {
+  after.differs_only_at(before, (envelope.number, envelope.address))
 }

@@ -130,3 +130,12 @@ test "whatever fails while people act at once, each sender's last mail has all o
     expect stored_rows("unsent").is_empty()
   })
 }
+
+test "an envelope is saved as every release has saved it" {
+  (envelope, number) = each(
+    (Envelope.about_arrivals("bo@example.com"), 0),
+    (Envelope.about_notice(7, "bo@example.com"), 7),
+  )
+  expect envelope.key() == (number, "bo@example.com") and envelope.job_owner() == "{number}"
+  expect json.encode(envelope) == "\{\"address\":\"bo@example.com\",\"number\":{number}}"
+}
