@@ -1,5 +1,4 @@
-// What one sender is mailed about their due days and deliveries. Like a notice's mail, it's written
-// as it's sent, from what's true by then.
+// What one sender is mailed about their due days and deliveries.
 import ./arrival { Arrival }
 import ./letters { Letter }
 import ./state { State }

@@ -1,99 +1,29 @@
-// What one sender is mailed about one notice. It's written as it's sent, from what's true by then,
-// so a mail that was held up can't announce a delay that has since been retracted.
+// What both kinds of mail share. notice_letters.stet and arrival_letters.stet each write a letter
+// as it's sent, from what's true by then, so one that was held up can't announce a delay that has
+// since been retracted.
 import zone
-import ../share/period { Period }
 import ../share/philippines
-import ../share/retractions { Retraction }
 import ./arrival { Arrival }
-import ./coverage { Alert }
-import ./notice { Notice }
 import ./state { State }
 import ./unsent { Envelope, has_unsent }
 
-// After its opening, it has a paragraph for each of its reader's boxes, and then those about the
+// After its opening, it has a paragraph for each of its reader's boxes, and then any about a
 // notice.
 pub data Letter { subject: Text, opening: List<Text>, verdicts: List<Text>, story: List<Text> }
 
 pub fn Letter.text(self) -> Text { (@opening + @verdicts + @story).join("\n\n") }
 
-const delay_is_over = "This delay is over."
-const box_is_lost = "A box that this notice was about is no longer registered to this address."
-
-// Returns none if the address has no box that the notice is about, and no loss to be told of.
-pub fn write(db: State, address: Str, number: Int, now: Moment) -> Letter? {
-  claim (result is not none)
-    == (db.notices.row(number) is not none
-      and (owes_a_loss(db, address, number)
-        or any code: Text { alert_for(db, address, number, code) is not none }))
-
-  claim if result is some(letter) { names_their_boxes(db, address, number, now, letter) }
-  claim if result is some(letter) { names_no_other_box(db, address, number, now, letter) }
-  claim if result is some(letter) { tells_of_notice(db, address, number, letter) }
-
-  // Nobody is left thinking that a delay is still going on, or told that one is over when it isn't.
-  claim if result is some(letter) {
-    (letter.opening.first() == delay_is_over)
-      == (has_ended(db, number) and has_affected_box(db, address, number))
-  }
-
-  // It says that a box has gone just when one has, and its reader hasn't been told.
-  claim if result is some(letter) {
-    letter.opening.has(box_is_lost) == owes_a_loss(db, address, number)
-  }
-
-  own = own_alerts(db, address, number)
-  has_lost = has_lost_box(db, Envelope.about_notice(number, address))
-  if own.is_empty() and not has_lost { return none }
-  alerts = own.map(((_, alert)) => alert)
-  is_affected = alerts.any(alert => alert.retraction is none)
-  saved = try db.notices.get(number)
-  notice = saved.as_told(alerts.map(alert => alert.posts_heard(saved)).max() else 0)
-  is_over = notice.period.end is not none
-  Letter {
-    subject: "{topic(notice, alerts, has_lost)}: {notice.wording.headline}",
-    opening: opening(is_affected and is_over, has_lost),
-    verdicts: own.map(
-      ((code, alert)) => verdict(code, alert.retraction, is_over, arrival.of(db, code, now))
-    ),
-    story: story(notice, is_affected),
-  }
-}
-
-fn own_alerts(db: State, address: Str, number: Int) -> List<(Text, Alert)> {
-  claim every own in result { alert_for(db, address, number, own.0) == own.1 }
-  claim every code: Text {
-    if alert_for(db, address, number, code) is some(alert) { result.has((code, alert)) }
-  }
-
-  codes = db.boxes.all_with_key(it => it.owner, address).keys()
-  codes.filter_map(code => db.alerts.get((number, code)).map(alert => (code, alert)))
-}
-
-// A box that's theirs again by now doesn't count.
+// Returns whether the mail has to say that a box is no longer its reader's. One that's theirs again
+// by now doesn't count.
 pub fn has_lost_box(db: State, envelope: Envelope) -> Bool {
-  claim result == any code: Text { is_lost(db, envelope, code) }
+  claim result == any code: Text { is_untold_loss(db, envelope, code) }
 
   mail = unsent.find(db.unsent, envelope) else return false
   mail.boxes.any((code, _) => db.boxes.get(code)?.owner != envelope.address)
 }
 
-// What follows is never given the State, so it has no other box to name.
-
-fn opening(is_over: Bool, has_lost: Bool) -> List<Text> {
-  var paragraphs = List<Text>()
-  if is_over { paragraphs.push(delay_is_over) }
-  if has_lost { paragraphs.push(box_is_lost) }
-  paragraphs
-}
-
-fn verdict(code: Str, retraction: Retraction?, is_over: Bool, outlook: Arrival) -> Text {
-  sentence: Text = match retraction {
-    some(why) => "This doesn't apply to your box {code}. {why.explanation}"
-    none if is_over => "This affected your box {code}."
-    none => "This affects your box {code}."
-  }
-
-  if arrival_text(outlook) is some(words) { "{sentence} It {words}." } else { sentence }
+pub spec fn is_untold_loss(db: State, envelope: Envelope, code: Str) -> Bool {
+  has_unsent(db.unsent, envelope, code) and db.boxes.row(code)?.owner != envelope.address
 }
 
 // Gives words that follow a box's name, such as "is expected on 10 March 2027".
@@ -109,126 +39,7 @@ pub fn arrival_text(outlook: Arrival) -> Text? {
   }
 }
 
-fn story(notice: Notice, is_affected: Bool) -> List<Text> {
-  var paragraphs = List<Text>()
-  if is_affected { paragraphs.push(period_text(notice.period)) }
-  if is_affected and notice.days_late() is some(days) { paragraphs.push(estimate_text(days)) }
-  for event in notice.events.reversed() {
-    if event.message is some(message) { paragraphs.push("{event.step.title}: {message}") }
-  }
-
-  paragraphs.push("The notice, about {notice.carrier}: {notice.wording.message}")
-  paragraphs
-}
-
-fn estimate_text(days: Int) -> Text {
-  if days == 0 { return "No time was lost." }
-  "Our estimate of the delay is about {days.with_noun("day", "days")}."
-}
-
 // A sender's own time zone isn't known, so this uses that of the boxes' destination.
-fn period_text(period: Period) -> Text {
-  span: Text = match period.end {
-    some(end) => "lasted from {in_philippines(period.start)} to {in_philippines(end)}"
-    none => "began on {in_philippines(period.start)}"
-  }
-
-  "The delay {span}, Philippine time (UTC+8)."
-}
-
-fn in_philippines(moment: Moment) -> Text {
+pub fn in_philippines(moment: Moment) -> Text {
   zone.format("%-d %B %Y at %H:%M", moment + philippines.offset)
-}
-
-fn topic(notice: Notice, alerts: [Alert], has_lost: Bool) -> Text {
-  // Nobody who only reads the subject is told that all is well while a box of theirs is affected.
-  claim (result == "Retracted") == every alert in alerts { alert.retraction is not none }
-
-  if alerts.all(alert => alert.retraction is not none) { return "Retracted" }
-  news_at = alerts.map(alert => alert.news_at).max()
-  if has_lost or alerts.any(alert => alert.retraction is not none and alert.news_at == news_at) {
-    return "Correction"
-  }
-
-  match notice.events.last() {
-    some(event) if event.at == news_at and event.step is not :released => event.step.title
-    else => if notice.period.end is none { "Delay" } else { "Past delay" }
-  }
-}
-
-// ## What's proved of a letter
-
-// It's none for a box that belongs to another address.
-spec fn alert_for(db: State, address: Str, number: Int, code: Str) -> Alert? {
-  if db.boxes.row(code)?.owner == address { db.alerts.row((number, code)) } else { none }
-}
-
-spec fn is_lost(db: State, envelope: Envelope, code: Str) -> Bool {
-  has_unsent(db.unsent, envelope, code) and db.boxes.row(code)?.owner != envelope.address
-}
-
-spec fn owes_a_loss(db: State, address: Str, number: Int) -> Bool {
-  any code: Text { is_lost(db, Envelope.about_notice(number, address), code) }
-}
-
-spec fn has_ended(db: State, number: Int) -> Bool {
-  db.notices.row(number) is some(notice) and notice.period.end is not none
-}
-
-spec fn has_affected_box(db: State, address: Str, number: Int) -> Bool {
-  any code: Text {
-    alert_for(db, address, number, code) is some(alert) and alert.retraction is none
-  }
-}
-
-spec fn names_their_boxes(
-  db: State,
-  address: Str,
-  number: Int,
-  now: Moment,
-  letter: Letter,
-) -> Bool {
-  every code: Text {
-    if alert_for(db, address, number, code) is some(alert) {
-      letter.verdicts.has(
-        verdict(code, alert.retraction, has_ended(db, number), arrival.of(db, code, now))
-      )
-    }
-  }
-}
-
-spec fn names_no_other_box(
-  db: State,
-  address: Str,
-  number: Int,
-  now: Moment,
-  letter: Letter,
-) -> Bool {
-  every paragraph in letter.verdicts {
-    any code: Text {
-      alert_for(db, address, number, code) is some(alert)
-        and paragraph
-          == verdict(code, alert.retraction, has_ended(db, number), arrival.of(db, code, now))
-    }
-  }
-}
-
-// The rest of it comes from the notice, and from its reader's own alerts.
-spec fn tells_of_notice(db: State, address: Str, number: Int, letter: Letter) -> Bool {
-  alerts = own_alerts(db, address, number).map(own => own.1)
-  is_affected = any alert in alerts { alert.retraction is none }
-  has_lost = owes_a_loss(db, address, number)
-  db.notices.row(number) is some(notice) and any heard in 0..=notice.events.size {
-    is_most_heard(notice, alerts, heard)
-      and letter.opening == opening(is_affected and has_ended(db, number), has_lost)
-      and letter.story == story(notice.as_told(heard), is_affected)
-      and letter.subject
-        == "{topic(notice.as_told(heard), alerts, has_lost)}: {notice.wording.headline}"
-  }
-}
-
-// Someone with no box left gets none of the posts.
-spec fn is_most_heard(notice: Notice, alerts: [Alert], heard: Int) -> Bool {
-  (every alert in alerts { alert.posts_heard(notice) <= heard })
-    and (heard == 0 or any alert in alerts { alert.posts_heard(notice) == heard })
 }

@@ -8,6 +8,7 @@ import server/saved_state { Tx }
 import ./arrival_letters
 import ./letters { Letter }
 import ./mail_settings { Mailer }
+import ./notice_letters
 import ./state { State, database }
 import ./unsent { Ending, Envelope, has_unsent, keeps_other_mail, mail_in, Unsent, UnsentMail }
 
@@ -142,12 +143,12 @@ fn write(db: State, envelope: Envelope, now: Moment) -> (Unsent, Letter) {
 fn letter_for(db: State, envelope: Envelope, now: Moment) -> Letter? {
   claim match envelope.topic() {
     :arrivals => result == arrival_letters.write(db, envelope.address, now)
-    :notice(number) => result == letters.write(db, envelope.address, number, now)
+    :notice(number) => result == notice_letters.write(db, envelope.address, number, now)
   }
 
   match envelope.topic() {
     :arrivals => arrival_letters.write(db, envelope.address, now)
-    :notice(number) => letters.write(db, envelope.address, number, now)
+    :notice(number) => notice_letters.write(db, envelope.address, number, now)
   }
 }
 
