@@ -5,7 +5,7 @@ import ./drafts
 import ./due_days
 import ./follow_ups
 import ./helpers {
-  correct, date, delay, deliver, due_in_march, feb, in_one_container, march_10, release, titled,
+  correct, delay, deliver, due_in_march, expected, feb, in_one_container, march_10, release, titled,
   undo, utc,
 }
 import ./main { play }
@@ -14,10 +14,6 @@ import ./my_boxes
 with scenarios
 
 fn of_b1(bo: TestClient) -> Arrival { bo.send(Server.my_boxes.one("B1")).boxes[0].arrival }
-
-fn expected(day: Str, may_be_later: Bool = false) -> Arrival {
-  :expected(Forecast { day: date(day), may_be_later, is_overdue: false })
-}
 
 test "a box's card and pages show its expected day, once it has a due day" with test_tabs {
   play(() => {

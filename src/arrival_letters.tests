@@ -1,7 +1,7 @@
 import calls { Edit }
 import tasks
 import test_tabs { css }
-import server/scenarios { Checkpoint, TestClient, becomes_true, checkpoint, set_peer, wait }
+import server/scenarios { TestClient, becomes_true, checkpoint, set_peer, wait }
 import ../share/marks { Mark }
 import ./account { signed_in }
 import ./boxes { Label }
@@ -9,18 +9,12 @@ import ./cargo
 import ./cargo_file
 import ./due_days
 import ./helpers {
-  correct, date, delay, deliver, due_in_march, feb, give, in_one_container, label_for, letters_to,
-  march_10, refuse, release, set_due, stocked, undo, utc,
+  bring_relay_back, correct, date, delay, deliver, due_in_march, feb, give, in_one_container,
+  label_for, letters_to, march_10, refuse, release, set_due, stocked, undo, utc,
 }
 import ./main { play }
 
 with scenarios
-
-// Each mail's subject and paragraphs, less the link at its end.
-fn mail(name: Str, since: Checkpoint) -> List<List<Text>> {
-  letters_to(name, since)
-    .map(letter => letter.filter(it => not it.starts_with("To follow your boxes")))
-}
 
 fn awaited(code: Str, day: Str = "10 March 2027") -> Text {
   "Your box {code} hasn't been delivered. It is expected on {day}."
@@ -36,23 +30,18 @@ const lost = "A box is no longer registered to this address."
 
 fn mark(staff: TestClient, code: Str) -> Mark? { staff.send(Server.cargo_file.summary(code)).mark }
 
-fn bring_relay_back() {
-  set_peer("smtp", :ok)
-  wait(5m)
-}
-
 test "a sender gets one mail for all their new due days, and none for a day that's the same" {
   play(() => {
     ((sam, _), since) = (in_one_container(), checkpoint())
     for _ in 0..2 {
       _ = sam.send(Server.due_days.set_inside("C1", march_10))
-      expect mail("ann", since) == [["On the way", awaited("A1"), awaited("A2")]]
-      expect mail("bo", since) == [["On the way", awaited("B1")]]
+      expect letters_to("ann", since) == [["On the way", awaited("A1"), awaited("A2")]]
+      expect letters_to("bo", since) == [["On the way", awaited("B1")]]
     }
 
     later = checkpoint()
     set_due(sam, "A2", none)
-    expect mail("ann", later)
+    expect letters_to("ann", later)
       == [["On the way", "Your box A2 hasn't been delivered. We have no expected day for it."]]
   })
 }
@@ -61,8 +50,8 @@ test "a delivery is mailed to its sender alone, in Philippine time" {
   play(() => {
     ((sam, _), since) = (due_in_march(), checkpoint())
     sam.send(deliver(["A1", "A2"], evening))
-    expect mail("ann", since) == [["Delivered", delivered("A1"), delivered("A2")]]
-    expect mail("bo", since).is_empty()
+    expect letters_to("ann", since) == [["Delivered", delivered("A1"), delivered("A2")]]
+    expect letters_to("bo", since).is_empty()
   })
 }
 
@@ -74,15 +63,16 @@ test "a delivery retracts a later notice, and its undoing brings that back with 
     wait(1m)
     since = checkpoint()
     sam.send(deliver(["B1"], feb(20)))
-    expect mail("bo", since).map(it => it[0]).sorted() == ["Delivered", "Retracted: Typhoon Ada"]
+    expect letters_to("bo", since).map(it => it[0]).sorted()
+      == ["Delivered", "Retracted: Typhoon Ada"]
 
     later = checkpoint()
     if is_corrected { correct(sam, "B1", [("P1", 1, 19)]) }
     sam.send(undo("B1", feb(20)))
     if is_corrected {
-      expect mail("bo", later) == [["Correction", awaited("B1")]]
+      expect letters_to("bo", later) == [["Correction", awaited("B1")]]
     } else {
-      [correction, notice] = mail("bo", later).sorted() else panic("not two")
+      [correction, notice] = letters_to("bo", later).sorted() else panic("not two")
       expect correction == ["Correction", awaited("B1", "15 March 2027")]
       expect notice[0] == "Delay: Typhoon Ada"
     }
@@ -102,8 +92,9 @@ test "news merges in an outage, and the box's screen has its mark meanwhile" wit
 
     set_peer("smtp", :ok)
     expect becomes_true(1m, () => tab.count(css(".mail-mark")) == 0)
-    expect mail("bo", since) == [["Correction", awaited("B1")]]
-    expect mail("ann", since) == [["On the way", delivered("A1"), awaited("A2", "1 April 2027")]]
+    expect letters_to("bo", since) == [["Correction", awaited("B1")]]
+    expect letters_to("ann", since)
+      == [["On the way", delivered("A1"), awaited("A2", "1 April 2027")]]
   })
 }
 
@@ -121,7 +112,7 @@ test "a refused mail keeps its mark once it's given up, and goes with the next n
     admin = signed_in("admin")  // Sam's session has ended by now.
     expect mark(admin, "A1") == :refused
     admin.send(deliver(["A2"], evening))
-    expect mail("ann", since) == [["Delivered", delivered("A1"), delivered("A2")]]
+    expect letters_to("ann", since) == [["Delivered", delivered("A1"), delivered("A2")]]
     expect mark(admin, "A1") is none
   })
 }
@@ -135,7 +126,7 @@ test "an undoing makes one correction, though each piece of news comes in mid-se
     sam.send(undo("B1", evening))
     wait(12s)
     sam.send(deliver(["B1"], evening))
-    expect mail("bo", since).map(it => it[0]) == ["Delivered", "Correction", "Delivered"]
+    expect letters_to("bo", since).map(it => it[0]) == ["Delivered", "Correction", "Delivered"]
   })
 }
 
@@ -149,13 +140,13 @@ test "a box's old address is told only that it has gone, and its new one gets th
     wait(1m)
     since = checkpoint()
     give(sam, "A2", "ed")
-    expect mail("ann", since).is_empty() and mail("ed", since).is_empty()
+    expect letters_to("ann", since).is_empty() and letters_to("ed", since).is_empty()
 
     give(sam, "B1", "cy")
     give(sam, "A1", "di")
-    for name in ["ann", "bo"] { expect mail(name, since) == [["Correction", lost]] }
-    expect mail("cy", since) == [["On the way", awaited("B1")]]
-    expect mail("di", since) == [["Delivered", delivered("A1")]]
+    for name in ["ann", "bo"] { expect letters_to(name, since) == [["Correction", lost]] }
+    expect letters_to("cy", since) == [["On the way", awaited("B1")]]
+    expect letters_to("di", since) == [["Delivered", delivered("A1")]]
   })
 }
 
@@ -164,14 +155,14 @@ test "a removed box is a loss, unless its due day was cleared and that has been 
   play(() => {
     (sam, first) = (stocked(), checkpoint())
     _ = sam.send(Server.boxes.add(Label { ..label_for("di"), due: march_10 }, "D1"))
-    expect mail("di", first) == [["On the way", awaited("D1")]]
+    expect letters_to("di", first) == [["On the way", awaited("D1")]]
     if not was_mailed { set_peer("smtp", :down) }
     if is_cleared { set_due(sam, "D1", none) }
     wait(1m)
     since = checkpoint()
     sam.send(Server.cargo.remove("D1"))
     bring_relay_back()
-    expect mail("di", since) == if was_mailed { [] } else { [["Correction", lost]] }
+    expect letters_to("di", since) == if was_mailed { [] } else { [["Correction", lost]] }
   })
 }
 
@@ -198,11 +189,11 @@ test "whatever fails while people act at once, each sender's last mail is true o
     expect files[0].arrival == files[1].arrival
     for file in files {
       sender = file.label?.sender else panic("a box has a label")
-      latest: List<Text> = mail(sender, since).last() else [awaited("A1"), awaited("A2")]
+      latest: List<Text> = letters_to(sender, since).last() else [awaited("A1"), awaited("A2")]
       truth = if file.arrival is :delivered(_) { delivered(file.code) } else { awaited(file.code) }
       expect file.mark is none and latest.has(truth)
     }
 
-    expect (mail("bo", since).last()?.has(lost) == true) == (files[2].label?.sender == "cy")
+    expect (letters_to("bo", since).last()?.has(lost) == true) == (files[2].label?.sender == "cy")
   })
 }

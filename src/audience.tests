@@ -5,7 +5,8 @@ import ./account { joined, signed_in }
 import ./boxes { Label }
 import ./follow_ups
 import ./helpers {
-  correct, feb, give, label_for, letters_to, on_one_pallet, refuse, release, storm, storm_end,
+  bring_relay_back, correct, feb, give, label_for, letters_to, on_one_pallet, refuse, release,
+  storm, storm_end,
 }
 import ./main { play }
 
@@ -62,8 +63,7 @@ test "mail is marked as waiting until the relay is back, and senders don't see t
     own_tab = ann.open_tab("/")
     expect own_tab.is_visible("Storm") and not own_tab.screen().contains("Mail ")
 
-    set_peer("smtp", :ok)
-    wait(5m)
+    bring_relay_back()
     expect marks_shown(sam) == (["", "", ""], [])
   })
 }

@@ -6,8 +6,8 @@ import ./cargo
 import ./cargo_file
 import ./corrections { Line }
 import ./helpers {
-  add_box, correct, delay, deliver, feb, in_one_container, letters_to, load, move_all, release,
-  standings, stocked, titled, two_ships, undo, unload, utc,
+  add_box, correct, deeds, delay, deliver, feb, in_one_container, letters_to, load, move_all,
+  release, standings, stocked, titled, two_ships, undo, unload, utc,
 }
 import ./main { play }
 
@@ -16,11 +16,6 @@ with scenarios
 // When each of a box's stays ended.
 fn ends(staff: TestClient, code: Str) -> List<Moment?> {
   staff.send(Server.cargo_file.summary(code)).lines.map(line => line.end)
-}
-
-// The newest comes first.
-fn deeds(staff: TestClient, code: Str) -> List<state.Deed> {
-  staff.send(Server.cargo_file.log(code)).map(change => change.deed)
 }
 
 test "a delivered box comes off its pallet, and the notices follow" {

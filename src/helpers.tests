@@ -1,7 +1,10 @@
 // What the scenes share.
 import calls { Edit, ExportCall, Seen }
 import time { Date }
-import server/scenarios { Behavior, Checkpoint, OutgoingCall, TestClient, set_peer_behavior, wait }
+import server/scenarios {
+  Behavior, Checkpoint, OutgoingCall, TestClient, set_peer, set_peer_behavior, wait,
+}
+import ./arrival { Arrival, Forecast }
 import ./boxes { Label }
 import ./cargo
 import ./cargo_file
@@ -15,6 +18,7 @@ import ./notice { DaysLate, Headline, Wording }
 import ./notices
 import ./people { invited }
 import ./releasing
+import ./state { Deed }
 
 pub fn label_for(sender: Str) -> Label {
   Label {
@@ -165,6 +169,15 @@ pub fn release(manager: TestClient, details: Details) -> Int {
   number
 }
 
+// What an item's log says was done to it. The newest comes first.
+pub fn deeds(staff: TestClient, code: Str) -> List<Deed> {
+  staff.send(Server.cargo_file.log(code)).map(change => change.deed)
+}
+
+pub fn expected(day: Str, may_be_later: Bool = false) -> Arrival {
+  :expected(Forecast { day: date(day), may_be_later, is_overdue: false })
+}
+
 // Gives a line such as "A1 told" for each box that the notice lists.
 pub fn standings(staff: TestClient, number: Int) -> List<Text> {
   staff.send(Server.notices.one(number)).boxes.map(box => "{box.code} {box.standing.name}")
@@ -190,18 +203,32 @@ pub fn refuse(name: Str) {
   set_peer_behavior("smtp", refusal, optional: true)
 }
 
-// Gives the subject, and then each paragraph on one line.
-pub fn read_mail(mail: OutgoingCall) -> List<Text> {
-  paragraphs =
+// Mends the relay once some tries have failed, and waits for the next.
+pub fn bring_relay_back() {
+  wait(1m)
+  set_peer("smtp", :ok)
+  wait(5m)
+}
+
+const closing =
+  "To follow your boxes, sign in or join with this address: https://app.example/my-boxes"
+
+// Gives the subject, and then each paragraph on one line. The link that has to end every mail is
+// checked here, and left out.
+pub fn read_letter(mail: OutgoingCall) -> List<Text> {
+  var paragraphs: List<Text> =
     mail.body.trim().split_text("\n\n").list().map(paragraph => paragraph.replace("\n", " "))
+  expect paragraphs.pop() == closing
   [mail.header("subject")] + paragraphs
 }
 
 // Waits for the mail to go, and reads each one that this person got.
 pub fn letters_to(name: Str, since: Checkpoint) -> List<List<Text>> {
   wait(30s)
-  since.outgoing_calls("MAIL {name}@example.com").map(read_mail)
+  since.outgoing_calls("MAIL {name}@example.com").map(read_letter)
 }
+
+pub fn mentions(letter: [Text], words: Str) -> Bool { letter.any(part => part.contains(words)) }
 
 // The latest comes first.
 pub fn updates_in(letter: List<Text>) -> List<Text> {

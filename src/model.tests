@@ -274,7 +274,7 @@ pub fn Model.cards(self, sender: Str) -> List<Card> {
     })
 }
 
-// Sends all the mail that a sender is owed. Each is its subject, and then its paragraphs.
+// Sends all the mail that a sender is owed. Each is as `read_letter` gives it.
 pub fn Model.send_mail(edit self, sender: Str) -> List<List<Text>> {
   numbers = @notices.keys().filter(number => @owed.has((sender, number)))
   var letters = numbers.map(number => @letter(sender, number))
@@ -336,11 +336,8 @@ fn Model.letter(self, sender: Str, number: Int) -> List<Text> {
   }
 
   for earlier in heard.reversed() { lines.push("{earlier.title}: {earlier.message}") }
-  lines + ["The notice, about {notice.carrier}: We're waiting it out.", closing]
+  lines + ["The notice, about {notice.carrier}: We're waiting it out."]
 }
-
-const closing =
-  "To follow your boxes, sign in or join with this address: https://app.example/my-boxes"
 
 fn Model.arrival_letter(self, sender: Str) -> List<Text>? {
   with_news = boxes.filter(box => @owed_arrivals.has((sender, box)))
@@ -364,7 +361,6 @@ fn Model.arrival_letter(self, sender: Str) -> List<Text>? {
     })
   }
 
-  lines.push(closing)
   lines
 }
 

@@ -2,16 +2,14 @@ import tasks
 import test_tabs { becomes_true, css, role, BrowserTab }
 import server/scenarios { TestClient, checkpoint, move_clock, wait }
 import ./account { joined }
-import ./arrival { Arrival, Forecast }
 import ./cargo
 import ./cargo_file
 import ./drafts
 import ./helpers {
-  add_box, correct, date, delay, deliver, feb, letters_to, load, move_all, release, standings,
-  titled, two_ships, unload, utc,
+  add_box, correct, deeds, delay, deliver, expected, feb, letters_to, load, move_all, release,
+  standings, titled, two_ships, unload, utc,
 }
 import ./main { play }
-import ./state { Deed }
 
 with scenarios
 
@@ -26,15 +24,6 @@ fn held(staff: TestClient, carrier: Str, at: Moment? = none) -> List<Text> {
 fn stays(staff: TestClient, code: Str) -> List<(Text, Moment, Moment?)> {
   staff.send(Server.cargo_file.summary(code)).lines
     .map(line => (line.carrier, line.start, line.end))
-}
-
-// The newest comes first.
-fn deeds(staff: TestClient, code: Str) -> List<Deed> {
-  staff.send(Server.cargo_file.log(code)).map(change => change.deed)
-}
-
-fn expected(day: Str) -> Arrival {
-  :expected(Forecast { day: date(day), may_be_later: false, is_overdue: false })
 }
 
 test "a ship's containers go to another at one minute, each with one entry, and nobody is mailed" {

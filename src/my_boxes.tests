@@ -1,14 +1,12 @@
-import calls { Edit }
 import random
 import test_tabs { css }
 import server/scenarios { becomes_true, kill, move_clock, start, wait }
 import ./account { joined }
-import ./boxes
 import ./drafts { Details }
 import ./notice { Event }
 import ../share/period { Period }
 import ./follow_ups
-import ./helpers { at_sea, correct, delay, feb, label_for, load, release, standings, unload }
+import ./helpers { at_sea, correct, delay, feb, give, load, release, standings, unload }
 import ./main { play }
 import ./people { invited }
 
@@ -101,9 +99,8 @@ test "a sender has just the posts from before their box's retraction, whatever h
           correct(sam, "B1", [(if is_aboard { "P1" } else { "P2" }, 1, none)])
         }
         2 => {
-          change = Edit.of(label_for(names[owner]), label_for(names[1 - owner]))
-          _ = sam.send(Server.boxes.relabel("B1", change))
           owner = 1 - owner
+          give(sam, "B1", names[owner])
         }
         else => move_clock(1m * (rng.below(21) - 10))
       }

@@ -14,7 +14,7 @@ import ./cargo_file
 import ./due_days
 import ./follow_ups
 import ./helpers {
-  correct, delay, deliver, feb, label_for, load, move_all, read_mail, refuse, release, set_due,
+  correct, delay, deliver, feb, label_for, load, move_all, read_letter, refuse, release, set_due,
   standings, stocked, undo, unload,
 }
 import ./main { play }
@@ -248,7 +248,7 @@ fn check_mail(edit world: Model, since: Checkpoint, relay: Relay) {
   var count = 0
   for name in senders {
     letters: List<List<Text>> = if relay.takes(name) { world.send_mail(name) } else { [] }
-    expect since.outgoing_calls("MAIL {name}@example.com").map(read_mail).sorted()
+    expect since.outgoing_calls("MAIL {name}@example.com").map(read_letter).sorted()
       == letters.sorted()
     count += letters.size
   }
@@ -270,7 +270,7 @@ fn check_marks(world: Model, number: Int, sam: TestClient, relay: Relay) {
 // This goes by the mail alone, and not by the model's rules for sending it. Someone who believes
 // their latest mail about each notice has to be right about which boxes it affects.
 fn check_beliefs(world: Model, name: Str, start: Checkpoint) {
-  letters = start.outgoing_calls("MAIL {name}@example.com").map(read_mail)
+  letters = start.outgoing_calls("MAIL {name}@example.com").map(read_letter)
   for number, _ in world.notices {
     latest: List<Text> = letters.last_where(it => it[0].ends_with(": Typhoon {number}")) else []
     believed = model.boxes.filter(box => {
@@ -287,7 +287,7 @@ fn check_beliefs(world: Model, name: Str, start: Checkpoint) {
 // Likewise, the latest mail to name a box has to be right about whether it has arrived. That's of
 // the mail since it last came to its sender, since losing it took back any that came before.
 fn check_belief_of_arrival(world: Model, box: Str, given: Checkpoint) {
-  letters = given.outgoing_calls("MAIL {world.sender_of(box)}@example.com").map(read_mail)
+  letters = given.outgoing_calls("MAIL {world.sender_of(box)}@example.com").map(read_letter)
   naming = letters.flat_map(letter => letter.filter(it => it.contains(" box {box}")))
   expect (naming.last() else "").contains("was delivered") == world.delivered.has(box)
 }

@@ -4,8 +4,8 @@ import ./account { joined }
 import ./drafts { Details }
 import ./follow_ups
 import ./helpers {
-  correct, date, delay, deliver, due_in_march, give, letters_to, on_one_pallet, release, set_due,
-  standings, storm, storm_end, titled, two_ships, updates_in, utc,
+  bring_relay_back, correct, date, delay, deliver, due_in_march, give, letters_to, mentions,
+  on_one_pallet, release, set_due, standings, storm, storm_end, titled, two_ships, updates_in, utc,
 }
 import ./main { play }
 
@@ -122,7 +122,6 @@ const only_lost: List<Text> = [
   "Retracted: Storm",
   lost,
   "The notice, about P1: We're waiting it out.",
-  "To follow your boxes, sign in or join with this address: https://app.example/my-boxes",
 ]
 
 // Returns Sam and Mia, once Storm and an update have been mailed.
@@ -131,12 +130,6 @@ fn storm_mailed() -> (TestClient, TestClient) {
   mia.send(Server.follow_ups.post_update(release(mia, storm()), "Still waiting", 9))
   wait(1m)
   (sam, mia)
-}
-
-fn bring_relay_back() {
-  wait(1m)
-  set_peer("smtp", :ok)
-  wait(5m)
 }
 
 test "a sender who loses their only box is told so once, and hears no more" {
@@ -158,7 +151,7 @@ test "a sender who loses one box of two gets a correction, which names only the 
     give(sam, "A1", "cy")
     [letter] = letters_to("ann", since) else panic("not one")
     expect letter[..3] == ["Correction: Storm", lost, "This affects your box A2."]
-    expect updates_in(letter) == ["Still waiting"] and not letter.any(it => it.contains("A1"))
+    expect updates_in(letter) == ["Still waiting"] and not mentions(letter, "A1")
   })
 }
 

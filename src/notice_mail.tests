@@ -1,19 +1,17 @@
-import calls { Edit }
 import server/private_rows { Private }
 import server/saved_state
 import server/scenarios {
-  Behavior, Checkpoint, PeerResponse, checkpoint, close, kill, listen_at, mail_relay_address,
+  Behavior, PeerResponse, TestClient, checkpoint, close, kill, listen_at, mail_relay_address,
   move_clock, set_peer, set_peer_behavior, start, wait, write_bytes,
 }
 import ../share/marks { Mark }
 import ./account { joined, signed_in }
-import ./boxes
 import ./cargo_file
 import ./coverage { Alert }
 import ./follow_ups
 import ./helpers {
-  at_sea, correct, delay, deliver, feb, label_for, letters_to, on_one_pallet, release, storm,
-  titled, two_ships, undo, unload, updates_in,
+  at_sea, bring_relay_back, correct, delay, deliver, feb, give, letters_to, mentions, on_one_pallet,
+  release, storm, titled, two_ships, undo, unload, updates_in,
 }
 import ./main { play, play_on }
 import ./my_boxes
@@ -24,25 +22,19 @@ import ./state { Box, State }
 
 with scenarios
 
-// Waits for the mail to go, and gives the text of each one that this person got.
-fn mail_to(name: Str, since: Checkpoint) -> List<Text> {
-  wait(30s)
-  since.outgoing_calls("MAIL {name}@example.com").map(it => "{it.text}\n{it.body}")
-}
-
 test "each affected sender gets one mail that names only their boxes, even with no account" {
   play(() => {
     (_, mia, since) = (at_sea(), invited("mia", :manager).0, checkpoint())
     _ = release(mia, delay("C1", 6, none))
-    ([ann], [bo]) = (mail_to("ann", since), mail_to("bo", since)) else panic("not one each")
-    expect ann.contains("Delay: Typhoon Ada") and ann.contains("about 5 days")
-    expect ann.contains("This affects your box A1.") and ann.contains("This affects your box A2.")
-    expect bo.contains("This affects your box B1.")
-    expect not ann.contains("box B1") and not bo.contains("box A")
+    ([ann], [bo]) = (letters_to("ann", since), letters_to("bo", since)) else panic("not one each")
+    expect ann[0] == "Delay: Typhoon Ada" and mentions(ann, "about 5 days")
+    expect mentions(ann, "This affects your box A1.") and mentions(ann, "This affects your box A2.")
+    expect mentions(bo, "This affects your box B1.")
+    expect not mentions(ann, "box B1") and not mentions(bo, "box A")
 
     later = checkpoint()
     _ = release(mia, delay("P2", 7, none))
-    expect mail_to("ann", later).size == 1 and mail_to("bo", later).is_empty()
+    expect letters_to("ann", later).size == 1 and letters_to("bo", later).is_empty()
   })
 }
 
@@ -55,18 +47,18 @@ test "a retraction is mailed to its sender alone, and an update only to those st
     ann.send(Server.my_boxes.mark_read(number, feb(40)))
     sam.send(unload("P1", ["A1"], feb(20)))
     correct(sam, "B1", [])
-    expect mail_to("ann", since).is_empty()
+    expect letters_to("ann", since).is_empty()
 
     mia.send(Server.follow_ups.post_update(number, "Still waiting", 9))
     ([update], [retraction]) =
-      (mail_to("ann", since), mail_to("bo", since)) else panic("not one each")
-    expect update.contains("Update: Typhoon Ada") and update.contains("about 9 days")
-    expect retraction.contains("Retracted: Typhoon Ada")
-    expect retraction.contains("This doesn't apply to your box B1.")
+      (letters_to("ann", since), letters_to("bo", since)) else panic("not one each")
+    expect update[0] == "Update: Typhoon Ada" and mentions(update, "about 9 days")
+    expect retraction[0] == "Retracted: Typhoon Ada"
+    expect mentions(retraction, "This doesn't apply to your box B1.")
 
     later = checkpoint()
     correct(sam, "A2", [])
-    expect mail_to("ann", later)[0].contains("Correction: Typhoon Ada")
+    expect letters_to("ann", later)[0][0] == "Correction: Typhoon Ada"
   })
 }
 
@@ -76,8 +68,8 @@ test "a box's real sender is told of its delay once its label is put right" {
     _ = release(mia, delay("S1", 12, none))
     wait(1m)
     since = checkpoint()
-    _ = sam.send(Server.boxes.relabel("B1", Edit.of(label_for("bo"), label_for("cy"))))
-    expect mail_to("cy", since)[0].contains("This affects your box B1.")
+    give(sam, "B1", "cy")
+    expect mentions(letters_to("cy", since)[0], "This affects your box B1.")
     expect letters_to("bo", since).map(it => it[0]) == ["Retracted: Typhoon Ada"]
   })
 }
@@ -86,19 +78,19 @@ test "a sender whose box comes back to them is mailed the retraction that it had
   play(() => {
     (sam, mia) = (at_sea(), invited("mia", :manager).0)
     _ = release(mia, delay("S1", 12, none))
-    _ = sam.send(Server.boxes.relabel("B1", Edit.of(label_for("bo"), label_for("cy"))))
+    give(sam, "B1", "cy")
     correct(sam, "B1", [])
     wait(1m)
 
     // Di was never told of the delay, so there's nothing to take back.
     since = checkpoint()
-    _ = sam.send(Server.boxes.relabel("B1", Edit.of(label_for("cy"), label_for("di"))))
-    expect mail_to("di", since).is_empty()
+    give(sam, "B1", "di")
+    expect letters_to("di", since).is_empty()
 
-    _ = sam.send(Server.boxes.relabel("B1", Edit.of(label_for("di"), label_for("bo"))))
-    [mail] = mail_to("bo", since) else panic("not one")
-    expect mail.contains("Retracted: Typhoon Ada")
-    expect mail.contains("This doesn't apply to your box B1.")
+    give(sam, "B1", "bo")
+    [mail] = letters_to("bo", since) else panic("not one")
+    expect mail[0] == "Retracted: Typhoon Ada"
+    expect mentions(mail, "This doesn't apply to your box B1.")
   })
 }
 
@@ -114,7 +106,7 @@ test "mail outlasts an outage and a restart, and says what's true when it goes" 
     set_peer("smtp", :ok)
     start([])
     wait(15m)
-    expect mail_to("ann", since).size == 1
+    expect letters_to("ann", since).size == 1
     expect letters_to("bo", since).map(it => it[0]) == ["Retracted: Typhoon Ada"]
   })
 }
@@ -130,8 +122,7 @@ test "both kinds of mail wait side by side through a restart, each with its own 
     start([])
     expect marks(sam, number) == ([:waiting, :waiting, :waiting], [none, none, :waiting])
 
-    set_peer("smtp", :ok)
-    wait(5m)
+    bring_relay_back()
     [correction, notice] = letters_to("bo", since).sorted() else panic("not two")
     expect correction[..2]
       == ["Correction", "Your box B1 hasn't been delivered. It is expected on 15 March 2027."]
@@ -143,7 +134,7 @@ test "both kinds of mail wait side by side through a restart, each with its own 
 }
 
 // Those of A1, A2 and B1 in the notice's list, and then on their own pages.
-fn marks(staff: scenarios.TestClient, number: Int) -> (List<Mark?>, List<Mark?>) {
+fn marks(staff: TestClient, number: Int) -> (List<Mark?>, List<Mark?>) {
   boxes = staff.send(Server.notices.one(number)).boxes
   (
     boxes.map(box => box.mark),
@@ -160,7 +151,7 @@ test "mail that the relay refused for a while goes once it's accepted again" {
     since = checkpoint()
     set_peer("smtp", :ok)
     wait(1h)
-    expect mail_to("ann", since).size == 1
+    expect letters_to("ann", since).size == 1
   })
 }
 
@@ -173,7 +164,7 @@ test "mail outlasts an outage of four days" {
     since = checkpoint()
     set_peer("smtp", :ok)
     wait(1h)
-    expect mail_to("ann", since).size == 1
+    expect letters_to("ann", since).size == 1
   })
 }
 
@@ -196,9 +187,9 @@ test "whatever is wrong with the relay for up to four weeks, everyone is mailed 
     since = checkpoint()
     set_peer("smtp", :ok)
     wait(2h)
-    ([ann], [bo]) = (mail_to("ann", since), mail_to("bo", since)) else panic("not one each")
-    expect ann.contains("This affects your box A2.")
-    expect bo.contains("This doesn't apply to your box B1.")
+    ([ann], [bo]) = (letters_to("ann", since), letters_to("bo", since)) else panic("not one each")
+    expect mentions(ann, "This affects your box A2.")
+    expect mentions(bo, "This doesn't apply to your box B1.")
   })
 }
 
@@ -212,7 +203,7 @@ test "a mail is dropped once it has been refused for 30 days, but never for an o
     since = checkpoint()
     set_peer("smtp", :ok)
     wait(2h)
-    expect mail_to("ann", since).size == delivered
+    expect letters_to("ann", since).size == delivered
   })
 }
 
@@ -226,7 +217,7 @@ test "mail to an address that's refused with 554 is given up after 30 days, and 
     since = checkpoint()
     set_peer("smtp", :ok)
     wait(2h)
-    expect mail_to("bo", since).size == delivered
+    expect letters_to("bo", since).size == delivered
     expect signed_in("admin").send(Server.notices.one(number)).boxes.map(box => box.mark)
       == [none, none, mark]
   })
@@ -278,7 +269,7 @@ test "a 35-day-old mail is given up just if the relay refuses its address or its
     start(["SMTP={mail_relay_address("smtp")}"])
     wait(2h)
     is_given_up = is_about_the_mail and permanent_refusals.has(trouble)
-    expect mail_to("bo", since).size == if is_given_up { 0 } else { 1 }
+    expect letters_to("bo", since).size == if is_given_up { 0 } else { 1 }
   })
 }
 
@@ -295,8 +286,8 @@ test "a sender who is still affected loses no post when the server's clock is se
     shown = ann.send(Server.my_boxes.overview()).notices[0].bulletin
     expect shown.posts.map(post => post.message) == [none, "Still waiting", "No change"]
     expect shown.days_late == 9
-    [mail] = mail_to("ann", since) else panic("not one")
-    expect mail.contains("about 9 days") and mail.contains("Still waiting")
+    [mail] = letters_to("ann", since) else panic("not one")
+    expect mentions(mail, "about 9 days") and mentions(mail, "Still waiting")
   })
 }
 
@@ -311,11 +302,11 @@ test "a sender gets no post that came after their retraction" {
     if not is_given_back { move_clock(-10m) }
     mia.send(Server.follow_ups.post_update(number, "Your box got wet", 9))
     if is_given_back {
-      _ = sam.send(Server.boxes.relabel("B1", Edit.of(label_for("bo"), label_for("cy"))))
-      _ = sam.send(Server.boxes.relabel("B1", Edit.of(label_for("cy"), label_for("bo"))))
+      give(sam, "B1", "cy")
+      give(sam, "B1", "bo")
     }
 
-    expect not mail_to("bo", since).any(it => it.contains("got wet"))
+    expect not letters_to("bo", since).any(it => mentions(it, "got wet"))
     shown = bo.send(Server.my_boxes.overview()).notices[0].bulletin
     expect shown.posts.map(post => post.message) == [none]
   })
@@ -338,18 +329,18 @@ test "a mail that was held up doesn't name a box that has since gone to another 
     (sam, mia) = (at_sea(), invited("mia", :manager).0)
     set_peer("smtp", :down)
     _ = release(mia, delay("C1", 6, none))
-    _ = sam.send(Server.boxes.relabel("A2", Edit.of(label_for("ann"), label_for("cy"))))
-    _ = sam.send(Server.boxes.relabel("B1", Edit.of(label_for("bo"), label_for("cy"))))
+    give(sam, "A2", "cy")
+    give(sam, "B1", "cy")
     wait(1m)
     since = checkpoint()
     set_peer("smtp", :ok)
     wait(15m)
-    [ann] = mail_to("ann", since) else panic("not one")
-    expect ann.contains("box A1") and not ann.contains("box A2")
-    [bo] = mail_to("bo", since) else panic("not one")
-    expect bo.contains("no longer registered") and not bo.contains("B1")
-    [cy] = mail_to("cy", since) else panic("not one")
-    expect cy.contains("box A2") and cy.contains("box B1")
+    [ann] = letters_to("ann", since) else panic("not one")
+    expect mentions(ann, "box A1") and not mentions(ann, "box A2")
+    [bo] = letters_to("bo", since) else panic("not one")
+    expect mentions(bo, "no longer registered") and not mentions(bo, "B1")
+    [cy] = letters_to("cy", since) else panic("not one")
+    expect mentions(cy, "box A2") and mentions(cy, "box B1")
   })
 }
 

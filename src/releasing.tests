@@ -1,8 +1,7 @@
 import calls { Edit, ExportCall }
 import tasks
 import server/scenarios { TestClient, checkpoint, wait }
-import ./boxes
-import ./helpers { at_sea, correct, delay, feb, label_for, load, release, standings, unload }
+import ./helpers { at_sea, correct, delay, feb, give, load, release, standings, unload }
 import ./main { play }
 import ./notices
 import ./people { invited }
@@ -69,7 +68,7 @@ test "nothing goes out if the draft, the boxes or a sender has changed since the
         correct(sam, "A1", [("P2", 1, none)])
         correct(sam, "A2", [("P1", 1, none)])
       }
-      :sender => _ = sam.send(Server.boxes.relabel("B1", Edit.of(label_for("bo"), label_for("cy"))))
+      :sender => give(sam, "B1", "cy")
       :carrier => redraft(mia, number, draft => { draft.carrier = "C1" })
       :start => redraft(mia, number, draft => { draft.start = feb(13) })
       :end => redraft(mia, number, draft => { draft.end = feb(16) })
