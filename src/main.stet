@@ -13,8 +13,9 @@ import server/http
 import server/private_rows
 import server/saved_state
 import ./access
+import ./former_outbox
 import ./news
-import ./notice_mail
+import ./outbox
 import ./people
 import ./routes
 import ./state { database }
@@ -24,7 +25,7 @@ claim never uses private_rows.read_as except [access.own_boxes, access.box_for_s
 
 // A sender's mail is only ever queued by the function that's proved to address it, or for a job
 // that an older release left.
-claim never uses notice_mail.queue except [news.announce, notice_mail.adopt_former_jobs]
+claim never uses outbox.queue except [news.announce, former_outbox.adopt_jobs]
 
 fn main() {
   system.private_file_modes()  // so that this machine's other users can't read what it saves
@@ -36,7 +37,7 @@ fn main() {
     // After a deploy, a returning visitor then downloads only what has changed in the scripts.
     earlier_pages.remember(edit page, database.upload_folder().path)
     people.add_first_admin()
-    notice_mail.adopt_former_jobs()
+    former_outbox.adopt_jobs()
 
     // Up to four cores serve requests. They share what's provided above, and each has its own
     // copy of anything that's created inside this call (stet doc SERVICE.cores).

@@ -5,7 +5,7 @@ import ./arrival_news
 import ./changes
 import ./coverage { AlertKey, Alerts, is_standing, stands }
 import ./exactness { is_exact }
-import ./notice_mail
+import ./outbox
 import ./refreshing
 import ./state { State }
 import ./unsent { Envelope, has_unsent }
@@ -111,13 +111,13 @@ pub spec fn is_one_change(before: State, after: State) -> Bool {
 
 fn announce(before: State, edit after: State, edit tx: Tx) {
   // Everyone with news is mailed once, and nobody else is.
-  claim before notice_mail.queue(_, _, envelope, _, _, _) {
-    is_owed(before, old after, envelope) and not notice_mail.queue(_, _, envelope, _, _, _) called
+  claim before outbox.queue(_, _, envelope, _, _, _) {
+    is_owed(before, old after, envelope) and not outbox.queue(_, _, envelope, _, _, _) called
   }
 
   claim if is_one_change(before, old after) {
     every envelope: Envelope {
-      if is_owed(before, old after, envelope) { notice_mail.queue(_, _, envelope, _, _, _) called }
+      if is_owed(before, old after, envelope) { outbox.queue(_, _, envelope, _, _, _) called }
     }
   }
 
@@ -156,7 +156,7 @@ fn announce(before: State, edit after: State, edit tx: Tx) {
     }
 
     is_undoing = arrival_news.tells_of_undoing(before, after, envelope, codes)
-    notice_mail.queue(edit after.unsent, edit tx, envelope, codes, tx.now, is_undoing)
+    outbox.queue(edit after.unsent, edit tx, envelope, codes, tx.now, is_undoing)
   }
 }
 

@@ -14,8 +14,8 @@ import ./follow_ups
 import ./loading
 import ./moves
 import ./my_boxes
-import ./notice_mail
 import ./notices
+import ./outbox
 import ./overdue
 import ./people
 import ./releasing
@@ -53,7 +53,7 @@ pub fn add(edit router: backend.Router) {
   backend.add_sign_out(edit router, database)
   router.background(() => account_mail.send_codes(database))
   router.background(() => account_mail.send_links(database))
-  router.background(() => notice_mail.send_queued())
+  router.background(() => outbox.send_queued())
 }
 
 // Says who sent each request.

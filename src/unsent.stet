@@ -128,6 +128,10 @@ pub fn find(waiting: UnsentMail, envelope: Envelope) -> Unsent? {
   waiting.get(envelope.key())
 }
 
+pub fn of_job(waiting: UnsentMail, envelope: Envelope) -> Unsent {
+  find(waiting, envelope) else panic("a job's mail stays until the job is done")
+}
+
 pub fn has_news_of(waiting: UnsentMail, envelope: Envelope, code: Str) -> Bool {
   claim result == has_unsent(waiting, envelope, code)
 
