@@ -46,6 +46,7 @@ test "staff remove, change and add records in one correction, which is logged" w
   play(() => {
     tab = at_sea().open_tab("/cargo/A2")
     tab.click("Correct the records")
+    expect not tab.is_focused("Reason")
     tab.click("Remove record 1")
     tab.type(field(1, 2), "2027-02-01T12:00")
     tab.type(field(1, 3), "2027-02-12T08:30")

@@ -256,6 +256,7 @@ test "staff deliver a box from its own screen, and undo that there" with test_ta
     tab.click("Record a delivery")
     tab.click("Record it")
     tab.click("Undo the delivery")
+    expect tab.is_focused("Reason")
     tab.type("Reason", "It was B7")
     tab.click("Undo it")
     expect tab.is_visible("The delivery of B1 is undone.")

@@ -2,10 +2,10 @@
 import editing { Draft }
 import icons { Icon }
 import widgets/dialog
-import widgets/toasts
 import ../../share/kinds { Kind }
 import ../../src/corrections { Effect, Line }
-import ./layout { Field, FormButtons }
+import ./cargo_fields { ReasonField }
+import ./layout { Field, FormButtons, show_success }
 
 pub view CorrectionDialog(code: Str, outer: Kind, lines: List<Line>, on.close) {
   var draft = Draft.of(lines)
@@ -18,7 +18,7 @@ pub view CorrectionDialog(code: Str, outer: Kind, lines: List<Line>, on.close) {
       key={code}
       on.submit={
         await Server.corrections.correct(code, form)
-        toasts.show("The records of {code} are corrected.", kind: :success)
+        show_success("The records of {code} are corrected.")
         await on.close()
       }
     >
@@ -50,13 +50,7 @@ pub view CorrectionDialog(code: Str, outer: Kind, lines: List<Line>, on.close) {
       if @draft.value() is some(entered) and entered != lines {
         <Effects code={code} lines={entered}/>
       }
-      <Field
-        label="Reason"
-        name="reason"
-        hint="Only staff see this, in the log."
-        required
-        autocomplete="off"
-      />
+      <ReasonField/>
       <FormButtons accept="Save the correction" on.cancel={on.close()}/>
     </form>
   </dialog.Dialog>

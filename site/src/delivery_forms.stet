@@ -5,8 +5,8 @@ import locale
 import widgets/combobox { Option }
 import widgets/dialog
 import ../../src/deliveries
-import ./layout { Field, FormButtons }
-import ./loading_forms { announce, ItemPicker, options, TimeField }
+import ./cargo_fields { ItemPicker, options, ReasonField, TimeField }
+import ./layout { FormButtons, show_success }
 
 // The batch starts with `codes`.
 pub view DeliverButton(codes: List<Text> = []) {
@@ -30,7 +30,7 @@ view DeliverForm(codes: [Text], on.close) {
   <form
     on.submit={
       await Server.deliveries.deliver(form)
-      announce("Recorded as delivered.")
+      show_success("Recorded as delivered.")
       await on.close()
     }
   >
@@ -54,17 +54,10 @@ pub view UndoButton(code: Str, delivered_at: Moment) {
       <form
         on.submit={
           await Server.deliveries.undo(code, @decision.seen, form)
-          announce("The delivery of {code} is undone.")
+          show_success("The delivery of {code} is undone.")
         }
       >
-        <Field
-          label="Reason"
-          name="reason"
-          hint="Only staff see this, in the log."
-          required
-          autocomplete="off"
-          autofocus
-        />
+        <ReasonField autofocus/>
         <FormButtons accept="Undo it" on.cancel={@is_open = false}/>
       </form>
     </dialog.Dialog>

@@ -1,9 +1,8 @@
 // The button and dialog that give a due day to all of a carrier's boxes.
 import widgets/dialog
-import widgets/toasts
 import ../../share/kinds { Kind }
 import ../../src/due_days
-import ./layout { Field, FormButtons }
+import ./layout { Field, FormButtons, show_success }
 
 pub view DueDayButton(carrier: Str) {
   var is_open = false
@@ -25,7 +24,7 @@ view DueDayForm(carrier: Str, on.close) {
   <form
     on.submit={
       count = await Server.due_days.set_inside(carrier, form)
-      toasts.show("The due day is set for {Kind.box.counted(count)}.", kind: :success)
+      show_success("The due day is set for {Kind.box.counted(count)}.")
       await on.close()
     }
   >

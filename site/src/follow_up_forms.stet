@@ -1,9 +1,8 @@
 // The buttons and dialogs for a notice that's out.
 import widgets/dialog
-import widgets/toasts
 import ../../src/follow_ups
 import ../../src/notices { Summary }
-import ./layout { Field, FormButtons }
+import ./layout { Field, FormButtons, show_success }
 import ./wording { reach_text }
 
 table FollowUp | title: Str            | accept: Str {
@@ -42,7 +41,7 @@ view FollowUpForm(number: Int, follow_up: FollowUp, on.close) {
         :end => await Server.follow_ups.end_delay(number, form)
         :withdraw => await Server.follow_ups.withdraw(number, form)
       }
-      toasts.show("The senders have been told.", kind: :success)
+      show_success("The senders have been told.")
       await on.close()
     }
   >

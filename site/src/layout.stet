@@ -55,6 +55,9 @@ pub view Shell(children: view()) in Layout {
   <toasts.ToastList/>
 }
 
+// Shows a toast, which says that something has been saved.
+pub fn show_success(text: Str) { toasts.show(text, kind: :success) }
+
 fn current(section: Str) -> Literal? {
   if router.segments().first() == section { "page" } else { none }
 }

@@ -2,14 +2,13 @@
 import icons { Icon }
 import widgets/combobox { Option }
 import widgets/dialog
-import widgets/toasts
-import ../../share/codes { tidy }
 import ../../share/kinds { Kind }
 import ../../src/cargo_file { Summary }
 import ../../src/loading
+import ./cargo_fields { CarrierField, ItemPicker, TimeField }
 import ./delivery_forms { DeliverButton }
 import ./due_day_form { DueDayButton }
-import ./layout { Field, FormButtons }
+import ./layout { FormButtons, show_success }
 import ./move_form { MoveButton }
 
 type Move = fill(inner: Kind) | empty(inner: Kind) | put_in(outer: Kind) | take_out(carrier: Text)
@@ -65,7 +64,7 @@ view FillForm(carrier: Str, inner: Kind, on.close) {
   <form
     on.submit={
       await Server.loading.load(carrier, form)
-      announce("Loaded into {carrier}.")
+      show_success("Loaded into {carrier}.")
       await on.close()
     }
   >
@@ -85,7 +84,7 @@ view EmptyForm(carrier: Str, inner: Kind, on.close) {
   <form
     on.submit={
       await Server.loading.unload(carrier, form)
-      announce("Unloaded from {carrier}.")
+      show_success("Unloaded from {carrier}.")
       await on.close()
     }
   >
@@ -96,12 +95,9 @@ view EmptyForm(carrier: Str, inner: Kind, on.close) {
 }
 
 view PutInForm(item: Str, outer: Kind, on.close) {
-  var search = ""
-  live carriers = Server.loading.carriers([outer], @search)
-
   fn put_in(carrier: Text, at: Moment?) {
     await Server.loading.load(carrier, [item], at)
-    announce("Loaded into {carrier}.")
+    show_success("Loaded into {carrier}.")
   }
 
   <h2>"Put {item} {outer.preposition} a {outer.name}"</h2>
@@ -113,16 +109,7 @@ view PutInForm(item: Str, outer: Kind, on.close) {
       await on.close()
     }
   >
-    <label>
-      {outer.title}
-      <combobox.SearchableSelect
-        name="carrier"
-        options={@carriers.map(it => options(it))}
-        on.search={@search = value}
-        required
-        autofocus
-      />
-    </label>
+    <CarrierField label={outer.title} name="carrier" kind={outer}/>
     <TimeField/>
     <FormButtons accept="Load" on.cancel={on.close()}/>
   </form>
@@ -135,7 +122,7 @@ view TakeOutForm(item: Str, carrier: Str, on.close) {
   <form
     on.submit={
       await Server.loading.unload(carrier, [item], form)
-      announce("Unloaded from {carrier}.")
+      show_success("Unloaded from {carrier}.")
       await on.close()
     }
   >
@@ -143,95 +130,3 @@ view TakeOutForm(item: Str, carrier: Str, on.close) {
     <FormButtons accept="Unload" on.cancel={on.close()}/>
   </form>
 }
-
-// A barcode scanner types a code and presses Enter. If the field had options, Enter would pick the
-// first of those, which may be another box. So the suggestions are buttons under it.
-pub view ItemPicker(inner: Kind, codes: [Text], edit chosen: List<Option>, offers_all: Bool = false) {
-  fn is_chosen(code: Str) -> Bool { @chosen.any(it => tidy(it.value) == code) }
-
-  // A scanner types wherever the focus is, so its Enter would press the button that was clicked.
-  fn await_scan() { Window.focus("items") }
-
-  // Each button stays where it is, so a double click can't add its neighbor.
-  fn toggle(code: Str) {
-    if is_chosen(code) {
-      @chosen.retain(it => tidy(it.value) != code)
-    } else {
-      @chosen.append(options([code]))
-    }
-
-    await_scan()
-  }
-
-  <div class="field">
-    <label for="items">"Which {inner.plural}"</label>
-    <combobox.MultiSelect
-      id="items"
-      name="items"
-      allows_custom={true}
-      chosen={@chosen}
-      options={[]}
-      on.change={@chosen = value}
-      autofocus
-    >
-      // A click would put the code back in the field, and the next scan would be added to its end.
-      view chip(option) {
-        <span
-          class="chip-code"
-          role="presentation"
-          on.click={
-            event.stop_propagation()
-            await_scan()
-          }
-        >
-          {option.label}
-        </span>
-      }
-    </combobox.MultiSelect>
-    <small class="muted">"Scan, type or paste their codes."</small>
-  </div>
-  if not codes.is_empty() {
-    <div class="suggestions" role="group" aria-label="Suggestions">
-      for code in codes {
-        <button
-          type="button"
-          class="small"
-          aria-label="Choose {code}"
-          aria-pressed={is_chosen(code)}
-          on.click={toggle(code)}
-        >
-          {code}
-        </button>
-      }
-    </div>
-  }
-  if offers_all and codes.size > 1 {
-    <div>
-      <button
-        type="button"
-        class="small"
-        on.click={
-          @chosen = options(codes)
-          await_scan()
-        }
-      >
-        "Choose all {codes.size}"
-      </button>
-    </div>
-  }
-}
-
-pub view TimeField() {
-  <Field
-    label="When"
-    name="at"
-    type="datetime-local"
-    hint="Leave this blank if it's happening now."
-  />
-}
-
-pub fn options(codes: [Text]) -> List<Option> {
-  codes.map(code => Option { value: code, label: code })
-}
-
-pub fn announce(text: Str) { toasts.show(text, kind: :success) }

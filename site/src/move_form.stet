@@ -1,12 +1,10 @@
 // The button and dialog that move a carrier's whole load to another.
 import icons { Icon }
-import widgets/combobox
 import widgets/dialog
 import ../../share/kinds { Kind }
-import ../../src/loading
 import ../../src/moves
-import ./layout { FormButtons }
-import ./loading_forms { announce, options, TimeField }
+import ./cargo_fields { CarrierField, TimeField }
+import ./layout { FormButtons, show_success }
 
 pub view MoveButton(source: Str, kind: Kind, inner: Kind) {
   var is_open = false
@@ -20,12 +18,10 @@ pub view MoveButton(source: Str, kind: Kind, inner: Kind) {
 }
 
 view MoveForm(source: Str, kind: Kind, inner: Kind, on.close) {
-  var search = ""
-  live carriers = Server.loading.carriers([kind], @search)
-
   fn move_all(target: Text, at: Moment?) {
     count = await Server.moves.move_all(source, target, at)
-    announce("{inner.counted(count)} {if count == 1 { "was" } else { "were" }} moved to {target}.")
+    verb = if count == 1 { "was" } else { "were" }
+    show_success("{inner.counted(count)} {verb} moved to {target}.")
   }
 
   <h2>"Move everything from {source}"</h2>
@@ -40,16 +36,7 @@ view MoveForm(source: Str, kind: Kind, inner: Kind, on.close) {
       await on.close()
     }
   >
-    <label>
-      "To which {kind.name}"
-      <combobox.SearchableSelect
-        name="target"
-        options={@carriers.map(codes => options(codes.filter(code => code != source)))}
-        on.search={@search = value}
-        required
-        autofocus
-      />
-    </label>
+    <CarrierField label="To which {kind.name}" name="target" kind={kind} left_out={source}/>
     <TimeField/>
     <FormButtons accept="Move it" on.cancel={on.close()}/>
   </form>

@@ -4,14 +4,13 @@ import icons { Icon }
 import locale
 import router
 import widgets/dialog
-import widgets/toasts
 import ../../src/account
 import ../../src/drafts
 import ../../src/notices { NoticeFile }
 import ../../src/releasing
 import ./audience_table { AudienceTable }
 import ./follow_up_forms { FollowUpButtons }
-import ./layout { Shell }
+import ./layout { Shell, show_success }
 import ./notice_card { BulletinBody, BulletinHeading }
 import ./wording { CargoLink, MailBadges, period_text, reach_text, StatusBadge }
 
@@ -100,7 +99,7 @@ view DraftButtons(file: NoticeFile) {
           "It covers {reach_text(file.summary.reach)}. Once it's out, its words can't be changed."
         if await dialog.confirm("Release this notice?", detail: detail, accept: "Release it") {
           await Server.releasing.release(@number, @releasing.seen)
-          toasts.show("The notice is out.", kind: :success)
+          show_success("The notice is out.")
         }
       }
     >

@@ -3,11 +3,10 @@ import icons { Icon }
 import extra/data_table { DataTable }
 import widgets/dialog
 import widgets/menus
-import widgets/toasts
 import ../../src/account
 import ../../src/people { Person }
 import ../../src/roles { Role }
-import ./layout { Field, FormButtons, Shell, TwoLines }
+import ./layout { Field, FormButtons, Shell, show_success, TwoLines }
 
 view PeopleScreen() at "/people" in Shell {
   live everyone = await Server.people.list()
@@ -74,7 +73,7 @@ view InviteDialog(is_admin: Bool, on.close) {
     <form
       on.submit={
         await Server.people.invite(form)
-        toasts.show("The invitation is on its way.", kind: :success)
+        show_success("The invitation is on its way.")
         await on.close()
       }
     >

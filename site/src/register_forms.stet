@@ -3,11 +3,10 @@ import editing { Draft }
 import locale
 import router
 import widgets/dialog
-import widgets/toasts
 import ../../share/kinds { Kind }
 import ../../src/boxes { Label }
 import ../../src/cargo
-import ./layout { Field, FormButtons, TwoLines }
+import ./layout { Field, FormButtons, show_success, TwoLines }
 
 table example(kind: Kind) -> Str {
   :box       => "BB-1042"
@@ -31,7 +30,8 @@ view NewCarrierForm(kind: Kind, on.close) {
   // allow(unchecked-edit): The form starts blank, and only adds a carrier.
   <form
     on.submit={
-      announce(await Server.cargo.add_carrier(kind, form))
+      code = await Server.cargo.add_carrier(kind, form)
+      show_success("{code} is registered.")
       await on.close()
     }
   >
@@ -47,7 +47,8 @@ view NewBoxForm(on.close) {
     edits={edit @draft}
     key={1}
     on.submit={
-      announce(await Server.boxes.add(form))
+      code = await Server.boxes.add(form)
+      show_success("{code} is registered.")
       await on.close()
     }
   >
@@ -56,8 +57,6 @@ view NewBoxForm(on.close) {
     <FormButtons accept="Register" on.cancel={on.close()}/>
   </form>
 }
-
-fn announce(code: Str) { toasts.show("{code} is registered.", kind: :success) }
 
 view CodeField(kind: Kind) {
   <Field
