@@ -11,14 +11,14 @@ import ./drafts
 import ./due_days
 import ./follow_ups
 import ./helpers {
-  add_box, at_sea, delay, deliver, feb, label_for, load, march_10, move_all, release, set_due, undo,
-  unload,
+  add_box, delay, deliver, feb, label_for, load, march_10, move_all, release, set_due, undo, unload,
 }
 import ./main { play }
 import ./my_boxes
 import ./people { invited }
 import ./releasing { Preview }
 import ./sample
+import ./scenes { aboard_without_a2 }
 
 // This fails if a user can see or change what's another's, or use what's only for staff. It finds
 // each export by itself.
@@ -51,7 +51,7 @@ test "only staff can tell what a member's email address is" with scenarios {
 test "a sender can't tell that anyone else's box exists" with scenarios {
   set_time_limit(5m)
   two_worlds.run(play, worlds => {
-    (sam, mia, ann, bo) = (at_sea(), invited("mia", :manager).0, joined("ann"), joined("bo"))
+    ((sam, mia), ann, bo) = (aboard_without_a2(), joined("ann"), joined("bo"))
     _ = worlds.secretly(owner: bo, outsiders: [ann, anonymous()], () => {
       add_box(sam, "B2", "bo")
       sam.post_call(load("P1", ["B2"], feb(2)))
@@ -68,7 +68,7 @@ test "a sender can't tell that someone else's box was delayed, retracted, due or
     with scenarios {
   set_time_limit(5m)
   two_worlds.run(play, worlds => {
-    (sam, mia, ann, bo) = (at_sea(), invited("mia", :manager).0, joined("ann"), joined("bo"))
+    ((sam, mia), ann, bo) = (aboard_without_a2(), joined("ann"), joined("bo"))
     _ = release(mia, delay("S1", 12, none))
     _ = release(mia, delay("C2", 1, none))
     _ = sam.send(Server.cargo.add_carrier(:pallet, "P3"))

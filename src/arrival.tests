@@ -4,12 +4,10 @@ import ./account { joined }
 import ./drafts
 import ./due_days
 import ./follow_ups
-import ./helpers {
-  correct, delay, deliver, due_in_march, expected, feb, in_one_container, march_10, release, titled,
-  undo, utc,
-}
+import ./helpers { correct, delay, deliver, expected, feb, march_10, release, titled, undo, utc }
 import ./main { play }
 import ./my_boxes
+import ./scenes { all_on_one_pallet }
 
 with scenarios
 
@@ -17,7 +15,7 @@ fn of_b1(bo: TestClient) -> Arrival { bo.send(Server.my_boxes.one("B1")).boxes[0
 
 test "a box's card and pages show its expected day, once it has a due day" with test_tabs {
   play(() => {
-    (sam, mia) = in_one_container()
+    (sam, mia) = all_on_one_pallet()
     _ = release(mia, delay("C1", 10, none))
     tab = joined("ann").open_tab("/")
     expect tab.count(css(".arrival")) == 0
@@ -36,7 +34,7 @@ test "a box's card and pages show its expected day, once it has a due day" with 
 
 test "an expected day adds the latest estimate of each released notice that covers the box" {
   play(() => {
-    ((sam, mia), bo) = (due_in_march(), joined("bo"))
+    ((sam, mia), bo) = (all_on_one_pallet(due: march_10), joined("bo"))
     _ = mia.send(Server.drafts.add(delay("C1", 10, none)))
     _ = release(mia, delay("C2", 10, none))
     expect of_b1(bo) == expected("2027-03-10")
@@ -55,7 +53,7 @@ test "an expected day adds the latest estimate of each released notice that cove
 
 test "a notice with no estimate adds nothing, but the day may be later until it ends" {
   play(() => {
-    ((_, mia), bo) = (due_in_march(), joined("bo"))
+    ((_, mia), bo) = (all_on_one_pallet(due: march_10), joined("bo"))
     storm = release(mia, titled("Storm", none, delay("C1", 10, none)))
     expect of_b1(bo) == expected("2027-03-10", may_be_later: true)
     mia.send(Server.follow_ups.end_delay(storm, "Sailing", none))
@@ -65,7 +63,7 @@ test "a notice with no estimate adds nothing, but the day may be later until it 
 
 test "a delivery takes the expected day's place, until it's undone" {
   play(() => {
-    ((sam, _), bo) = (due_in_march(), joined("bo"))
+    ((sam, _), bo) = (all_on_one_pallet(due: march_10), joined("bo"))
     sam.send(deliver(["B1"], feb(20)))
     expect of_b1(bo) == :delivered(feb(20))
     sam.send(undo("B1", feb(20)))

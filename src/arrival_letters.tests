@@ -9,10 +9,11 @@ import ./cargo
 import ./cargo_file
 import ./due_days
 import ./helpers {
-  bring_relay_back, correct, date, delay, deliver, due_in_march, feb, give, in_one_container,
-  label_for, letters_to, march_10, refuse, release, set_due, stocked, undo, utc,
+  bring_relay_back, correct, date, delay, deliver, feb, give, label_for, letters_to, march_10,
+  refuse, release, set_due, undo, utc,
 }
 import ./main { play }
+import ./scenes { all_on_one_pallet, nothing_loaded }
 
 with scenarios
 
@@ -32,7 +33,7 @@ fn mark(staff: TestClient, code: Str) -> Mark? { staff.send(Server.cargo_file.su
 
 test "a sender gets one mail for all their new due days, and none for a day that's the same" {
   play(() => {
-    ((sam, _), since) = (in_one_container(), checkpoint())
+    ((sam, _), since) = (all_on_one_pallet(), checkpoint())
     for _ in 0..2 {
       _ = sam.send(Server.due_days.set_inside("C1", march_10))
       expect letters_to("ann", since) == [["On the way", awaited("A1"), awaited("A2")]]
@@ -48,7 +49,7 @@ test "a sender gets one mail for all their new due days, and none for a day that
 
 test "a delivery is mailed to its sender alone, in Philippine time" {
   play(() => {
-    ((sam, _), since) = (due_in_march(), checkpoint())
+    ((sam, _), since) = (all_on_one_pallet(due: march_10), checkpoint())
     sam.send(deliver(["A1", "A2"], evening))
     expect letters_to("ann", since) == [["Delivered", delivered("A1"), delivered("A2")]]
     expect letters_to("bo", since).is_empty()
@@ -58,7 +59,7 @@ test "a delivery is mailed to its sender alone, in Philippine time" {
 test "a delivery retracts a later notice, and its undoing brings that back with a correction" {
   is_corrected = each(false, true)
   play(() => {
-    (sam, mia) = due_in_march()
+    (sam, mia) = all_on_one_pallet(due: march_10)
     _ = release(mia, delay("P1", 25, none))
     wait(1m)
     since = checkpoint()
@@ -81,7 +82,7 @@ test "a delivery retracts a later notice, and its undoing brings that back with 
 
 test "news merges in an outage, and the box's screen has its mark meanwhile" with test_tabs {
   play(() => {
-    ((sam, _), since) = (due_in_march(), checkpoint())
+    ((sam, _), since) = (all_on_one_pallet(due: march_10), checkpoint())
     set_peer("smtp", :down)
     sam.send(deliver(["B1", "A1"], evening))
     sam.send(undo("B1", evening))
@@ -100,7 +101,7 @@ test "news merges in an outage, and the box's screen has its mark meanwhile" wit
 
 test "a refused mail keeps its mark once it's given up, and goes with the next news" {
   play(() => {
-    ((sam, _), since) = (due_in_march(), checkpoint())
+    ((sam, _), since) = (all_on_one_pallet(due: march_10), checkpoint())
     refuse("ann")
     sam.send(deliver(["A1"], evening))
     wait(1m)
@@ -119,7 +120,7 @@ test "a refused mail keeps its mark once it's given up, and goes with the next n
 
 test "an undoing makes one correction, though each piece of news comes in mid-send" {
   play(() => {
-    ((sam, _), since) = (due_in_march(), checkpoint())
+    ((sam, _), since) = (all_on_one_pallet(due: march_10), checkpoint())
     set_peer("smtp", :slow(10s))
     sam.send(deliver(["B1"], evening))
     wait(2s)
@@ -134,7 +135,7 @@ test "an undoing makes one correction, though each piece of news comes in mid-se
 
 test "a box's old address is told only that it has gone, and its new one gets the usual mail" {
   play(() => {
-    (sam, _) = in_one_container()
+    (sam, _) = all_on_one_pallet()
     set_due(sam, "B1", march_10)
     sam.send(deliver(["A1"], evening))
     wait(1m)
@@ -153,7 +154,7 @@ test "a box's old address is told only that it has gone, and its new one gets th
 test "a removed box is a loss, unless its due day was cleared and that has been mailed" {
   (is_cleared, was_mailed) = each((false, false), (true, false), (true, true))
   play(() => {
-    (sam, first) = (stocked(), checkpoint())
+    ((sam, _), first) = (nothing_loaded(), checkpoint())
     _ = sam.send(Server.boxes.add(Label { ..label_for("di"), due: march_10 }, "D1"))
     expect letters_to("di", first) == [["On the way", awaited("D1")]]
     if not was_mailed { set_peer("smtp", :down) }
@@ -169,7 +170,7 @@ test "a removed box is a loss, unless its due day was cleared and that has been 
 test "whatever fails while people act at once, each sender's last mail is true of their boxes" {
   set_time_limit(3m)
   play(() => {
-    ((sam, mia), since) = (due_in_march(), checkpoint())
+    ((sam, mia), since) = (all_on_one_pallet(due: march_10), checkpoint())
     sam.send(deliver(["B1"], evening))
     wait(1m)
     label = Label { ..label_for("bo"), due: march_10 }

@@ -5,10 +5,11 @@ import ./account { joined, signed_in }
 import ./boxes { Label }
 import ./follow_ups
 import ./helpers {
-  bring_relay_back, correct, feb, give, label_for, letters_to, on_one_pallet, refuse, release,
-  storm, storm_end,
+  bring_relay_back, correct, feb, give, label_for, letters_to, october_20, refuse, release, storm,
+  storm_end,
 }
 import ./main { play }
+import ./scenes { all_on_one_pallet }
 
 with scenarios, test_tabs
 
@@ -26,7 +27,7 @@ fn marks_shown(staff: TestClient) -> (List<Text>, List<Text>) {
 test "a refused mail is marked, through a restart and 31 days, until its label is put right" {
   end = each(none, some(storm_end))
   play(() => {
-    (_, mia) = on_one_pallet()
+    (_, mia) = all_on_one_pallet(loaded: october_20)
     refuse("bo")
     _ = release(mia, storm(end: end))
     wait(1m)
@@ -51,7 +52,7 @@ test "a refused mail is marked, through a restart and 31 days, until its label i
 
 test "mail is marked as waiting until the relay is back, and senders don't see that" {
   play(() => {
-    ((sam, mia), ann) = (on_one_pallet(), joined("ann"))
+    ((sam, mia), ann) = (all_on_one_pallet(loaded: october_20), joined("ann"))
     set_peer("smtp", :down)
     number = release(mia, storm())
     for message in ["One", "Two", "Three"] {
@@ -84,7 +85,7 @@ test "whatever the news, and whatever is wrong with the relay, a box is marked u
   set_time_limit(3m)
   (trouble, mark) = troubles[each(0..8)]
   play(() => {
-    (sam, mia) = on_one_pallet()
+    (sam, mia) = all_on_one_pallet(loaded: october_20)
     for step in 0..7 {
       set_peer("smtp", trouble)
       match step {
@@ -114,7 +115,7 @@ test "whatever the news, and whatever is wrong with the relay, a box is marked u
 test "a refusal stays marked through more news and an outage, until the relay takes a mail" {
   days = each(1, 31)
   play(() => {
-    (_, mia) = on_one_pallet()
+    (_, mia) = all_on_one_pallet(loaded: october_20)
     refuse("ann")
     _ = release(mia, storm())
     wait(24h * days)
@@ -138,7 +139,7 @@ test "a refusal stays marked through more news and an outage, until the relay ta
 test "staff narrow the list to either mark, and an address that ends in .invalid has none" {
   (choice, code) = each(("Mail waiting", "A1"), ("Mail refused", "B1"))
   play(() => {
-    (sam, mia) = on_one_pallet()
+    (sam, mia) = all_on_one_pallet(loaded: october_20)
     made_up = Label { ..label_for("ann"), email: "ann@sample.invalid" }
     _ = sam.send(Server.boxes.relabel("A2", Edit.of(label_for("ann"), made_up)))
     refuse("bo")

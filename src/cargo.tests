@@ -2,10 +2,11 @@ import test_tabs { css }
 import server/scenarios
 import ./account { joined }
 import ./drafts
-import ./helpers { correct, delay, feb, load, stocked }
+import ./helpers { correct, delay, feb, load }
 import ./main { play }
 import ./my_boxes
 import ./people { invited }
+import ./scenes { nothing_loaded }
 
 with scenarios
 
@@ -44,9 +45,9 @@ test "a code is refused if it's taken or malformed, or comes from a sender" {
 
 test "a mistyped code can be removed, but nothing that has been used" with test_tabs {
   play(() => {
-    (sam, ann) = (stocked(), joined("ann"))
+    ((sam, mia), ann) = (nothing_loaded(), joined("ann"))
     sam.send(load("P1", ["A1"], feb(1)))
-    _ = invited("mia", :manager).0.send(Server.drafts.add(delay("S1", 1, none)))
+    _ = mia.send(Server.drafts.add(delay("S1", 1, none)))
     for code in ["A1", "P1", "S1"] {
       expect sam.send(Server.cargo.remove(code)) fails e and e.message.contains("has been used")
     }
@@ -62,7 +63,7 @@ test "a mistyped code can be removed, but nothing that has been used" with test_
 
 test "a carrier stays once it has been used, even if that record was corrected" {
   play(() => {
-    sam = stocked()
+    (sam, _) = nothing_loaded()
     sam.send(load("P1", ["A1"], feb(1)))
     correct(sam, "A1", [("P2", 1, none)])
     expect sam.send(Server.cargo.remove("P1")) fails e and e.message.contains("has been used")

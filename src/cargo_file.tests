@@ -1,14 +1,14 @@
 import test_tabs { css }
 import server/scenarios { wait }
-import ./helpers { at_sea, correct, delay, label_for, release }
+import ./helpers { correct, delay, label_for, release }
 import ./main { play }
-import ./people { invited }
+import ./scenes { aboard_without_a2 }
 
 with scenarios, test_tabs
 
 test "a box's screen shows where it is, where it has been and who recorded that" {
   play(() => {
-    tab = at_sea().open_tab("/cargo/a1")
+    tab = aboard_without_a2().0.open_tab("/cargo/a1")
     expect tab.texts(css("main > header p")) == ["Box, on P1 in C1 aboard S1"]
     expect tab.texts(css(".legs small")) == [
       "since Feb 10, 2027, 12:00 PM",
@@ -31,7 +31,7 @@ test "a box's screen shows where it is, where it has been and who recorded that"
 
 test "a carrier's screen shows what's inside now, or was at an earlier time" {
   play(() => {
-    tab = at_sea().open_tab("/cargo/C1")
+    tab = aboard_without_a2().0.open_tab("/cargo/C1")
     expect tab.texts(css(".tally")) == ["1 pallet, with 2 boxes in all"]
     tab.type("Look back to", "2027-02-07T11:59")
     wait(1s)
@@ -45,7 +45,7 @@ test "a carrier's screen shows what's inside now, or was at an earlier time" {
 
 test "the register says where each thing is, and finds a box by its sender" {
   play(() => {
-    tab = at_sea().open_tab("/cargo")
+    tab = aboard_without_a2().0.open_tab("/cargo")
     expect tab.texts(css("tbody .place"))
       == ["on P1 in C1 aboard S1", "on P2", "on P1 in C1 aboard S1"]
     tab.visit("/cargo?search=bo%40example")
@@ -57,7 +57,7 @@ test "the register says where each thing is, and finds a box by its sender" {
 
 test "staff edit a box's label, and a bad address is explained" {
   play(() => {
-    sam = at_sea()
+    (sam, _) = aboard_without_a2()
     tab = sam.open_tab("/cargo/A1")
     tab.click("Edit the label")
     tab.type("Sender's email", "bo@nowhere..")
@@ -72,7 +72,7 @@ test "staff edit a box's label, and a bad address is explained" {
 
 test "the timeline puts each leg and each delay where it belongs" {
   play(() => {
-    (sam, mia) = (at_sea(), invited("mia", :manager).0)
+    (sam, mia) = aboard_without_a2()
     correct(sam, "A1", [("P1", 1, 21)])
     _ = release(mia, delay("S1", 11, 16))
     _ = release(mia, delay("S1", 21, none))
@@ -91,7 +91,7 @@ test "the timeline puts each leg and each delay where it belongs" {
 
 test "a carrier lists the notices that touch it, and a manager starts one from there" {
   play(() => {
-    (_, mia) = (at_sea(), invited("mia", :manager).0)
+    (_, mia) = aboard_without_a2()
     for carrier in ["S1", "C1", "C2", "P1"] { _ = release(mia, delay(carrier, 11, none)) }
     tab = mia.open_tab("/cargo/C1")
     expect tab.count(css(".tile")) == 2

@@ -2,15 +2,15 @@ import test_tabs { css }
 import server/scenarios { wait }
 import ./account { joined }
 import ./cargo_file
-import ./helpers { at_sea, correct, delay, feb, release, standings, unload }
+import ./helpers { correct, delay, feb, release, standings, unload }
 import ./main { play }
-import ./people { invited }
+import ./scenes { aboard_without_a2 }
 
 with scenarios
 
 test "a correction that makes no sense is explained, and changes nothing" {
   play(() => {
-    sam = at_sea()
+    (sam, _) = aboard_without_a2()
     expect correct(sam, "A1", [("P2", 3, none), ("P1", 1, 4)]) fails e
       and e.message == "A1 has to leave P1 before its time in P2 begins."
     expect correct(sam, "A1", [("P1", 1, none), ("P2", 3, 4)]) fails e
@@ -29,7 +29,7 @@ test "a correction that makes no sense is explained, and changes nothing" {
 
 test "a correction can't come from a sender, or undo a move that its author hadn't seen" {
   play(() => {
-    sam = at_sea()
+    (sam, _) = aboard_without_a2()
     seen = sam.send(Server.cargo_file.summary("A1")).lines
     call = Server.corrections.correct("A1", Edit.of(seen, []), "Never loaded")
     expect joined("ann").send(call) fails e and e.kind is :forbidden
@@ -44,7 +44,7 @@ fn field(record: Int, position: Int) -> Text {
 
 test "staff remove, change and add records in one correction, which is logged" with test_tabs {
   play(() => {
-    tab = at_sea().open_tab("/cargo/A2")
+    tab = aboard_without_a2().0.open_tab("/cargo/A2")
     tab.click("Correct the records")
     expect not tab.is_focused("Reason")
     tab.click("Remove record 1")
@@ -67,7 +67,7 @@ test "staff remove, change and add records in one correction, which is logged" w
 
 test "staff see whom a correction will reach before they save it" with test_tabs {
   play(() => {
-    (sam, mia) = (at_sea(), invited("mia", :manager).0)
+    (sam, mia) = aboard_without_a2()
     (first, second) = (release(mia, delay("S1", 12, none)), release(mia, delay("C2", 6, none)))
     tab = sam.open_tab("/cargo/P1")
     tab.click("Correct the records")

@@ -6,10 +6,11 @@ import ./cargo
 import ./cargo_file
 import ./corrections { Line }
 import ./helpers {
-  add_box, correct, deeds, delay, deliver, feb, in_one_container, letters_to, load, move_all,
-  release, standings, stocked, titled, two_ships, undo, unload, utc,
+  add_box, correct, deeds, delay, deliver, feb, letters_to, load, move_all, release, standings,
+  titled, undo, unload, utc,
 }
 import ./main { play }
+import ./scenes { aboard_in_two_containers, all_on_one_pallet, nothing_loaded }
 
 with scenarios
 
@@ -20,7 +21,7 @@ fn ends(staff: TestClient, code: Str) -> List<Moment?> {
 
 test "a delivered box comes off its pallet, and the notices follow" {
   play(() => {
-    (sam, mia) = in_one_container()
+    (sam, mia) = all_on_one_pallet()
     (earlier, later) = (release(mia, delay("C1", 19, none)), release(mia, delay("C1", 20, none)))
     sam.send(deliver(["a1", "A2", " A1"], feb(20) + 30s))
     expect ends(sam, "A1") == [feb(20)] and ends(sam, "B1") == [none]
@@ -35,7 +36,7 @@ test "a delivered box comes off its pallet, and the notices follow" {
 
 test "a batch is refused whole, and the refusal names the box" {
   play(() => {
-    (sam, _) = in_one_container()
+    (sam, _) = all_on_one_pallet()
     sam.send(deliver(["A1"], feb(20)))
     sam.send(unload("P1", ["A2"], feb(22)))
     for (call, message) in [
@@ -62,7 +63,7 @@ test "a batch is refused whole, and the refusal names the box" {
 
 test "a delivered box's records can be corrected, if every stay ends by its delivery" {
   play(() => {
-    (sam, _) = in_one_container()
+    (sam, _) = all_on_one_pallet()
     sam.send(deliver(["A1"], feb(20)))
     for end in [some(21), none] {
       expect correct(sam, "A1", [("P1", 1, end)]) fails e
@@ -79,7 +80,7 @@ test "a delivered box's records can be corrected, if every stay ends by its deli
 
 test "a box that was never loaded can be delivered, and is then neither suggested nor removed" {
   play(() => {
-    sam = stocked()
+    (sam, _) = nothing_loaded()
     sam.send(deliver(["A2"], none))
     expect sam.send(Server.loading.waiting(:box)) == ["A1", "B1"]
     expect sam.send(Server.cargo.remove("A2")) fails e and e.kind is :invalid
@@ -88,7 +89,7 @@ test "a box that was never loaded can be delivered, and is then neither suggeste
 
 test "of two batches that share a box and come at once, just one is saved" {
   play(() => {
-    (sam, mia) = in_one_container()
+    (sam, mia) = all_on_one_pallet()
     replies = tasks.map_index(2, turn => {
       if turn == 0 { return sam.post_call(deliver(["A1", "B1"], feb(20))) }
       mia.post_call(deliver(["A2", "B1"], feb(21)))
@@ -104,7 +105,7 @@ test "of two batches that share a box and come at once, just one is saved" {
 
 test "undoing a delivery puts the box back as if it had never left, and the log has both" {
   play(() => {
-    (sam, mia) = in_one_container()
+    (sam, mia) = all_on_one_pallet()
     number = release(mia, delay("P1", 25, none))
     legs = sam.send(Server.cargo_file.summary("B1")).legs
     sam.send(deliver(["B1"], feb(20)))
@@ -117,7 +118,7 @@ test "undoing a delivery puts the box back as if it had never left, and the log 
 
 test "a box stays off if it was unloaded before its delivery, or a correction has it off by then" {
   play(() => {
-    (sam, _) = in_one_container()
+    (sam, _) = all_on_one_pallet()
     sam.send(unload("P1", ["A1"], feb(20)))
     sam.send(deliver(["A1", "A2", "B1"], feb(20)))
     if each(true, false) { correct(sam, "A1", [("P1", 2, 20)]) }
@@ -134,7 +135,7 @@ test "undoing a delivery goes by the corrected records, and the notices and the 
   (stay, is_back, day) =
     each((("P1", 2, 21), true, 15), (("P2", 1, 21), true, 15), (("P1", 1, 20), false, 10))
   play(() => {
-    (sam, mia) = two_ships()
+    (sam, mia) = aboard_in_two_containers()
     sam.send(deliver(["A1"], feb(21)))
     number = release(mia, titled("Storm", 5, delay("S1", 22, none)))
     expect standings(sam, number) == ["A2 told", "B1 told"]
@@ -155,7 +156,7 @@ test "undoing a delivery goes by the corrected records, and the notices and the 
 
 test "undoing a delivery puts the box on the pallet that a move has since given it" {
   play(() => {
-    (sam, _) = in_one_container()
+    (sam, _) = all_on_one_pallet()
     sam.send(unload("P1", ["A1"], feb(20)))
     sam.send(deliver(["A1", "A2", "B1"], feb(20)))
     correct(sam, "A2", [("P1", 2, 20)])
@@ -172,7 +173,7 @@ test "undoing a delivery puts the box on the pallet that a move has since given 
 test "a box that was loaded back at the minute it came off can be delivered earlier, and put back" {
   day = each(18, 20)
   play(() => {
-    (sam, _) = in_one_container()
+    (sam, _) = all_on_one_pallet()
     sam.send(unload("P1", ["A1"], feb(20)))
     sam.send(load("P1", ["A1"], feb(20)))
     sam.send(deliver(["A1"], feb(day)))
@@ -185,7 +186,7 @@ test "a box that was loaded back at the minute it came off can be delivered earl
 
 test "a delivery that only joins two stays didn't take the box off its pallet" {
   play(() => {
-    (sam, _) = in_one_container()
+    (sam, _) = all_on_one_pallet()
     correct(sam, "A1", [("P1", 1, 10), ("P1", 10, 20)])
     sam.send(deliver(["A1"], feb(20)))
     sam.send(undo("A1", feb(20)))
@@ -195,7 +196,7 @@ test "a delivery that only joins two stays didn't take the box off its pallet" {
 
 test "only staff undo a delivery, and only the one that they were shown" {
   play(() => {
-    (sam, _) = in_one_container()
+    (sam, _) = all_on_one_pallet()
     sam.send(deliver(["A1"], feb(20)))
     expect sam.send(undo("B1", feb(20))) fails e and e.message == "B1 hasn't been delivered."
     expect joined("ann").send(undo("A1", feb(20))) fails e and e.kind is :forbidden
@@ -210,7 +211,7 @@ test "only staff undo a delivery, and only the one that they were shown" {
 
 test "an undoing doesn't load a box in the future, if the clock has been set back" {
   play(() => {
-    sam = stocked()
+    (sam, _) = nothing_loaded()
     sam.send(load("P1", ["B1"], utc("2027-03-01T08:55")))
     sam.send(deliver(["B1"], utc("2027-03-01T08:58")))
     move_clock(-10m)
@@ -222,7 +223,7 @@ test "an undoing doesn't load a box in the future, if the clock has been set bac
 
 test "staff scan or paste a batch, and a delivered box has no delay badge" with test_tabs {
   play(() => {
-    (sam, mia) = in_one_container()
+    (sam, mia) = all_on_one_pallet()
     _ = release(mia, delay("C1", 10, none))
     tab = sam.open_tab("/cargo")
     tab.click("Record a delivery")
@@ -252,7 +253,7 @@ test "staff scan or paste a batch, and a delivered box has no delay badge" with 
 
 test "staff deliver a box from its own screen, and undo that there" with test_tabs {
   play(() => {
-    tab = in_one_container().0.open_tab("/cargo/B1")
+    tab = all_on_one_pallet().0.open_tab("/cargo/B1")
     tab.click("Record a delivery")
     tab.click("Record it")
     tab.click("Undo the delivery")
@@ -268,7 +269,7 @@ test "staff deliver a box from its own screen, and undo that there" with test_ta
 
 test "an empty journey says whether the box is still to be loaded" with test_tabs {
   play(() => {
-    (sam, _) = two_ships()
+    (sam, _) = aboard_in_two_containers()
     for code in ["D1", "D2"] { add_box(sam, code, "cy") }
     sam.send(deliver(["D1"], feb(20)))
     home = joined("cy").open_tab("/my-boxes/D1")

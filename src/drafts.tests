@@ -1,15 +1,15 @@
 import server/scenarios
 import ./account { joined }
-import ./helpers { at_sea, delay, feb }
+import ./helpers { delay, feb }
 import ./main { play }
 import ./notices
-import ./people { invited }
+import ./scenes { aboard_without_a2 }
 
 with scenarios
 
 test "a draft's preview has the boxes that were inside, and how and when" {
   play(() => {
-    (_, mia) = (at_sea(), invited("mia", :manager).0)
+    (_, mia) = aboard_without_a2()
     file = mia.send(Server.notices.one(mia.send(Server.drafts.add(delay("c1", 6, 9)))))
     expect file.boxes.map(box => (box.code, box.sender))
       == [("A1", "ann"), ("A2", "ann"), ("B1", "bo")]
@@ -25,7 +25,7 @@ test "a draft's preview has the boxes that were inside, and how and when" {
 
 test "a draft needs a carrier, and a period that has begun" {
   play(() => {
-    (_, mia) = (at_sea(), invited("mia", :manager).0)
+    (_, mia) = aboard_without_a2()
     for (details, reason) in [
       (delay("A1", 6, 9), "Choose a pallet, a container or a ship."),
       (delay("X9", 6, 9), "Choose a pallet, a container or a ship."),
@@ -42,7 +42,7 @@ test "a draft needs a carrier, and a period that has begun" {
 
 test "only a manager writes, changes or discards a draft, and not from a screen that's behind" {
   play(() => {
-    (sam, mia, first) = (at_sea(), invited("mia", :manager).0, delay("S1", 6, 9))
+    ((sam, mia), first) = (aboard_without_a2(), delay("S1", 6, 9))
     number = mia.send(Server.drafts.add(first))
     change = Server.drafts.change(number, Edit.of(first, delay("S1", 6, 12)))
     discard = Server.drafts.discard(number, Seen.of(first))

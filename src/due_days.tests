@@ -4,8 +4,9 @@ import server/scenarios { TestClient, checkpoint, wait }
 import ./boxes { Label }
 import ./cargo
 import ./cargo_file
-import ./helpers { add_box, at_sea, date, give, label_for, march_10, set_due, stocked, two_ships }
+import ./helpers { add_box, date, give, label_for, march_10, set_due }
 import ./main { play }
+import ./scenes { aboard_in_two_containers, aboard_without_a2, nothing_loaded }
 
 with scenarios
 
@@ -16,7 +17,7 @@ fn due_days(staff: TestClient) -> List<Date?> {
 
 test "staff give a box a due day on its label, change it and clear it" with test_tabs {
   play(() => {
-    tab = stocked().open_tab("/cargo/A1")
+    tab = nothing_loaded().0.open_tab("/cargo/A1")
     tab.click("Edit the label")
     tab.type("Due day", "2072-03-10")
     tab.click("Save")
@@ -36,7 +37,7 @@ test "staff give a box a due day on its label, change it and clear it" with test
 
 test "a carrier's due day goes to just the boxes that are inside it now" with test_tabs {
   play(() => {
-    sam = at_sea()
+    (sam, _) = aboard_without_a2()
     set_due(sam, "A1", date("2027-05-05"))
     tab = sam.open_tab("/cargo/{each("P1", "C1", "S1")}")
     tab.click("Set a due day")
@@ -52,7 +53,7 @@ test "a carrier's due day goes to just the boxes that are inside it now" with te
 
 test "an empty carrier's due day goes to no box, and a box isn't a carrier" with test_tabs {
   play(() => {
-    ((sam, _), since) = (two_ships(), checkpoint())
+    ((sam, _), since) = (aboard_in_two_containers(), checkpoint())
     tab = sam.open_tab("/cargo/S2")
     tab.click("Set a due day")
     tab.type("Due day", "2027-03-20")
@@ -67,7 +68,7 @@ test "an empty carrier's due day goes to no box, and a box isn't a carrier" with
 
 test "a new due day is within 365 days of today in the Philippines, but an old one can stay" {
   play(() => {
-    sam = stocked()
+    (sam, _) = nothing_loaded()
     for day in ["2026-02-28", "2028-03-01"] {
       expect set_due(sam, "A1", date(day)) fails e and e.kind is :invalid
     }
@@ -84,7 +85,7 @@ test "a new due day is within 365 days of today in the Philippines, but an old o
 
 test "a label that was open while its carrier got a due day doesn't clear that" {
   play(() => {
-    sam = at_sea()
+    (sam, _) = aboard_without_a2()
     _ = sam.send(Server.due_days.set_inside("C1", march_10))
     stale = Edit.of(label_for("bo"), Label { ..label_for("bo"), destination: "Vigan" })
     expect sam.send(Server.boxes.relabel("B1", stale)) fails _
@@ -94,7 +95,7 @@ test "a label that was open while its carrier got a due day doesn't clear that" 
 
 test "a removed box takes its due day with it" {
   play(() => {
-    sam = stocked()
+    (sam, _) = nothing_loaded()
     set_due(sam, "B1", march_10)
     sam.send(Server.cargo.remove("B1"))
     add_box(sam, "B1", "cy")

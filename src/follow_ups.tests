@@ -1,17 +1,17 @@
 import test_tabs { css }
 import server/scenarios { checkpoint, wait }
 import ./account { joined }
-import ./helpers { at_sea, delay, feb, letters_to, load, release, standings, titled, two_ships }
+import ./helpers { delay, feb, letters_to, load, release, standings, titled }
 import ./main { play }
-import ./people { invited }
 import ./drafts
 import ./notices
+import ./scenes { aboard_in_two_containers, aboard_without_a2 }
 
 with scenarios
 
 test "a delay takes in whatever is loaded until it ends, and lets go of what came too late" {
   play(() => {
-    (sam, mia) = (at_sea(), invited("mia", :manager).0)
+    (sam, mia) = aboard_without_a2()
     number = release(mia, delay("S1", 12, none))
     sam.send(load("C1", ["P2"], feb(20)))
     expect standings(sam, number) == ["A1 told", "A2 told", "B1 told"]
@@ -29,7 +29,7 @@ test "a delay takes in whatever is loaded until it ends, and lets go of what cam
 
 test "only a manager follows a notice up, and only while it's out" {
   play(() => {
-    (sam, mia) = (at_sea(), invited("mia", :manager).0)
+    (sam, mia) = aboard_without_a2()
     (draft, number) =
       (mia.send(Server.drafts.add(delay("S1", 12, none))), release(mia, delay("S1", 12, none)))
     for call in follow_ups(number) { expect sam.send(call) fails e and e.kind is :forbidden }
@@ -57,7 +57,7 @@ fn follow_ups(number: Int) -> List<calls.ExportCall<()>> {
 test "ending a delay takes a final estimate, and a blank one keeps the last" with test_tabs {
   (typed, days_late) = each(("20", 20), ("", 5))
   play(() => {
-    (_, mia) = (at_sea(), invited("mia", :manager).0)
+    (_, mia) = aboard_without_a2()
     number = release(mia, delay("S1", 12, none))
     tab = mia.open_tab("/notices/{number}")
     tab.click("End the delay")
@@ -71,7 +71,7 @@ test "ending a delay takes a final estimate, and a blank one keeps the last" wit
 
 test "only a final estimate can be 0 days, and then no time was lost" with test_tabs {
   play(() => {
-    (sam, mia) = two_ships()
+    (sam, mia) = aboard_in_two_containers()
     number = release(mia, titled("Storm", 5, delay("S1", 20, none)))
     wait(1m)
     since = checkpoint()
@@ -114,7 +114,7 @@ test "only a final estimate can be 0 days, and then no time was lost" with test_
 test "the server refuses 0 days in a draft or an update, whatever the page sends" {
   days = each(0, 1)
   play(() => {
-    (_, mia) = two_ships()
+    (_, mia) = aboard_in_two_containers()
     _ = release(mia, delay("S1", 20, none))
     draft = `{"details": {"carrier": "S1", "start": "2027-02-20T12:00:00Z", "wording": `
       + `{"cause": "weather", "headline": "Fog", "message": "Wait", "days_late": DAYS}}}`
@@ -130,7 +130,7 @@ test "a box's card doesn't say that no time was lost if another delay may have l
     with test_tabs {
   made_up = each(1, 2)
   play(() => {
-    (_, mia) = two_ships()
+    (_, mia) = aboard_in_two_containers()
     for number in 1..=2 {
       expect release(mia, titled("Storm", none, delay("S1", 20, none))) == number
       mia.send(

@@ -1,8 +1,9 @@
 import server/saved_state
 import server/scenarios { checkpoint, set_peer, start, wait }
 import ./follow_ups
-import ./helpers { letters_to, on_one_pallet, release, storm, updates_in }
+import ./helpers { letters_to, october_20, release, storm, updates_in }
 import ./main { play_on }
+import ./scenes { all_on_one_pallet }
 
 with scenarios
 
@@ -28,7 +29,7 @@ fn leave_former_jobs(copies: Int) {
 
 test "mail that an older release left waiting still goes, once, with any news since" {
   play_on(after_older_release, () => {
-    (_, mia) = on_one_pallet()
+    (_, mia) = all_on_one_pallet(loaded: october_20)
     number = release(mia, storm())
     wait(1m)
     since = checkpoint()

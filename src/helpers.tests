@@ -1,4 +1,4 @@
-// What the scenes share.
+// The steps and questions that the tests share. scenes.tests has where they start.
 import calls { Edit, ExportCall, Seen }
 import time { Date }
 import server/scenarios {
@@ -6,17 +6,14 @@ import server/scenarios {
 }
 import ./arrival { Arrival, Forecast }
 import ./boxes { Label }
-import ./cargo
 import ./cargo_file
 import ./corrections { Line }
 import ./deliveries
 import ./drafts { Details }
-import ./due_days
 import ./loading
 import ./moves
 import ./notice { DaysLate, Headline, Wording }
 import ./notices
-import ./people { invited }
 import ./releasing
 import ./state { Deed }
 
@@ -57,17 +54,6 @@ pub fn feb(day: Int) -> Moment { utc("2027-01-31T12:00") + 24h * day }
 
 pub fn utc(minute: Str) -> Moment { time.parse("{minute}:00Z") else panic("that's a valid time") }
 
-// Returns Sam, who is on the staff. He has registered Ann's boxes A1 and A2, Bo's B1, the pallets
-// P1 and P2, the containers C1 and C2, and the ship S1.
-pub fn stocked() -> TestClient {
-  sam = invited("sam", :staff).0
-  for (code, sender) in [("A1", "ann"), ("A2", "ann"), ("B1", "bo")] { add_box(sam, code, sender) }
-  for code in ["P1", "P2"] { _ = sam.send(Server.cargo.add_carrier(:pallet, code)) }
-  for code in ["C1", "C2"] { _ = sam.send(Server.cargo.add_carrier(:container, code)) }
-  _ = sam.send(Server.cargo.add_carrier(:ship, "S1"))
-  sam
-}
-
 pub fn load(carrier: Str, items: List<Text>, at: Moment) -> ExportCall<()> {
   Server.loading.load(carrier, items, at)
 }
@@ -86,55 +72,6 @@ pub fn deliver(items: List<Text>, at: Moment?) -> ExportCall<()> {
 
 pub fn undo(code: Str, delivered_at: Moment) -> ExportCall<()> {
   Server.deliveries.undo(code, Seen.of(delivered_at), "A wrong scan")
-}
-
-// Returns Sam and Mia, who is a manager. A1, A2 and B1 have been on P1 since February 1, and P1 in
-// C1 since February 5.
-pub fn in_one_container() -> (TestClient, TestClient) {
-  sam = stocked()
-  sam.send(load("P1", ["A1", "A2", "B1"], feb(1)))
-  sam.send(load("C1", ["P1"], feb(5)))
-  (sam, invited("mia", :manager).0)
-}
-
-// The same, once C1's boxes are due on March 10 and any mail has gone.
-pub fn due_in_march() -> (TestClient, TestClient) {
-  (sam, mia) = in_one_container()
-  _ = sam.send(Server.due_days.set_inside("C1", march_10))
-  wait(1m)
-  (sam, mia)
-}
-
-// Returns Sam and Mia, who is a manager, once any mail has gone. The ship S2 is empty, and:
-// - February 1: A1 and A2 go on P1, and B1 on P2. They're all due on March 10.
-// - February 5: P1 goes into C1, and P2 into C2.
-// - February 8: both containers go aboard S1.
-pub fn two_ships() -> (TestClient, TestClient) {
-  sam = stocked()
-  _ = sam.send(Server.cargo.add_carrier(:ship, "S2"))
-  sam.send(load("P1", ["A1", "A2"], feb(1)))
-  sam.send(load("P2", ["B1"], feb(1)))
-  sam.send(load("C1", ["P1"], feb(5)))
-  sam.send(load("C2", ["P2"], feb(5)))
-  sam.send(load("S1", ["C1", "C2"], feb(8)))
-  _ = sam.send(Server.due_days.set_inside("S1", march_10))
-  wait(1m)
-  (sam, invited("mia", :manager).0)
-}
-
-// Returns Sam, after he has recorded this:
-// - February 1: A1, A2 and B1 go on P1.
-// - February 5: P1 goes into C1.
-// - February 7: A2 moves to P2, which stays behind.
-// - February 10: C1 goes aboard S1.
-pub fn at_sea() -> TestClient {
-  sam = stocked()
-  sam.send(load("P1", ["A1", "A2", "B1"], feb(1)))
-  sam.send(load("C1", ["P1"], feb(5)))
-  sam.send(unload("P1", ["A2"], feb(7)))
-  sam.send(load("P2", ["A2"], feb(7)))
-  sam.send(load("S1", ["C1"], feb(10)))
-  sam
 }
 
 // Replaces an item's stays. Each is a carrier, with the days of February that it began and ended.
@@ -183,12 +120,7 @@ pub fn standings(staff: TestClient, number: Int) -> List<Text> {
   staff.send(Server.notices.one(number)).boxes.map(box => "{box.code} {box.standing.name}")
 }
 
-// Returns Sam and Mia, who is a manager. A1, A2 and B1 have been on P1 since October.
-pub fn on_one_pallet() -> (TestClient, TestClient) {
-  sam = stocked()
-  sam.send(load("P1", ["A1", "A2", "B1"], utc("2026-10-20T00:00")))
-  (sam, invited("mia", :manager).0)
-}
+pub const october_20 = utc("2026-10-20T00:00")
 
 pub fn storm(end: Moment? = none) -> Details {
   wording = Wording { headline: "Storm", message: "We're waiting it out.", days_late: 5 }

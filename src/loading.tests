@@ -4,15 +4,16 @@ import test_tabs { css, open_blank_tab, role, BrowserTab }
 import server/scenarios { TestClient, kill, start, wait }
 import ./account { joined }
 import ./cargo_file
-import ./helpers { add_box, at_sea, feb, load, stocked, two_ships, unload }
+import ./helpers { add_box, feb, load, unload }
 import ./main { play }
 import ./people { invited }
+import ./scenes { aboard_in_two_containers, aboard_without_a2, nothing_loaded }
 
 with scenarios
 
 test "a box that's on one pallet can't go on another until it has come off" {
   play(() => {
-    sam = stocked()
+    (sam, _) = nothing_loaded()
     sam.send(load("P1", ["a1", "A1"], feb(1)))
     expect sam.send(load("P2", ["A1"], feb(3))) fails e
       and e.message == "A1 is still on P1. Unload it from there first."
@@ -25,7 +26,7 @@ test "a box that's on one pallet can't go on another until it has come off" {
 
 test "each mistake is explained, and spoils its whole batch" {
   play(() => {
-    sam = stocked()
+    (sam, _) = nothing_loaded()
     sam.send(load("P1", ["B1"], feb(5)))
     mistakes = [
       (load("P2", ["A1", "X9"], feb(6)), "Nothing called X9 is registered."),
@@ -53,7 +54,7 @@ test "each mistake is explained, and spoils its whole batch" {
 
 test "of two people who load one box onto different pallets at once, just one succeeds" {
   play(() => {
-    staff = [stocked(), invited("tess", :staff).0]
+    staff = [nothing_loaded().0, invited("tess", :staff).0]
     simulate(only: [], () => {
       replies = tasks.map_index(2, i => staff[i].post_call(load("P{i + 1}", ["A1"], feb(1))))
       expect replies.count(reply => reply.status() == 200) == 1
@@ -63,7 +64,7 @@ test "of two people who load one box onto different pallets at once, just one su
 
 test "a load that's sent again after a restart gets its first answer, and is still there" {
   play(() => {
-    sam = stocked()
+    (sam, _) = nothing_loaded()
     same_call = sam.with_header("idempotency-key", "k1")
     same_call.send(load("P1", ["A1"], feb(1)))
     kill()
@@ -76,7 +77,7 @@ test "a load that's sent again after a restart gets its first answer, and is sti
 
 test "a time is kept to the minute, so the one that's shown can be typed back in" {
   play(() => {
-    sam = stocked()
+    (sam, _) = nothing_loaded()
     sam.send(load("P1", ["A1"], feb(1)))
     sam.send(unload("P1", ["A1"], feb(3) + 40s))
     sam.send(load("P2", ["A1"], feb(3)))
@@ -88,7 +89,7 @@ test "a time is kept to the minute, so the one that's shown can be typed back in
 test "staff scan boxes onto a pallet at a time in their own zone, and unload them all"
     with test_tabs {
   play(() => {
-    sam = stocked()
+    (sam, _) = nothing_loaded()
     sam.open_tab("/", browser: "dock").close()
     tab = open_blank_tab(browser: "dock")
     tab.set_time_zone("America/Los_Angeles")
@@ -114,7 +115,7 @@ test "staff scan boxes onto a pallet at a time in their own zone, and unload the
 
 test "a box moves to another pallet once, even if a reply is lost" with test_tabs {
   play(() => {
-    tab = at_sea().open_tab("/cargo/A1")
+    tab = aboard_without_a2().0.open_tab("/cargo/A1")
     tab.click("Unload from P1")
     tab.set_network(:lost_reply(1), only: "/_calls/loading/unload")
     tab.click("Unload")
@@ -131,7 +132,7 @@ test "a box moves to another pallet once, even if a reply is lost" with test_tab
 
 test "a new pallet is offered each container, and nothing else" with test_tabs {
   play(() => {
-    tab = two_ships().0.open_tab("/cargo?kind=pallet")
+    tab = aboard_in_two_containers().0.open_tab("/cargo?kind=pallet")
     tab.click("New pallet")
     tab.type("Code", "p3")
     tab.click("Register")
@@ -146,7 +147,7 @@ test "a new pallet is offered each container, and nothing else" with test_tabs {
 
 test "someone whose screen is behind is told where the box has gone" with test_tabs {
   play(() => {
-    sam = stocked()
+    (sam, _) = nothing_loaded()
     expect sam.send(Server.loading.waiting(:box)) == ["A1", "A2", "B1"]
     tab = invited("tess", :staff).0.open_tab("/cargo/P1")
     tab.click("Load boxes")
@@ -161,7 +162,7 @@ test "someone whose screen is behind is told where the box has gone" with test_t
 
 test "a scanned code is taken as it is, even if a longer one is being suggested" with test_tabs {
   play(() => {
-    sam = at_sea()
+    (sam, _) = aboard_without_a2()
     add_box(sam, "A10", "bo")
     tab = sam.open_tab("/cargo/P2")
     tab.click("Load boxes")
@@ -185,7 +186,7 @@ fn scan(tab: BrowserTab, code: Str) {
 
 // Returns Sam. A1 and A2 are on P1, and B1 is on P2. D1, D2 and E1 have never been loaded.
 fn at_the_dock() -> TestClient {
-  (sam, _) = two_ships()
+  (sam, _) = aboard_in_two_containers()
   for (code, sender) in [("D1", "cy"), ("D2", "cy"), ("E1", "dee")] { add_box(sam, code, sender) }
   sam
 }

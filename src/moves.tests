@@ -7,9 +7,10 @@ import ./cargo_file
 import ./drafts
 import ./helpers {
   add_box, correct, deeds, delay, deliver, expected, feb, letters_to, load, move_all, release,
-  standings, titled, two_ships, unload, utc,
+  standings, titled, unload, utc,
 }
 import ./main { play }
+import ./scenes { aboard_in_two_containers }
 
 with scenarios
 
@@ -28,7 +29,7 @@ fn stays(staff: TestClient, code: Str) -> List<(Text, Moment, Moment?)> {
 
 test "a ship's containers go to another at one minute, each with one entry, and nobody is mailed" {
   play(() => {
-    ((sam, _), since) = (two_ships(), checkpoint())
+    ((sam, _), since) = (aboard_in_two_containers(), checkpoint())
     expect sam.send(move_all("s1", " s2", handover + 59s)) == 2
     for (at, counts) in [(some(handover - 1m), [3, 0]), (some(handover), [0, 3]), (none, [0, 3])] {
       expect ["S1", "S2"].map(ship => sam.send(Server.cargo_file.contents(ship, at)).box_count)
@@ -47,7 +48,7 @@ test "a ship's containers go to another at one minute, each with one entry, and 
 
 test "a move retracts the first ship's notice and sends the second's, each with the new day" {
   play(() => {
-    (sam, mia) = two_ships()
+    (sam, mia) = aboard_in_two_containers()
     _ = release(mia, titled("Storm", 5, delay("S1", 20, none)))
     _ = release(mia, titled("Engine", 3, delay("S2", 18, none)))
     wait(1m)
@@ -68,7 +69,7 @@ test "a move retracts the first ship's notice and sends the second's, each with 
 test "a notice keeps its boxes if it began a minute before the move, and not if it began with it" {
   (start, standing, mail_count) = each((handover - 1m, "told", 0), (handover, "retracted", 2))
   play(() => {
-    (sam, mia) = two_ships()
+    (sam, mia) = aboard_in_two_containers()
     var storm = delay("S1", 15, none)
     storm.start = start
     number = release(mia, storm)
@@ -84,7 +85,7 @@ test "a notice keeps its boxes if it began a minute before the move, and not if 
 test "an item that was loaded at that very minute stops a move, and a later one stays behind" {
   loaded = utc("2027-02-20T10:00")
   play(() => {
-    (sam, _) = two_ships()
+    (sam, _) = aboard_in_two_containers()
     for code in ["D1", "D2"] { add_box(sam, code, "cy") }
     sam.send(load("P1", ["D1", "D2"], loaded))
     expect sam.send(move_all("P1", "P2", loaded)) fails e
@@ -98,7 +99,7 @@ test "an item that was loaded at that very minute stops a move, and a later one 
 
 test "each mistake is explained, and changes nothing" {
   play(() => {
-    (sam, _) = two_ships()
+    (sam, _) = aboard_in_two_containers()
     for (call, message) in [
       (move_all("S1", "s1", none), "Choose another ship for the load of S1."),
       (move_all("S1", "C2", none), "Choose another ship for the load of S1."),
@@ -122,7 +123,7 @@ test "each mistake is explained, and changes nothing" {
 
 test "an item that has left since is in the second carrier until it left, and keeps its later stays" {
   play(() => {
-    (sam, _) = two_ships()
+    (sam, _) = aboard_in_two_containers()
     sam.send(unload("S1", ["C2"], handover))
     sam.send(unload("S1", ["C1"], feb(20)))
     sam.send(load("S1", ["C1"], feb(22)))
@@ -135,7 +136,7 @@ test "an item that has left since is in the second carrier until it left, and ke
 
 test "the same move can be made again, and then takes just what was entered late" {
   play(() => {
-    (sam, _) = two_ships()
+    (sam, _) = aboard_in_two_containers()
     _ = sam.send(move_all("P1", "P2", handover))
     add_box(sam, "D1", "cy")
     sam.send(load("P1", ["D1"], feb(2)))
@@ -147,7 +148,7 @@ test "the same move can be made again, and then takes just what was entered late
 
 test "a box that has been delivered since is moved, and stays delivered" {
   play(() => {
-    (sam, _) = two_ships()
+    (sam, _) = aboard_in_two_containers()
     sam.send(deliver(["A1"], feb(20)))
     wait(1m)
     since = checkpoint()
@@ -160,7 +161,7 @@ test "a box that has been delivered since is moved, and stays delivered" {
 
 test "a move doesn't unload anything in the future, if the clock has been set back" {
   play(() => {
-    (sam, _) = two_ships()
+    (sam, _) = aboard_in_two_containers()
     sam.send(unload("S1", ["C2"], utc("2027-03-01T08:58")))
     move_clock(-10m)
     expect sam.send(move_all("S1", "S2", handover)) fails e
@@ -175,7 +176,7 @@ const feb_20 = utc("2027-02-20T10:00")
 
 // Returns Sam and Mia, once S1's load has been moved to S2 on the 25th, and again on the real day.
 fn moved_twice() -> (TestClient, TestClient) {
-  (sam, mia) = two_ships()
+  (sam, mia) = aboard_in_two_containers()
   _ = sam.send(Server.cargo.add_carrier(:ship, "S3"))
   for at in [feb(25), handover] { expect sam.send(move_all("S1", "S2", at)) == 2 }
   (sam, mia)
@@ -219,7 +220,7 @@ test "the time of a move that was entered again is no loading, but the real time
 test "a move lasts past an unloading and a loading at one minute, but not if they're a minute apart" {
   away = each(0m, 1m)
   play(() => {
-    (sam, _) = two_ships()
+    (sam, _) = aboard_in_two_containers()
     sam.send(unload("S1", ["C1"], feb_20))
     sam.send(load("S1", ["C1"], feb_20 + away))
     expect sam.send(move_all("S1", "S2", handover)) == 2
@@ -235,7 +236,7 @@ test "a move lasts past an unloading and a loading at one minute, but not if the
 test "a journey has one leg for such stays, and the log shows a move that's made at their minute"
     with test_tabs {
   play(() => {
-    (sam, _) = two_ships()
+    (sam, _) = aboard_in_two_containers()
     correct(sam, "C1", [("S1", 8, 20), ("S1", 20, none)])
     tab = sam.open_tab("/cargo/C1")
     expect tab.texts(css(".legs small")) == ["since Feb 8, 2027, 12:00 PM"]
@@ -251,7 +252,7 @@ test "a journey has one leg for such stays, and the log shows a move that's made
 
 test "through any fault, one of two moves is saved whole or neither is, and the mail agrees" {
   play(() => {
-    (sam, mia) = two_ships()
+    (sam, mia) = aboard_in_two_containers()
     _ = sam.send(Server.cargo.add_carrier(:ship, "S3"))
     number = release(mia, titled("Storm", 5, delay("S1", 20, none)))
     wait(1m)
@@ -299,7 +300,7 @@ fn begin_move(tab: BrowserTab, kind: Str, target: Str) {
 test "staff move a ship's load on its page, and the log and a sender's journey show both ships"
     with test_tabs {
   play(() => {
-    tab = two_ships().0.open_tab("/cargo/S1")
+    tab = aboard_in_two_containers().0.open_tab("/cargo/S1")
     begin_move(tab, "ship", "S2")
     tab.type("When", "2027-02-15T10:00")
     tab.click("Move it")
@@ -323,7 +324,7 @@ test "staff move a ship's load on its page, and the log and a sender's journey s
 
 test "a pallet is restacked now, once, even if the reply is lost" with test_tabs {
   play(() => {
-    (sam, _) = two_ships()
+    (sam, _) = aboard_in_two_containers()
     tab = sam.open_tab("/cargo/P1")
     begin_move(tab, "pallet", "P2")
     tab.set_network(:lost_reply(1), only: "/_calls/moves/move_all")
@@ -343,7 +344,7 @@ test "a pallet is restacked now, once, even if the reply is lost" with test_tabs
 test "the form offers only other carriers of its kind, and says what stands in the way"
     with test_tabs {
   play(() => {
-    tab = two_ships().0.open_tab("/cargo/A1")
+    tab = aboard_in_two_containers().0.open_tab("/cargo/A1")
     expect not tab.is_visible("Move everything")
     tab.visit("/cargo/C1")
     tab.click("Move everything")

@@ -6,15 +6,15 @@ import ./drafts { Details }
 import ./notice { Event }
 import ../share/period { Period }
 import ./follow_ups
-import ./helpers { at_sea, correct, delay, feb, give, load, release, standings, unload }
+import ./helpers { correct, delay, feb, give, load, release, standings, unload }
 import ./main { play }
-import ./people { invited }
+import ./scenes { aboard_without_a2 }
 
 with scenarios, test_tabs
 
 test "a sender sees a notice once it's released, for just those of their boxes that it covers" {
   play(() => {
-    (sam, mia) = (at_sea(), invited("mia", :manager).0)
+    (sam, mia) = aboard_without_a2()
     tab = joined("ann").open_tab("/")
     _ = mia.send(Server.drafts.add(delay("P2", 1, none)))
     _ = release(mia, delay("C2", 1, none))
@@ -36,7 +36,7 @@ test "a sender sees a notice once it's released, for just those of their boxes t
 
 test "a correction brings a retraction, which outlasts a restart and gets no more updates" {
   play(() => {
-    (sam, mia, ann) = (at_sea(), invited("mia", :manager).0, joined("ann"))
+    ((sam, mia), ann) = (aboard_without_a2(), joined("ann"))
     number = release(mia, delay("S1", 12, none))
     correct(sam, "A1", [("P2", 1, none)])
     wait(1m)
@@ -56,7 +56,7 @@ test "a correction brings a retraction, which outlasts a restart and gets no mor
 
 test "a sender follows a delay from its update to its end and its withdrawal" {
   play(() => {
-    (sam, mia, ann) = (at_sea(), invited("mia", :manager).0, joined("ann"))
+    ((sam, mia), ann) = (aboard_without_a2(), joined("ann"))
     number = release(mia, delay("S1", 12, none))
     sam.send(load("C1", ["P2"], feb(20)))
     mia.send(Server.follow_ups.post_update(number, "Still waiting", 9))
@@ -84,7 +84,7 @@ test "a sender has just the posts from before their box's retraction, whatever h
   set_time_limit(2m)
   var rng = random.new(each(0..4))
   play(() => {
-    (sam, mia) = (at_sea(), invited("mia", :manager).0)
+    (sam, mia) = aboard_without_a2()
     (names, senders) = (["bo", "cy"], [joined("bo"), joined("cy")])
     number = release(mia, delay("S1", 12, none))
     var posted = List<Text>(), heard = List<Text>(), is_aboard = true, owner = 0
@@ -121,7 +121,7 @@ test "a retraction that an older release saved has the posts up to its time" {
 
 test "news that comes while a notice is being read stays unread" {
   play(() => {
-    (sam, mia, ann) = (at_sea(), invited("mia", :manager).0, joined("ann"))
+    ((sam, mia), ann) = (aboard_without_a2(), joined("ann"))
     number = release(mia, delay("S1", 12, none))
     read_it =
       Server.my_boxes.mark_read(number, ann.send(Server.my_boxes.overview()).notices[0].news_at)
@@ -139,7 +139,7 @@ test "news that comes while a notice is being read stays unread" {
 
 test "someone else's box looks just like one that doesn't exist" {
   play(() => {
-    (_, tab) = (at_sea(), joined("ann").open_tab("/"))
+    (_, tab) = (aboard_without_a2(), joined("ann").open_tab("/"))
     tab.visit(each("/my-boxes/B1", "/my-boxes/X9", "/my-boxes/P1"))
     expect tab.is_visible("You have no box with that code.")
   })
@@ -147,7 +147,7 @@ test "someone else's box looks just like one that doesn't exist" {
 
 test "the latest news comes first, and a box's badge is for the delay that's still going on" {
   play(() => {
-    (sam, mia, ann) = (at_sea(), invited("mia", :manager).0, joined("ann"))
+    ((sam, mia), ann) = (aboard_without_a2(), joined("ann"))
     ongoing = release(mia, delay("S1", 12, none))
     wait(1m)
     over = release(mia, delay("C1", 6, 7))

@@ -15,14 +15,14 @@ import ./due_days
 import ./follow_ups
 import ./helpers {
   correct, delay, deliver, feb, label_for, load, move_all, read_letter, refuse, release, set_due,
-  standings, stocked, undo, unload,
+  standings, undo, unload,
 }
 import ./main { play }
 import ./model { Card, days, Model, ModelNotice, Post }
 import ./my_boxes
-import ./people { invited }
 import ./notices
 import ./overdue
+import ./scenes { nothing_loaded }
 
 const items: List<Text> = ["A1", "A2", "B1", "P1", "P2", "C1", "C2"]
 const carriers: List<Text> = ["P1", "P2", "C1", "C2", "S1", "S2"]
@@ -298,7 +298,7 @@ test "after any day's work, each sender sees and is mailed just what a plain mod
   var rng = random.new(each(0..12))
   has_troubles = each(false, true)
   play(() => {
-    (sam, mia) = (stocked(), invited("mia", :manager).0)
+    (sam, mia) = nothing_loaded()
     _ = sam.send(Server.cargo.add_carrier(:ship, "S2"))
     members = [joined("ann"), joined("bo")]
     start = checkpoint()

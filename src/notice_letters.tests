@@ -4,16 +4,17 @@ import ./account { joined }
 import ./drafts { Details }
 import ./follow_ups
 import ./helpers {
-  bring_relay_back, correct, date, delay, deliver, due_in_march, give, letters_to, mentions,
-  on_one_pallet, release, set_due, standings, storm, storm_end, titled, two_ships, updates_in, utc,
+  bring_relay_back, correct, date, delay, deliver, give, letters_to, march_10, mentions, october_20,
+  release, set_due, standings, storm, storm_end, titled, updates_in, utc,
 }
 import ./main { play }
+import ./scenes { aboard_in_two_containers, all_on_one_pallet }
 
 with scenarios
 
 test "a delay that had ended before its release is mailed as over, with its start and its end" {
   play(() => {
-    ((_, mia), since) = (on_one_pallet(), checkpoint())
+    ((_, mia), since) = (all_on_one_pallet(loaded: october_20), checkpoint())
     _ = release(mia, storm(end: storm_end))
     [letter] = letters_to("bo", since) else panic("not one")
     expect letter[..4] == [
@@ -27,7 +28,7 @@ test "a delay that had ended before its release is mailed as over, with its star
 
 test "a mail gives a delay's start, and says that it's over once a manager ends it" {
   play(() => {
-    ((_, mia), since) = (on_one_pallet(), checkpoint())
+    ((_, mia), since) = (all_on_one_pallet(loaded: october_20), checkpoint())
     number = release(mia, storm())
     [first] = letters_to("bo", since) else panic("not one")
     expect first[..3] == [
@@ -59,7 +60,7 @@ fn verdicts(name: Str, since: Checkpoint, subject: Str) -> List<Text> {
 
 test "a notice's mail gives each box's expected day, and so does its retraction" {
   play(() => {
-    ((_, mia), since) = (due_in_march(), checkpoint())
+    ((_, mia), since) = (all_on_one_pallet(due: march_10), checkpoint())
     number = release(mia, titled("Storm", 5, delay("C1", 10, none)))
     expect verdicts("bo", since, "Delay: Storm")
       == ["This affects your box B1. It is expected on 15 March 2027."]
@@ -78,7 +79,7 @@ test "a notice's mail gives each box's expected day, and so does its retraction"
 
 test "an estimate of one day is in the singular, in a mail and on a card" with test_tabs {
   play(() => {
-    ((_, mia), since) = (two_ships(), checkpoint())
+    ((_, mia), since) = (aboard_in_two_containers(), checkpoint())
     _ = release(mia, titled("Storm", 1, delay("S1", 12, none)))
     [letter] = letters_to("bo", since) else panic("not one")
     expect letter.has("Our estimate of the delay is about 1 day.")
@@ -89,7 +90,7 @@ test "an estimate of one day is in the singular, in a mail and on a card" with t
 
 test "a mail says when a day may be later, and when it's over" {
   play(() => {
-    ((sam, mia), since) = (due_in_march(), checkpoint())
+    ((sam, mia), since) = (all_on_one_pallet(due: march_10), checkpoint())
     set_due(sam, "A2", date("2027-02-28"))
     _ = release(mia, titled("Storm", none, delay("C1", 10, none)))
     expect verdicts("ann", since, "Delay: Storm") == [
@@ -101,7 +102,8 @@ test "a mail says when a day may be later, and when it's over" {
 
 test "a notice covers a box until the minute of its delivery, and its mail gives that" {
   play(() => {
-    ((sam, mia), since, at) = (due_in_march(), checkpoint(), utc("2027-02-20T18:00"))
+    ((sam, mia), since, at) =
+      (all_on_one_pallet(due: march_10), checkpoint(), utc("2027-02-20T18:00"))
     sam.send(deliver(["A1", "A2"], at))
     later = release(mia, Details { ..storm(), start: at })
     earlier = release(mia, Details { ..storm(), start: at - 1m })
@@ -126,7 +128,7 @@ const only_lost: List<Text> = [
 
 // Returns Sam and Mia, once Storm and an update have been mailed.
 fn storm_mailed() -> (TestClient, TestClient) {
-  (sam, mia) = on_one_pallet()
+  (sam, mia) = all_on_one_pallet(loaded: october_20)
   mia.send(Server.follow_ups.post_update(release(mia, storm()), "Still waiting", 9))
   wait(1m)
   (sam, mia)

@@ -3,10 +3,10 @@ import server/scenarios { becomes_true, wait }
 import ./account { joined }
 import ./drafts
 import ./follow_ups
-import ./helpers { at_sea, correct, delay, feb, load, release, standings }
+import ./helpers { correct, delay, feb, load, release, standings }
 import ./main { play }
 import ./my_boxes
-import ./people { invited }
+import ./scenes { aboard_without_a2 }
 
 with scenarios, test_tabs
 
@@ -14,8 +14,8 @@ fn figures(tab: BrowserTab) -> List<Text> { tab.texts(css(".stats dd")) }
 
 test "a manager writes a notice, previews it, narrows it and releases it" {
   play(() => {
-    sam = at_sea()
-    tab = invited("mia", :manager).0.open_tab("/notices/new")
+    (sam, mia) = aboard_without_a2()
+    tab = mia.open_tab("/notices/new")
     tab.type("Pallet, container or ship", "c1")
     tab.type("From", "2027-02-06T12:00")
     tab.type("Headline", "Held at customs")
@@ -44,7 +44,7 @@ test "a manager writes a notice, previews it, narrows it and releases it" {
 
 test "a release is stopped once if a pallet turns up while the manager is being asked" {
   play(() => {
-    (sam, mia) = (at_sea(), invited("mia", :manager).0)
+    (sam, mia) = aboard_without_a2()
     tab = mia.open_tab("/notices/{mia.send(Server.drafts.add(delay("S1", 12, none)))}")
     tab.click("Release")
     sam.send(load("C1", ["P2"], feb(8)))
@@ -61,7 +61,7 @@ test "a release is stopped once if a pallet turns up while the manager is being 
 
 test "staff see who has read a notice and who got a retraction, but can't write one" {
   play(() => {
-    (sam, mia, ann) = (at_sea(), invited("mia", :manager).0, joined("ann"))
+    ((sam, mia), ann) = (aboard_without_a2(), joined("ann"))
     number = release(mia, delay("C1", 6, none))
     ann.send(Server.my_boxes.mark_read(number, feb(40)))
     correct(sam, "B1", [])
@@ -80,7 +80,7 @@ test "staff see who has read a notice and who got a retraction, but can't write 
 
 test "the board sorts the notices, and counts a box that's under two delays once" {
   play(() => {
-    (_, mia) = (at_sea(), invited("mia", :manager).0)
+    (_, mia) = aboard_without_a2()
     tab = mia.open_tab("/")
     expect figures(tab) == ["0", "0", "0", "0", "0"] and tab.is_visible("Nothing is held up.")
 
@@ -108,7 +108,7 @@ test "the board sorts the notices, and counts a box that's under two delays once
 
 test "a manager updates a notice once though its reply is lost, ends it and withdraws it" {
   play(() => {
-    (_, mia) = (at_sea(), invited("mia", :manager).0)
+    (_, mia) = aboard_without_a2()
     tab = mia.open_tab("/notices/{release(mia, delay("S1", 12, none))}")
     tab.click("Post an update")
     tab.type("Message", "Still waiting")

@@ -7,21 +7,21 @@ import ./cargo_file
 import ./coverage { Alert }
 import ./follow_ups
 import ./helpers {
-  at_sea, bring_relay_back, correct, delay, deliver, feb, give, letters_to, mentions, release,
-  titled, two_ships, undo, unload,
+  bring_relay_back, correct, delay, deliver, feb, give, letters_to, mentions, release, titled, undo,
+  unload,
 }
 import ./main { play }
 import ./my_boxes
 import ./news
 import ./notices
-import ./people { invited }
+import ./scenes { aboard_in_two_containers, aboard_without_a2 }
 import ./state { Box, State }
 
 with scenarios
 
 test "each affected sender gets one mail that names only their boxes, even with no account" {
   play(() => {
-    (_, mia, since) = (at_sea(), invited("mia", :manager).0, checkpoint())
+    ((_, mia), since) = (aboard_without_a2(), checkpoint())
     _ = release(mia, delay("C1", 6, none))
     ([ann], [bo]) = (letters_to("ann", since), letters_to("bo", since)) else panic("not one each")
     expect ann[0] == "Delay: Typhoon Ada" and mentions(ann, "about 5 days")
@@ -37,7 +37,7 @@ test "each affected sender gets one mail that names only their boxes, even with 
 
 test "a retraction is mailed to its sender alone, and an update only to those still affected" {
   play(() => {
-    (sam, mia, ann) = (at_sea(), invited("mia", :manager).0, joined("ann"))
+    ((sam, mia), ann) = (aboard_without_a2(), joined("ann"))
     number = release(mia, delay("C1", 6, none))
     wait(1m)
     since = checkpoint()
@@ -61,7 +61,7 @@ test "a retraction is mailed to its sender alone, and an update only to those st
 
 test "a box's real sender is told of its delay once its label is put right" {
   play(() => {
-    (sam, mia) = (at_sea(), invited("mia", :manager).0)
+    (sam, mia) = aboard_without_a2()
     _ = release(mia, delay("S1", 12, none))
     wait(1m)
     since = checkpoint()
@@ -73,7 +73,7 @@ test "a box's real sender is told of its delay once its label is put right" {
 
 test "a sender whose box comes back to them is mailed the retraction that it had meanwhile" {
   play(() => {
-    (sam, mia) = (at_sea(), invited("mia", :manager).0)
+    (sam, mia) = aboard_without_a2()
     _ = release(mia, delay("S1", 12, none))
     give(sam, "B1", "cy")
     correct(sam, "B1", [])
@@ -93,7 +93,7 @@ test "a sender whose box comes back to them is mailed the retraction that it had
 
 test "mail outlasts an outage and a restart, and says what's true when it goes" {
   play(() => {
-    (sam, mia) = (at_sea(), invited("mia", :manager).0)
+    (sam, mia) = aboard_without_a2()
     set_peer("smtp", :down)
     _ = release(mia, delay("S1", 12, none))
     correct(sam, "B1", [])
@@ -110,7 +110,7 @@ test "mail outlasts an outage and a restart, and says what's true when it goes" 
 
 test "both kinds of mail wait side by side through a restart, each with its own marks" {
   play(() => {
-    ((sam, mia), since) = (two_ships(), checkpoint())
+    ((sam, mia), since) = (aboard_in_two_containers(), checkpoint())
     set_peer("smtp", :down)
     number = release(mia, titled("Storm", 5, delay("S1", 12, none)))
     sam.send(deliver(["B1"], feb(20)))
@@ -141,7 +141,7 @@ fn marks(staff: TestClient, number: Int) -> (List<Mark?>, List<Mark?>) {
 
 test "a sender who is still affected loses no post when the server's clock is set back" {
   play(() => {
-    (_, mia, ann) = (at_sea(), invited("mia", :manager).0, joined("ann"))
+    ((_, mia), ann) = (aboard_without_a2(), joined("ann"))
     number = release(mia, delay("S1", 12, none))
     mia.send(Server.follow_ups.post_update(number, "Still waiting", 9))
     wait(1m)
@@ -160,7 +160,7 @@ test "a sender who is still affected loses no post when the server's clock is se
 test "a sender gets no post that came after their retraction" {
   is_given_back = each(true, false)
   play(() => {
-    (sam, mia, bo) = (at_sea(), invited("mia", :manager).0, joined("bo"))
+    ((sam, mia), bo) = (aboard_without_a2(), joined("bo"))
     number = release(mia, delay("S1", 12, none))
     correct(sam, "B1", [])
     wait(1m)
@@ -192,7 +192,7 @@ test "a box's new sender is mailed even if its old one was told in the same mill
 
 test "a mail that was held up doesn't name a box that has since gone to another address" {
   play(() => {
-    (sam, mia) = (at_sea(), invited("mia", :manager).0)
+    (sam, mia) = aboard_without_a2()
     set_peer("smtp", :down)
     _ = release(mia, delay("C1", 6, none))
     give(sam, "A2", "cy")

@@ -2,18 +2,16 @@ import test_tabs { css }
 import server/scenarios { becomes_true, checkpoint, wait }
 import ./account { joined }
 import ./follow_ups
-import ./helpers {
-  add_box, at_sea, date, delay, deliver, due_in_march, feb, release, set_due, titled, two_ships,
-}
+import ./helpers { add_box, date, delay, deliver, feb, march_10, release, set_due, titled }
 import ./main { play }
 import ./notices
-import ./people { invited }
+import ./scenes { aboard_in_two_containers, aboard_without_a2, all_on_one_pallet }
 
 with scenarios
 
 test "boxes are overdue once their day is over, which mails nobody" with test_tabs {
   play(() => {
-    ((sam, mia), bo) = (due_in_march(), joined("bo"))
+    ((sam, mia), bo) = (all_on_one_pallet(due: march_10), joined("bo"))
     since = checkpoint()
     wait(24h * 9 + 6h + 58m)  // It's 15:59 on March 10.
     (board, home) = (sam.open_tab("/notices"), bo.open_tab("/", browser: "home"))
@@ -37,7 +35,7 @@ test "boxes are overdue once their day is over, which mails nobody" with test_ta
 
 test "staff list the overdue boxes, earliest first, with where each is" with test_tabs {
   play(() => {
-    (sam, mia) = (at_sea(), invited("mia", :manager).0)
+    (sam, mia) = aboard_without_a2()
     tab = sam.open_tab("/notices")
     tab.click("Boxes overdue")
     expect tab.is_visible("No box is overdue.")
@@ -62,7 +60,7 @@ test "staff list the overdue boxes, earliest first, with where each is" with tes
 
 test "a notice still covers a delivered box, but the board doesn't count it as held up" {
   play(() => {
-    (sam, mia) = due_in_march()
+    (sam, mia) = all_on_one_pallet(due: march_10)
     _ = release(mia, delay("P1", 19, none))
     sam.send(deliver(["A1", "A2"], feb(20)))
     board = sam.send(Server.notices.board())
@@ -78,7 +76,7 @@ const no_report = "No delay has been reported yet."
 
 test "a screen with an overdue box and no notice has no good news" with test_tabs {
   play(() => {
-    (sam, _) = two_ships()
+    (sam, _) = aboard_in_two_containers()
     set_due(sam, "A1", date("2027-02-20"))
     tab = joined("ann").open_tab("/")
     for (path, line) in [("", no_report), ("/A1", no_report), ("/A2", good_news)] {
@@ -92,7 +90,7 @@ test "a screen with an overdue box and no notice has no good news" with test_tab
 
 test "an overdue box's badge says so, though its notice lost no time" with test_tabs {
   play(() => {
-    (sam, mia) = two_ships()
+    (sam, mia) = aboard_in_two_containers()
     set_due(sam, "A1", date("2027-02-20"))
     mia.send(Server.follow_ups.end_delay(release(mia, delay("S1", 12, none)), "Sailing", none, 0))
     tab = joined("ann").open_tab("/")
@@ -112,7 +110,7 @@ test "whatever its notices say, nothing but a notice reassures the sender of an 
   set_time_limit(3m)
   (history, is_other_delivered) = (histories[each(0..6)], each(false, true))
   play(() => {
-    (sam, mia) = two_ships()
+    (sam, mia) = aboard_in_two_containers()
     set_due(sam, "A2", date("2027-02-10"))
     if is_other_delivered { sam.send(deliver(["A1"], none)) }
     if history is not :nothing {

@@ -1,13 +1,13 @@
 import test_tabs { css, open_tab }
 import server/scenarios { TestClient, anonymous, checkpoint }
 import ./account { join_by_form, joined, mailed_code, signed_in }
-import ./helpers { two_ships }
 import ./main { play }
 import ./my_boxes
 import ./people
 import ./reset
 import ./roles { Role }
 import ./sample
+import ./scenes { aboard_in_two_containers }
 
 // Returns someone whom the admin has invited, and their account's id.
 pub fn invited(name: Str, role: Role = :sender) -> (TestClient, Text) {
@@ -70,7 +70,7 @@ test "an admin can disable another, even the first, but not themselves" with sce
 test "each may change those of a lower rank, and only an admin gives a role or loads the sample"
     with scenarios {
   play(() => {
-    ((sam, mia), _) = (two_ships(), joined("ann"))
+    ((sam, mia), _) = (aboard_in_two_containers(), joined("ann"))
     changeable = [sam, copy mia, signed_in("admin")].map(staff => {
       staff.send(Server.people.list()).filter(it => it.may_change).map(it => it.name).sorted()
     })
@@ -90,7 +90,7 @@ test "each may change those of a lower rank, and only an admin gives a role or l
 test "a withdrawn invitation's link is refused, and its reader can join by themselves"
     with scenarios, test_tabs {
   play(() => {
-    ((sam, _), since) = (two_ships(), checkpoint())
+    ((sam, _), since) = (aboard_in_two_containers(), checkpoint())
     sam.send(Server.people.invite("bo", "bo@example.com", :sender))
     code = mailed_code("bo", since)
     office = sam.open_tab("/people")
@@ -109,7 +109,7 @@ test "a withdrawn invitation's link is refused, and its reader can join by thems
 test "a disabled sender can't sign in, and has their boxes again once they're enabled"
     with scenarios, test_tabs {
   play(() => {
-    ((sam, _), _) = (two_ships(), joined("ann"))
+    ((sam, _), _) = (aboard_in_two_containers(), joined("ann"))
     office = sam.open_tab("/people")
     office.click("Change ann@example.com")
     office.click("Disable")

@@ -1,16 +1,17 @@
 import calls { Edit, ExportCall }
 import tasks
 import server/scenarios { TestClient, checkpoint, wait }
-import ./helpers { at_sea, correct, delay, feb, give, load, release, standings, unload }
+import ./helpers { correct, delay, feb, give, load, release, standings, unload }
 import ./main { play }
 import ./notices
 import ./people { invited }
+import ./scenes { aboard_without_a2 }
 
 with scenarios
 
 test "a release tells just the boxes that were inside, and follows each later record" {
   play(() => {
-    (sam, mia) = (at_sea(), invited("mia", :manager).0)
+    (sam, mia) = aboard_without_a2()
     number = release(mia, delay("S1", 12, 15))
     expect standings(sam, number) == ["A1 told", "B1 told"]
 
@@ -58,7 +59,7 @@ type Meddling =
 test "nothing goes out if the draft, the boxes or a sender has changed since the preview" {
   meddling = Meddling.all[each(0..12)]
   play(() => {
-    (sam, mia) = (at_sea(), invited("mia", :manager).0)
+    (sam, mia) = aboard_without_a2()
     number = mia.send(Server.drafts.add(delay("S1", 12, 15)))
     (stale, since) = (release_as_previewed(mia, number), checkpoint())
     match meddling {
@@ -89,7 +90,7 @@ test "nothing goes out if the draft, the boxes or a sender has changed since the
 
 test "a move that changes nobody's news doesn't hold up a release" {
   play(() => {
-    (sam, mia) = (at_sea(), invited("mia", :manager).0)
+    (sam, mia) = aboard_without_a2()
     number = mia.send(Server.drafts.add(delay("S1", 12, 15)))
     previewed = release_as_previewed(mia, number)
     sam.send(load("C1", ["P2"], feb(15)))
@@ -101,7 +102,7 @@ test "a move that changes nobody's news doesn't hold up a release" {
 
 test "a release that races with an unloading reaches the boxes that were previewed, or nobody" {
   play(() => {
-    (sam, mia) = (at_sea(), invited("mia", :manager).0)
+    (sam, mia) = aboard_without_a2()
     number = mia.send(Server.drafts.add(delay("S1", 12, 15)))
     work = [
       (copy mia, release_as_previewed(mia, number)),
@@ -118,8 +119,8 @@ test "a release that races with an unloading reaches the boxes that were preview
 
 test "staff can't release, just one of two managers does, and then it's no longer a draft" {
   play(() => {
-    (sam, details) = (at_sea(), delay("S1", 12, 15))
-    managers = ["mia", "max"].map(name => invited(name, :manager).0)
+    ((sam, mia), details) = (aboard_without_a2(), delay("S1", 12, 15))
+    managers = [mia, invited("max", :manager).0]
     number = managers[0].send(Server.drafts.add(details))
     call = release_as_previewed(sam, number)
     expect sam.send(call) fails e and e.kind is :forbidden
@@ -138,7 +139,7 @@ test "staff can't release, just one of two managers does, and then it's no longe
 
 test "a release is saved whole, even if the server crashes or its disk fails" {
   play(() => {
-    (sam, mia) = (at_sea(), invited("mia", :manager).0)
+    (sam, mia) = aboard_without_a2()
     number = mia.send(Server.drafts.add(delay("S1", 12, 15)))
     (call, same_key) = (release_as_previewed(mia, number), mia.with_header("idempotency-key", "k1"))
     _ = simulate(() => same_key.post_call(call))

@@ -4,16 +4,16 @@ import server/scenarios {
 }
 import ../share/marks { Mark }
 import ./account { signed_in }
-import ./helpers { at_sea, correct, delay, letters_to, mentions, release, two_ships }
+import ./helpers { correct, delay, letters_to, mentions, release }
 import ./main { play }
 import ./notices
-import ./people { invited }
+import ./scenes { aboard_in_two_containers, aboard_without_a2 }
 
 with scenarios
 
 test "mail that the relay refused for a while goes once it's accepted again" {
   play(() => {
-    (_, mia) = (at_sea(), invited("mia", :manager).0)
+    (_, mia) = aboard_without_a2()
     set_peer("smtp", :status(550))
     _ = release(mia, delay("S1", 12, none))
     wait(10m)
@@ -26,7 +26,7 @@ test "mail that the relay refused for a while goes once it's accepted again" {
 
 test "mail outlasts an outage of four days" {
   play(() => {
-    (_, mia) = (at_sea(), invited("mia", :manager).0)
+    (_, mia) = aboard_without_a2()
     set_peer("smtp", :down)
     _ = release(mia, delay("S1", 12, none))
     wait(96h)
@@ -46,7 +46,7 @@ test "whatever is wrong with the relay for up to four weeks, everyone is mailed 
   set_time_limit(3m)
   (trouble, duration) = (troubles[each(0..9)], each(1m, 24h * 28))
   play(() => {
-    (sam, mia) = (at_sea(), invited("mia", :manager).0)
+    (sam, mia) = aboard_without_a2()
     _ = release(mia, delay("S1", 12, none))
     wait(1m)
     set_peer("smtp", trouble)
@@ -65,7 +65,7 @@ test "whatever is wrong with the relay for up to four weeks, everyone is mailed 
 test "a mail is dropped once it has been refused for 30 days, but never for an outage" {
   (trouble, delivered) = each((PeerResponse.status(550), 0), (PeerResponse.down, 1))
   play(() => {
-    (_, mia) = (at_sea(), invited("mia", :manager).0)
+    (_, mia) = aboard_without_a2()
     set_peer("smtp", trouble)
     _ = release(mia, delay("S1", 12, none))
     wait(24h * 32)
@@ -79,7 +79,7 @@ test "a mail is dropped once it has been refused for 30 days, but never for an o
 test "mail to an address that's refused with 554 is given up after 30 days, and keeps its mark" {
   (days, delivered, mark) = each((29, 1, none), (35, 0, some(Mark.refused)))
   play(() => {
-    (_, mia) = two_ships()
+    (_, mia) = aboard_in_two_containers()
     set_peer_behavior("smtp", Behavior { response: :status(554), path: "bo@example.com" })
     number = release(mia, delay("S1", 12, none))
     wait(24h * days)
@@ -119,7 +119,7 @@ test "a 35-day-old mail is given up just if the relay refuses its address or its
   }
 
   play(() => {
-    (_, mia) = two_ships()
+    (_, mia) = aboard_in_two_containers()
     set_peer("smtp", :down)
     _ = release(mia, delay("C2", 12, none))
     start(["SMTP=127.0.0.1:2525"])

@@ -3,17 +3,16 @@ import tasks
 import server/scenarios { checkpoint, set_peer, stored_rows, wait }
 import ./boxes
 import ./follow_ups
-import ./helpers {
-  give, label_for, letters_to, on_one_pallet, release, storm, storm_end, updates_in,
-}
+import ./helpers { give, label_for, letters_to, october_20, release, storm, storm_end, updates_in }
 import ./main { play }
 import ./notices
+import ./scenes { all_on_one_pallet }
 
 with scenarios
 
 test "updates that were posted in an outage arrive as one mail, and the next as another" {
   play(() => {
-    (_, mia) = on_one_pallet()
+    (_, mia) = all_on_one_pallet(loaded: october_20)
     set_peer("smtp", :down)
     number = release(mia, storm())
     for message in ["One", "Two", "Three"] {
@@ -38,7 +37,7 @@ test "updates that were posted in an outage arrive as one mail, and the next as 
 
 test "news that comes while a mail is being sent gets one more, after it" {
   play(() => {
-    ((_, mia), since) = (on_one_pallet(), checkpoint())
+    ((_, mia), since) = (all_on_one_pallet(loaded: october_20), checkpoint())
     set_peer("smtp", :slow(10s))
     number = release(mia, storm())
     wait(2s)
@@ -54,7 +53,7 @@ test "news that comes while a mail is being sent gets one more, after it" {
 test "a refused mail's 30 days count from its latest news" {
   (days, delivered) = each((29, 1), (31, 0))
   play(() => {
-    (_, mia) = on_one_pallet()
+    (_, mia) = all_on_one_pallet(loaded: october_20)
     set_peer("smtp", :status(550))
     number = release(mia, storm())
     wait(24h * 20)
@@ -69,7 +68,7 @@ test "a refused mail's 30 days count from its latest news" {
 
 test "a loss is told once, though more news comes while that mail is being sent" {
   play(() => {
-    (sam, mia) = on_one_pallet()
+    (sam, mia) = all_on_one_pallet(loaded: october_20)
     number = release(mia, storm())
     wait(1m)
     since = checkpoint()
@@ -83,7 +82,7 @@ test "a loss is told once, though more news comes while that mail is being sent"
 
 test "a box that's given away while its mail is being sent is taken back by the next" {
   play(() => {
-    ((sam, mia), since) = (on_one_pallet(), checkpoint())
+    ((sam, mia), since) = (all_on_one_pallet(loaded: october_20), checkpoint())
     set_peer("smtp", :slow(10s))
     _ = release(mia, storm())
     wait(2s)
@@ -103,7 +102,7 @@ test "news that comes during a mail's last try isn't given up with it" {
 test "whatever fails while people act at once, each sender's last mail has all of their news" {
   set_time_limit(3m)
   play(() => {
-    ((sam, mia), since) = (on_one_pallet(), checkpoint())
+    ((sam, mia), since) = (all_on_one_pallet(loaded: october_20), checkpoint())
     number = release(mia, storm())
     wait(1m)
     relabel = Server.boxes.relabel("B1", Edit.of(label_for("bo"), label_for("cy")))
