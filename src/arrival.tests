@@ -4,7 +4,7 @@ import ./account { joined }
 import ./drafts
 import ./due_days
 import ./follow_ups
-import ./helpers { correct, delay, deliver, expected, feb, march_10, release, titled, undo, utc }
+import ./helpers { correct, delay, deliver, expected, feb, march_10, release, undo, utc }
 import ./main { play }
 import ./my_boxes
 import ./scenes { all_on_one_pallet }
@@ -23,7 +23,7 @@ test "a box's card and pages show its expected day, once it has a due day" with 
     tab.reload()
     expect tab.texts(css(".box-card .arrival")) == ["Expected on Mar 15, 2027"; 2]
 
-    _ = release(mia, titled("Strike", none, delay("P1", 12, none)))
+    _ = release(mia, delay("P1", 12, none, headline: "Strike", days_late: none))
     tab.click("Box A1")
     expect tab.texts(css(".arrival")) == ["Expected on Mar 15, 2027 or later"]
     office = sam.open_tab("/cargo/A1", browser: "office")
@@ -38,9 +38,9 @@ test "an expected day adds the latest estimate of each released notice that cove
     _ = mia.send(Server.drafts.add(delay("C1", 10, none)))
     _ = release(mia, delay("C2", 10, none))
     expect of_b1(bo) == expected("2027-03-10")
-    storm = release(mia, titled("Storm", 5, delay("C1", 10, none)))
+    storm = release(mia, delay("C1", 10, none))
     expect of_b1(bo) == expected("2027-03-15")
-    customs = release(mia, titled("Customs", 3, delay("P1", 12, 14)))
+    customs = release(mia, delay("P1", 12, 14, headline: "Customs", days_late: 3))
     expect of_b1(bo) == expected("2027-03-18")
     mia.send(Server.follow_ups.end_delay(storm, "Sailing", none, 20))
     expect of_b1(bo) == expected("2027-04-02")
@@ -54,7 +54,7 @@ test "an expected day adds the latest estimate of each released notice that cove
 test "a notice with no estimate adds nothing, but the day may be later until it ends" {
   play(() => {
     ((_, mia), bo) = (all_on_one_pallet(due: march_10), joined("bo"))
-    storm = release(mia, titled("Storm", none, delay("C1", 10, none)))
+    storm = release(mia, delay("C1", 10, none, days_late: none))
     expect of_b1(bo) == expected("2027-03-10", may_be_later: true)
     mia.send(Server.follow_ups.end_delay(storm, "Sailing", none))
     expect of_b1(bo) == expected("2027-03-10")

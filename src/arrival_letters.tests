@@ -64,8 +64,7 @@ test "a delivery retracts a later notice, and its undoing brings that back with 
     wait(1m)
     since = checkpoint()
     sam.send(deliver(["B1"], feb(20)))
-    expect letters_to("bo", since).map(it => it[0]).sorted()
-      == ["Delivered", "Retracted: Typhoon Ada"]
+    expect letters_to("bo", since).map(it => it[0]).sorted() == ["Delivered", "Retracted: Storm"]
 
     later = checkpoint()
     if is_corrected { correct(sam, "B1", [("P1", 1, 19)]) }
@@ -75,7 +74,7 @@ test "a delivery retracts a later notice, and its undoing brings that back with 
     } else {
       [correction, notice] = letters_to("bo", later).sorted() else panic("not two")
       expect correction == ["Correction", awaited("B1", "15 March 2027")]
-      expect notice[0] == "Delay: Typhoon Ada"
+      expect notice[0] == "Delay: Storm"
     }
   })
 }

@@ -5,8 +5,7 @@ import ./account { joined, signed_in }
 import ./boxes { Label }
 import ./follow_ups
 import ./helpers {
-  bring_relay_back, correct, feb, give, label_for, letters_to, october_20, refuse, release, storm,
-  storm_end,
+  bring_relay_back, correct, delay, feb, give, label_for, letters_to, refuse, release,
 }
 import ./main { play }
 import ./scenes { all_on_one_pallet }
@@ -25,11 +24,11 @@ fn marks_shown(staff: TestClient) -> (List<Text>, List<Text>) {
 }
 
 test "a refused mail is marked, through a restart and 31 days, until its label is put right" {
-  end = each(none, some(storm_end))
+  end = each(none, some(3))
   play(() => {
-    (_, mia) = all_on_one_pallet(loaded: october_20)
+    (_, mia) = all_on_one_pallet()
     refuse("bo")
-    _ = release(mia, storm(end: end))
+    _ = release(mia, delay("P1", 2, end))
     wait(1m)
     for pause in [0s, 1m, 24h * 31] {
       if pause > 0s {
@@ -52,9 +51,9 @@ test "a refused mail is marked, through a restart and 31 days, until its label i
 
 test "mail is marked as waiting until the relay is back, and senders don't see that" {
   play(() => {
-    ((sam, mia), ann) = (all_on_one_pallet(loaded: october_20), joined("ann"))
+    ((sam, mia), ann) = (all_on_one_pallet(), joined("ann"))
     set_peer("smtp", :down)
-    number = release(mia, storm())
+    number = release(mia, delay("P1", 2, none))
     for message in ["One", "Two", "Three"] {
       mia.send(Server.follow_ups.post_update(number, message, none))
     }
@@ -85,11 +84,11 @@ test "whatever the news, and whatever is wrong with the relay, a box is marked u
   set_time_limit(3m)
   (trouble, mark) = troubles[each(0..8)]
   play(() => {
-    (sam, mia) = all_on_one_pallet(loaded: october_20)
+    (sam, mia) = all_on_one_pallet()
     for step in 0..7 {
       set_peer("smtp", trouble)
       match step {
-        0 => _ = release(mia, storm())
+        0 => _ = release(mia, delay("P1", 2, none))
         1 => mia.send(Server.follow_ups.post_update(1, "Still waiting", none))
         2 => correct(sam, "B1", [])
         3 => correct(sam, "B1", [("P1", 1, none)])
@@ -115,9 +114,9 @@ test "whatever the news, and whatever is wrong with the relay, a box is marked u
 test "a refusal stays marked through more news and an outage, until the relay takes a mail" {
   days = each(1, 31)
   play(() => {
-    (_, mia) = all_on_one_pallet(loaded: october_20)
+    (_, mia) = all_on_one_pallet()
     refuse("ann")
-    _ = release(mia, storm())
+    _ = release(mia, delay("P1", 2, none))
     wait(24h * days)
     set_peer("smtp", :down)
     admin = signed_in("admin")
@@ -139,11 +138,11 @@ test "a refusal stays marked through more news and an outage, until the relay ta
 test "staff narrow the list to either mark, and an address that ends in .invalid has none" {
   (choice, code) = each(("Mail waiting", "A1"), ("Mail refused", "B1"))
   play(() => {
-    (sam, mia) = all_on_one_pallet(loaded: october_20)
+    (sam, mia) = all_on_one_pallet()
     made_up = Label { ..label_for("ann"), email: "ann@sample.invalid" }
     _ = sam.send(Server.boxes.relabel("A2", Edit.of(label_for("ann"), made_up)))
     refuse("bo")
-    _ = release(mia, storm())
+    _ = release(mia, delay("P1", 2, none))
     wait(1s)
     set_peer("smtp", :down)
     mia.send(Server.follow_ups.post_update(1, "Still waiting", none))

@@ -77,10 +77,8 @@ test "staff see whom a correction will reach before they save it" with test_tabs
 
     tab.type(field(1, 1), "C2")
     wait(1s)
-    expect tab.texts(css(".effects p")) == [
-      "“Typhoon Ada” will be retracted for 2 boxes.",
-      "“Typhoon Ada” will be sent for 3 more boxes.",
-    ]
+    expect tab.texts(css(".effects p"))
+      == ["“Storm” will be retracted for 2 boxes.", "“Storm” will be sent for 3 more boxes."]
     expect standings(sam, first) == ["A1 told", "B1 told"]
 
     tab.type("Reason", "Wrong container")

@@ -7,7 +7,7 @@ import ./cargo_file
 import ./corrections { Line }
 import ./helpers {
   add_box, correct, deeds, delay, deliver, feb, letters_to, load, move_all, release, standings,
-  titled, undo, unload, utc,
+  undo, unload, utc,
 }
 import ./main { play }
 import ./scenes { aboard_in_two_containers, all_on_one_pallet, nothing_loaded }
@@ -137,7 +137,7 @@ test "undoing a delivery goes by the corrected records, and the notices and the 
   play(() => {
     (sam, mia) = aboard_in_two_containers()
     sam.send(deliver(["A1"], feb(21)))
-    number = release(mia, titled("Storm", 5, delay("S1", 22, none)))
+    number = release(mia, delay("S1", 22, none))
     expect standings(sam, number) == ["A2 told", "B1 told"]
     correct(sam, "A1", [(stay.0, stay.1, some(stay.2))])
     wait(1m)

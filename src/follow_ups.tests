@@ -1,7 +1,7 @@
 import test_tabs { css }
 import server/scenarios { checkpoint, wait }
 import ./account { joined }
-import ./helpers { delay, feb, letters_to, load, release, standings, titled }
+import ./helpers { delay, feb, letters_to, load, release, standings }
 import ./main { play }
 import ./drafts
 import ./notices
@@ -72,7 +72,7 @@ test "ending a delay takes a final estimate, and a blank one keeps the last" wit
 test "only a final estimate can be 0 days, and then no time was lost" with test_tabs {
   play(() => {
     (sam, mia) = aboard_in_two_containers()
-    number = release(mia, titled("Storm", 5, delay("S1", 20, none)))
+    number = release(mia, delay("S1", 20, none))
     wait(1m)
     since = checkpoint()
     refusal: List<Text> = ["Enter from 1 to 365 days, or leave this blank."]
@@ -132,7 +132,7 @@ test "a box's card doesn't say that no time was lost if another delay may have l
   play(() => {
     (_, mia) = aboard_in_two_containers()
     for number in 1..=2 {
-      expect release(mia, titled("Storm", none, delay("S1", 20, none))) == number
+      expect release(mia, delay("S1", 20, none, days_late: none)) == number
       mia.send(
         Server.follow_ups.end_delay(
           number,

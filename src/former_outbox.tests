@@ -1,7 +1,7 @@
 import server/saved_state
 import server/scenarios { checkpoint, set_peer, start, wait }
 import ./follow_ups
-import ./helpers { letters_to, october_20, release, storm, updates_in }
+import ./helpers { delay, letters_to, release, updates_in }
 import ./main { play_on }
 import ./scenes { all_on_one_pallet }
 
@@ -29,8 +29,8 @@ fn leave_former_jobs(copies: Int) {
 
 test "mail that an older release left waiting still goes, once, with any news since" {
   play_on(after_older_release, () => {
-    (_, mia) = all_on_one_pallet(loaded: october_20)
-    number = release(mia, storm())
+    (_, mia) = all_on_one_pallet()
+    number = release(mia, delay("P1", 2, none))
     wait(1m)
     since = checkpoint()
     start(["COPIES=3"])

@@ -88,13 +88,15 @@ pub fn correct(staff: TestClient, code: Str, stays: [(Str, Int, Int?)]) {
 }
 
 // A notice about the time between two days of February.
-pub fn delay(carrier: Str, start: Int, end: Int?) -> Details {
-  wording = Wording { headline: "Typhoon Ada", message: "We're waiting it out.", days_late: 5 }
+pub fn delay(
+  carrier: Str,
+  start: Int,
+  end: Int?,
+  headline: Headline = "Storm",
+  days_late: DaysLate? = 5,
+) -> Details {
+  wording = Wording { headline, message: "We're waiting it out.", days_late }
   Details { carrier, start: feb(start), end: end.map(feb), wording }
-}
-
-pub fn titled(headline: Headline, days_late: DaysLate?, details: Details) -> Details {
-  Details { ..details, wording: Wording { ..details.wording, headline, days_late } }
 }
 
 // Drafts a notice and releases it. Returns its number.
@@ -119,15 +121,6 @@ pub fn expected(day: Str, may_be_later: Bool = false) -> Arrival {
 pub fn standings(staff: TestClient, number: Int) -> List<Text> {
   staff.send(Server.notices.one(number)).boxes.map(box => "{box.code} {box.standing.name}")
 }
-
-pub const october_20 = utc("2026-10-20T00:00")
-
-pub fn storm(end: Moment? = none) -> Details {
-  wording = Wording { headline: "Storm", message: "We're waiting it out.", days_late: 5 }
-  Details { carrier: "P1", start: utc("2026-11-01T05:00"), end, wording }
-}
-
-pub const storm_end = utc("2026-11-02T20:00")
 
 // Has the relay refuse this person's mail, and take everyone else's.
 pub fn refuse(name: Str) {

@@ -7,7 +7,7 @@ import ./cargo_file
 import ./drafts
 import ./helpers {
   add_box, correct, deeds, delay, deliver, expected, feb, letters_to, load, move_all, release,
-  standings, titled, unload, utc,
+  standings, unload, utc,
 }
 import ./main { play }
 import ./scenes { aboard_in_two_containers }
@@ -49,8 +49,8 @@ test "a ship's containers go to another at one minute, each with one entry, and 
 test "a move retracts the first ship's notice and sends the second's, each with the new day" {
   play(() => {
     (sam, mia) = aboard_in_two_containers()
-    _ = release(mia, titled("Storm", 5, delay("S1", 20, none)))
-    _ = release(mia, titled("Engine", 3, delay("S2", 18, none)))
+    _ = release(mia, delay("S1", 20, none))
+    _ = release(mia, delay("S2", 18, none, headline: "Engine", days_late: 3))
     wait(1m)
     expect sam.send(Server.cargo_file.summary("B1")).arrival == expected("2027-03-15")
 
@@ -254,7 +254,7 @@ test "through any fault, one of two moves is saved whole or neither is, and the 
   play(() => {
     (sam, mia) = aboard_in_two_containers()
     _ = sam.send(Server.cargo.add_carrier(:ship, "S3"))
-    number = release(mia, titled("Storm", 5, delay("S1", 20, none)))
+    number = release(mia, delay("S1", 20, none))
     wait(1m)
     since = checkpoint()
     var saved = List<Text>()

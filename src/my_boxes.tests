@@ -24,12 +24,12 @@ test "a sender sees a notice once it's released, for just those of their boxes t
     number = release(mia, delay("S1", 12, none))
     expect becomes_true(15s, () => tab.is_visible("This affects your box A1 for Lola of ann."))
     expect tab.texts(css(".notice hgroup > *"))
-      == ["Typhoon Ada", "Bad weather · Ship S1", "Since Feb 12, 2027, 12:00 PM"]
+      == ["Storm", "Bad weather · Ship S1", "Since Feb 12, 2027, 12:00 PM"]
     expect tab.texts(css(".box-card .badge")) == ["Delayed about 5 days", "No delays"]
     expect tab.texts(css(".stages li > span")) == ["P1", "C1", "S1", "P2", "Left C1", "Not yet"]
     expect not tab.received_text().contains("\"B1\"")
 
-    tab.click("Mark Typhoon Ada as read")
+    tab.click("Mark Storm as read")
     expect not tab.is_visible("New") and standings(sam, number) == ["A1 read", "B1 told"]
   })
 }

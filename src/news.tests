@@ -146,9 +146,7 @@ fn deliver_or_undo(edit world: Model, edit rng: random.Rng, sam: TestClient) {
 fn release_one(edit world: Model, edit rng: random.Rng, mia: TestClient) {
   (carrier, day, number) = (pick(edit rng, carriers), rng.below(days), world.notices.size + 1)
   end = if rng.below(2) == 0 { some(day + 1) } else { none }
-  var details = delay(carrier, day, end)
-  details.wording.headline = "Typhoon {number}"
-  expect release(mia, details) == number
+  expect release(mia, delay(carrier, day, end, headline: "Typhoon {number}")) == number
   world.notices[number] = ModelNotice { carrier, start: day, end }
   world.settle(:elsewhere)
 }

@@ -4,18 +4,23 @@ import ./account { joined }
 import ./drafts { Details }
 import ./follow_ups
 import ./helpers {
-  bring_relay_back, correct, date, delay, deliver, give, letters_to, march_10, mentions, october_20,
-  release, set_due, standings, storm, storm_end, titled, updates_in, utc,
+  bring_relay_back, correct, date, delay, deliver, give, letters_to, march_10, mentions, release,
+  set_due, standings, updates_in, utc,
 }
 import ./main { play }
 import ./scenes { aboard_in_two_containers, all_on_one_pallet }
 
 with scenarios
 
+// These are in the year before the mail, and the end falls on the next day in the Philippines.
+const october_20 = utc("2026-10-20T00:00")
+const november_1 = utc("2026-11-01T05:00")
+const november_2 = utc("2026-11-02T20:00")
+
 test "a delay that had ended before its release is mailed as over, with its start and its end" {
   play(() => {
     ((_, mia), since) = (all_on_one_pallet(loaded: october_20), checkpoint())
-    _ = release(mia, storm(end: storm_end))
+    _ = release(mia, Details { ..delay("P1", 1, none), start: november_1, end: november_2 })
     [letter] = letters_to("bo", since) else panic("not one")
     expect letter[..4] == [
       "Past delay: Storm",
@@ -29,7 +34,7 @@ test "a delay that had ended before its release is mailed as over, with its star
 test "a mail gives a delay's start, and says that it's over once a manager ends it" {
   play(() => {
     ((_, mia), since) = (all_on_one_pallet(loaded: october_20), checkpoint())
-    number = release(mia, storm())
+    number = release(mia, Details { ..delay("P1", 1, none), start: november_1 })
     [first] = letters_to("bo", since) else panic("not one")
     expect first[..3] == [
       "Delay: Storm",
@@ -38,7 +43,7 @@ test "a mail gives a delay's start, and says that it's over once a manager ends 
     ]
 
     later = checkpoint()
-    mia.send(Server.follow_ups.end_delay(number, "Sailing", storm_end))
+    mia.send(Server.follow_ups.end_delay(number, "Sailing", november_2))
     [second] = letters_to("bo", later) else panic("not one")
     expect second[..4] == [
       "Moving again: Storm",
@@ -61,10 +66,10 @@ fn verdicts(name: Str, since: Checkpoint, subject: Str) -> List<Text> {
 test "a notice's mail gives each box's expected day, and so does its retraction" {
   play(() => {
     ((_, mia), since) = (all_on_one_pallet(due: march_10), checkpoint())
-    number = release(mia, titled("Storm", 5, delay("C1", 10, none)))
+    number = release(mia, delay("C1", 10, none))
     expect verdicts("bo", since, "Delay: Storm")
       == ["This affects your box B1. It is expected on 15 March 2027."]
-    customs = release(mia, titled("Customs", 3, delay("P1", 12, 14)))
+    customs = release(mia, delay("P1", 12, 14, headline: "Customs", days_late: 3))
     expect verdicts("bo", since, "Past delay: Customs")
       == ["This affected your box B1. It is expected on 18 March 2027."]
     mia.send(Server.follow_ups.end_delay(number, "Sailing", none, 20))
@@ -80,7 +85,7 @@ test "a notice's mail gives each box's expected day, and so does its retraction"
 test "an estimate of one day is in the singular, in a mail and on a card" with test_tabs {
   play(() => {
     ((_, mia), since) = (aboard_in_two_containers(), checkpoint())
-    _ = release(mia, titled("Storm", 1, delay("S1", 12, none)))
+    _ = release(mia, delay("S1", 12, none, days_late: 1))
     [letter] = letters_to("bo", since) else panic("not one")
     expect letter.has("Our estimate of the delay is about 1 day.")
     expect letter.has("This affects your box B1. It is expected on 11 March 2027.")
@@ -92,7 +97,7 @@ test "a mail says when a day may be later, and when it's over" {
   play(() => {
     ((sam, mia), since) = (all_on_one_pallet(due: march_10), checkpoint())
     set_due(sam, "A2", date("2027-02-28"))
-    _ = release(mia, titled("Storm", none, delay("C1", 10, none)))
+    _ = release(mia, delay("C1", 10, none, days_late: none))
     expect verdicts("ann", since, "Delay: Storm") == [
       "This affects your box A1. It is expected on 10 March 2027 or later.",
       "This affects your box A2. It was expected on 28 February 2027 or later.",
@@ -105,8 +110,8 @@ test "a notice covers a box until the minute of its delivery, and its mail gives
     ((sam, mia), since, at) =
       (all_on_one_pallet(due: march_10), checkpoint(), utc("2027-02-20T18:00"))
     sam.send(deliver(["A1", "A2"], at))
-    later = release(mia, Details { ..storm(), start: at })
-    earlier = release(mia, Details { ..storm(), start: at - 1m })
+    later = release(mia, Details { ..delay("P1", 2, none), start: at })
+    earlier = release(mia, Details { ..delay("P1", 2, none), start: at - 1m })
     expect standings(sam, later) == ["B1 told"]
     expect standings(sam, earlier) == ["A1 told", "A2 told", "B1 told"]
     expect verdicts("ann", since, "Delay: Storm") == [
@@ -128,8 +133,8 @@ const only_lost: List<Text> = [
 
 // Returns Sam and Mia, once Storm and an update have been mailed.
 fn storm_mailed() -> (TestClient, TestClient) {
-  (sam, mia) = all_on_one_pallet(loaded: october_20)
-  mia.send(Server.follow_ups.post_update(release(mia, storm()), "Still waiting", 9))
+  (sam, mia) = all_on_one_pallet()
+  mia.send(Server.follow_ups.post_update(release(mia, delay("P1", 2, none)), "Still waiting", 9))
   wait(1m)
   (sam, mia)
 }

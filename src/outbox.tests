@@ -7,8 +7,7 @@ import ./cargo_file
 import ./coverage { Alert }
 import ./follow_ups
 import ./helpers {
-  bring_relay_back, correct, delay, deliver, feb, give, letters_to, mentions, release, titled, undo,
-  unload,
+  bring_relay_back, correct, delay, deliver, feb, give, letters_to, mentions, release, undo, unload,
 }
 import ./main { play }
 import ./my_boxes
@@ -24,7 +23,7 @@ test "each affected sender gets one mail that names only their boxes, even with 
     ((_, mia), since) = (aboard_without_a2(), checkpoint())
     _ = release(mia, delay("C1", 6, none))
     ([ann], [bo]) = (letters_to("ann", since), letters_to("bo", since)) else panic("not one each")
-    expect ann[0] == "Delay: Typhoon Ada" and mentions(ann, "about 5 days")
+    expect ann[0] == "Delay: Storm" and mentions(ann, "about 5 days")
     expect mentions(ann, "This affects your box A1.") and mentions(ann, "This affects your box A2.")
     expect mentions(bo, "This affects your box B1.")
     expect not mentions(ann, "box B1") and not mentions(bo, "box A")
@@ -49,13 +48,13 @@ test "a retraction is mailed to its sender alone, and an update only to those st
     mia.send(Server.follow_ups.post_update(number, "Still waiting", 9))
     ([update], [retraction]) =
       (letters_to("ann", since), letters_to("bo", since)) else panic("not one each")
-    expect update[0] == "Update: Typhoon Ada" and mentions(update, "about 9 days")
-    expect retraction[0] == "Retracted: Typhoon Ada"
+    expect update[0] == "Update: Storm" and mentions(update, "about 9 days")
+    expect retraction[0] == "Retracted: Storm"
     expect mentions(retraction, "This doesn't apply to your box B1.")
 
     later = checkpoint()
     correct(sam, "A2", [])
-    expect letters_to("ann", later)[0][0] == "Correction: Typhoon Ada"
+    expect letters_to("ann", later)[0][0] == "Correction: Storm"
   })
 }
 
@@ -67,7 +66,7 @@ test "a box's real sender is told of its delay once its label is put right" {
     since = checkpoint()
     give(sam, "B1", "cy")
     expect mentions(letters_to("cy", since)[0], "This affects your box B1.")
-    expect letters_to("bo", since).map(it => it[0]) == ["Retracted: Typhoon Ada"]
+    expect letters_to("bo", since).map(it => it[0]) == ["Retracted: Storm"]
   })
 }
 
@@ -86,7 +85,7 @@ test "a sender whose box comes back to them is mailed the retraction that it had
 
     give(sam, "B1", "bo")
     [mail] = letters_to("bo", since) else panic("not one")
-    expect mail[0] == "Retracted: Typhoon Ada"
+    expect mail[0] == "Retracted: Storm"
     expect mentions(mail, "This doesn't apply to your box B1.")
   })
 }
@@ -104,7 +103,7 @@ test "mail outlasts an outage and a restart, and says what's true when it goes" 
     start([])
     wait(15m)
     expect letters_to("ann", since).size == 1
-    expect letters_to("bo", since).map(it => it[0]) == ["Retracted: Typhoon Ada"]
+    expect letters_to("bo", since).map(it => it[0]) == ["Retracted: Storm"]
   })
 }
 
@@ -112,7 +111,7 @@ test "both kinds of mail wait side by side through a restart, each with its own 
   play(() => {
     ((sam, mia), since) = (aboard_in_two_containers(), checkpoint())
     set_peer("smtp", :down)
-    number = release(mia, titled("Storm", 5, delay("S1", 12, none)))
+    number = release(mia, delay("S1", 12, none))
     sam.send(deliver(["B1"], feb(20)))
     sam.send(undo("B1", feb(20)))
     kill()

@@ -2,7 +2,7 @@ import test_tabs { css }
 import server/scenarios { becomes_true, checkpoint, wait }
 import ./account { joined }
 import ./follow_ups
-import ./helpers { add_box, date, delay, deliver, feb, march_10, release, set_due, titled }
+import ./helpers { add_box, date, delay, deliver, feb, march_10, release, set_due }
 import ./main { play }
 import ./notices
 import ./scenes { aboard_in_two_containers, aboard_without_a2, all_on_one_pallet }
@@ -28,7 +28,7 @@ test "boxes are overdue once their day is over, which mails nobody" with test_ta
 
     sam.send(deliver(["A1"], none))
     expect becomes_true(5s, () => board.texts(css(".stats dd")).last() == "2")
-    _ = release(mia, titled("Storm", 5, delay("C1", 10, none)))
+    _ = release(mia, delay("C1", 10, none))
     expect becomes_true(5s, () => board.texts(css(".stats dd")).last() == "0")
   })
 }
@@ -48,7 +48,7 @@ test "staff list the overdue boxes, earliest first, with where each is" with tes
     }
 
     _ = release(mia, delay("S1", 12, none))
-    _ = release(mia, titled("Strike", none, delay("P2", 12, none)))
+    _ = release(mia, delay("P2", 12, none, headline: "Strike", days_late: none))
     tab.reload()
     expect tab.texts(css("tbody .row-link")) == ["B1", "A2", "A1", "D1"]
     expect tab.texts(css("tbody .day"))
@@ -114,7 +114,7 @@ test "whatever its notices say, nothing but a notice reassures the sender of an 
     set_due(sam, "A2", date("2027-02-10"))
     if is_other_delivered { sam.send(deliver(["A1"], none)) }
     if history is not :nothing {
-      number = release(mia, titled("Storm", none, delay("S1", 12, none)))
+      number = release(mia, delay("S1", 12, none, days_late: none))
       match history {
         :retracted => mia.send(Server.follow_ups.withdraw(number, "Wrong ship"))
         :ended(days) => mia.send(Server.follow_ups.end_delay(number, "Sailing", none, days))

@@ -3,7 +3,7 @@ import tasks
 import server/scenarios { checkpoint, set_peer, stored_rows, wait }
 import ./boxes
 import ./follow_ups
-import ./helpers { give, label_for, letters_to, october_20, release, storm, storm_end, updates_in }
+import ./helpers { delay, feb, give, label_for, letters_to, release, updates_in }
 import ./main { play }
 import ./notices
 import ./scenes { all_on_one_pallet }
@@ -12,9 +12,9 @@ with scenarios
 
 test "updates that were posted in an outage arrive as one mail, and the next as another" {
   play(() => {
-    (_, mia) = all_on_one_pallet(loaded: october_20)
+    (_, mia) = all_on_one_pallet()
     set_peer("smtp", :down)
-    number = release(mia, storm())
+    number = release(mia, delay("P1", 2, none))
     for message in ["One", "Two", "Three"] {
       mia.send(Server.follow_ups.post_update(number, message, none))
       wait(1m)
@@ -37,9 +37,9 @@ test "updates that were posted in an outage arrive as one mail, and the next as 
 
 test "news that comes while a mail is being sent gets one more, after it" {
   play(() => {
-    ((_, mia), since) = (all_on_one_pallet(loaded: october_20), checkpoint())
+    ((_, mia), since) = (all_on_one_pallet(), checkpoint())
     set_peer("smtp", :slow(10s))
-    number = release(mia, storm())
+    number = release(mia, delay("P1", 2, none))
     wait(2s)
     set_peer("smtp", :ok)
     for message in ["One", "Two"] {
@@ -53,9 +53,9 @@ test "news that comes while a mail is being sent gets one more, after it" {
 test "a refused mail's 30 days count from its latest news" {
   (days, delivered) = each((29, 1), (31, 0))
   play(() => {
-    (_, mia) = all_on_one_pallet(loaded: october_20)
+    (_, mia) = all_on_one_pallet()
     set_peer("smtp", :status(550))
-    number = release(mia, storm())
+    number = release(mia, delay("P1", 2, none))
     wait(24h * 20)
     mia.send(Server.follow_ups.post_update(number, "One", none))
     wait(24h * days)
@@ -68,8 +68,8 @@ test "a refused mail's 30 days count from its latest news" {
 
 test "a loss is told once, though more news comes while that mail is being sent" {
   play(() => {
-    (sam, mia) = all_on_one_pallet(loaded: october_20)
-    number = release(mia, storm())
+    (sam, mia) = all_on_one_pallet()
+    number = release(mia, delay("P1", 2, none))
     wait(1m)
     since = checkpoint()
     set_peer("smtp", :slow(10s))
@@ -82,9 +82,9 @@ test "a loss is told once, though more news comes while that mail is being sent"
 
 test "a box that's given away while its mail is being sent is taken back by the next" {
   play(() => {
-    ((sam, mia), since) = (all_on_one_pallet(loaded: october_20), checkpoint())
+    ((sam, mia), since) = (all_on_one_pallet(), checkpoint())
     set_peer("smtp", :slow(10s))
-    _ = release(mia, storm())
+    _ = release(mia, delay("P1", 2, none))
     wait(2s)
     set_peer("smtp", :ok)
     give(sam, "B1", "cy")
@@ -93,17 +93,17 @@ test "a box that's given away while its mail is being sent is taken back by the 
 }
 
 test "news that comes during a mail's last try isn't given up with it" {
-  written = with_news(none, ["B1"], storm_end)
+  written = with_news(none, ["B1"], feb(1))
   ending = Ending { is_taken: false, news_count: written.news_count }
   expect written.after(ending)?.is_given_up == true
-  expect with_news(written, ["B1"], storm_end).after(ending)?.is_given_up == false
+  expect with_news(written, ["B1"], feb(1)).after(ending)?.is_given_up == false
 }
 
 test "whatever fails while people act at once, each sender's last mail has all of their news" {
   set_time_limit(3m)
   play(() => {
-    ((sam, mia), since) = (all_on_one_pallet(loaded: october_20), checkpoint())
-    number = release(mia, storm())
+    ((sam, mia), since) = (all_on_one_pallet(), checkpoint())
+    number = release(mia, delay("P1", 2, none))
     wait(1m)
     relabel = Server.boxes.relabel("B1", Edit.of(label_for("bo"), label_for("cy")))
     simulate(() => {
