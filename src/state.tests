@@ -4,27 +4,44 @@ import ../share/period { Period }
 import ./coverage { Alert }
 import ./helpers { march_10 }
 import ./notice { Event, Notice, Status, Wording }
+import ./unsent { Envelope }
 
 const noon = Moment.from_seconds(43_200)
 const manager = Role.manager.rank()
 const staff = Role.staff.rank()
+const anns_mail = Envelope.about_notice(1, "ann@example.com")
 
-// Returns whether the rules let `user_id` make this edit. It starts from two empty pallets, a box
-// of Ann's, and a released notice that has been retracted for that box. Her mail is waiting.
-fn is_allowed(user_id: Str, role: Int = 0, make_edit: fn(edit State)) -> Bool {
-  var before = State {}
-  before.records.insert("P1", Cargo { kind: :pallet })
-  before.records.insert("B1", Cargo { kind: :box })
-  before.notices.insert(1, notice_on("P3", :released))
-  before.alerts.insert((1, "B1"), Alert { retraction: :elsewhere, news_at: noon })
-  before.records.insert("P3", Cargo { kind: :pallet })
-  before.boxes.insert("B1", box_of("ann"))
-  before.addresses.insert("ann", "ann@example.com")
-  before.unsent.insert((1, "ann@example.com"), unsent.with_news(none, ["B1"], noon))
+// Returns whether the rules let `user_id` make this edit, at noon.
+fn rules_allow(before: State, user_id: Str, role: Int, make_edit: fn(edit State)) -> Bool {
   var after = copy before, tx = saved_state.fake_tx(user_id, noon, role)
   make_edit(edit after)
   saved_state.run_rules(before, after, edit tx)
   tx.broken_rule is none
+}
+
+fn with_pallets(codes: [Text]) -> State {
+  var rows = State {}
+  for code in codes { rows.records.insert(code, Cargo { kind: :pallet }) }
+  rows
+}
+
+// Ann's box B1 has never been loaded.
+fn with_box(pallets: [Text]) -> State {
+  var rows = with_pallets(pallets)
+  rows.records.insert("B1", Cargo { kind: :box })
+  rows.boxes.insert("B1", box_of("ann"))
+  rows
+}
+
+// The same as `rules_allow`, from two empty pallets, Ann's box, and a released notice that has been
+// retracted for that box. Her mail is waiting.
+fn is_allowed(user_id: Str, role: Int = 0, make_edit: fn(edit State)) -> Bool {
+  var before = with_box(["P1", "P3"])
+  before.notices.insert(1, notice_on("P3", :released))
+  before.alerts.insert((1, "B1"), Alert { retraction: :elsewhere, news_at: noon })
+  before.addresses.insert("ann", "ann@example.com")
+  unsent.put(edit before.unsent, anns_mail, unsent.with_news(none, ["B1"], noon))
+  rules_allow(before, user_id, role, make_edit)
 }
 
 fn box_of(sender: Str) -> Private<Box> {
@@ -84,18 +101,19 @@ test "each change to the loading records is logged, under its author's name" {
 const on_p1 = Stay { carrier: "P1", period: Period { start: noon } }
 const on_p2 = Stay { carrier: "P2", period: Period { start: noon } }
 
-// B1 starts on P1, which the log has. Returns whether Sam may give it these stays, with these
-// entries in the log.
+// B1 is on P1, which the log has, and P2 is empty.
+fn with_loaded_box() -> State {
+  var rows = with_box(["P1", "P2"])
+  force_stay(edit rows, "P1", on_p1.period)
+  rows
+}
+
+// Returns whether Sam may give the loaded box these stays, with these entries in the log.
 fn may_log(stays: List<Stay>, entries: [LogEntry], code: Str = "B1", from: Int = 1) -> Bool {
-  var before = State {}
-  for pallet in ["P1", "P2"] { before.records.insert(pallet, Cargo { kind: :pallet }) }
-  before.boxes.insert("B1", box_of("ann"))
-  force_stay(edit before, "P1", on_p1.period)
-  var after = copy before, tx = saved_state.fake_tx("sam", noon, staff)
-  after.records.put("B1", Cargo { kind: :box, stays })
-  for offset, logged in entries { after.log.put((code, from + offset), logged) }
-  saved_state.run_rules(before, after, edit tx)
-  tx.broken_rule is none
+  rules_allow(with_loaded_box(), "sam", staff, current => {
+    current.records.put("B1", Cargo { kind: :box, stays })
+    for offset, logged in entries { current.log.put((code, from + offset), logged) }
+  })
 }
 
 test "an entry in the log has to say just what was removed and added" {
@@ -164,41 +182,26 @@ test "cargo is only ever inside a registered carrier of the next size" {
   }))
 }
 
-test "a carrier that has held something isn't removed, or made another kind" {
-  var before = State {}
-  before.records.insert("P1", Cargo { kind: :pallet })
-  before.boxes.insert("B1", box_of("ann"))
-  force_stay(edit before, "P1", on_p1.period)
-  var after = copy before, tx = saved_state.fake_tx("sam", noon, staff)
-  if each(true, false) {
-    after.records.remove("P1")
+// Returns whether Sam may remove the pallet, or else make it a ship.
+fn may_do_away_with(before: State, code: Str, is_removed: Bool) -> Bool {
+  rules_allow(before, "sam", staff, current => if is_removed {
+    current.records.remove(code)
   } else {
-    after.records.put("P1", Cargo { kind: :ship })
-  }
+    current.records.put(code, Cargo { kind: :ship })
+  })
+}
 
-  saved_state.run_rules(before, after, edit tx)
-  expect tx.broken_rule is not none
+test "a carrier that has held something isn't removed, or made another kind" {
+  expect not may_do_away_with(with_loaded_box(), "P1", each(true, false))
 }
 
 test "nothing that the log or a notice names is removed, or made another kind" {
-  var before = State {}
-  for pallet in ["P1", "P2", "P3", "UNUSED"] {
-    before.records.insert(pallet, Cargo { kind: :pallet })
-  }
-
+  var before = with_pallets(["P1", "P2", "P3", "UNUSED"])
   before.log.insert(("P1", 0), entry([], []))
   before.log.insert(("B1", 0), entry([], [on_p2]))
   before.notices.insert(1, notice_on("P3", :draft))
-  var after = copy before, tx = saved_state.fake_tx("sam", noon, staff)
   code = each("P1", "P2", "P3", "UNUSED")
-  if each(true, false) {
-    after.records.remove(code)
-  } else {
-    after.records.put(code, Cargo { kind: :ship })
-  }
-
-  saved_state.run_rules(before, after, edit tx)
-  expect (tx.broken_rule is none) == (code == "UNUSED")
+  expect may_do_away_with(before, code, each(true, false)) == (code == "UNUSED")
 }
 
 test "every box has a label, and nothing else does" {
@@ -225,15 +228,12 @@ test "only a manager changes a notice" {
 // Returns whether the rules let a manager save this in place of a draft about P1, along with
 // another edit.
 fn may_release(sent: Notice, make_edit: fn(edit State)) -> Bool {
-  var before = State {}
-  before.records.insert("B1", Cargo { kind: :box })
-  before.boxes.insert("B1", box_of("ann"))
+  var before = with_box([])
   before.notices.insert(1, notice_on("P1", :draft))
-  var after = copy before, tx = saved_state.fake_tx("mia", noon, manager)
-  after.notices.put(1, sent)
-  make_edit(edit after)
-  saved_state.run_rules(before, after, edit tx)
-  tx.broken_rule is none
+  rules_allow(before, "mia", manager, current => {
+    current.notices.put(1, sent)
+    make_edit(edit current)
+  })
 }
 
 test "a notice goes out as it was drafted, in a change that leaves the cargo alone" {
@@ -257,10 +257,9 @@ fn may_change(end: Moment?, status: Status = :released, make_edit: fn(edit Notic
   var before = State {}
   period = Period { start: noon - 3h, end }
   before.notices.insert(1, Notice { ..notice_on("P1", status), period, events: [post] })
-  var after = copy before, tx = saved_state.fake_tx("mia", noon, manager)
-  _ = after.notices.update(1, notice => make_edit(edit notice))
-  saved_state.run_rules(before, after, edit tx)
-  tx.broken_rule is none
+  rules_allow(before, "mia", manager, current => {
+    _ = current.notices.update(1, notice => make_edit(edit notice))
+  })
 }
 
 // The same, for a change that comes with a post.
@@ -317,9 +316,12 @@ test "a sender can't touch anyone else's alerts" {
 }
 
 test "nobody can clear news that hasn't been mailed" {
-  key = (1, Text("ann@example.com"))
   other_news = unsent.with_news(none, ["B2"], noon)
-  expect is_allowed("", current => current.unsent.remove(key))
-  expect not is_allowed("mia", manager, current => current.unsent.remove(key))
-  expect not is_allowed("mia", manager, current => current.unsent.put(key, other_news))
+  expect is_allowed("", current => unsent.remove(edit current.unsent, anns_mail))
+  expect not is_allowed("mia", manager, current => unsent.remove(edit current.unsent, anns_mail))
+  expect not is_allowed(
+    "mia",
+    manager,
+    current => unsent.put(edit current.unsent, anns_mail, other_news),
+  )
 }
