@@ -19,8 +19,10 @@ VOYAGES = int(os.environ.get("VOYAGES", "1"))
 CONTAINERS, PALLETS_EACH, BOXES_EACH, SENDERS = 10, 20, 20, 1500
 PALLETS = CONTAINERS * PALLETS_EACH
 BOXES = PALLETS * BOXES_EACH
+ABOARD = BOXES - BOXES // CONTAINERS  # once a container has been left behind
 ADMIN = {"email": "admin@example.com", "password": "a-long-password"}
 REFUSED = "sender7@example.com"
+REACHABLE = list({f"sender{n}@example.com" for n in range(SENDERS)} - {REFUSED})
 
 
 class Relay(socketserver.StreamRequestHandler):
@@ -124,73 +126,78 @@ def sail(server, voyage):
     return number
 
 
-def check(server):
-    server.call("account/sign_in", **ADMIN)
+def register_carriers(server):
     for kind, count in [("pallet", PALLETS), ("container", CONTAINERS), ("ship", 1)]:
         for n in range(count):
             server.call("cargo/add_carrier", kind=kind, code=f"{kind[0]}{n}")
+
+
+def sail_all_voyages(server):
+    """The last one's load stays aboard. Returns the number of its notice."""
     for voyage in range(VOYAGES - 1):
         sail(server, voyage)
         for carrier, items in loads(voyage):
             server.call("loading/unload", carrier=carrier, items=items, at=day(voyage, 20))
-    number = sail(server, VOYAGES - 1)
+    return sail(server, VOYAGES - 1)
 
-    # One container missed the ship.
+
+def leave_a_container_behind(server):
     lines = server.call("cargo_file/summary", code="C0")["lines"]
     server.call("corrections/correct", code="C0", lines={"was": lines, "now": lines[:-1]}, reason="Left behind")
+
+
+def restart_with_mail_waiting(server):
     assert server.call("notices/board")["past"][0]["mail"] == {"waiting": SENDERS, "refused": 0}
     server.stop()
     Relay.is_open = True
     server.start()
 
-    left_behind = BOXES // CONTAINERS
+
+def check_counts(server, number):
     standings = [box["standing"] for box in server.call("notices/one", number=number)["boxes"]]
-    assert (standings.count("told"), standings.count("retracted")) == (BOXES - left_behind, left_behind)
-    assert server.call("cargo_file/contents", code="S0")["box_count"] == BOXES - left_behind
+    assert (standings.count("told"), standings.count("retracted")) == (ABOARD, BOXES - ABOARD)
+    assert server.call("cargo_file/contents", code="S0")["box_count"] == ABOARD
     assert server.call("notices/board")["past"][0]["reach"]["sender_count"] == SENDERS
     assert server.call("cargo/list", kind="box", query={"search": "sender1499@"})["total"] == 2 * VOYAGES
     assert server.call("cargo/list", kind="pallet", query={})["rows"][0]["item_count"] == BOXES_EACH
 
-    # The release and the correction arrive as one mail for each sender.
+
+def check_notice_mail(server, number):
+    """The release and the correction arrive as one mail for each sender."""
     deadline = time.monotonic() + 120 * VOYAGES
     while any(notice["mail"]["waiting"] for notice in server.call("notices/board")["past"]):
         assert time.monotonic() < deadline, "the mail didn't go"
         time.sleep(0.2)
-    others = {f"sender{n}@example.com" for n in range(SENDERS)} - {REFUSED}
-    assert sorted(Relay.readers) == sorted(list(others) * VOYAGES)
+    assert sorted(Relay.readers) == sorted(REACHABLE * VOYAGES)
     boxes = server.call("notices/one", number=number)["boxes"]
     assert all(box.get("mark") == ("refused" if box["email"] == REFUSED else None) for box in boxes)
-    return number
+    Relay.readers.clear()
 
 
 def wait_for_one_mail_each(server):
-    others = {f"sender{n}@example.com" for n in range(SENDERS)} - {REFUSED}
     server.connection.close()  # It would be left idle for too long.
     deadline = time.monotonic() + 120
-    while len(Relay.readers) < len(others):
+    while len(Relay.readers) < len(REACHABLE):
         assert time.monotonic() < deadline, "the mail didn't go"
         time.sleep(0.2)
-    assert sorted(Relay.readers) == sorted(others)
+    assert sorted(Relay.readers) == sorted(REACHABLE)
     Relay.readers.clear()
 
 
 def check_moves(server, number):
     """Both moves come before the storm, so the first retracts it and the second sends it again."""
-    Relay.readers.clear()
-    aboard = BOXES - BOXES // CONTAINERS
     server.call("cargo/add_carrier", kind="ship", code="S1")
-    for source, target, at, covered in [("S0", "S1", 2, 0), ("S1", "S0", 3, aboard)]:
+    for source, target, at, covered in [("S0", "S1", 2, 0), ("S1", "S0", 3, ABOARD)]:
         assert server.call("moves/move_all", source=source, target=target, at=day(VOYAGES - 1, at)) == CONTAINERS - 1
-        assert server.call("cargo_file/contents", code=target)["box_count"] == aboard
+        assert server.call("cargo_file/contents", code=target)["box_count"] == ABOARD
         assert server.call("notices/one", number=number)["summary"]["reach"]["box_count"] == covered
         wait_for_one_mail_each(server)
 
 
 def check_arrivals(server):
-    aboard = BOXES - BOXES // CONTAINERS
     due = (datetime.now() - timedelta(days=10)).date().isoformat()
-    assert server.call("due_days/set_inside", carrier="S0", due=due) == aboard
-    assert server.call("overdue/count") == server.call("overdue/list", query={})["total"] == aboard
+    assert server.call("due_days/set_inside", carrier="S0", due=due) == ABOARD
+    assert server.call("overdue/count") == server.call("overdue/list", query={})["total"] == ABOARD
     wait_for_one_mail_each(server)
 
     codes, at = [f"B{VOYAGES - 1}-{box}" for box in range(BOXES)], day(VOYAGES - 1, 20)
@@ -207,7 +214,13 @@ with tempfile.TemporaryDirectory() as folder, RelayServer(("127.0.0.1", 0), Rela
     server = Server(f"{folder}/data", relay.server_address[1])
     server.start()
     try:
-        number = check(server)
+        server.call("account/sign_in", **ADMIN)
+        register_carriers(server)
+        number = sail_all_voyages(server)
+        leave_a_container_behind(server)
+        restart_with_mail_waiting(server)
+        check_counts(server, number)
+        check_notice_mail(server, number)
         check_moves(server, number)
         check_arrivals(server)
     finally:
