@@ -1,7 +1,6 @@
 // Who has news of a due day or a delivery. news.stet mails them.
 import time { Date }
-import ./changes
-import ./news
+import ./changes { is_one_change }
 import ./state { State }
 import ./unsent { Envelope, has_unsent }
 
@@ -31,20 +30,22 @@ pub fn addressed(before: State, after: State) -> List<(Envelope, Text)> {
     if result.has((envelope, code)) { is_news_for(before, after, envelope, code) }
   }
 
-  claim if news.is_one_change(before, after) {
+  claim if is_one_change(before, after) {
     every envelope: Envelope, code: Text {
       if is_news_for(before, after, envelope, code) { result.has((envelope, code)) }
     }
   }
 
   touched = touched_codes(before, after)
-  lost = touched.filter(code => is_lost(before, after, code))
-  changed = touched.filter(code => is_lost(before, after, code) or has_changed(before, after, code))
+  lost = touched.filter(code => is_lost_while_followed(before, after, code))
+  changed = touched.filter(
+    code => is_lost_while_followed(before, after, code) or has_changed(before, after, code)
+  )
   to_senders(before, lost) + to_senders(after, changed)
 }
 
 fn touched_codes(before: State, after: State) -> List<Text> {
-  claim if news.is_one_change(before, after) {
+  claim if is_one_change(before, after) {
     every code: Text {
       result.has(code)
         or (dates(before, code) == dates(after, code)
@@ -66,7 +67,7 @@ fn has_changed(before: State, after: State, code: Str) -> Bool {
 }
 
 // The box has been given away or removed, and its sender may believe something of its arrival.
-fn is_lost(before: State, after: State, code: Str) -> Bool {
+fn is_lost_while_followed(before: State, after: State, code: Str) -> Bool {
   claim result
     == (before.boxes.row(code)?.owner != after.boxes.row(code)?.owner and is_followed(before, code))
 

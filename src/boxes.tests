@@ -32,7 +32,7 @@ test "a box waits for its sender to join, however their address was written" wit
   })
 }
 
-test "a corrected address moves the box to its real sender, who may have been invited" {
+test "a corrected address gives the box to its real sender, who may have been invited" {
   play(() => {
     (sam, ann, bo) = (invited("sam", :staff).0, joined("ann"), invited("bo").0)
     add_box(sam, "B1", "ann")

@@ -1,4 +1,6 @@
+// What the current change has done to the tables.
 import server/store
+import ./state { State }
 
 // Returns the keys of the rows that the current change has added, edited or removed.
 pub fn keys<K: store.SavedKey + Key + Copy, V: Copy + Owned + Equal, By: store.Indexes<K, V>>(
@@ -23,4 +25,14 @@ pub fn keys<K: store.SavedKey + Key + Copy, V: Copy + Owned + Equal, By: store.I
   }
 
   changed
+}
+
+// A table only knows what has changed since the change began. So a claim that nothing is missed
+// needs `after` to have come from `before`, in each table that news can come from.
+pub spec fn is_one_change(before: State, after: State) -> Bool {
+  after.alerts.has_same_origin(before.alerts)
+    and after.notices.has_same_origin(before.notices)
+    and after.records.has_same_origin(before.records)
+    and after.boxes.has_same_origin(before.boxes)
+    and after.due_days.has_same_origin(before.due_days)
 }

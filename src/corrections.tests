@@ -27,7 +27,7 @@ test "a correction that makes no sense is explained, and changes nothing" {
   })
 }
 
-test "a correction can't come from a sender, or undo a move that its author hadn't seen" {
+test "a correction can't come from a sender, or undo an unloading that its author hadn't seen" {
   play(() => {
     (sam, _) = aboard_without_a2()
     seen = sam.send(Server.cargo_file.summary("A1")).lines

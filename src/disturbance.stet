@@ -5,15 +5,15 @@ import ./notice { Notice }
 import ./records { Records }
 import ./tracing { direct_carriers, is_ever_inside }
 
-// Returns whether any of the rows that have `moved` now says something else about the notice's
-// period, and was inside its carrier then, by either account. If none does, the notice covers the
-// same boxes as it did.
-pub fn is_disturbed(before: Records, after: Records, moved: Set<Text>, notice: Notice) -> Bool {
-  claim if not result and lists_changes(moved, before, after) {
+// Returns whether any of the `changed` rows now says something else about the notice's period, and
+// was inside its carrier then, by either account. If none does, the notice covers the same boxes as
+// it did.
+pub fn is_disturbed(before: Records, after: Records, changed: Set<Text>, notice: Notice) -> Bool {
+  claim if not result and lists_changes(changed, before, after) {
     keeps_contents(before, after, notice) and keeps_contents(after, before, notice)
   }
 
-  for code in moved {
+  for code in changed {
     if matters(before, after, code, notice) { return true }
   }
 
@@ -22,8 +22,8 @@ pub fn is_disturbed(before: Records, after: Records, moved: Set<Text>, notice: N
   false
 }
 
-pub spec fn lists_changes(moved: Set<Text>, before: Records, after: Records) -> Bool {
-  every code: Text { moved.has(code) or before.row(code) == after.row(code) }
+pub spec fn lists_changes(changed: Set<Text>, before: Records, after: Records) -> Bool {
+  every code: Text { changed.has(code) or before.row(code) == after.row(code) }
 }
 
 fn matters(before: Records, after: Records, code: Str, notice: Notice) -> Bool {

@@ -16,7 +16,7 @@ pub spec fn is_exact(state: State) -> Bool {
 pub proof fn starts_exact() { claim is_exact(State {}) }
 
 pub fn stays_exact(before: State, after: State) -> Bool {
-  claim if result and is_one_change(before, after) and is_exact(before) { is_exact(after) }
+  claim if result and is_coverage_tracked(before, after) and is_exact(before) { is_exact(after) }
 
   follows_alerts(before, after)
     and follows_notices(before, after)
@@ -24,7 +24,7 @@ pub fn stays_exact(before: State, after: State) -> Bool {
 }
 
 fn follows_alerts(before: State, after: State) -> Bool {
-  claim if result and is_one_change(before, after) {
+  claim if result and is_coverage_tracked(before, after) {
     every number: Int, code: Text {
       stands(before.alerts, number, code) == stands(after.alerts, number, code)
         or stands(after.alerts, number, code) == covers(after.records, after.notices, number, code)
@@ -39,7 +39,7 @@ fn follows_alerts(before: State, after: State) -> Bool {
 }
 
 fn follows_notices(before: State, after: State) -> Bool {
-  claim if result and is_one_change(before, after) {
+  claim if result and is_coverage_tracked(before, after) {
     every number: Int {
       before.notices.row(number) == after.notices.row(number) or is_exact_for(after, number)
     }
@@ -52,8 +52,8 @@ fn follows_notices(before: State, after: State) -> Bool {
   true
 }
 
-// A table only knows what has changed since the change began.
-spec fn is_one_change(before: State, after: State) -> Bool {
+// This asks less than `changes.is_one_change`, since coverage rests on only three tables.
+spec fn is_coverage_tracked(before: State, after: State) -> Bool {
   after.records.has_same_origin(before.records)
     and after.notices.has_same_origin(before.notices)
     and after.alerts.has_same_origin(before.alerts)
@@ -85,30 +85,30 @@ fn has_right_boxes(state: State, number: Int) -> Bool {
   alerted.has_all(covered) and covered.has_all(alerted)
 }
 
-// Tests each notice that was already there, if the change has moved anything in or out of its
-// reach.
+// Tests each notice that was already there, if the change has put anything in its reach or taken
+// anything out.
 fn follows_records(before: State, after: State) -> Bool {
-  claim if result and is_one_change(before, after) {
+  claim if result and is_coverage_tracked(before, after) {
     every number: Int { is_settled(before, after, number) }
   }
 
-  moved = changes.keys(before.records, after.records)
+  changed = changes.keys(before.records, after.records)
   for number in before.notices.all().keys() {
-    if not follows(before, after, moved, number) { return false }
+    if not follows(before, after, changed, number) { return false }
   }
 
   true
 }
 
-fn follows(before: State, after: State, moved: Set<Text>, number: Int) -> Bool {
-  claim if result and lists_changes(moved, before.records, after.records) {
+fn follows(before: State, after: State, changed: Set<Text>, number: Int) -> Bool {
+  claim if result and lists_changes(changed, before.records, after.records) {
     is_settled(before, after, number)
   }
 
-  if moved.is_empty() { return true }
+  if changed.is_empty() { return true }
   notice = before.notices.get(number) else return true
   notice.status is not :released
-    or not is_disturbed(before.records, after.records, moved, notice)
+    or not is_disturbed(before.records, after.records, changed, notice)
     or has_right_boxes(after, number)
 }
 

@@ -35,7 +35,7 @@ test "an alert can't be given to a box that was elsewhere, or taken from one tha
   expect passes(current => current.alerts.put((1, "B1"), Alert { ..told, is_read: true }))
 }
 
-test "a pallet can't move in or out unless its boxes' senders are told" {
+test "a pallet can't go in or out unless its boxes' senders are told" {
   expect not passes(current => current.records.put("P1", Cargo { kind: :pallet }))
   loaded = Cargo { kind: :pallet, stays: inside("C1") }
   expect not passes(current => current.records.put("P2", loaded))

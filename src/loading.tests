@@ -113,7 +113,7 @@ test "staff scan boxes onto a pallet at a time in their own zone, and unload the
   })
 }
 
-test "a box moves to another pallet once, even if a reply is lost" with test_tabs {
+test "a box goes to another pallet once, even if a reply is lost" with test_tabs {
   play(() => {
     tab = aboard_without_a2().0.open_tab("/cargo/A1")
     tab.click("Unload from P1")

@@ -2,7 +2,7 @@
 // transaction, so no mutation can forget to.
 import server/saved_state { Tx }
 import ./arrival_news
-import ./changes
+import ./changes { is_one_change }
 import ./coverage { AlertKey, Alerts, is_standing, stands }
 import ./exactness { is_exact }
 import ./outbox
@@ -76,7 +76,7 @@ spec fn has_come_back(before: State, after: State, code: Str) -> Bool {
 
 // The box has been taken from a sender while the notice covered it, or before they were mailed its
 // retraction.
-spec fn is_lost(before: State, after: State, number: Int, code: Str) -> Bool {
+spec fn is_lost_while_alerted(before: State, after: State, number: Int, code: Str) -> Bool {
   has_new_sender(before, after, code)
     and before.boxes.row(code) is some(box)
     and before.alerts.row((number, code)) is some(alert)
@@ -91,22 +91,13 @@ spec fn is_news_for(before: State, after: State, envelope: Envelope, code: Str) 
       was_theirs = before.boxes.row(code)?.owner == envelope.address
       is_theirs = after.boxes.row(code)?.owner == envelope.address
       (is_theirs and has_news(before, after, number, code))
-        or (was_theirs and is_lost(before, after, number, code))
+        or (was_theirs and is_lost_while_alerted(before, after, number, code))
     }
   }
 }
 
 spec fn is_owed(before: State, after: State, envelope: Envelope) -> Bool {
   any code: Text { is_news_for(before, after, envelope, code) }
-}
-
-// A table only knows what has changed since the change began.
-pub spec fn is_one_change(before: State, after: State) -> Bool {
-  after.alerts.has_same_origin(before.alerts)
-    and after.notices.has_same_origin(before.notices)
-    and after.records.has_same_origin(before.records)
-    and after.boxes.has_same_origin(before.boxes)
-    and after.due_days.has_same_origin(before.due_days)
 }
 
 fn announce(before: State, edit after: State, edit tx: Tx) {
@@ -227,19 +218,21 @@ fn is_news(before: State, after: State, key: AlertKey) -> Bool {
 }
 
 fn alerts_lost(before: State, after: State) -> List<AlertKey> {
-  claim every key in result { is_lost(before, after, key.0, key.1) }
+  claim every key in result { is_lost_while_alerted(before, after, key.0, key.1) }
   claim if is_one_change(before, after) {
     every number: Int, code: Text {
-      if is_lost(before, after, number, code) { result.has((number, code)) }
+      if is_lost_while_alerted(before, after, number, code) { result.has((number, code)) }
     }
   }
 
   relabeled = changes.keys(before.boxes, after.boxes).keys()
-  coverage.of_boxes(before.alerts, relabeled).filter(key => is_loss(before, after, key))
+  coverage.of_boxes(before.alerts, relabeled).filter(key => loses_alert(before, after, key))
 }
 
-fn is_loss(before: State, after: State, key: AlertKey) -> Bool {
-  claim if before.alerts.row(key) is not none { result == is_lost(before, after, key.0, key.1) }
+fn loses_alert(before: State, after: State, key: AlertKey) -> Bool {
+  claim if before.alerts.row(key) is not none {
+    result == is_lost_while_alerted(before, after, key.0, key.1)
+  }
 
   (number, code) = key
   address = before.boxes.get(code)?.owner else return false

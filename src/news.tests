@@ -46,7 +46,7 @@ fn attempt(client: TestClient, call: ExportCall<()>, is_fair: Bool) -> Bool {
   is_fair
 }
 
-fn move_something(edit world: Model, edit rng: random.Rng, sam: TestClient) {
+fn load_unload_or_correct(edit world: Model, edit rng: random.Rng, sam: TestClient) {
   (item, day) = (pick(edit rng, items), rng.below(days))
   holder = pick_holder(edit rng, item)
   match rng.below(3) {
@@ -310,7 +310,7 @@ test "after any day's work, each sender sees and is mailed just what a plain mod
         _ if turn % 4 == 3 => deliver_or_undo(edit world, edit rng, sam)
         _ if turn % 8 == 1 => move_a_load(edit world, edit rng, sam)
         20..=22 => change_relay(edit relay, edit rng)
-        0..=10 => move_something(edit world, edit rng, sam)
+        0..=10 => load_unload_or_correct(edit world, edit rng, sam)
         11..=13 if not world.notices.is_empty() => follow_up(edit world, edit rng, mia)
         11..=15 => release_one(edit world, edit rng, mia)
         16 | 17 | 23..=25 => relabel(edit world, edit rng, sam)

@@ -64,12 +64,12 @@ fn notices_to_refresh(before: State, records: Records, notices: Notices) -> Set<
   }
 
   var numbers = changes.keys(before.notices, notices)
-  moved = changes.keys(before.records, records)
-  if moved.is_empty() { return numbers }
+  changed = changes.keys(before.records, records)
+  if changed.is_empty() { return numbers }
   numbers.extend(
     notices.all()
       .keys()
-      .filter(number => may_differ(before.records, records, moved, notices, number))
+      .filter(number => may_differ(before.records, records, changed, notices, number))
   )
   numbers
 }
@@ -77,11 +77,11 @@ fn notices_to_refresh(before: State, records: Records, notices: Notices) -> Set<
 fn may_differ(
   before: Records,
   after: Records,
-  moved: Set<Text>,
+  changed: Set<Text>,
   notices: Notices,
   number: Int,
 ) -> Bool {
-  claim if not result and lists_changes(moved, before, after) {
+  claim if not result and lists_changes(changed, before, after) {
     every code: Text {
       covers(before, notices, number, code) == covers(after, notices, number, code)
     }
@@ -89,7 +89,7 @@ fn may_differ(
 
   notices.get(number) is some(notice)
     and notice.status is :released
-    and is_disturbed(before, after, moved, notice)
+    and is_disturbed(before, after, changed, notice)
 }
 
 // Why a box that the notice covered before this change might not be covered now.

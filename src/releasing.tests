@@ -88,7 +88,7 @@ test "nothing goes out if the draft, the boxes or a sender has changed since the
   })
 }
 
-test "a move that changes nobody's news doesn't hold up a release" {
+test "a loading that changes nobody's news doesn't hold up a release" {
   play(() => {
     (sam, mia) = aboard_without_a2()
     number = mia.send(Server.drafts.add(delay("S1", 12, 15)))

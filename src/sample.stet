@@ -65,7 +65,7 @@ export mutation load(_: Staff, edit db: State, edit tx: Tx) {
 
   for (kind, code, _, _) in carriers { _ = cargo.register(edit db, kind, code) }
   for position in 0..=delivered_box { add_box(edit db, tx, position) }
-  for (code, carrier, days, deed) in moves() {
+  for (code, carrier, days, deed) in loadings() {
     loading.save_stays(
       edit db,
       tx,
@@ -88,8 +88,8 @@ fn days_ago(days: Int, now: Moment) -> Moment {
 }
 
 // What went into which carrier, how many days ago, and how the log has it.
-fn moves() -> List<(Text, Text, Int, Deed)> {
-  claim every move in result { move.2 >= 0 }
+fn loadings() -> List<(Text, Text, Int, Deed)> {
+  claim every row in result { row.2 >= 0 }
 
   var all = List<(Text, Text, Int, Deed)>()
   for (_, code, holder, days) in carriers {

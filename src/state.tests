@@ -129,13 +129,13 @@ test "an entry in the log has to say just what was removed and added" {
   expect not may_log([on_p2], [untrue])
 }
 
-test "the log has no entry for a move that wasn't made, or at the wrong time or place" {
-  move = entry([on_p1], [on_p2])
-  expect not may_log([on_p1], [move])
+test "the log has no entry for a change that wasn't made, or at the wrong time or place" {
+  swap = entry([on_p1], [on_p2])
+  expect not may_log([on_p1], [swap])
   expect not may_log([on_p1], [entry([on_p1], [on_p1])])
-  expect not may_log([on_p2], [LogEntry { ..move, at: noon - 1m }])
-  expect not may_log([on_p2], [move], code: "P1", from: 0)
-  expect not may_log([on_p2], [move], from: each(0, 2))
+  expect not may_log([on_p2], [LogEntry { ..swap, at: noon - 1m }])
+  expect not may_log([on_p2], [swap], code: "P1", from: 0)
+  expect not may_log([on_p2], [swap], from: each(0, 2))
 }
 
 // Gives B1 this delivery, and logs these deeds as the author's.

@@ -124,8 +124,8 @@ test "whatever fails while people act at once, each sender's last mail has all o
       expect letter.has("This affects your box {box.code}.")
     }
 
-    is_lost = file.boxes[2].sender == "cy"
-    expect (letters_to("bo", since).last()?.first() == "Retracted: Storm") == is_lost
+    is_given_away = file.boxes[2].sender == "cy"
+    expect (letters_to("bo", since).last()?.first() == "Retracted: Storm") == is_given_away
     expect stored_rows("unsent").is_empty()
   })
 }

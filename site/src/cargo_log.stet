@@ -1,4 +1,4 @@
-// Who recorded each of an item's moves.
+// Who made each change to an item's records.
 import locale
 import ../../src/cargo_file { Change }
 import ../../src/records { Stay }

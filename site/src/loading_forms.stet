@@ -11,43 +11,48 @@ import ./due_day_form { DueDayButton }
 import ./layout { FormButtons, show_success }
 import ./move_form { MoveButton }
 
-type Move = fill(inner: Kind) | empty(inner: Kind) | put_in(outer: Kind) | take_out(carrier: Text)
+// The form that's open.
+type LoadingForm =
+  | fill(inner: Kind)
+  | empty(inner: Kind)
+  | put_in(outer: Kind)
+  | take_out(carrier: Text)
 
 pub view LoadingButtons(cargo: Summary) {
-  var move: Move? = none
+  var opened: LoadingForm? = none
   live holder =
     cargo.legs.first_where(leg => leg.period.end is none and leg.kind == cargo.kind.goes_into())
 
   <div class="row">
     if cargo.kind.holds() is some(inner) {
-      <button class="primary" on.click={@move = :fill(inner)}>
+      <button class="primary" on.click={@opened = :fill(inner)}>
         <Icon name={icons.arrow_down_to_line}/>"Load {inner.plural}"
       </button>
-      <button on.click={@move = :empty(inner)}>
+      <button on.click={@opened = :empty(inner)}>
         <Icon name={icons.arrow_up_from_line}/>"Unload {inner.plural}"
       </button>
       <MoveButton source={cargo.code} kind={cargo.kind} inner={inner}/>
       <DueDayButton carrier={cargo.code}/>
     }
     if @holder is some(leg) {
-      <button on.click={@move = :take_out(leg.carrier)}>"Unload from {leg.carrier}"</button>
+      <button on.click={@opened = :take_out(leg.carrier)}>"Unload from {leg.carrier}"</button>
     } else if cargo.kind.goes_into() is some(outer) {
-      <button class.primary={cargo.kind is :box} on.click={@move = :put_in(outer)}>
+      <button class.primary={cargo.kind is :box} on.click={@opened = :put_in(outer)}>
         "Put {outer.preposition} a {outer.name}"
       </button>
     }
     if cargo.kind is :box { <DeliverButton codes={[cargo.code]}/> }
   </div>
-  if @move is some(move) {
-    <dialog.Dialog aria-label="Record a move" on.close={@move = none}>
-      match move {
-        :fill(inner) => <FillForm carrier={cargo.code} inner={inner} on.close={@move = none}/>
-        :empty(inner) => <EmptyForm carrier={cargo.code} inner={inner} on.close={@move = none}/>
-        :put_in(outer) => <PutInForm item={cargo.code} outer={outer} on.close={@move = none}/>
+  if @opened is some(opened) {
+    <dialog.Dialog aria-label="Record a move" on.close={@opened = none}>
+      match opened {
+        :fill(inner) => <FillForm carrier={cargo.code} inner={inner} on.close={@opened = none}/>
+        :empty(inner) => <EmptyForm carrier={cargo.code} inner={inner} on.close={@opened = none}/>
+        :put_in(outer) => <PutInForm item={cargo.code} outer={outer} on.close={@opened = none}/>
         :take_out(carrier) => <TakeOutForm
           item={cargo.code}
           carrier={carrier}
-          on.close={@move = none}
+          on.close={@opened = none}
         />
       }
     </dialog.Dialog>
