@@ -6,7 +6,7 @@ import ../share/codes
 import ../share/period { Period }
 import ./coverage
 import ./disturbance { is_disturbed }
-import ./loading
+import ./recording
 import ./records { Cargo, Stay }
 import ./state { Reason, State }
 import ./times
@@ -31,10 +31,10 @@ export mutation correct(
   lines: Edit<List<Line>>,
   reason: Reason,
 ) -> List<Line> {
-  saved = copy loading.find(db, code).stays
+  saved = copy recording.find(db, code).stays
   stays = to_stays(db, code, lines.over(lines_of(saved)), tx.now)
   if stays == saved { fail calls.invalid("Nothing has been changed.") }
-  loading.save_stays(edit db, tx, code, stays, :corrected(reason))
+  recording.save_stays(edit db, tx, code, stays, :corrected(reason))
   lines_of(stays)
 }
 
@@ -54,7 +54,7 @@ export query effects(
   var corrected = copy db.records
 
   // allow(lost-edit): This is a dry run.
-  corrected.put(code, Cargo { ..loading.find(db, code), stays })
+  corrected.put(code, Cargo { ..recording.find(db, code), stays })
 
   var found = List<Effect>()
   for (number, notice) in db.notices.all().to_list() {
@@ -86,7 +86,7 @@ fn to_stays(db: State, code: Str, lines: [Line], now: Moment) -> List<Stay> {
     }
   }
 
-  if loading.find(db, code).delivered_at is some(at) and not records.are_over_by(stays, at) {
+  if recording.find(db, code).delivered_at is some(at) and not records.are_over_by(stays, at) {
     fail calls.invalid("{code} has to be unloaded by the time that it was delivered.")
   }
 
@@ -97,7 +97,7 @@ fn to_stay(db: State, code: Str, line: Line, now: Moment) -> Stay {
   claim if succeeds { result.is_past(now) }
 
   carrier = codes.tidy(line.carrier)
-  loading.check_fits(db, code, carrier)
+  recording.check_fits(db, code, carrier)
   period = Period.between(times.to_minute(line.start), line.end.map(times.to_minute))
     else fail calls.invalid("{code} has to be unloaded from {carrier} after it's loaded.")
   stay = Stay { carrier, period }

@@ -2,16 +2,16 @@
 import calls { Seen }
 import server/backend { Staff, Tx }
 import ../share/period { Period }
-import ./loading
+import ./recording
 import ./records { are_over_by, Cargo, is_cut_off, is_in, is_still_in, Stay, unbroken }
 import ./state { LogEntry, Reason, State }
 import ./times
 
 export mutation deliver(_: Staff, edit db: State, edit tx: Tx, items: List<Text>, at: Moment?) {
   moment = times.past(at, tx.now, "at")
-  for code in loading.batch(items) {
-    stays = stays_on_delivery(code, loading.find(db, code), moment)
-    loading.save_stays(edit db, tx, code, stays, :delivered(moment))
+  for code in recording.batch(items) {
+    stays = stays_on_delivery(code, recording.find(db, code), moment)
+    recording.save_stays(edit db, tx, code, stays, :delivered(moment))
   }
 }
 
@@ -50,13 +50,13 @@ export mutation undo(
   seen: Seen<Moment>,
   reason: Reason,
 ) {
-  saved = loading.find(db, code)
+  saved = recording.find(db, code)
   delivered_at = saved.delivered_at else fail calls.invalid("{code} hasn't been delivered.")
   seen.check_unchanged(delivered_at, message: "{code} has since been delivered at another time.")
 
   entries = db.log.all().under(code).values()
   stays = stays_on_undoing(code, saved, entries, delivered_at, tx.now)
-  loading.save_stays(edit db, tx, code, stays, :delivery_undone(reason))
+  recording.save_stays(edit db, tx, code, stays, :delivery_undone(reason))
 }
 
 // `entries` are the box's log, and `at` is when it was delivered.

@@ -11,6 +11,7 @@ import ./helpers {
 }
 import ./main { play }
 import ./scenes { aboard_in_two_containers, all_on_one_pallet, nothing_loaded }
+import ./loading
 
 with scenarios
 

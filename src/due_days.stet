@@ -4,13 +4,13 @@ import time { Date }
 import server/backend { Now, Staff }
 import ../share/period { Period }
 import ../share/philippines
-import ./loading
+import ./recording
 import ./state { State }
 import ./tracing
 
 // Sets it for each box that's inside now, at any depth. Returns how many those are.
 export mutation set_inside(_: Staff, edit db: State, now: Now, carrier: Text, due: Date) -> Int {
-  if loading.find(db, carrier).kind is :box {
+  if recording.find(db, carrier).kind is :box {
     fail calls.invalid("{carrier} is a box, so its due day goes on its label.")
   }
 

@@ -4,8 +4,9 @@ import server/backend { Staff, Tx }
 import ../share/codes
 import ../share/kinds { Kind }
 import ../share/period { Period }
+import ./recording
 import ./records { Cargo, is_cut_off, is_still_in, Stay, unbroken }
-import ./state { Deed, LogEntry, State }
+import ./state { State }
 import ./times
 import ./whereabouts
 
@@ -18,9 +19,9 @@ export mutation load(
   at: Moment?,
 ) {
   start = times.past(at, tx.now, "at")
-  for code in batch(items) {
-    saved = find(db, code)
-    check_fits(db, code, carrier)
+  for code in recording.batch(items) {
+    saved = recording.find(db, code)
+    recording.check_fits(db, code, carrier)
     if saved.delivered_at is not none {
       fail calls.invalid("{code} has been delivered, so it can't be loaded.")
     }
@@ -31,7 +32,7 @@ export mutation load(
     }
 
     stays.push(Stay { carrier, period: Period { start } })
-    save_stays(edit db, tx, code, stays, :loaded)
+    recording.save_stays(edit db, tx, code, stays, :loaded)
   }
 }
 
@@ -44,9 +45,9 @@ export mutation unload(
   at: Moment?,
 ) {
   end = times.past(at, tx.now, "at")
-  for code in batch(items) {
-    stays = stays_on_unloading(db, code, find(db, code), carrier, end)
-    save_stays(edit db, tx, code, stays, :unloaded)
+  for code in recording.batch(items) {
+    stays = stays_on_unloading(db, code, recording.find(db, code), carrier, end)
+    recording.save_stays(edit db, tx, code, stays, :unloaded)
   }
 }
 
@@ -102,25 +103,6 @@ export query held_by(_: Staff, db: State, carrier: Text) -> List<Text> {
   whereabouts.held_now(db.records, carrier)
 }
 
-// A label that's scanned twice counts once.
-pub fn batch(typed: [Text]) -> Set<Text> {
-  if typed.is_empty() { fail calls.invalid("Choose at least one.", field: "items") }
-  Set.of(typed.map(code => codes.tidy(code)))
-}
-
-pub fn find(db: State, code: Str) -> Cargo {
-  db.records.get(code) else fail calls.invalid("Nothing called {code} is registered.")
-}
-
-pub fn check_fits(db: State, item: Str, carrier: Str) {
-  (inner, outer) = (find(db, item).kind, find(db, carrier).kind)
-  if inner.goes_into() != outer {
-    fail calls.invalid(
-      "{item} is a {inner.name}, so it can't go {outer.preposition} a {outer.name}."
-    )
-  }
-}
-
 fn why_not_free(db: State, code: Str, latest: Stay) -> Text {
   place = place_name(db, latest.carrier)
   if latest.period.end is none {
@@ -131,61 +113,6 @@ fn why_not_free(db: State, code: Str, latest: Stay) -> Text {
 }
 
 // Gives words such as "on PAL-07".
-fn place_name(db: State, carrier: Str) -> Text { "{find(db, carrier).kind.preposition} {carrier}" }
-
-// Replaces an item's stays, which have to be in order, and logs the difference. The deed says
-// what becomes of its delivery.
-pub fn save_stays(edit db: State, tx: Tx, code: Str, stays: List<Stay>, deed: Deed) {
-  claim if succeeds {
-    (old db).records.row(code) is some(was)
-      and db.records.row(code) is some(cargo)
-      and cargo.stays == stays
-      and db.log.row((code, (old db).log.count_in(:under(code)))) is some(logged)
-      and cargo.kind == was.kind
-      and cargo.delivered_at == match deed {
-        :delivered(at) => some(at)
-        :delivery_undone(_) => none
-        else => was.delivered_at
-      }
-      and logged.deed == deed
-      and logged.author_id == tx.user_id
-      and logged.at == tx.now
-      and every stay: Stay {
-        logged.removed.has(stay) == (was.stays.has(stay) and not stays.has(stay))
-          and logged.added.has(stay) == (stays.has(stay) and not was.stays.has(stay))
-      }
-  }
-
-  // Nothing else changes, and no entry is written over.
-  claim identical(db, State { ..old db, records: db.records, log: db.log })
-  claim db.records.differs_only_at((old db).records, code)
-  claim every other: Text, position: Int {
-    if succeeds and other == code and position == (old db).log.count_in(:under(code)) {
-      (old db).log.row((other, position)) is none
-    } else {
-      identical(db.log.row((other, position)), (old db).log.row((other, position)))
-    }
-  }
-
-  claim if fails { identical(db, old db) }
-
-  saved = find(db, code)
-  entry = LogEntry {
-    author_id: tx.user_id,
-    at: tx.now,
-    deed,
-    removed: saved.stays.filter(stay => not stays.has(stay)),
-    added: stays.filter(stay => not saved.stays.has(stay)),
-  }
-
-  db.log.insert((code, db.log.count_under(code)), entry)
-
-  delivered_at = match deed {
-    :delivered(at) => some(at)
-    :delivery_undone(_) => none
-    :loaded | :unloaded | :corrected(_) | :moved => saved.delivered_at
-  }
-
-  // allow(slow-guard): This keeps an item out of two carriers at once, or any after its delivery.
-  db.records.put(code, Cargo { kind: saved.kind, stays, delivered_at })
+fn place_name(db: State, carrier: Str) -> Text {
+  "{recording.find(db, carrier).kind.preposition} {carrier}"
 }

@@ -3,8 +3,8 @@ import calls
 import server/backend { Staff, Tx }
 import ../share/codes
 import ../share/period { Period }
-import ./loading
 import ./nesting { all_levels, is_directly_inside, is_inside }
+import ./recording
 import ./records { Cargo, is_in, is_in_throughout, is_whole_stay, Records, Stay, unbroken }
 import ./state { State }
 import ./times
@@ -53,20 +53,20 @@ fn move_load(edit db: State, tx: Tx, first: Str, second: Str, at: Moment) -> Int
     }
 
     prove not items[..done].has(code)
-    stays = stays_on_move(code, loading.find(db, code), second, at, tx.now)
-    loading.save_stays(edit db, tx, code, stays, :moved)
+    stays = stays_on_move(code, recording.find(db, code), second, at, tx.now)
+    recording.save_stays(edit db, tx, code, stays, :moved)
   }
 
   items.size
 }
 
 fn check_alike(db: State, first: Str, second: Str) {
-  kind = loading.find(db, first).kind
+  kind = recording.find(db, first).kind
   if kind is :box {
     fail calls.invalid("{first} is a box, so it has no load to move.")
   }
 
-  if loading.find(db, second).kind != kind or second == first {
+  if recording.find(db, second).kind != kind or second == first {
     fail calls.invalid("Choose another {kind.name} for the load of {first}.", field: "target")
   }
 }

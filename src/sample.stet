@@ -9,8 +9,8 @@ import ./access
 import ./boxes { Label }
 import ./cargo
 import ./coverage { Alert }
-import ./loading
 import ./notice { Event, Notice, Wording }
+import ./recording
 import ./records { Stay }
 import ./state { Deed, LabelText, State }
 
@@ -66,7 +66,7 @@ export mutation load(_: Staff, edit db: State, edit tx: Tx) {
   for (kind, code, _, _) in carriers { _ = cargo.register(edit db, kind, code) }
   for position in 0..=delivered_box { add_box(edit db, tx, position) }
   for (code, carrier, days, deed) in loadings() {
-    loading.save_stays(
+    recording.save_stays(
       edit db,
       tx,
       code,
@@ -147,7 +147,7 @@ fn add_delivery(edit db: State, tx: Tx) {
     (Period { start }, Deed.loaded),
     (Period { start, end }, Deed.delivered(end)),
   ] {
-    loading.save_stays(edit db, tx, code, [Stay { carrier: "PAL-07", period }], deed)
+    recording.save_stays(edit db, tx, code, [Stay { carrier: "PAL-07", period }], deed)
   }
 }
 
