@@ -1,9 +1,8 @@
 // The end of a box's journey. A batch is saved whole or not at all.
 import calls { Seen }
 import server/backend { Staff, Tx }
-import ../share/period { Period }
 import ./recording
-import ./records { are_over_by, Cargo, is_cut_off, is_in, is_still_in, Stay, unbroken }
+import ./records { are_over_by, Cargo, cut_off, is_cut_off, is_in, is_on_until, is_still_in, Stay }
 import ./state { LogEntry, Reason, State }
 import ./times
 
@@ -27,18 +26,12 @@ fn stays_on_delivery(code: Str, cargo: Cargo, at: Moment) -> List<Stay> {
   }
 
   if cargo.delivered_at is not none { fail calls.invalid("{code} has already been delivered.") }
-  var stays = unbroken(cargo.stays)
-  latest = stays.pop() else return stays
-  end = latest.period.end else at
-  if end > at {
+  if cargo.stays.last() is some(latest) and latest.period.end is some(end) and end > at {
     fail calls.invalid("{code} was on {latest.carrier} until after that time.", field: "at")
   }
 
-  period = Period.between(latest.period.start, end)
+  cut_off(cargo.stays, at)
     else fail calls.invalid("Choose a time after {code} was loaded.", field: "at")
-  prove latest.period.end is not none or is_still_in(cargo.stays, latest.carrier, at)
-  stays.push(Stay { ..latest, period })
-  stays
 }
 
 // `seen` is the delivery's time, as it was shown.
@@ -102,13 +95,5 @@ spec fn was_taken_off(entries: [LogEntry]) -> Bool {
     entry.deed is :delivered(_)
       and (any stay in entry.removed { stay.period.end is none })
       and every later in position + 1..entries.size { entries[later].deed is not :delivered(_) }
-  }
-}
-
-spec fn is_on_until(stays: [Stay], pallet: Str, at: Moment) -> Bool {
-  any earlier: Moment {
-    earlier < at and every moment: Moment {
-      if earlier <= moment < at { is_in(stays, pallet, moment) }
-    }
   }
 }

@@ -5,7 +5,7 @@ import ../share/codes
 import ../share/kinds { Kind }
 import ../share/period { Period }
 import ./recording
-import ./records { Cargo, is_cut_off, is_still_in, Stay, unbroken }
+import ./records { Cargo, cut_off, is_cut_off, is_still_in, Stay }
 import ./state { State }
 import ./times
 import ./whereabouts
@@ -55,20 +55,17 @@ fn stays_on_unloading(db: State, code: Str, cargo: Cargo, carrier: Str, at: Mome
   claim succeeds == is_still_in(cargo.stays, carrier, at)
   claim if succeeds { is_cut_off(cargo.stays, result, at) }
 
-  var stays = unbroken(cargo.stays)
-  latest = stays.pop()
+  latest = cargo.stays.last()
   if latest is not some(stay) or stay.carrier != carrier or stay.period.end is not none {
     fail calls.invalid(
       "{code} isn't {place_name(db, carrier)}, so it can't be unloaded from there."
     )
   }
 
-  period = Period.between(stay.period.start, at) else fail calls.invalid(
+  cut_off(cargo.stays, at) else fail calls.invalid(
     "Choose a time after {code} was loaded. If it never was, correct its records instead.",
     field: "at",
   )
-  stays.push(Stay { carrier, period })
-  stays
 }
 
 const max_suggestions = 30

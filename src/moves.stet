@@ -5,7 +5,9 @@ import ../share/codes
 import ../share/period { Period }
 import ./nesting { all_levels, is_directly_inside, is_inside }
 import ./recording
-import ./records { Cargo, is_in, is_in_throughout, is_whole_stay, Records, Stay, unbroken }
+import ./records {
+  Cargo, has_stayed, is_in, is_in_throughout, is_loaded_at, is_whole_stay, Records, Stay, unbroken,
+}
 import ./state { State }
 import ./times
 
@@ -162,12 +164,6 @@ fn stays_on_move(code: Str, cargo: Cargo, target: Str, at: Moment, now: Moment) 
 
 // ## What's proved of a move
 
-spec fn is_loaded_at(records: Records, item: Str, carrier: Str, at: Moment) -> Bool {
-  records.row(item) is some(cargo) and is_in(cargo.stays, carrier, at) and not any earlier: Moment {
-    earlier < at and is_in_throughout(cargo.stays, carrier, earlier, at)
-  }
-}
-
 spec fn logs_move(before: State, after: State, item: Text) -> Bool {
   any key: (Text, Int) {
     key.0 == item and before.log.row(key) is none and after.log.row(key)?.deed == :moved
@@ -208,10 +204,6 @@ spec fn is_handed_over(before: [Stay], after: [Stay], target: Str, at: Moment) -
         is_in(before, carrier, moment)
       }
   }
-}
-
-spec fn has_stayed(stays: [Stay], at: Moment, until: Moment) -> Bool {
-  at <= until and any carrier: Text { is_in_throughout(stays, carrier, at, until) }
 }
 
 // A move changes nothing about where anything was before its minute, at any depth.

@@ -60,6 +60,24 @@ pub fn unbroken(stays: [Stay]) -> List<Stay> {
   joined
 }
 
+// Ends the item's journey at that moment, as an unloading or a delivery does. Returns none if it
+// was really loaded then or later, or was unloaded later.
+pub fn cut_off(stays: [Stay], at: Moment) -> List<Stay>? {
+  proved require are_in_order(stays)
+  claim (result is not none)
+    == (are_over_by(stays, at) or any carrier: Text { is_still_in(stays, carrier, at) })
+  claim if result is some(ended) { is_cut_off(stays, ended, at) }
+
+  var ended = unbroken(stays)
+  latest = ended.pop() else return ended
+  end = latest.period.end else at
+  if end > at { return none }
+  period = try Period.between(latest.period.start, end)
+  prove latest.period.end is not none or is_still_in(stays, latest.carrier, at)
+  ended.push(Stay { ..latest, period })
+  ended
+}
+
 pub spec fn are_unbroken(stays: [Stay]) -> Bool {
   every one in stays {
     every other in stays {
@@ -96,6 +114,27 @@ pub spec fn is_still_in(stays: [Stay], carrier: Str, at: Moment) -> Bool {
     earlier < at and every moment: Moment {
       if earlier <= moment { is_in(stays, carrier, moment) }
     }
+  }
+}
+
+// It was on the pallet right up to that moment.
+pub spec fn is_on_until(stays: [Stay], pallet: Str, at: Moment) -> Bool {
+  any earlier: Moment {
+    earlier < at and every moment: Moment {
+      if earlier <= moment < at { is_in(stays, pallet, moment) }
+    }
+  }
+}
+
+// It didn't leave whichever carrier it was in, from `at` to `until`.
+pub spec fn has_stayed(stays: [Stay], at: Moment, until: Moment) -> Bool {
+  at <= until and any carrier: Text { is_in_throughout(stays, carrier, at, until) }
+}
+
+// It really went into the carrier at that moment, and didn't just go back into it.
+pub spec fn is_loaded_at(records: Records, item: Str, carrier: Str, at: Moment) -> Bool {
+  records.row(item) is some(cargo) and is_in(cargo.stays, carrier, at) and not any earlier: Moment {
+    earlier < at and is_in_throughout(cargo.stays, carrier, earlier, at)
   }
 }
 
