@@ -1,7 +1,9 @@
-// Who may see and do what. An export that takes `Staff` is closed to senders, and every other test
-// of who the user is belongs here.
+// Who may see and do what. An export that takes `Staff` is closed to senders, and asks here for any
+// other test of who the user is. Behind those, `State.rules` tests who made each change, and Stet's
+// `members` tests who may change an account.
 import calls
 import server/backend { Staff, User }
+import server/members
 import server/private_rows { Private }
 import ./notice { Notice, Status }
 import ./roles { Role }
@@ -63,6 +65,17 @@ pub fn is_admin(rank: Int) -> Bool { rank >= Role.admin.rank() }
 
 pub fn check_admin(rank: Int) {
   if not is_admin(rank) { fail calls.forbidden("Only an admin can do that.") }
+}
+
+pub fn check_may_give_roles(rank: Int) {
+  if not is_admin(rank) { fail calls.forbidden("You aren't allowed to do that.") }
+}
+
+// Each can change those of a lower rank, and admins can also demote or disable each other. Nobody
+// can change their own account, so an admin is always left.
+pub fn may_change_account(staff: Staff, member: members.Member) -> Bool {
+  member.role < staff.role
+    or (member.role == staff.role and is_admin(staff.role) and member.id != staff.id)
 }
 
 pub fn check_manager(rank: Int) {
