@@ -3,6 +3,7 @@
 pub data Period { start: Moment, end: Moment? = none }
   where end is not some(limit) or start < limit, "The end has to be after the start."
 
+// It starts at the earliest whole second that a Moment can hold, about 18,000 years before 1970.
 pub const all_time = Period { start: Moment.from_seconds(-576_460_752_303) }
 
 pub fn Period.has(self, moment: Moment) -> Bool { @start <= moment and not @is_over_by(moment) }

@@ -21,6 +21,9 @@ pub fn Cargo.is_loaded(self) -> Bool { @stays.any(stay => stay.period.end is non
 
 // Returns whether each stay is over by the time that any later one starts.
 pub fn are_in_order(stays: [Stay]) -> Bool {
+  // This spares a newly registered item the guard on `Cargo`.
+  claim if stays.is_empty() { result }
+
   every later in 0..stays.size {
     every earlier in 0..later { stays[earlier].period.is_over_by(stays[later].period.start) }
   }

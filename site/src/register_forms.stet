@@ -43,6 +43,8 @@ view NewCarrierForm(kind: Kind, on.close) {
 view NewBoxForm(on.close) {
   var draft = Draft<Label>.blank()
 
+  // A key tells the page which record a form is for, so that it can put typing back after a reload.
+  // This form is always for a new box, so any constant will do.
   <form
     edits={edit @draft}
     key={1}
