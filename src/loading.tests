@@ -54,7 +54,8 @@ test "each mistake is explained, and spoils its whole batch" {
 
 test "of two people who load one box onto different pallets at once, just one succeeds" {
   play(() => {
-    staff = [nothing_loaded().0, invited("tess", :staff).0]
+    (sam, mia) = nothing_loaded()
+    staff = [sam, mia]
     simulate(only: [], () => {
       replies = tasks.map_index(2, i => staff[i].post_call(load("P{i + 1}", ["A1"], feb(1))))
       expect replies.count(reply => reply.status() == 200) == 1
